@@ -1,0 +1,3 @@
+# Teacher Across Rotating Timetables
+
+An HTTP service that books a traveling substitute at schools with different rotating day cycles.

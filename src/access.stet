@@ -1,0 +1,25 @@
+// Who may do what. Handlers reach a planner only through these functions.
+import server/private_rows { Private, Reader }
+import server/saved_state { Tx }
+import ./planner { Planner }
+import ./state { State }
+
+// Who is asking, and whose planner they're working with.
+pub check Viewer { reader: Reader }
+
+// Who a change is for, which a handler can't set.
+pub fn writer_for(tx: Tx) -> Viewer {
+  claim result.reader.owner == tx.user_id
+
+  Viewer { reader: private_rows.read_as(tx.user_id) }
+}
+
+// A member who has added no school yet has an empty planner.
+pub fn Viewer.planner(self, state: State) -> Planner {
+  stored = state.planners.get(@reader.owner) else return Planner()
+  stored.read(@reader) else panic("a planner belongs to its teacher")
+}
+
+pub fn Viewer.save(self, edit state: State, take planner: Planner) {
+  state.planners.put(@reader.owner, Private(@reader.owner, planner))
+}

@@ -1,0 +1,29 @@
+// Scenes about the whole server: who may send each request, and what survives a failure.
+import server/access_test { Customer }
+import server/request_search
+import server/scenarios { day, wait }
+import ./helpers { log_in, sign_up, with_server }
+
+// A customer is one teacher.
+fn set_up_customer(name: Str) -> Customer {
+  (teacher, spare) = (sign_up(name), log_in(name))
+  Customer { people: [teacher], leavers: [(spare, spare.new_request("POST", "/logout", ""))] }
+}
+
+test "each route keeps teachers apart" with scenarios {
+  set_time_limit(5m)
+  access_test.run(with_server, set_up_customer)
+}
+
+test "no sequence of requests breaks a rule" (seed: request_search.Seed) with scenarios {
+  request_search.run(with_server, seed, set_up_customer)
+}
+
+test "an old session needs the password to delete the account" with scenarios {
+  with_server(() => {
+    ann = sign_up("ann")
+    wait(day)
+    expect ann.delete("/me").status() == 403
+    expect ann.call("DELETE", "/me", `{"password":"ann password"}`).status() == 204
+  })
+}

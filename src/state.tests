@@ -1,0 +1,34 @@
+// These tests break each rule in `State.rules` on purpose. The routes never do, so nothing else
+// would notice if a rule were weakened or removed.
+
+// Returns whether the rules let `user_id` make this edit to a State in which Ann has a planner.
+fn is_allowed(user_id: Str, make_edit: fn(edit State)) -> Bool {
+  var before = State {}
+  add_planner(edit before, "ann")
+  var after = copy before, tx = saved_state.fake_tx(user_id, Moment.epoch())
+  make_edit(edit after)
+  saved_state.run_rules(before, after, edit tx)
+  tx.broken_rule is none
+}
+
+fn add_planner(edit state: State, teacher: Str) {
+  state.planners.put(teacher, Private(teacher, Planner()))
+}
+
+test "a teacher changes only their own planner" {
+  expect is_allowed("ann", state => state.planners.remove("ann"))
+  expect not is_allowed("bo", state => state.planners.remove("ann"))
+  expect not is_allowed("bo", state => add_planner(edit state, "cy"))
+}
+
+test "a planner belongs to its teacher" {
+  expect is_allowed("bo", state => add_planner(edit state, "bo"))
+  expect not is_allowed("bo", state => state.planners.put("bo", Private("ann", Planner())))
+}
+
+test "a removed member's planner is deleted, and nobody else's is" {
+  var state = State {}, tx = saved_state.fake_tx("ann", Moment.epoch())
+  for teacher in ["ann", "bo"] { add_planner(edit state, teacher) }
+  state.remove_member(edit tx, "ann")
+  expect state.planners.all().keys() == ["bo"]
+}
