@@ -1,4 +1,4 @@
-fn march(day: Int) -> Date { Date.of(2027, 3, day) else panic("not a day in March") }
+import ./samples { march }
 
 // Two weeks from Monday, March 1.
 fn fortnight(cycle: Cycle, policy: Policy, holidays: List<Date> = []) -> Calendar {

@@ -3,10 +3,12 @@ import server/access_test { Customer }
 import server/request_search
 import server/scenarios { day, wait }
 import ./helpers { log_in, sign_up, with_server }
+import ./samples { alternating, school_json }
 
 // A customer is one teacher.
 fn set_up_customer(name: Str) -> Customer {
   (teacher, spare) = (sign_up(name), log_in(name))
+  _ = teacher.post("/schools", school_json("{name} school", alternating, "slide"))
   Customer { people: [teacher], leavers: [(spare, spare.new_request("POST", "/logout", ""))] }
 }
 

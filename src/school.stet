@@ -1,5 +1,96 @@
-// A school where the teacher works.
+// A school where the teacher works, and the real times of its periods.
+import error
+import json { Json }
+import time { Date }
+import tzdata
+import server/store
+import ./bells { PeriodNumber, Schedule, Slot }
+import ./calendar { Calendar, Cycle, CycleDay, Policy, Term, Weekday, max_term_days, weekday_of }
 
 pub type Name = Text where 1 <= it.size <= 200
 
-pub data School { id: Text, name: Name }
+pub type ZoneName = Text where tzdata.load(it) is not none, "must be an IANA time zone"
+
+// A term's dates are kept well inside the years that times can be worked out for.
+pub type TermDate = Date where 1970 <= it.year <= 9000, "must be in the years 1970 to 9000"
+
+// Bells that replace the regular ones every week, as for an early dismissal.
+pub data WeekdayBells { weekday: Weekday, bells: Schedule }
+
+// A school, as its teacher describes it.
+pub data Description is Json {
+  name: Name,
+  time_zone: ZoneName,
+  first_day: TermDate,
+  last_day: TermDate,
+  weekdays: List<Weekday> = [:monday, :tuesday, :wednesday, :thursday, :friday],
+  holidays: List<Date> = [],
+  cycle: Cycle,
+  on_closure: Policy,
+  bells: Schedule,
+  weekday_bells: List<WeekdayBells> = [],
+}
+
+pub type School {
+  pub readonly id: Text,
+  pub readonly name: Name,
+  pub readonly time_zone: Text,
+  pub readonly calendar: Calendar,
+  bells: Schedule,
+  weekday_bells: List<WeekdayBells>,
+}
+
+pub School is store.Row
+
+pub fn School.new(id: Str, described: Description) -> School {
+  Description { first_day, last_day, weekdays, holidays, weekday_bells, .. } = described
+  error.check(
+    0 <= time.days_between(first_day, last_day) < max_term_days,
+    "a term lasts from 1 to {max_term_days} days",
+  )
+  error.check(
+    weekday_bells.all(a => weekday_bells.count(b => a.weekday == b.weekday) == 1),
+    "a weekday has only one bell schedule",
+  )
+
+  term = Term { first_day, last_day, weekdays, holidays }
+  School {
+    id,
+    name: described.name,
+    time_zone: described.time_zone,
+    calendar: Calendar(term, described.cycle, described.on_closure),
+    bells: described.bells,
+    weekday_bells,
+  }
+}
+
+fn School.bells_on(self, date: Date) -> Schedule {
+  weekday = weekday_of(date)
+  if @weekday_bells.first_where(it => it.weekday == weekday) is some(it) {
+    it.bells
+  } else {
+    @bells
+  }
+}
+
+pub data Period { number: PeriodNumber, slot: Slot }
+
+// A day on which the school is open.
+pub data OpenDay { turn: Int, date: Date, cycle_day: CycleDay, periods: List<Period> }
+
+// Returns the days in order, as the closures so far have left them.
+pub fn School.open_days(self) -> List<OpenDay> {
+  time_zone = tzdata.load(@time_zone) else panic("the zone was found when the school was added")
+  var open_days = List<OpenDay>()
+  for index, found in @calendar.turns() {
+    turn = found else continue
+    date = @calendar.days[index].date
+    periods = @bells_on(date).map(bell => {
+      Period { number: bell.period, slot: bell.slot_on(date, time_zone) }
+    })
+
+    open_days.push(OpenDay { turn, date, cycle_day: @calendar.cycle_day(turn), periods })
+  }
+
+  open_days
+}

@@ -10,6 +10,8 @@ data Login is Json { name: Text, password: Text }
 data Joined is Json { token: Text }
 data Named is Json { name: Text }
 
+const alder = `{"name":"Alder","time_zone":"UTC","first_day":"2027-03-01","last_day":"2027-03-26","cycle":{"kind":"weekly"},"on_closure":"skip","bells":[]}`
+
 // Starts the server, and waits until it says that it's ready.
 fn start() -> exec.Child {
   program = settings.program("PROGRAM") else panic("PROGRAM isn't set")
@@ -25,7 +27,7 @@ fn main() {
   login = Login { name: "ann", password: "a long password" }
   token = api.post_json<Joined>("/join", json.encode(login)).token
   api.auth = web.bearer_from_secret(copy token, url)
-  school = api.post_json<Named>("/schools", json.encode(Named { name: "Alder" }))
+  school = api.post_json<Named>("/schools", alder)
   if school.name != "Alder" { panic("the school has the wrong name") }
 
   // On Windows, :term is a kill.

@@ -1,0 +1,29 @@
+// The schools and the dates that tests share.
+import json
+import time { Date }
+import ./school { Description }
+
+pub fn march(day: Int) -> Date { Date.of(2027, 3, day) else panic("not a day in March") }
+
+pub const alternating = `{"kind":"rotating","days":["A","B"]}`
+pub const six_days = `{"kind":"rotating","days":["1","2","3","4","5","6"]}`
+pub const weekly = `{"kind":"weekly"}`
+
+// A school in New York whose term is Monday, March 1 to Friday, March 26. `more` is any further
+// fields, each after a comma.
+pub fn school_json(name: Str, cycle: Str, policy: Str, more: Str = "") -> Text {
+  """
+    \{"name":"{name}","time_zone":"America/New_York","cycle":{cycle},"on_closure":"{policy}",
+    "first_day":"2027-03-01","last_day":"2027-03-26","bells":[
+    \{"period":1,"starts":"08:00","ends":"08:50"},
+    \{"period":2,"starts":"09:00","ends":"09:50"},
+    \{"period":3,"starts":"10:20","ends":"11:10"}]{more}}
+    """
+}
+
+// Fields for a school that has only its first period on Wednesdays.
+pub const short_wednesdays = `,"weekday_bells":[{"weekday":"wednesday","bells":[{"period":1,"starts":"08:00","ends":"08:30"}]}]`
+
+pub fn described(cycle: Str, policy: Str, more: Str = "") -> Description {
+  json.decode<Description>(school_json("School", cycle, policy, more))
+}
