@@ -1,4 +1,5 @@
 // Who may do what. Handlers reach a planner only through these functions.
+import server/http { SignedIn }
 import server/private_rows { Private, Reader }
 import server/saved_state { Tx }
 import ./planner { Planner }
@@ -6,6 +7,12 @@ import ./state { State }
 
 // Who is asking, and whose planner they're working with.
 pub check Viewer { reader: Reader }
+
+pub fn viewer_for(caller: SignedIn<Text>) -> Viewer {
+  claim result.reader.owner == caller.id
+
+  Viewer { reader: private_rows.read_as(caller.id) }
+}
 
 // Who a change is for, which a handler can't set.
 pub fn writer_for(tx: Tx) -> Viewer {

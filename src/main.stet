@@ -16,7 +16,7 @@ import ./school_routes
 import ./state { database }
 
 // A planner can only be read through access.stet.
-claim never uses private_rows.read_as except [access.writer_for]
+claim never uses private_rows.read_as except [access.viewer_for, access.writer_for]
 
 fn add_routes(edit router: http.Router<Text>) {
   accounts.add_routes(edit router)

@@ -1,7 +1,8 @@
 // Scenes about the whole server: who may send each request, and what survives a failure.
 import server/access_test { Customer }
 import server/request_search
-import server/scenarios { day, wait }
+import server/scenarios { anonymous, day, wait }
+import server/two_worlds
 import ./helpers { log_in, sign_up, with_server }
 import ./samples { alternating, school_json }
 
@@ -19,6 +20,17 @@ test "each route keeps teachers apart" with scenarios {
 
 test "no sequence of requests breaks a rule" (seed: request_search.Seed) with scenarios {
   request_search.run(with_server, seed, set_up_customer)
+}
+
+test "nobody else can tell that Ann has a school" with scenarios {
+  two_worlds.run(with_server, worlds => {
+    (ann, bo) = (set_up_customer("ann").people[0], set_up_customer("bo").people[0])
+    _ = worlds.secretly(
+      owner: ann,
+      outsiders: [bo, anonymous()],
+      () => ann.post("/schools", school_json("Alder", alternating, "slide")),
+    )
+  })
 }
 
 test "an old session needs the password to delete the account" with scenarios {

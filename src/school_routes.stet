@@ -5,18 +5,39 @@ import server/verbs { Verbs }
 import ./access
 import ./school { Description, School }
 import ./state { database }
+import ./views { DayView, SchoolView }
 
-pub fn add_routes(edit router: http.Router<Text>) { router.write("POST /schools", add_school) }
-
-data SchoolView is Json { id: Text, name: Text }
+pub fn add_routes(edit router: http.Router<Text>) {
+  router.write("POST /schools", add_school)
+  router.read("GET /schools", list_schools)
+  router.read("GET /schools/:school/days", list_days)
+}
 
 fn add_school(caller: SignedIn<Text>, request: Request, new: Description) -> Response {
   database.write(request, caller, (state, tx) => {
     viewer = access.writer_for(tx)
     var planner = viewer.planner(state)
-    id = tx.new_id()
-    planner.add_school(School(id, new))
+    school = School(tx.new_id(), new)
+    planner.add_school(school)
     viewer.save(edit state, planner)
-    Created(SchoolView { id, name: new.name }).respond()
+    Created(views.school_view(school)).respond()
+  })
+}
+
+data Schools is Json { schools: List<SchoolView> }
+
+fn list_schools(caller: SignedIn<Text>, request: Request) -> Schools {
+  database.read(request, state => {
+    planner = access.viewer_for(caller).planner(state)
+    Schools { schools: planner.schools.map(school => views.school_view(school)) }
+  })
+}
+
+data Days is Json { days: List<DayView> }
+
+fn list_days(caller: SignedIn<Text>, request: Request, school: Str) -> Days {
+  database.read(request, state => {
+    planner = access.viewer_for(caller).planner(state)
+    Days { days: views.day_views(planner.school(school)) }
   })
 }

@@ -1,0 +1,40 @@
+import server/scenarios
+import ./helpers { sign_up, with_server }
+import ./samples { alternating, school_json }
+
+with scenarios
+
+test "a new school is listed, and its days have real times" {
+  with_server(() => {
+    ann = sign_up("ann")
+    id = ann.post("/schools", school_json("Alder", alternating, "slide")).text_at("id")
+    expect ann.get("/schools").text_at("schools.0.name") == "Alder"
+
+    days = ann.get("/schools/{id}/days")
+    expect days.int_at("days.size") == 20
+    expect days.text_at("days.5.date") == "2027-03-08" and days.text_at("days.5.cycle_day") == "B"
+    expect days.text_at("days.5.periods.1.starts") == "2027-03-08T14:00:00.000Z"
+    expect sign_up("bo").get("/schools/{id}/days").status() == 404
+  })
+}
+
+test "a school that makes no sense is refused" {
+  with_server(() => {
+    ann = sign_up("ann")
+    mistakes = [
+      ("America/New_York", "America/Nowhere"),
+      (`["A","B"]`, "[]"),
+      ("2027-03-26", "2027-02-26"),
+      ("2027-03", "9999-12"),
+      ("08:50", "09:10"),
+      ("slide", "slip"),
+    ]
+
+    for (good, bad) in mistakes {
+      body = school_json("Alder", alternating, "slide").replace(good, bad)
+      expect ann.post("/schools", body).status() == 400
+    }
+
+    expect ann.get("/schools").int_at("schools.size") == 0
+  })
+}
