@@ -1,0 +1,32 @@
+// One lesson that a school has booked, and what has become of it.
+import ./bells { PeriodNumber, Slot }
+
+// A period in a school's cycle. Its date and its times change when the cycle slips.
+pub data Place { turn: Int, period: PeriodNumber }
+
+// The time that a lesson would have had, and the id of the lesson that it gave way to.
+pub data Clash { wanted: Slot, with_lesson: Text }
+
+pub type Reason =
+  | closed
+  | past_term        // It slid off the end of the term.
+  | no_such_period   // The day's bells don't have its period.
+  | outside_booking  // It slid out of its booking's dates.
+  | too_late         // It moved to a time that had already passed.
+  | clash(Clash)
+
+// A lesson has exactly one of these, so it can't have two times, or have none and not be owed.
+pub type Status =
+  | confirmed(Slot)
+  | rebooked(place: Place, slot: Slot)
+  | owed(reason: Reason, lost: Slot)
+
+pub fn Status.slot(self) -> Slot? {
+  match self {
+    :confirmed(slot) | :rebooked(_, slot) => slot
+    :owed(_, _) => none
+  }
+}
+
+// `home` is the period that the lesson was booked for.
+pub data Lesson { id: Text, school: Text, booking: Text, home: Place, status: Status }

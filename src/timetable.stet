@@ -1,0 +1,51 @@
+// All of a teacher's lessons. Only this module can change them, and it never lets two clash.
+import server/store
+import ./bells { Slot }
+import ./lesson { Lesson }
+import ./travel { Travel }
+
+pub const max_lessons = 5_000
+
+pub type Timetable {
+  pub readonly travel: Travel = Travel(),
+  pub readonly lessons: List<Lesson> = [],
+}
+  // The teacher can get from each lesson that has a time to every later one.
+  // allow(slow-guard): a planner has at most `max_lessons`.
+  claim every i in 0..@lessons.size {
+    every j in 0..i { can_teach_both(@travel, @lessons[i], @lessons[j]) }
+  }
+
+pub Timetable is store.Row
+
+pub fn Timetable.new() -> Timetable { Timetable {} }
+
+spec fn can_teach_both(travel: Travel, a: Lesson, b: Lesson) -> Bool {
+  match (a.status.slot(), b.status.slot()) {
+    (some(x), some(y)) => y.starts - x.ends >= travel.gap_needed(a.school, b.school, y.starts)
+      or x.starts - y.ends >= travel.gap_needed(b.school, a.school, x.starts)
+    else => true
+  }
+}
+
+// Returns the index of a lesson that keeps the teacher from being at this school at this time.
+pub fn Timetable.obstacle(self, school: Text, slot: Slot) -> Int? {
+  @lessons.find_where(other => {
+    other.status.slot() is some(taken)
+      and not @travel.is_in_time(other.school, taken.ends, school, slot.starts)
+      and not @travel.is_in_time(school, slot.ends, other.school, taken.starts)
+  })
+}
+
+// Returns false, and changes nothing, if the lesson would clash with another.
+pub fn Timetable.add(edit self, take lesson: Lesson) -> Bool {
+  claim result == every other in old @lessons { can_teach_both(@travel, lesson, other) }
+  claim @lessons == if result { old @lessons + [lesson] } else { old @lessons }
+
+  if lesson.status.slot() is some(slot) and @obstacle(lesson.school, slot) is not none {
+    return false
+  }
+
+  @lessons.push(lesson)
+  true
+}

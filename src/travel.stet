@@ -1,0 +1,40 @@
+// How long the teacher needs to get from one school to another.
+import server/store
+
+pub const max_minutes = 720
+pub type Minutes = Int where 0 <= it <= max_minutes
+
+// Setting a time can't change the past, so it only covers lessons that start after `since`.
+pub data Journey { minutes: Minutes, since: Moment }
+
+// A journey's key is the ids of the schools where it starts and ends. One that hasn't been set is
+// taken to need `max_minutes`.
+pub type Travel { pub readonly journeys: Map<(Text, Text), Journey> = Map() }
+pub Travel is store.Row
+
+pub fn Travel.new() -> Travel { Travel {} }
+
+// A journey takes as long in either direction.
+pub fn Travel.set(edit self, a: Str, b: Str, journey: Journey) {
+  claim @journeys.get((a, b)) == journey and @journeys.get((b, a)) == journey
+
+  @journeys[(a, b)] = journey
+  @journeys[(b, a)] = journey
+}
+
+// The gap that has to come before a lesson at `to` that starts then, after one at `from`.
+pub spec fn Travel.gap_needed(self, from: Text, to: Text, starts: Moment) -> Duration {
+  if from == to { return 0s }
+  journey = @journeys.get((from, to)) else return 1m * max_minutes
+  if starts > journey.since { 1m * journey.minutes } else { 0s }
+}
+
+// Returns whether a teacher who leaves one school then can start a lesson at the other in time.
+pub fn Travel.is_in_time(self, from: Text, leaves: Moment, to: Text, starts: Moment) -> Bool {
+  claim result == (starts - leaves >= @gap_needed(from, to, starts))
+
+  if starts < leaves { return false }
+  if starts - leaves >= 1m * max_minutes or from == to { return true }
+  journey = @journeys.get((from, to)) else return false
+  starts <= journey.since or starts - leaves >= 1m * journey.minutes
+}
