@@ -1,7 +1,9 @@
 // What the scenes share. They run the real server on a simulated network, disk and clock, which
 // starts on Monday 2027-03-01 just after 09:00 UTC.
-import server/scenarios { TestClient, anonymous, as_user }
+import json
+import server/scenarios { Reply, TestClient, anonymous, as_user }
 import ./main
+import ./samples { school_json }
 
 pub fn with_server(scene: fn()) { scenarios.run(main.main, scene) }
 
@@ -12,4 +14,30 @@ pub fn sign_up(name: Str) -> TestClient {
 pub fn log_in(name: Str) -> TestClient {
   as_user(name)
     .with_login(anonymous().post("/login", "name={name}&password={name}+password", :form))
+}
+
+// Returns the new school's id.
+pub fn add_school(teacher: TestClient, name: Str, cycle: Str, policy: Str, more: Str = "") -> Text {
+  teacher.post("/schools", school_json(name, cycle, policy, more)).text_at("id")
+}
+
+// Asks for a period between these days of March.
+pub fn book(
+  client: TestClient,
+  school: Str,
+  cycle_day: Str,
+  period: Int,
+  from: Int = 1,
+  until: Int = 26,
+  skip_clashes: Bool = false,
+) -> Reply {
+  body = json.object()
+    .put("title", "Physics")
+    .put("cycle_day", cycle_day)
+    .put("period", period)
+    .put("from", "2027-03-{from.zero_pad(2)}")
+    .put("until", "2027-03-{until.zero_pad(2)}")
+    .put("skip_clashes", skip_clashes)
+
+  client.post("/schools/{school}/bookings", body.finish())
 }

@@ -12,6 +12,7 @@ import server/private_rows
 import server/saved_state
 import ./access
 import ./accounts
+import ./booking_routes
 import ./school_routes
 import ./state { database }
 
@@ -21,6 +22,7 @@ claim never uses private_rows.read_as except [access.viewer_for, access.writer_f
 fn add_routes(edit router: http.Router<Text>) {
   accounts.add_routes(edit router)
   school_routes.add_routes(edit router)
+  booking_routes.add_routes(edit router)
   router.health("/healthz", () => true)
 }
 

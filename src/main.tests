@@ -3,13 +3,14 @@ import server/access_test { Customer }
 import server/request_search
 import server/scenarios { anonymous, day, wait }
 import server/two_worlds
-import ./helpers { log_in, sign_up, with_server }
+import ./helpers { add_school, book, log_in, sign_up, with_server }
 import ./samples { alternating, school_json }
 
 // A customer is one teacher.
 fn set_up_customer(name: Str) -> Customer {
   (teacher, spare) = (sign_up(name), log_in(name))
-  _ = teacher.post("/schools", school_json("{name} school", alternating, "slide"))
+  alder = add_school(teacher, "{name} Alder", alternating, "slide")
+  _ = book(teacher, alder, "A", 1)
   Customer { people: [teacher], leavers: [(spare, spare.new_request("POST", "/logout", ""))] }
 }
 

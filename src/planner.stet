@@ -1,11 +1,19 @@
 // Everything that one teacher has planned.
 import error
+import time { Date }
 import server/store
+import ./booking { Booking }
 import ./school { School }
+import ./timetable { Timetable, max_lessons }
 
 pub const max_schools = 50
 
-pub type Planner { pub readonly schools: List<School> = [] }
+pub type Planner {
+  pub readonly schools: List<School> = [],
+  pub readonly bookings: Map<Text, Booking> = Map(),
+  pub readonly timetable: Timetable = Timetable(),
+}
+
 pub Planner is store.Row
 
 pub fn Planner.new() -> Planner { Planner {} }
@@ -20,4 +28,36 @@ pub fn Planner.add_school(edit self, take school: School) {
   }
 
   @schools.push(school)
+}
+
+pub fn Planner.bookings_at(self, school: Str) -> List<Booking> {
+  @bookings.values().filter(booking => booking.school == school)
+}
+
+// The teacher isn't free for a booking on these dates.
+pub data Busy { dates: List<Date> }
+
+// Confirms a lesson for each of the booking's periods. It never displaces another lesson, whatever
+// the priorities are. With `skip_clashes`, it takes the periods that are free, if there are any.
+pub fn Planner.book(edit self, booking: Booking, skip_clashes: Bool, now: Moment) {
+  wanted = booking.periods_to_come(@school(booking.school).open_days(), now)
+  if wanted.is_empty() {
+    fail error.conflict("that period doesn't come round again in those dates", code: "no_periods")
+  }
+
+  var timetable = copy @timetable, busy_dates = List<Date>()
+  for (home, slot) in wanted {
+    if not timetable.add(booking.lesson(home, slot)) { busy_dates.push(slot.date) }
+  }
+
+  if busy_dates.size == wanted.size or not (skip_clashes or busy_dates.is_empty()) {
+    fail Busy { dates: busy_dates }
+  }
+
+  if timetable.lessons.size > max_lessons {
+    fail error.conflict("a teacher has at most {max_lessons} lessons", code: "too_many_lessons")
+  }
+
+  @timetable = timetable
+  @bookings[booking.id] = booking
 }

@@ -78,6 +78,10 @@ pub data Period { number: PeriodNumber, slot: Slot }
 // A day on which the school is open.
 pub data OpenDay { turn: Int, date: Date, cycle_day: CycleDay, periods: List<Period> }
 
+pub fn OpenDay.slot(self, period: PeriodNumber) -> Slot? {
+  @periods.first_where(it => it.number == period)?.slot
+}
+
 // Returns the days in order, as the closures so far have left them.
 pub fn School.open_days(self) -> List<OpenDay> {
   time_zone = tzdata.load(@time_zone) else panic("the zone was found when the school was added")

@@ -2,7 +2,9 @@
 // isn't sent by accident.
 import json { Json }
 import time { Date }
+import ./booking { Booking }
 import ./calendar { Policy }
+import ./planner { Planner }
 import ./school { School }
 
 pub data SchoolView is Json {
@@ -33,5 +35,36 @@ pub fn day_views(school: School) -> List<DayView> {
     })
 
     DayView { date: day.date, cycle_day: day.cycle_day, periods }
+  })
+}
+
+// `uncovered` is the dates still to come on which the booking's period has no lesson, because the
+// teacher wasn't free or the cycle has slid since.
+pub data BookingView is Json {
+  id: Text,
+  title: Text,
+  cycle_day: Text,
+  period: Int,
+  from: Date,
+  until: Date,
+  uncovered: List<Date>,
+}
+
+// The bookings have to be this school's.
+pub fn booking_views(
+  planner: Planner,
+  school: Str,
+  bookings: [Booking],
+  now: Moment,
+) -> List<BookingView> {
+  days = planner.school(school).open_days()
+  booked = Set.of(planner.timetable.lessons.filter(it => it.school == school).map(it => it.home))
+  bookings.map(booking => {
+    Booking { id, title, cycle_day, period, from, until, .. } = booking
+    uncovered = booking.periods_to_come(days, now).filter_map(((place, slot)) => {
+      if booked.has(place) { none } else { slot.date }
+    })
+
+    BookingView { id, title, cycle_day, period, from, until, uncovered }
   })
 }

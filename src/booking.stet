@@ -1,0 +1,34 @@
+// A school's request for one period of its cycle, each time that it comes round between two dates.
+import time { Date }
+import ./bells { PeriodNumber, Slot }
+import ./calendar { CycleDay }
+import ./lesson { Lesson, Place }
+import ./school { Name, OpenDay }
+
+pub data Booking {
+  id: Text,
+  school: Text,
+  title: Name,
+  cycle_day: CycleDay,
+  period: PeriodNumber,
+  from: Date,
+  until: Date,
+}
+
+pub fn Booking.covers(self, slot: Slot) -> Bool { @from <= slot.date <= @until }
+
+// Returns the periods that the booking asks for, among its school's days, which haven't started.
+pub fn Booking.periods_to_come(self, days: [OpenDay], now: Moment) -> List<(Place, Slot)> {
+  days.filter_map(day => {
+    if day.cycle_day != @cycle_day { return none }
+    slot = try day.slot(@period)
+    if slot.starts <= now or not @covers(slot) { return none }
+    (Place { turn: day.turn, period: @period }, slot)
+  })
+}
+
+// A lesson's id ends with the number of its school day in the term, which a closure doesn't change.
+pub fn Booking.lesson(self, home: Place, slot: Slot) -> Lesson {
+  id = "{@id}-{home.turn + 1}"
+  Lesson { id, school: @school, booking: @id, home, status: :confirmed(slot) }
+}

@@ -1,0 +1,59 @@
+// The routes with which a school books the teacher.
+import error
+import json { Json }
+import time { Date }
+import server/http { Created, Reply, Request, Response, SignedIn }
+import server/verbs { Verbs }
+import ./access
+import ./bells { PeriodNumber }
+import ./booking { Booking }
+import ./calendar { CycleDay }
+import ./planner { Busy }
+import ./school { Name }
+import ./state { database }
+import ./views { BookingView }
+
+pub fn add_routes(edit router: http.Router<Text>) {
+  router.write("POST /schools/:school/bookings", add_booking)
+  router.read("GET /schools/:school/bookings", list_bookings)
+}
+
+data NewBooking is Json {
+  title: Name,
+  cycle_day: CycleDay,
+  period: PeriodNumber,
+  from: Date,
+  until: Date,
+  skip_clashes: Bool = false,
+}
+
+// This gives only dates, since a school may not know where else the teacher works.
+data BusyReply is Json { error: Text, message: Text, dates: List<Date> }
+
+fn add_booking(caller: SignedIn<Text>, request: Request, school: Str, new: NewBooking) -> Response {
+  NewBooking { title, cycle_day, period, from, until, skip_clashes } = new
+  error.check(from <= until, "a booking can't end before it begins")
+  database.write(request, caller, (state, tx) => {
+    viewer = access.writer_for(tx)
+    var planner = viewer.planner(state)
+    booking = Booking { id: tx.new_id(), school, title, cycle_day, period, from, until }
+    planner.book(booking, skip_clashes, tx.now) catch Busy(busy) {
+      message = "the teacher isn't free on these dates"
+      return http.json(409, json.encode(BusyReply { error: "clash", message, dates: busy.dates }))
+    }
+
+    reply = views.booking_views(planner, school, [booking], tx.now)[0]
+    viewer.save(edit state, planner)
+    Created(reply).respond()
+  })
+}
+
+data Bookings is Json { bookings: List<BookingView> }
+
+fn list_bookings(caller: SignedIn<Text>, request: Request, school: Str) -> Bookings {
+  now = Clock.now()
+  database.read(request, state => {
+    planner = access.viewer_for(caller).planner(state)
+    Bookings { bookings: views.booking_views(planner, school, planner.bookings_at(school), now) }
+  })
+}
