@@ -4,6 +4,7 @@ import json
 import server/scenarios { Reply, TestClient, anonymous, as_user }
 import ./main
 import ./samples { school_json }
+import ./views { LessonView }
 
 pub fn with_server(scene: fn()) { scenarios.run(main.main, scene) }
 
@@ -40,4 +41,17 @@ pub fn book(
     .put("skip_clashes", skip_clashes)
 
   client.post("/schools/{school}/bookings", body.finish())
+}
+
+// Sums up a reply's list of lessons. "9/2" is one in period 2 on March 9, "9/2*" is one that's been
+// rebooked for then, and "9/2:closed" is one that lost that time, and why it's owed.
+pub fn listing(reply: Reply, field: Str = "lessons") -> Text {
+  lessons = json.decode<List<LessonView>>(reply.json_at(field)) catch e { panic("{e}") }
+  lessons
+    .map(lesson => {
+      if lesson.owed is some(owed) { return "{owed.lost.date.day}/{lesson.period}:{owed.reason}" }
+      time = lesson.time else panic("a lesson has a time or is owed")
+      "{time.date.day}/{lesson.period}{if lesson.status is :rebooked { "*" } else { "" }}"
+    })
+    .join(" ")
 }

@@ -28,5 +28,12 @@ pub fn Status.slot(self) -> Slot? {
   }
 }
 
+// Where a lesson goes in a list, which for an owed one is at the time that it lost.
+pub fn Status.listed_at(self) -> Slot {
+  match self {
+    :confirmed(slot) | :rebooked(_, slot) | :owed(_, slot) => slot
+  }
+}
+
 // `home` is the period that the lesson was booked for.
 pub data Lesson { id: Text, school: Text, booking: Text, home: Place, status: Status }

@@ -3,6 +3,7 @@ import error
 import time { Date }
 import server/store
 import ./booking { Booking }
+import ./lesson { Lesson }
 import ./school { School }
 import ./timetable { Timetable, max_lessons }
 
@@ -28,6 +29,10 @@ pub fn Planner.add_school(edit self, take school: School) {
   }
 
   @schools.push(school)
+}
+
+pub fn Planner.booking_of(self, lesson: Lesson) -> read Booking {
+  @bookings.get(lesson.booking) else panic("a booking is kept as long as its lessons are")
 }
 
 pub fn Planner.bookings_at(self, school: Str) -> List<Booking> {

@@ -2,8 +2,10 @@
 // isn't sent by accident.
 import json { Json }
 import time { Date }
+import ./bells { Slot }
 import ./booking { Booking }
 import ./calendar { Policy }
+import ./lesson { Lesson, Reason, Status }
 import ./planner { Planner }
 import ./school { School }
 
@@ -67,4 +69,79 @@ pub fn booking_views(
 
     BookingView { id, title, cycle_day, period, from, until, uncovered }
   })
+}
+
+pub data TimeView is Json { date: Date, starts: Moment, ends: Moment }
+
+fn time_view(slot: Slot) -> TimeView {
+  TimeView { date: slot.date, starts: slot.starts, ends: slot.ends }
+}
+
+pub type StatusName = confirmed | rebooked | owed
+
+pub fn status_name(status: Status) -> StatusName {
+  match status {
+    :confirmed(_) => :confirmed
+    :rebooked(_, _) => :rebooked
+    :owed(_, _) => :owed
+  }
+}
+
+// Why a lesson is owed. After a clash, `wanted` is the time that it couldn't have.
+pub data OwedView is Json {
+  reason: Text,
+  lost: TimeView,
+  wanted: TimeView? = none,
+  gave_way_to: Text? = none,
+}
+
+fn owed_view(reason: Reason, lost_slot: Slot) -> OwedView {
+  lost = time_view(lost_slot)
+  match reason {
+    :closed => OwedView { reason: "closed", lost }
+    :past_term => OwedView { reason: "past_term", lost }
+    :no_such_period => OwedView { reason: "no_such_period", lost }
+    :outside_booking => OwedView { reason: "outside_booking", lost }
+    :too_late => OwedView { reason: "too_late", lost }
+    :clash(clash) => OwedView {
+      reason: "clash",
+      lost,
+      wanted: time_view(clash.wanted),
+      gave_way_to: clash.with_lesson,
+    }
+  }
+}
+
+// A rebooked lesson has its replacement's cycle day and period.
+pub data LessonView is Json {
+  id: Text,
+  school: Text,
+  booking: Text,
+  title: Text,
+  status: StatusName,
+  cycle_day: Text,
+  period: Int,
+  time: TimeView?,
+  owed: OwedView?,
+}
+
+pub fn lesson_view(planner: Planner, lesson: Lesson) -> LessonView {
+  status = lesson.status
+  place = if status is :rebooked(replacement, _) { replacement } else { lesson.home }
+  LessonView {
+    id: lesson.id,
+    school: lesson.school,
+    booking: lesson.booking,
+    title: planner.booking_of(lesson).title,
+    status: status_name(status),
+    cycle_day: planner.school(lesson.school).calendar.cycle_day(place.turn),
+    period: place.period,
+    time: status.slot().map(slot => time_view(slot)),
+    owed: if status is :owed(reason, lost) { owed_view(reason, lost) } else { none },
+  }
+}
+
+// Returns them from the earliest to the latest.
+pub fn lesson_views(planner: Planner, lessons: [Lesson]) -> List<LessonView> {
+  lessons.sorted_by(it => it.status.listed_at().starts).map(it => lesson_view(planner, it))
 }
