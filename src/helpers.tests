@@ -43,15 +43,7 @@ pub fn book(
   client.post("/schools/{school}/bookings", body.finish())
 }
 
-// Sums up a reply's list of lessons. "9/2" is one in period 2 on March 9, "9/2*" is one that's been
-// rebooked for then, and "9/2:closed" is one that lost that time, and why it's owed.
+// A reply's list of lessons, as `samples.summary` writes it.
 pub fn listing(reply: Reply, field: Str = "lessons") -> Text {
-  lessons = json.decode<List<LessonView>>(reply.json_at(field)) catch e { panic("{e}") }
-  lessons
-    .map(lesson => {
-      if lesson.owed is some(owed) { return "{owed.lost.date.day}/{lesson.period}:{owed.reason}" }
-      time = lesson.time else panic("a lesson has a time or is owed")
-      "{time.date.day}/{lesson.period}{if lesson.status is :rebooked { "*" } else { "" }}"
-    })
-    .join(" ")
+  samples.summary(json.decode<List<LessonView>>(reply.json_at(field)))
 }

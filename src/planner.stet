@@ -5,10 +5,13 @@ import server/store
 import ./booking { Booking }
 import ./lesson { Lesson }
 import ./school { School }
+import ./settle { Facts, ids }
 import ./timetable { Timetable, max_lessons }
+import ./travel { Travel }
 
 pub const max_schools = 50
 
+// The schools are in order of priority, highest first.
 pub type Planner {
   pub readonly schools: List<School> = [],
   pub readonly bookings: Map<Text, Booking> = Map(),
@@ -19,9 +22,11 @@ pub Planner is store.Row
 
 pub fn Planner.new() -> Planner { Planner {} }
 
-pub fn Planner.school(self, id: Str) -> read School {
-  @schools.first_where(school => school.id == id) else fail error.not_found()
+fn Planner.school_index(self, id: Str) -> Int {
+  @schools.find_where(school => school.id == id) else fail error.not_found()
 }
+
+pub fn Planner.school(self, id: Str) -> read School { @schools[@school_index(id)] }
 
 pub fn Planner.add_school(edit self, take school: School) {
   if @schools.size >= max_schools {
@@ -65,4 +70,27 @@ pub fn Planner.book(edit self, booking: Booking, skip_clashes: Bool, now: Moment
 
   @timetable = timetable
   @bookings[booking.id] = booking
+}
+
+fn Planner.settle(edit self, take travel: Travel, now: Moment) {
+  @timetable = settle.settle(@timetable.lessons, travel, Facts(@schools, @bookings, now))
+}
+
+spec fn has_same_lessons(a: Planner, b: Planner) -> Bool {
+  is_permutation(ids(a.timetable.lessons), ids(b.timetable.lessons))
+}
+
+spec fn has_same_other_schools(a: Planner, b: Planner, id: Str) -> Bool {
+  a.schools.size == b.schools.size
+    and every i, school in b.schools { school.id == id or identical(a.schools[i], school) }
+}
+
+// Closes a school on this date, or opens it again.
+pub fn Planner.set_closed(edit self, school: Str, date: Date, is_closed: Bool, now: Moment) {
+  claim has_same_other_schools(self, old self, school)
+  claim has_same_lessons(self, old self)
+
+  index = @school_index(school)
+  @schools[index].set_closed(date, is_closed)
+  @settle(@timetable.travel, now)
 }

@@ -2,8 +2,14 @@
 import json
 import time { Date }
 import ./school { Description }
+import ./views { LessonView }
 
 pub fn march(day: Int) -> Date { Date.of(2027, 3, day) else panic("not a day in March") }
+
+// A time on a day in March in New York, before its clocks change on the 14th.
+pub fn at(day: Int, clock: Str) -> Moment {
+  time.parse("{march(day)}T{clock}:00-05:00") else panic("not a time")
+}
 
 pub const alternating = `{"kind":"rotating","days":["A","B"]}`
 pub const six_days = `{"kind":"rotating","days":["1","2","3","4","5","6"]}`
@@ -26,4 +32,16 @@ pub const short_wednesdays = `,"weekday_bells":[{"weekday":"wednesday","bells":[
 
 pub fn described(cycle: Str, policy: Str, more: Str = "") -> Description {
   json.decode<Description>(school_json("School", cycle, policy, more))
+}
+
+// Sums up a list of lessons. "9/2" is one in period 2 on March 9, "9/2*" is one that's been
+// rebooked for then, and "9/2:closed" is one that lost its time on the 9th, and why it's owed.
+pub fn summary(lessons: [LessonView]) -> Text {
+  words = lessons.map(lesson => {
+    if lesson.owed is some(owed) { return "{owed.lost.date.day}/{lesson.period}:{owed.reason}" }
+    slot = lesson.time else panic("a lesson has a time or is owed")
+    "{slot.date.day}/{lesson.period}{if lesson.status is :rebooked { "*" } else { "" }}"
+  })
+
+  words.join(" ")
 }

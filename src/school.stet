@@ -98,3 +98,19 @@ pub fn School.open_days(self) -> List<OpenDay> {
 
   open_days
 }
+
+fn School.index_of(self, date: Date) -> Int {
+  @calendar.index_of(date) else fail error.not_found("that isn't a school day in this term")
+}
+
+// Closes the school on this date, or opens it again. It does nothing if that's so already.
+pub fn School.set_closed(edit self, date: Date, is_closed: Bool) {
+  claim @id == old @id
+
+  index = @index_of(date)
+  if not is_closed {
+    @calendar.reopen(index)
+  } else if not @calendar.days[index].is_closed {
+    @calendar.close(index)
+  }
+}

@@ -1,15 +1,12 @@
 // All of a teacher's lessons. Only this module can change them, and it never lets two clash.
 import server/store
 import ./bells { Slot }
-import ./lesson { Lesson }
+import ./lesson { Clash, Lesson, Status }
 import ./travel { Travel }
 
 pub const max_lessons = 5_000
 
-pub type Timetable {
-  pub readonly travel: Travel = Travel(),
-  pub readonly lessons: List<Lesson> = [],
-}
+pub type Timetable { pub readonly travel: Travel, pub readonly lessons: List<Lesson> = [] }
   // The teacher can get from each lesson that has a time to every later one.
   // allow(slow-guard): a planner has at most `max_lessons`.
   claim every i in 0..@lessons.size {
@@ -18,7 +15,7 @@ pub type Timetable {
 
 pub Timetable is store.Row
 
-pub fn Timetable.new() -> Timetable { Timetable {} }
+pub fn Timetable.new(take travel: Travel = Travel()) -> Timetable { Timetable { travel } }
 
 spec fn can_teach_both(travel: Travel, a: Lesson, b: Lesson) -> Bool {
   match (a.status.slot(), b.status.slot()) {
@@ -47,5 +44,33 @@ pub fn Timetable.add(edit self, take lesson: Lesson) -> Bool {
   }
 
   @lessons.push(lesson)
+  true
+}
+
+// If the lesson would clash with another, it's added as owed, having lost the time that it `had`.
+pub fn Timetable.add_or_owe(edit self, take lesson: Lesson, had: Slot) {
+  claim @lessons.size == (old @lessons).size + 1 and @lessons[..@lessons.size - 1] == old @lessons
+  claim @lessons[@lessons.size - 1].id == (old lesson).id
+
+  if lesson.status.slot() is some(wanted) and @obstacle(lesson.school, wanted) is some(other) {
+    lesson.status = :owed(:clash(Clash { wanted, with_lesson: @lessons[other].id }), had)
+  }
+
+  @lessons.push(lesson)
+}
+
+// Gives an owed lesson this status. Returns false, and changes nothing, if it would then clash.
+pub fn Timetable.give_time(edit self, index: Int, take status: Status) -> Bool {
+  require 0 <= index < @lessons.size, @lessons[index].status is :owed(_, _)
+  claim @lessons.size == (old @lessons).size
+  claim every i, before in old @lessons {
+    @lessons[i] == if result and i == index { Lesson { ..before, status } } else { before }
+  }
+
+  if status.slot() is some(slot) and @obstacle(@lessons[index].school, slot) is not none {
+    return false
+  }
+
+  @lessons[index].status = status
   true
 }
