@@ -13,6 +13,7 @@ import server/saved_state
 import ./access
 import ./accounts
 import ./booking_routes
+import ./calendar_routes
 import ./lesson_routes
 import ./school_routes
 import ./state { database }
@@ -24,6 +25,7 @@ fn add_routes(edit router: http.Router<Text>) {
   accounts.add_routes(edit router)
   school_routes.add_routes(edit router)
   booking_routes.add_routes(edit router)
+  calendar_routes.add_routes(edit router)
   lesson_routes.add_routes(edit router)
   router.health("/healthz", () => true)
 }

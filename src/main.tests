@@ -11,6 +11,8 @@ fn set_up_customer(name: Str) -> Customer {
   (teacher, spare) = (sign_up(name), log_in(name))
   alder = add_school(teacher, "{name} Alder", alternating, "slide")
   _ = book(teacher, alder, "A", 1)
+  _ = teacher.put("/schools/{alder}/closures/2027-03-02", "")
+  _ = teacher.delete("/schools/{alder}/closures/2027-03-03")
   Customer { people: [teacher], leavers: [(spare, spare.new_request("POST", "/logout", ""))] }
 }
 

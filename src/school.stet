@@ -3,6 +3,7 @@ import error
 import json { Json }
 import time { Date }
 import tzdata
+import zone { Zone }
 import server/store
 import ./bells { PeriodNumber, Schedule, Slot }
 import ./calendar { Calendar, Cycle, CycleDay, Policy, Term, Weekday, max_term_days, weekday_of }
@@ -64,6 +65,12 @@ pub fn School.new(id: Str, described: Description) -> School {
   }
 }
 
+fn School.zone(self) -> Zone {
+  tzdata.load(@time_zone) else panic("the zone was found when the school was added")
+}
+
+pub fn School.date_at(self, now: Moment) -> Date { @zone().to_local(now).date }
+
 fn School.bells_on(self, date: Date) -> Schedule {
   weekday = weekday_of(date)
   if @weekday_bells.first_where(it => it.weekday == weekday) is some(it) {
@@ -84,7 +91,7 @@ pub fn OpenDay.slot(self, period: PeriodNumber) -> Slot? {
 
 // Returns the days in order, as the closures so far have left them.
 pub fn School.open_days(self) -> List<OpenDay> {
-  time_zone = tzdata.load(@time_zone) else panic("the zone was found when the school was added")
+  time_zone = @zone()
   var open_days = List<OpenDay>()
   for index, found in @calendar.turns() {
     turn = found else continue

@@ -1,0 +1,48 @@
+// The routes with which a school changes its calendar.
+import error
+import time { Date }
+import server/http { Request, Response, SignedIn }
+import server/verbs { Verbs }
+import ./changes
+import ./school { School }
+
+pub fn add_routes(edit router: http.Router<Text>) {
+  router.write("PUT /schools/:school/closures/:date", close)
+  router.write("DELETE /schools/:school/closures/:date", reopen)
+}
+
+data Intent is http.Query { backdated: Bool = false }
+
+// A change to a past day makes lessons owed that may have been taught, and undoing it doesn't give
+// them back. So a mistyped date mustn't be enough to make one.
+fn Intent.check(self, school: School, date: Date, now: Moment) {
+  if date < school.date_at(now) and not @backdated {
+    fail error.conflict("that day has passed; add ?backdated=true if you mean it", code: "past_day")
+  }
+}
+
+fn close(
+  caller: SignedIn<Text>,
+  request: Request,
+  school: Str,
+  date: Date,
+  intent: Intent,
+) -> Response {
+  changes.apply(caller, request, (planner, now) => {
+    intent.check(planner.school(school), date, now)
+    planner.set_closed(school, date, true, now)
+  })
+}
+
+fn reopen(
+  caller: SignedIn<Text>,
+  request: Request,
+  school: Str,
+  date: Date,
+  intent: Intent,
+) -> Response {
+  changes.apply(caller, request, (planner, now) => {
+    intent.check(planner.school(school), date, now)
+    planner.set_closed(school, date, false, now)
+  })
+}

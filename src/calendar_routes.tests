@@ -1,0 +1,53 @@
+import server/scenarios { wait }
+import ./helpers { add_school, book, listing, sign_up, with_server }
+import ./samples { alternating, weekly }
+
+with scenarios
+
+test "a snow day reports what moved and what clashed, and reopening reports what came back" {
+  with_server(() => {
+    ann = sign_up("ann")
+    alder = add_school(ann, "Alder", alternating, "slide")
+    cedar = add_school(ann, "Cedar", weekly, "skip")
+    winner = book(ann, alder, "A", 1, until: 8).text_at("id")
+    expect book(ann, cedar, "thursday", 1).status() == 201
+    cedar_days = ann.get("/schools/{cedar}/days").body
+
+    closed = ann.put("/schools/{alder}/closures/2027-03-02", "")
+    expect listing(closed, "moved") == "4/1 8/1" and listing(closed, "displaced") == "4/1:clash"
+    expect closed.text_at("displaced.0.owed.gave_way_to") == "{winner}-3"
+    expect listing(ann.get("/lessons?status=owed")) == "4/1:clash"
+    expect ann.get("/schools").json_at("schools.0.closures") == `["2027-03-02"]`
+    expect ann.get("/schools/{cedar}/days").body == cedar_days
+
+    reopened = ann.delete("/schools/{alder}/closures/2027-03-02")
+    expect listing(reopened, "moved") == "3/1 5/1" and listing(reopened, "restored") == "4/1"
+  })
+}
+
+test "a cycle day that slides into a booking's dates is listed as uncovered" {
+  with_server(() => {
+    ann = sign_up("ann")
+    alder = add_school(ann, "Alder", alternating, "slide")
+    expect book(ann, alder, "A", 1, from: 4, until: 8).status() == 201
+    expect listing(ann.put("/schools/{alder}/closures/2027-03-02", ""), "moved") == "8/1"
+    expect ann.get("/schools/{alder}/bookings").json_at("bookings.0.uncovered") == `["2027-03-04"]`
+
+    expect book(ann, alder, "A", 1, from: 4, until: 4).status() == 201
+    expect ann.get("/schools/{alder}/bookings").json_at("bookings.0.uncovered") == "[]"
+  })
+}
+
+test "a closure needs a school day, and one that has passed there has to be confirmed" {
+  with_server(() => {
+    ann = sign_up("ann")
+    closures = "/schools/{add_school(ann, "Alder", alternating, "slide")}/closures"
+    expect ann.put("{closures}/2027-03-06", "").status() == 404
+
+    wait(19h)  // It's Tuesday in UTC, and still Monday in New York.
+    expect ann.put("{closures}/2027-03-01", "").status() == 200
+    wait(1h)
+    expect ann.delete("{closures}/2027-03-01").text_at("error") == "past_day"
+    expect ann.delete("{closures}/2027-03-01?backdated=true").status() == 200
+  })
+}
