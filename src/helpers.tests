@@ -43,6 +43,17 @@ pub fn book(
   client.post("/schools/{school}/bookings", body.finish())
 }
 
+pub fn put_travel(teacher: TestClient, from: Str, to: Str, minutes: Int) -> Reply {
+  teacher.put(
+    "/travel",
+    json.object().put("from", from).put("to", to).put("minutes", minutes).finish(),
+  )
+}
+
+pub fn put_priorities(teacher: TestClient, schools: List<Text>) -> Reply {
+  teacher.put("/priorities", json.object().put("schools", schools).finish())
+}
+
 // A reply's list of lessons, as `samples.summary` writes it.
 pub fn listing(reply: Reply, field: Str = "lessons") -> Text {
   samples.summary(json.decode<List<LessonView>>(reply.json_at(field)))

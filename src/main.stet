@@ -16,6 +16,7 @@ import ./booking_routes
 import ./calendar_routes
 import ./lesson_routes
 import ./school_routes
+import ./teacher_routes
 import ./state { database }
 
 // A planner can only be read through access.stet.
@@ -24,6 +25,7 @@ claim never uses private_rows.read_as except [access.viewer_for, access.writer_f
 fn add_routes(edit router: http.Router<Text>) {
   accounts.add_routes(edit router)
   school_routes.add_routes(edit router)
+  teacher_routes.add_routes(edit router)
   booking_routes.add_routes(edit router)
   calendar_routes.add_routes(edit router)
   lesson_routes.add_routes(edit router)

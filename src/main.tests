@@ -3,13 +3,17 @@ import server/access_test { Customer }
 import server/request_search
 import server/scenarios { anonymous, day, wait }
 import server/two_worlds
-import ./helpers { add_school, book, log_in, sign_up, with_server }
-import ./samples { alternating, school_json }
+import ./helpers { add_school, book, log_in, put_priorities, put_travel, sign_up, with_server }
+import ./samples { alternating, school_json, weekly }
 
 // A customer is one teacher.
 fn set_up_customer(name: Str) -> Customer {
   (teacher, spare) = (sign_up(name), log_in(name))
   alder = add_school(teacher, "{name} Alder", alternating, "slide")
+  cedar = add_school(teacher, "{name} Cedar", weekly, "skip")
+  _ = put_travel(teacher, alder, cedar, 20)
+  _ = put_priorities(teacher, [cedar, alder])
+  _ = book(teacher, cedar, "thursday", 1)
   _ = book(teacher, alder, "A", 1)
   _ = teacher.put("/schools/{alder}/closures/2027-03-02", "")
   _ = teacher.delete("/schools/{alder}/closures/2027-03-03")

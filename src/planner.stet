@@ -7,7 +7,7 @@ import ./lesson { Lesson }
 import ./school { School }
 import ./settle { Facts, ids }
 import ./timetable { Timetable, max_lessons }
-import ./travel { Travel }
+import ./travel { Journey, Minutes, Travel }
 
 pub const max_schools = 50
 
@@ -93,4 +93,23 @@ pub fn Planner.set_closed(edit self, school: Str, date: Date, is_closed: Bool, n
   index = @school_index(school)
   @schools[index].set_closed(date, is_closed)
   @settle(@timetable.travel, now)
+}
+
+pub fn Planner.set_travel(edit self, a: Str, b: Str, minutes: Minutes, now: Moment) {
+  claim identical(@schools, old @schools) and has_same_lessons(self, old self)
+
+  error.check(a != b, "a journey joins two different schools")
+  var travel = copy @timetable.travel
+  travel.set(@school(a).id, @school(b).id, Journey { minutes, since: now })
+  @settle(travel, now)
+}
+
+// Puts the schools in this order. It decides later clashes, and doesn't reopen earlier ones.
+pub fn Planner.set_priorities(edit self, order: [Text]) {
+  error.check(
+    order.size == @schools.size and @schools.all(school => order.has(school.id)),
+    "list each of your schools once",
+  )
+
+  @schools.sort_by(school => order.find(school.id) else panic("each school is listed"))
 }
