@@ -54,6 +54,18 @@ pub fn put_priorities(teacher: TestClient, schools: List<Text>) -> Reply {
   teacher.put("/priorities", json.object().put("schools", schools).finish())
 }
 
+// Asks for an owed lesson to be taught on this day of March.
+pub fn replace_lesson(
+  client: TestClient,
+  school: Str,
+  lesson: Str,
+  day: Int,
+  period: Int,
+) -> Reply {
+  body = json.object().put("date", "2027-03-{day.zero_pad(2)}").put("period", period).finish()
+  client.post("/schools/{school}/lessons/{lesson}/rebook", body)
+}
+
 // A reply's list of lessons, as `samples.summary` writes it.
 pub fn listing(reply: Reply, field: Str = "lessons") -> Text {
   samples.summary(json.decode<List<LessonView>>(reply.json_at(field)))

@@ -1,17 +1,20 @@
-// The routes that show lessons.
+// The routes that show lessons, and that find replacements for those that are owed.
 import json { Json }
 import time { Date }
-import server/http { Request, SignedIn }
+import server/http { Request, Response, SignedIn }
 import server/verbs { Verbs }
 import ./access
+import ./bells { PeriodNumber }
 import ./lesson { Lesson }
 import ./planner { Planner }
 import ./state { database }
-import ./views { LessonView, StatusName }
+import ./views { LessonView, OfferView, StatusName }
 
 pub fn add_routes(edit router: http.Router<Text>) {
   router.read("GET /lessons", list_own)
   router.read("GET /schools/:school/lessons", list_at_school)
+  router.read("GET /schools/:school/lessons/:lesson/offers", list_offers)
+  router.write("POST /schools/:school/lessons/:lesson/rebook", rebook)
 }
 
 data Filter is http.Query { status: StatusName?, from: Date?, until: Date? }
@@ -44,5 +47,44 @@ fn list_at_school(
     planner = access.viewer_for(caller).planner(state)
     id = planner.school(school).id
     listed(planner, lesson => lesson.school == id and filter.keeps(lesson))
+  })
+}
+
+type OfferCount = Int where 1 <= it <= 100
+data Wanted is http.Query { from: Date?, limit: OfferCount = 10 }
+data Offers is Json { offers: List<OfferView> }
+
+fn list_offers(
+  caller: SignedIn<Text>,
+  request: Request,
+  school: Str,
+  lesson: Str,
+  wanted: Wanted,
+) -> Offers {
+  now = Clock.now()
+  database.read(request, state => {
+    planner = access.viewer_for(caller).planner(state)
+    offers = planner.offers(school, lesson, wanted.from, wanted.limit, now)
+    calendar = planner.school(school).calendar
+    Offers { offers: offers.map(offer => views.offer_view(calendar, offer)) }
+  })
+}
+
+data Replacement is Json { date: Date, period: PeriodNumber }
+
+fn rebook(
+  caller: SignedIn<Text>,
+  request: Request,
+  school: Str,
+  lesson: Str,
+  chosen: Replacement,
+) -> Response {
+  database.write(request, caller, (state, tx) => {
+    viewer = access.writer_for(tx)
+    var planner = viewer.planner(state)
+    rebooked = planner.rebook(school, lesson, chosen.date, chosen.period, tx.now)
+    response = http.json_of(200, views.lesson_view(planner, rebooked))
+    viewer.save(edit state, planner)
+    response
   })
 }

@@ -3,7 +3,9 @@ import server/access_test { Customer }
 import server/request_search
 import server/scenarios { anonymous, day, wait }
 import server/two_worlds
-import ./helpers { add_school, book, log_in, put_priorities, put_travel, sign_up, with_server }
+import ./helpers {
+  add_school, book, log_in, put_priorities, put_travel, replace_lesson, sign_up, with_server,
+}
 import ./samples { alternating, school_json, weekly }
 
 // A customer is one teacher.
@@ -16,6 +18,9 @@ fn set_up_customer(name: Str) -> Customer {
   _ = book(teacher, cedar, "thursday", 1)
   _ = book(teacher, alder, "A", 1)
   _ = teacher.put("/schools/{alder}/closures/2027-03-02", "")
+  owed = teacher.put("/schools/{cedar}/closures/2027-03-11", "").text_at("displaced.0.id")
+  _ = teacher.get("/schools/{cedar}/lessons/{owed}/offers")
+  _ = replace_lesson(teacher, cedar, owed, 12, 3)
   _ = teacher.delete("/schools/{alder}/closures/2027-03-03")
   Customer { people: [teacher], leavers: [(spare, spare.new_request("POST", "/logout", ""))] }
 }

@@ -4,9 +4,9 @@ import json { Json }
 import time { Date }
 import ./bells { Slot }
 import ./booking { Booking }
-import ./calendar { Policy }
+import ./calendar { Calendar, Policy }
 import ./lesson { Lesson, Reason, Status }
-import ./planner { Planner }
+import ./planner { Offer, Planner }
 import ./school { School }
 
 pub data SchoolView is Json {
@@ -144,4 +144,18 @@ pub fn lesson_view(planner: Planner, lesson: Lesson) -> LessonView {
 // Returns them from the earliest to the latest.
 pub fn lesson_views(planner: Planner, lessons: [Lesson]) -> List<LessonView> {
   lessons.sorted_by(it => it.status.listed_at().starts).map(it => lesson_view(planner, it))
+}
+
+pub data OfferView is Json {
+  date: Date,
+  period: Int,
+  cycle_day: Text,
+  starts: Moment,
+  ends: Moment,
+}
+
+pub fn offer_view(calendar: Calendar, offer: Offer) -> OfferView {
+  Slot { date, starts, ends } = offer.slot
+  cycle_day = calendar.cycle_day(offer.place.turn)
+  OfferView { date, period: offer.place.period, cycle_day, starts, ends }
 }
