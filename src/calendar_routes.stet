@@ -1,14 +1,18 @@
 // The routes with which a school changes its calendar.
 import error
+import json { Json }
 import time { Date }
 import server/http { Request, Response, SignedIn }
 import server/verbs { Verbs }
+import ./bells { Schedule }
 import ./changes
 import ./school { School }
 
 pub fn add_routes(edit router: http.Router<Text>) {
   router.write("PUT /schools/:school/closures/:date", close)
   router.write("DELETE /schools/:school/closures/:date", reopen)
+  router.write("PUT /schools/:school/bells/:date", set_bells)
+  router.write("DELETE /schools/:school/bells/:date", reset_bells)
 }
 
 data Intent is http.Query { backdated: Bool = false }
@@ -44,5 +48,34 @@ fn reopen(
   changes.apply(caller, request, (planner, now) => {
     intent.check(planner.school(school), date, now)
     planner.set_closed(school, date, false, now)
+  })
+}
+
+data DayBells is Json { bells: Schedule }
+
+fn set_bells(
+  caller: SignedIn<Text>,
+  request: Request,
+  school: Str,
+  date: Date,
+  intent: Intent,
+  new: DayBells,
+) -> Response {
+  changes.apply(caller, request, (planner, now) => {
+    intent.check(planner.school(school), date, now)
+    planner.set_bells(school, date, new.bells, now)
+  })
+}
+
+fn reset_bells(
+  caller: SignedIn<Text>,
+  request: Request,
+  school: Str,
+  date: Date,
+  intent: Intent,
+) -> Response {
+  changes.apply(caller, request, (planner, now) => {
+    intent.check(planner.school(school), date, now)
+    planner.set_bells(school, date, none, now)
   })
 }

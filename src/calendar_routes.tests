@@ -1,5 +1,5 @@
 import server/scenarios { wait }
-import ./helpers { add_school, book, listing, sign_up, with_server }
+import ./helpers { add_school, book, listing, put_travel, sign_up, with_server }
 import ./samples { alternating, weekly }
 
 with scenarios
@@ -49,5 +49,37 @@ test "a closure needs a school day, and one that has passed there has to be conf
     wait(1h)
     expect ann.delete("{closures}/2027-03-01").text_at("error") == "past_day"
     expect ann.delete("{closures}/2027-03-01?backdated=true").status() == 200
+  })
+}
+
+test "a late start moves that day's lessons, which may then clash" {
+  with_server(() => {
+    ann = sign_up("ann")
+    alder = add_school(ann, "Alder", alternating, "slide")
+    cedar = add_school(ann, "Cedar", weekly, "skip")
+    expect put_travel(ann, alder, cedar, 20).status() == 200
+    expect book(ann, alder, "B", 1, until: 4).status() == 201
+    expect book(ann, cedar, "tuesday", 3).status() == 201
+
+    path = "/schools/{alder}/bells/2027-03-02"
+    late = ann.put(path, `{"bells":[{"period":1,"starts":"09:30","ends":"10:05"}]}`)
+    expect listing(late, "moved") == "2/1" and listing(late, "displaced") == "2/3:clash"
+    expect late.text_at("moved.0.time.starts") == "2027-03-02T14:30:00.000Z"
+    expect listing(ann.delete(path), "restored") == "2/3"
+  })
+}
+
+test "an early dismissal keeps the lesson that's under way, and the later ones are owed" {
+  with_server(() => {
+    ann = sign_up("ann")
+    alder = add_school(ann, "Alder", alternating, "slide")
+    for period in 1..=2 {
+      expect book(ann, alder, "A", period, until: 1).status() == 201
+    }
+
+    wait(4h + 10m)
+    short = `{"bells":[{"period":1,"starts":"08:00","ends":"08:30"}]}`
+    expect ann.put("/schools/{alder}/bells/2027-03-01", short).status() == 200
+    expect listing(ann.get("/lessons")) == "1/1 1/2:no_such_period"
   })
 }

@@ -21,6 +21,11 @@ fn set_up_customer(name: Str) -> Customer {
   owed = teacher.put("/schools/{cedar}/closures/2027-03-11", "").text_at("displaced.0.id")
   _ = teacher.get("/schools/{cedar}/lessons/{owed}/offers")
   _ = replace_lesson(teacher, cedar, owed, 12, 3)
+  _ = teacher.put(
+    "/schools/{alder}/bells/2027-03-05",
+    `{"bells":[{"period":1,"starts":"09:00","ends":"09:30"},{"period":2,"starts":"09:30","ends":"10:00"}]}`,
+  )
+  _ = teacher.delete("/schools/{alder}/bells/2027-03-08")
   _ = teacher.delete("/schools/{alder}/closures/2027-03-03")
   Customer { people: [teacher], leavers: [(spare, spare.new_request("POST", "/logout", ""))] }
 }

@@ -2,7 +2,7 @@
 import error
 import time { Date }
 import server/store
-import ./bells { PeriodNumber, Slot }
+import ./bells { PeriodNumber, Schedule, Slot }
 import ./booking { Booking }
 import ./lesson { Lesson, Place }
 import ./school { School }
@@ -93,6 +93,15 @@ pub fn Planner.set_closed(edit self, school: Str, date: Date, is_closed: Bool, n
 
   index = @school_index(school)
   @schools[index].set_closed(date, is_closed)
+  @settle(@timetable.travel, now)
+}
+
+pub fn Planner.set_bells(edit self, school: Str, date: Date, bells: Schedule?, now: Moment) {
+  claim has_same_other_schools(self, old self, school)
+  claim has_same_lessons(self, old self)
+
+  index = @school_index(school)
+  @schools[index].set_bells(date, bells)
   @settle(@timetable.travel, now)
 }
 

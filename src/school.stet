@@ -39,6 +39,7 @@ pub type School {
   pub readonly calendar: Calendar,
   bells: Schedule,
   weekday_bells: List<WeekdayBells>,
+  day_bells: Map<Date, Schedule> = Map(),
 }
 
 pub School is store.Row
@@ -72,6 +73,7 @@ fn School.zone(self) -> Zone {
 pub fn School.date_at(self, now: Moment) -> Date { @zone().to_local(now).date }
 
 fn School.bells_on(self, date: Date) -> Schedule {
+  if @day_bells.get(date) is some(special) { return special }
   weekday = weekday_of(date)
   if @weekday_bells.first_where(it => it.weekday == weekday) is some(it) {
     it.bells
@@ -120,4 +122,10 @@ pub fn School.set_closed(edit self, date: Date, is_closed: Bool) {
   } else if not @calendar.days[index].is_closed {
     @calendar.close(index)
   }
+}
+
+// Gives one date bells of its own, as for a late start. With none, it has its usual bells again.
+pub fn School.set_bells(edit self, date: Date, bells: Schedule?) {
+  _ = @index_of(date)
+  if bells is some(special) { @day_bells[date] = special } else { _ = @day_bells.swap_remove(date) }
 }
