@@ -13,9 +13,12 @@ pub data Booking {
   period: PeriodNumber,
   from: Date,
   until: Date,
+  cancelled_at: Moment? = none,
 }
 
-pub fn Booking.covers(self, slot: Slot) -> Bool { @from <= slot.date <= @until }
+pub fn Booking.covers(self, slot: Slot) -> Bool {
+  @from <= slot.date <= @until and slot.starts <= (@cancelled_at else slot.starts)
+}
 
 // Returns the periods that the booking asks for, among its school's days, which haven't started.
 pub fn Booking.periods_to_come(self, days: [OpenDay], now: Moment) -> List<(Place, Slot)> {

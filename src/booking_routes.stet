@@ -8,6 +8,7 @@ import ./access
 import ./bells { PeriodNumber }
 import ./booking { Booking }
 import ./calendar { CycleDay }
+import ./changes
 import ./planner { Busy }
 import ./school { Name }
 import ./state { database }
@@ -16,6 +17,7 @@ import ./views { BookingView }
 pub fn add_routes(edit router: http.Router<Text>) {
   router.write("POST /schools/:school/bookings", add_booking)
   router.read("GET /schools/:school/bookings", list_bookings)
+  router.write("DELETE /schools/:school/bookings/:booking", cancel)
 }
 
 data NewBooking is Json {
@@ -56,4 +58,8 @@ fn list_bookings(caller: SignedIn<Text>, request: Request, school: Str) -> Booki
     planner = access.viewer_for(caller).planner(state)
     Bookings { bookings: views.booking_views(planner, school, planner.bookings_at(school), now) }
   })
+}
+
+fn cancel(caller: SignedIn<Text>, request: Request, school: Str, booking: Str) -> Response {
+  changes.apply(caller, request, (planner, now) => planner.cancel(school, booking, now))
 }

@@ -1,6 +1,6 @@
 import tasks
 import server/scenarios { wait }
-import ./helpers { add_school, book, sign_up, with_server }
+import ./helpers { add_school, book, listing, replace_lesson, sign_up, with_server }
 import ./samples { alternating, six_days, weekly }
 
 with scenarios
@@ -45,5 +45,31 @@ test "when two schools ask for the same time at once, only one gets it" {
     statuses =
       simulate(only: [], () => tasks.map_index(2, i => book(ann, schools[i], "A", 1).status()))
     expect statuses.sorted() == [201, 409]
+  })
+}
+
+test "cancelling keeps what's taught, owed or rebooked, and frees the rest for others" {
+  with_server(() => {
+    ann = sign_up("ann")
+    alder = add_school(ann, "Alder", alternating, "slide")
+    cedar = add_school(ann, "Cedar", weekly, "skip")
+    at_alder = book(ann, alder, "A", 1).text_at("id")
+    at_cedar = book(ann, cedar, "thursday", 1, until: 18, skip_clashes: true).text_at("id")
+    wait(24h)
+    closed = ann.put("/schools/{alder}/closures/2027-03-02", "")
+    expect listing(closed, "displaced") == "4/1:clash 18/1:clash"
+    expect replace_lesson(ann, cedar, closed.text_at("displaced.0.id"), 5, 2).status() == 200
+    expect ann.delete("/schools/{cedar}/bookings/{at_alder}").status() == 404
+
+    // An owed lesson goes back to its period only if its own booking still stands.
+    is_cedar_cancelled = each(false, true)
+    if is_cedar_cancelled {
+      expect ann.delete("/schools/{cedar}/bookings/{at_cedar}").status() == 200
+    }
+
+    expect ann.delete("/schools/{alder}/bookings/{at_alder}").status() == 200
+    expect listing(ann.get("/lessons"))
+      == "1/1 5/2* 18/1{if is_cedar_cancelled { ":clash" } else { "" }}"
+    expect ann.get("/schools/{alder}/bookings").json_at("bookings.0.uncovered") == "[]"
   })
 }

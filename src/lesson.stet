@@ -37,3 +37,7 @@ pub fn Status.listed_at(self) -> Slot {
 
 // `home` is the period that the lesson was booked for.
 pub data Lesson { id: Text, school: Text, booking: Text, home: Place, status: Status }
+
+pub fn Lesson.is_taught(self, now: Moment) -> Bool {
+  @status.slot() is some(slot) and slot.ends <= now
+}

@@ -73,8 +73,8 @@ pub fn Planner.book(edit self, booking: Booking, skip_clashes: Bool, now: Moment
   @bookings[booking.id] = booking
 }
 
-fn Planner.settle(edit self, take travel: Travel, now: Moment) {
-  @timetable = settle.settle(@timetable.lessons, travel, Facts(@schools, @bookings, now))
+fn Planner.settle(edit self, lessons: [Lesson], take travel: Travel, now: Moment) {
+  @timetable = settle.settle(lessons, travel, Facts(@schools, @bookings, now))
 }
 
 spec fn has_same_lessons(a: Planner, b: Planner) -> Bool {
@@ -93,7 +93,7 @@ pub fn Planner.set_closed(edit self, school: Str, date: Date, is_closed: Bool, n
 
   index = @school_index(school)
   @schools[index].set_closed(date, is_closed)
-  @settle(@timetable.travel, now)
+  @settle(@timetable.lessons, @timetable.travel, now)
 }
 
 pub fn Planner.set_bells(edit self, school: Str, date: Date, bells: Schedule?, now: Moment) {
@@ -102,7 +102,7 @@ pub fn Planner.set_bells(edit self, school: Str, date: Date, bells: Schedule?, n
 
   index = @school_index(school)
   @schools[index].set_bells(date, bells)
-  @settle(@timetable.travel, now)
+  @settle(@timetable.lessons, @timetable.travel, now)
 }
 
 pub fn Planner.set_travel(edit self, a: Str, b: Str, minutes: Minutes, now: Moment) {
@@ -111,7 +111,7 @@ pub fn Planner.set_travel(edit self, a: Str, b: Str, minutes: Minutes, now: Mome
   error.check(a != b, "a journey joins two different schools")
   var travel = copy @timetable.travel
   travel.set(@school(a).id, @school(b).id, Journey { minutes, since: now })
-  @settle(travel, now)
+  @settle(@timetable.lessons, travel, now)
 }
 
 // Puts the schools in this order. It decides later clashes, and doesn't reopen earlier ones.
@@ -122,6 +122,44 @@ pub fn Planner.set_priorities(edit self, order: [Text]) {
   )
 
   @schools.sort_by(school => order.find(school.id) else panic("each school is listed"))
+}
+
+// Withdraws a booking's confirmed lessons that haven't started.
+pub fn Planner.cancel(edit self, school: Str, id: Str, now: Moment) {
+  // Every other lesson stays, and that includes the booking's owed and rebooked ones.
+  claim every lesson in (old @timetable).lessons {
+    ids(@timetable.lessons).has(lesson.id)
+      or (lesson.booking == id and lesson.status is :confirmed(slot) and slot.starts > now)
+  }
+
+  edit booking = @bookings.get(id) else fail error.not_found()
+  if booking.school != school { fail error.not_found() }
+  booking.cancelled_at = booking.cancelled_at else now
+  kept = @timetable.lessons.filter(lesson => {
+    not (lesson.booking == id and lesson.status is :confirmed(slot) and slot.starts > now)
+  })
+
+  if not kept.any(lesson => lesson.booking == id) { @bookings.retain((other, _) => other != id) }
+  @settle(kept, @timetable.travel, now)
+}
+
+// Removes a school where the teacher has finished, with its bookings and its past lessons.
+pub fn Planner.remove_school(edit self, id: Str, now: Moment) {
+  claim every lesson in (old @timetable).lessons {
+    ids(@timetable.lessons).has(lesson.id)
+      or (lesson.school == id and lesson.status.slot() is some(slot) and slot.ends <= now)
+  }
+
+  index = @school_index(id)
+  if @timetable.lessons.any(lesson => lesson.school == id and not lesson.is_taught(now)) {
+    fail error.conflict("the school has lessons that are owed or still to come", code: "unfinished")
+  }
+
+  _ = @schools.remove(index)
+  @bookings.retain((_, booking) => booking.school != id)
+  var travel = copy @timetable.travel
+  travel.forget(id)
+  @settle(@timetable.lessons.filter(lesson => lesson.school != id), travel, now)
 }
 
 // Returns the index of an owed lesson at this school.

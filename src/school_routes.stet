@@ -8,12 +8,13 @@ import ./state { database }
 import ./views { DayView, SchoolView }
 
 pub fn add_routes(edit router: http.Router<Text>) {
-  router.write("POST /schools", add_school)
+  router.write("POST /schools", create_school)
   router.read("GET /schools", list_schools)
   router.read("GET /schools/:school/days", list_days)
+  router.write("DELETE /schools/:school", remove_school)
 }
 
-fn add_school(caller: SignedIn<Text>, request: Request, new: Description) -> Response {
+fn create_school(caller: SignedIn<Text>, request: Request, new: Description) -> Response {
   database.write(request, caller, (state, tx) => {
     viewer = access.writer_for(tx)
     var planner = viewer.planner(state)
@@ -39,5 +40,15 @@ fn list_days(caller: SignedIn<Text>, request: Request, school: Str) -> Days {
   database.read(request, state => {
     planner = access.viewer_for(caller).planner(state)
     Days { days: views.day_views(planner.school(school)) }
+  })
+}
+
+fn remove_school(caller: SignedIn<Text>, request: Request, school: Str) -> Response {
+  database.write(request, caller, (state, tx) => {
+    viewer = access.writer_for(tx)
+    var planner = viewer.planner(state)
+    planner.remove_school(school, tx.now)
+    viewer.save(edit state, planner)
+    http.empty(204)
   })
 }

@@ -1,5 +1,5 @@
-import server/scenarios
-import ./helpers { sign_up, with_server }
+import server/scenarios { wait }
+import ./helpers { add_school, book, put_travel, sign_up, with_server }
 import ./samples { alternating, school_json }
 
 with scenarios
@@ -36,5 +36,25 @@ test "a school that makes no sense is refused" {
     }
 
     expect ann.get("/schools").int_at("schools.size") == 0
+  })
+}
+
+test "a school can be removed only when nothing there is owed or still to come" {
+  with_server(() => {
+    ann = sign_up("ann")
+    alder = add_school(ann, "Alder", alternating, "slide")
+    aspen = add_school(ann, "Aspen", alternating, "skip")
+    expect put_travel(ann, alder, aspen, 5).status() == 200
+    expect book(ann, alder, "A", 1, until: 1).status() == 201
+    expect book(ann, aspen, "A", 2, until: 1).status() == 201
+    expect ann.put("/schools/{aspen}/closures/2027-03-01", "").status() == 200
+    expect ann.delete("/schools/{alder}").text_at("error") == "unfinished"
+
+    wait(24h)
+    expect ann.delete("/schools/{aspen}").text_at("error") == "unfinished"
+    expect ann.delete("/schools/{alder}").status() == 204
+    expect ann.get("/schools").int_at("schools.size") == 1
+    expect ann.get("/lessons").int_at("lessons.size") == 1
+    expect ann.get("/travel").int_at("travel.size") == 0
   })
 }

@@ -22,6 +22,10 @@ pub fn Travel.set(edit self, a: Str, b: Str, journey: Journey) {
   @journeys[(b, a)] = journey
 }
 
+pub fn Travel.forget(edit self, school: Str) {
+  @journeys.retain(((from, to), _) => from != school and to != school)
+}
+
 // The gap that has to come before a lesson at `to` that starts then, after one at `from`.
 pub spec fn Travel.gap_needed(self, from: Text, to: Text, starts: Moment) -> Duration {
   if from == to { return 0s }

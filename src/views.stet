@@ -49,6 +49,7 @@ pub data BookingView is Json {
   period: Int,
   from: Date,
   until: Date,
+  cancelled_at: Moment?,
   uncovered: List<Date>,
 }
 
@@ -62,12 +63,12 @@ pub fn booking_views(
   days = planner.school(school).open_days()
   booked = Set.of(planner.timetable.lessons.filter(it => it.school == school).map(it => it.home))
   bookings.map(booking => {
-    Booking { id, title, cycle_day, period, from, until, .. } = booking
+    Booking { id, title, cycle_day, period, from, until, cancelled_at, .. } = booking
     uncovered = booking.periods_to_come(days, now).filter_map(((place, slot)) => {
       if booked.has(place) { none } else { slot.date }
     })
 
-    BookingView { id, title, cycle_day, period, from, until, uncovered }
+    BookingView { id, title, cycle_day, period, from, until, cancelled_at, uncovered }
   })
 }
 
