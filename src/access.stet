@@ -1,4 +1,5 @@
 // Who may do what. Handlers reach a planner only through these functions.
+import error
 import server/http { SignedIn }
 import server/private_rows { Private, Reader }
 import server/saved_state { Tx }
@@ -29,4 +30,11 @@ pub fn Viewer.planner(self, state: State) -> Planner {
 
 pub fn Viewer.save(self, edit state: State, take planner: Planner) {
   state.planners.put(@reader.owner, Private(@reader.owner, planner))
+}
+
+// Returns the key of an appointment that the viewer may end, as its teacher or its secretary.
+pub fn Viewer.appointment_key(self, state: State, secretary: Str, school: Str) -> (Text, Text) {
+  appointment = error.found(state.appointments.get((secretary, school)))
+  if @reader.owner != appointment.teacher and @reader.owner != secretary { fail error.not_found() }
+  (secretary, school)
 }

@@ -22,6 +22,10 @@ pub fn add_school(teacher: TestClient, name: Str, cycle: Str, policy: Str, more:
   teacher.post("/schools", school_json(name, cycle, policy, more)).text_at("id")
 }
 
+pub fn put_in_office(teacher: TestClient, school: Str, secretary: Str) -> Reply {
+  teacher.post("/schools/{school}/secretaries", json.object().put("name", secretary).finish())
+}
+
 // Asks for a period between these days of March.
 pub fn book(
   client: TestClient,

@@ -16,6 +16,7 @@ import ./booking_routes
 import ./calendar_routes
 import ./lesson_routes
 import ./school_routes
+import ./secretary_routes
 import ./teacher_routes
 import ./state { database }
 
@@ -26,6 +27,7 @@ fn add_routes(edit router: http.Router<Text>) {
   accounts.add_routes(edit router)
   school_routes.add_routes(edit router)
   teacher_routes.add_routes(edit router)
+  secretary_routes.add_routes(edit router)
   booking_routes.add_routes(edit router)
   calendar_routes.add_routes(edit router)
   lesson_routes.add_routes(edit router)

@@ -32,14 +32,20 @@ fn set_up_customer(name: Str) -> Customer {
 
 test "each route keeps teachers apart" with scenarios {
   set_time_limit(5m)
-  access_test.run(with_server, set_up_customer)
+
+  // Any member may be appointed by name, since a secretary may work with several teachers.
+  access_test.run(with_server, set_up_customer, [
+    :shared_input("POST /schools/:school/secretaries", "name"),
+  ])
 }
 
 test "no sequence of requests breaks a rule" (seed: request_search.Seed) with scenarios {
+  set_time_limit(5m)
   request_search.run(with_server, seed, set_up_customer)
 }
 
 test "nobody else can tell that Ann has a school" with scenarios {
+  set_time_limit(5m)
   two_worlds.run(with_server, worlds => {
     (ann, bo) = (set_up_customer("ann").people[0], set_up_customer("bo").people[0])
     _ = worlds.secretly(

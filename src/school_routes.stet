@@ -48,6 +48,10 @@ fn remove_school(caller: SignedIn<Text>, request: Request, school: Str) -> Respo
     viewer = access.writer_for(tx)
     var planner = viewer.planner(state)
     planner.remove_school(school, tx.now)
+    for key in state.appointments.all_with_key(it => it.school, school).keys() {
+      state.appointments.remove(key)
+    }
+
     viewer.save(edit state, planner)
     http.empty(204)
   })

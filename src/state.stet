@@ -4,24 +4,48 @@ import server/saved_state { Tx }
 import server/store
 import ./planner { Planner }
 
-// A teacher's planner is one row, under their id, because a change at one school can displace
-// lessons at any other.
-pub type State { pub planners: store.Table<Text, Private<Planner>> = store.Table() }
+// A teacher has let a member work as a secretary at one of their schools.
+pub data Appointment { teacher: Text, school_name: Text }
+
+pub data AppointmentIndexes { teacher: store.Index<Text>, school: store.Index<Text> }
+
+pub AppointmentIndexes is store.Indexes<(Text, Text), Appointment> {
+  fn add_keys(edit self, key: (Text, Text), appointment: Appointment) {
+    @teacher.add(appointment.teacher)
+    @school.add(key.1)
+  }
+}
+
+pub type State {
+  // A teacher's planner is one row, under their id, because a change at one school can displace
+  // lessons at any other.
+  pub planners: store.Table<Text, Private<Planner>> = store.Table(),
+
+  // By secretary and school.
+  pub appointments: store.Table<(Text, Text), Appointment, store.InMemory, AppointmentIndexes> =
+    store.Table(),
+}
+
 pub State is store.Tables
 
 pub const database = saved_state.Database<State>.new()
 
 // Deletes a removed member's rows. The library calls it as that member.
 pub fn State.remove_member(edit self, edit tx: Tx, _member_id: Str) {
-  State { planners: _ } = self  // A new table won't compile until it's listed here.
+  // A new table won't compile until it's listed here.
+  State { planners: _, appointments: _ } = self
   @planners.remove(tx.user_id)
+  _ = @appointments.remove_range(:under(tx.user_id))
+  for key in @appointments.all_with_key(it => it.teacher, tx.user_id).keys() {
+    @appointments.remove(key)
+  }
 }
 
 pub State is saved_state.Stored {
   keeps_members = true
 
   fn rules(before: State, after: State, edit tx: Tx) {
-    State { planners } = after  // A new table won't compile until it's listed here.
+    State { planners, appointments } = after  // A new table won't compile until it's listed here.
 
     only_own = planners.all_changes(before.planners, (teacher, _, _) => teacher == tx.user_id)
     tx.guard_rule("a teacher changes only their own planner", only_own)
@@ -32,5 +56,12 @@ pub State is saved_state.Stored {
     })
 
     tx.guard_rule("a planner belongs to its teacher", true_owner)
+
+    by_teacher = appointments.all_changes(before.appointments, ((secretary, _), was, row) => {
+      (row is none or row?.teacher == tx.user_id)
+        and (was is none or was?.teacher == tx.user_id or (row is none and secretary == tx.user_id))
+    })
+
+    tx.guard_rule("only the teacher appoints a secretary, and either may end that", by_teacher)
   }
 }

@@ -1,10 +1,12 @@
 // These tests break each rule in `State.rules` on purpose. The routes never do, so nothing else
 // would notice if a rule were weakened or removed.
 
-// Returns whether the rules let `user_id` make this edit to a State in which Ann has a planner.
+// Returns whether the rules let `user_id` make this edit to a State in which Ann has a planner,
+// and Sue is her secretary at Alder.
 fn is_allowed(user_id: Str, make_edit: fn(edit State)) -> Bool {
   var before = State {}
   add_planner(edit before, "ann")
+  appoint(edit before, "ann", "sue", "alder")
   var after = copy before, tx = saved_state.fake_tx(user_id, Moment.epoch())
   make_edit(edit after)
   saved_state.run_rules(before, after, edit tx)
@@ -13,6 +15,18 @@ fn is_allowed(user_id: Str, make_edit: fn(edit State)) -> Bool {
 
 fn add_planner(edit state: State, teacher: Str) {
   state.planners.put(teacher, Private(teacher, Planner()))
+}
+
+fn appoint(edit state: State, teacher: Str, secretary: Str, school: Str) {
+  state.appointments.put((secretary, school), Appointment { teacher, school_name: school })
+}
+
+test "only the teacher appoints a secretary, and either may end that" {
+  expect is_allowed("ann", state => appoint(edit state, "ann", "bo", "alder"))
+  expect not is_allowed(each("bo", "sue"), state => appoint(edit state, "ann", "bo", "alder"))
+  expect not is_allowed("sue", state => appoint(edit state, "sue", "sue", "alder"))
+  expect is_allowed(each("ann", "sue"), state => state.appointments.remove(("sue", "alder")))
+  expect not is_allowed("bo", state => state.appointments.remove(("sue", "alder")))
 }
 
 test "a teacher changes only their own planner" {
@@ -26,9 +40,13 @@ test "a planner belongs to its teacher" {
   expect not is_allowed("bo", state => state.planners.put("bo", Private("ann", Planner())))
 }
 
-test "a removed member's planner is deleted, and nobody else's is" {
+test "a removed member's rows are deleted, and nobody else's are" {
   var state = State {}, tx = saved_state.fake_tx("ann", Moment.epoch())
   for teacher in ["ann", "bo"] { add_planner(edit state, teacher) }
+  appoint(edit state, "ann", "sue", "alder")
+  appoint(edit state, "bo", "ann", "birch")
+  appoint(edit state, "bo", "sue", "birch")
   state.remove_member(edit tx, "ann")
+  expect state.appointments.all().keys() == [("sue", "birch")]
   expect state.planners.all().keys() == ["bo"]
 }
