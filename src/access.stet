@@ -3,11 +3,13 @@ import error
 import server/http { SignedIn }
 import server/private_rows { Private, Reader }
 import server/saved_state { Tx }
+import ./lesson { Lesson }
 import ./planner { Planner }
 import ./state { State }
+import ./views { LessonView, OwedView }
 
-// Who is asking, and whose planner they're working with.
-pub check Viewer { reader: Reader }
+// Who is asking, and whose planner they're working with. A secretary has `only_school`.
+pub check Viewer { reader: Reader, only_school: Text? = none }
 
 pub fn viewer_for(caller: SignedIn<Text>) -> Viewer {
   claim result.reader.owner == caller.id
@@ -20,6 +22,39 @@ pub fn writer_for(tx: Tx) -> Viewer {
   claim result.reader.owner == tx.user_id
 
   Viewer { reader: private_rows.read_as(tx.user_id) }
+}
+
+// A secretary of this school works with its teacher's planner. Anyone else has only their own, so
+// another teacher's school gets 404.
+pub fn Viewer.at(take self, state: State, school: Str) -> Viewer {
+  claim result.reader.owner == (old @reader).owner
+    or (result.only_school == school
+      and state.appointments.get(((old @reader).owner, school))?.teacher == result.reader.owner)
+  require @only_school is none
+
+  appointment = state.appointments.get((@reader.owner, school)) else return self
+  Viewer { reader: private_rows.read_as(appointment.teacher), only_school: school }
+}
+
+// Shows the lessons that the viewer may see, from the earliest to the latest.
+pub fn Viewer.show(self, planner: Planner, lessons: [Lesson]) -> List<LessonView> {
+  // A secretary isn't shown another school's lesson, or which one theirs gave way to.
+  claim if @only_school is some(school) {
+    every view in result { view.school == school and view.owed?.gave_way_to is none }
+  }
+
+  all = views.lesson_views(planner, lessons)
+  school = @only_school else return all
+  var shown = List<LessonView>()
+  for view in take all {
+    if view.school != school { continue }
+    shown.push(LessonView {
+      ..view,
+      owed: view.owed.map(it => OwedView { ..it, gave_way_to: none }),
+    })
+  }
+
+  shown
 }
 
 // A member who has added no school yet has an empty planner.

@@ -36,7 +36,7 @@ fn add_booking(caller: SignedIn<Text>, request: Request, school: Str, new: NewBo
   NewBooking { title, cycle_day, period, from, until, skip_clashes } = new
   error.check(from <= until, "a booking can't end before it begins")
   database.write(request, caller, (state, tx) => {
-    viewer = access.writer_for(tx)
+    viewer = access.writer_for(tx).at(state, school)
     var planner = viewer.planner(state)
     booking = Booking { id: tx.new_id(), school, title, cycle_day, period, from, until }
     planner.book(booking, skip_clashes, tx.now) catch Busy(busy) {
@@ -55,11 +55,11 @@ data Bookings is Json { bookings: List<BookingView> }
 fn list_bookings(caller: SignedIn<Text>, request: Request, school: Str) -> Bookings {
   now = Clock.now()
   database.read(request, state => {
-    planner = access.viewer_for(caller).planner(state)
+    planner = access.viewer_for(caller).at(state, school).planner(state)
     Bookings { bookings: views.booking_views(planner, school, planner.bookings_at(school), now) }
   })
 }
 
 fn cancel(caller: SignedIn<Text>, request: Request, school: Str, booking: Str) -> Response {
-  changes.apply(caller, request, (planner, now) => planner.cancel(school, booking, now))
+  changes.apply(caller, request, school, (planner, now) => planner.cancel(school, booking, now))
 }

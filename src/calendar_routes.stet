@@ -32,7 +32,7 @@ fn close(
   date: Date,
   intent: Intent,
 ) -> Response {
-  changes.apply(caller, request, (planner, now) => {
+  changes.apply(caller, request, school, (planner, now) => {
     intent.check(planner.school(school), date, now)
     planner.set_closed(school, date, true, now)
   })
@@ -45,7 +45,7 @@ fn reopen(
   date: Date,
   intent: Intent,
 ) -> Response {
-  changes.apply(caller, request, (planner, now) => {
+  changes.apply(caller, request, school, (planner, now) => {
     intent.check(planner.school(school), date, now)
     planner.set_closed(school, date, false, now)
   })
@@ -61,7 +61,7 @@ fn set_bells(
   intent: Intent,
   new: DayBells,
 ) -> Response {
-  changes.apply(caller, request, (planner, now) => {
+  changes.apply(caller, request, school, (planner, now) => {
     intent.check(planner.school(school), date, now)
     planner.set_bells(school, date, new.bells, now)
   })
@@ -74,7 +74,7 @@ fn reset_bells(
   date: Date,
   intent: Intent,
 ) -> Response {
-  changes.apply(caller, request, (planner, now) => {
+  changes.apply(caller, request, school, (planner, now) => {
     intent.check(planner.school(school), date, now)
     planner.set_bells(school, date, none, now)
   })

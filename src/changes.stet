@@ -2,7 +2,7 @@
 import error
 import json { Json }
 import server/http { Request, Response, SignedIn }
-import ./access
+import ./access { Viewer }
 import ./lesson { Lesson }
 import ./planner { Planner }
 import ./state { database }
@@ -15,7 +15,7 @@ data Report is Json {
   restored: List<LessonView>,
 }
 
-fn report(before: [Lesson], planner: Planner) -> Report {
+fn report(viewer: Viewer, before: [Lesson], planner: Planner) -> Report {
   old_slots = Map.of(before, lesson => (lesson.id, lesson.status.slot()))
   var moved = List<Lesson>(), displaced = List<Lesson>(), restored = List<Lesson>()
   for lesson in planner.timetable.lessons {
@@ -29,24 +29,27 @@ fn report(before: [Lesson], planner: Planner) -> Report {
   }
 
   Report {
-    moved: views.lesson_views(planner, moved),
-    displaced: views.lesson_views(planner, displaced),
-    restored: views.lesson_views(planner, restored),
+    moved: viewer.show(planner, moved),
+    displaced: viewer.show(planner, displaced),
+    restored: viewer.show(planner, restored),
   }
 }
 
-// `change` is given the planner and the time.
+// If the change is to one `school`, its secretaries may make it too. `change` is given the planner
+// and the time.
 pub fn apply(
   caller: SignedIn<Text>,
   request: Request,
+  school: Str?,
   change: pure fn(edit Planner, Moment) fails error.Error,
 ) -> Response {
   database.write(request, caller, (state, tx) => {
-    viewer = access.writer_for(tx)
+    member = access.writer_for(tx)
+    viewer = if school is some(id) { member.at(state, id) } else { member }
     var planner = viewer.planner(state)
     before = copy planner.timetable.lessons
     change(edit planner, tx.now)
-    response = http.json_of(200, report(before, planner))
+    response = http.json_of(200, report(viewer, before, planner))
     viewer.save(edit state, planner)
     response
   })

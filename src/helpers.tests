@@ -35,9 +35,10 @@ pub fn book(
   from: Int = 1,
   until: Int = 26,
   skip_clashes: Bool = false,
+  title: Str = "Physics",
 ) -> Reply {
   body = json.object()
-    .put("title", "Physics")
+    .put("title", title)
     .put("cycle_day", cycle_day)
     .put("period", period)
     .put("from", "2027-03-{from.zero_pad(2)}")

@@ -6,7 +6,6 @@ import server/verbs { Verbs }
 import ./access
 import ./bells { PeriodNumber }
 import ./lesson { Lesson }
-import ./planner { Planner }
 import ./state { database }
 import ./views { LessonView, OfferView, StatusName }
 
@@ -27,13 +26,12 @@ fn Filter.keeps(self, lesson: Lesson) -> Bool {
 
 data Lessons is Json { lessons: List<LessonView> }
 
-fn listed(planner: Planner, keeps: fn(Lesson) -> Bool) -> Lessons {
-  Lessons { lessons: views.lesson_views(planner, planner.timetable.lessons.filter(keeps)) }
-}
-
 fn list_own(caller: SignedIn<Text>, request: Request, filter: Filter) -> Lessons {
   database.read(request, state => {
-    listed(access.viewer_for(caller).planner(state), lesson => filter.keeps(lesson))
+    viewer = access.viewer_for(caller)
+    planner = viewer.planner(state)
+    lessons = planner.timetable.lessons.filter(lesson => filter.keeps(lesson))
+    Lessons { lessons: viewer.show(planner, lessons) }
   })
 }
 
@@ -44,9 +42,11 @@ fn list_at_school(
   filter: Filter,
 ) -> Lessons {
   database.read(request, state => {
-    planner = access.viewer_for(caller).planner(state)
+    viewer = access.viewer_for(caller).at(state, school)
+    planner = viewer.planner(state)
     id = planner.school(school).id
-    listed(planner, lesson => lesson.school == id and filter.keeps(lesson))
+    lessons = planner.timetable.lessons.filter(it => it.school == id and filter.keeps(it))
+    Lessons { lessons: viewer.show(planner, lessons) }
   })
 }
 
@@ -63,7 +63,7 @@ fn list_offers(
 ) -> Offers {
   now = Clock.now()
   database.read(request, state => {
-    planner = access.viewer_for(caller).planner(state)
+    planner = access.viewer_for(caller).at(state, school).planner(state)
     offers = planner.offers(school, lesson, wanted.from, wanted.limit, now)
     calendar = planner.school(school).calendar
     Offers { offers: offers.map(offer => views.offer_view(calendar, offer)) }
@@ -80,7 +80,7 @@ fn rebook(
   chosen: Replacement,
 ) -> Response {
   database.write(request, caller, (state, tx) => {
-    viewer = access.writer_for(tx)
+    viewer = access.writer_for(tx).at(state, school)
     var planner = viewer.planner(state)
     rebooked = planner.rebook(school, lesson, chosen.date, chosen.period, tx.now)
     response = http.json_of(200, views.lesson_view(planner, rebooked))

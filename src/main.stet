@@ -20,8 +20,13 @@ import ./secretary_routes
 import ./teacher_routes
 import ./state { database }
 
-// A planner can only be read through access.stet.
-claim never uses private_rows.read_as except [access.viewer_for, access.writer_for]
+// A planner can only be read through access.stet, and by the rules that check each change.
+claim never uses private_rows.read_as except [
+  access.viewer_for,
+  access.writer_for,
+  access.Viewer.at,
+  state.State.rules,
+]
 
 fn add_routes(edit router: http.Router<Text>) {
   accounts.add_routes(edit router)

@@ -4,19 +4,27 @@ import server/request_search
 import server/scenarios { anonymous, day, wait }
 import server/two_worlds
 import ./helpers {
-  add_school, book, log_in, put_priorities, put_travel, replace_lesson, sign_up, with_server,
+  add_school, book, log_in, put_in_office, put_priorities, put_travel, replace_lesson, sign_up,
+  with_server,
 }
 import ./samples { alternating, school_json, weekly }
 
-// A customer is one teacher.
+// A customer is one teacher, with their secretaries.
 fn set_up_customer(name: Str) -> Customer {
   (teacher, spare) = (sign_up(name), log_in(name))
+  (secretary, temp) = (sign_up("{name}office"), sign_up("{name}temp"))
   alder = add_school(teacher, "{name} Alder", alternating, "slide")
-  cedar = add_school(teacher, "{name} Cedar", weekly, "skip")
+  cedar = add_school(
+    teacher,
+    "{name} Cedar",
+    weekly,
+    "skip",
+    `,"weekday_bells":[{"weekday":"monday","bells":[]},{"weekday":"tuesday","bells":[]}]`,
+  )
   _ = put_travel(teacher, alder, cedar, 20)
   _ = put_priorities(teacher, [cedar, alder])
-  _ = book(teacher, cedar, "thursday", 1)
-  _ = book(teacher, alder, "A", 1)
+  _ = book(teacher, cedar, "thursday", 1, title: "{name} art")
+  _ = book(teacher, alder, "A", 1, title: "{name} music")
   _ = teacher.put("/schools/{alder}/closures/2027-03-02", "")
   owed = teacher.put("/schools/{cedar}/closures/2027-03-11", "").text_at("displaced.0.id")
   _ = teacher.get("/schools/{cedar}/lessons/{owed}/offers")
@@ -27,7 +35,15 @@ fn set_up_customer(name: Str) -> Customer {
   )
   _ = teacher.delete("/schools/{alder}/bells/2027-03-08")
   _ = teacher.delete("/schools/{alder}/closures/2027-03-03")
-  Customer { people: [teacher], leavers: [(spare, spare.new_request("POST", "/logout", ""))] }
+  _ = put_in_office(teacher, alder, "{name}office")
+  temp_id = put_in_office(teacher, alder, "{name}temp").text_at("id")
+  Customer {
+    people: [teacher, secretary],
+    leavers: [
+      (spare, spare.new_request("POST", "/logout", "")),
+      (temp, teacher.new_request("DELETE", "/schools/{alder}/secretaries/{temp_id}", "")),
+    ],
+  }
 }
 
 test "each route keeps teachers apart" with scenarios {

@@ -37,12 +37,28 @@ pub fn Planner.add_school(edit self, take school: School) {
   @schools.push(school)
 }
 
+pub fn Planner.school_of(self, lesson: Lesson) -> read School {
+  @schools.first_where(school => school.id == lesson.school)
+    else panic("a school is kept as long as its lessons are")
+}
+
 pub fn Planner.booking_of(self, lesson: Lesson) -> read Booking {
   @bookings.get(lesson.booking) else panic("a booking is kept as long as its lessons are")
 }
 
 pub fn Planner.bookings_at(self, school: Str) -> List<Booking> {
   @bookings.values().filter(booking => booking.school == school)
+}
+
+// Returns whether all that's been decided outside this school is as it was: the other schools,
+// their bookings, the priorities and the travel times. Their lessons may have been displaced or
+// restored.
+pub fn Planner.differs_only_at(self, school: Str, before: Planner) -> Bool {
+  @schools.map(it => it.id) == before.schools.map(it => it.id)
+    and @schools.all(it => it.id == school or before.schools.has(it))
+    and @bookings.all((id, it) => it.school == school or before.bookings.get(id) == it)
+    and before.bookings.all((id, it) => it.school == school or @bookings.get(id) == it)
+    and @timetable.travel == before.timetable.travel
 }
 
 // The teacher isn't free for a booking on these dates.

@@ -10,6 +10,7 @@ import ./views { DayView, SchoolView }
 pub fn add_routes(edit router: http.Router<Text>) {
   router.write("POST /schools", create_school)
   router.read("GET /schools", list_schools)
+  router.read("GET /schools/:school", show_school)
   router.read("GET /schools/:school/days", list_days)
   router.write("DELETE /schools/:school", remove_school)
 }
@@ -34,11 +35,18 @@ fn list_schools(caller: SignedIn<Text>, request: Request) -> Schools {
   })
 }
 
+fn show_school(caller: SignedIn<Text>, request: Request, school: Str) -> SchoolView {
+  database.read(request, state => {
+    planner = access.viewer_for(caller).at(state, school).planner(state)
+    views.school_view(planner.school(school))
+  })
+}
+
 data Days is Json { days: List<DayView> }
 
 fn list_days(caller: SignedIn<Text>, request: Request, school: Str) -> Days {
   database.read(request, state => {
-    planner = access.viewer_for(caller).planner(state)
+    planner = access.viewer_for(caller).at(state, school).planner(state)
     Days { days: views.day_views(planner.school(school)) }
   })
 }

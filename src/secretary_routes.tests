@@ -1,6 +1,9 @@
 import server/scenarios
-import ./helpers { add_school, put_in_office, sign_up, with_server }
-import ./samples { alternating }
+import ./helpers {
+  add_school, book, listing, put_in_office, put_priorities, put_travel, replace_lesson, sign_up,
+  with_server,
+}
+import ./samples { alternating, weekly }
 
 with scenarios
 
@@ -38,5 +41,41 @@ test "a school has at most 20 secretaries" {
       _ = sign_up("sue{i}")
       expect put_in_office(ann, alder, "sue{i}").status() == if i <= 20 { 201 } else { 409 }
     }
+  })
+}
+
+test "a secretary books, closes and rebooks their own school, and sees nothing of another" {
+  with_server(() => {
+    (ann, sue, tom) = (sign_up("ann"), sign_up("sue"), sign_up("tom"))
+    alder = add_school(ann, "Alder", alternating, "slide")
+    cedar = add_school(ann, "Cedar", weekly, "skip")
+    sue_id = put_in_office(ann, alder, "sue").text_at("id")
+    expect put_in_office(ann, cedar, "tom").status() == 201
+    at_alder = book(sue, alder, "A", 1, until: 8).text_at("id")
+    expect book(tom, cedar, "thursday", 1, until: 4).status() == 201
+
+    closed = sue.put("/schools/{alder}/closures/2027-03-02", "")
+    expect listing(closed, "moved") == "4/1 8/1" and not closed.contains(cedar)
+    owed = tom.get("/schools/{cedar}/lessons?status=owed")
+    expect listing(owed) == "4/1:clash" and not owed.contains(at_alder)
+    expect ann.get("/lessons?status=owed").contains(at_alder)
+
+    lesson = owed.text_at("lessons.0.id")
+    for path in ["", "/days", "/bookings", "/lessons", "/lessons/{lesson}/offers"] {
+      expect sue.get("/schools/{cedar}{path}").status() == 404
+      expect tom.get("/schools/{cedar}{path}").status() == 200
+    }
+
+    expect listing(sue.get("/lessons")) == ""
+    expect book(sue, cedar, "friday", 3).status() == 404
+    expect sue.put("/schools/{cedar}/closures/2027-03-05", "").status() == 404
+    expect replace_lesson(sue, each(alder, cedar), lesson, 5, 1).status() == 404
+    expect put_travel(sue, alder, cedar, 0).status() == 404
+    expect put_priorities(tom, [cedar, alder]).status() == 400
+    expect sue.delete("/schools/{alder}").status() == 404
+    expect replace_lesson(tom, cedar, lesson, 5, 1).status() == 200
+
+    expect ann.delete("/schools/{alder}/secretaries/{sue_id}").status() == 204
+    expect sue.get("/schools/{alder}/lessons").status() == 404
   })
 }

@@ -47,8 +47,22 @@ pub State is saved_state.Stored {
   fn rules(before: State, after: State, edit tx: Tx) {
     State { planners, appointments } = after  // A new table won't compile until it's listed here.
 
-    only_own = planners.all_changes(before.planners, (teacher, _, _) => teacher == tx.user_id)
-    tx.guard_rule("a teacher changes only their own planner", only_own)
+    in_bounds = planners.all_changes(before.planners, (teacher, was, row) => {
+      if teacher == tx.user_id { return true }
+      reader = private_rows.read_as(teacher)
+      (some(old_row), some(new_row)) = (was, row) else return false
+      old_planner = old_row.read(reader) else return false
+      new_planner = new_row.read(reader) else return false
+      new_planner.schools.any(school => {
+        before.appointments.get((tx.user_id, school.id))?.teacher == teacher
+          and new_planner.differs_only_at(school.id, old_planner)
+      })
+    })
+
+    tx.guard_rule(
+      "a planner is changed by its teacher, or for one school by its secretary",
+      in_bounds,
+    )
 
     // A row's owner decides who can read it.
     true_owner = planners.all_changes(before.planners, (teacher, _, row) => {

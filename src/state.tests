@@ -1,16 +1,57 @@
 // These tests break each rule in `State.rules` on purpose. The routes never do, so nothing else
 // would notice if a rule were weakened or removed.
+import error
+import ./bells { PeriodNumber }
+import ./booking { Booking }
+import ./planner { Busy }
+import ./samples { alternating, at, described, march }
+import ./school { School }
 
 // Returns whether the rules let `user_id` make this edit to a State in which Ann has a planner,
 // and Sue is her secretary at Alder.
 fn is_allowed(user_id: Str, make_edit: fn(edit State)) -> Bool {
   var before = State {}
-  add_planner(edit before, "ann")
+  before.planners.put("ann", Private("ann", anns_planner()))
   appoint(edit before, "ann", "sue", "alder")
   var after = copy before, tx = saved_state.fake_tx(user_id, Moment.epoch())
   make_edit(edit after)
   saved_state.run_rules(before, after, edit tx)
   tx.broken_rule is none
+}
+
+const now = at(1, "05:00")
+
+fn booking_at(school: Str, period: PeriodNumber) -> Booking {
+  id = "{school} {period}"
+  Booking { id, school, title: "Art", cycle_day: "A", period, from: march(1), until: march(1) }
+}
+
+fn anns_planner() -> Planner {
+  var planner = Planner()
+  for id in ["alder", "aspen"] {
+    planner.add_school(School(id, described(alternating, "skip")))
+  }
+
+  planner.book(booking_at("aspen", 1), false, now)
+  planner
+}
+
+fn may_change_anns(user_id: Str, change: fn(edit Planner) fails error.Error | Busy) -> Bool {
+  var planner = anns_planner()
+  change(edit planner)
+  is_allowed(user_id, state => state.planners.put("ann", Private("ann", planner)))
+}
+
+test "a secretary changes only their own school" {
+  expect may_change_anns("sue", it => it.set_closed("alder", march(2), true, now))
+  expect not may_change_anns("bo", it => it.set_closed("alder", march(2), true, now))
+  expect not may_change_anns("sue", it => it.set_closed("aspen", march(2), true, now))
+  expect not may_change_anns("sue", it => it.book(booking_at("aspen", 2), false, now))
+  expect not may_change_anns("sue", it => it.cancel("aspen", "aspen 1", now))
+  expect not may_change_anns("sue", it => it.set_priorities(["aspen", "alder"]))
+  expect not may_change_anns("sue", it => it.set_travel("alder", "aspen", 5, now))
+  expect not may_change_anns("sue", it => it.remove_school("alder", now))
+  expect not is_allowed("sue", state => state.planners.remove("ann"))
 }
 
 fn add_planner(edit state: State, teacher: Str) {

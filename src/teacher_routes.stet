@@ -28,7 +28,7 @@ fn set_priorities(caller: SignedIn<Text>, request: Request, priorities: Prioriti
 data Trip is Json { from: Text, to: Text, minutes: Minutes }
 
 fn set_travel(caller: SignedIn<Text>, request: Request, trip: Trip) -> Response {
-  changes.apply(caller, request, (planner, now) => {
+  changes.apply(caller, request, none, (planner, now) => {
     planner.set_travel(trip.from, trip.to, trip.minutes, now)
   })
 }

@@ -135,7 +135,7 @@ pub fn lesson_view(planner: Planner, lesson: Lesson) -> LessonView {
     booking: lesson.booking,
     title: planner.booking_of(lesson).title,
     status: status_name(status),
-    cycle_day: planner.school(lesson.school).calendar.cycle_day(place.turn),
+    cycle_day: planner.school_of(lesson).calendar.cycle_day(place.turn),
     period: place.period,
     time: status.slot().map(slot => time_view(slot)),
     owed: if status is :owed(reason, lost) { owed_view(reason, lost) } else { none },
