@@ -30,7 +30,9 @@ test "a cycle day that slides into a booking's dates is listed as uncovered" {
     ann = sign_up("ann")
     alder = add_school(ann, "Alder", alternating, "slide")
     expect book(ann, alder, "A", 1, from: 4, until: 8).status() == 201
-    expect listing(ann.put("/schools/{alder}/closures/2027-03-02", ""), "moved") == "8/1"
+    closed = ann.put("/schools/{alder}/closures/2027-03-02", "")
+    expect listing(closed, "moved") == "8/1"
+    expect closed.json_at("uncovered.0.uncovered") == `["2027-03-04"]`
     expect ann.get("/schools/{alder}/bookings").json_at("bookings.0.uncovered") == `["2027-03-04"]`
 
     expect book(ann, alder, "A", 1, from: 4, until: 4).status() == 201

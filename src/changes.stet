@@ -6,16 +6,18 @@ import ./access { Viewer }
 import ./lesson { Lesson }
 import ./planner { Planner }
 import ./state { database }
-import ./views { LessonView }
+import ./views { BookingView, LessonView }
 
-// `restored` is the owed lessons that are back in their own periods.
+// `restored` is the owed lessons that are back in their own periods. `uncovered` is the changed
+// school's bookings that have a date with no lesson.
 data Report is Json {
   moved: List<LessonView>,
   displaced: List<LessonView>,
   restored: List<LessonView>,
+  uncovered: List<BookingView>,
 }
 
-fn report(viewer: Viewer, before: [Lesson], planner: Planner) -> Report {
+fn report(viewer: Viewer, before: [Lesson], planner: Planner, school: Str?, now: Moment) -> Report {
   old_slots = Map.of(before, lesson => (lesson.id, lesson.status.slot()))
   var moved = List<Lesson>(), displaced = List<Lesson>(), restored = List<Lesson>()
   for lesson in planner.timetable.lessons {
@@ -28,10 +30,13 @@ fn report(viewer: Viewer, before: [Lesson], planner: Planner) -> Report {
     }
   }
 
+  bookings =
+    school.map(id => views.booking_views(planner, id, planner.bookings_at(id), now)) else []
   Report {
     moved: viewer.show(planner, moved),
     displaced: viewer.show(planner, displaced),
     restored: viewer.show(planner, restored),
+    uncovered: bookings.filter(booking => not booking.uncovered.is_empty()),
   }
 }
 
@@ -49,7 +54,7 @@ pub fn apply(
     var planner = viewer.planner(state)
     before = copy planner.timetable.lessons
     change(edit planner, tx.now)
-    response = http.json_of(200, report(viewer, before, planner))
+    response = http.json_of(200, report(viewer, before, planner, school, tx.now))
     viewer.save(edit state, planner)
     response
   })
