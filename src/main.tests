@@ -4,8 +4,8 @@ import server/request_search
 import server/scenarios { anonymous, day, wait }
 import server/two_worlds
 import ./helpers {
-  add_school, book, log_in, put_in_office, put_priorities, put_travel, replace_lesson, sign_up,
-  with_server,
+  add_school, book, listing, log_in, put_in_office, put_priorities, put_travel, replace_lesson,
+  sign_up, with_server,
 }
 import ./samples { alternating, school_json, weekly }
 
@@ -35,8 +35,10 @@ fn set_up_customer(name: Str) -> Customer {
   )
   _ = teacher.delete("/schools/{alder}/bells/2027-03-08")
   _ = teacher.delete("/schools/{alder}/closures/2027-03-03")
+  for list in ["bookings", "lessons"] { _ = teacher.get("/schools/{alder}/{list}") }
   _ = put_in_office(teacher, alder, "{name}office")
   temp_id = put_in_office(teacher, alder, "{name}temp").text_at("id")
+  _ = secretary.get("/appointments")
   Customer {
     people: [teacher, secretary],
     leavers: [
@@ -69,6 +71,28 @@ test "nobody else can tell that Ann has a school" with scenarios {
       outsiders: [bo, anonymous()],
       () => ann.post("/schools", school_json("Alder", alternating, "slide")),
     )
+  })
+}
+
+// This runs many times, each with a different fault: a crash, a power loss, a full disk or a failed
+// sync, at each write and sync in turn.
+test "whatever fails, a snow day is saved whole or not at all, and once" with scenarios {
+  with_server(() => {
+    ann = sign_up("ann")
+    alder = add_school(ann, "Alder", alternating, "slide")
+    cedar = add_school(ann, "Cedar", weekly, "skip")
+    expect book(ann, alder, "A", 1, until: 8).status() == 201
+    expect book(ann, cedar, "thursday", 1, until: 4).status() == 201
+    closure = "/schools/{alder}/closures/2027-03-02"
+    reply = simulate(() => ann.put(closure, ""))
+
+    is_closed = ann.get("/schools/{alder}").int_at("closures.size") == 1
+    if reply.end is :status(200) { expect is_closed }
+    slid = "1/1 4/1 4/1:clash 8/1"
+    expect listing(ann.get("/lessons")) == if is_closed { slid } else { "1/1 3/1 4/1 5/1" }
+
+    expect ann.put(closure, "").status() == 200
+    expect listing(ann.get("/lessons")) == slid
   })
 }
 

@@ -61,6 +61,14 @@ pub fn Planner.differs_only_at(self, school: Str, before: Planner) -> Bool {
     and @timetable.travel == before.timetable.travel
 }
 
+// Returns whether every lesson is still here that was owed, or rebooked and not yet taught.
+pub fn Planner.has_displaced_lessons_of(self, before: Planner, now: Moment) -> Bool {
+  kept = Set.of(@timetable.lessons.map(lesson => lesson.id))
+  before.timetable.lessons.all(lesson => {
+    lesson.status is :confirmed(_) or lesson.is_taught(now) or kept.has(lesson.id)
+  })
+}
+
 // The teacher isn't free for a booking on these dates.
 pub data Busy { dates: List<Date> }
 

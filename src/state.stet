@@ -64,6 +64,16 @@ pub State is saved_state.Stored {
       in_bounds,
     )
 
+    none_lost = planners.all_changes(before.planners, (teacher, was, row) => {
+      reader = private_rows.read_as(teacher)
+      (some(old_row), some(new_row)) = (was, row) else return true
+      old_planner = old_row.read(reader) else return false
+      new_planner = new_row.read(reader) else return false
+      new_planner.has_displaced_lessons_of(old_planner, tx.now)
+    })
+
+    tx.guard_rule("a displaced lesson is kept until it's been taught", none_lost)
+
     // A row's owner decides who can read it.
     true_owner = planners.all_changes(before.planners, (teacher, _, row) => {
       row is none or row?.owner == teacher

@@ -23,7 +23,7 @@ const now = at(1, "05:00")
 
 fn booking_at(school: Str, period: PeriodNumber) -> Booking {
   id = "{school} {period}"
-  Booking { id, school, title: "Art", cycle_day: "A", period, from: march(1), until: march(1) }
+  Booking { id, school, title: "Art", cycle_day: "A", period, from: march(1), until: march(3) }
 }
 
 fn anns_planner() -> Planner {
@@ -33,6 +33,7 @@ fn anns_planner() -> Planner {
   }
 
   planner.book(booking_at("aspen", 1), false, now)
+  planner.set_closed("aspen", march(1), true, now)
   planner
 }
 
@@ -52,6 +53,11 @@ test "a secretary changes only their own school" {
   expect not may_change_anns("sue", it => it.set_travel("alder", "aspen", 5, now))
   expect not may_change_anns("sue", it => it.remove_school("alder", now))
   expect not is_allowed("sue", state => state.planners.remove("ann"))
+}
+
+test "a displaced lesson is kept until it's been taught" {
+  expect may_change_anns("ann", it => it.cancel("aspen", "aspen 1", now))
+  expect not is_allowed("ann", state => add_planner(edit state, "ann"))
 }
 
 fn add_planner(edit state: State, teacher: Str) {
