@@ -1,0 +1,238 @@
+// Takes generated steps on a planner, and checks the rules in NOTES.md after each one. The model
+// works out days and times by itself, in plain numbers, and calls nothing of the code's for that.
+import ./planner { Planner }
+import ./samples { alternating, at, described, march, short_wednesdays, six_days, weekly }
+
+table Site | cycle: Str  | day_names: Str                             | slides: Bool {
+  alder    | alternating | "A B"                                      | true
+  birch    | six_days    | "1 2 3 4 5 6"                              | true
+  aspen    | alternating | "A B"                                      | false
+  cedar    | weekly      | "monday tuesday wednesday thursday friday" | false
+}
+
+// Each term has 20 school days, which are numbered from 0. The steps mostly use the first ten.
+type DayNumber = Int where 0 <= it < 10
+type Bell = Int where 1 <= it <= 3
+
+type Step =
+  | book(Site, DayNumber, Bell, is_short: Bool)
+  | close(Site, DayNumber)
+  | reopen(Site, DayNumber)
+  | rebook(u8, DayNumber, Bell)
+  | cancel(u8)
+  | set_travel(Site, Site, u8)
+  | put_first(Site)
+  | wait(u8)
+
+fn day_of_march(day: Int) -> Int { 1 + day / 5 * 7 + day % 5 }
+
+fn Site.day_name(self, turn: Int) -> Text {
+  names = @day_names.words().list()
+  names[turn % names.size]
+}
+
+fn site_of(lesson: Lesson) -> Site { Site.from_name(lesson.school) else panic("not a site") }
+
+// Birch has one short period on Wednesdays.
+fn bell_times(site: Site, day: Int, period: Int) -> Slot? {
+  is_short = site is :birch and day % 5 == 2
+  if is_short and period > 1 { return none }
+  summer_time = if day >= 10 { 1h } else { 0s }
+  starts = at(day_of_march(day), "08:00") + 1m * [0, 60, 140][period - 1] - summer_time
+  Slot { date: march(day_of_march(day)), starts, ends: starts + if is_short { 30m } else { 50m } }
+}
+
+type Model {
+  now: Moment = at(1, "05:00"),
+  ranking: List<Site> = Site.all.map(site => site),
+  closed: Set<(Site, Int)> = Set(),
+  travel: Map<(Site, Site), (Int, Moment)> = Map(),
+  // The first and last days, and any cancellation.
+  bookings: Map<Text, (Int, Int, Moment?)> = Map(),
+  ids: Set<Text> = Set(),
+}
+
+// Lives through the term, as the school would, and returns each open day with its turn.
+fn Model.open_days(self, site: Site) -> List<(Int, Int)> {
+  var days = List<(Int, Int)>(), turn = 0
+  for day in 0..20 {
+    is_closed = @closed.has((site, day))
+    if not is_closed { days.push((day, turn)) }
+    if not (is_closed and site.slides) { turn += 1 }
+  }
+
+  days
+}
+
+fn Model.slot(self, site: Site, place: Place) -> Slot? {
+  days = @open_days(site)
+  (day, _) = try days.first_where(it => it.1 == place.turn)
+  bell_times(site, day, place.period)
+}
+
+fn Model.home(self, lesson: Lesson) -> Slot? {
+  slot = try @slot(site_of(lesson), lesson.home)
+  (first, last, cancelled) = @bookings[lesson.booking]
+  if cancelled is some(moment) and slot.starts > moment { return none }
+  if day_of_march(first) <= slot.date.day <= day_of_march(last) { slot } else { none }
+}
+
+// Where a lesson that has a time ought to be.
+fn Model.due(self, lesson: Lesson) -> Slot? {
+  if lesson.status is :rebooked(place, _) { @slot(site_of(lesson), place) } else { @home(lesson) }
+}
+
+fn Model.clashes(self, site: Site, slot: Slot, other: Lesson) -> Bool {
+  taken = other.status.slot() else return false
+  (minutes, since) = @travel.get((site, site_of(other))) else (0, @now)
+  later_start = max(slot.starts, taken.starts)
+  later_start - min(slot.ends, taken.ends) < if later_start > since { 1m * minutes } else { 0s }
+}
+
+fn Model.is_free(self, site: Site, slot: Slot, lessons: [Lesson]) -> Bool {
+  slot.starts > @now and not lessons.any(other => @clashes(site, slot, other))
+}
+
+fn Model.rank(self, lesson: Lesson) -> Int { @ranking.find(site_of(lesson)) else panic("unranked") }
+
+fn Model.set_travel(edit self, edit planner: Planner, a: Site, b: Site, minutes: u8) {
+  planner.set_travel(a.name, b.name, minutes, @now)
+  for key in [(a, b), (b, a)] { @travel[key] = (minutes, @now) }
+}
+
+fn Model.book(edit self, edit planner: Planner, site: Site, first: Int, period: Bell, last: Int) {
+  id = "booking {@bookings.size}"
+  @bookings[id] = (first, last, none)
+  free = @open_days(site).filter(((day, turn)) => {
+    first <= day <= last
+      and site.day_name(turn) == site.day_name(first)
+      and bell_times(site, day, period) is some(slot)
+      and @is_free(site, slot, planner.timetable.lessons)
+  })
+
+  (from, until) = (march(day_of_march(first)), march(day_of_march(last)))
+  cycle_day = site.day_name(first)
+  booking = Booking { id, school: site.name, title: "Art", cycle_day, period, from, until }
+  if free.is_empty() {
+    expect planner.book(booking, true, @now) fails _
+  } else {
+    planner.book(booking, true, @now)
+  }
+
+  for (_, turn) in free { @ids.add("{id}-{turn + 1}") }
+}
+
+fn Model.rebook(self, edit planner: Planner, lesson: Lesson, day: Int, period: Bell) {
+  site = site_of(lesson)
+  var free = List<Slot>()
+  for (open_day, _) in @open_days(site) {
+    for bell in 1..=3 {
+      slot = bell_times(site, open_day, bell) else continue
+      if @is_free(site, slot, planner.timetable.lessons) { free.push(slot) }
+    }
+  }
+
+  expect planner.offers(lesson.school, lesson.id, none, 100, @now).map(it => it.slot) == free
+  date = march(day_of_march(day))
+  if bell_times(site, day, period) is some(slot) and free.has(slot) {
+    expect planner.rebook(lesson.school, lesson.id, date, period, @now).status.slot() == slot
+  }
+
+  expect planner.rebook(lesson.school, lesson.id, date, period, @now) fails _
+}
+
+fn Model.take_step(edit self, edit planner: Planner, step: Step) {
+  lessons = copy planner.timetable.lessons
+  match step {
+    :book(site, day, period, is_short) => {
+      @book(edit planner, site, day, period, if is_short { day + 3 } else { 19 })
+    }
+    :close(site, day) => {
+      planner.set_closed(site.name, march(day_of_march(day)), true, @now)
+      @closed.add((site, day))
+    }
+    :reopen(site, day) => {
+      planner.set_closed(site.name, march(day_of_march(day)), false, @now)
+      @closed.retain(it => it != (site, day))
+    }
+    :rebook(choice, day, period) => {
+      owed = lessons.filter(it => it.status is :owed(_, _))
+      if not owed.is_empty() {
+        @rebook(edit planner, owed[Int(choice) % owed.size], day, period)
+      }
+    }
+    :cancel(choice) => if not lessons.is_empty() {
+      Lesson { school, booking, .. } = lessons[Int(choice) % lessons.size]
+      planner.cancel(school, booking, @now)
+      @bookings[booking].2 = @bookings[booking].2 else @now
+      for it in lessons {
+        if it.booking == booking and it.status is :confirmed(slot) and slot.starts > @now {
+          _ = @ids.swap_remove(it.id)
+        }
+      }
+    }
+    :set_travel(a, b, minutes) => if a != b { @set_travel(edit planner, a, b, minutes) }
+    :put_first(site) => {
+      @ranking = [site] + @ranking.filter(it => it != site)
+      planner.set_priorities(@ranking.map(it => copy it.name))
+    }
+    :wait(tens) => @now += 10m * Int(tens)
+  }
+}
+
+fn Model.check(self, before: [Lesson], lessons: [Lesson]) {
+  expect lessons.size == @ids.size and Set.of(lessons.map(it => it.id)) == @ids
+  for index, lesson in lessons {
+    site = site_of(lesson)
+    earlier = before.first_where(it => it.id == lesson.id)
+    had = earlier?.status.slot()
+    if lesson.status.slot() is some(slot) {
+      expect @due(lesson) == slot
+      expect slot == had or slot.starts > @now
+      expect not lessons[..index].any(other => @clashes(site, slot, other))
+      continue
+    }
+
+    // An owed lesson can't have its own period.
+    expect not (@home(lesson) is some(home) and @is_free(site, home, lessons))
+
+    // One that has just lost a time that it could have had gave way to a lesson with a better
+    // right.
+    if earlier is some(was) and had is not none and @due(was) is some(wanted) {
+      expect wanted != had or wanted.starts > @now
+      if wanted.starts <= @now { continue }
+      :owed(:clash(clash), _) = lesson.status else panic("it's owed for the wrong reason")
+      winner = lessons.first_where(it => it.id == clash.with_lesson) else panic("no winner")
+      expect clash.wanted == wanted and @clashes(site, wanted, winner)
+      expect @rank(winner) <= @rank(lesson) or winner.status.listed_at().starts <= @now
+    }
+  }
+}
+
+test "any steps keep the rules" (steps: List<Step>) {
+  set_time_limit(5m)
+  var planner = Planner(), model = Model {}
+  for site in Site.all {
+    more = if site is :birch { short_wednesdays } else { "" }
+    planner.add_school(
+      School(site.name, described(site.cycle, if site.slides { "slide" } else { "skip" }, more))
+    )
+    for other in Site.all[..Int(site)] { model.set_travel(edit planner, site, other, 20) }
+  }
+
+  // A busy start, so that most closures cause clashes.
+  opening: List<Step> = [
+    :book(:alder, 0, 1, false),
+    :book(:aspen, 1, 1, false),
+    :book(:birch, 1, 2, false),
+    :book(:cedar, 3, 3, false),
+    :book(:birch, 2, 3, false),
+    :book(:birch, 4, 3, true),
+  ]
+
+  for step in opening + steps {
+    before = copy planner.timetable.lessons
+    model.take_step(edit planner, step)
+    model.check(before, planner.timetable.lessons)
+  }
+}
