@@ -209,8 +209,7 @@ fn Model.check(self, before: [Lesson], lessons: [Lesson]) {
   }
 }
 
-test "any steps keep the rules" (steps: List<Step>) {
-  set_time_limit(5m)
+fn run(steps: List<Step>) {
   var planner = Planner(), model = Model {}
   for site in Site.all {
     more = if site is :birch { short_wednesdays } else { "" }
@@ -235,4 +234,27 @@ test "any steps keep the rules" (steps: List<Step>) {
     model.take_step(edit planner, step)
     model.check(before, planner.timetable.lessons)
   }
+}
+
+test "any steps keep the rules" (steps: List<Step>) {
+  set_time_limit(5m)
+  run(steps)
+}
+
+// Generated steps seldom meet a lesson that's under way, so this tries every late change to the
+// first days of the term, at each point of a school morning.
+test "a closure that's entered late, and then taken back, keeps the rules" {
+  set_time_limit(5m)
+  (site, day) = (each(Site.all), each(0..4))
+  steps: List<Step> = [
+    :put_first(each(Site.alder, Site.birch)),
+    :wait(144),
+    :wait(each(0, 144)),
+    :wait(each(0, 19, 25, 33)),
+    :close(site, day),
+    :wait(6),
+    :reopen(site, day),
+  ]
+
+  run(steps)
 }
