@@ -1,16 +1,22 @@
-// Tries the built server, with real sockets and files. Its path is in PROGRAM, and its address in
+// Tries the built server with the largest planner that the limits allow: 50 schools that meet for
+// 20 periods on each of 400 days, and 5,000 lessons. Its path is in PROGRAM, and its address in
 // URL.
+import error
 import exec
 import json { Json }
 import settings
+import time { Date }
 import unix
 import web
 
 data Login is Json { name: Text, password: Text }
 data Joined is Json { token: Text }
-data Named is Json { name: Text }
-
-const alder = `{"name":"Alder","time_zone":"UTC","first_day":"2027-03-01","last_day":"2027-03-26","cycle":{"kind":"weekly"},"on_closure":"skip","bells":[]}`
+data Made is Json { id: Text }
+data Lesson is Json { id: Text, status: Text }
+data Lessons is Json { lessons: List<Lesson> }
+data Report is Json { moved: List<Lesson>, displaced: List<Lesson>, restored: List<Lesson> }
+data Offer is Json { date: Date, period: Int }
+data Offers is Json { offers: List<Offer> }
 
 // Starts the server, and waits until it says that it's ready.
 fn start() -> exec.Child {
@@ -21,18 +27,94 @@ fn start() -> exec.Child {
   server
 }
 
+fn check(holds: Bool, what: Str) {
+  if not holds { panic("it isn't so that {what}") }
+}
+
+// The term is in the year after next, so all of it is still to come.
+fn term_day(number: Int) -> Date {
+  first = Date.of(time.date(Clock.now()).year + 2, 1, 1) else panic("that's a date")
+  first.plus_days(number) else panic("that's a date")
+}
+
+fn add_school(api: web.Client, number: Int) -> Text {
+  bells = List.filled_by(20, hour => {
+    "\{\"period\":{hour},\"starts\":\"{hour.zero_pad(2)}:00\",\"ends\":\"{hour.zero_pad(2)}:30\"}"
+  })
+
+  body: Text = """
+    \{"name":"School {number}","time_zone":"Asia/Tokyo","on_closure":"slide",
+    "first_day":"{term_day(0)}","last_day":"{term_day(399)}",
+    "weekdays":["monday","tuesday","wednesday","thursday","friday","saturday","sunday"],
+    "cycle":\{"kind":"rotating","days":["A","B"]},"bells":[{bells.join(",")}]}
+    """
+
+  api.post_json<Made>("/schools", body).id
+}
+
+fn book(api: web.Client, school: Str, cycle_day: Str, period: Int, last_day: Int) {
+  body = json.object()
+    .put("title", "x".repeat(200))
+    .put("cycle_day", cycle_day)
+    .put("period", period)
+    .put("from", term_day(0))
+    .put("until", term_day(last_day))
+
+  _ = api.post_json<Made>("/schools/{school}/bookings", body.finish())
+}
+
+fn change(api: web.Client, method: Str, school: Str, day: Int) -> Report {
+  response = api.request("/schools/{school}/closures/{term_day(day)}", web.Request { method })
+  json.decode<Report>(response.body)
+}
+
 fn main() {
   url = settings.url("URL") else panic("URL isn't set")
   var api = web.Client { site: web.site(url) }, server = start()
   login = Login { name: "ann", password: "a long password" }
   token = api.post_json<Joined>("/join", json.encode(login)).token
   api.auth = web.bearer_from_secret(copy token, url)
-  school = api.post_json<Named>("/schools", alder)
-  if school.name != "Alder" { panic("the school has the wrong name") }
+
+  var schools = List<Text>()
+  for number in 0..50 { schools.push(add_school(api, number)) }
+  _ = add_school(api, 50) catch error.Error(e) {
+    check(e.code == "409", "a 51st school gets 409")
+    ""
+  }
+
+  check(
+    json.parse(api.get("/schools").body).at("schools").items().count() == 50,
+    "there are 50 schools",
+  )
+
+  // The first school has 13 periods on Day A, and the second has the first 12 of them on Day B.
+  (first, second) = (schools[0], schools[1])
+  trip = json.object().put("from", first).put("to", second).put("minutes", 30).finish()
+  _ = api.request("/travel", web.Request { method: "PUT", body: :json(trip) })
+  for period in 0..13 { book(api, first, "A", period, 399) }
+  for period in 0..12 { book(api, second, "B", period, 399) }
+  book(api, first, "A", 19, 0) catch error.Error(e) {
+    check(e.code == "409", "a 5,001st lesson gets 409")
+  }
+
+  check(api.get_json<Lessons>("/lessons").lessons.size == 5_000, "there are 5,000 lessons")
+
+  // One snow day moves all of the first school's lessons onto the second's.
+  report = change(api, "PUT", first, 0)
+  check(report.moved.size == 2_600 and report.displaced.size == 2_400, "they all clash")
+  lesson = report.displaced[0].id
+  offers = api.get_json<Offers>("/schools/{second}/lessons/{lesson}/offers?limit=100").offers
+  check(offers.size == 100, "there are 100 offers")
+  _ = api.post_json<Lesson>("/schools/{second}/lessons/{lesson}/rebook", json.encode(offers[14]))
+  saved = api.get_json<Lessons>("/lessons").lessons
+
+  // It's all really on the disk.
+  _ = exec.stop(server, :kill, 0s)
+  server = start()
+  check(api.get_json<Lessons>("/lessons").lessons == saved, "the lessons outlast a kill")
+  check(change(api, "DELETE", first, 0).restored.size == 2_399, "the owed lessons come back")
 
   // On Windows, :term is a kill.
   stopped = exec.stop(server, :term, 10s)
-  if stopped is not :exited(0) and Process.system() is not :windows {
-    panic("the server didn't stop cleanly")
-  }
+  check(stopped is :exited(0) or Process.system() is :windows, "the server stops cleanly")
 }
