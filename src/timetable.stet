@@ -17,10 +17,12 @@ pub Timetable is store.Row
 
 pub fn Timetable.new(take travel: Travel = Travel()) -> Timetable { Timetable { travel } }
 
+// The store runs this on every pair of lessons, so it asks `is_in_time`, which is proved to agree
+// with `gap_needed` and seldom has to look a journey up.
 spec fn can_teach_both(travel: Travel, a: Lesson, b: Lesson) -> Bool {
   match (a.status.slot(), b.status.slot()) {
-    (some(x), some(y)) => y.starts - x.ends >= travel.gap_needed(a.school, b.school, y.starts)
-      or x.starts - y.ends >= travel.gap_needed(b.school, a.school, x.starts)
+    (some(x), some(y)) => travel.is_in_time(a.school, x.ends, b.school, y.starts)
+      or travel.is_in_time(b.school, y.ends, a.school, x.starts)
     else => true
   }
 }
