@@ -85,3 +85,15 @@ test "an early dismissal keeps the lesson that's under way, and the later ones a
     expect listing(ann.get("/lessons")) == "1/1 1/2:no_such_period"
   })
 }
+
+test "a lesson that slides from one booking's dates into the next one's doesn't cover that day" {
+  with_server(() => {
+    ann = sign_up("ann")
+    alder = add_school(ann, "Alder", alternating, "slide")
+    expect book(ann, alder, "A", 1, until: 3).status() == 201
+    expect book(ann, alder, "A", 1, from: 4, until: 8).status() == 201
+    closed = ann.put("/schools/{alder}/closures/2027-03-02", "")
+    expect listing(closed, "displaced") == "3/1:outside_booking"
+    expect closed.json_at("uncovered.0.uncovered") == `["2027-03-04"]`
+  })
+}

@@ -61,11 +61,13 @@ pub fn booking_views(
   now: Moment,
 ) -> List<BookingView> {
   days = planner.school(school).open_days()
-  booked = Set.of(planner.timetable.lessons.filter(it => it.school == school).map(it => it.home))
+  lessons = planner.timetable.lessons.filter(it => it.school == school)
+  homes = Set.of(lessons.map(it => (it.booking, it.home)))
+  confirmed = Set.of(lessons.filter(it => it.status is :confirmed(_)).map(it => it.home))
   bookings.map(booking => {
     Booking { id, title, cycle_day, period, from, until, cancelled_at, .. } = booking
     uncovered = booking.periods_to_come(days, now).filter_map(((place, slot)) => {
-      if booked.has(place) { none } else { slot.date }
+      if homes.has((id, place)) or confirmed.has(place) { none } else { slot.date }
     })
 
     BookingView { id, title, cycle_day, period, from, until, cancelled_at, uncovered }
