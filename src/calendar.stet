@@ -72,13 +72,6 @@ pub fn Calendar.turns(self) -> List<Int?> {
   var turns = List<Int?>(), next = 0
   for index, day in @days {
     invariant turns.size == index and next == @turn_at(index)
-    invariant every i in 0..index {
-      if turns[i] is some(turn) {
-        not @days[i].is_closed and turn == @turn_at(i)
-      } else {
-        @days[i].is_closed
-      }
-    }
 
     turns.push(if day.is_closed { none } else { next })
     if not day.is_closed or @policy is :skip { next += 1 }

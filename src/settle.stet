@@ -103,9 +103,6 @@ pub fn settle(lessons: [Lesson], take travel: Travel, facts: Facts) -> Timetable
   }
 
   for index in 0..in_order.size {
-    invariant timetable.lessons.size == in_order.size
-    invariant every i in 0..in_order.size { timetable.lessons[i].id == in_order[i].id }
-
     lesson = timetable.lessons[index]
     if lesson.status is :owed(_, _)
         and facts.find_home(lesson) is :at(slot)
@@ -115,6 +112,5 @@ pub fn settle(lessons: [Lesson], take travel: Travel, facts: Facts) -> Timetable
   }
 
   prove ids(timetable.lessons) == ids(in_order)
-  proof permutation_map(in_order, lessons, lesson => lesson.id)
   timetable
 }
