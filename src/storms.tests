@@ -1,0 +1,144 @@
+// Scenes in which changes at several schools compete for the teacher.
+import json
+import server/scenarios { Reply, TestClient }
+import ./helpers { book, listing, put_priorities, put_travel, replace_lesson, sign_up, with_server }
+import ./samples { alternating, march, school_json, six_days, weekly }
+import ./views { LessonView }
+
+with scenarios
+
+// A teacher and their schools' ids, in order of priority.
+type Town { ann: TestClient, alder: Text, birch: Text, cedar: Text }
+
+// Its second period is from 09:30 to 10:20.
+fn open_school(teacher: TestClient, name: Str, cycle: Str, policy: Str) -> Text {
+  body = school_json(name, cycle, policy).replace("09:00", "09:30").replace("09:50", "10:20")
+  teacher.post("/schools", body).text_at("id")
+}
+
+// Alder has Physics on the 1st and the 3rd, Birch has Music on the 4th, and Cedar has Art on the
+// 5th, all in the first period. Every journey takes 20 minutes.
+fn Town.new(physics_from: Int = 1, art_period: Int = 1) -> Town {
+  ann = sign_up("ann")
+  alder = open_school(ann, "Alder", alternating, "slide")
+  birch = open_school(ann, "Birch", six_days, "slide")
+  cedar = open_school(ann, "Cedar", weekly, "skip")
+  expect put_travel(ann, alder, birch, 20).status() == 200
+  expect put_travel(ann, alder, cedar, 20).status() == 200
+  expect put_travel(ann, birch, cedar, 20).status() == 200
+  expect book(ann, alder, "A", 1, physics_from, physics_from + 3).status() == 201
+  expect book(ann, birch, "4", 1, until: 9, title: "Music").status() == 201
+  expect book(ann, cedar, "friday", art_period, until: 5, title: "Art").status() == 201
+  Town { ann, alder, birch, cedar }
+}
+
+fn Town.close(self, school: Str, day: Int) -> Reply {
+  @ann.put("/schools/{school}/closures/{march(day)}", "")
+}
+
+fn Town.reopen(self, school: Str, day: Int) -> Reply {
+  @ann.delete("/schools/{school}/closures/{march(day)}")
+}
+
+fn Town.rank(self, schools: List<Text>) { expect put_priorities(@ann, schools).status() == 204 }
+
+fn lessons_in(reply: Reply, field: Str) -> List<LessonView> {
+  json.decode<List<LessonView>>(reply.json_at(field))
+}
+
+fn titles(reply: Reply, field: Str) -> Text {
+  lessons_in(reply, field).map(it => it.title).join(" ")
+}
+
+// The lessons with this title, as `samples.summary` writes them. A clash goes on to say which day
+// was wanted, and what it gave way to.
+fn Town.show(self, title: Str) -> Text {
+  all = lessons_in(@ann.get("/lessons"), "lessons")
+  words = all.filter(it => it.title == title).map(lesson => {
+    summary = samples.summary([lesson])
+    wanted = lesson.owed?.wanted else return summary
+    winner = all.first_where(it => it.id == lesson.owed?.gave_way_to) else panic("no winner")
+    "{summary}, {winner.title} has {wanted.date.day}"
+  })
+
+  words.join(" ")
+}
+
+test "a storm at two schools ends the same whichever is first, and reopening undoes it" {
+  with_server(() => {
+    town = Town()
+    if each(true, false) {
+      _ = town.close(town.alder, 2)
+      second = town.close(town.birch, 2)
+      expect titles(second, "restored") == "Music" and titles(second, "displaced") == "Art"
+    } else {
+      for school in [town.birch, town.alder] { _ = town.close(school, 2) }
+    }
+
+    expect town.show("Physics") == "1/1 4/1" and town.show("Music") == "5/1"
+    expect town.show("Art") == "5/1:clash, Music has 5"
+
+    for school in each([town.alder, town.birch], [town.birch, town.alder]) {
+      _ = town.reopen(school, 2)
+    }
+
+    expect town.show("Physics") == "1/1 3/1"
+    expect town.show("Music") == "4/1" and town.show("Art") == "5/1"
+  })
+}
+
+test "when the winner of a clash slides off, the loser takes its period from a lower school" {
+  with_server(() => {
+    town = Town(physics_from: 5, art_period: 2)
+    expect put_travel(town.ann, town.birch, town.cedar, 45).status() == 200
+    if each(true, false) {
+      _ = town.close(town.birch, 2)
+      expect town.show("Music") == "4/1:clash, Physics has 5" and town.show("Art") == "5/2"
+      _ = town.close(town.alder, 2)
+    } else {
+      for school in [town.alder, town.birch] { _ = town.close(school, 2) }
+    }
+
+    expect town.show("Physics") == "8/1" and town.show("Music") == "5/1"
+    expect town.show("Art") == "5/2:clash, Music has 5"
+  })
+}
+
+// Alder books Art's period while Cedar is closed, and then Cedar reopens.
+fn Town.book_over_art(self) {
+  _ = @close(@cedar, 5)
+  expect book(@ann, @alder, "A", 1, 5, 5, title: "Chemistry").status() == 201
+  expect @show("Art") == "5/1:closed"
+  _ = @reopen(@cedar, 5)
+}
+
+test "a school that reopens takes its period back from a lower one" {
+  with_server(() => {
+    town = Town()
+    town.rank([town.cedar, town.alder, town.birch])
+    town.book_over_art()
+    expect town.show("Art") == "5/1" and town.show("Chemistry") == "5/1:clash, Art has 5"
+  })
+}
+
+test "new priorities don't reopen a clash at the next closure" {
+  with_server(() => {
+    town = Town()
+    _ = town.close(town.alder, 2)
+    town.rank([town.birch, town.alder, town.cedar])
+    reply = town.close(town.cedar, 10)
+    expect ["moved", "displaced", "restored"].all(field => listing(reply, field) == "")
+    expect town.show("Physics") == "1/1 4/1" and town.show("Music") == "4/1:clash, Physics has 4"
+  })
+}
+
+test "a rebooked lesson keeps its replacement, though it could take its own period" {
+  with_server(() => {
+    town = Town()
+    music = town.close(town.alder, 2).text_at("displaced.0.id")
+    expect replace_lesson(town.ann, town.birch, music, 4, 2).status() == 200
+    _ = town.close(town.birch, 2)
+    expect town.show("Music") == "5/2*" and town.show("Art") == "5/1"
+    expect listing(town.ann.get("/lessons?status=owed")) == ""
+  })
+}
