@@ -1,5 +1,8 @@
 // Takes generated steps on a planner, and checks the rules in NOTES.md after each one. The model
 // works out days and times by itself, in plain numbers, and calls nothing of the code's for that.
+import json
+import random
+import ./bells { Schedule }
 import ./planner { Planner }
 import ./samples { alternating, at, described, march, short_wednesdays, six_days, weekly }
 
@@ -18,6 +21,7 @@ type Step =
   | book(Site, DayNumber, Bell, is_short: Bool)
   | close(Site, DayNumber)
   | reopen(Site, DayNumber)
+  | start_late(Site, DayNumber)
   | rebook(u8, DayNumber, Bell)
   | cancel(u8)
   | set_travel(Site, Site, u8)
@@ -33,23 +37,32 @@ fn Site.day_name(self, turn: Int) -> Text {
 
 fn site_of(lesson: Lesson) -> Site { Site.from_name(lesson.school) else panic("not a site") }
 
-// Birch has one short period on Wednesdays.
-fn bell_times(site: Site, day: Int, period: Int) -> Slot? {
-  is_short = site is :birch and day % 5 == 2
-  if is_short and period > 1 { return none }
-  summer_time = if day >= 10 { 1h } else { 0s }
-  starts = at(day_of_march(day), "08:00") + 1m * [0, 60, 140][period - 1] - summer_time
-  Slot { date: march(day_of_march(day)), starts, ends: starts + if is_short { 30m } else { 50m } }
-}
+const late_bells = `[{"period":1,"starts":"08:30","ends":"09:20"},{"period":2,"starts":"09:30","ends":"10:20"},{"period":3,"starts":"10:50","ends":"11:40"}]`
+
+// A clash that's been decided: the loser's own period, and the time that the winner has.
+data Decision { loser: Text, wanted: Slot, winner: Text, taken: Slot }
 
 type Model {
   now: Moment = at(1, "05:00"),
   ranking: List<Site> = Site.all.map(site => site),
   closed: Set<(Site, Int)> = Set(),
+  late_starts: Set<(Site, Int)> = Set(),
   travel: Map<(Site, Site), (Int, Moment)> = Map(),
   // The first and last days, and any cancellation.
   bookings: Map<Text, (Int, Int, Moment?)> = Map(),
   ids: Set<Text> = Set(),
+  decisions: List<Decision> = [],
+}
+
+// Birch has one short period on Wednesdays. A late start has all three, half an hour later.
+fn Model.bell_times(self, site: Site, day: Int, period: Int) -> Slot? {
+  is_late = @late_starts.has((site, day))
+  is_short = site is :birch and day % 5 == 2 and not is_late
+  if is_short and period > 1 { return none }
+  summer_time = if day >= 10 { 1h } else { 0s }
+  first_bell = at(day_of_march(day), if is_late { "08:30" } else { "08:00" })
+  starts = first_bell + 1m * [0, 60, 140][period - 1] - summer_time
+  Slot { date: march(day_of_march(day)), starts, ends: starts + if is_short { 30m } else { 50m } }
 }
 
 // Lives through the term, as the school would, and returns each open day with its turn.
@@ -67,7 +80,7 @@ fn Model.open_days(self, site: Site) -> List<(Int, Int)> {
 fn Model.slot(self, site: Site, place: Place) -> Slot? {
   days = @open_days(site)
   (day, _) = try days.first_where(it => it.1 == place.turn)
-  bell_times(site, day, place.period)
+  @bell_times(site, day, place.period)
 }
 
 fn Model.home(self, lesson: Lesson) -> Slot? {
@@ -82,11 +95,14 @@ fn Model.due(self, lesson: Lesson) -> Slot? {
   if lesson.status is :rebooked(place, _) { @slot(site_of(lesson), place) } else { @home(lesson) }
 }
 
-fn Model.clashes(self, site: Site, slot: Slot, other: Lesson) -> Bool {
-  taken = other.status.slot() else return false
-  (minutes, since) = @travel.get((site, site_of(other))) else (0, @now)
+fn Model.too_close(self, site: Site, slot: Slot, other_site: Site, taken: Slot) -> Bool {
+  (minutes, since) = @travel.get((site, other_site)) else (0, @now)
   later_start = max(slot.starts, taken.starts)
   later_start - min(slot.ends, taken.ends) < if later_start > since { 1m * minutes } else { 0s }
+}
+
+fn Model.clashes(self, site: Site, slot: Slot, other: Lesson) -> Bool {
+  other.status.slot() is some(taken) and @too_close(site, slot, site_of(other), taken)
 }
 
 fn Model.is_free(self, site: Site, slot: Slot, lessons: [Lesson]) -> Bool {
@@ -94,6 +110,32 @@ fn Model.is_free(self, site: Site, slot: Slot, lessons: [Lesson]) -> Bool {
 }
 
 fn Model.rank(self, lesson: Lesson) -> Int { @ranking.find(site_of(lesson)) else panic("unranked") }
+
+// Whether `other` has a time that keeps the lesson from this one, and the better right to it.
+fn Model.beats(self, other: Lesson, lesson: Lesson, wanted: Slot) -> Bool {
+  taken = other.status.slot() else return false
+  @clashes(site_of(lesson), wanted, other)
+    and (taken.starts <= @now
+      or @rank(other) <= @rank(lesson)
+      or @decisions.has(Decision { loser: lesson.id, wanted, winner: other.id, taken }))
+}
+
+// Returns the clashes that stand after a change. Each owed lesson has lost to all that beat it, and
+// one that has a replacement has still lost to those that it lost to before.
+fn Model.decide(self, lessons: [Lesson]) -> List<Decision> {
+  var decisions = List<Decision>()
+  for lesson in lessons {
+    wanted = @home(lesson) else continue
+    if lesson.status is :confirmed(_) or wanted.starts <= @now { continue }
+    for other in lessons.filter(it => @beats(it, lesson, wanted)) {
+      taken = other.status.listed_at()
+      decision = Decision { loser: lesson.id, wanted, winner: other.id, taken }
+      if lesson.status is :owed(_, _) or @decisions.has(decision) { decisions.push(decision) }
+    }
+  }
+
+  decisions
+}
 
 fn Model.set_travel(edit self, edit planner: Planner, a: Site, b: Site, minutes: u8) {
   planner.set_travel(a.name, b.name, minutes, @now)
@@ -106,7 +148,7 @@ fn Model.book(edit self, edit planner: Planner, site: Site, first: Int, period: 
   free = @open_days(site).filter(((day, turn)) => {
     first <= day <= last
       and site.day_name(turn) == site.day_name(first)
-      and bell_times(site, day, period) is some(slot)
+      and @bell_times(site, day, period) is some(slot)
       and @is_free(site, slot, planner.timetable.lessons)
   })
 
@@ -127,21 +169,22 @@ fn Model.rebook(self, edit planner: Planner, lesson: Lesson, day: Int, period: B
   var free = List<Slot>()
   for (open_day, _) in @open_days(site) {
     for bell in 1..=3 {
-      slot = bell_times(site, open_day, bell) else continue
+      slot = @bell_times(site, open_day, bell) else continue
       if @is_free(site, slot, planner.timetable.lessons) { free.push(slot) }
     }
   }
 
   expect planner.offers(lesson.school, lesson.id, none, 100, @now).map(it => it.slot) == free
   date = march(day_of_march(day))
-  if bell_times(site, day, period) is some(slot) and free.has(slot) {
+  if @bell_times(site, day, period) is some(slot) and free.has(slot) {
     expect planner.rebook(lesson.school, lesson.id, date, period, @now).status.slot() == slot
   }
 
   expect planner.rebook(lesson.school, lesson.id, date, period, @now) fails _
 }
 
-fn Model.take_step(edit self, edit planner: Planner, step: Step) {
+// Returns whether the step was a change that may move lessons.
+fn Model.take_step(edit self, edit planner: Planner, step: Step) -> Bool {
   lessons = copy planner.timetable.lessons
   match step {
     :book(site, day, period, is_short) => {
@@ -154,6 +197,15 @@ fn Model.take_step(edit self, edit planner: Planner, step: Step) {
     :reopen(site, day) => {
       planner.set_closed(site.name, march(day_of_march(day)), false, @now)
       @closed.retain(it => it != (site, day))
+    }
+    :start_late(site, day) => {
+      planner.set_bells(
+        site.name,
+        march(day_of_march(day)),
+        json.decode<Schedule>(late_bells),
+        @now,
+      )
+      @late_starts.add((site, day))
     }
     :rebook(choice, day, period) => {
       owed = lessons.filter(it => it.status is :owed(_, _))
@@ -178,6 +230,13 @@ fn Model.take_step(edit self, edit planner: Planner, step: Step) {
     }
     :wait(tens) => @now += 10m * Int(tens)
   }
+
+  match step {
+    :close(_, _) | :reopen(_, _) | :start_late(_, _) => true
+    :cancel(_) => not lessons.is_empty()
+    :set_travel(a, b, _) => a != b
+    :book(_, _, _, _) | :rebook(_, _, _) | :put_first(_) | :wait(_) => false
+  }
 }
 
 fn Model.check(self, before: [Lesson], lessons: [Lesson]) {
@@ -190,11 +249,21 @@ fn Model.check(self, before: [Lesson], lessons: [Lesson]) {
       expect @due(lesson) == slot
       expect slot == had or slot.starts > @now
       expect not lessons[..index].any(other => @clashes(site, slot, other))
+
+      // It only leaves a replacement that it can't keep.
+      if earlier is some(was) and was.status is :rebooked(_, _) and lesson.status is :confirmed(_) {
+        if @due(was) is some(wanted) and wanted.starts > @now {
+          expect lessons.any(other => other.id != lesson.id and @beats(other, lesson, wanted))
+        }
+      }
+
       continue
     }
 
-    // An owed lesson can't have its own period.
-    expect not (@home(lesson) is some(home) and @is_free(site, home, lessons))
+    // An owed lesson is only kept from its own period by one with a better right.
+    if @home(lesson) is some(home) and home.starts > @now {
+      expect lessons.any(other => @beats(other, lesson, home))
+    }
 
     // One that has just lost a time that it could have had gave way to a lesson with a better
     // right.
@@ -202,14 +271,51 @@ fn Model.check(self, before: [Lesson], lessons: [Lesson]) {
       expect wanted != had or wanted.starts > @now
       if wanted.starts <= @now { continue }
       :owed(:clash(clash), _) = lesson.status else panic("it's owed for the wrong reason")
-      winner = lessons.first_where(it => it.id == clash.with_lesson) else panic("no winner")
+      winner = with_id(lessons, clash.with_lesson)
       expect clash.wanted == wanted and @clashes(site, wanted, winner)
       expect @rank(winner) <= @rank(lesson) or winner.status.listed_at().starts <= @now
+      expect winner.school != lesson.school or with_id(before, winner.id).status is not :owed(_, _)
     }
   }
 }
 
-fn run(steps: List<Step>) {
+fn with_id(lessons: [Lesson], id: Str) -> Lesson {
+  lessons.first_where(it => it.id == id) else panic("no such lesson")
+}
+
+// A loser only gets the period of a clash that stands if a third lesson could displace the winner.
+fn Model.check_decisions(self, before: [Lesson], lessons: [Lesson]) {
+  for decision in @decisions {
+    (loser, winner) = (with_id(lessons, decision.loser), with_id(before, decision.winner))
+    if loser.status != :confirmed(decision.wanted) or not @ids.has(winner.id) { continue }
+    if @due(winner) != decision.taken { continue }
+    if not @clashes(site_of(loser), decision.wanted, winner) { continue }
+    expect before.any(third => {
+      third.id != loser.id
+        and @rank(third) < @rank(winner)
+        and [@due(third), @home(third)].any(
+          it => it is some(slot) and @clashes(site_of(third), slot, winner)
+        )
+    })
+  }
+}
+
+fn Model.step_and_check(edit self, edit planner: Planner, step: Step) {
+  before = copy planner.timetable.lessons
+  is_change = @take_step(edit planner, step)
+  lessons = planner.timetable.lessons
+  @check(before, lessons)
+  @check_decisions(before, lessons)
+  if is_change {
+    @decisions = @decide(lessons)
+  } else {
+    expect before.all(
+      it => lessons.has(it) or (step is :rebook(_, _, _) and it.status is :owed(_, _))
+    )
+  }
+}
+
+fn run(steps: List<Step>) -> (Planner, Model) {
   var planner = Planner(), model = Model {}
   for site in Site.all {
     more = if site is :birch { short_wednesdays } else { "" }
@@ -229,16 +335,64 @@ fn run(steps: List<Step>) {
     :book(:birch, 4, 3, true),
   ]
 
-  for step in opening + steps {
-    before = copy planner.timetable.lessons
-    model.take_step(edit planner, step)
-    model.check(before, planner.timetable.lessons)
-  }
+  for step in opening + steps { model.step_and_check(edit planner, step) }
+  (planner, model)
 }
 
 test "any steps keep the rules" (steps: List<Step>) {
   set_time_limit(5m)
-  run(steps)
+  _ = run(steps)
+}
+
+// Generated steps are few and far apart, so these crowd many into the first week.
+fn crowded_steps(seed: u64) -> List<Step> {
+  var rng = random.new(seed), steps = List<Step>()
+  for _ in 0..60 {
+    (site, other) = (Site.all[rng.below(4)], Site.all[rng.below(4)])
+    (day, period, choice) = (rng.below(5), 1 + rng.below(3), u8(rng.below(100)))
+    steps.push(match rng.below(20) {
+      0..=4 => :book(site, day, period, choice < 80)
+      5..=8 => :close(site, day)
+      9..=11 => :reopen(site, day)
+      12 => :start_late(site, day)
+      13 | 14 => :rebook(choice, day, period)
+      15 | 16 => :set_travel(site, other, choice)
+      17 | 18 => :put_first(site)
+      else => if choice < 50 { :cancel(choice) } else { :wait(choice) }
+    })
+  }
+
+  steps
+}
+
+test "a crowded week keeps the rules" (seed: u64) {
+  set_time_limit(5m)
+  _ = run(crowded_steps(seed))
+}
+
+test "a storm leaves the same lessons confirmed, in whatever order the schools close" (seed: u64) {
+  set_time_limit(5m)
+  (planner, model) =
+    run(crowded_steps(seed).filter(it => it is not :rebook(_, _, _) | :put_first(_)))
+  var rng = random.new(seed), sites = Site.all.map(site => site)
+  for day in 0..5 {
+    if at(day_of_march(day), "00:00") <= model.now { continue }
+    rng.shuffle(edit sites)
+    closing = sites[..2 + rng.below(3)]
+    expect after_storm(planner, model, closing, day)
+      == after_storm(planner, model, closing.reversed(), day)
+  }
+}
+
+// Returns each lesson's time after these schools have closed, one by one.
+fn after_storm(
+  take planner: Planner,
+  take model: Model,
+  sites: [Site],
+  day: DayNumber,
+) -> Map<Text, Slot?> {
+  for site in sites { model.step_and_check(edit planner, :close(site, day)) }
+  Map.of(planner.timetable.lessons, it => (it.id, it.status.slot()))
 }
 
 // Generated steps seldom meet a lesson that's under way, so this tries every late change to the
@@ -256,5 +410,5 @@ test "a closure that's entered late, and then taken back, keeps the rules" {
     :reopen(site, day),
   ]
 
-  run(steps)
+  _ = run(steps)
 }
