@@ -35,8 +35,20 @@ pub fn Status.listed_at(self) -> Slot {
   }
 }
 
-// `home` is the period that the lesson was booked for.
-pub data Lesson { id: Text, school: Text, booking: Text, home: Place, status: Status }
+// The time of a lesson's own period, and when each of the lessons starts that it lost that time to.
+// No two start together, and their ids would take too much room on a crowded day.
+pub data Defeat { wanted: Slot, winners: List<Moment> }
+
+// `home` is the period that the lesson was booked for. `defeat` is kept, even while it has a
+// replacement, so that new priorities don't reopen those clashes.
+pub data Lesson {
+  id: Text,
+  school: Text,
+  booking: Text,
+  home: Place,
+  status: Status,
+  defeat: Defeat? = none,
+}
 
 pub fn Lesson.is_taught(self, now: Moment) -> Bool {
   @status.slot() is some(slot) and slot.ends <= now

@@ -97,7 +97,7 @@ pub fn Planner.book(edit self, booking: Booking, skip_clashes: Bool, now: Moment
   @bookings[booking.id] = booking
 }
 
-fn Planner.settle(edit self, lessons: [Lesson], take travel: Travel, now: Moment) {
+fn Planner.settle(edit self, lessons: [Lesson], travel: Travel, now: Moment) {
   @timetable = settle.settle(lessons, travel, Facts(@schools, @bookings, now))
 }
 

@@ -1,4 +1,5 @@
-import ./bells { PeriodNumber }
+import json
+import ./bells { PeriodNumber, Schedule }
 import ./calendar { CycleDay }
 import ./samples { alternating, at, described, march, short_wednesdays, six_days, weekly }
 import ./views
@@ -112,4 +113,115 @@ test "a closure that's entered late moves no lesson into the past, and displaces
   planner.ask("cedar", "tuesday", 2, 2, 2)
   planner.set_closed("alder", march(1), true, at(2, "09:10"))
   expect planner.at("alder") == "1/1:too_late 1/3:clash" and planner.at("cedar") == "2/2"
+}
+
+// From here on, no travel time is set, so lessons at two schools clash if they're on the same day.
+
+fn Planner.close(edit self, school: Str, day: Int) { @set_closed(school, march(day), true, early) }
+
+fn Planner.reopen(edit self, school: Str, day: Int) {
+  @set_closed(school, march(day), false, early)
+}
+
+// Books a school's first period on Friday the 5th, and closes the school, so that another can book.
+fn Planner.ask_and_close(edit self, school: Str) {
+  @ask(school, "friday", 1, 5, 5)
+  @close(school, 5)
+}
+
+fn Planner.rebook_first(edit self, school: Str, day: Int, period: PeriodNumber) {
+  lesson = @timetable.lessons.first_where(it => it.school == school) else panic("no lesson")
+  _ = @rebook(school, copy lesson.id, march(day), period, early)
+}
+
+fn Planner.rank(edit self, names: Str) { @set_priorities(names.words().map(name => copy name)) }
+
+test "an owed lesson displaces a lower school's replacement, which doesn't come back" {
+  var planner = planner_of("cedar elm")
+  planner.ask_and_close("cedar")
+  planner.ask("elm", "monday", 1, 8, 8)
+  planner.close("elm", 8)
+  planner.rebook_first("elm", 5, 2)
+  planner.reopen("cedar", 5)
+  expect planner.at("cedar") == "5/1" and planner.at("elm") == "5/1:clash"
+  planner.close("cedar", 5)
+  expect planner.at("elm").starts_with("5/1:")
+}
+
+test "an owed lesson doesn't displace one that has started, or go back to a cancelled booking" {
+  var planner = planner_of("cedar elm")
+  planner.ask("cedar", "friday", 3, 5, 5)
+  planner.close("cedar", 5)
+  planner.ask("elm", "friday", 1, 5, 5)
+  if each(true, false) {
+    planner.set_closed("cedar", march(5), false, at(5, "08:00"))
+  } else {
+    planner.cancel("cedar", "cedar friday 3 5", early)
+    planner.reopen("cedar", 5)
+  }
+
+  expect planner.at("cedar").starts_with("5/3:") and planner.at("elm") == "5/1"
+}
+
+test "removing a school lets the lesson that it was blocking displace a lower one" {
+  var planner = planner_of("cedar elm fir")
+  planner.ask("elm", "friday", 2, 5, 5)
+  planner.close("elm", 5)
+  planner.set_travel("cedar", "fir", 0, early)
+  planner.ask("cedar", "friday", 1, 5, 5)
+  planner.ask("fir", "friday", 3, 5, 5)
+  planner.reopen("elm", 5)
+  planner.remove_school("cedar", at(5, "08:55"))
+  expect planner.at("elm") == "5/2" and planner.at("fir") == "5/3:clash"
+}
+
+test "a clash stands against each lesson that won it, until that one moves" {
+  var planner = planner_of("cedar elm")
+  planner.ask_and_close("elm")
+  for period in 1..=2 { planner.ask("cedar", "friday", period, 5, 5) }
+  planner.reopen("elm", 5)
+  planner.rank("elm cedar")
+  planner.cancel("cedar", "cedar friday {each(1, 2)} 5", early)
+  expect planner.at("elm").starts_with("5/1:")
+
+  later =
+    `[{"period":1,"starts":"12:00","ends":"12:50"},{"period":2,"starts":"13:00","ends":"13:50"}]`
+  planner.set_bells("cedar", march(5), json.decode<Schedule>(later), early)
+  expect planner.at("elm") == "5/1" and planner.at("cedar").ends_with(":clash")
+}
+
+test "a clash still stands when its loser has had a replacement and lost it" {
+  var planner = planner_of("cedar elm")
+  planner.ask_and_close("elm")
+  planner.ask("cedar", "friday", 1, 5, 5)
+  planner.reopen("elm", 5)
+  planner.rebook_first("elm", 8, 1)
+  planner.rank("elm cedar")
+  for day in [9, 8] { planner.close("elm", day) }
+  expect planner.at("elm") == "8/1:closed" and planner.at("cedar") == "5/1"
+}
+
+test "when a third school displaces a clash's winner, the highest school gets the time" {
+  var planner = planner_of("fir cedar elm")
+  for school in ["cedar", "elm"] { planner.ask_and_close(school) }
+  planner.ask("fir", "friday", 1, 5, 5)
+  planner.reopen("cedar", 5)
+  planner.rank("cedar elm fir")
+  planner.reopen("elm", 5)
+  expect planner.at("cedar") == "5/1" and planner.at("fir") == "5/1:clash"
+}
+
+test "a school's lesson keeps its period from another of that school's, whoever closes first" {
+  var planner = planner_of("birch alder")
+  planner.ask("birch", "4", 1, 1, 9)
+
+  // A second booking takes the first one's period while that has slid out of the first one's dates.
+  planner.ask("alder", "A", 1, 5, 8)
+  for day in [1, 2] { planner.close("alder", day) }
+  planner.ask("alder", "A", 1, 4, 9)
+  for day in [1, 2] { planner.reopen("alder", day) }
+
+  for school in each(["alder", "birch"], ["birch", "alder"]) { planner.close(school, 3) }
+  confirmed = planner.timetable.lessons.filter(it => it.status.slot()?.date == march(8))
+  expect confirmed.map(it => copy it.booking) == ["alder A 1 4"]
 }

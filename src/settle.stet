@@ -2,7 +2,8 @@
 import ./bells { Slot }
 import ./booking { Booking }
 import ./calendar { Policy }
-import ./lesson { Lesson, Place, Reason, Status }
+import ./contest { Bid, Contest }
+import ./lesson { Clash, Defeat, Lesson, Place, Reason, Status }
 import ./school { OpenDay, School }
 import ./timetable { Timetable }
 import ./travel { Travel }
@@ -35,14 +36,14 @@ pub fn Facts.new(schools: [School], bookings: Map<Text, Booking>, now: Moment) -
   Facts { layouts, bookings, now }
 }
 
-fn Facts.layout(self, lesson: Lesson) -> read Layout {
-  @layouts.get(lesson.school) else panic("a school is kept as long as its lessons are")
+fn Facts.layout(self, school: Str) -> read Layout {
+  @layouts.get(school) else panic("a school is kept as long as its lessons are")
 }
 
 // Finds the period that a lesson was booked for.
 fn Facts.find_home(self, lesson: Lesson) -> Found {
   booking = @bookings.get(lesson.booking) else panic("a booking is kept as long as its lessons are")
-  found = @layout(lesson).find(lesson.home)
+  found = @layout(lesson.school).find(lesson.home)
   if found is :at(slot) and not booking.covers(slot) { :missing(:outside_booking) } else { found }
 }
 
@@ -68,7 +69,7 @@ fn Facts.wanted_status(self, lesson: Lesson) -> Status {
       :at(slot) => :confirmed(slot)
       :missing(reason) => :owed(reason, had)
     }
-    :rebooked(place, had) => match follow(had, @layout(lesson).find(place), @now) {
+    :rebooked(place, had) => match follow(had, @layout(lesson.school).find(place), @now) {
       :at(slot) => :rebooked(place, slot)
       :missing(reason) => :owed(reason, had)
     }
@@ -76,39 +77,92 @@ fn Facts.wanted_status(self, lesson: Lesson) -> Status {
   }
 }
 
-// Lessons take their times in this order: those that have already started, and then by school.
-fn Facts.precedence(self, lesson: Lesson) -> (Bool, Int) {
+// The order of the timetable: lessons that have already started, and then by school. If two at one
+// school want the same period, the one that has it comes first, and then any that was waiting for
+// it. The sort is stable, so one that's displaced partway through a storm keeps its place in line.
+fn Facts.precedence(self, lesson: Lesson) -> (Bool, Int, Int) {
   has_started = @wanted_status(lesson).slot() is some(slot) and slot.starts <= @now
-  (not has_started, @layout(lesson).rank)
+  seniority = match (lesson.status.slot(), lesson.defeat) {
+    (some(_), _) => 0
+    (none, some(_)) => 1
+    (none, none) => 2
+  }
+
+  (not has_started, @layout(lesson.school).rank, seniority)
+}
+
+// Returns the time of a lesson's own period, if it may have that.
+fn Facts.wanted_home(self, lesson: Lesson) -> Slot? {
+  if lesson.status is :confirmed(_) { return @wanted_status(lesson).slot() }
+  if @find_home(lesson) is :at(slot) and slot.starts > @now { slot } else { none }
+}
+
+// Returns the lessons' bids in order of right: those that have already started, then by school, and
+// in one school those that keep a period before those that go back to one.
+fn Facts.bids(self, lessons: [Lesson]) -> List<Bid> {
+  var keeping = List<Bid>(), returning = List<Bid>()
+  for lesson in lessons {
+    Lesson { id, school, status, .. } = lesson
+    if @wanted_status(lesson) is :rebooked(_, slot) {
+      is_in_place = status.slot() == slot
+      keeping.push(Bid { lesson: id, aim: :replacement, school, slot, is_in_place })
+    }
+
+    slot = @wanted_home(lesson) else continue
+    lost_to = if lesson.defeat is some(it) and it.wanted == slot { copy it.winners } else { [] }
+    is_in_place = status == :confirmed(slot)
+    bid = Bid { lesson: id, aim: :home, school, slot, is_in_place, lost_to }
+    if status is :confirmed(_) { keeping.push(bid) } else { returning.push(bid) }
+  }
+
+  (keeping + returning).sorted_by(bid => (bid.slot.starts > @now, @layout(bid.school).rank))
+}
+
+// Returns the lesson as the contest leaves it.
+fn Facts.outcome(self, lesson: Lesson, contest: Contest) -> Lesson {
+  claim result.id == lesson.id
+
+  lost = lesson.status.listed_at()
+  var status = @wanted_status(lesson)
+  if status is :rebooked(_, wanted) and contest.winners(lesson.id, :replacement) is [winner, ..] {
+    status = :owed(:clash(Clash { wanted, with_lesson: winner.lesson }), lost)
+  }
+
+  wanted = @wanted_home(lesson) else return Lesson { ..lesson, status, defeat: none }
+  winners = if status is :rebooked(_, _) {
+    contest.standing_winners(lesson.id, :home)
+  } else {
+    contest.winners(lesson.id, :home)
+  }
+
+  [winner, ..] = winners else {
+    if status is :owed(_, _) { status = :confirmed(wanted) }
+    return Lesson { ..lesson, status, defeat: none }
+  }
+
+  if status is :confirmed(_) {
+    status = :owed(:clash(Clash { wanted, with_lesson: winner.lesson }), lost)
+  }
+
+  Lesson { ..lesson, status, defeat: Defeat { wanted, winners: winners.map(it => it.starts) } }
 }
 
 pub spec fn ids(lessons: [Lesson]) -> [Text] { lessons.map(lesson => lesson.id) }
 
-// Moves each lesson to where its period is now. One that can't have that time becomes owed. Then
-// each owed lesson whose own period is free and still to come goes back to it.
-pub fn settle(lessons: [Lesson], take travel: Travel, facts: Facts) -> Timetable {
+// Moves each lesson to where its period is now. Owed lessons compete for their own periods along
+// with the rest, and each that ends up with no time is owed.
+pub fn settle(lessons: [Lesson], travel: Travel, facts: Facts) -> Timetable {
   // No lesson is lost, and none is doubled.
   claim is_permutation(ids(result.lessons), ids(lessons))
 
-  var timetable = Timetable(travel)
   in_order = lessons.sorted_by(lesson => facts.precedence(lesson))
+  contest = Contest(facts.bids(in_order), travel)
+  var timetable = Timetable(travel)
   for done, lesson in in_order {
     invariant timetable.lessons.size == done
     invariant every i in 0..done { timetable.lessons[i].id == in_order[i].id }
 
-    timetable.add_or_owe(
-      Lesson { ..lesson, status: facts.wanted_status(lesson) },
-      lesson.status.listed_at(),
-    )
-  }
-
-  for index in 0..in_order.size {
-    lesson = timetable.lessons[index]
-    if lesson.status is :owed(_, _)
-        and facts.find_home(lesson) is :at(slot)
-        and slot.starts > facts.now {
-      _ = timetable.give_time(index, :confirmed(slot))
-    }
+    if not timetable.add(facts.outcome(lesson, contest)) { panic("the winning bids don't clash") }
   }
 
   prove ids(timetable.lessons) == ids(in_order)

@@ -1,7 +1,7 @@
 // All of a teacher's lessons. Only this module can change them, and it never lets two clash.
 import server/store
 import ./bells { Slot }
-import ./lesson { Clash, Lesson, Status }
+import ./lesson { Defeat, Lesson, Status }
 import ./travel { Travel }
 
 pub const max_lessons = 5_000
@@ -13,7 +13,30 @@ pub type Timetable { pub readonly travel: Travel, pub readonly lessons: List<Les
     every j in 0..i { can_teach_both(@travel, @lessons[i], @lessons[j]) }
   }
 
-pub Timetable is store.Row
+pub Timetable is store.Row {
+  version = 2
+
+  fn upgrade(take old: TimetableV1) -> Timetable {
+    lessons = old.lessons.map(lesson => Lesson { ..lesson, defeat: old.defeat_of(lesson) })
+    Timetable { travel: old.travel, lessons }
+  }
+}
+
+// The first version's lessons have no `defeat`, so their reasons are all that's known of a clash.
+type TimetableV1 { travel: Travel, lessons: List<Lesson> = [] }
+  // allow(slow-guard): a planner has at most `max_lessons`.
+  claim every i in 0..@lessons.size {
+    every j in 0..i { can_teach_both(@travel, @lessons[i], @lessons[j]) }
+  }
+
+pub TimetableV1 is store.Row
+
+fn TimetableV1.defeat_of(self, lesson: Lesson) -> Defeat? {
+  :owed(:clash(clash), _) = lesson.status else return none
+  winner = try @lessons.first_where(it => it.id == clash.with_lesson)
+  taken = try winner.status.slot()
+  Defeat { wanted: clash.wanted, winners: [taken.starts] }
+}
 
 pub fn Timetable.new(take travel: Travel = Travel()) -> Timetable { Timetable { travel } }
 
@@ -30,9 +53,7 @@ spec fn can_teach_both(travel: Travel, a: Lesson, b: Lesson) -> Bool {
 // Returns the index of a lesson that keeps the teacher from being at this school at this time.
 pub fn Timetable.obstacle(self, school: Text, slot: Slot) -> Int? {
   @lessons.find_where(other => {
-    other.status.slot() is some(taken)
-      and not @travel.is_in_time(other.school, taken.ends, school, slot.starts)
-      and not @travel.is_in_time(school, slot.ends, other.school, taken.starts)
+    other.status.slot() is some(taken) and @travel.is_clash(school, slot, other.school, taken)
   })
 }
 
@@ -47,18 +68,6 @@ pub fn Timetable.add(edit self, take lesson: Lesson) -> Bool {
 
   @lessons.push(lesson)
   true
-}
-
-// If the lesson would clash with another, it's added as owed, having lost the time that it `had`.
-pub fn Timetable.add_or_owe(edit self, take lesson: Lesson, had: Slot) {
-  claim @lessons.size == (old @lessons).size + 1 and @lessons[..@lessons.size - 1] == old @lessons
-  claim @lessons[@lessons.size - 1].id == (old lesson).id
-
-  if lesson.status.slot() is some(wanted) and @obstacle(lesson.school, wanted) is some(other) {
-    lesson.status = :owed(:clash(Clash { wanted, with_lesson: @lessons[other].id }), had)
-  }
-
-  @lessons.push(lesson)
 }
 
 // Gives an owed lesson this status. Returns false, and changes nothing, if it would then clash.

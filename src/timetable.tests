@@ -1,4 +1,4 @@
-import ./lesson { Place }
+import ./lesson { Clash, Place }
 import ./samples { march }
 import ./travel { Journey }
 
@@ -44,4 +44,13 @@ test "a travel time doesn't apply to lessons that started before it was set" {
   expect fits(timetable, lesson_at("birch", 860, 900))
   expect not fits(timetable, lesson_at("birch", 861, 900))
   expect not fits(timetable, lesson_at("birch", 849, 900))
+}
+
+test "a clash that the first version saved still stands" {
+  (winner, loser) = (lesson_at("alder", 800, 850), lesson_at("birch", 820, 870))
+  wanted = loser.status.listed_at()
+  owed = Lesson { ..loser, status: :owed(:clash(Clash { wanted, with_lesson: winner.id }), wanted) }
+  defeat = Defeat { wanted, winners: [winner.status.listed_at().starts] }
+  upgraded = Timetable.upgrade(TimetableV1 { travel: Travel(), lessons: [winner, owed] })
+  expect upgraded.lessons == [winner, Lesson { ..owed, defeat }]
 }

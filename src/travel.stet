@@ -1,5 +1,6 @@
 // How long the teacher needs to get from one school to another.
 import server/store
+import ./bells { Slot }
 
 pub const max_minutes = 720
 pub type Minutes = Int where 0 <= it <= max_minutes
@@ -41,4 +42,10 @@ pub fn Travel.is_in_time(self, from: Text, leaves: Moment, to: Text, starts: Mom
   if starts - leaves >= 1m * max_minutes or from == to { return true }
   journey = @journeys.get((from, to)) else return false
   starts <= journey.since or starts - leaves >= 1m * journey.minutes
+}
+
+// Returns whether the teacher can't give both of two lessons, at these schools and times.
+pub fn Travel.is_clash(self, school: Text, slot: Slot, other_school: Text, other: Slot) -> Bool {
+  not @is_in_time(school, slot.ends, other_school, other.starts)
+    and not @is_in_time(other_school, other.ends, school, slot.starts)
 }
