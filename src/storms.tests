@@ -1,9 +1,11 @@
 // Scenes in which changes at several schools compete for the teacher.
 import json
 import server/scenarios { Reply, TestClient }
-import ./helpers { book, listing, put_priorities, put_travel, replace_lesson, sign_up, with_server }
+import ./helpers {
+  book, listing, put_in_office, put_priorities, put_travel, replace_lesson, sign_up, with_server,
+}
 import ./samples { alternating, march, school_json, six_days, weekly }
-import ./views { LessonView }
+import ./views { LessonView, OwedView }
 
 with scenarios
 
@@ -118,6 +120,29 @@ test "a school that reopens takes its period back from a lower one" {
     town.rank([town.cedar, town.alder, town.birch])
     town.book_over_art()
     expect town.show("Art") == "5/1" and town.show("Chemistry") == "5/1:clash, Art has 5"
+  })
+}
+
+test "a school that reopens is told of the clash that now keeps its lesson owed" {
+  with_server(() => {
+    (town, sue) = (Town(), sign_up("sue"))
+    expect put_in_office(town.ann, town.cedar, "sue").status() == 201
+    town.book_over_art()
+    expect town.show("Chemistry") == "5/1" and town.show("Art") == "5/1:clash, Chemistry has 5"
+
+    [art] = lessons_in(town.ann.get("/lessons?status=owed"), "lessons") else panic("one is owed")
+    owed = art.owed.map(it => OwedView { ..it, gave_way_to: none })
+    expect lessons_in(sue.get("/schools/{town.cedar}/lessons"), "lessons")
+      == [LessonView { ..art, owed }]
+  })
+}
+
+test "an owed lesson's reason follows its period, and what it lost stays the same" {
+  with_server(() => {
+    town = Town()
+    town.rank([town.cedar, town.alder, town.birch])
+    for school in [town.alder, town.birch] { _ = town.close(school, 2) }
+    expect town.show("Art") == "5/1" and town.show("Music") == "4/1:clash, Art has 5"
   })
 }
 
