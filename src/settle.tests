@@ -300,6 +300,33 @@ fn Model.check_decisions(self, before: [Lesson], lessons: [Lesson]) {
   }
 }
 
+// After a change, each owed lesson says what keeps it from its own period now.
+fn Model.check_reasons(self, before: [Lesson], lessons: [Lesson]) {
+  for lesson in lessons {
+    :owed(reason, lost) = lesson.status else continue
+    (site, was) = (site_of(lesson), with_id(before, lesson.id).status)
+    expect lost == was.listed_at()
+
+    // A replacement that has just been lost has its own reason.
+    if was is :rebooked(_, _) { continue }
+    period = @slot(site, lesson.home)
+    if @bookings[lesson.booking].2 is not none or (period is some(it) and it.starts <= @now) {
+      continue
+    }
+
+    if @home(lesson) is some(wanted) {
+      :clash(clash) = reason else panic("only a clash keeps it from its period")
+      expect clash.wanted == wanted and @beats(with_id(lessons, clash.with_lesson), lesson, wanted)
+    } else if period is not none {
+      expect reason == :outside_booking
+    } else if @open_days(site).any(it => it.1 == lesson.home.turn) {
+      expect reason == :no_such_period
+    } else {
+      expect reason == if site.slides { :past_term } else { :closed }
+    }
+  }
+}
+
 fn Model.step_and_check(edit self, edit planner: Planner, step: Step) {
   before = copy planner.timetable.lessons
   is_change = @take_step(edit planner, step)
@@ -307,6 +334,7 @@ fn Model.step_and_check(edit self, edit planner: Planner, step: Step) {
   @check(before, lessons)
   @check_decisions(before, lessons)
   if is_change {
+    @check_reasons(before, lessons)
     @decisions = @decide(lessons)
   } else {
     expect before.all(
