@@ -12,6 +12,7 @@
 5. No lesson is given a time that has already passed, or a day when its school is closed.
 6. A secretary sees and changes only their own school, and nobody sees another teacher's timetable.
 7. When several schools close for a day that's still to come, the same lessons end up confirmed, at the same times, in whatever order the closures are entered, provided that no lesson was rebooked and the priorities never changed.
+8. An owed lesson's reason says what keeps it from its own period today, and the time that it lost doesn't change. For a clash, it gives that period's present time, and a lesson that's in its way and had the better right.
 
 The exceptions to rule 4:
 - A lesson that has started wins any clash. So does one of the same school that already has the time.
@@ -19,6 +20,10 @@ The exceptions to rule 4:
 - A rebooked lesson keeps its replacement while it can, and doesn't go back to one that it has lost.
 - An owed lesson of a cancelled booking doesn't go back to its period.
 - Changing the priorities reopens nothing. A clash stays as it was decided while both lessons' periods keep their times and still clash.
+
+The exceptions to rule 8:
+- A lesson that loses a replacement says why it lost that, until the next change.
+- A lesson keeps its old reason if its booking was cancelled, or its own period has started.
 
 ## Other rules
 - A rotation waits through weekends and planned holidays, under either policy. A weekly school that slides runs Monday's timetable on Tuesday from then on.

@@ -145,7 +145,7 @@ test "an owed lesson displaces a lower school's replacement, which doesn't come 
   planner.reopen("cedar", 5)
   expect planner.at("cedar") == "5/1" and planner.at("elm") == "5/1:clash"
   planner.close("cedar", 5)
-  expect planner.at("elm").starts_with("5/1:")
+  expect planner.at("elm") == "5/1:closed"
 }
 
 test "an owed lesson doesn't displace one that has started, or go back to a cancelled booking" {
@@ -155,12 +155,14 @@ test "an owed lesson doesn't displace one that has started, or go back to a canc
   planner.ask("elm", "friday", 1, 5, 5)
   if each(true, false) {
     planner.set_closed("cedar", march(5), false, at(5, "08:00"))
+    expect planner.at("cedar") == "5/3:clash"
   } else {
     planner.cancel("cedar", "cedar friday 3 5", early)
     planner.reopen("cedar", 5)
+    expect planner.at("cedar") == "5/3:closed"
   }
 
-  expect planner.at("cedar").starts_with("5/3:") and planner.at("elm") == "5/1"
+  expect planner.at("elm") == "5/1"
 }
 
 test "removing a school lets the lesson that it was blocking displace a lower one" {
@@ -182,7 +184,7 @@ test "a clash stands against each lesson that won it, until that one moves" {
   planner.reopen("elm", 5)
   planner.rank("elm cedar")
   planner.cancel("cedar", "cedar friday {each(1, 2)} 5", early)
-  expect planner.at("elm").starts_with("5/1:")
+  expect planner.at("elm") == "5/1:clash"
 
   later =
     `[{"period":1,"starts":"12:00","ends":"12:50"},{"period":2,"starts":"13:00","ends":"13:50"}]`

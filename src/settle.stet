@@ -40,9 +40,13 @@ fn Facts.layout(self, school: Str) -> read Layout {
   @layouts.get(school) else panic("a school is kept as long as its lessons are")
 }
 
+fn Facts.booking(self, lesson: Lesson) -> read Booking {
+  @bookings.get(lesson.booking) else panic("a booking is kept as long as its lessons are")
+}
+
 // Finds the period that a lesson was booked for.
 fn Facts.find_home(self, lesson: Lesson) -> Found {
-  booking = @bookings.get(lesson.booking) else panic("a booking is kept as long as its lessons are")
+  booking = @booking(lesson)
   found = @layout(lesson.school).find(lesson.home)
   if found is :at(slot) and not booking.covers(slot) { :missing(:outside_booking) } else { found }
 }
@@ -62,7 +66,7 @@ fn follow(had: Slot, found: Found, now: Moment) -> Found {
   }
 }
 
-// Returns the status that a lesson would have if there were no other lessons.
+// Returns the status that its school's calendar gives a lesson, before any clash is decided.
 fn Facts.wanted_status(self, lesson: Lesson) -> Status {
   match lesson.status {
     :confirmed(had) => match follow(had, @find_home(lesson), @now) {
@@ -73,7 +77,10 @@ fn Facts.wanted_status(self, lesson: Lesson) -> Status {
       :at(slot) => :rebooked(place, slot)
       :missing(reason) => :owed(reason, had)
     }
-    :owed(_, _) => lesson.status
+    :owed(_, lost) => match @find_home(lesson) {
+      :missing(reason) if @booking(lesson).cancelled_at is none => :owed(reason, lost)
+      else => lesson.status
+    }
   }
 }
 
@@ -140,7 +147,8 @@ fn Facts.outcome(self, lesson: Lesson, contest: Contest) -> Lesson {
     return Lesson { ..lesson, status, defeat: none }
   }
 
-  if status is :confirmed(_) {
+  // One that has just lost a replacement says why it lost that.
+  if lesson.status is not :rebooked(_, _) {
     status = :owed(:clash(Clash { wanted, with_lesson: winner.lesson }), lost)
   }
 
