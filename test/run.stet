@@ -108,10 +108,14 @@ fn main() {
   _ = api.post_json<Lesson>("/schools/{second}/lessons/{lesson}/rebook", json.encode(offers[14]))
   saved = api.get_json<Lessons>("/lessons").lessons
 
-  // It's all really on the disk.
+  order = json.object().put("schools", schools.reversed()).finish()
+  _ = api.request("/priorities", web.Request { method: "PUT", body: :json(order) })
+
+  // It's all really on the disk, including how each clash was decided.
   _ = exec.stop(server, :kill, 0s)
   server = start()
   check(api.get_json<Lessons>("/lessons").lessons == saved, "the lessons outlast a kill")
+  check(change(api, "PUT", schools[2], 0).restored.is_empty(), "new priorities reopen no clash")
   check(change(api, "DELETE", first, 0).restored.size == 2_399, "the owed lessons come back")
 
   // On Windows, :term is a kill.
