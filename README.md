@@ -59,7 +59,9 @@ Teachers and secretaries are all members. They use `POST /join` and `POST /login
 
 † The reply lists the lessons that were `moved`, `displaced` and `restored`, and the school's bookings with `uncovered` dates.
 
-An owed lesson has the time that it `lost`, and a `reason`: `closed`, `clash`, `past_term`, `outside_booking`, `no_such_period` or `too_late`. A teacher may have 50 schools and 5,000 lessons. A school may have 400 days, 30 days in its cycle, 20 periods a day and 20 secretaries.
+An owed lesson has the time that it `lost`, and a `reason`: `closed`, `clash`, `past_term`, `outside_booking`, `no_such_period` or `too_late`. For a clash, it also has the time that it `wanted`, and the teacher sees the lesson that it `gave_way_to`. After each change marked †, and when a school is removed, owed lessons take their own periods back, from lower-ranked schools if need be, and the rest have their reasons brought up to date. NOTES.md has the exceptions.
+
+A teacher may have 50 schools and 5,000 lessons. A school may have 400 days, 30 days in its cycle, 20 periods a day and 20 secretaries.
 
 ## What's proved, and what isn't
 
@@ -72,4 +74,4 @@ An owed lesson has the time that it `lost`, and a `reason`: `closed`, `clash`, `
 
 **Checked on every save:** a secretary changes no other school or its bookings, and no priority or travel time, and no owed lesson leaves a teacher's planner.
 
-**Only tested:** that a closure reaches the right day, and lessons then get the right dates and real times; that the higher priority wins; that the offers are the earliest free periods; that each route admits only the right people; and that saved changes survive crashes and races. src/settle.tests checks the scheduling against a separate model, and test/run.stet runs the largest planner through the built server.
+**Only tested:** that a closure reaches the right day, and lessons then get the right dates and real times; that the higher priority wins, in whatever order closures are entered; that new priorities reopen no clash; that an owed lesson's reason is true; that the offers are the earliest free periods; that each route admits only the right people; and that saved changes survive crashes and races. src/settle.tests checks the scheduling against a separate model, and test/run.stet runs the largest planner through the built server.
