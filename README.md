@@ -66,7 +66,7 @@ A teacher may have 50 schools and 5,000 lessons. A school may have 400 days, 30 
 ## What's proved, and what isn't
 
 **Proved**
-- No two confirmed or rebooked lessons overlap, and those at different schools are at least the stored travel time apart, unless both had started when that time was set.
+- No two confirmed or rebooked lessons overlap, and those at different schools are at least the stored travel time apart, unless both had started when that time was set. When lessons move, that is checked for each one, and a change that broke it would fail and save nothing.
 - Closing a day in a calendar pushes each later cycle day back by one if the school slides, and moves none if it skips. Closing a school, or changing its bells, leaves every other school's calendar as it was.
 - A closure, a change of bells or a new travel time neither loses nor doubles a lesson, and each lesson has one time or is owed. Cancelling a booking or removing a school never drops an owed lesson.
 - Only an owed lesson can be rebooked, for a time still to come, and no other lesson changes when it is.
