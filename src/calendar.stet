@@ -82,25 +82,38 @@ pub fn Calendar.turns(self) -> List<Int?> {
 
 pub fn Calendar.cycle_day(self, turn: Int) -> CycleDay { @days[turn].planned }
 
-pub fn Calendar.index_of(self, date: Date) -> Int? { @days.find_where(day => day.date == date) }
+pub fn Calendar.index_of(self, date: Date) -> Int? {
+  claim match result {
+    some(index) => 0 <= index < @days.size and @days[index].date == date
+    none => every day in @days { day.date != date }
+  }
+
+  @days.find_where(day => day.date == date)
+}
+
+// Whether this is the calendar `before`, with the day at this index closed, or else open.
+pub spec fn Calendar.is_after(self, before: Calendar, index: Int, is_closed: Bool) -> Bool {
+  if not 0 <= index < @days.size or @days.size != before.days.size { return false }
+
+  // If the school slides, each later day takes the turn before its own, until the day is reopened.
+  slides = @policy is :slide and before.days[index].is_closed != is_closed
+  shift = if not slides { 0 } else if is_closed { -1 } else { 1 }
+  @policy == before.policy and every i, day in before.days {
+    @days[i] == (if i == index { Day { ..day, is_closed } } else { day })
+      and @turn_at(i) == before.turn_at(i) + (if i > index { shift } else { 0 })
+  }
+}
 
 pub fn Calendar.close(edit self, index: Int) {
   require 0 <= index < @days.size, not @days[index].is_closed
-  claim @policy == old @policy and @days.size == old @days.size
-  claim every i in 0..@days.size {
-    @days[i] == Day { ..(old @days)[i], is_closed: i == index or (old @days)[i].is_closed }
-  }
-
-  // Each later day takes the turn before its own if the school slides. No other day changes.
-  claim every i in 0..@days.size {
-    @turn_at(i) == (old self).turn_at(i) - (if @policy is :slide and i > index { 1 } else { 0 })
-  }
+  claim @is_after(old self, index, true)
 
   @days[index].is_closed = true
 }
 
 pub fn Calendar.reopen(edit self, index: Int) {
   require 0 <= index < @days.size
+  claim @is_after(old self, index, false)
 
   @days[index].is_closed = false
 }

@@ -27,7 +27,14 @@ fn Planner.school_index(self, id: Str) -> Int {
   @schools.find_where(school => school.id == id) else fail error.not_found()
 }
 
-pub fn Planner.school(self, id: Str) -> read School { @schools[@school_index(id)] }
+pub fn Planner.school(self, id: Str) -> read School {
+  claim succeeds == any school in @schools { school.id == id }
+  claim if succeeds {
+    result.id == id and any school in @schools { identical(school, result) }
+  }
+
+  @schools[@school_index(id)]
+}
 
 pub fn Planner.add_school(edit self, take school: School) {
   if @schools.size >= max_schools {
@@ -112,6 +119,11 @@ spec fn has_same_other_schools(a: Planner, b: Planner, id: Str) -> Bool {
 
 // Closes a school on this date, or opens it again.
 pub fn Planner.set_closed(edit self, school: Str, date: Date, is_closed: Bool, now: Moment) {
+  claim succeeds == ((old self).school(school) returns it and it.meets_on(date))
+  claim if succeeds {
+    @school(school).is_after_closure((old self).school(school), date, is_closed)
+  }
+
   claim has_same_other_schools(self, old self, school)
   claim has_same_lessons(self, old self)
 
@@ -121,6 +133,11 @@ pub fn Planner.set_closed(edit self, school: Str, date: Date, is_closed: Bool, n
 }
 
 pub fn Planner.set_bells(edit self, school: Str, date: Date, bells: Schedule?, now: Moment) {
+  claim succeeds == ((old self).school(school) returns it and it.meets_on(date))
+  claim if succeeds {
+    @school(school).is_after_bells((old self).school(school), date, bells)
+  }
+
   claim has_same_other_schools(self, old self, school)
   claim has_same_lessons(self, old self)
 

@@ -112,9 +112,28 @@ fn School.index_of(self, date: Date) -> Int {
   @calendar.index_of(date) else fail error.not_found("that isn't a school day in this term")
 }
 
+pub spec fn School.meets_on(self, date: Date) -> Bool {
+  any day in @calendar.days { day.date == date }
+}
+
+// Whether this is the school `before`, closed on this date or else open, and otherwise the same.
+pub spec fn School.is_after_closure(self, before: School, date: Date, is_closed: Bool) -> Bool {
+  identical(self, School { ..before, calendar: @calendar })
+    and before.calendar.index_of(date) is some(index)
+    and @calendar.is_after(before.calendar, index, is_closed)
+}
+
+// Whether this is the school `before`, with these bells or else its usual ones on this date.
+pub spec fn School.is_after_bells(self, before: School, date: Date, bells: Schedule?) -> Bool {
+  identical(self, School { ..before, day_bells: @day_bells }) and every day: Date {
+    @day_bells.get(day) == if day == date { bells } else { before.day_bells.get(day) }
+  }
+}
+
 // Closes the school on this date, or opens it again. It does nothing if that's so already.
 pub fn School.set_closed(edit self, date: Date, is_closed: Bool) {
-  claim @id == old @id
+  claim @id == old @id and succeeds == (old self).meets_on(date)
+  claim if succeeds { @is_after_closure(old self, date, is_closed) }
 
   index = @index_of(date)
   if not is_closed {
@@ -126,6 +145,9 @@ pub fn School.set_closed(edit self, date: Date, is_closed: Bool) {
 
 // Gives one date bells of its own, as for a late start. With none, it has its usual bells again.
 pub fn School.set_bells(edit self, date: Date, bells: Schedule?) {
+  claim @id == old @id and succeeds == (old self).meets_on(date)
+  claim if succeeds { @is_after_bells(old self, date, bells) }
+
   _ = @index_of(date)
   if bells is some(special) { @day_bells[date] = special } else { _ = @day_bells.swap_remove(date) }
 }
