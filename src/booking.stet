@@ -20,6 +20,14 @@ pub fn Booking.covers(self, slot: Slot) -> Bool {
   @from <= slot.date <= @until and slot.starts <= (@cancelled_at else slot.starts)
 }
 
+// Whether the lesson is confirmed for this booking's period, within its dates and still to come.
+pub spec fn Booking.asks_for(self, lesson: Lesson, now: Moment) -> Bool {
+  (lesson.booking, lesson.school, lesson.home.period) == (@id, @school, @period)
+    and lesson.status is :confirmed(slot)
+    and slot.starts > now
+    and @from <= slot.date <= @until
+}
+
 // Returns the periods that the booking asks for, among its school's days, which haven't started.
 pub fn Booking.periods_to_come(self, days: [OpenDay], now: Moment) -> List<(Place, Slot)> {
   days.filter_map(day => {

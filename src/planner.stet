@@ -18,6 +18,15 @@ pub type Planner {
   pub readonly bookings: Map<Text, Booking> = Map(),
   pub readonly timetable: Timetable = Timetable(),
 }
+  // No change touches the travel times, apart from these two, which say how they do.
+  claim every pub method except [set_travel, remove_school] {
+    identical(@timetable.travel, (old @timetable).travel)
+  }
+
+  // No change drops a lesson, apart from these two, which say which ones they may.
+  claim every pub method except [cancel, remove_school] {
+    every lesson in (old @timetable).lessons { ids(@timetable.lessons).has(lesson.id) }
+  }
 
 pub Planner is store.Row
 
@@ -37,6 +46,11 @@ pub fn Planner.school(self, id: Str) -> read School {
 }
 
 pub fn Planner.add_school(edit self, take school: School) {
+  // A new school has the lowest priority.
+  claim succeeds == ((old @schools).size < max_schools)
+  claim if succeeds { identical(self, Planner { ..old self, schools: @schools }) }
+  claim if succeeds { identical(@schools, old @schools + [old school]) }
+
   if @schools.size >= max_schools {
     fail error.conflict("a teacher has at most {max_schools} schools", code: "too_many_schools")
   }
@@ -82,13 +96,27 @@ pub data Busy { dates: List<Date> }
 // Confirms a lesson for each of the booking's periods. It never displaces another lesson, whatever
 // the priorities are. With `skip_clashes`, it takes the periods that are free, if there are any.
 pub fn Planner.book(edit self, booking: Booking, skip_clashes: Bool, now: Moment) {
+  // It leaves the other lessons as they are, and adds only confirmed ones of its own.
+  claim identical(@schools, old @schools)
+  claim (old @timetable).lessons.is_prefix_of(@timetable.lessons)
+  claim succeeds == (@timetable.lessons.size > (old @timetable).lessons.size)
+  claim every lesson in @timetable.lessons[(old @timetable).lessons.size..] {
+    booking.asks_for(lesson, now)
+  }
+
   wanted = booking.periods_to_come(@school(booking.school).open_days(), now)
   if wanted.is_empty() {
     fail error.conflict("that period doesn't come round again in those dates", code: "no_periods")
   }
 
   var timetable = copy @timetable, busy_dates = List<Date>()
-  for (home, slot) in wanted {
+  for done, (home, slot) in wanted {
+    invariant @timetable.lessons.is_prefix_of(timetable.lessons)
+    invariant timetable.lessons.size + busy_dates.size == @timetable.lessons.size + done
+    invariant every i in @timetable.lessons.size..timetable.lessons.size {
+      booking.asks_for(timetable.lessons[i], now)
+    }
+
     if not timetable.add(booking.lesson(home, slot)) { busy_dates.push(slot.date) }
   }
 
@@ -148,6 +176,10 @@ pub fn Planner.set_bells(edit self, school: Str, date: Date, bells: Schedule?, n
 
 pub fn Planner.set_travel(edit self, a: Str, b: Str, minutes: Minutes, now: Moment) {
   claim identical(@schools, old @schools) and has_same_lessons(self, old self)
+  claim succeeds == (a != b and @school(a) succeeds and @school(b) succeeds)
+  claim if succeeds {
+    @timetable.travel.is_after((old @timetable).travel, a, b, Journey { minutes, since: now })
+  }
 
   error.check(a != b, "a journey joins two different schools")
   var travel = copy @timetable.travel
@@ -157,6 +189,14 @@ pub fn Planner.set_travel(edit self, a: Str, b: Str, minutes: Minutes, now: Mome
 
 // Puts the schools in this order. It decides later clashes, and doesn't reopen earlier ones.
 pub fn Planner.set_priorities(edit self, order: [Text]) {
+  claim identical(self, Planner { ..old self, schools: @schools })
+  claim is_permutation(@schools, old @schools)
+  claim if succeeds {
+    every i in 1..@schools.size {
+      (order.find(@schools[i - 1].id), order.find(@schools[i].id)) is (some(a), some(b)) and a <= b
+    }
+  }
+
   error.check(
     order.size == @schools.size and @schools.all(school => order.has(school.id)),
     "list each of your schools once",
@@ -172,6 +212,8 @@ pub fn Planner.cancel(edit self, school: Str, id: Str, now: Moment) {
     ids(@timetable.lessons).has(lesson.id)
       or (lesson.booking == id and lesson.status is :confirmed(slot) and slot.starts > now)
   }
+
+  claim identical(@schools, old @schools)
 
   edit booking = @bookings.get(id) else fail error.not_found()
   if booking.school != school { fail error.not_found() }
@@ -190,6 +232,8 @@ pub fn Planner.remove_school(edit self, id: Str, now: Moment) {
     ids(@timetable.lessons).has(lesson.id)
       or (lesson.school == id and lesson.status.slot() is some(slot) and slot.ends <= now)
   }
+
+  claim if succeeds { @timetable.travel.is_without((old @timetable).travel, id) }
 
   index = @school_index(id)
   if @timetable.lessons.any(lesson => lesson.school == id and not lesson.is_taught(now)) {
@@ -260,6 +304,7 @@ pub fn Planner.rebook(
 ) -> Lesson {
   // Only a lesson that was owed gets a replacement, which is still to come. No other lesson
   // changes.
+  claim identical(self, Planner { ..old self, timetable: @timetable })
   claim @timetable.lessons.size == (old @timetable).lessons.size
   claim every i, before in (old @timetable).lessons {
     after = @timetable.lessons[i]

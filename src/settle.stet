@@ -162,6 +162,7 @@ pub spec fn ids(lessons: [Lesson]) -> [Text] { lessons.map(lesson => lesson.id) 
 pub fn settle(lessons: [Lesson], travel: Travel, facts: Facts) -> Timetable {
   // No lesson is lost, and none is doubled.
   claim is_permutation(ids(result.lessons), ids(lessons))
+  claim identical(result.travel, travel)
 
   in_order = lessons.sorted_by(lesson => facts.precedence(lesson))
   contest = Contest(facts.bids(in_order), travel)

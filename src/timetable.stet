@@ -13,6 +13,8 @@ pub type Timetable { pub readonly travel: Travel, pub readonly lessons: List<Les
     every j in 0..i { can_teach_both(@travel, @lessons[i], @lessons[j]) }
   }
 
+  claim every method { identical(@travel, old @travel) }
+
 pub Timetable is store.Row {
   version = 2
 

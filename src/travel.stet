@@ -15,15 +15,34 @@ pub Travel is store.Row
 
 pub fn Travel.new() -> Travel { Travel {} }
 
+// Whether these are the times `before`, with this one for the journey either way between a and b.
+pub spec fn Travel.is_after(self, before: Travel, a: Text, b: Text, journey: Journey) -> Bool {
+  @journeys.get((a, b)) == journey
+    and @journeys.get((b, a)) == journey
+    and every key: (Text, Text) {
+      key == (a, b) or key == (b, a) or @journeys.get(key) == before.journeys.get(key)
+    }
+}
+
+// Whether these are the times `before`, less the journeys to and from this school.
+pub spec fn Travel.is_without(self, before: Travel, school: Text) -> Bool {
+  every key: (Text, Text) {
+    is_forgotten = key.0 == school or key.1 == school
+    @journeys.get(key) == if is_forgotten { none } else { before.journeys.get(key) }
+  }
+}
+
 // A journey takes as long in either direction.
 pub fn Travel.set(edit self, a: Str, b: Str, journey: Journey) {
-  claim @journeys.get((a, b)) == journey and @journeys.get((b, a)) == journey
+  claim @is_after(old self, a, b, journey)
 
   @journeys[(a, b)] = journey
   @journeys[(b, a)] = journey
 }
 
 pub fn Travel.forget(edit self, school: Str) {
+  claim @is_without(old self, school)
+
   @journeys.retain(((from, to), _) => from != school and to != school)
 }
 
