@@ -59,6 +59,13 @@ pub spec fn Calendar.turn_at(self, index: Int) -> Int {
   }
 }
 
+// Whether the school is open on this date, and has this turn then.
+pub spec fn Calendar.falls_on(self, turn: Int, date: Date) -> Bool {
+  any index, day in @days {
+    day.date == date and not day.is_closed and @turn_at(index) == turn
+  }
+}
+
 // Returns the turn that falls on each day, or none for a day that's closed.
 pub fn Calendar.turns(self) -> List<Int?> {
   claim result.size == @days.size

@@ -50,6 +50,11 @@ pub data Lesson {
   defeat: Defeat? = none,
 }
 
+// The period in which it's to be taught.
+pub fn Lesson.place(self) -> Place {
+  if @status is :rebooked(replacement, _) { replacement } else { @home }
+}
+
 pub fn Lesson.is_taught(self, now: Moment) -> Bool {
   @status.slot() is some(slot) and slot.ends <= now
 }

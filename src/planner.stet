@@ -6,7 +6,7 @@ import ./bells { PeriodNumber, Schedule, Slot }
 import ./booking { Booking }
 import ./lesson { Lesson, Place }
 import ./school { School }
-import ./settle { Facts, ids }
+import ./settle { Facts, gives_no_past_time, ids, is_on_calendar }
 import ./timetable { Timetable, max_lessons }
 import ./travel { Journey, Minutes, Travel }
 
@@ -28,9 +28,26 @@ pub type Planner {
     every lesson in (old @timetable).lessons { ids(@timetable.lessons).has(lesson.id) }
   }
 
+  // No change leaves a lesson on a closed day, or behind when its cycle slides.
+  claim every pub method {
+    if succeeds and (old self).follows_calendars() { @follows_calendars() }
+  }
+
 pub Planner is store.Row
 
-pub fn Planner.new() -> Planner { Planner {} }
+spec fn Planner.follows_calendars(self) -> Bool {
+  every lesson in @timetable.lessons { is_on_calendar(lesson, @schools) }
+}
+
+spec fn Planner.gives_no_past_time(self, before: Planner, now: Moment) -> Bool {
+  gives_no_past_time(@timetable.lessons, before.timetable.lessons, now)
+}
+
+pub fn Planner.new() -> Planner {
+  claim result.follows_calendars()
+
+  Planner {}
+}
 
 fn Planner.school_index(self, id: Str) -> Int {
   @schools.find_where(school => school.id == id) else fail error.not_found()
@@ -154,6 +171,7 @@ pub fn Planner.set_closed(edit self, school: Str, date: Date, is_closed: Bool, n
 
   claim has_same_other_schools(self, old self, school)
   claim has_same_lessons(self, old self)
+  claim @gives_no_past_time(old self, now)
 
   index = @school_index(school)
   @schools[index].set_closed(date, is_closed)
@@ -168,6 +186,7 @@ pub fn Planner.set_bells(edit self, school: Str, date: Date, bells: Schedule?, n
 
   claim has_same_other_schools(self, old self, school)
   claim has_same_lessons(self, old self)
+  claim @gives_no_past_time(old self, now)
 
   index = @school_index(school)
   @schools[index].set_bells(date, bells)
@@ -177,6 +196,7 @@ pub fn Planner.set_bells(edit self, school: Str, date: Date, bells: Schedule?, n
 pub fn Planner.set_travel(edit self, a: Str, b: Str, minutes: Minutes, now: Moment) {
   claim identical(@schools, old @schools) and has_same_lessons(self, old self)
   claim succeeds == (a != b and @school(a) succeeds and @school(b) succeeds)
+  claim @gives_no_past_time(old self, now)
   claim if succeeds {
     @timetable.travel.is_after((old @timetable).travel, a, b, Journey { minutes, since: now })
   }
@@ -214,6 +234,7 @@ pub fn Planner.cancel(edit self, school: Str, id: Str, now: Moment) {
   }
 
   claim identical(@schools, old @schools)
+  claim @gives_no_past_time(old self, now)
 
   edit booking = @bookings.get(id) else fail error.not_found()
   if booking.school != school { fail error.not_found() }
@@ -234,6 +255,7 @@ pub fn Planner.remove_school(edit self, id: Str, now: Moment) {
   }
 
   claim if succeeds { @timetable.travel.is_without((old @timetable).travel, id) }
+  claim @gives_no_past_time(old self, now)
 
   index = @school_index(id)
   if @timetable.lessons.any(lesson => lesson.school == id and not lesson.is_taught(now)) {

@@ -2,6 +2,7 @@ import json
 import ./bells { PeriodNumber, Schedule }
 import ./calendar { CycleDay }
 import ./samples { alternating, at, described, march, short_wednesdays, six_days, weekly }
+import ./school { Description }
 import ./views
 
 const early = at(1, "05:00")
@@ -113,6 +114,23 @@ test "a closure that's entered late moves no lesson into the past, and displaces
   planner.ask("cedar", "tuesday", 2, 2, 2)
   planner.set_closed("alder", march(1), true, at(2, "09:10"))
   expect planner.at("alder") == "1/1:too_late 1/3:clash" and planner.at("cedar") == "2/2"
+}
+
+test "a late closure leaves no lesson on the closed day, on the night that the clocks change" {
+  // Beirut skips from midnight to 01:00 on the 28th, so its 00:30 is read as 23:30 on the 27th.
+  night = `
+    ,"weekdays":["saturday","sunday"],"weekday_bells":[
+    {"weekday":"saturday","bells":[{"period":1,"starts":"23:30","ends":"23:50"}]},
+    {"weekday":"sunday","bells":[{"period":1,"starts":"00:30","ends":"00:50"}]}]
+    `
+
+  var planner = Planner()
+  usual = described(alternating, "slide", night)
+  beirut = Description { ..usual, time_zone: "Asia/Beirut", last_day: march(28) }
+  planner.add_school(School("palm", beirut))
+  planner.ask("palm", "A", 1, 27, 28)
+  planner.set_closed("palm", march(27), true, at(27, "16:40"))  // It's 23:40 there.
+  expect planner.at("palm") == "27/1:too_late"
 }
 
 // From here on, no travel time is set, so lessons at two schools clash if they're on the same day.

@@ -91,8 +91,14 @@ pub fn OpenDay.slot(self, period: PeriodNumber) -> Slot? {
   @periods.first_where(it => it.number == period)?.slot
 }
 
+pub spec fn OpenDay.is_in(self, calendar: Calendar) -> Bool {
+  calendar.falls_on(@turn, @date) and every period in @periods { period.slot.date == @date }
+}
+
 // Returns the days in order, as the closures so far have left them.
 pub fn School.open_days(self) -> List<OpenDay> {
+  claim every day in result { day.is_in(@calendar) }
+
   time_zone = @zone()
   var open_days = List<OpenDay>()
   for index, found in @calendar.turns() {

@@ -11,6 +11,12 @@ import ./travel { Travel }
 // A school's open days, by turn. A lower rank wins a clash.
 data Layout { rank: Int, policy: Policy, days: Map<Int, OpenDay> }
 
+spec fn Layout.is_of(self, id: Text, schools: [School]) -> Bool {
+  0 <= @rank < schools.size
+    and schools[@rank].id == id
+    and every turn, day in @days { day.turn == turn and day.is_in(schools[@rank].calendar) }
+}
+
 type Found = at(Slot) | missing(Reason)
 
 fn Layout.find(self, place: Place) -> Found {
@@ -23,7 +29,13 @@ fn Layout.find(self, place: Place) -> Found {
 }
 
 // What the lessons have to fit.
-pub type Facts { layouts: Map<Text, Layout>, bookings: read Map<Text, Booking>, now: Moment }
+pub type Facts {
+  schools: [School],
+  layouts: Map<Text, Layout>,
+  bookings: read Map<Text, Booking>,
+  now: Moment,
+}
+  claim every id, layout in @layouts { layout.is_of(id, @schools) }
 
 // The schools are in order of priority, highest first.
 pub fn Facts.new(schools: [School], bookings: Map<Text, Booking>, now: Moment) -> Facts {
@@ -33,7 +45,7 @@ pub fn Facts.new(schools: [School], bookings: Map<Text, Booking>, now: Moment) -
     layouts[school.id] = Layout { rank, policy: school.calendar.policy, days }
   }
 
-  Facts { layouts, bookings, now }
+  Facts { schools, layouts, bookings, now }
 }
 
 fn Facts.layout(self, school: Str) -> read Layout {
@@ -59,7 +71,7 @@ fn follow(had: Slot, found: Found, now: Moment) -> Found {
   :at(slot) = found else return found
   if slot.starts > now {
     found
-  } else if slot.starts == had.starts {
+  } else if (slot.date, slot.starts) == (had.date, had.starts) {
     :at(had)
   } else {
     :missing(:too_late)
@@ -128,6 +140,8 @@ fn Facts.bids(self, lessons: [Lesson]) -> List<Bid> {
 // Returns the lesson as the contest leaves it.
 fn Facts.outcome(self, lesson: Lesson, contest: Contest) -> Lesson {
   claim result.id == lesson.id
+  claim is_on_calendar(result, @schools)
+  claim if result.status.slot() is some(slot) { slot.starts > @now or slot == lesson.status.slot() }
 
   lost = lesson.status.listed_at()
   var status = @wanted_status(lesson)
@@ -157,12 +171,32 @@ fn Facts.outcome(self, lesson: Lesson, contest: Contest) -> Lesson {
 
 pub spec fn ids(lessons: [Lesson]) -> [Text] { lessons.map(lesson => lesson.id) }
 
+// Whether a lesson that has a time is on the date where its school's cycle now puts its period,
+// which is one when the school is open.
+pub spec fn is_on_calendar(lesson: Lesson, schools: [School]) -> Bool {
+  slot = lesson.status.slot() else return true
+  any school in schools {
+    school.id == lesson.school and school.calendar.falls_on(lesson.place().turn, slot.date)
+  }
+}
+
+// Whether each lesson's time is still to come, or is the one that it had `before`.
+pub spec fn gives_no_past_time(lessons: [Lesson], before: [Lesson], now: Moment) -> Bool {
+  every lesson in lessons {
+    if lesson.status.slot() is some(slot) and slot.starts <= now {
+      any was in before { was.id == lesson.id and was.status.slot() == slot }
+    }
+  }
+}
+
 // Moves each lesson to where its period is now. Owed lessons compete for their own periods along
 // with the rest, and each that ends up with no time is owed.
 pub fn settle(lessons: [Lesson], travel: Travel, facts: Facts) -> Timetable {
   // No lesson is lost, and none is doubled.
   claim is_permutation(ids(result.lessons), ids(lessons))
   claim identical(result.travel, travel)
+  claim gives_no_past_time(result.lessons, lessons, facts.now)
+  claim every lesson in result.lessons { is_on_calendar(lesson, facts.schools) }
 
   in_order = lessons.sorted_by(lesson => facts.precedence(lesson))
   contest = Contest(facts.bids(in_order), travel)
@@ -170,6 +204,7 @@ pub fn settle(lessons: [Lesson], travel: Travel, facts: Facts) -> Timetable {
   for done, lesson in in_order {
     invariant timetable.lessons.size == done
     invariant every i in 0..done { timetable.lessons[i].id == in_order[i].id }
+    invariant every i in 0..done { timetable.lessons[i] == facts.outcome(in_order[i], contest) }
 
     if not timetable.add(facts.outcome(lesson, contest)) { panic("the winning bids don't clash") }
   }

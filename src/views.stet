@@ -130,7 +130,7 @@ pub data LessonView is Json {
 
 pub fn lesson_view(planner: Planner, lesson: Lesson) -> LessonView {
   status = lesson.status
-  place = if status is :rebooked(replacement, _) { replacement } else { lesson.home }
+  place = lesson.place()
   LessonView {
     id: lesson.id,
     school: lesson.school,
