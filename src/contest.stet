@@ -5,10 +5,10 @@ import ./travel { Travel, max_minutes }
 // Which of its times a lesson wants. It can only have one of them.
 pub type Aim = home | replacement
 
-// `is_in_place` says that the lesson already has exactly this time. `lost_to` is the starts of the
-// lessons that it has lost exactly this time to.
+// `lesson` is the lesson's index in the timetable. `is_in_place` says that it already has exactly
+// this time. `lost_to` is the starts of the lessons that it has lost exactly this time to.
 pub data Bid {
-  lesson: Text,
+  lesson: Int,
   aim: Aim,
   school: Text,
   slot: Slot,
@@ -18,9 +18,9 @@ pub data Bid {
 
 // A bid is known by its position, and gives way to the earlier ones.
 pub type Contest {
-  bids: List<Bid>,
+  pub readonly bids: List<Bid>,
   travel: read Travel,
-  positions: Map<(Text, Aim), Int>,
+  positions: Map<(Int, Aim), Int>,
   by_start: List<Int>,
   // Two bids can't clash if they start further apart than this.
   reach: Duration,
@@ -32,7 +32,7 @@ pub type Contest {
 
 // The bids are in order of right, best first, and a lesson's replacement comes before its home.
 pub fn Contest.new(take bids: List<Bid>, travel: Travel) -> Contest {
-  var positions = Map<(Text, Aim), Int>(), in_place = Map<Moment, Int>(), longest = 0s
+  var positions = Map<(Int, Aim), Int>(), in_place = Map<Moment, Int>(), longest = 0s
   for at, bid in bids {
     positions[(bid.lesson, bid.aim)] = at
     if bid.is_in_place { in_place[bid.slot.starts] = at }
@@ -92,29 +92,21 @@ fn Contest.decide(edit self) {
   }
 }
 
-fn Contest.position(self, lesson: Text, aim: Aim) -> Int {
+fn Contest.position(self, lesson: Int, aim: Aim) -> Int {
   @positions.get((lesson, aim)) else panic("the lesson made that bid")
 }
 
-pub data Winner { lesson: Str, starts: Moment }
-
-fn Contest.winners_among(self, positions: [Int]) -> List<Winner> {
-  positions
-    .filter(at => @has_won[at])
-    .map(at => Winner { lesson: @bids[at].lesson, starts: @bids[at].slot.starts })
+// Returns the bids that this one lost to before, and that still keep it from its time.
+pub fn Contest.standing_winners(self, lesson: Int, aim: Aim) -> List<Int> {
+  @old_winners[@position(lesson, aim)].filter(it => @has_won[it])
 }
 
-// Returns the lessons that this bid lost to before, and that still keep it from its time.
-pub fn Contest.standing_winners(self, lesson: Text, aim: Aim) -> List<Winner> {
-  @winners_among(@old_winners[@position(lesson, aim)])
-}
-
-// Returns all the lessons that this bid gives way to, with the standing ones first. There are none
+// Returns all the bids that this one gives way to, with the standing ones first. There are none
 // if it has won.
-pub fn Contest.winners(self, lesson: Text, aim: Aim) -> List<Winner> {
+pub fn Contest.winners(self, lesson: Int, aim: Aim) -> List<Int> {
   at = @position(lesson, aim)
   if @has_won[at] { return [] }
   var ahead = Set.of(@old_winners[at])
   ahead.extend(@rivals(at).filter(it => it < at and @has_won[it]).sorted())
-  @winners_among(ahead.keys())
+  ahead.keys().filter(it => @has_won[it])
 }

@@ -120,40 +120,48 @@ fn Facts.wanted_home(self, lesson: Lesson) -> Slot? {
 // in one school those that keep a period before those that go back to one.
 fn Facts.bids(self, lessons: [Lesson]) -> List<Bid> {
   var keeping = List<Bid>(), returning = List<Bid>()
-  for lesson in lessons {
-    Lesson { id, school, status, .. } = lesson
+  for index, lesson in lessons {
+    Lesson { school, status, .. } = lesson
     if @wanted_status(lesson) is :rebooked(_, slot) {
       is_in_place = status.slot() == slot
-      keeping.push(Bid { lesson: id, aim: :replacement, school, slot, is_in_place })
+      keeping.push(Bid { lesson: index, aim: :replacement, school, slot, is_in_place })
     }
 
     slot = @wanted_home(lesson) else continue
     lost_to = if lesson.defeat is some(it) and it.wanted == slot { copy it.winners } else { [] }
     is_in_place = status == :confirmed(slot)
-    bid = Bid { lesson: id, aim: :home, school, slot, is_in_place, lost_to }
+    bid = Bid { lesson: index, aim: :home, school, slot, is_in_place, lost_to }
     if status is :confirmed(_) { keeping.push(bid) } else { returning.push(bid) }
   }
 
   (keeping + returning).sorted_by(bid => (bid.slot.starts > @now, @layout(bid.school).rank))
 }
 
-// Returns the lesson as the contest leaves it.
-fn Facts.outcome(self, lesson: Lesson, contest: Contest) -> Lesson {
-  claim result.id == lesson.id
-  claim is_on_calendar(result, @schools)
-  claim if result.status.slot() is some(slot) { slot.starts > @now or slot == lesson.status.slot() }
+fn clash_with(winner: Bid, lessons: [Lesson], wanted: Slot) -> Reason {
+  :clash(Clash { wanted, with_lesson: lessons[winner.lesson].id })
+}
 
+// Returns the lesson at this index as the contest leaves it.
+fn Facts.outcome(self, lessons: [Lesson], index: Int, contest: Contest) -> Lesson {
+  require 0 <= index < lessons.size
+  claim result.id == lessons[index].id
+  claim is_on_calendar(result, @schools)
+  claim if result.status.slot() is some(slot) {
+    slot.starts > @now or slot == lessons[index].status.slot()
+  }
+
+  lesson = lessons[index]
   lost = lesson.status.listed_at()
   var status = @wanted_status(lesson)
-  if status is :rebooked(_, wanted) and contest.winners(lesson.id, :replacement) is [winner, ..] {
-    status = :owed(:clash(Clash { wanted, with_lesson: winner.lesson }), lost)
+  if status is :rebooked(_, wanted) and contest.winners(index, :replacement) is [winner, ..] {
+    status = :owed(clash_with(contest.bids[winner], lessons, wanted), lost)
   }
 
   wanted = @wanted_home(lesson) else return Lesson { ..lesson, status, defeat: none }
   winners = if status is :rebooked(_, _) {
-    contest.standing_winners(lesson.id, :home)
+    contest.standing_winners(index, :home)
   } else {
-    contest.winners(lesson.id, :home)
+    contest.winners(index, :home)
   }
 
   [winner, ..] = winners else {
@@ -163,10 +171,11 @@ fn Facts.outcome(self, lesson: Lesson, contest: Contest) -> Lesson {
 
   // One that has just lost a replacement says why it lost that.
   if lesson.status is not :rebooked(_, _) {
-    status = :owed(:clash(Clash { wanted, with_lesson: winner.lesson }), lost)
+    status = :owed(clash_with(contest.bids[winner], lessons, wanted), lost)
   }
 
-  Lesson { ..lesson, status, defeat: Defeat { wanted, winners: winners.map(it => it.starts) } }
+  defeat = Defeat { wanted, winners: winners.map(it => contest.bids[it].slot.starts) }
+  Lesson { ..lesson, status, defeat }
 }
 
 pub spec fn ids(lessons: [Lesson]) -> [Text] { lessons.map(lesson => lesson.id) }
@@ -201,12 +210,14 @@ pub fn settle(lessons: [Lesson], travel: Travel, facts: Facts) -> Timetable {
   in_order = lessons.sorted_by(lesson => facts.precedence(lesson))
   contest = Contest(facts.bids(in_order), travel)
   var timetable = Timetable(travel)
-  for done, lesson in in_order {
+  for done in 0..in_order.size {
     invariant timetable.lessons.size == done
     invariant every i in 0..done { timetable.lessons[i].id == in_order[i].id }
-    invariant every i in 0..done { timetable.lessons[i] == facts.outcome(in_order[i], contest) }
+    invariant every i in 0..done { timetable.lessons[i] == facts.outcome(in_order, i, contest) }
 
-    if not timetable.add(facts.outcome(lesson, contest)) { panic("the winning bids don't clash") }
+    if not timetable.add(facts.outcome(in_order, done, contest)) {
+      panic("the winning bids don't clash")
+    }
   }
 
   prove ids(timetable.lessons) == ids(in_order)
