@@ -16,51 +16,121 @@ pub data Bid {
   lost_to: List<Moment> = [],
 }
 
+fn Bid.clashes_with(self, other: Bid, travel: Travel) -> Bool {
+  travel.is_clash(@school, @slot, other.school, other.slot)
+}
+
+// Whether `other` still has the time that it had when this bid lost to it.
+pub spec fn Bid.has_lost_to(self, other: Bid) -> Bool {
+  other.is_in_place and @lost_to.has(other.slot.starts)
+}
+
 // A bid is known by its position, and gives way to the earlier ones.
 pub type Contest {
   pub readonly bids: List<Bid>,
-  travel: read Travel,
+  pub readonly travel: read Travel,
   positions: Map<(Int, Aim), Int>,
   by_start: List<Int>,
   // Two bids can't clash if they start further apart than this.
   reach: Duration,
   // For each bid, those that it lost to and that are still in its way, at the same times. It gives
   // way to them too, even if new priorities have put them after it.
-  old_winners: List<List<Int>> = [],
-  has_won: List<Bool>,
+  old_winners: List<List<Int>>,
+  pub readonly has_won: List<Bool>,
 }
+  claim @has_won.size == @bids.size and @old_winners.size == @bids.size
+  claim every at, bid in @bids { @positions.get((bid.lesson, bid.aim)) == at }
+  claim every key, at in @positions {
+    0 <= at < @bids.size and key == (@bids[at].lesson, @bids[at].aim)
+  }
+
+  claim every at in @by_start { 0 <= at < @bids.size }
+  claim every at in 0..@bids.size { @by_start.has(at) }
+  claim every i in 0..@by_start.size {
+    every j in 0..i {
+      @bids[@by_start[j]].slot.starts <= @bids[@by_start[i]].slot.starts
+    }
+  }
+
+  claim every bid in @bids { bid.slot.ends - bid.slot.starts + 1m * max_minutes <= @reach }
+  claim every at, bid in @bids {
+    every it in @old_winners[at] {
+      0 <= it < @bids.size and bid.has_lost_to(@bids[it]) and bid.clashes_with(@bids[it], @travel)
+    }
+  }
+
+// Whether these are two bids that can't both win, since they clash or are for one lesson.
+pub spec fn Contest.are_rivals(self, a: Int, b: Int) -> Bool {
+  0 <= a < @bids.size
+    and 0 <= b < @bids.size
+    and a != b
+    and (@bids[a].lesson == @bids[b].lesson or @bids[a].clashes_with(@bids[b], @travel))
+}
+
+// Whether a rival has won that has the better right, by its position or by an earlier contest.
+pub spec fn Contest.gives_way(self, at: Int, to: Int) -> Bool {
+  @are_rivals(at, to) and @has_won[to] and (to < at or @old_winners[at].has(to))
+}
+
+pub spec fn Contest.is_decided(self) -> Bool {
+  every at in 0..@bids.size {
+    if @has_won[at] {
+      every other in 0..@bids.size { not (@has_won[other] and @are_rivals(at, other)) }
+    } else {
+      any other in 0..@bids.size { @gives_way(at, other) }
+    }
+  }
+}
+
+pub spec fn has_no_repeats(bids: [Bid]) -> Bool { bids.all_distinct(bid => (bid.lesson, bid.aim)) }
 
 // The bids are in order of right, best first, and a lesson's replacement comes before its home.
 pub fn Contest.new(take bids: List<Bid>, travel: Travel) -> Contest {
+  proved require has_no_repeats(bids)
+  claim identical(result.bids, old bids) and identical(result.travel, travel)
+
+  // No two winners clash, and each loser has a winner in its way with the better right.
+  claim result.is_decided()
+
   var positions = Map<(Int, Aim), Int>(), in_place = Map<Moment, Int>(), longest = 0s
   for at, bid in bids {
+    invariant every i in 0..at { positions.get((bids[i].lesson, bids[i].aim)) == i }
+    invariant every key, i in positions { 0 <= i < at and key == (bids[i].lesson, bids[i].aim) }
+    invariant every starts, i in in_place {
+      0 <= i < at and bids[i].is_in_place and bids[i].slot.starts == starts
+    }
+
+    invariant every i in 0..at { bids[i].slot.ends - bids[i].slot.starts <= longest }
+
     positions[(bid.lesson, bid.aim)] = at
     if bid.is_in_place { in_place[bid.slot.starts] = at }
     longest = max(longest, bid.slot.ends - bid.slot.starts)
   }
 
-  by_start = positions.values().sorted_by(at => bids[at].slot.starts)
+  by_start = List.filled_by(bids.size, at => at).sorted_by(at => bids[at].slot.starts)
   has_won = List.filled(bids.size, false)
   reach = longest + 1m * max_minutes
-  var contest = Contest { bids, travel, positions, by_start, reach, has_won }
-  contest.old_winners = List.filled_by(contest.bids.size, at => {
-    contest.bids[at].lost_to.filter_map(it => in_place.get(it)).filter(it => contest.clash(at, it))
+  old_winners = bids.map(bid => {
+    bid.lost_to.filter_map(it => in_place.get(it)).filter(it => bid.clashes_with(bids[it], travel))
   })
 
+  var contest = Contest { bids, travel, positions, by_start, reach, old_winners, has_won }
   contest.decide()
   contest
 }
 
-fn Contest.clash(self, a: Int, b: Int) -> Bool {
-  @travel.is_clash(@bids[a].school, @bids[a].slot, @bids[b].school, @bids[b].slot)
-}
-
 // Returns the bids that can't win along with this one.
 fn Contest.rivals(self, at: Int) -> List<Int> {
+  require 0 <= at < @bids.size
+  claim every it in result { @are_rivals(at, it) }
+  claim every it in 0..@bids.size {
+    if @are_rivals(at, it) { result.has(it) }
+  }
+
   bid = @bids[at]
   first = @by_start.partition_point(it => @bids[it].slot.starts < bid.slot.starts - @reach)
   end = @by_start.partition_point(it => @bids[it].slot.starts <= bid.slot.starts + @reach)
-  var rivals = @by_start[first..end].filter(it => it != at and @clash(at, it))
+  var rivals = @by_start[first..end].filter(it => it != at and bid.clashes_with(@bids[it], @travel))
   other_aim: Aim = if bid.aim is :home { :replacement } else { :home }
   if @positions.get((bid.lesson, other_aim)) is some(other) { rivals.push_unique(other) }
   rivals
@@ -73,17 +143,69 @@ fn Contest.turn(self, at: Int) -> (Bool, Int) { (@old_winners[at].any(it => it >
 // A bid that was tried late may displace others, and the time that this frees is offered again. It
 // ends because a bid only displaces later ones.
 fn Contest.decide(edit self) {
+  proved require every won in @has_won { not won }
+  claim identical(self, Contest { ..old self, has_won: @has_won })
+  claim @is_decided()
+
   turns = List.filled_by(@bids.size, at => @turn(at))
   var waiting = Heap.of(copy turns, (a, b) => a < b), is_waiting = List.filled(@bids.size, true)
   while waiting.pop((a, b) => a < b) is some((_, at)) {
+    invariant is_waiting.size == @bids.size
+    invariant every turn in waiting.items() { 0 <= turn.1 < @bids.size }
+    invariant every i in 0..@bids.size {
+      if is_waiting[i] { waiting.items().has(turns[i]) }
+    }
+
+    invariant every a in 0..@bids.size {
+      every b in 0..@bids.size { not (@has_won[a] and @has_won[b] and @are_rivals(a, b)) }
+    }
+
+    invariant every i in 0..@bids.size {
+      @has_won[i] or is_waiting[i] or any to in 0..@bids.size { @gives_way(i, to) }
+    }
+
     is_waiting[at] = false
     in_the_way = @rivals(at).filter(it => @has_won[it])
     if in_the_way.any(it => it < at) or @old_winners[at].any(it => @has_won[it]) { continue }
 
     @has_won[at] = true
-    for loser in in_the_way {
+    for done, loser in in_the_way {
+      invariant is_waiting.size == @bids.size and @has_won[at]
+      invariant every turn in waiting.items() { 0 <= turn.1 < @bids.size }
+      invariant every i in 0..@bids.size {
+        if is_waiting[i] { waiting.items().has(turns[i]) }
+      }
+
+      invariant every a in 0..@bids.size {
+        every b in 0..@bids.size {
+          a == at or b == at or not (@has_won[a] and @has_won[b] and @are_rivals(a, b))
+        }
+      }
+
+      invariant every b in 0..@bids.size {
+        if @has_won[b] and @are_rivals(at, b) { in_the_way[done..].has(b) }
+      }
+
+      invariant every i in 0..@bids.size {
+        @has_won[i] or is_waiting[i] or any to in 0..@bids.size { @gives_way(i, to) }
+      }
+
       @has_won[loser] = false
-      for next in @rivals(loser) {
+      rivals = @rivals(loser)
+      spec was_waiting = is_waiting
+      for seen, next in rivals {
+        invariant is_waiting.size == @bids.size
+        invariant every turn in waiting.items() { 0 <= turn.1 < @bids.size }
+        invariant every i in 0..@bids.size {
+          if is_waiting[i] { waiting.items().has(turns[i]) }
+        }
+
+        invariant every i in 0..@bids.size {
+          if was_waiting[i] { is_waiting[i] }
+        }
+
+        invariant every i in 0..seen { @has_won[rivals[i]] or is_waiting[rivals[i]] }
+
         if @has_won[next] or is_waiting[next] { continue }
         is_waiting[next] = true
         waiting.push(turns[next], (a, b) => a < b)

@@ -55,6 +55,11 @@ pub fn Lesson.place(self) -> Place {
   if @status is :rebooked(replacement, _) { replacement } else { @home }
 }
 
+// Whether it has lost this time to a lesson that starts then.
+pub spec fn Lesson.has_lost(self, wanted: Slot, starts: Moment) -> Bool {
+  @defeat is some(defeat) and defeat.wanted == wanted and defeat.winners.has(starts)
+}
+
 pub fn Lesson.is_taught(self, now: Moment) -> Bool {
   @status.slot() is some(slot) and slot.ends <= now
 }

@@ -2,7 +2,7 @@
 import ./bells { Slot }
 import ./booking { Booking }
 import ./calendar { Policy }
-import ./contest { Bid, Contest }
+import ./contest { Aim, Bid, Contest, has_no_repeats }
 import ./lesson { Clash, Defeat, Lesson, Place, Reason, Status }
 import ./school { OpenDay, School }
 import ./timetable { Timetable }
@@ -116,11 +116,41 @@ fn Facts.wanted_home(self, lesson: Lesson) -> Slot? {
   if @find_home(lesson) is :at(slot) and slot.starts > @now { slot } else { none }
 }
 
+// Whether this is a bid for a time that its lesson wants, and says what's true of that lesson.
+spec fn Facts.is_true_bid(self, bid: Bid, lessons: [Lesson]) -> Bool {
+  lesson = lessons.get(bid.lesson) else return false
+  bid.school == lesson.school
+    and bid.slot == @wanted_time(lesson, bid.aim)
+    and (not bid.is_in_place or lesson.status.slot() == bid.slot)
+    and every starts in bid.lost_to { bid.aim is :home and lesson.has_lost(bid.slot, starts) }
+}
+
+spec fn Facts.wanted_time(self, lesson: Lesson, aim: Aim) -> Slot? {
+  match aim {
+    :home => @wanted_home(lesson)
+    :replacement => if @wanted_status(lesson) is :rebooked(_, slot) { slot } else { none }
+  }
+}
+
 // Returns the lessons' bids in order of right: those that have already started, then by school, and
 // in one school those that keep a period before those that go back to one.
 fn Facts.bids(self, lessons: [Lesson]) -> List<Bid> {
+  claim has_no_repeats(result)
+  claim every bid in result { @is_true_bid(bid, lessons) }
+
   var keeping = List<Bid>(), returning = List<Bid>()
   for index, lesson in lessons {
+    invariant every bid in keeping { bid.lesson < index and @is_true_bid(bid, lessons) }
+    invariant every bid in returning { bid.lesson < index and @is_true_bid(bid, lessons) }
+    invariant has_no_repeats(keeping) and has_no_repeats(returning)
+    invariant every bid in returning {
+      bid.aim is :home and lessons[bid.lesson].status is not :confirmed(_)
+    }
+
+    invariant every bid in keeping {
+      bid.aim is :replacement or lessons[bid.lesson].status is :confirmed(_)
+    }
+
     Lesson { school, status, .. } = lesson
     if @wanted_status(lesson) is :rebooked(_, slot) {
       is_in_place = status.slot() == slot
