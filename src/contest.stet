@@ -214,21 +214,51 @@ fn Contest.decide(edit self) {
   }
 }
 
-fn Contest.position(self, lesson: Int, aim: Aim) -> Int {
+pub spec fn has_bid(bids: [Bid], lesson: Int, aim: Aim) -> Bool {
+  any bid in bids { bid.lesson == lesson and bid.aim == aim }
+}
+
+pub fn Contest.position(self, lesson: Int, aim: Aim) -> Int {
+  proved require has_bid(@bids, lesson, aim)
+  claim never panics
+  claim 0 <= result < @bids.size and @bids[result].lesson == lesson and @bids[result].aim == aim
+
   @positions.get((lesson, aim)) else panic("the lesson made that bid")
 }
 
 // Returns the bids that this one lost to before, and that still keep it from its time.
 pub fn Contest.standing_winners(self, lesson: Int, aim: Aim) -> List<Int> {
+  proved require has_bid(@bids, lesson, aim)
+  claim every it in result {
+    0 <= it < @bids.size and @has_won[it] and @old_winners[@position(lesson, aim)].has(it)
+  }
+
   @old_winners[@position(lesson, aim)].filter(it => @has_won[it])
 }
 
 // Returns all the bids that this one gives way to, with the standing ones first. There are none
 // if it has won.
 pub fn Contest.winners(self, lesson: Int, aim: Aim) -> List<Int> {
+  proved require @is_decided() and has_bid(@bids, lesson, aim)
+  claim result.is_empty() == @has_won[@position(lesson, aim)]
+  claim every it in result { @gives_way(@position(lesson, aim), it) }
+
   at = @position(lesson, aim)
   if @has_won[at] { return [] }
   var ahead = Set.of(@old_winners[at])
   ahead.extend(@rivals(at).filter(it => it < at and @has_won[it]).sorted())
-  ahead.keys().filter(it => @has_won[it])
+  prove every it in ahead {
+    @old_winners[at].has(it) or (it < at and @are_rivals(at, it))
+  }
+
+  prove every it in 0..@bids.size {
+    if @gives_way(at, it) { ahead.has(it) }
+  }
+
+  winners = ahead.keys().filter(it => @has_won[it])
+  prove every it in 0..@bids.size {
+    if @gives_way(at, it) { winners.has(it) }
+  }
+
+  winners
 }

@@ -2,7 +2,7 @@
 import ./bells { Slot }
 import ./booking { Booking }
 import ./calendar { Policy }
-import ./contest { Aim, Bid, Contest, has_no_repeats }
+import ./contest { Aim, Bid, Contest, has_bid, has_no_repeats }
 import ./lesson { Clash, Defeat, Lesson, Place, Reason, Status }
 import ./school { OpenDay, School }
 import ./timetable { Timetable }
@@ -132,16 +132,23 @@ spec fn Facts.wanted_time(self, lesson: Lesson, aim: Aim) -> Slot? {
   }
 }
 
+spec fn Facts.has_bids_of(self, bids: [Bid], lesson: Lesson, index: Int) -> Bool {
+  (@wanted_time(lesson, :home) is none or has_bid(bids, index, :home))
+    and (@wanted_time(lesson, :replacement) is none or has_bid(bids, index, :replacement))
+}
+
 // Returns the lessons' bids in order of right: those that have already started, then by school, and
 // in one school those that keep a period before those that go back to one.
 fn Facts.bids(self, lessons: [Lesson]) -> List<Bid> {
   claim has_no_repeats(result)
   claim every bid in result { @is_true_bid(bid, lessons) }
+  claim every index, lesson in lessons { @has_bids_of(result, lesson, index) }
 
   var keeping = List<Bid>(), returning = List<Bid>()
   for index, lesson in lessons {
     invariant every bid in keeping { bid.lesson < index and @is_true_bid(bid, lessons) }
     invariant every bid in returning { bid.lesson < index and @is_true_bid(bid, lessons) }
+    invariant every i in 0..index { @has_bids_of(keeping + returning, lessons[i], i) }
     invariant has_no_repeats(keeping) and has_no_repeats(returning)
     invariant every bid in returning {
       bid.aim is :home and lessons[bid.lesson].status is not :confirmed(_)
@@ -171,9 +178,35 @@ fn clash_with(winner: Bid, lessons: [Lesson], wanted: Slot) -> Reason {
   :clash(Clash { wanted, with_lesson: lessons[winner.lesson].id })
 }
 
+// Whether the lesson at this index has a time just if a bid of its own has won that time.
+spec fn has_what_it_won(lesson: Lesson, index: Int, contest: Contest) -> Bool {
+  (lesson.status.slot() is none
+      or any at, bid in contest.bids { contest.has_won[at] and bid.lesson == index })
+    and every at, bid in contest.bids {
+      if contest.has_won[at] and bid.lesson == index {
+        lesson.status.slot() == bid.slot and lesson.school == bid.school
+      }
+    }
+}
+
+spec fn fit(travel: Travel, a: Lesson, b: Lesson) -> Bool {
+  (some(x), some(y)) = (a.status.slot(), b.status.slot()) else return true
+  not travel.is_clash(a.school, x, b.school, y)
+}
+
+proof fn winners_fit(contest: Contest, travel: Travel, a: Lesson, i: Int, b: Lesson, j: Int) {
+  require contest.is_decided(), identical(contest.travel, travel), i != j
+  require has_what_it_won(a, i, contest), has_what_it_won(b, j, contest)
+  claim fit(travel, a, b)
+}
+
 // Returns the lesson at this index as the contest leaves it.
 fn Facts.outcome(self, lessons: [Lesson], index: Int, contest: Contest) -> Lesson {
   require 0 <= index < lessons.size
+  proved require contest.is_decided() and @has_bids_of(contest.bids, lessons[index], index)
+  proved require every bid in contest.bids { @is_true_bid(bid, lessons) }
+
+  claim has_what_it_won(result, index, contest)
   claim result.id == lessons[index].id
   claim is_on_calendar(result, @schools)
   claim if result.status.slot() is some(slot) {
@@ -234,6 +267,7 @@ pub fn settle(lessons: [Lesson], travel: Travel, facts: Facts) -> Timetable {
   // No lesson is lost, and none is doubled.
   claim is_permutation(ids(result.lessons), ids(lessons))
   claim identical(result.travel, travel)
+  claim Timetable.add never returned false
   claim gives_no_past_time(result.lessons, lessons, facts.now)
   claim every lesson in result.lessons { is_on_calendar(lesson, facts.schools) }
 
@@ -244,10 +278,14 @@ pub fn settle(lessons: [Lesson], travel: Travel, facts: Facts) -> Timetable {
     invariant timetable.lessons.size == done
     invariant every i in 0..done { timetable.lessons[i].id == in_order[i].id }
     invariant every i in 0..done { timetable.lessons[i] == facts.outcome(in_order, i, contest) }
+    invariant every i in 0..done { has_what_it_won(timetable.lessons[i], i, contest) }
 
-    if not timetable.add(facts.outcome(in_order, done, contest)) {
-      panic("the winning bids don't clash")
+    lesson = facts.outcome(in_order, done, contest)
+    prove every i in 0..done { fit(travel, lesson, timetable.lessons[i]) } by {
+      winners_fit(contest, travel, lesson, done, timetable.lessons[i], i)
     }
+
+    if not timetable.add(lesson) { panic("the winning bids don't clash") }
   }
 
   prove ids(timetable.lessons) == ids(in_order)
