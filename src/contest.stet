@@ -67,9 +67,17 @@ pub spec fn Contest.are_rivals(self, a: Int, b: Int) -> Bool {
     and (@bids[a].lesson == @bids[b].lesson or @bids[a].clashes_with(@bids[b], @travel))
 }
 
+pub spec fn Contest.lost_before(self, at: Int, to: Int) -> Bool {
+  @bids.get(at) is some(bid)
+    and @bids.get(to) is some(winner)
+    and bid.has_lost_to(winner)
+    and bid.clashes_with(winner, @travel)
+    and @old_winners[at].has(to)
+}
+
 // Whether a rival has won that has the better right, by its position or by an earlier contest.
 pub spec fn Contest.gives_way(self, at: Int, to: Int) -> Bool {
-  @are_rivals(at, to) and @has_won[to] and (to < at or @old_winners[at].has(to))
+  @are_rivals(at, to) and @has_won[to] and (to < at or @lost_before(at, to))
 }
 
 pub spec fn Contest.is_decided(self) -> Bool {
@@ -229,9 +237,7 @@ pub fn Contest.position(self, lesson: Int, aim: Aim) -> Int {
 // Returns the bids that this one lost to before, and that still keep it from its time.
 pub fn Contest.standing_winners(self, lesson: Int, aim: Aim) -> List<Int> {
   proved require has_bid(@bids, lesson, aim)
-  claim every it in result {
-    0 <= it < @bids.size and @has_won[it] and @old_winners[@position(lesson, aim)].has(it)
-  }
+  claim every it in result { @lost_before(@position(lesson, aim), it) and @has_won[it] }
 
   @old_winners[@position(lesson, aim)].filter(it => @has_won[it])
 }

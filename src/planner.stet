@@ -23,6 +23,10 @@ pub type Planner {
     identical(@timetable.travel, (old @timetable).travel)
   }
 
+  claim every pub method except [book, cancel, remove_school] {
+    identical(@bookings, old @bookings)
+  }
+
   // No change drops a lesson, apart from these two, which say which ones they may.
   claim every pub method except [cancel, remove_school] {
     every lesson in (old @timetable).lessons { ids(@timetable.lessons).has(lesson.id) }
@@ -149,8 +153,10 @@ pub fn Planner.book(edit self, booking: Booking, skip_clashes: Bool, now: Moment
   @bookings[booking.id] = booking
 }
 
+fn Planner.facts(self, now: Moment) -> Facts { Facts(@schools, @bookings, now) }
+
 fn Planner.settle(edit self, lessons: [Lesson], travel: Travel, now: Moment) {
-  @timetable = settle.settle(lessons, travel, Facts(@schools, @bookings, now))
+  @timetable = settle.settle(lessons, travel, @facts(now))
 }
 
 spec fn has_same_lessons(a: Planner, b: Planner) -> Bool {
@@ -172,6 +178,7 @@ pub fn Planner.set_closed(edit self, school: Str, date: Date, is_closed: Bool, n
   claim has_same_other_schools(self, old self, school)
   claim has_same_lessons(self, old self)
   claim @gives_no_past_time(old self, now)
+  claim if succeeds { @facts(now).is_fair((old @timetable).lessons, @timetable) }
 
   index = @school_index(school)
   @schools[index].set_closed(date, is_closed)
@@ -187,6 +194,7 @@ pub fn Planner.set_bells(edit self, school: Str, date: Date, bells: Schedule?, n
   claim has_same_other_schools(self, old self, school)
   claim has_same_lessons(self, old self)
   claim @gives_no_past_time(old self, now)
+  claim if succeeds { @facts(now).is_fair((old @timetable).lessons, @timetable) }
 
   index = @school_index(school)
   @schools[index].set_bells(date, bells)
@@ -197,6 +205,7 @@ pub fn Planner.set_travel(edit self, a: Str, b: Str, minutes: Minutes, now: Mome
   claim identical(@schools, old @schools) and has_same_lessons(self, old self)
   claim succeeds == (a != b and @school(a) succeeds and @school(b) succeeds)
   claim @gives_no_past_time(old self, now)
+  claim if succeeds { @facts(now).is_fair((old @timetable).lessons, @timetable) }
   claim if succeeds {
     @timetable.travel.is_after((old @timetable).travel, a, b, Journey { minutes, since: now })
   }
@@ -235,6 +244,7 @@ pub fn Planner.cancel(edit self, school: Str, id: Str, now: Moment) {
 
   claim identical(@schools, old @schools)
   claim @gives_no_past_time(old self, now)
+  claim if succeeds { @facts(now).is_fair((old @timetable).lessons, @timetable) }
 
   edit booking = @bookings.get(id) else fail error.not_found()
   if booking.school != school { fail error.not_found() }
@@ -254,8 +264,15 @@ pub fn Planner.remove_school(edit self, id: Str, now: Moment) {
       or (lesson.school == id and lesson.status.slot() is some(slot) and slot.ends <= now)
   }
 
+  claim if succeeds {
+    any i, school in old @schools {
+      school.id == id and identical(@schools, (old @schools).without(i))
+    }
+  }
+
   claim if succeeds { @timetable.travel.is_without((old @timetable).travel, id) }
   claim @gives_no_past_time(old self, now)
+  claim if succeeds { @facts(now).is_fair((old @timetable).lessons, @timetable) }
 
   index = @school_index(id)
   if @timetable.lessons.any(lesson => lesson.school == id and not lesson.is_taught(now)) {

@@ -98,6 +98,9 @@ pub spec fn OpenDay.is_in(self, calendar: Calendar) -> Bool {
 // Returns the days in order, as the closures so far have left them.
 pub fn School.open_days(self) -> List<OpenDay> {
   claim every day in result { day.is_in(@calendar) }
+  claim every index, day in @calendar.days {
+    day.is_closed or any it in result { it.turn == @calendar.turn_at(index) }
+  }
 
   time_zone = @zone()
   var open_days = List<OpenDay>()

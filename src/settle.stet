@@ -1,4 +1,6 @@
 // Fits a teacher's lessons to their schools' calendars again, after any of those has changed.
+part settle_proofs, settle_rules
+
 import ./bells { Slot }
 import ./booking { Booking }
 import ./calendar { Policy }
@@ -12,9 +14,12 @@ import ./travel { Travel }
 data Layout { rank: Int, policy: Policy, days: Map<Int, OpenDay> }
 
 spec fn Layout.is_of(self, id: Text, schools: [School]) -> Bool {
-  0 <= @rank < schools.size
-    and schools[@rank].id == id
-    and every turn, day in @days { day.turn == turn and day.is_in(schools[@rank].calendar) }
+  school = schools.get(@rank) else return false
+  calendar = school.calendar
+  school.id == id
+    and @policy == calendar.policy
+    and every turn, day in @days { day.turn == turn and day.is_in(calendar) }
+    and every index, day in calendar.days { day.is_closed or @days.has(calendar.turn_at(index)) }
 }
 
 type Found = at(Slot) | missing(Reason)
@@ -39,6 +44,9 @@ pub type Facts {
 
 // The schools are in order of priority, highest first.
 pub fn Facts.new(schools: [School], bookings: Map<Text, Booking>, now: Moment) -> Facts {
+  claim identical(result.schools, schools) and identical(result.bookings, bookings)
+  claim result.now == now
+
   var layouts = Map<Text, Layout>()
   for rank, school in schools {
     days = Map.of(school.open_days(), day => (day.turn, day))
@@ -58,6 +66,10 @@ fn Facts.booking(self, lesson: Lesson) -> read Booking {
 
 // Finds the period that a lesson was booked for.
 fn Facts.find_home(self, lesson: Lesson) -> Found {
+  claim any school in @schools {
+    school.id == lesson.school and is_true_of(result, lesson.home, school)
+  }
+
   booking = @booking(lesson)
   found = @layout(lesson.school).find(lesson.home)
   if found is :at(slot) and not booking.covers(slot) { :missing(:outside_booking) } else { found }
@@ -116,33 +128,13 @@ fn Facts.wanted_home(self, lesson: Lesson) -> Slot? {
   if @find_home(lesson) is :at(slot) and slot.starts > @now { slot } else { none }
 }
 
-// Whether this is a bid for a time that its lesson wants, and says what's true of that lesson.
-spec fn Facts.is_true_bid(self, bid: Bid, lessons: [Lesson]) -> Bool {
-  lesson = lessons.get(bid.lesson) else return false
-  bid.school == lesson.school
-    and bid.slot == @wanted_time(lesson, bid.aim)
-    and (not bid.is_in_place or lesson.status.slot() == bid.slot)
-    and every starts in bid.lost_to { bid.aim is :home and lesson.has_lost(bid.slot, starts) }
-}
-
-spec fn Facts.wanted_time(self, lesson: Lesson, aim: Aim) -> Slot? {
-  match aim {
-    :home => @wanted_home(lesson)
-    :replacement => if @wanted_status(lesson) is :rebooked(_, slot) { slot } else { none }
-  }
-}
-
-spec fn Facts.has_bids_of(self, bids: [Bid], lesson: Lesson, index: Int) -> Bool {
-  (@wanted_time(lesson, :home) is none or has_bid(bids, index, :home))
-    and (@wanted_time(lesson, :replacement) is none or has_bid(bids, index, :replacement))
-}
-
 // Returns the lessons' bids in order of right: those that have already started, then by school, and
 // in one school those that keep a period before those that go back to one.
 fn Facts.bids(self, lessons: [Lesson]) -> List<Bid> {
   claim has_no_repeats(result)
   claim every bid in result { @is_true_bid(bid, lessons) }
   claim every index, lesson in lessons { @has_bids_of(result, lesson, index) }
+  claim @is_in_order_of_right(result)
 
   var keeping = List<Bid>(), returning = List<Bid>()
   for index, lesson in lessons {
@@ -176,28 +168,6 @@ fn Facts.bids(self, lessons: [Lesson]) -> List<Bid> {
 
 fn clash_with(winner: Bid, lessons: [Lesson], wanted: Slot) -> Reason {
   :clash(Clash { wanted, with_lesson: lessons[winner.lesson].id })
-}
-
-// Whether the lesson at this index has a time just if a bid of its own has won that time.
-spec fn has_what_it_won(lesson: Lesson, index: Int, contest: Contest) -> Bool {
-  (lesson.status.slot() is none
-      or any at, bid in contest.bids { contest.has_won[at] and bid.lesson == index })
-    and every at, bid in contest.bids {
-      if contest.has_won[at] and bid.lesson == index {
-        lesson.status.slot() == bid.slot and lesson.school == bid.school
-      }
-    }
-}
-
-spec fn fit(travel: Travel, a: Lesson, b: Lesson) -> Bool {
-  (some(x), some(y)) = (a.status.slot(), b.status.slot()) else return true
-  not travel.is_clash(a.school, x, b.school, y)
-}
-
-proof fn winners_fit(contest: Contest, travel: Travel, a: Lesson, i: Int, b: Lesson, j: Int) {
-  require contest.is_decided(), identical(contest.travel, travel), i != j
-  require has_what_it_won(a, i, contest), has_what_it_won(b, j, contest)
-  claim fit(travel, a, b)
 }
 
 // Returns the lesson at this index as the contest leaves it.
@@ -241,32 +211,13 @@ fn Facts.outcome(self, lessons: [Lesson], index: Int, contest: Contest) -> Lesso
   Lesson { ..lesson, status, defeat }
 }
 
-pub spec fn ids(lessons: [Lesson]) -> [Text] { lessons.map(lesson => lesson.id) }
-
-// Whether a lesson that has a time is on the date where its school's cycle now puts its period,
-// which is one when the school is open.
-pub spec fn is_on_calendar(lesson: Lesson, schools: [School]) -> Bool {
-  slot = lesson.status.slot() else return true
-  any school in schools {
-    school.id == lesson.school and school.calendar.falls_on(lesson.place().turn, slot.date)
-  }
-}
-
-// Whether each lesson's time is still to come, or is the one that it had `before`.
-pub spec fn gives_no_past_time(lessons: [Lesson], before: [Lesson], now: Moment) -> Bool {
-  every lesson in lessons {
-    if lesson.status.slot() is some(slot) and slot.starts <= now {
-      any was in before { was.id == lesson.id and was.status.slot() == slot }
-    }
-  }
-}
-
 // Moves each lesson to where its period is now. Owed lessons compete for their own periods along
 // with the rest, and each that ends up with no time is owed.
 pub fn settle(lessons: [Lesson], travel: Travel, facts: Facts) -> Timetable {
   // No lesson is lost, and none is doubled.
   claim is_permutation(ids(result.lessons), ids(lessons))
   claim identical(result.travel, travel)
+  claim facts.is_fair(lessons, result)
   claim Timetable.add never returned false
   claim gives_no_past_time(result.lessons, lessons, facts.now)
   claim every lesson in result.lessons { is_on_calendar(lesson, facts.schools) }
@@ -277,7 +228,11 @@ pub fn settle(lessons: [Lesson], travel: Travel, facts: Facts) -> Timetable {
   for done in 0..in_order.size {
     invariant timetable.lessons.size == done
     invariant every i in 0..done { timetable.lessons[i].id == in_order[i].id }
-    invariant every i in 0..done { timetable.lessons[i] == facts.outcome(in_order, i, contest) }
+    invariant every i in 0..done {
+      facts.outcome(in_order, i, contest) returns _
+        and facts.outcome(in_order, i, contest) == timetable.lessons[i]
+    }
+
     invariant every i in 0..done { has_what_it_won(timetable.lessons[i], i, contest) }
 
     lesson = facts.outcome(in_order, done, contest)
@@ -286,6 +241,13 @@ pub fn settle(lessons: [Lesson], travel: Travel, facts: Facts) -> Timetable {
     }
 
     if not timetable.add(lesson) { panic("the winning bids don't clash") }
+  }
+
+  prove facts.has_settled(in_order, contest, timetable)
+  prove every i in 0..in_order.size {
+    facts.is_fair_to(in_order[i], timetable.lessons[i], timetable)
+  } by {
+    outcome_is_fair(facts, in_order, contest, timetable, i)
   }
 
   prove ids(timetable.lessons) == ids(in_order)
