@@ -99,6 +99,7 @@ pub fn Contest.new(take bids: List<Bid>, travel: Travel) -> Contest {
 
   // No two winners clash, and each loser has a winner in its way with the better right.
   claim result.is_decided()
+  claim terminates
 
   var positions = Map<(Int, Aim), Int>(), in_place = Map<Moment, Int>(), longest = 0s
   for at, bid in bids {
@@ -148,16 +149,37 @@ fn Contest.rivals(self, at: Int) -> List<Int> {
 // known whether that one has kept its time.
 fn Contest.turn(self, at: Int) -> (Bool, Int) { (@old_winners[at].any(it => it > at), at) }
 
+// Reads the bids that haven't won as the digits of a binary number.
+spec fn losses(has_won: [Bool]) -> Int {
+  claim result >= 0
+
+  last = has_won.last() else return 0
+  2 * losses(has_won[..has_won.size - 1]) + if last { 0 } else { 1 }
+}
+
+// A bid's win outweighs the losses of all the bids after it.
+proof fn earlier_win_counts_more(before: [Bool], after: [Bool], at: Int) {
+  require 0 <= at < before.size, before.size == after.size, after[at]
+  require every i in 0..at { before[i] == after[i] }
+  claim before[at] or losses(after) < losses(before)
+
+  last = before.size - 1
+  if at < last { earlier_win_counts_more(before[..last], after[..last], at) }
+  prove before[..at] == after[..at]
+}
+
 // A bid that was tried late may displace others, and the time that this frees is offered again. It
 // ends because a bid only displaces later ones.
 fn Contest.decide(edit self) {
   proved require every won in @has_won { not won }
   claim identical(self, Contest { ..old self, has_won: @has_won })
   claim @is_decided()
+  claim terminates
 
   turns = List.filled_by(@bids.size, at => @turn(at))
   var waiting = Heap.of(copy turns, (a, b) => a < b), is_waiting = List.filled(@bids.size, true)
   while waiting.pop((a, b) => a < b) is some((_, at)) {
+    decreases (losses(@has_won), waiting.size)
     invariant is_waiting.size == @bids.size
     invariant every turn in waiting.items() { 0 <= turn.1 < @bids.size }
     invariant every i in 0..@bids.size {
@@ -176,9 +198,13 @@ fn Contest.decide(edit self) {
     in_the_way = @rivals(at).filter(it => @has_won[it])
     if in_the_way.any(it => it < at) or @old_winners[at].any(it => @has_won[it]) { continue }
 
+    spec had_won = @has_won
+    spec were_waiting = waiting.size
     @has_won[at] = true
     for done, loser in in_the_way {
       invariant is_waiting.size == @bids.size and @has_won[at]
+      invariant every i in 0..at { @has_won[i] == had_won[i] }
+      invariant if had_won[at] { @has_won == had_won and waiting.size == were_waiting }
       invariant every turn in waiting.items() { 0 <= turn.1 < @bids.size }
       invariant every i in 0..@bids.size {
         if is_waiting[i] { waiting.items().has(turns[i]) }
@@ -219,6 +245,8 @@ fn Contest.decide(edit self) {
         waiting.push(turns[next], (a, b) => a < b)
       }
     }
+
+    proof earlier_win_counts_more(had_won, @has_won, at)
   }
 }
 
