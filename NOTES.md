@@ -37,6 +37,7 @@ The exceptions to rule 8:
 - A lesson has one replacement at a time, and is owed again if it loses it. An owed lesson can't be forgiven.
 - A replacement is at the lesson's own school, on any open day of its term, even outside the booking's dates. It slides with the cycle, and has its school's priority. Whether the class is free then is for the school to judge.
 - A closure covers the whole day, even lessons that have started. For half a day, give the date shorter bells.
+- A lesson that has started keeps its end too, if new bells leave its date and its start as they are.
 - A lesson that would move to a time that has passed is owed, since the teacher can't have known to come. Taking a late closure back doesn't undo that.
 - A period during a clock change is read so that it's longest.
 - A school's description is fixed once it's added. To correct it, cancel its bookings, remove it and add it again.

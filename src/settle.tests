@@ -16,14 +16,16 @@ table Site | cycle: Str  | day_names: Str                             | slides: 
 // Each term has 20 school days, which are numbered from 0. The steps mostly use the first ten.
 type DayNumber = Int where 0 <= it < 10
 type Bell = Int where 1 <= it <= 3
+type DayKind = usual | late_start | half_day
 
 type Step =
   | book(Site, DayNumber, Bell, is_short: Bool)
   | close(Site, DayNumber)
   | reopen(Site, DayNumber)
-  | start_late(Site, DayNumber)
+  | set_bells(Site, DayNumber, DayKind)
+  | remove(Site, cancels_first: Bool)
   | rebook(u8, DayNumber, Bell)
-  | cancel(u8)
+  | cancel(u16)
   | set_travel(Site, Site, u8)
   | put_first(Site)
   | wait(u8)
@@ -39,6 +41,22 @@ fn site_of(lesson: Lesson) -> Site { Site.from_name(lesson.school) else panic("n
 
 const late_bells = `[{"period":1,"starts":"08:30","ends":"09:20"},{"period":2,"starts":"09:30","ends":"10:20"},{"period":3,"starts":"10:50","ends":"11:40"}]`
 
+const half_day_bells =
+  `[{"period":1,"starts":"08:00","ends":"08:20"},{"period":2,"starts":"08:40","ends":"09:00"}]`
+
+fn DayKind.bells(self) -> Schedule? {
+  match self {
+    :usual => none
+    :late_start => json.decode<Schedule>(late_bells)
+    :half_day => json.decode<Schedule>(half_day_bells)
+  }
+}
+
+fn Site.school(self) -> School {
+  more = if self is :birch { short_wednesdays } else { "" }
+  School(@name, described(@cycle, if @slides { "slide" } else { "skip" }, more))
+}
+
 // A clash that's been decided: the loser's own period, and the time that the winner has.
 data Decision { loser: Text, wanted: Slot, winner: Text, taken: Slot }
 
@@ -46,7 +64,7 @@ type Model {
   now: Moment = at(1, "05:00"),
   ranking: List<Site> = Site.all.map(site => site),
   closed: Set<(Site, Int)> = Set(),
-  late_starts: Set<(Site, Int)> = Set(),
+  day_kinds: Map<(Site, Int), DayKind> = Map(),
   travel: Map<(Site, Site), (Int, Moment)> = Map(),
   // The first and last days, and any cancellation.
   bookings: Map<Text, (Int, Int, Moment?)> = Map(),
@@ -54,15 +72,21 @@ type Model {
   decisions: List<Decision> = [],
 }
 
-// Birch has one short period on Wednesdays. A late start has all three, half an hour later.
+// Birch has one short period on Wednesdays. A late start has all three, half an hour later. A half
+// day has two short ones.
 fn Model.bell_times(self, site: Site, day: Int, period: Int) -> Slot? {
-  is_late = @late_starts.has((site, day))
-  is_short = site is :birch and day % 5 == 2 and not is_late
-  if is_short and period > 1 { return none }
+  // When each period starts, in minutes after 08:00, and how long they last.
+  (bells, length): (List<Int>, Duration) = match @day_kinds.get((site, day)) else :usual {
+    :late_start => ([30, 90, 170], 50m)
+    :half_day => ([0, 40], 20m)
+    :usual if site is :birch and day % 5 == 2 => ([0], 30m)
+    :usual => ([0, 60, 140], 50m)
+  }
+
   summer_time = if day >= 10 { 1h } else { 0s }
-  first_bell = at(day_of_march(day), if is_late { "08:30" } else { "08:00" })
-  starts = first_bell + 1m * [0, 60, 140][period - 1] - summer_time
-  Slot { date: march(day_of_march(day)), starts, ends: starts + if is_short { 30m } else { 50m } }
+  minutes = try bells.get(period - 1)
+  starts = at(day_of_march(day), "08:00") + 1m * minutes - summer_time
+  Slot { date: march(day_of_march(day)), starts, ends: starts + length }
 }
 
 // Lives through the term, as the school would, and returns each open day with its turn.
@@ -90,13 +114,21 @@ fn Model.home(self, lesson: Lesson) -> Slot? {
   if day_of_march(first) <= slot.date.day <= day_of_march(last) { slot } else { none }
 }
 
-// Where a lesson that has a time ought to be.
+// Where a lesson that has a time ought to be. New bells don't change the end of one that's begun.
 fn Model.due(self, lesson: Lesson) -> Slot? {
-  if lesson.status is :rebooked(place, _) { @slot(site_of(lesson), place) } else { @home(lesson) }
+  period = if lesson.status is :rebooked(place, _) {
+    @slot(site_of(lesson), place)
+  } else {
+    @home(lesson)
+  }
+
+  has = lesson.status.slot() else return period
+  if has.starts <= @now and has.starts == period?.starts { has } else { period }
 }
 
 fn Model.too_close(self, site: Site, slot: Slot, other_site: Site, taken: Slot) -> Bool {
-  (minutes, since) = @travel.get((site, other_site)) else (0, @now)
+  unset = if site == other_site { 0 } else { 12 * 60 }
+  (minutes, since) = @travel.get((site, other_site)) else (unset, Moment.epoch())
   later_start = max(slot.starts, taken.starts)
   later_start - min(slot.ends, taken.ends) < if later_start > since { 1m * minutes } else { 0s }
 }
@@ -183,6 +215,25 @@ fn Model.rebook(self, edit planner: Planner, lesson: Lesson, day: Int, period: B
   expect planner.rebook(lesson.school, lesson.id, date, period, @now) fails _
 }
 
+// Returns whether the school could be removed. If so, it's added again, and nothing is known of it.
+fn Model.remove(edit self, edit planner: Planner, site: Site) -> Bool {
+  own = planner.timetable.lessons.filter(it => it.school == site.name)
+  if own.any(it => it.status is :owed(_, _) or it.status.listed_at().ends > @now) {
+    expect planner.remove_school(site.name, @now) fails _
+    return false
+  }
+
+  planner.remove_school(site.name, @now)
+  expect planner.bookings_at(site.name).is_empty()
+  planner.add_school(site.school())
+  for lesson in own { _ = @ids.swap_remove(lesson.id) }
+  @ranking = @ranking.filter(it => it != site) + [site]
+  @closed.retain(it => it.0 != site)
+  @day_kinds.retain((key, _) => key.0 != site)
+  @travel.retain(((from, to), _) => from != site and to != site)
+  true
+}
+
 // Returns whether the step was a change that may move lessons.
 fn Model.take_step(edit self, edit planner: Planner, step: Step) -> Bool {
   lessons = copy planner.timetable.lessons
@@ -198,15 +249,11 @@ fn Model.take_step(edit self, edit planner: Planner, step: Step) -> Bool {
       planner.set_closed(site.name, march(day_of_march(day)), false, @now)
       @closed.retain(it => it != (site, day))
     }
-    :start_late(site, day) => {
-      planner.set_bells(
-        site.name,
-        march(day_of_march(day)),
-        json.decode<Schedule>(late_bells),
-        @now,
-      )
-      @late_starts.add((site, day))
+    :set_bells(site, day, kind) => {
+      planner.set_bells(site.name, march(day_of_march(day)), kind.bells(), @now)
+      @day_kinds[(site, day)] = kind
     }
+    :remove(site, _) => return @remove(edit planner, site)
     :rebook(choice, day, period) => {
       owed = lessons.filter(it => it.status is :owed(_, _))
       if not owed.is_empty() {
@@ -232,7 +279,7 @@ fn Model.take_step(edit self, edit planner: Planner, step: Step) -> Bool {
   }
 
   match step {
-    :close(_, _) | :reopen(_, _) | :start_late(_, _) => true
+    :close(_, _) | :reopen(_, _) | :set_bells(_, _, _) | :remove(_, _) => true
     :cancel(_) => not lessons.is_empty()
     :set_travel(a, b, _) => a != b
     :book(_, _, _, _) | :rebook(_, _, _) | :put_first(_) | :wait(_) => false
@@ -286,8 +333,9 @@ fn with_id(lessons: [Lesson], id: Str) -> Lesson {
 // A loser only gets the period of a clash that stands if a third lesson could displace the winner.
 fn Model.check_decisions(self, before: [Lesson], lessons: [Lesson]) {
   for decision in @decisions {
+    if not @ids.has(decision.loser) or not @ids.has(decision.winner) { continue }
     (loser, winner) = (with_id(lessons, decision.loser), with_id(before, decision.winner))
-    if loser.status != :confirmed(decision.wanted) or not @ids.has(winner.id) { continue }
+    if loser.status != :confirmed(decision.wanted) { continue }
     if @due(winner) != decision.taken { continue }
     if not @clashes(site_of(loser), decision.wanted, winner) { continue }
     expect before.any(third => {
@@ -328,6 +376,7 @@ fn Model.check_reasons(self, before: [Lesson], lessons: [Lesson]) {
 }
 
 fn Model.step_and_check(edit self, edit planner: Planner, step: Step) {
+  if step is :remove(site, true) { @cancel_bookings(edit planner, site) }
   before = copy planner.timetable.lessons
   is_change = @take_step(edit planner, step)
   lessons = planner.timetable.lessons
@@ -343,13 +392,20 @@ fn Model.step_and_check(edit self, edit planner: Planner, step: Step) {
   }
 }
 
+fn Model.cancel_bookings(edit self, edit planner: Planner, site: Site) {
+  loop {
+    index = planner.timetable.lessons.find_where(it => {
+      it.school == site.name and it.status is :confirmed(slot) and slot.starts > @now
+    }) else return
+
+    @step_and_check(edit planner, :cancel(u16(index)))
+  }
+}
+
 fn run(steps: List<Step>) -> (Planner, Model) {
   var planner = Planner(), model = Model {}
   for site in Site.all {
-    more = if site is :birch { short_wednesdays } else { "" }
-    planner.add_school(
-      School(site.name, described(site.cycle, if site.slides { "slide" } else { "skip" }, more))
-    )
+    planner.add_school(site.school())
     for other in Site.all[..Int(site)] { model.set_travel(edit planner, site, other, 20) }
   }
 
@@ -375,17 +431,18 @@ test "any steps keep the rules" (steps: List<Step>) {
 // Generated steps are few and far apart, so these crowd many into the first week.
 fn crowded_steps(seed: u64) -> List<Step> {
   var rng = random.new(seed), steps = List<Step>()
-  for _ in 0..60 {
+  for _ in 0..70 {
     (site, other) = (Site.all[rng.below(4)], Site.all[rng.below(4)])
     (day, period, choice) = (rng.below(5), 1 + rng.below(3), u8(rng.below(100)))
-    steps.push(match rng.below(20) {
+    steps.push(match rng.below(23) {
       0..=4 => :book(site, day, period, choice < 80)
       5..=8 => :close(site, day)
       9..=11 => :reopen(site, day)
-      12 => :start_late(site, day)
-      13 | 14 => :rebook(choice, day, period)
-      15 | 16 => :set_travel(site, other, choice)
-      17 | 18 => :put_first(site)
+      12..=14 => :set_bells(site, day, DayKind.all[rng.below(3)])
+      15 | 16 => :rebook(choice, day, period)
+      17 | 18 => :set_travel(site, other, choice)
+      19 | 20 => :put_first(site)
+      21 => :remove(site, choice < 80)
       else => if choice < 50 { :cancel(choice) } else { :wait(choice) }
     })
   }
@@ -439,4 +496,36 @@ test "a closure that's entered late, and then taken back, keeps the rules" {
   ]
 
   _ = run(steps)
+}
+
+test "bells that are changed late, and then given back, keep the rules" {
+  set_time_limit(5m)
+  (site, day) = (each(Site.all), each(1, 2))
+  steps: List<Step> = [
+    :wait(144),
+    :wait(each(0, 144)),
+    :wait(each(0, 19, 21, 25)),
+    :set_bells(site, day, each(DayKind.late_start, DayKind.half_day)),
+    :wait(each(0, 1)),
+    :set_bells(site, day, :usual),
+  ]
+
+  _ = run(steps)
+}
+
+// Generated steps seldom remove a school on a day when its last lesson is in another's way.
+test "a school can be removed once its last lesson ends, and that frees the journey from it" {
+  // It's 08:40 or 08:50 on Thursday. Aspen's lesson ends at 08:50, and Cedar's starts at 10:20.
+  has_ended = each(false, true)
+  steps: List<Step> = [
+    :set_travel(:aspen, :cedar, 100),
+    :wait(216),
+    :wait(216),
+    :wait(if has_ended { 23 } else { 22 }),
+    :remove(:aspen, true),
+    :book(:aspen, 4, 2, false),
+  ]
+
+  (planner, _) = run(steps)
+  expect (with_id(planner.timetable.lessons, "booking 3-4").status is :confirmed(_)) == has_ended
 }
