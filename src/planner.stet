@@ -93,8 +93,8 @@ pub fn Planner.bookings_at(self, school: Str) -> List<Booking> {
 }
 
 // Returns whether all that's been decided outside this school is as it was: the other schools,
-// their bookings, the priorities and the travel times. Their lessons may have been displaced or
-// restored.
+// their bookings, the priorities and the travel times. bystanders.stet says what may
+// happen to their lessons.
 pub fn Planner.differs_only_at(self, school: Str, before: Planner) -> Bool {
   @schools.map(it => it.id) == before.schools.map(it => it.id)
     and @schools.all(it => it.id == school or before.schools.has(it))

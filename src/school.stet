@@ -7,6 +7,7 @@ import zone { Zone }
 import server/store
 import ./bells { PeriodNumber, Schedule, Slot }
 import ./calendar { Calendar, Cycle, CycleDay, Policy, Term, Weekday, max_term_days, weekday_of }
+import ./lesson { Place }
 
 pub type Name = Text where 1 <= it.size <= 200
 
@@ -115,6 +116,14 @@ pub fn School.open_days(self) -> List<OpenDay> {
   }
 
   open_days
+}
+
+// Returns when this period is, as the closures so far have left it.
+pub fn School.time_of(self, place: Place) -> Slot? {
+  date = @calendar.days[try @calendar.turns().find(place.turn)].date
+  @bells_on(date)
+    .first_where(bell => bell.period == place.period)
+    .map(it => it.slot_on(date, @zone()))
 }
 
 fn School.index_of(self, date: Date) -> Int {

@@ -3,6 +3,7 @@
 import json
 import random
 import ./bells { Schedule }
+import ./bystanders
 import ./planner { Planner }
 import ./samples { alternating, at, described, march, short_wednesdays, six_days, weekly }
 
@@ -375,11 +376,30 @@ fn Model.check_reasons(self, before: [Lesson], lessons: [Lesson]) {
   }
 }
 
+// The school whose secretary could take this step.
+fn Step.school(self, lessons: [Lesson]) -> Text? {
+  owed = lessons.filter(it => it.status is :owed(_, _))
+  match self {
+    :book(site, _, _, _) | :close(site, _) | :reopen(site, _) | :set_bells(site, _, _) => site.name
+    :rebook(choice, _, _) if not owed.is_empty() => owed[Int(choice) % owed.size].school
+    :cancel(choice) if not lessons.is_empty() => lessons[Int(choice) % lessons.size].school
+    else => none
+  }
+}
+
 fn Model.step_and_check(edit self, edit planner: Planner, step: Step) {
   if step is :remove(site, true) { @cancel_bookings(edit planner, site) }
-  before = copy planner.timetable.lessons
+  earlier = copy planner
   is_change = @take_step(edit planner, step)
-  lessons = planner.timetable.lessons
+  (before, lessons) = (earlier.timetable.lessons[..], planner.timetable.lessons[..])
+
+  // Whatever a secretary may do passes the checks on its save.
+  if step.school(before) is some(school) {
+    expect planner.differs_only_at(school, earlier)
+    expect bystanders.are_respected(school, earlier, planner.timetable, @now)
+  }
+
+  expect planner.has_displaced_lessons_of(earlier, @now)
   @check(before, lessons)
   @check_decisions(before, lessons)
   if is_change {

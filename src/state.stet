@@ -2,6 +2,7 @@
 import server/private_rows { Private }
 import server/saved_state { Tx }
 import server/store
+import ./bystanders
 import ./planner { Planner }
 
 // A teacher has let a member work as a secretary at one of their schools.
@@ -56,6 +57,7 @@ pub State is saved_state.Stored {
       new_planner.schools.any(school => {
         before.appointments.get((tx.user_id, school.id))?.teacher == teacher
           and new_planner.differs_only_at(school.id, old_planner)
+          and bystanders.are_respected(school.id, old_planner, new_planner.timetable, tx.now)
       })
     })
 

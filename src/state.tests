@@ -49,6 +49,8 @@ test "a secretary changes only their own school" {
   expect not may_change_anns("sue", it => it.set_closed("aspen", march(2), true, now))
   expect not may_change_anns("sue", it => it.book(booking_at("aspen", 2), false, now))
   expect not may_change_anns("sue", it => it.cancel("aspen", "aspen 1", now))
+  expect may_change_anns("ann", it => _ = it.rebook("aspen", "aspen 1-1", march(2), 1, now))
+  expect not may_change_anns("sue", it => _ = it.rebook("aspen", "aspen 1-1", march(2), 1, now))
   expect not may_change_anns("sue", it => it.set_priorities(["aspen", "alder"]))
   expect not may_change_anns("sue", it => it.set_travel("alder", "aspen", 5, now))
   expect not may_change_anns("sue", it => it.remove_school("alder", now))

@@ -68,12 +68,18 @@ fn change(api: web.Client, method: Str, school: Str, day: Int) -> Report {
   json.decode<Report>(response.body)
 }
 
-fn main() {
+fn join(name: Text) -> web.Client {
   url = settings.url("URL") else panic("URL isn't set")
-  var api = web.Client { site: web.site(url) }, server = start()
-  login = Login { name: "ann", password: "a long password" }
+  var api = web.Client { site: web.site(url) }
+  login = Login { name, password: "a long password" }
   token = api.post_json<Joined>("/join", json.encode(login)).token
   api.auth = web.bearer_from_secret(copy token, url)
+  api
+}
+
+fn main() {
+  var server = start()
+  (api, office) = (join("ann"), join("sue"))
 
   var schools = List<Text>()
   for number in 0..50 { schools.push(add_school(api, number)) }
@@ -99,7 +105,14 @@ fn main() {
 
   check(api.get_json<Lessons>("/lessons").lessons.size == 5_000, "there are 5,000 lessons")
 
-  // One snow day moves all of the first school's lessons onto the second's.
+  // One snow day moves all of the first school's lessons onto the second's. If its secretary enters
+  // it, each of those is checked as it's saved.
+  _ = api.post_json<Made>("/schools/{first}/secretaries", json.object().put("name", "sue").finish())
+  for (method, owed) in [("PUT", 2_400), ("DELETE", 0)] {
+    check(change(office, method, first, 0).moved.size == 2_600, "the secretary's lessons move")
+    check(api.get_json<Lessons>("/lessons?status=owed").lessons.size == owed, "the others give way")
+  }
+
   report = change(api, "PUT", first, 0)
   check(report.moved.size == 2_600 and report.displaced.size == 2_400, "they all clash")
   lesson = report.displaced[0].id

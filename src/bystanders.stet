@@ -1,0 +1,58 @@
+// What a change at one school may do to the other schools' lessons. This checks a secretary's
+// changes as they're saved, so it uses nothing of settle.stet's, which makes them.
+import ./lesson { Lesson }
+import ./planner { Planner }
+import ./timetable { Timetable }
+
+// Returns whether the lessons outside this school are all still there, and have only given way in a
+// clash or gone back to their own periods.
+pub fn are_respected(school: Str, before: Planner, after: Timetable, now: Moment) -> Bool {
+  var unseen = Map<Text, Int>()
+  for index, was in before.timetable.lessons {
+    if was.school != school { unseen[was.id] = index }
+  }
+
+  for lesson in after.lessons {
+    if lesson.school == school { continue }
+    was = before.timetable.lessons[unseen.swap_remove(lesson.id) else return false]
+    if lesson != Lesson { ..was, status: lesson.status, defeat: lesson.defeat } { return false }
+    if lesson.status == was.status { continue }
+
+    keeps_replacement = (was.status, lesson.status) is (:rebooked(_, _), :rebooked(_, _))
+    if not may_take_status(was, lesson, before, now) { return false }
+    if not keeps_replacement and not may_lose_time(was, before, after, now) { return false }
+  }
+
+  unseen.is_empty()
+}
+
+// Only a lesson's own school chooses a replacement for it.
+fn may_take_status(was: Lesson, lesson: Lesson, planner: Planner, now: Moment) -> Bool {
+  match lesson.status {
+    :owed(_, lost) => lost == was.status.listed_at()
+    :confirmed(slot) => slot.starts > now
+      and slot == planner.school_of(was).time_of(was.home)
+      and planner.booking_of(was).covers(slot)
+    :rebooked(place, slot) => was.status is :rebooked(had, _)
+      and place == had
+      and slot.starts > now
+      and slot == planner.school_of(was).time_of(place)
+  }
+}
+
+fn may_lose_time(was: Lesson, before: Planner, after: Timetable, now: Moment) -> Bool {
+  had = was.status.slot() else return true
+  rank = before.schools.find_where(it => it.id == was.school) else return false
+  gave_way = had.starts > now and after.lessons.any(other => {
+    other.status.slot() is some(taken)
+      and after.travel.is_clash(was.school, had, other.school, taken)
+      and other.id != was.id
+      and before.schools[..rank + 1].any(it => it.id == other.school)
+  })
+
+  if gave_way { return true }
+
+  // A newer build may have new rules for a time zone, and then any change moves its lessons.
+  due = before.school_of(was).time_of(was.place())
+  if had.starts > now { due != had } else { due?.starts != had.starts or due?.date != had.date }
+}
