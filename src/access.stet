@@ -43,18 +43,15 @@ pub fn Viewer.show(self, planner: Planner, lessons: [Lesson]) -> List<LessonView
     every view in result { view.school == school and view.owed?.gave_way_to is none }
   }
 
-  all = views.lesson_views(planner, lessons)
-  school = @only_school else return all
-  var shown = List<LessonView>()
-  for view in take all {
-    if view.school != school { continue }
-    shown.push(LessonView {
-      ..view,
-      owed: view.owed.map(it => OwedView { ..it, gave_way_to: none }),
-    })
-  }
+  claim result.size == lessons.count(it => @only_school is none or it.school == @only_school)
 
-  shown
+  school = @only_school else return views.lesson_views(planner, lessons)
+
+  // Ties go by id, since a change at any school can reorder the timetable.
+  own = lessons.filter(it => it.school == school).sorted_by(it => it.id[..])
+  views.lesson_views(planner, own).map(view => {
+    LessonView { ..view, owed: view.owed.map(it => OwedView { ..it, gave_way_to: none }) }
+  })
 }
 
 // A member who has added no school yet has an empty planner.

@@ -1,0 +1,76 @@
+// What a secretary can tell of the teacher's other schools, which is only when the teacher is busy.
+import server/scenarios { Reply, TestClient }
+import server/two_worlds
+import ./helpers {
+  add_school, book, listing, put_in_office, put_priorities, put_travel, replace_lesson, sign_up,
+  with_server,
+}
+import ./samples { alternating, six_days, weekly }
+
+with scenarios
+
+// Sue is Ann's secretary at Alder, which ranks below Birch and Cedar and is 20 minutes from each.
+type Town { ann: TestClient, sue: TestClient, alder: Text, birch: Text, cedar: Text }
+
+fn Town.new() -> Town {
+  (ann, sue) = (sign_up("ann"), sign_up("sue"))
+  birch = add_school(ann, "Birch", six_days, "slide")
+  cedar = add_school(ann, "Cedar", weekly, "skip")
+  alder = add_school(ann, "Alder", alternating, "slide")
+  for other in [birch, cedar] { expect put_travel(ann, alder, other, 20).status() == 200 }
+  expect put_priorities(ann, [birch, cedar, alder]).status() == 204
+  expect put_in_office(ann, alder, "sue").status() == 201
+  Town { ann, sue, alder, birch, cedar }
+}
+
+// The teacher is busy in the first period on Thursday the 4th, with a lesson at Birch.
+fn Town.busy_at_birch(self) -> Reply { book(@ann, @birch, "4", 1, until: 4, title: "Music") }
+
+// She's just as busy, but it's with a replacement at Cedar, and much else is different too.
+fn Town.busy_at_cedar(self) -> Reply {
+  _ = sign_up("tom")
+  elm = add_school(@ann, "Elm", weekly, "skip")
+  expect put_in_office(@ann, @cedar, "tom").status() == 201
+  expect put_priorities(@ann, [@cedar, @birch, elm, @alder]).status() == 204
+  expect put_travel(@ann, @birch, @cedar, 5).status() == 200
+  for period in 1..=2 {
+    expect book(@ann, @cedar, "friday", period, until: 5, title: "Art").status() == 201
+  }
+
+  owed = @ann.put("/schools/{@cedar}/closures/2027-03-05", "").text_at("displaced.0.id")
+  replace_lesson(@ann, @cedar, owed, 4, 1)
+}
+
+test "a secretary learns when the teacher is busy, but not where or why" {
+  set_time_limit(5m)
+  two_worlds.run(with_server, worlds => {
+    town = Town()
+    Town { ann, sue, alder, .. } = town
+    _ = worlds.secretly_either(ann, [sue], () => town.busy_at_birch(), () => town.busy_at_cedar())
+
+    // She meets the lesson in a refused booking, in a clash, in the offers and in a refused
+    // replacement.
+    expect book(sue, alder, "B", 1, until: 4).text_at("dates.0") == "2027-03-04"
+    expect book(sue, alder, "A", 1, until: 4).status() == 201
+    closed = sue.put("/schools/{alder}/closures/2027-03-02", "")
+    expect listing(closed, "displaced") == "3/1:clash"
+    owed = closed.text_at("displaced.0.id")
+    offers = sue.get("/schools/{alder}/lessons/{owed}/offers?from=2027-03-04&limit=1")
+    expect offers.int_at("offers.0.period") == 3
+    expect replace_lesson(sue, alder, owed, 4, 2).status() == 409
+  })
+}
+
+test "a secretary can't tell that another school has closed, if the teacher is as busy as before" {
+  set_time_limit(5m)
+  two_worlds.run(with_server, worlds => {
+    Town { ann, sue, alder, cedar, .. } = Town()
+
+    // One lesson slides out of its dates, and another slides onto the time that it lost. The two
+    // then tie in a list.
+    expect book(sue, alder, "A", 1, from: 3, until: 3).status() == 201
+    expect book(sue, alder, "B", 1, until: 3).status() == 201
+    expect sue.put("/schools/{alder}/closures/2027-03-02", "").status() == 200
+    _ = worlds.secretly(ann, [sue], () => ann.put("/schools/{cedar}/closures/2027-03-09", ""))
+  })
+}
