@@ -42,4 +42,4 @@ The exceptions to rule 8:
 - A period during a clock change is read so that it's longest.
 - A school's description is fixed once it's added. To correct it, cancel its bookings, remove it and add it again.
 - Deleting a teacher's account deletes their schools and lessons, including the owed ones.
-- A secretary's lists put lessons that tie in order of id. The teacher's put the higher school first.
+- A secretary's lists put lessons that tie in order of id.

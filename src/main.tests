@@ -19,12 +19,15 @@ fn set_up_customer(name: Str) -> Customer {
     "{name} Cedar",
     weekly,
     "skip",
-    `,"weekday_bells":[{"weekday":"monday","bells":[]},{"weekday":"tuesday","bells":[]}]`,
+    `,"weekday_bells":[{"weekday":"monday","bells":[]},{"weekday":"tuesday","bells":[{"period":1,"starts":"08:00","ends":"08:50"},{"period":2,"starts":"09:00","ends":"09:50"}]}]`,
   )
+
+  // Only a school with no lessons can be removed.
+  elm = add_school(teacher, "{name} Elm", weekly, "skip")
   _ = put_travel(teacher, alder, cedar, 20)
-  _ = put_priorities(teacher, [cedar, alder])
-  _ = book(teacher, cedar, "thursday", 1, title: "{name} art")
-  _ = book(teacher, alder, "A", 1, title: "{name} music")
+  _ = put_priorities(teacher, [cedar, alder, elm])
+  expect book(teacher, cedar, "thursday", 1, title: "{name} art").status() == 201
+  expect book(teacher, alder, "A", 1, until: 8, title: "{name} music").status() == 201
   _ = teacher.put("/schools/{alder}/closures/2027-03-02", "")
   owed = teacher.put("/schools/{cedar}/closures/2027-03-11", "").text_at("displaced.0.id")
   _ = teacher.get("/schools/{cedar}/lessons/{owed}/offers")
