@@ -1,5 +1,6 @@
 // Scenes in which changes at several schools compete for the teacher.
 import json
+import tasks
 import server/scenarios { Reply, TestClient }
 import ./helpers {
   book, listing, put_in_office, put_priorities, put_travel, replace_lesson, sign_up, with_server,
@@ -86,6 +87,28 @@ test "a storm at two schools ends the same whichever is first, and reopening und
 
     expect town.show("Physics") == "1/1 3/1"
     expect town.show("Music") == "4/1" and town.show("Art") == "5/1"
+  })
+}
+
+test "two secretaries who enter a storm at the same moment both have it saved" {
+  with_server(() => {
+    town = Town()
+    (names, schools) = (["sue", "tom"], [town.alder, town.birch])
+    offices = names.map(name => sign_up(name))
+    for i in 0..2 {
+      expect put_in_office(town.ann, schools[i], names[i]).status() == 201
+    }
+
+    statuses = simulate(only: [], () => {
+      tasks.map_index(
+        2,
+        i => offices[i].put("/schools/{schools[i]}/closures/{march(2)}", "").status(),
+      )
+    })
+
+    expect statuses == [200, 200]
+    expect town.show("Physics") == "1/1 4/1" and town.show("Music") == "5/1"
+    expect town.show("Art") == "5/1:clash, Music has 5"
   })
 }
 
