@@ -81,7 +81,8 @@ pub State is saved_state.Stored {
       row is none or row?.owner == teacher
     })
 
-    tx.guard_rule("a planner belongs to its teacher", true_owner)
+    kept_true_owner = tx.keeps_rule("a planner belongs to its teacher", true_owner)
+    proved require kept_true_owner
 
     by_teacher = appointments.all_changes(before.appointments, ((secretary, _), was, row) => {
       (row is none or row?.teacher == tx.user_id)
