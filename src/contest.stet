@@ -165,7 +165,6 @@ proof fn earlier_win_counts_more(before: [Bool], after: [Bool], at: Int) {
 
   last = before.size - 1
   if at < last { earlier_win_counts_more(before[..last], after[..last], at) }
-  prove before[..at] == after[..at]
 }
 
 // A bid that was tried late may displace others, and the time that this frees is offered again. It

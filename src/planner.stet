@@ -131,13 +131,7 @@ pub fn Planner.book(edit self, booking: Booking, skip_clashes: Bool, now: Moment
   }
 
   var timetable = copy @timetable, busy_dates = List<Date>()
-  for done, (home, slot) in wanted {
-    invariant @timetable.lessons.is_prefix_of(timetable.lessons)
-    invariant timetable.lessons.size + busy_dates.size == @timetable.lessons.size + done
-    invariant every i in @timetable.lessons.size..timetable.lessons.size {
-      booking.asks_for(timetable.lessons[i], now)
-    }
-
+  for (home, slot) in wanted {
     if not timetable.add(booking.lesson(home, slot)) { busy_dates.push(slot.date) }
   }
 

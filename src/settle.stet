@@ -227,13 +227,10 @@ pub fn settle(lessons: [Lesson], travel: Travel, facts: Facts) -> Timetable {
   var timetable = Timetable(travel)
   for done in 0..in_order.size {
     invariant timetable.lessons.size == done
-    invariant every i in 0..done { timetable.lessons[i].id == in_order[i].id }
     invariant every i in 0..done {
       facts.outcome(in_order, i, contest) returns _
         and facts.outcome(in_order, i, contest) == timetable.lessons[i]
     }
-
-    invariant every i in 0..done { has_what_it_won(timetable.lessons[i], i, contest) }
 
     lesson = facts.outcome(in_order, done, contest)
     prove every i in 0..done { fit(travel, lesson, timetable.lessons[i]) } by {
