@@ -1,4 +1,6 @@
 // Decides which lessons get the times that they want, when the teacher can't be at them all.
+part contest_proofs
+
 import ./bells { Slot }
 import ./travel { Travel, max_minutes }
 
@@ -149,24 +151,6 @@ fn Contest.rivals(self, at: Int) -> List<Int> {
 // known whether that one has kept its time.
 fn Contest.turn(self, at: Int) -> (Bool, Int) { (@old_winners[at].any(it => it > at), at) }
 
-// Reads the bids that haven't won as the digits of a binary number.
-spec fn losses(has_won: [Bool]) -> Int {
-  claim result >= 0
-
-  last = has_won.last() else return 0
-  2 * losses(has_won[..has_won.size - 1]) + if last { 0 } else { 1 }
-}
-
-// A bid's win outweighs the losses of all the bids after it.
-proof fn earlier_win_counts_more(before: [Bool], after: [Bool], at: Int) {
-  require 0 <= at < before.size, before.size == after.size, after[at]
-  require every i in 0..at { before[i] == after[i] }
-  claim before[at] or losses(after) < losses(before)
-
-  last = before.size - 1
-  if at < last { earlier_win_counts_more(before[..last], after[..last], at) }
-}
-
 // A bid that was tried late may displace others, and the time that this frees is offered again. It
 // ends because a bid only displaces later ones.
 fn Contest.decide(edit self) {
@@ -179,19 +163,8 @@ fn Contest.decide(edit self) {
   var waiting = Heap.of(copy turns, (a, b) => a < b), is_waiting = List.filled(@bids.size, true)
   while waiting.pop((a, b) => a < b) is some((_, at)) {
     decreases (losses(@has_won), waiting.size)
-    invariant is_waiting.size == @bids.size
-    invariant every turn in waiting.items() { 0 <= turn.1 < @bids.size }
-    invariant every i in 0..@bids.size {
-      if is_waiting[i] { waiting.items().has(turns[i]) }
-    }
-
-    invariant every a in 0..@bids.size {
-      every b in 0..@bids.size { not (@has_won[a] and @has_won[b] and @are_rivals(a, b)) }
-    }
-
-    invariant every i in 0..@bids.size {
-      @has_won[i] or is_waiting[i] or any to in 0..@bids.size { @gives_way(i, to) }
-    }
+    invariant is_queued(is_waiting, turns, waiting.items())
+    invariant @losers_give_way(is_waiting) and @winners_fit(none)
 
     is_waiting[at] = false
     in_the_way = @rivals(at).filter(it => @has_won[it])
@@ -201,42 +174,20 @@ fn Contest.decide(edit self) {
     spec were_waiting = waiting.size
     @has_won[at] = true
     for done, loser in in_the_way {
-      invariant is_waiting.size == @bids.size and @has_won[at]
+      invariant is_queued(is_waiting, turns, waiting.items())
+      invariant @losers_give_way(is_waiting) and @winners_fit(at) and @has_won[at]
       invariant every i in 0..at { @has_won[i] == had_won[i] }
       invariant if had_won[at] { @has_won == had_won and waiting.size == were_waiting }
-      invariant every turn in waiting.items() { 0 <= turn.1 < @bids.size }
       invariant every i in 0..@bids.size {
-        if is_waiting[i] { waiting.items().has(turns[i]) }
-      }
-
-      invariant every a in 0..@bids.size {
-        every b in 0..@bids.size {
-          a == at or b == at or not (@has_won[a] and @has_won[b] and @are_rivals(a, b))
-        }
-      }
-
-      invariant every b in 0..@bids.size {
-        if @has_won[b] and @are_rivals(at, b) { in_the_way[done..].has(b) }
-      }
-
-      invariant every i in 0..@bids.size {
-        @has_won[i] or is_waiting[i] or any to in 0..@bids.size { @gives_way(i, to) }
+        if @has_won[i] and @are_rivals(at, i) { in_the_way[done..].has(i) }
       }
 
       @has_won[loser] = false
       rivals = @rivals(loser)
       spec was_waiting = is_waiting
       for seen, next in rivals {
-        invariant is_waiting.size == @bids.size
-        invariant every turn in waiting.items() { 0 <= turn.1 < @bids.size }
-        invariant every i in 0..@bids.size {
-          if is_waiting[i] { waiting.items().has(turns[i]) }
-        }
-
-        invariant every i in 0..@bids.size {
-          if was_waiting[i] { is_waiting[i] }
-        }
-
+        invariant is_queued(is_waiting, turns, waiting.items())
+        invariant every i in 0..@bids.size { is_waiting[i] or not was_waiting[i] }
         invariant every i in 0..seen { @has_won[rivals[i]] or is_waiting[rivals[i]] }
 
         if @has_won[next] or is_waiting[next] { continue }
@@ -253,7 +204,7 @@ pub spec fn has_bid(bids: [Bid], lesson: Int, aim: Aim) -> Bool {
   any bid in bids { bid.lesson == lesson and bid.aim == aim }
 }
 
-pub fn Contest.position(self, lesson: Int, aim: Aim) -> Int {
+fn Contest.position(self, lesson: Int, aim: Aim) -> Int {
   proved require has_bid(@bids, lesson, aim)
   claim never panics
   claim 0 <= result < @bids.size and @bids[result].lesson == lesson and @bids[result].aim == aim

@@ -217,8 +217,11 @@ pub fn settle(lessons: [Lesson], travel: Travel, facts: Facts) -> Timetable {
   // No lesson is lost, and none is doubled.
   claim is_permutation(ids(result.lessons), ids(lessons))
   claim identical(result.travel, travel)
-  claim facts.is_fair(lessons, result)
+
+  // The contest's winners never clash, so the panic below is never reached.
   claim Timetable.add never returned false
+
+  claim facts.is_fair(lessons, result)
   claim gives_no_past_time(result.lessons, lessons, facts.now)
   claim every lesson in result.lessons { is_on_calendar(lesson, facts.schools) }
 

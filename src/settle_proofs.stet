@@ -65,25 +65,19 @@ spec fn Facts.has_settled(self, lessons: [Lesson], contest: Contest, after: Time
     }
 }
 
-// A bid that another lesson's bid gives way to is one that beats that lesson.
-proof fn winner_beats(
-  facts: Facts,
-  lessons: [Lesson],
-  contest: Contest,
-  after: Timetable,
-  at: Int,
-  to: Int,
-) {
-  require facts.has_settled(lessons, contest, after)
-  require 0 <= at < contest.bids.size, 0 <= to < contest.bids.size, contest.has_won[to]
-  require contest.lost_before(at, to)
-    or (contest.gives_way(at, to) and contest.bids[at].lesson != contest.bids[to].lesson)
-  claim facts.beats(
-    after.lessons[contest.bids[to].lesson],
-    lessons[contest.bids[at].lesson],
-    contest.bids[at].slot,
-    after.travel,
-  )
+// Whether each bid's lesson is beaten by those of the other bids that it gives way to.
+spec fn Facts.winners_beat(self, lessons: [Lesson], contest: Contest, after: Timetable) -> Bool {
+  every at, loser in contest.bids {
+    every to, winner in contest.bids {
+      gives_way = contest.gives_way(at, to) and loser.lesson != winner.lesson
+      if gives_way or (contest.has_won[to] and contest.lost_before(at, to)) {
+        (after.lessons.get(winner.lesson), lessons.get(loser.lesson)) is (some(won), some(lost))
+          and won.id == lessons[winner.lesson].id
+          and won.status.slot() == winner.slot
+          and @beats(won, lost, loser.slot, after.travel)
+      }
+    }
+  }
 }
 
 proof fn outcome_is_fair(
@@ -97,30 +91,10 @@ proof fn outcome_is_fair(
   require facts.has_bids_of(contest.bids, lessons[index], index)
   require facts.outcome(lessons, index, contest) returns _
   require facts.outcome(lessons, index, contest) == after.lessons[index]
-  claim after.lessons[index] == Lesson {
-    ..lessons[index],
-    status: after.lessons[index].status,
-    defeat: after.lessons[index].defeat,
-  }
+  claim facts.is_fair_to(lessons[index], after.lessons[index], after)
 
-  claim facts.is_owed_fairly(lessons[index], after.lessons[index], after)
-  claim facts.keeps_replacement(lessons[index], after.lessons[index], after)
-  claim facts.remembers_truly(lessons[index], after.lessons[index], after)
-
-  prove every at in 0..contest.bids.size {
-    every to in 0..contest.bids.size {
-      if contest.has_won[to]
-          and (contest.lost_before(at, to)
-            or (contest.gives_way(at, to) and contest.bids[at].lesson != contest.bids[to].lesson)) {
-        facts.beats(
-          after.lessons[contest.bids[to].lesson],
-          lessons[contest.bids[at].lesson],
-          contest.bids[at].slot,
-          after.travel,
-        )
-      }
-    }
-  } by {
-    winner_beats(facts, lessons, contest, after, at, to)
-  }
+  prove facts.winners_beat(lessons, contest, after)
+  prove facts.is_owed_fairly(lessons[index], after.lessons[index], after)
+  prove facts.keeps_replacement(lessons[index], after.lessons[index], after)
+  prove facts.remembers_truly(lessons[index], after.lessons[index], after)
 }
