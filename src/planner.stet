@@ -118,7 +118,7 @@ pub data Busy { dates: List<Date> }
 // the priorities are. With `skip_clashes`, it takes the periods that are free, if there are any.
 pub fn Planner.book(edit self, booking: Booking, skip_clashes: Bool, now: Moment) {
   // It leaves the other lessons as they are, and adds only confirmed ones of its own.
-  claim identical(@schools, old @schools)
+  claim identical(@schools, old @schools) and has_same_other_bookings(self, old self, booking.id)
   claim (old @timetable).lessons.is_prefix_of(@timetable.lessons)
   claim succeeds == (@timetable.lessons.size > (old @timetable).lessons.size)
   claim every lesson in @timetable.lessons[(old @timetable).lessons.size..] {
@@ -160,6 +160,12 @@ spec fn has_same_lessons(a: Planner, b: Planner) -> Bool {
 spec fn has_same_other_schools(a: Planner, b: Planner, id: Str) -> Bool {
   a.schools.size == b.schools.size
     and every i, school in b.schools { school.id == id or identical(a.schools[i], school) }
+}
+
+spec fn has_same_other_bookings(a: Planner, b: Planner, id: Str) -> Bool {
+  every other: Text {
+    other == id or a.bookings.get(other) == b.bookings.get(other)
+  }
 }
 
 // Closes a school on this date, or opens it again.
@@ -236,7 +242,8 @@ pub fn Planner.cancel(edit self, school: Str, id: Str, now: Moment) {
       or (lesson.booking == id and lesson.status is :confirmed(slot) and slot.starts > now)
   }
 
-  claim identical(@schools, old @schools)
+  claim succeeds == ((old @bookings).get(id)?.school == school)
+  claim identical(@schools, old @schools) and has_same_other_bookings(self, old self, id)
   claim @gives_no_past_time(old self, now)
   claim if succeeds { @facts(now).is_fair((old @timetable).lessons, @timetable) }
 
@@ -262,6 +269,13 @@ pub fn Planner.remove_school(edit self, id: Str, now: Moment) {
     any i, school in old @schools {
       school.id == id and identical(@schools, (old @schools).without(i))
     }
+  }
+
+  claim succeeds
+    == ((old self).school(id) succeeds
+      and every lesson in (old @timetable).lessons { lesson.school != id or lesson.is_taught(now) })
+  claim every key, booking in old @bookings {
+    booking.school == id or @bookings.get(key) == booking
   }
 
   claim if succeeds { @timetable.travel.is_without((old @timetable).travel, id) }
