@@ -3,6 +3,7 @@
 ## Open questions
 - **Which clashes count as decided when the priorities change?** Here an owed lesson has lost to every lesson that was in its way with the better right at the last change, and not only to the one in `gave_way_to`. That still stands if it has had a replacement in between.
 - **Does a decided clash outlast its winner?** Here it ends if a third lesson displaces the winner. The loser may then take the period, even from that third lesson, so the first clash can end up reversed.
+- **How much may a secretary work out about the other schools?** Here they learn when the teacher is busy, which includes the journey, and whether their school lost a clash. Two more things show. The limit of 5,000 lessons counts every school's, so a secretary who books up to it learns how many the others have. And the reason on a lost replacement is updated at any school's next change, which shows that there was one.
 
 ## Rules that must always hold
 1. The teacher always has time to travel between confirmed lessons, and is never in two at once.
@@ -10,7 +11,7 @@
 3. No displaced lesson is lost. It has one new time, or it's listed as owed.
 4. When a change makes lessons clash, the school that the teacher ranks higher keeps its lesson. No lesson is left owed for the sake of a lower school's, apart from the exceptions below.
 5. No lesson is given a time that has already passed, or a day when its school is closed.
-6. A secretary sees and changes only their own school, and nobody sees another teacher's timetable.
+6. A secretary sees and changes only their own school, and nobody sees another teacher's timetable. A secretary may learn when the teacher is busy, and their change may displace or restore other schools' lessons, by rule 4.
 7. When several schools close for a day that's still to come, the same lessons end up confirmed, at the same times, in whatever order the closures are entered, provided that no lesson was rebooked and the priorities never changed.
 8. An owed lesson's reason says what keeps it from its own period today, and the time that it lost doesn't change. For a clash, it gives that period's present time, and a lesson that's in its way and had the better right.
 

@@ -65,13 +65,30 @@ A teacher may have 50 schools and 5,000 lessons. A school may have 400 days, 30 
 
 ## What's proved, and what isn't
 
-**Proved**
-- No two confirmed or rebooked lessons overlap, and those at different schools are at least the stored travel time apart, unless both had started when that time was set. When lessons move, that is checked for each one, and a change that broke it would fail and save nothing.
-- Closing a day in a calendar pushes each later cycle day back by one if the school slides, and moves none if it skips. Closing a school, or changing its bells, leaves every other school's calendar as it was.
-- A closure, a change of bells or a new travel time neither loses nor doubles a lesson, and each lesson has one time or is owed. Cancelling a booking or removing a school never drops an owed lesson.
-- Only an owed lesson can be rebooked, for a time still to come, and no other lesson changes when it is.
-- The function that lists lessons for a secretary shows none of another school's, nor which one theirs gave way to.
+**Proved** of a teacher's planner, for any schools, lessons and time. The numbers are those of the rules in NOTES.md.
+- No two confirmed or rebooked lessons overlap, and those at different schools are at least the stored travel time apart, unless both had started when that time was set (1). Setting a travel time stores it for both directions and changes no other. Removing a school forgets only its own, and no other change touches them.
+- A closure or a reopening is accepted for any school day, and changes just that date at that school. Each later cycle day moves by one if the school slides, and none moves if it skips. New bells are stored for just that date and school (2).
+- A closure, a change of bells or a new travel time neither loses nor doubles a lesson, and each lesson has one time or is owed. Cancelling a booking or removing a school never drops an owed lesson, and no other change drops any (3).
+- After a change marked †, or a school's removal, a lesson whose own period is still to come, and within its booking, is only owed if another is in its way with the better right. That one has started, or its school is the same or ranked higher, or it starts when one did that won this clash before. A replacement that's still to come is only lost in the same way (4). Deciding the clashes always ends, and never picks two winners that clash.
+- No change gives a lesson a new time that has passed. Every change keeps each lesson that has a time on the date where its school's cycle puts its period, which is a day when the school is open (5).
+- After the same changes as for rule 4, an owed lesson still has the time that it lost. If its own period is still to come, its reason gives that period's time and a lesson that's in the way with the better right. It's only given the reason `closed` or `past_term` for its own period if no open day has that cycle day. NOTES.md has the exceptions (8).
+- A booking adds only confirmed lessons of its own, within its dates and still to come, and changes no other lesson. New priorities change no lesson. Only an owed lesson can be rebooked, for a time still to come, and no other lesson changes when it is.
+- The function that lists lessons for a secretary shows none of another school's, nor which one theirs gave way to. No route can store a planner under one teacher and mark it as another's (6).
 
-**Checked on every save:** a secretary changes no other school or its bookings, and no priority or travel time, and no owed lesson leaves a teacher's planner.
+These proofs stop at the planner's methods, so it's only tested that a route passes them the right school, date and time, and reports the answer truly. They take the code's word for a period's clock times, and for whether the day's bells and the booking's dates allow it. They also take it that schools' ids differ, as lessons' do, and say nothing of a call that panics, as one would if a lesson's school or booking were missing.
 
-**Only tested:** that a closure reaches the right day, and lessons then get the right dates and real times; that the higher priority wins, in whatever order closures are entered; that new priorities reopen no clash; that an owed lesson's reason is true; that the offers are the earliest free periods; that each route admits only the right people; and that saved changes survive crashes and races. src/settle.tests checks the scheduling against a separate model, and test/run.stet runs the largest planner through the built server.
+**Checked on every save:**
+- A secretary changes no other school or its bookings, and no priority or travel time.
+- A secretary's change adds, drops or rebooks no lesson of another school's. Such a lesson may only go back to its own period, or give way before it starts to a school that's ranked as high. It may also follow a change in its time zone's rules.
+- No owed lesson leaves a teacher's planner, unless the account is deleted.
+- Only a teacher appoints their secretaries.
+
+**Only tested:**
+- That a school's term and bells give the right cycle days and real times, and that the reasons `no_such_period`, `outside_booking` and `too_late` are true.
+- That a lesson which has started keeps its time, which of one school's lessons wins a clash, and that new priorities reopen no clash.
+- That the order of a storm's closures doesn't matter (7).
+- That a booking takes every free period that it asks for, that a valid replacement or order of priority is accepted, and that the offers are the earliest free periods.
+- That each route admits only the right people, and that a secretary learns when the teacher is busy, but not where or why (6). NOTES.md lists what else one can work out.
+- That saved changes survive crashes and races.
+
+src/settle_rules.stet states rules 4, 5 and 8 for the prover. src/settle.tests checks the scheduling against a separate model, src/privacy.tests compares what a secretary is sent in two different worlds, and test/run.stet runs the largest planner through the built server.
