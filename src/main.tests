@@ -22,8 +22,11 @@ fn set_up_customer(name: Str) -> Customer {
     `,"weekday_bells":[{"weekday":"monday","bells":[]},{"weekday":"tuesday","bells":[{"period":1,"starts":"08:00","ends":"08:50"},{"period":2,"starts":"09:00","ends":"09:50"}]}]`,
   )
 
-  // Only a school with no lessons can be removed.
+  // Only a school with no lessons can be removed. Without an example of that, the request search
+  // spends most of its time looking for one.
   elm = add_school(teacher, "{name} Elm", weekly, "skip")
+  fir = add_school(teacher, "{name} Fir", weekly, "skip")
+  expect teacher.delete("/schools/{fir}").status() == 204
   _ = put_travel(teacher, alder, cedar, 20)
   _ = put_priorities(teacher, [cedar, alder, elm])
   expect book(teacher, cedar, "thursday", 1, title: "{name} art").status() == 201
