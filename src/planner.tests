@@ -133,6 +133,17 @@ test "a late closure leaves no lesson on the closed day, on the night that the c
   expect planner.at("palm") == "27/1:too_late"
 }
 
+test "removing a school doesn't confirm a lesson that the teacher can't reach from it" {
+  // Cedar's lesson ends at 08:50, and Elm's starts at 09:00, an hour away.
+  var planner = planner_of("cedar elm")
+  planner.set_travel("cedar", "elm", 10, early)
+  planner.ask("cedar", "friday", 1, 5, 5)
+  planner.ask("elm", "friday", 2, 5, 5)
+  planner.set_travel("cedar", "elm", 60, early)
+  planner.remove_school("cedar", at(5, "08:55")) catch error.Error { status: 409, .. } {}
+  expect planner.at("elm") == "5/2:clash"
+}
+
 // From here on, no travel time is set, so lessons at two schools clash if they're on the same day.
 
 fn Planner.close(edit self, school: Str, day: Int) { @set_closed(school, march(day), true, early) }
