@@ -47,6 +47,19 @@ spec fn Planner.gives_no_past_time(self, before: Planner, now: Moment) -> Bool {
   gives_no_past_time(@timetable.lessons, before.timetable.lessons, now)
 }
 
+// Whether each lesson that has been dropped hadn't started, or ended long enough ago for the
+// teacher to reach any lesson that's still to come. The timetable can't keep time for a lesson
+// that's gone.
+spec fn Planner.forgets_no_journey(self, before: Planner, now: Moment) -> Bool {
+  every lesson in before.timetable.lessons {
+    if lesson.status.slot() is some(slot) and slot.starts <= now {
+      ids(@timetable.lessons).has(lesson.id) or every to: Text, starts: Moment {
+        starts <= now or before.timetable.travel.is_in_time(lesson.school, slot.ends, to, starts)
+      }
+    }
+  }
+}
+
 pub fn Planner.new() -> Planner {
   claim result.follows_calendars()
 
@@ -242,6 +255,7 @@ pub fn Planner.cancel(edit self, school: Str, id: Str, now: Moment) {
       or (lesson.booking == id and lesson.status is :confirmed(slot) and slot.starts > now)
   }
 
+  claim @forgets_no_journey(old self, now)
   claim succeeds == ((old @bookings).get(id)?.school == school)
   claim identical(@schools, old @schools) and has_same_other_bookings(self, old self, id)
   claim @gives_no_past_time(old self, now)
@@ -265,6 +279,7 @@ pub fn Planner.remove_school(edit self, id: Str, now: Moment) {
       or (lesson.school == id and lesson.status.slot() is some(slot) and slot.ends <= now)
   }
 
+  claim @forgets_no_journey(old self, now)
   claim if succeeds {
     any i, school in old @schools {
       school.id == id and identical(@schools, (old @schools).without(i))
