@@ -33,7 +33,7 @@ The exceptions to rule 8:
 - A new school has the lowest priority.
 - A new travel time applies only to lessons that haven't started.
 - A journey takes as long in either direction, and has to fit between any two lessons, even with a third between them.
-- After a closure, a reopening, a change of bells or travel time, a cancellation or a school's removal, an owed lesson takes its own period if that's still to come, is within its booking, and has only lower schools' lessons in its way. Those become owed, even if they're replacements. Higher schools are served first, and the time that this frees goes to other owed lessons by the same rule.
+- After a closure, a reopening, a change of bells or travel time, or a cancellation, an owed lesson takes its own period if that's still to come, is within its booking, and has only lower schools' lessons in its way. Those become owed, even if they're replacements. Higher schools are served first, and the time that this frees goes to other owed lessons by the same rule.
 - If two owed lessons of one school want the same period, the one that had it last, or else has waited longest for it, is served first.
 - A lesson has one replacement at a time, and is owed again if it loses it. An owed lesson can't be forgiven.
 - A replacement is at the lesson's own school, on any open day of its term, even outside the booking's dates. It slides with the cycle, and has its school's priority. Whether the class is free then is for the school to judge.
@@ -41,6 +41,6 @@ The exceptions to rule 8:
 - A lesson that has started keeps its end too, if new bells leave its date and its start as they are.
 - A lesson that would move to a time that has passed is owed, since the teacher can't have known to come. Taking a late closure back doesn't undo that.
 - A period during a clock change is read so that it's longest.
-- A school's description is fixed once it's added. To correct it, cancel its bookings, remove it and add it again.
+- A school's description is fixed once it's added. To correct it, cancel its bookings, remove it and add it again. It can't be removed while a lesson there is owed, or within 12 hours of one, which is the longest that a journey takes.
 - Deleting a teacher's account deletes their schools and lessons, including the owed ones.
 - A secretary's lists put lessons that tie in order of id.

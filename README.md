@@ -42,7 +42,7 @@ Teachers and secretaries are all members. They use `POST /join` and `POST /login
 | `GET /lessons` | Every lesson, in order. It takes `from`, `until` and `status` (`confirmed`, `rebooked` or `owed`) |
 | `GET`, `POST /schools/ID/secretaries` | Lists the secretaries, or appoints a member by `{"name"}` |
 | `DELETE /schools/ID/secretaries/ID` | Ends an appointment, which that secretary may do too |
-| `DELETE /schools/ID` | Removes a school that has no lesson owed or still to come |
+| `DELETE /schools/ID` | Removes a school that has no lesson owed or still to come, once 12 hours have passed since its last one |
 
 | For the teacher or the school's secretaries | |
 |-|-|
@@ -59,14 +59,14 @@ Teachers and secretaries are all members. They use `POST /join` and `POST /login
 
 † The reply lists the lessons that were `moved`, `displaced` and `restored`, and the school's bookings with `uncovered` dates.
 
-An owed lesson has the time that it `lost`, and a `reason`: `closed`, `clash`, `past_term`, `outside_booking`, `no_such_period` or `too_late`. For a clash, it also has the time that it `wanted`, and the teacher sees the lesson that it `gave_way_to`. After each change marked †, and when a school is removed, owed lessons take their own periods back, from lower-ranked schools if need be, and the rest have their reasons brought up to date. NOTES.md has the exceptions.
+An owed lesson has the time that it `lost`, and a `reason`: `closed`, `clash`, `past_term`, `outside_booking`, `no_such_period` or `too_late`. For a clash, it also has the time that it `wanted`, and the teacher sees the lesson that it `gave_way_to`. After each change marked †, owed lessons take their own periods back, from lower-ranked schools if need be, and the rest have their reasons brought up to date. NOTES.md has the exceptions.
 
 A teacher may have 50 schools and 5,000 lessons. A school may have 400 days, 30 days in its cycle, 20 periods a day and 20 secretaries.
 
 ## What's proved, and what isn't
 
 **Proved** of a teacher's planner, for any schools, lessons and time. The numbers are those of the rules in NOTES.md.
-- No two confirmed or rebooked lessons overlap, and those at different schools are at least the stored travel time apart, unless both had started when that time was set (1). Setting a travel time stores it for both directions and changes no other. Removing a school forgets only its own, and no other change touches them.
+- No two confirmed or rebooked lessons overlap, and those at different schools are at least the stored travel time apart, unless both had started when that time was set (1). Setting a travel time stores it for both directions and changes no other. Removing a school forgets only its own, and no other change touches them. Neither a cancellation nor a school's removal deletes a lesson that has started, until there's been time for any journey from it.
 - A closure or a reopening is accepted for any school day, and changes just that date at that school. Each later cycle day moves by one if the school slides, and none moves if it skips. New bells are stored for just that date and school (2).
 - A closure, a change of bells or a new travel time neither loses nor doubles a lesson, and each lesson has one time or is owed. Cancelling a booking or removing a school never drops an owed lesson, and no other change drops any (3).
 - After a change marked †, or a school's removal, a lesson whose own period is still to come, and within its booking, is only owed if another is in its way with the better right. That one has started, or its school is the same or ranked higher, or it starts when one did that won this clash before. A replacement that's still to come is only lost in the same way (4). Deciding the clashes always ends, and never picks two winners that clash.

@@ -8,7 +8,7 @@ import ./lesson { Lesson, Place }
 import ./school { School }
 import ./settle { Facts, gives_no_past_time, ids, is_on_calendar }
 import ./timetable { Timetable, max_lessons }
-import ./travel { Journey, Minutes, Travel }
+import ./travel { Journey, Minutes, Travel, max_minutes }
 
 pub const max_schools = 50
 
@@ -272,7 +272,8 @@ pub fn Planner.cancel(edit self, school: Str, id: Str, now: Moment) {
   @settle(kept, @timetable.travel, now)
 }
 
-// Removes a school where the teacher has finished, with its bookings and its past lessons.
+// Removes a school where the teacher has finished, with its bookings and its past lessons. It waits
+// until there's been time for any journey from the last of them.
 pub fn Planner.remove_school(edit self, id: Str, now: Moment) {
   claim every lesson in (old @timetable).lessons {
     ids(@timetable.lessons).has(lesson.id)
@@ -287,8 +288,10 @@ pub fn Planner.remove_school(edit self, id: Str, now: Moment) {
   }
 
   claim succeeds
-    == ((old self).school(id) succeeds
-      and every lesson in (old @timetable).lessons { lesson.school != id or lesson.is_taught(now) })
+    == ((old self).school(id) succeeds and every lesson in (old @timetable).lessons {
+      lesson.school != id or lesson.is_taught(now - 12h)
+    })
+
   claim every key, booking in old @bookings {
     booking.school == id or @bookings.get(key) == booking
   }
@@ -298,8 +301,12 @@ pub fn Planner.remove_school(edit self, id: Str, now: Moment) {
   claim if succeeds { @facts(now).is_fair((old @timetable).lessons, @timetable) }
 
   index = @school_index(id)
-  if @timetable.lessons.any(lesson => lesson.school == id and not lesson.is_taught(now)) {
-    fail error.conflict("the school has lessons that are owed or still to come", code: "unfinished")
+  last_departure = now - 1m * max_minutes
+  if @timetable.lessons.any(it => it.school == id and not it.is_taught(last_departure)) {
+    fail error.conflict(
+      "the school has lessons that are owed, still to come or less than {max_minutes / 60} hours old",
+      code: "unfinished",
+    )
   }
 
   _ = @schools.remove(index)

@@ -140,7 +140,7 @@ test "removing a school doesn't confirm a lesson that the teacher can't reach fr
   planner.ask("cedar", "friday", 1, 5, 5)
   planner.ask("elm", "friday", 2, 5, 5)
   planner.set_travel("cedar", "elm", 60, early)
-  planner.remove_school("cedar", at(5, "08:55")) catch error.Error { status: 409, .. } {}
+  expect planner.remove_school("cedar", at(5, "08:55")) fails error.Error { status: 409, .. }
   expect planner.at("elm") == "5/2:clash"
 }
 
@@ -194,7 +194,7 @@ test "an owed lesson doesn't displace one that has started, or go back to a canc
   expect planner.at("elm") == "5/1"
 }
 
-test "removing a school lets the lesson that it was blocking displace a lower one" {
+test "a lesson isn't displaced for one that only a school's early removal would free" {
   var planner = planner_of("cedar elm fir")
   planner.ask("elm", "friday", 2, 5, 5)
   planner.close("elm", 5)
@@ -202,8 +202,9 @@ test "removing a school lets the lesson that it was blocking displace a lower on
   planner.ask("cedar", "friday", 1, 5, 5)
   planner.ask("fir", "friday", 3, 5, 5)
   planner.reopen("elm", 5)
-  planner.remove_school("cedar", at(5, "08:55"))
-  expect planner.at("elm") == "5/2" and planner.at("fir") == "5/3:clash"
+  expect planner.remove_school("cedar", at(5, "08:55")) fails error.Error { status: 409, .. }
+  planner.remove_school("cedar", at(5, "20:50"))
+  expect planner.at("elm") == "5/2:clash" and planner.at("fir") == "5/3"
 }
 
 test "a clash stands against each lesson that won it, until that one moves" {

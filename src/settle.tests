@@ -219,7 +219,7 @@ fn Model.rebook(self, edit planner: Planner, lesson: Lesson, day: Int, period: B
 // Returns whether the school could be removed. If so, it's added again, and nothing is known of it.
 fn Model.remove(edit self, edit planner: Planner, site: Site) -> Bool {
   own = planner.timetable.lessons.filter(it => it.school == site.name)
-  if own.any(it => it.status is :owed(_, _) or it.status.listed_at().ends > @now) {
+  if own.any(it => it.status is :owed(_, _) or it.status.listed_at().ends + 12h > @now) {
     expect planner.remove_school(site.name, @now) fails _
     return false
   }
@@ -534,18 +534,20 @@ test "bells that are changed late, and then given back, keep the rules" {
 }
 
 // Generated steps seldom remove a school on a day when its last lesson is in another's way.
-test "a school can be removed once its last lesson ends, and that frees the journey from it" {
-  // It's 08:40 or 08:50 on Thursday. Aspen's lesson ends at 08:50, and Cedar's starts at 10:20.
-  has_ended = each(false, true)
+test "a school can be removed 12 hours after its last lesson, so no journey from it is lost" {
+  // It's 08:40, 08:50, 20:40 or 20:50 on Thursday. Aspen's lesson ends at 08:50, and Cedar's starts
+  // at 10:20.
+  tens: u8 = each(22, 23, 94, 95)
   steps: List<Step> = [
     :set_travel(:aspen, :cedar, 100),
     :wait(216),
     :wait(216),
-    :wait(if has_ended { 23 } else { 22 }),
+    :wait(tens),
     :remove(:aspen, true),
     :book(:aspen, 4, 2, false),
   ]
 
   (planner, _) = run(steps)
-  expect (with_id(planner.timetable.lessons, "booking 3-4").status is :confirmed(_)) == has_ended
+  expect (planner.schools.last()?.id == "aspen") == (tens == 95)
+  expect with_id(planner.timetable.lessons, "booking 3-4").status is :owed(_, _)
 }
