@@ -79,3 +79,18 @@ test "a secretary books, closes and rebooks their own school, and sees nothing o
     expect sue.get("/schools/{alder}/lessons").status() == 404
   })
 }
+
+test "a repeated request doesn't show a secretary a teacher's deleted lessons" {
+  with_server(() => {
+    (ann, sue) = (sign_up("ann"), sign_up("sue").with_header("idempotency-key", "snow"))
+    alder = add_school(ann, "Alder", alternating, "slide")
+    expect put_in_office(ann, alder, "sue").status() == 201
+    expect book(ann, alder, "A", 1).status() == 201
+    closure = "/schools/{alder}/closures/2027-03-02"
+    expect sue.put(closure, "").contains("Physics")
+
+    expect ann.delete("/me").status() == 204
+    scenarios.wait(90s)
+    expect not sue.put(closure, "").contains("Physics")
+  })
+}
