@@ -1,4 +1,4 @@
-import server/scenarios
+import server/scenarios { TestClient }
 import ./helpers {
   add_school, book, listing, put_in_office, put_priorities, put_travel, replace_lesson, sign_up,
   with_server,
@@ -92,5 +92,64 @@ test "a repeated request doesn't show a secretary a teacher's deleted lessons" {
     expect ann.delete("/me").status() == 204
     scenarios.wait(90s)
     expect not sue.put(closure, "").contains("Physics")
+  })
+}
+
+type Ending = dismissal | resignation | school_removed | teacher_left
+
+data Sent { client: TestClient, method: Text, path: Text, body: Text }
+
+fn Sent.send(self) -> scenarios.Reply { @client.call(@method, @path, @body) }
+
+// A request of each kind with which a secretary changes their school, in an order that works.
+// Each is a method, a path under the school's and a body. BOOKING is the last one that was made.
+const office_work: List<(Text, Text, Text)> = [
+  ("PUT", "closures/2027-03-02", ""),
+  ("DELETE", "closures/2027-03-02", ""),
+  (
+    "POST",
+    "bookings",
+    `{"title":"Art","cycle_day":"A","period":1,"from":"2027-03-01","until":"2027-03-03"}`,
+  ),
+  ("PUT", "bells/2027-03-01", `{"bells":[{"period":2,"starts":"09:00","ends":"09:50"}]}`),
+  ("POST", "lessons/BOOKING-1/rebook", `{"date":"2027-03-01","period":2}`),
+  ("DELETE", "bells/2027-03-01", ""),
+  ("DELETE", "bookings/BOOKING", ""),
+]
+
+test "a secretary's repeats get their first replies only while the appointment lasts" {
+  with_server(() => {
+    (ann, sue) = (sign_up("ann"), sign_up("sue"))
+    alder = add_school(ann, "Alder", alternating, "slide")
+    appointment = "/schools/{alder}/secretaries/{put_in_office(ann, alder, "sue").text_at("id")}"
+    var booking = "", sent = List<(Sent, Text)>()
+    for key, (method, route, body) in office_work {
+      client = sue.with_header("idempotency-key", "work-{key}")
+      path = "/schools/{alder}/{route.replace("BOOKING", booking)}"
+      request = Sent { client, method, path, body }
+      reply = request.send()
+      expect reply.status() == if route == "bookings" { 201 } else { 200 }
+      if route == "bookings" { booking = reply.text_at("id") }
+      sent.push((request, reply.body))
+    }
+
+    scenarios.wait(20h)  // The school can now be removed, and the keys haven't expired.
+    for (request, first) in sent {
+      expect request.send().body == first
+    }
+
+    ended = match each(Ending.all) {
+      :dismissal => ann.delete(appointment)
+      :resignation => sue.delete(appointment)
+      :school_removed => ann.delete("/schools/{alder}")
+      :teacher_left => ann.call("DELETE", "/me", `{"password":"ann password"}`)
+    }
+
+    expect ended.status() == 204
+    scenarios.wait(90s)
+    for (request, _) in sent {
+      repeat = request.send()
+      expect repeat.status() == 409 and repeat.text_at("error") == "already_done"
+    }
   })
 }
