@@ -44,3 +44,4 @@ The exceptions to rule 8:
 - A school's description is fixed once it's added. To correct it, cancel its bookings, remove it and add it again. It can't be removed while a lesson there is owed, or within 12 hours of one, which is the longest that a journey takes.
 - Deleting a teacher's account deletes their schools and lessons, including the owed ones.
 - A secretary's lists put lessons that tie in order of id.
+- Once any appointment of a secretary's ends, a repeat of one of their earlier requests, under its `idempotency-key`, gets 409 `already_done` and not its first reply.

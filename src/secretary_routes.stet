@@ -58,7 +58,6 @@ fn dismiss(caller: SignedIn<Text>, request: Request, school: Str, secretary: Str
   database.write(request, caller, (state, tx) => {
     key = access.writer_for(tx).appointment_key(state, secretary, school)
     state.appointments.remove(key)
-    tx.withhold_stored_responses(secretary)
     http.empty(204)
   })
 }

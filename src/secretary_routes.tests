@@ -134,9 +134,7 @@ test "a secretary's repeats get their first replies only while the appointment l
     }
 
     scenarios.wait(20h)  // The school can now be removed, and the keys haven't expired.
-    for (request, first) in sent {
-      expect request.send().body == first
-    }
+    for (request, first) in sent { expect request.send().body == first }
 
     ended = match each(Ending.all) {
       :dismissal => ann.delete(appointment)

@@ -45,6 +45,15 @@ pub fn State.remove_member(edit self, edit tx: Tx, _member_id: Str) {
 pub State is saved_state.Stored {
   keeps_members = true
 
+  // A repeated request gets its stored response with no test of access. So however an appointment
+  // ends, its secretary's responses are withheld.
+  fn add_to_change(before: State, edit after: State, edit tx: Tx) {
+    _ = after.appointments.all_changes(before.appointments, ((secretary, _), _, row) => {
+      if row is none { tx.withhold_stored_responses(secretary) }
+      true
+    })
+  }
+
   fn rules(before: State, after: State, edit tx: Tx) {
     State { planners, appointments } = after  // A new table won't compile until it's listed here.
 
