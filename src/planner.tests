@@ -1,6 +1,6 @@
 import json
 import ./bells { PeriodNumber, Schedule }
-import ./calendar { CycleDay }
+import ./calendar { CycleDay, Weekday }
 import ./samples { alternating, at, described, march, short_wednesdays, six_days, weekly }
 import ./school { Description }
 import ./views
@@ -256,4 +256,38 @@ test "a school's lesson keeps its period from another of that school's, whoever 
   for school in each(["alder", "birch"], ["birch", "alder"]) { planner.close(school, 3) }
   confirmed = planner.timetable.lessons.filter(it => it.status.slot()?.date == march(8))
   expect confirmed.map(it => copy it.booking) == ["alder A 1 4"]
+}
+
+// A school that meets for this many periods on every day of the longest term.
+fn all_year_school(id: Str, periods: Int) -> School {
+  bells = List.filled_by(periods, hour => {
+    clock = (hour + 4).zero_pad(2)
+    "\{\"period\":{hour},\"starts\":\"{clock}:00\",\"ends\":\"{clock}:30\"}"
+  })
+
+  School(id, Description {
+    ..described(`{"kind":"rotating","days":["A"]}`, "slide"),
+    last_day: march(1).plus_days(399) else panic("that's a date"),
+    weekdays: Weekday.all.map(day => day),
+    bells: json.decode<Schedule>("[{bells.join(",")}]"),
+  })
+}
+
+// Books a period on this many days from the start of such a school's term, if that's allowed.
+fn Planner.ask_daily(edit self, school: Str, period: PeriodNumber, days: Int) -> Bool {
+  (id, until) = ("{school} {period} {days}", march(1).plus_days(days - 1) else panic("a date"))
+  booking = Booking { id, school, title: "Art", cycle_day: "A", period, from: march(1), until }
+  @book(booking, false, at(1, "00:00")) catch error.Error { status: 409, .. } { return false }
+  true
+}
+
+test "one school can't keep the teacher from being booked anywhere else" {
+  var planner = Planner()
+  for id in ["greedy", "other"] { planner.add_school(all_year_school(id, 20)) }
+  planner.set_travel("greedy", "other", 0, at(1, "00:00"))
+  for period in 0..19 {
+    _ = planner.ask_daily("greedy", period, 400) or planner.ask_daily("greedy", period, 200)
+  }
+
+  expect planner.ask_daily("other", 19, 1)
 }
