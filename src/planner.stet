@@ -27,6 +27,9 @@ pub type Planner {
     identical(@bookings, old @bookings)
   }
 
+  // Only a booking takes up more room.
+  claim every pub method except [book] { @timetable.lessons.size <= (old @timetable).lessons.size }
+
   // No change drops a lesson, apart from these two, which say which ones they may.
   claim every pub method except [cancel, remove_school] {
     every lesson in (old @timetable).lessons { ids(@timetable.lessons).has(lesson.id) }
@@ -136,6 +139,11 @@ pub fn Planner.book(edit self, booking: Booking, skip_clashes: Bool, now: Moment
   claim succeeds == (@timetable.lessons.size > (old @timetable).lessons.size)
   claim every lesson in @timetable.lessons[(old @timetable).lessons.size..] {
     booking.asks_for(lesson, now)
+  }
+
+  // Whatever one school does, it leaves the others room in the planner.
+  claim if succeeds {
+    max_lessons - @timetable.lessons.count(it => it.school == booking.school) >= 2_000
   }
 
   wanted = booking.periods_to_come(@school(booking.school).open_days(), now)
