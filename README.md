@@ -61,7 +61,7 @@ Teachers and secretaries are all members. They use `POST /join` and `POST /login
 
 An owed lesson has the time that it `lost`, and a `reason`: `closed`, `clash`, `past_term`, `outside_booking`, `no_such_period` or `too_late`. For a clash, it also has the time that it `wanted`, and the teacher sees the lesson that it `gave_way_to`. After each change marked †, owed lessons take their own periods back, from lower-ranked schools if need be, and the rest have their reasons brought up to date. NOTES.md has the exceptions.
 
-A teacher may have 50 schools and 5,000 lessons. A school may have 400 days, 30 days in its cycle, 20 periods a day and 20 secretaries.
+A teacher may have 50 schools and 5,000 lessons. A school may have 3,000 of those lessons, 400 days, 30 days in its cycle, 20 periods a day and 20 secretaries.
 
 ## What's proved, and what isn't
 
@@ -72,7 +72,7 @@ A teacher may have 50 schools and 5,000 lessons. A school may have 400 days, 30 
 - After a change marked †, or a school's removal, a lesson whose own period is still to come, and within its booking, is only owed if another is in its way with the better right. That one has started, or its school is the same or ranked higher, or it starts when one did that won this clash before. A replacement that's still to come is only lost in the same way (4). Deciding the clashes always ends, and never picks two winners that clash.
 - No change gives a lesson a new time that has passed. Every change keeps each lesson that has a time on the date where its school's cycle puts its period, which is a day when the school is open (5).
 - After the same changes as for rule 4, an owed lesson still has the time that it lost. If its own period is still to come, its reason gives that period's time and a lesson that's in the way with the better right. It's only given the reason `closed` or `past_term` for its own period if no open day has that cycle day. NOTES.md has the exceptions (8).
-- A booking adds only confirmed lessons of its own, within its dates and still to come, and changes no other lesson. New priorities change no lesson. Only an owed lesson can be rebooked, for a time still to come, and no other lesson changes when it is.
+- A booking adds only confirmed lessons of its own, within its dates and still to come, and changes no other lesson. It leaves its school with no more than 3,000, and no other change makes the timetable longer. New priorities change no lesson. Only an owed lesson can be rebooked, for a time still to come, and no other lesson changes when it is.
 - The function that lists lessons for a secretary shows none of another school's, nor which one theirs gave way to. No route can store a planner under one teacher and mark it as another's (6).
 
 These proofs stop at the planner's methods, so it's only tested that a route passes them the right school, date and time, and reports the answer truly. They take the code's word for a period's clock times, and for whether the day's bells and the booking's dates allow it. They also take it that schools' ids differ, as lessons' do, and say nothing of a call that panics, as one would if a lesson's school or booking were missing.

@@ -12,6 +12,10 @@ import ./travel { Journey, Minutes, Travel, max_minutes }
 
 pub const max_schools = 50
 
+// This is over ten lessons on every weekday of the longest term. It's below `max_lessons`, since
+// owed lessons are kept for good, and one school's mustn't fill the planner.
+const max_school_lessons = 3_000
+
 // The schools are in order of priority, highest first.
 pub type Planner {
   pub readonly schools: List<School> = [],
@@ -152,12 +156,21 @@ pub fn Planner.book(edit self, booking: Booking, skip_clashes: Bool, now: Moment
   }
 
   var timetable = copy @timetable, busy_dates = List<Date>()
-  for (home, slot) in wanted {
+  for done, (home, slot) in wanted {
+    invariant timetable.lessons.size + busy_dates.size == @timetable.lessons.size + done
+
     if not timetable.add(booking.lesson(home, slot)) { busy_dates.push(slot.date) }
   }
 
   if busy_dates.size == wanted.size or not (skip_clashes or busy_dates.is_empty()) {
     fail Busy { dates: busy_dates }
+  }
+
+  if timetable.lessons.count(it => it.school == booking.school) > max_school_lessons {
+    fail error.conflict(
+      "a school has at most {max_school_lessons} lessons",
+      code: "too_many_lessons",
+    )
   }
 
   if timetable.lessons.size > max_lessons {

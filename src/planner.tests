@@ -258,9 +258,9 @@ test "a school's lesson keeps its period from another of that school's, whoever 
   expect confirmed.map(it => copy it.booking) == ["alder A 1 4"]
 }
 
-// A school that meets for this many periods on every day of the longest term.
-fn all_year_school(id: Str, periods: Int) -> School {
-  bells = List.filled_by(periods, hour => {
+// A school that meets for 20 periods on these weekdays, for the longest term.
+fn all_year_school(id: Str, weekdays: [Weekday] = Weekday.all) -> School {
+  bells = List.filled_by(20, hour => {
     clock = (hour + 4).zero_pad(2)
     "\{\"period\":{hour},\"starts\":\"{clock}:00\",\"ends\":\"{clock}:30\"}"
   })
@@ -268,7 +268,7 @@ fn all_year_school(id: Str, periods: Int) -> School {
   School(id, Description {
     ..described(`{"kind":"rotating","days":["A"]}`, "slide"),
     last_day: march(1).plus_days(399) else panic("that's a date"),
-    weekdays: Weekday.all.map(day => day),
+    weekdays,
     bells: json.decode<Schedule>("[{bells.join(",")}]"),
   })
 }
@@ -283,11 +283,19 @@ fn Planner.ask_daily(edit self, school: Str, period: PeriodNumber, days: Int) ->
 
 test "one school can't keep the teacher from being booked anywhere else" {
   var planner = Planner()
-  for id in ["greedy", "other"] { planner.add_school(all_year_school(id, 20)) }
+  for id in ["greedy", "other"] { planner.add_school(all_year_school(id)) }
   planner.set_travel("greedy", "other", 0, at(1, "00:00"))
   for period in 0..19 {
     _ = planner.ask_daily("greedy", period, 400) or planner.ask_daily("greedy", period, 200)
   }
 
   expect planner.ask_daily("other", 19, 1)
+}
+
+test "a school can book ten periods on every weekday of the longest term, and 3,000 in all" {
+  var planner = Planner()
+  planner.add_school(all_year_school("busy", Weekday.all[..5]))
+  for period in 0..10 { expect planner.ask_daily("busy", period, 400) }
+  expect planner.ask_daily("busy", 10, 28 * 7) and planner.timetable.lessons.size == 3_000
+  expect not planner.ask_daily("busy", 11, 1)
 }
