@@ -1,9 +1,15 @@
 # Notes
 
 ## Open questions
+- **May a teacher write off an owed lesson?** Here nobody can, as the spec says. So a school that ends its term with one owed can never be removed, and it and all its lessons count toward the limits of 50 and 5,000 for good. A secretary can strand 3,000 that way. The alternative is to let the teacher close a finished school's account.
+- **Should a change to today need confirming once lessons have been taught?** Here only a past date needs `?backdated=true`. A secretary who means to close tomorrow, and in the evening types today, has the day's taught lessons owed or taught again, and reopening doesn't undo that. The alternative also stops a true closure that's entered after the first period, until it's confirmed.
+- **Was the teacher at a lesson that's called off after it started?** Here they're taken not to have been. If Cedar closes at 08:55, an owed lesson an hour away may be confirmed for 09:00. The alternative is to keep the journey from it free, or to require some notice before any lesson is given a new time.
+- **Do new bells change the end of a lesson that's under way?** Here they don't. If they shorten it, the school's next lesson may be owed for a clash with it. If they lengthen it, the next school's lesson stays, and the teacher has to leave at the old time. To follow the bells would let a lower school displace a higher one by running late.
+- **Should a lost replacement come back when its time is free again?** Here it doesn't, and has to be rebooked. So a higher school's mistaken closure costs it even once that's undone, and in a storm it may be kept or lost by which school enters its closure first (rule 7).
+- **Should a member have to accept an appointment?** Here any member can appoint any other by name, which puts a school name of their choosing in that member's list. Ending it also withholds the member's stored replies at every school.
 - **Which clashes count as decided when the priorities change?** Here an owed lesson has lost to every lesson that was in its way with the better right at the last change, and not only to the one in `gave_way_to`. That still stands if it has had a replacement in between.
 - **Does a decided clash outlast its winner?** Here it ends if a third lesson displaces the winner. The loser may then take the period, even from that third lesson, so the first clash can end up reversed.
-- **How much may a secretary work out about the other schools?** Here they learn when the teacher is busy, which includes the journey, and whether their school lost a clash. Two more things show. The limit of 5,000 lessons counts every school's, so a secretary who books up to it learns how many the others have. And the reason on a lost replacement is updated at any school's next change, which shows that there was one.
+- **How much may a secretary work out about the other schools?** Here they learn when the teacher is busy, which includes the journey, and whether their school lost a clash. Two more things show. The limit of 5,000 lessons counts every school's, so a secretary who books up to it learns how many the others have, if that's over 2,000. And the reason on a lost replacement is updated at any school's next change, which shows that there was one.
 
 ## Rules that must always hold
 1. The teacher always has time to travel between confirmed lessons, and is never in two at once.

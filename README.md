@@ -87,8 +87,9 @@ These proofs stop at the planner's methods, so it's only tested that a route pas
 - That a school's term and bells give the right cycle days and real times, and that the reasons `no_such_period`, `outside_booking` and `too_late` are true.
 - That a lesson which has started keeps its time, which of one school's lessons wins a clash, and that new priorities reopen no clash.
 - That the order of a storm's closures doesn't matter (7).
-- That a booking takes every free period that it asks for, that a valid replacement or order of priority is accepted, and that the offers are the earliest free periods.
-- That each route admits only the right people, and that a secretary learns when the teacher is busy, but not where or why (6). NOTES.md lists what else one can work out.
+- That a booking's lessons are on the cycle day that it names, that it takes every free period that it asks for, and that cancelling it withdraws them.
+- That a valid replacement or order of priority is accepted, that a replacement is on the date and in the period that were asked for, and that the offers are the earliest free periods.
+- That each route admits only the right people, and that a secretary learns when the teacher is busy, but not where or why (6). NOTES.md lists what else one can work out. A repeated request shows nothing to one whose appointment has ended.
 - That saved changes survive crashes and races.
 
 src/settle_rules.stet states rules 4, 5 and 8 for the prover. src/settle.tests checks the scheduling against a separate model, src/privacy.tests compares what a secretary is sent in two different worlds, and test/run.stet runs the largest planner through the built server.
