@@ -1,0 +1,139 @@
+// Scenes in which a school changes the day that's under way, which is Monday the 1st.
+import json
+import server/scenarios { Reply, TestClient, wait }
+import ./helpers { book, listing, put_in_office, replace_lesson, sign_up, with_server }
+import ./samples { at, school_json, weekly }
+import ./views { LessonView }
+
+with scenarios
+
+// Ann is the teacher, and `office` is whoever enters the changes.
+type Cedar { id: Text, ann: TestClient, office: TestClient }
+
+// Art has period 1 today, and Band has period 2. Both are booked for this week alone.
+fn Cedar.new(policy: Str = "skip", has_band: Bool = true) -> Cedar {
+  ann = sign_up("ann")
+  body = school_json("Cedar", weekly, policy).replace("09:00", "08:55").replace("09:50", "09:45")
+  id = ann.post("/schools", body).text_at("id")
+  expect book(ann, id, "monday", 1, until: 5, title: "Art").status() == 201
+  if has_band {
+    expect book(ann, id, "monday", 2, until: 5, title: "Band").status() == 201
+  }
+
+  Cedar { id, ann, office: ann }
+}
+
+fn Cedar.with_secretary(self) -> Cedar {
+  office = sign_up("sue")
+  expect put_in_office(@ann, @id, "sue").status() == 201
+  Cedar { ..self, office }
+}
+
+const confirming = "?backdated=true"
+const usual_times = "Art 08:00-08:50, Band 08:55-09:45"
+
+fn wait_until(clock: Str) { wait(at(1, clock) - Clock.now()) }
+
+fn Cedar.close(self, query: Str = "") -> Reply {
+  @office.put("/schools/{@id}/closures/2027-03-01{query}", "")
+}
+
+// The periods are numbered from 1, and written as "08:00-08:30 08:35-09:05".
+fn Cedar.set_bells(self, periods: Str, query: Str = "") -> Reply {
+  var bells = List<Text>()
+  for times in periods.words() {
+    bell = json.object().put("period", bells.size + 1)
+    bells.push(bell.put("starts", times[..5]).put("ends", times[6..]).finish())
+  }
+
+  @office.put("/schools/{@id}/bells/2027-03-01{query}", "\{\"bells\":[{bells.join(",")}]}")
+}
+
+fn Cedar.take_bells_back(self, query: Str = "") -> Reply {
+  @office.delete("/schools/{@id}/bells/2027-03-01{query}")
+}
+
+fn clock_at(moment: Moment) -> Text { "{moment - 5h}"[11..16] }
+
+// Each lesson's title, with its times on the school's clock or the reason that it's owed.
+fn times(reply: Reply, field: Str) -> Text {
+  words = json.decode<List<LessonView>>(reply.json_at(field)).map(lesson => {
+    slot = lesson.time else return "{lesson.title} {lesson.owed?.reason else panic("it's owed")}"
+    "{lesson.title} {clock_at(slot.starts)}-{clock_at(slot.ends)}"
+  })
+
+  words.join(", ")
+}
+
+fn Cedar.times(self) -> Text { times(@ann.get("/lessons"), "lessons") }
+
+fn Cedar.everything(self) -> List<Text> {
+  ["/lessons", "/schools/{@id}", "/schools/{@id}/days"].map(path => @ann.get(path).body)
+}
+
+fn Cedar.expect_refusal(self, change: fn() -> Reply) {
+  before = @everything()
+  reply = change()
+  expect reply.status() == 409 and reply.text_at("error") == "lesson_started"
+  expect reply.contains("add ?backdated=true")
+  expect @everything() == before
+}
+
+test "today can't be closed by mistake once a lesson has started, but tomorrow can" {
+  with_server(() => {
+    var cedar = Cedar(each("skip", "slide"))
+    if each(false, true) { cedar = cedar.with_secretary() }
+    wait_until(each("08:10", "18:00"))
+    cedar.expect_refusal(() => cedar.close())
+    expect cedar.office.put("/schools/{cedar.id}/closures/2027-03-02", "").status() == 200
+    expect cedar.times() == usual_times
+  })
+}
+
+test "today can be closed before its lessons start, or by confirming" {
+  with_server(() => {
+    cedar = Cedar()
+    (clock, query) = each(("07:30", ""), ("18:00", confirming))
+    wait_until(clock)
+    expect cedar.close(query).status() == 200
+    expect cedar.times() == "Art closed, Band closed"
+  })
+}
+
+test "bells that move a lesson which has started have to be confirmed, as does taking them back" {
+  with_server(() => {
+    cedar = Cedar()
+    late = "10:00-10:30 10:35-11:05"
+    wait_until("08:10")
+    cedar.expect_refusal(() => cedar.set_bells(late))
+    expect times(cedar.set_bells(late, confirming), "moved") == "Art 10:00-10:30, Band 10:35-11:05"
+
+    wait_until("10:10")
+    cedar.expect_refusal(() => cedar.take_bells_back())
+    expect times(cedar.take_bells_back(confirming), "displaced") == "Art too_late, Band too_late"
+  })
+}
+
+test "bells that leave the started lessons as they are need no confirming" {
+  with_server(() => {
+    cedar = Cedar()
+    wait_until("08:10")
+    expect cedar.set_bells("08:00-08:50").status() == 200
+    expect cedar.times() == "Art 08:00-08:50, Band no_such_period"
+  })
+}
+
+test "a replacement that has started is guarded too, and an owed lesson's lost time isn't" {
+  with_server(() => {
+    cedar = Cedar(has_band: false)
+    art = cedar.set_bells("").text_at("displaced.0.id")
+    wait_until("08:10")
+    expect cedar.take_bells_back().status() == 200
+    expect replace_lesson(cedar.ann, cedar.id, art, 1, 2).status() == 200
+
+    wait_until("09:00")
+    cedar.expect_refusal(() => cedar.close())
+    cedar.expect_refusal(() => cedar.set_bells("08:00-08:50"))
+    expect listing(cedar.ann.get("/lessons")) == "1/2*"
+  })
+}
