@@ -1,12 +1,11 @@
 // The routes with which a school changes its calendar.
-import error
 import json { Json }
 import time { Date }
 import server/http { Request, Response, SignedIn }
 import server/verbs { Verbs }
 import ./bells { Schedule }
 import ./changes
-import ./school { School }
+import ./day_change { DayChange }
 
 pub fn add_routes(edit router: http.Router<Text>) {
   router.write("PUT /schools/:school/closures/:date", close)
@@ -17,14 +16,6 @@ pub fn add_routes(edit router: http.Router<Text>) {
 
 data Intent is http.Query { backdated: Bool = false }
 
-// A change to a past day makes lessons owed that may have been taught, and undoing it doesn't give
-// them back. So a mistyped date mustn't be enough to make one.
-fn Intent.check(self, school: School, date: Date, now: Moment) {
-  if date < school.date_at(now) and not @backdated {
-    fail error.conflict("that day has passed; add ?backdated=true if you mean it", code: "past_day")
-  }
-}
-
 fn close(
   caller: SignedIn<Text>,
   request: Request,
@@ -33,8 +24,7 @@ fn close(
   intent: Intent,
 ) -> Response {
   changes.apply(caller, request, school, (planner, now) => {
-    intent.check(planner.school(school), date, now)
-    planner.set_closed(school, date, true, now)
+    DayChange.close.apply(edit planner, school, date, intent.backdated, now)
   })
 }
 
@@ -46,8 +36,7 @@ fn reopen(
   intent: Intent,
 ) -> Response {
   changes.apply(caller, request, school, (planner, now) => {
-    intent.check(planner.school(school), date, now)
-    planner.set_closed(school, date, false, now)
+    DayChange.reopen.apply(edit planner, school, date, intent.backdated, now)
   })
 }
 
@@ -62,8 +51,7 @@ fn set_bells(
   new: DayBells,
 ) -> Response {
   changes.apply(caller, request, school, (planner, now) => {
-    intent.check(planner.school(school), date, now)
-    planner.set_bells(school, date, new.bells, now)
+    DayChange.set_bells(new.bells).apply(edit planner, school, date, intent.backdated, now)
   })
 }
 
@@ -75,7 +63,6 @@ fn reset_bells(
   intent: Intent,
 ) -> Response {
   changes.apply(caller, request, school, (planner, now) => {
-    intent.check(planner.school(school), date, now)
-    planner.set_bells(school, date, none, now)
+    DayChange.set_bells(none).apply(edit planner, school, date, intent.backdated, now)
   })
 }

@@ -14,7 +14,9 @@ import ./access
 import ./accounts
 import ./booking_routes
 import ./calendar_routes
+import ./day_change { DayChange }
 import ./lesson_routes
+import ./planner { Planner }
 import ./school_routes
 import ./secretary_routes
 import ./teacher_routes
@@ -27,6 +29,10 @@ claim never uses private_rows.read_as except [
   access.Viewer.at,
   state.State.rules,
 ]
+
+// No route changes a calendar without asking whether that has to be confirmed.
+claim never uses Planner.set_closed except [DayChange.apply]
+claim never uses Planner.set_bells except [DayChange.apply]
 
 fn add_routes(edit router: http.Router<Text>) {
   accounts.add_routes(edit router)

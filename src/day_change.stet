@@ -1,0 +1,29 @@
+// A change to one day of a school's calendar, and when it has to be confirmed.
+import error
+import time { Date }
+import ./bells { Schedule }
+import ./planner { Planner }
+
+// With no bells, the day has its usual ones again.
+pub type DayChange = close | reopen | set_bells(Schedule?)
+
+// A change to a past day makes lessons owed that may have been taught, and undoing it doesn't give
+// them back. So a mistyped date mustn't be enough to make one.
+pub fn DayChange.apply(
+  self,
+  edit planner: Planner,
+  school: Str,
+  date: Date,
+  is_backdated: Bool,
+  now: Moment,
+) {
+  if date < planner.school(school).date_at(now) and not is_backdated {
+    fail error.conflict("that day has passed; add ?backdated=true if you mean it", code: "past_day")
+  }
+
+  match self {
+    :close => planner.set_closed(school, date, true, now)
+    :reopen => planner.set_closed(school, date, false, now)
+    :set_bells(bells) => planner.set_bells(school, date, bells, now)
+  }
+}
