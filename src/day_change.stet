@@ -17,6 +17,15 @@ pub fn DayChange.apply(
   is_backdated: Bool,
   now: Moment,
 ) {
+  // Unless it's confirmed, each lesson that has started is just as it was, at every school.
+  claim is_backdated or every was in (old planner).timetable.lessons {
+    if was.status.slot() is some(slot) and slot.starts <= now {
+      any lesson in planner.timetable.lessons { lesson.id == was.id and lesson.status == was.status }
+    }
+  }
+
+  claim if is_backdated { succeeds == ((old planner).school(school) returns it and it.meets_on(date)) }
+
   if date < planner.school(school).date_at(now) and not is_backdated {
     fail error.conflict("that day has passed; add ?backdated=true if you mean it", code: "past_day")
   }

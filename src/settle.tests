@@ -1,9 +1,11 @@
 // Takes generated steps on a planner, and checks the rules in NOTES.md after each one. The model
 // works out days and times by itself, in plain numbers, and calls nothing of the code's for that.
+import error
 import json
 import random
 import ./bells { Schedule }
 import ./bystanders
+import ./day_change { DayChange }
 import ./planner { Planner }
 import ./samples { alternating, at, described, march, short_wednesdays, six_days, weekly }
 
@@ -216,6 +218,26 @@ fn Model.rebook(self, edit planner: Planner, lesson: Lesson, day: Int, period: B
   expect planner.rebook(lesson.school, lesson.id, date, period, @now) fails _
 }
 
+// Makes a change that the model has already made. It has to be confirmed just if its day has
+// passed, or a lesson that has started can't stay as it is.
+fn Model.change_day(self, edit planner: Planner, site: Site, day: DayNumber, change: DayChange) {
+  date = march(day_of_march(day))
+  is_past = at(date.day, "00:00") + 24h <= @now
+  needs_confirming = is_past or planner.timetable.lessons.any(lesson => {
+    lesson.status.slot() is some(had) and had.starts <= @now and @due(lesson) != had
+  })
+
+  if needs_confirming {
+    before = copy planner
+    var code = ""
+    change.apply(edit planner, site.name, date, false, @now) catch error.Error(e) { code = e.code }
+    expect code == if is_past { "past_day" } else { "lesson_started" }
+    expect planner == before
+  }
+
+  change.apply(edit planner, site.name, date, needs_confirming, @now)
+}
+
 // Returns whether the school could be removed. If so, it's added again, and nothing is known of it.
 fn Model.remove(edit self, edit planner: Planner, site: Site) -> Bool {
   own = planner.timetable.lessons.filter(it => it.school == site.name)
@@ -243,16 +265,16 @@ fn Model.take_step(edit self, edit planner: Planner, step: Step) -> Bool {
       @book(edit planner, site, day, period, if is_short { day + 3 } else { 19 })
     }
     :close(site, day) => {
-      planner.set_closed(site.name, march(day_of_march(day)), true, @now)
       @closed.add((site, day))
+      @change_day(edit planner, site, day, :close)
     }
     :reopen(site, day) => {
-      planner.set_closed(site.name, march(day_of_march(day)), false, @now)
       @closed.retain(it => it != (site, day))
+      @change_day(edit planner, site, day, :reopen)
     }
     :set_bells(site, day, kind) => {
-      planner.set_bells(site.name, march(day_of_march(day)), kind.bells(), @now)
       @day_kinds[(site, day)] = kind
+      @change_day(edit planner, site, day, :set_bells(kind.bells()))
     }
     :remove(site, _) => return @remove(edit planner, site)
     :rebook(choice, day, period) => {
