@@ -51,13 +51,15 @@ Teachers and secretaries are all members. They use `POST /join` and `POST /login
 | `POST /schools/ID/bookings` | Books a period. A clash gets 409 with the `dates`, unless `"skip_clashes": true` books the rest |
 | `GET /schools/ID/bookings` | Lists them, each with the dates that are `uncovered` |
 | `DELETE /schools/ID/bookings/ID` † | Cancels a booking's confirmed lessons that haven't started |
-| `PUT`, `DELETE /schools/ID/closures/DATE` † | Closes the school on a date, or opens it again. A past date needs `?backdated=true` |
-| `PUT`, `DELETE /schools/ID/bells/DATE` † | Gives a date its own `{"bells"}`, or its usual ones again. A past date needs `?backdated=true` here too |
+| `PUT`, `DELETE /schools/ID/closures/DATE` † | Closes the school on a date, or opens it again ‡ |
+| `PUT`, `DELETE /schools/ID/bells/DATE` † | Gives a date its own `{"bells"}`, or its usual ones again ‡ |
 | `GET /schools/ID/lessons` | As `GET /lessons`, for one school |
 | `GET /schools/ID/lessons/ID/offers` | The earliest free periods for an owed lesson. It takes `from` and `limit` |
 | `POST /schools/ID/lessons/ID/rebook` | Gives an owed lesson the period `{"date", "period"}` |
 
 † The reply lists the lessons that were `moved`, `displaced` and `restored`, and the school's bookings with `uncovered` dates.
+
+‡ Some changes have to be confirmed by adding `?backdated=true`, and otherwise get 409 and change nothing. The error is `past_day` for a past date, and `lesson_started` if the change would alter the time of a lesson that has started, or make one owed.
 
 An owed lesson has the time that it `lost`, and a `reason`: `closed`, `clash`, `past_term`, `outside_booking`, `no_such_period` or `too_late`. For a clash, it also has the time that it `wanted`, and the teacher sees the lesson that it `gave_way_to`. After each change marked †, owed lessons take their own periods back, from lower-ranked schools if need be, and the rest have their reasons brought up to date. NOTES.md has the exceptions.
 
@@ -77,6 +79,8 @@ A teacher may have 50 schools and 5,000 lessons. A school may have 3,000 of thos
 
 These proofs stop at the planner's methods, so it's only tested that a route passes them the right school, date and time, and reports the answer truly. They take the code's word for a period's clock times, and for whether the day's bells and the booking's dates allow it. They also take it that schools' ids differ, as lessons' do, and say nothing of a call that panics, as one would if a lesson's school or booking were missing.
 
+**Checked on every call:** a closure, a reopening or a change of bells that isn't confirmed leaves each lesson that has started as it was (9). It's proved that the check is enough for that, that a refusal changes nothing, that no route goes round it, and that a confirmed change is accepted for any school day.
+
 **Checked on every save:**
 - A secretary changes no other school or its bookings, and no priority or travel time.
 - A secretary's change adds, drops or rebooks no lesson of another school's. Such a lesson may only go back to its own period, or give way before it starts to a school that's ranked as high. It may also follow a change in its time zone's rules.
@@ -85,7 +89,8 @@ These proofs stop at the planner's methods, so it's only tested that a route pas
 
 **Only tested:**
 - That a school's term and bells give the right cycle days and real times, and that the reasons `no_such_period`, `outside_booking` and `too_late` are true.
-- That a lesson which has started keeps its time, which of one school's lessons wins a clash, and that new priorities reopen no clash.
+- That a change only needs confirming for a past date or a lesson that has started.
+- That a lesson which has started keeps its time through the other changes, which of one school's lessons wins a clash, and that new priorities reopen no clash.
 - That the order of a storm's closures doesn't matter (7).
 - That a booking's lessons are on the cycle day that it names, that it takes every free period that it asks for, and that cancelling it withdraws them.
 - That a valid replacement or order of priority is accepted, that a replacement is on the date and in the period that were asked for, and that the offers are the earliest free periods.

@@ -7,8 +7,8 @@ import ./planner { Planner }
 // With no bells, the day has its usual ones again.
 pub type DayChange = close | reopen | set_bells(Schedule?)
 
-// A change to a past day makes lessons owed that may have been taught, and undoing it doesn't give
-// them back. So a mistyped date mustn't be enough to make one.
+// A change may make lessons owed that have been taught, and undoing it doesn't give them back. So a
+// mistyped date mustn't be enough to make one.
 pub fn DayChange.apply(
   self,
   edit planner: Planner,
@@ -20,19 +20,34 @@ pub fn DayChange.apply(
   // Unless it's confirmed, each lesson that has started is just as it was, at every school.
   claim is_backdated or every was in (old planner).timetable.lessons {
     if was.status.slot() is some(slot) and slot.starts <= now {
-      any lesson in planner.timetable.lessons { lesson.id == was.id and lesson.status == was.status }
+      any lesson in planner.timetable.lessons {
+        lesson.id == was.id and lesson.status == was.status
+      }
     }
   }
 
-  claim if is_backdated { succeeds == ((old planner).school(school) returns it and it.meets_on(date)) }
+  claim if fails { identical(planner, old planner) }
+  claim if is_backdated {
+    succeeds == ((old planner).school(school) returns it and it.meets_on(date))
+  }
 
   if date < planner.school(school).date_at(now) and not is_backdated {
     fail error.conflict("that day has passed; add ?backdated=true if you mean it", code: "past_day")
   }
 
+  var changed = copy planner
   match self {
-    :close => planner.set_closed(school, date, true, now)
-    :reopen => planner.set_closed(school, date, false, now)
-    :set_bells(bells) => planner.set_bells(school, date, bells, now)
+    :close => changed.set_closed(school, date, true, now)
+    :reopen => changed.set_closed(school, date, false, now)
+    :set_bells(bells) => changed.set_bells(school, date, bells, now)
   }
+
+  if not is_backdated and not changed.has_started_lessons_of(planner, now) {
+    fail error.conflict(
+      "that would change a lesson that has started; add ?backdated=true if you mean it",
+      code: "lesson_started",
+    )
+  }
+
+  planner = changed
 }

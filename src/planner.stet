@@ -131,6 +131,15 @@ pub fn Planner.has_displaced_lessons_of(self, before: Planner, now: Moment) -> B
   })
 }
 
+// Returns whether every lesson that had started is still here, just as it was.
+pub fn Planner.has_started_lessons_of(self, before: Planner, now: Moment) -> Bool {
+  statuses = Map.of(@timetable.lessons, lesson => (lesson.id, lesson.status))
+  before.timetable.lessons.all(lesson => {
+    slot = lesson.status.slot() else return true
+    slot.starts > now or statuses.get(lesson.id) == lesson.status
+  })
+}
+
 // The teacher isn't free for a booking on these dates.
 pub data Busy { dates: List<Date> }
 

@@ -1,6 +1,7 @@
 import json
 import ./bells { PeriodNumber, Schedule }
 import ./calendar { CycleDay, Weekday }
+import ./day_change { DayChange }
 import ./samples { alternating, at, described, march, short_wednesdays, six_days, weekly }
 import ./school { Description }
 import ./views
@@ -116,8 +117,8 @@ test "a closure that's entered late moves no lesson into the past, and displaces
   expect planner.at("alder") == "1/1:too_late 1/3:clash" and planner.at("cedar") == "2/2"
 }
 
-test "a late closure leaves no lesson on the closed day, on the night that the clocks change" {
-  // Beirut skips from midnight to 01:00 on the 28th, so its 00:30 is read as 23:30 on the 27th.
+// Beirut skips from midnight to 01:00 on the 28th, so its 00:30 is read as 23:30 on the 27th.
+fn night_school() -> Planner {
   night = `
     ,"weekdays":["saturday","sunday"],"weekday_bells":[
     {"weekday":"saturday","bells":[{"period":1,"starts":"23:30","ends":"23:50"}]},
@@ -128,9 +129,26 @@ test "a late closure leaves no lesson on the closed day, on the night that the c
   usual = described(alternating, "slide", night)
   beirut = Description { ..usual, time_zone: "Asia/Beirut", last_day: march(28) }
   planner.add_school(School("palm", beirut))
+  planner
+}
+
+test "a late closure leaves no lesson on the closed day, on the night that the clocks change" {
+  var planner = night_school()
   planner.ask("palm", "A", 1, 27, 28)
   planner.set_closed("palm", march(27), true, at(27, "16:40"))  // It's 23:40 there.
   expect planner.at("palm") == "27/1:too_late"
+}
+
+test "closing tomorrow has to be confirmed if a change of clocks has started its lesson" {
+  var planner = night_school()
+  planner.ask("palm", "B", 1, 28, 28)
+  expect DayChange.close.apply(
+    edit planner,
+    "palm",
+    march(28),
+    false,
+    at(27, "16:40"),
+  ) fails error.Error { code: "lesson_started", .. }
 }
 
 test "removing a school doesn't confirm a lesson that the teacher can't reach from it" {
