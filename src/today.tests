@@ -1,7 +1,9 @@
 // Scenes in which a school changes the day that's under way, which is Monday the 1st.
 import json
 import server/scenarios { Reply, TestClient, wait }
-import ./helpers { book, listing, put_in_office, replace_lesson, sign_up, with_server }
+import ./helpers {
+  add_school, book, listing, put_in_office, put_travel, replace_lesson, sign_up, with_server,
+}
 import ./samples { at, school_json, weekly }
 import ./views { LessonView }
 
@@ -30,6 +32,7 @@ fn Cedar.with_secretary(self) -> Cedar {
 }
 
 const confirming = "?backdated=true"
+const short_bells = "08:00-08:30 08:35-09:05"
 const usual_times = "Art 08:00-08:50, Band 08:55-09:45"
 
 fn wait_until(clock: Str) { wait(at(1, clock) - Clock.now()) }
@@ -135,5 +138,87 @@ test "a replacement that has started is guarded too, and an owed lesson's lost t
     cedar.expect_refusal(() => cedar.close())
     cedar.expect_refusal(() => cedar.set_bells("08:00-08:50"))
     expect listing(cedar.ann.get("/lessons")) == "1/2*"
+  })
+}
+
+test "an early dismissal shortens the lesson that's under way, and taking it back doesn't undo that" {
+  with_server(() => {
+    var cedar = Cedar()
+    if each(false, true) { cedar = cedar.with_secretary() }
+    wait_until("08:10")
+    cedar.expect_refusal(() => cedar.set_bells(short_bells))
+    expect times(cedar.set_bells(short_bells, confirming), "moved")
+      == "Art 08:00-08:30, Band 08:35-09:05"
+    expect cedar.times() == "Art 08:00-08:30, Band 08:35-09:05"
+
+    wait_until("08:15")
+    expect cedar.take_bells_back().status() == 200
+    expect cedar.times() == "Art 08:00-08:30, Band 08:55-09:45"
+  })
+}
+
+test "a lesson that's under way takes a new end that has just passed" {
+  with_server(() => {
+    cedar = Cedar()
+    wait_until("08:32")
+    expect cedar.set_bells(short_bells, confirming).status() == 200
+    expect cedar.times() == "Art 08:00-08:30, Band 08:35-09:05"
+  })
+}
+
+test "a lesson that has ended keeps its end" {
+  with_server(() => {
+    cedar = Cedar()
+    wait_until(each("08:50", "18:00"))
+    expect cedar.set_bells("08:00-08:30 08:55-09:45", each("", confirming)).status() == 200
+    expect cedar.times() == usual_times
+  })
+}
+
+test "taking longer bells back shortens a replacement that's under way" {
+  with_server(() => {
+    cedar = Cedar(has_band: false)
+    art = cedar.office.put(
+      "/schools/{cedar.id}/bells/2027-03-01",
+      `{"bells":[{"period":2,"starts":"08:55","ends":"10:30"}]}`,
+    ).text_at("displaced.0.id")
+    expect replace_lesson(cedar.ann, cedar.id, art, 1, 2).status() == 200
+    wait_until("09:00")
+    cedar.expect_refusal(() => cedar.take_bells_back())
+    expect listing(cedar.take_bells_back(confirming), "moved") == "1/2*"
+    expect cedar.times() == "Art 08:55-09:45"
+  })
+}
+
+// Elm is ranked below Cedar and is 20 minutes away. Its Drama, from 09:00 to 09:50, gives way to
+// Art.
+fn Cedar.add_drama(self) {
+  elm = add_school(@ann, "Elm", weekly, "skip")
+  expect put_travel(@ann, @id, elm, 0).status() == 200
+  expect book(@ann, elm, "monday", 2, until: 5, title: "Drama").status() == 201
+  expect times(put_travel(@ann, @id, elm, 20), "displaced") == "Drama clash"
+}
+
+test "the time that an early dismissal frees goes to an owed lesson" {
+  with_server(() => {
+    var cedar = Cedar(has_band: false)
+    if each(false, true) { cedar = cedar.with_secretary() }
+    cedar.add_drama()
+    wait_until("08:10")
+    expect cedar.set_bells(short_bells, confirming).status() == 200
+    expect cedar.times() == "Art 08:00-08:30, Drama 09:00-09:50"
+
+    expect cedar.take_bells_back().status() == 200
+    expect cedar.times() == "Art 08:00-08:30, Drama 09:00-09:50"
+  })
+}
+
+test "bells don't make a lesson that has started longer" {
+  with_server(() => {
+    cedar = Cedar(has_band: false)
+    cedar.add_drama()
+    wait_until("08:10")
+    expect cedar.set_bells("08:00-09:10", each("", confirming)).status() == 200
+    expect cedar.times() == "Art 08:00-08:50, Drama clash"
   })
 }
