@@ -234,6 +234,15 @@ pub fn Planner.set_bells(edit self, school: Str, date: Date, bells: Schedule?, n
     @school(school).is_after_bells((old self).school(school), date, bells)
   }
 
+  // No lesson that day takes time that the bells give to the next.
+  claim if succeeds {
+    every lesson in @timetable.lessons {
+      if lesson.school == school and lesson.status.slot()?.date == date {
+        @facts(now).keeps_to_bells(lesson)
+      }
+    }
+  }
+
   claim has_same_other_schools(self, old self, school)
   claim has_same_lessons(self, old self)
   claim @gives_no_past_time(old self, now)

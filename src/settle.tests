@@ -117,7 +117,8 @@ fn Model.home(self, lesson: Lesson) -> Slot? {
   if day_of_march(first) <= slot.date.day <= day_of_march(last) { slot } else { none }
 }
 
-// Where a lesson that has a time ought to be. New bells don't change the end of one that's begun.
+// Where a lesson that has a time ought to be. If bells keep the start of one that's begun, they may
+// only end it sooner, and only while it's under way.
 fn Model.due(self, lesson: Lesson) -> Slot? {
   period = if lesson.status is :rebooked(place, _) {
     @slot(site_of(lesson), place)
@@ -126,7 +127,9 @@ fn Model.due(self, lesson: Lesson) -> Slot? {
   }
 
   has = lesson.status.slot() else return period
-  if has.starts <= @now and has.starts == period?.starts { has } else { period }
+  rung = try period
+  if has.starts > @now or has.starts != rung.starts { return rung }
+  if has.ends <= @now { has } else { Slot { ..has, ends: min(has.ends, rung.ends) } }
 }
 
 fn Model.too_close(self, site: Site, slot: Slot, other_site: Site, taken: Slot) -> Bool {
@@ -317,7 +320,10 @@ fn Model.check(self, before: [Lesson], lessons: [Lesson]) {
     had = earlier?.status.slot()
     if lesson.status.slot() is some(slot) {
       expect @due(lesson) == slot
-      expect slot == had or slot.starts > @now
+      if slot.starts <= @now {
+        expect earlier is some(was) and slot.starts == had?.starts and slot == @due(was)
+      }
+
       expect not lessons[..index].any(other => @clashes(site, slot, other))
 
       // It only leaves a replacement that it can't keep.
@@ -387,7 +393,11 @@ fn Model.check_reasons(self, before: [Lesson], lessons: [Lesson]) {
 
     if @home(lesson) is some(wanted) {
       :clash(clash) = reason else panic("only a clash keeps it from its period")
-      expect clash.wanted == wanted and @beats(with_id(lessons, clash.with_lesson), lesson, wanted)
+      winner = with_id(lessons, clash.with_lesson)
+      expect clash.wanted == wanted and @beats(winner, lesson, wanted)
+
+      // A school's own periods never get in each other's way.
+      expect winner.school != lesson.school or winner.place() == lesson.home
     } else if period is not none {
       expect reason == :outside_booking
     } else if @open_days(site).any(it => it.1 == lesson.home.turn) {
@@ -550,6 +560,25 @@ test "bells that are changed late, and then given back, keep the rules" {
     :set_bells(site, day, each(DayKind.late_start, DayKind.half_day)),
     :wait(each(0, 1)),
     :set_bells(site, day, :usual),
+  ]
+
+  _ = run(steps)
+}
+
+// Aspen has the first two periods on Tuesday, and Birch wants the second.
+test "any two changes of bells in one school morning keep the rules" {
+  set_time_limit(5m)
+  steps: List<Step> = [
+    :put_first(:aspen),
+    :close(:birch, 1),
+    :book(:aspen, 1, 2, true),
+    :reopen(:birch, 1),
+    :set_bells(:aspen, 1, each(DayKind.all)),
+    :wait(144),
+    :wait(each(18, 19, 20, 21, 23, 24)),
+    :set_bells(:aspen, 1, each(DayKind.all)),
+    :wait(each(0, 1)),
+    :set_bells(:aspen, 1, each(DayKind.all)),
   ]
 
   _ = run(steps)

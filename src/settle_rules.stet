@@ -21,6 +21,14 @@ pub spec fn gives_no_past_time(lessons: [Lesson], before: [Lesson], now: Moment)
   }
 }
 
+// Whether a lesson that hasn't ended starts with its period, and doesn't run on past it.
+pub spec fn Facts.keeps_to_bells(self, lesson: Lesson) -> Bool {
+  slot = lesson.status.slot() else return true
+  if slot.ends <= @now { return true }
+  :at(period) = @layout(lesson.school).find(lesson.place()) else return false
+  slot.starts == period.starts and slot.ends <= period.ends
+}
+
 // Whether what was found of a period agrees with the school's calendar. A day of the cycle is only
 // missing if no open day has it.
 spec fn is_true_of(found: Found, place: Place, school: School) -> Bool {
