@@ -3,7 +3,6 @@
 ## Open questions
 - **May a teacher write off an owed lesson?** Here nobody can, as the spec says. So a school that ends its term with one owed can never be removed, and it and all its lessons count toward the limits of 50 and 5,000 for good. A secretary can strand 3,000 that way. The alternative is to let the teacher close a finished school's account.
 - **Was the teacher at a lesson that's called off after it started?** Here they're taken not to have been. If Cedar closes at 08:55, an owed lesson an hour away may be confirmed for 09:00. The alternative is to keep the journey from it free, or to require some notice before any lesson is given a new time.
-- **Do new bells change the end of a lesson that's under way?** Here they don't. If they shorten it, the school's next lesson may be owed for a clash with it. If they lengthen it, the next school's lesson stays, and the teacher has to leave at the old time. To follow the bells would let a lower school displace a higher one by running late.
 - **Should a lost replacement come back when its time is free again?** Here it doesn't, and has to be rebooked. So a higher school's mistaken closure costs it even once that's undone, and in a storm it may be kept or lost by which school enters its closure first (rule 7).
 - **Should a member have to accept an appointment?** Here any member can appoint any other by name, which puts a school name of their choosing in that member's list. Ending it also withholds the member's stored replies at every school.
 - **Which clashes count as decided when the priorities change?** Here an owed lesson has lost to every lesson that was in its way with the better right at the last change, and not only to the one in `gave_way_to`. That still stands if it has had a replacement in between.
@@ -15,11 +14,12 @@
 2. A closure changes only that school's cycle: it skips that cycle day, or slides the later ones back, as the school's policy says.
 3. No displaced lesson is lost. It has one new time, or it's listed as owed.
 4. When a change makes lessons clash, the school that the teacher ranks higher keeps its lesson. No lesson is left owed for the sake of a lower school's, apart from the exceptions below.
-5. No lesson is given a time that has already passed, or a day when its school is closed.
+5. No lesson is given a time that has already passed, or a day when its school is closed. The one exception is the earlier end that new bells give a lesson that's under way.
 6. A secretary sees and changes only their own school, and nobody sees another teacher's timetable. A secretary may learn when the teacher is busy, and their change may displace or restore other schools' lessons, by rule 4.
 7. When several schools close for a day that's still to come, the same lessons end up confirmed, at the same times, in whatever order the closures are entered, provided that no lesson was rebooked and the priorities never changed.
 8. An owed lesson's reason says what keeps it from its own period today, and the time that it lost doesn't change. For a clash, it gives that period's present time, and a lesson that's in its way and had the better right.
 9. Without `?backdated=true`, no closure, reopening or change of bells alters a lesson that has started, or makes it owed.
+10. No change makes a lesson that has started end later while it keeps its start.
 
 The exceptions to rule 4:
 - A lesson that has started wins any clash. So does one of the same school that already has the time.
@@ -45,7 +45,7 @@ The exceptions to rule 8:
 - A replacement is at the lesson's own school, on any open day of its term, even outside the booking's dates. It slides with the cycle, and has its school's priority. Whether the class is free then is for the school to judge.
 - A closure covers the whole day, even lessons that have started, once it's confirmed. For half a day, give the date shorter bells.
 - A lesson has started from the moment when its time begins, and that includes a replacement. An owed lesson has no time, so it never makes a change need confirming.
-- A lesson that has started keeps its end too, if new bells leave its date and its start as they are.
+- Taking a date's bells back is a change of bells like any other, so it shortens a lesson that's under way if the usual ones end sooner. A lesson is under way until the moment of its own end, whatever its period's is.
 - A lesson that would move to a time that has passed is owed, since the teacher can't have known to come. Taking a late closure back doesn't undo that.
 - A period during a clock change is read so that it's longest.
 - A school's description is fixed once it's added. To correct it, cancel its bookings, remove it and add it again. It can't be removed while a lesson there is owed, or within 12 hours of one, which is the longest that a journey takes.

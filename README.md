@@ -61,6 +61,8 @@ Teachers and secretaries are all members. They use `POST /join` and `POST /login
 
 ‡ Some changes have to be confirmed by adding `?backdated=true`, and otherwise get 409 and change nothing. The error is `past_day` for a past date, and `lesson_started` if the change would alter the time of a lesson that has started, or make one owed.
 
+If new bells keep the start of a lesson that's under way, and end it sooner, it takes the new end, even if that has just passed. It's listed as `moved`, so it needs confirming, and the time that this frees goes to owed lessons. Bells never make a started lesson longer, even when shorter ones are taken back, and never change the end alone of one that has ended.
+
 An owed lesson has the time that it `lost`, and a `reason`: `closed`, `clash`, `past_term`, `outside_booking`, `no_such_period` or `too_late`. For a clash, it also has the time that it `wanted`, and the teacher sees the lesson that it `gave_way_to`. After each change marked †, owed lessons take their own periods back, from lower-ranked schools if need be, and the rest have their reasons brought up to date. NOTES.md has the exceptions.
 
 A teacher may have 50 schools and 5,000 lessons. A school may have 3,000 of those lessons, 400 days, 30 days in its cycle, 20 periods a day and 20 secretaries.
@@ -72,7 +74,7 @@ A teacher may have 50 schools and 5,000 lessons. A school may have 3,000 of thos
 - A closure or a reopening is accepted for any school day, and changes just that date at that school. Each later cycle day moves by one if the school slides, and none moves if it skips. New bells are stored for just that date and school (2).
 - A closure, a change of bells or a new travel time neither loses nor doubles a lesson, and each lesson has one time or is owed. Cancelling a booking or removing a school never drops an owed lesson, and no other change drops any (3).
 - After a change marked †, or a school's removal, a lesson whose own period is still to come, and within its booking, is only owed if another is in its way with the better right. That one has started, or its school is the same or ranked higher, or it starts when one did that won this clash before. A replacement that's still to come is only lost in the same way (4). Deciding the clashes always ends, and never picks two winners that clash.
-- No change gives a lesson a new time that has passed. Every change keeps each lesson that has a time on the date where its school's cycle puts its period, which is a day when the school is open (5).
+- No change gives a lesson a new time that has passed, except that new bells for its own school and date may end it sooner while it's under way. So a started lesson that keeps its start never ends later (10). After new bells, no lesson that day which is still to end runs on past its period. Every change keeps each lesson that has a time on the date where its school's cycle puts its period, which is a day when the school is open (5).
 - After the same changes as for rule 4, an owed lesson still has the time that it lost. If its own period is still to come, its reason gives that period's time and a lesson that's in the way with the better right. It's only given the reason `closed` or `past_term` for its own period if no open day has that cycle day. NOTES.md has the exceptions (8).
 - A booking adds only confirmed lessons of its own, within its dates and still to come, and changes no other lesson. It leaves its school with no more than 3,000, and no other change makes the timetable longer. New priorities change no lesson. Only an owed lesson can be rebooked, for a time still to come, and no other lesson changes when it is.
 - The function that lists lessons for a secretary shows none of another school's, nor which one theirs gave way to. No route can store a planner under one teacher and mark it as another's (6).
@@ -89,7 +91,8 @@ These proofs stop at the planner's methods, so it's only tested that a route pas
 
 **Only tested:**
 - That a school's term and bells give the right cycle days and real times, and that the reasons `no_such_period`, `outside_booking` and `too_late` are true.
-- That a change only needs confirming for a past date or a lesson that has started.
+- That a change needs confirming for a past date, and otherwise only for a lesson that has started.
+- That a shortened lesson ends just when the new bells say, and no sooner, and that a school's different periods never clash.
 - That a lesson which has started keeps its time through the other changes, which of one school's lessons wins a clash, and that new priorities reopen no clash.
 - That the order of a storm's closures doesn't matter (7).
 - That a booking's lessons are on the cycle day that it names, that it takes every free period that it asks for, and that cancelling it withdraws them.

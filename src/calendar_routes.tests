@@ -71,7 +71,7 @@ test "a late start moves that day's lessons, which may then clash" {
   })
 }
 
-test "an early dismissal keeps the lesson that's under way, and the later ones are owed" {
+test "an early dismissal shortens the lesson that's under way, and the later ones are owed" {
   with_server(() => {
     ann = sign_up("ann")
     alder = add_school(ann, "Alder", alternating, "slide")
@@ -81,7 +81,8 @@ test "an early dismissal keeps the lesson that's under way, and the later ones a
 
     wait(4h + 10m)
     short = `{"bells":[{"period":1,"starts":"08:00","ends":"08:30"}]}`
-    expect ann.put("/schools/{alder}/bells/2027-03-01", short).status() == 200
+    dismissed = ann.put("/schools/{alder}/bells/2027-03-01?backdated=true", short)
+    expect dismissed.text_at("moved.0.time.ends") == "2027-03-01T13:30:00.000Z"
     expect listing(ann.get("/lessons")) == "1/1 1/2:no_such_period"
   })
 }

@@ -6,7 +6,7 @@ import ./bells { PeriodNumber, Schedule, Slot }
 import ./booking { Booking }
 import ./lesson { Lesson, Place }
 import ./school { School }
-import ./settle { Facts, gives_no_past_time, ids, is_on_calendar }
+import ./settle { Facts, SchoolDay, gives_no_past_time, ids, is_on_calendar }
 import ./timetable { Timetable, max_lessons }
 import ./travel { Journey, Minutes, Travel, max_minutes }
 
@@ -51,7 +51,7 @@ spec fn Planner.follows_calendars(self) -> Bool {
 }
 
 spec fn Planner.gives_no_past_time(self, before: Planner, now: Moment) -> Bool {
-  gives_no_past_time(@timetable.lessons, before.timetable.lessons, now)
+  gives_no_past_time(@timetable.lessons, before.timetable.lessons, none, now)
 }
 
 // Whether each lesson that has been dropped hadn't started, or ended long enough ago for the
@@ -190,10 +190,18 @@ pub fn Planner.book(edit self, booking: Booking, skip_clashes: Bool, now: Moment
   @bookings[booking.id] = booking
 }
 
-fn Planner.facts(self, now: Moment) -> Facts { Facts(@schools, @bookings, now) }
+fn Planner.facts(self, now: Moment, new_bells: SchoolDay? = none) -> Facts {
+  Facts(@schools, @bookings, now, new_bells)
+}
 
-fn Planner.settle(edit self, lessons: [Lesson], travel: Travel, now: Moment) {
-  @timetable = settle.settle(lessons, travel, @facts(now))
+fn Planner.settle(
+  edit self,
+  lessons: [Lesson],
+  travel: Travel,
+  now: Moment,
+  new_bells: SchoolDay? = none,
+) {
+  @timetable = settle.settle(lessons, travel, @facts(now, new_bells))
 }
 
 spec fn has_same_lessons(a: Planner, b: Planner) -> Bool {
@@ -229,6 +237,7 @@ pub fn Planner.set_closed(edit self, school: Str, date: Date, is_closed: Bool, n
 }
 
 pub fn Planner.set_bells(edit self, school: Str, date: Date, bells: Schedule?, now: Moment) {
+  spec new_bells = SchoolDay { school, date }
   claim succeeds == ((old self).school(school) returns it and it.meets_on(date))
   claim if succeeds {
     @school(school).is_after_bells((old self).school(school), date, bells)
@@ -236,21 +245,19 @@ pub fn Planner.set_bells(edit self, school: Str, date: Date, bells: Schedule?, n
 
   // No lesson that day takes time that the bells give to the next.
   claim if succeeds {
-    every lesson in @timetable.lessons {
-      if lesson.school == school and lesson.status.slot()?.date == date {
-        @facts(now).keeps_to_bells(lesson)
-      }
-    }
+    every lesson in @timetable.lessons { @facts(now, new_bells).keeps_to_new_bells(lesson) }
   }
 
   claim has_same_other_schools(self, old self, school)
   claim has_same_lessons(self, old self)
-  claim @gives_no_past_time(old self, now)
-  claim if succeeds { @facts(now).is_fair((old @timetable).lessons, @timetable) }
+  claim gives_no_past_time(@timetable.lessons, (old @timetable).lessons, new_bells, now)
+  claim if succeeds {
+    @facts(now, new_bells).is_fair((old @timetable).lessons, @timetable)
+  }
 
   index = @school_index(school)
   @schools[index].set_bells(date, bells)
-  @settle(@timetable.lessons, @timetable.travel, now)
+  @settle(@timetable.lessons, @timetable.travel, now, SchoolDay { school, date })
 }
 
 pub fn Planner.set_travel(edit self, a: Str, b: Str, minutes: Minutes, now: Moment) {

@@ -151,6 +151,23 @@ test "closing tomorrow has to be confirmed if a change of clocks has started its
   ) fails error.Error { code: "lesson_started", .. }
 }
 
+test "only its own day's bells shorten a lesson that an older version left running past them" {
+  var before = planner_of("cedar elm")
+  before.ask("cedar", "monday", 1, 1, 1)
+  (short, now) =
+    (json.decode<Schedule>(`[{"period":1,"starts":"08:00","ends":"08:30"}]`), at(1, "08:10"))
+  before.schools[0].set_bells(march(1), short)
+
+  var planner = copy before
+  (school, day) = each(("elm", 1), ("cedar", 2))
+  change = each(DayChange.close, DayChange.set_bells(short))
+  change.apply(edit planner, school, march(day), false, now)
+  expect planner.timetable.lessons == before.timetable.lessons
+
+  DayChange.set_bells(short).apply(edit planner, "cedar", march(1), true, now)
+  expect planner.timetable.lessons[0].status.slot()?.ends == at(1, "08:30")
+}
+
 test "removing a school doesn't confirm a lesson that the teacher can't reach from it" {
   // Cedar's lesson ends at 08:50, and Elm's starts at 09:00, an hour away.
   var planner = planner_of("cedar elm")

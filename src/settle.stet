@@ -1,6 +1,7 @@
 // Fits a teacher's lessons to their schools' calendars again, after any of those has changed.
 part settle_proofs, settle_rules
 
+import time { Date }
 import ./bells { Slot }
 import ./booking { Booking }
 import ./calendar { Policy }
@@ -33,19 +34,27 @@ fn Layout.find(self, place: Place) -> Found {
   if day.slot(place.period) is some(slot) { :at(slot) } else { :missing(:no_such_period) }
 }
 
-// What the lessons have to fit.
+pub data SchoolDay { school: Text, date: Date }
+
+// What the lessons have to fit. `new_bells` is the day whose bells this change sets, if it does.
 pub type Facts {
   schools: [School],
   layouts: Map<Text, Layout>,
   bookings: read Map<Text, Booking>,
   now: Moment,
+  new_bells: SchoolDay?,
 }
   claim every id, layout in @layouts { layout.is_of(id, @schools) }
 
 // The schools are in order of priority, highest first.
-pub fn Facts.new(schools: [School], bookings: Map<Text, Booking>, now: Moment) -> Facts {
+pub fn Facts.new(
+  schools: [School],
+  bookings: Map<Text, Booking>,
+  now: Moment,
+  take new_bells: SchoolDay?,
+) -> Facts {
   claim identical(result.schools, schools) and identical(result.bookings, bookings)
-  claim result.now == now
+  claim result.now == now and result.new_bells == old new_bells
 
   var layouts = Map<Text, Layout>()
   for rank, school in schools {
@@ -53,7 +62,7 @@ pub fn Facts.new(schools: [School], bookings: Map<Text, Booking>, now: Moment) -
     layouts[school.id] = Layout { rank, policy: school.calendar.policy, days }
   }
 
-  Facts { schools, layouts, bookings, now }
+  Facts { schools, layouts, bookings, now, new_bells }
 }
 
 fn Facts.layout(self, school: Str) -> read Layout {
@@ -76,28 +85,32 @@ fn Facts.find_home(self, lesson: Lesson) -> Found {
 }
 
 // Decides the new time of a lesson that `had` one, given where its period is now. The teacher can't
-// have known to come at a time that has passed, so a lesson never moves to one.
-fn follow(had: Slot, found: Found, now: Moment) -> Found {
-  claim if result is :at(slot) { slot.starts > now or slot == had }
+// have known to come at a time that has passed, so a lesson never moves to one. But new bells may
+// end a lesson sooner while it's under way.
+fn Facts.follow(self, school: Text, had: Slot, found: Found) -> Found {
+  claim if result is :at(slot) {
+    slot.starts > @now or may_keep(school, had, slot, @new_bells, @now)
+  }
 
   :at(slot) = found else return found
-  if slot.starts > now {
+  if slot.starts > @now { return found }
+  if (slot.date, slot.starts) != (had.date, had.starts) { return :missing(:too_late) }
+  is_under_way = @now < had.ends
+  if is_under_way and slot.ends < had.ends and @new_bells == SchoolDay { school, date: had.date } {
     found
-  } else if (slot.date, slot.starts) == (had.date, had.starts) {
-    :at(had)
   } else {
-    :missing(:too_late)
+    :at(had)
   }
 }
 
 // Returns the status that its school's calendar gives a lesson, before any clash is decided.
 fn Facts.wanted_status(self, lesson: Lesson) -> Status {
   match lesson.status {
-    :confirmed(had) => match follow(had, @find_home(lesson), @now) {
+    :confirmed(had) => match @follow(lesson.school, had, @find_home(lesson)) {
       :at(slot) => :confirmed(slot)
       :missing(reason) => :owed(reason, had)
     }
-    :rebooked(place, had) => match follow(had, @layout(lesson.school).find(place), @now) {
+    :rebooked(place, had) => match @follow(lesson.school, had, @layout(lesson.school).find(place)) {
       :at(slot) => :rebooked(place, slot)
       :missing(reason) => :owed(reason, had)
     }
@@ -180,8 +193,12 @@ fn Facts.outcome(self, lessons: [Lesson], index: Int, contest: Contest) -> Lesso
   claim result.id == lessons[index].id
   claim is_on_calendar(result, @schools)
   claim if result.status.slot() is some(slot) {
-    slot.starts > @now or slot == lessons[index].status.slot()
+    slot.starts > @now
+      or (lessons[index].status.slot() is some(had)
+        and may_keep(lessons[index].school, had, slot, @new_bells, @now))
   }
+
+  claim @keeps_to_new_bells(result)
 
   lesson = lessons[index]
   lost = lesson.status.listed_at()
@@ -222,7 +239,8 @@ pub fn settle(lessons: [Lesson], travel: Travel, facts: Facts) -> Timetable {
   claim Timetable.add never returned false
 
   claim facts.is_fair(lessons, result)
-  claim gives_no_past_time(result.lessons, lessons, facts.now)
+  claim gives_no_past_time(result.lessons, lessons, facts.new_bells, facts.now)
+  claim every lesson in result.lessons { facts.keeps_to_new_bells(lesson) }
   claim every lesson in result.lessons { is_on_calendar(lesson, facts.schools) }
 
   in_order = lessons.sorted_by(lesson => facts.precedence(lesson))

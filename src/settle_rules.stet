@@ -12,19 +12,42 @@ pub spec fn is_on_calendar(lesson: Lesson, schools: [School]) -> Bool {
   }
 }
 
-// Whether each lesson's time is still to come, or is the one that it had `before`.
-pub spec fn gives_no_past_time(lessons: [Lesson], before: [Lesson], now: Moment) -> Bool {
+// Whether a lesson that has started may have this time, given the one that it had. Only new bells
+// for its own day change it, by ending it sooner while it's under way.
+spec fn may_keep(school: Text, had: Slot, slot: Slot, new_bells: SchoolDay?, now: Moment) -> Bool {
+  slot == had
+    or (new_bells == SchoolDay { school, date: had.date }
+      and (slot.date, slot.starts) == (had.date, had.starts)
+      and slot.ends < had.ends
+      and now < had.ends)
+}
+
+// Whether each lesson's time is still to come, or is one that it may keep from `before`.
+pub spec fn gives_no_past_time(
+  lessons: [Lesson],
+  before: [Lesson],
+  new_bells: SchoolDay?,
+  now: Moment,
+) -> Bool {
   every lesson in lessons {
     if lesson.status.slot() is some(slot) and slot.starts <= now {
-      any was in before { was.id == lesson.id and was.status.slot() == slot }
+      any was in before {
+        was.id == lesson.id
+          and was.status.slot() is some(had)
+          and may_keep(was.school, had, slot, new_bells, now)
+      }
     }
   }
 }
 
-// Whether a lesson that hasn't ended starts with its period, and doesn't run on past it.
-pub spec fn Facts.keeps_to_bells(self, lesson: Lesson) -> Bool {
+// Whether a lesson on the day that has new bells has ended, or else starts with its period and
+// doesn't run on past it.
+pub spec fn Facts.keeps_to_new_bells(self, lesson: Lesson) -> Bool {
   slot = lesson.status.slot() else return true
-  if slot.ends <= @now { return true }
+  if slot.ends <= @now or @new_bells != SchoolDay { school: lesson.school, date: slot.date } {
+    return true
+  }
+
   :at(period) = @layout(lesson.school).find(lesson.place()) else return false
   slot.starts == period.starts and slot.ends <= period.ends
 }
