@@ -1,13 +1,7 @@
 # Notes
 
 ## Open questions
-- **May a teacher write off an owed lesson?** Here nobody can, as the spec says. So a school that ends its term with one owed can never be removed, and it and all its lessons count toward the limits of 50 and 5,000 for good. A secretary can strand 3,000 that way. The alternative is to let the teacher close a finished school's account.
-- **Was the teacher at a lesson that's called off after it started?** Here they're taken not to have been. If Cedar closes at 08:55, an owed lesson an hour away may be confirmed for 09:00. The alternative is to keep the journey from it free, or to require some notice before any lesson is given a new time.
-- **Should a lost replacement come back when its time is free again?** Here it doesn't, and has to be rebooked. So a higher school's mistaken closure costs it even once that's undone, and in a storm it may be kept or lost by which school enters its closure first (rule 7).
-- **Should a member have to accept an appointment?** Here any member can appoint any other by name, which puts a school name of their choosing in that member's list. Ending it also withholds the member's stored replies at every school.
-- **Which clashes count as decided when the priorities change?** Here an owed lesson has lost to every lesson that was in its way with the better right at the last change, and not only to the one in `gave_way_to`. That still stands if it has had a replacement in between.
-- **Does a decided clash outlast its winner?** Here it ends if a third lesson displaces the winner. The loser may then take the period, even from that third lesson, so the first clash can end up reversed.
-- **How much may a secretary work out about the other schools?** Here they learn when the teacher is busy, which includes the journey, and whether their school lost a clash. Two more things show. The limit of 5,000 lessons counts every school's, so a secretary who books up to it learns how many the others have, if that's over 2,000. And the reason on a lost replacement is updated at any school's next change, which shows that there was one.
+None.
 
 ## Rules that must always hold
 1. The teacher always has time to travel between confirmed lessons, and is never in two at once.
@@ -15,7 +9,7 @@
 3. No displaced lesson is lost. It has one new time, or it's listed as owed.
 4. When a change makes lessons clash, the school that the teacher ranks higher keeps its lesson. No lesson is left owed for the sake of a lower school's, apart from the exceptions below.
 5. No lesson is given a time that has already passed, or a day when its school is closed. The one exception is the earlier end that new bells give a lesson that's under way.
-6. A secretary sees and changes only their own school, and nobody sees another teacher's timetable. A secretary may learn when the teacher is busy, and their change may displace or restore other schools' lessons, by rule 4.
+6. A secretary sees and changes only their own school, and nobody sees another teacher's timetable. A secretary may learn when the teacher is busy, and their change may displace or restore other schools' lessons, by rule 4. They may work out what's listed below, and no more.
 7. When several schools close for a day that's still to come, the same lessons end up confirmed, at the same times, in whatever order the closures are entered, provided that no lesson was rebooked and the priorities never changed.
 8. An owed lesson's reason says what keeps it from its own period today, and the time that it lost doesn't change. For a clash, it gives that period's present time, and a lesson that's in its way and had the better right.
 9. Without `?backdated=true`, no closure, reopening or change of bells alters a lesson that has started, or makes it owed.
@@ -24,9 +18,14 @@
 The exceptions to rule 4:
 - A lesson that has started wins any clash. So does one of the same school that already has the time.
 - A new booking or a replacement displaces nothing when it's made.
-- A rebooked lesson keeps its replacement while it can, and doesn't go back to one that it has lost.
+- A rebooked lesson keeps its replacement while it can, and doesn't go back to one that it has lost, even if that time is free again. It has to be rebooked.
 - An owed lesson of a cancelled booking doesn't go back to its period.
-- Changing the priorities reopens nothing. A clash stays as it was decided while both lessons' periods keep their times and still clash.
+- Changing the priorities reopens nothing. A clash stays as it was decided while both lessons' periods keep their times and still clash. It's decided against every lesson that was in the way with the better right, and not only the one in `gave_way_to`. It outlasts a replacement, and ends if a third lesson displaces its winner. The loser may then take the period, even from that third lesson.
+
+What a secretary may work out of the other schools, under rule 6:
+- When the teacher is busy, which includes the journey, and whether their own school lost a clash.
+- How many lessons the others have, if that's over 2,000, by booking up to the teacher's limit of 5,000.
+- That one of them has made a change, since that updates the reason on a lost replacement.
 
 The exceptions to rule 8:
 - A lesson that loses a replacement says why it lost that, until the next change.
@@ -41,14 +40,17 @@ The exceptions to rule 8:
 - A journey takes as long in either direction, and has to fit between any two lessons, even with a third between them.
 - After a closure, a reopening, a change of bells or travel time, or a cancellation, an owed lesson takes its own period if that's still to come, is within its booking, and has only lower schools' lessons in its way. Those become owed, even if they're replacements. Higher schools are served first, and the time that this frees goes to other owed lessons by the same rule.
 - If two owed lessons of one school want the same period, the one that had it last, or else has waited longest for it, is served first.
-- A lesson has one replacement at a time, and is owed again if it loses it. An owed lesson can't be forgiven.
+- A lesson has one replacement at a time, and is owed again if it loses it.
+- Nobody may write off an owed lesson. So a school that ends its term with one can never be removed, and it and its lessons count toward the teacher's limits for good.
 - A replacement is at the lesson's own school, on any open day of its term, even outside the booking's dates. It slides with the cycle, and has its school's priority. Whether the class is free then is for the school to judge.
 - A closure covers the whole day, even lessons that have started, once it's confirmed. For half a day, give the date shorter bells.
 - A lesson has started from the moment when its time begins, and that includes a replacement. An owed lesson has no time, so it never makes a change need confirming.
 - Taking a date's bells back is a change of bells like any other, so it shortens a lesson that's under way if the usual ones end sooner. A lesson is under way until the moment of its own end, whatever its period's is.
 - A lesson that would move to a time that has passed is owed, since the teacher can't have known to come. Taking a late closure back doesn't undo that.
+- A lesson that's called off after it started is taken not to have been taught, and no journey from it is kept free.
 - A period during a clock change is read so that it's longest.
 - A school's description is fixed once it's added. To correct it, cancel its bookings, remove it and add it again. It can't be removed while a lesson there is owed, or within 12 hours of one, which is the longest that a journey takes.
 - Deleting a teacher's account deletes their schools and lessons, including the owed ones.
+- An appointment needs no accepting. Any member can appoint any other by name.
 - A secretary's lists put lessons that tie in order of id.
 - Once any appointment of a secretary's ends, a repeat of one of their earlier requests, under its `idempotency-key`, gets 409 `already_done` and not its first reply.

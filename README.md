@@ -65,6 +65,8 @@ If new bells keep the start of a lesson that's under way, and end it sooner, it 
 
 An owed lesson has the time that it `lost`, and a `reason`: `closed`, `clash`, `past_term`, `outside_booking`, `no_such_period` or `too_late`. For a clash, it also has the time that it `wanted`, and the teacher sees the lesson that it `gave_way_to`. After each change marked †, owed lessons take their own periods back, from lower-ranked schools if need be, and the rest have their reasons brought up to date. NOTES.md has the exceptions.
 
+The service doesn't know where the teacher is, and may confirm a lesson at short notice. A lesson that's called off after it started is taken not to have been taught, and no journey from it is kept free. So if one school closes at 08:55, an owed lesson an hour away may be confirmed for 09:00.
+
 A teacher may have 50 schools and 5,000 lessons. A school may have 3,000 of those lessons, 400 days, 30 days in its cycle, 20 periods a day and 20 secretaries.
 
 ## What's proved, and what isn't

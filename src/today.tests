@@ -222,3 +222,12 @@ test "bells don't make a lesson that has started longer" {
     expect cedar.times() == "Art 08:00-08:50, Drama clash"
   })
 }
+
+test "no journey is kept free from a lesson that's called off after it started" {
+  with_server(() => {
+    cedar = Cedar(has_band: false)
+    cedar.add_drama()
+    wait_until("08:55")
+    expect times(cedar.close(confirming), "restored") == "Drama 09:00-09:50"
+  })
+}
