@@ -1,7 +1,7 @@
 # Notes
 
 ## Open questions
-None.
+- **Should new rules for a time zone leave started lessons alone?** If a newer build gives a different time to a lesson that has already started, the teacher's next change makes it owed, or moves it. By rule 9, a closure or a change of bells then gets `lesson_started` until it's confirmed, at any school and for any date, which tells a secretary that the teacher has had such a lesson. A cancellation or a new travel time isn't guarded. The alternative is to keep such a lesson at its old time.
 
 ## Rules that must always hold
 1. The teacher always has time to travel between confirmed lessons, and is never in two at once.

@@ -151,6 +151,21 @@ test "closing tomorrow has to be confirmed if a change of clocks has started its
   ) fails error.Error { code: "lesson_started", .. }
 }
 
+test "a change at any school has to be confirmed if new rules for a zone would undo a taught lesson" {
+  var planner = planner_of("cedar elm")
+  planner.ask("cedar", "monday", 1, 1, 1)
+  planner.schools[0] =
+    School("cedar", Description { ..described(weekly, "skip"), time_zone: "America/Chicago" })
+  now = at(1, "18:00")
+  expect DayChange.close.apply(edit planner, "elm", march(2), false, now) fails error.Error {
+    code: "lesson_started",
+    ..,
+  }
+
+  DayChange.close.apply(edit planner, "elm", march(2), true, now)
+  expect planner.at("cedar") == "1/1:too_late"
+}
+
 test "only its own day's bells shorten a lesson that an older version left running past them" {
   var before = planner_of("cedar elm")
   before.ask("cedar", "monday", 1, 1, 1)
