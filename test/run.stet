@@ -113,6 +113,13 @@ fn main() {
     check(api.get_json<Lessons>("/lessons?status=owed").lessons.size == owed, "the others give way")
   }
 
+  // A day with no bells loses its 13 lessons, until it has its usual ones again.
+  bells: Url = "/schools/{first}/bells/{term_day(0)}"
+  silent = office.request(bells, web.Request { method: "PUT", body: :json(`{"bells":[]}`) })
+  check(json.decode<Report>(silent.body).displaced.size == 13, "the day's lessons are owed")
+  usual = office.request(bells, web.Request { method: "DELETE" })
+  check(json.decode<Report>(usual.body).restored.size == 13, "the day's lessons come back")
+
   report = change(api, "PUT", first, 0)
   check(report.moved.size == 2_600 and report.displaced.size == 2_400, "they all clash")
   lesson = report.displaced[0].id
