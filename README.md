@@ -93,8 +93,8 @@ These proofs stop at the planner's methods, so it's only tested that a route pas
 
 **Only tested:**
 - That a school's term and bells give the right cycle days and real times, and that the reasons `no_such_period`, `outside_booking` and `too_late` are true.
-- That a change needs confirming for a past date, and otherwise only for a lesson that has started.
-- That a shortened lesson ends just when the new bells say, and no sooner, and that a school's different periods never clash.
+- That a change needs confirming for a past date, and otherwise only for a lesson that has started, and that a route takes only `?backdated=true` as confirming it.
+- That a shortened lesson ends just when the new bells say, and no sooner, and that a school's different periods don't clash on a day when the clocks stay the same.
 - That a lesson which has started keeps its time through the other changes, which of one school's lessons wins a clash, and that new priorities reopen no clash.
 - That the order of a storm's closures doesn't matter (7).
 - That a booking's lessons are on the cycle day that it names, that it takes every free period that it asks for, and that cancelling it withdraws them.
