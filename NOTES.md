@@ -1,35 +1,37 @@
 # Notes
 
 ## Open questions
-- **Should new rules for a time zone leave started lessons alone?** If a newer build gives a different time to a lesson that has already started, the teacher's next change makes it owed, or moves it. By rule 9, a closure or a change of bells then gets `lesson_started` until it's confirmed, at any school and for any date, which tells a secretary that the teacher has had such a lesson. A cancellation or a new travel time isn't guarded. The alternative is to keep such a lesson at its old time.
+None.
 
 ## Rules that must always hold
 1. The teacher always has time to travel between confirmed lessons, and is never in two at once.
 2. A closure changes only that school's cycle: it skips that cycle day, or slides the later ones back, as the school's policy says.
-3. No displaced lesson is lost. It has one new time, or it's listed as owed.
+3. No displaced lesson is lost, whether a school or time off displaced it. It has one new time, or it's listed as owed.
 4. When a change makes lessons clash, the school that the teacher ranks higher keeps its lesson. No lesson is left owed for the sake of a lower school's, apart from the exceptions below.
 5. No lesson is given a time that has already passed, or a day when its school is closed. The one exception is the earlier end that new bells give a lesson that's under way.
-6. A secretary sees and changes only their own school, and nobody sees another teacher's timetable. A secretary may learn when the teacher is busy, and their change may displace or restore other schools' lessons, by rule 4. They may work out what's listed below, and no more.
+6. A secretary sees and changes only their own school, and nobody sees another teacher's timetable. A secretary can't change time off, and never sees an entry, its id or its note. They may learn when the teacher is busy, and their change may displace or restore other schools' lessons, by rule 4. They may work out what's listed below, and no more.
 7. When several schools close for a day that's still to come, the same lessons end up confirmed, at the same times, in whatever order the closures are entered, provided that no lesson was rebooked and the priorities never changed.
-8. An owed lesson's reason says what keeps it from its own period today, and the time that it lost doesn't change. For a clash, it gives that period's present time, and a lesson that's in its way and had the better right.
-9. Without `?backdated=true`, no closure, reopening or change of bells alters a lesson that has started, or makes it owed.
+8. An owed lesson's reason says what keeps it from its own period today, and the time that it lost doesn't change. For a clash, it gives that period's present time, and a lesson that's in its way and had the better right. For time off, it gives that time and the first entry added that covers it, even if a lesson is in the way too.
+9. Without `?backdated=true`, no closure, reopening, change of bells or new time off alters a lesson that has started, or makes it owed.
 10. No change makes a lesson that has started end later while it keeps its start.
+11. The teacher never has a lesson during time off. The one exception is a lesson that had started before new rules for a time zone put it there.
 
 The exceptions to rule 4:
+- Time off outranks every school. A lesson that it keeps from a period displaces nobody from it.
 - A lesson that has started wins any clash. So does one of the same school that already has the time.
 - A new booking or a replacement displaces nothing when it's made.
 - A rebooked lesson keeps its replacement while it can, and doesn't go back to one that it has lost, even if that time is free again. It has to be rebooked.
 - An owed lesson of a cancelled booking doesn't go back to its period.
-- Changing the priorities reopens nothing. A clash stays as it was decided while both lessons' periods keep their times and still clash. It's decided against every lesson that was in the way with the better right, and not only the one in `gave_way_to`. It outlasts a replacement, and ends if a third lesson displaces its winner. The loser may then take the period, even from that third lesson.
+- Changing the priorities reopens nothing. A clash stays as it was decided while both lessons' periods keep their times and still clash. It's decided against every lesson that was in the way with the better right, and not only the one in `gave_way_to`. It outlasts a replacement, and time off that covers only its loser. It ends if a third lesson or time off displaces its winner. The loser may then take the period, even from that third lesson.
 
 What a secretary may work out of the other schools, under rule 6:
-- When the teacher is busy, which includes the journey, and whether their own school lost a clash.
+- When the teacher is busy, which includes the journey, and whether their own school lost a clash. A lesson in time off is shown as one that lost a clash, though the busy hours may hint at which it is.
 - How many lessons the others have, if that's over 2,000, by booking up to the teacher's limit of 5,000.
 - That one of them has made a change, since that updates the reason on a lost replacement.
 
 The exceptions to rule 8:
 - A lesson that loses a replacement says why it lost that, until the next change.
-- A lesson keeps its old reason if its booking was cancelled, or its own period has started.
+- A lesson keeps its old reason if its booking was cancelled, or its own period has started. So it may name an entry of time off that has since been removed.
 
 ## Other rules
 - A rotation waits through weekends and planned holidays, under either policy. A weekly school that slides runs Monday's timetable on Tuesday from then on.
@@ -38,7 +40,7 @@ The exceptions to rule 8:
 - A new school has the lowest priority.
 - A new travel time applies only to lessons that haven't started.
 - A journey takes as long in either direction, and has to fit between any two lessons, even with a third between them.
-- After a closure, a reopening, a change of bells or travel time, or a cancellation, an owed lesson takes its own period if that's still to come, is within its booking, and has only lower schools' lessons in its way. Those become owed, even if they're replacements. Higher schools are served first, and the time that this frees goes to other owed lessons by the same rule.
+- After a closure, a reopening, a change of bells, travel time or time off, or a cancellation, an owed lesson takes its own period if that's still to come, is within its booking, isn't in time off, and has only lower schools' lessons in its way. Those become owed, even if they're replacements. Higher schools are served first, and the time that this frees goes to other owed lessons by the same rule.
 - If two owed lessons of one school want the same period, the one that had it last, or else has waited longest for it, is served first.
 - A lesson has one replacement at a time, and is owed again if it loses it.
 - Nobody may write off an owed lesson. So a school that ends its term with one can never be removed, and it and its lessons count toward the teacher's limits for good.
@@ -48,9 +50,13 @@ The exceptions to rule 8:
 - Taking a date's bells back is a change of bells like any other, so it shortens a lesson that's under way if the usual ones end sooner. A lesson is under way until the moment of its own end, whatever its period's is.
 - A lesson that would move to a time that has passed is owed, since the teacher can't have known to come. Taking a late closure back doesn't undo that.
 - A lesson that's called off after it started is taken not to have been taught, and no journey from it is kept free.
-- A period during a clock change is read so that it's longest.
+- A period or a day's time off during a clock change is read so that it's longest.
+- New rules for a time zone reach a teacher's lessons at the next change that may move lessons. They leave one that has started at the time that it had, even if time off then covers it, so they make no other day's change need confirming. New bells for its own school and date are read by the new rules, and new time off is compared with the time that it had.
+- Time off changes no school's calendar. A lesson that it keeps from its period is waiting for that period, but loses no new clash meanwhile.
+- A lesson whose period is closed, missing, outside its booking or already past has that reason, even in time off.
+- Time off is listed as it was sent, except that a clock time loses any digits after its milliseconds. An `ends` of 00:00 is the day's first midnight, so leave it out to mean the last.
 - A school's description is fixed once it's added. To correct it, cancel its bookings, remove it and add it again. It can't be removed while a lesson there is owed, or within 12 hours of one, which is the longest that a journey takes.
-- Deleting a teacher's account deletes their schools and lessons, including the owed ones.
+- Deleting a teacher's account deletes their schools, time off and lessons, including the owed ones.
 - An appointment needs no accepting. Any member can appoint any other by name.
 - A secretary's lists put lessons that tie in order of id.
 - Once any appointment of a secretary's ends, a repeat of one of their earlier requests, under its `idempotency-key`, gets 409 `already_done` and not its first reply.
