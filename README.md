@@ -87,7 +87,7 @@ These proofs stop at the planner's methods, so it's only tested that a route pas
 
 **Checked on every save:**
 - A secretary changes no other school or its bookings, and no priority or travel time.
-- A secretary's change adds, drops or rebooks no lesson of another school's. Such a lesson may only go back to its own period, or give way before it starts to a school that's ranked as high. It may also follow a change in its time zone's rules.
+- A secretary's change adds, drops or rebooks no lesson of another school's. Such a lesson may only go back to its own period, or give way before it starts to a school that's ranked as high. Until it starts, it may also follow a change in its time zone's rules.
 - No owed lesson leaves a teacher's planner, unless the account is deleted.
 - Only a teacher appoints their secretaries.
 

@@ -42,8 +42,9 @@ fn may_take_status(was: Lesson, lesson: Lesson, planner: Planner, now: Moment) -
 
 fn may_lose_time(was: Lesson, before: Planner, after: Timetable, now: Moment) -> Bool {
   had = was.status.slot() else return true
+  if had.starts <= now { return false }
   rank = before.schools.find_where(it => it.id == was.school) else return false
-  gave_way = had.starts > now and after.lessons.any(other => {
+  gave_way = after.lessons.any(other => {
     other.status.slot() is some(taken)
       and after.travel.is_clash(was.school, had, other.school, taken)
       and other.id != was.id
@@ -53,6 +54,5 @@ fn may_lose_time(was: Lesson, before: Planner, after: Timetable, now: Moment) ->
   if gave_way { return true }
 
   // A newer build may have new rules for a time zone, and then any change moves its lessons.
-  due = before.school_of(was).time_of(was.place())
-  if had.starts > now { due != had } else { due?.starts != had.starts or due?.date != had.date }
+  before.school_of(was).time_of(was.place()) != had
 }

@@ -1,5 +1,6 @@
 import json
 import ./bells { PeriodNumber, Schedule }
+import ./bystanders
 import ./calendar { CycleDay, Weekday }
 import ./day_change { DayChange }
 import ./samples { alternating, at, described, march, short_wednesdays, six_days, weekly }
@@ -151,19 +152,45 @@ test "closing tomorrow has to be confirmed if a change of clocks has started its
   ) fails error.Error { code: "lesson_started", .. }
 }
 
-test "a change at any school has to be confirmed if new rules for a zone would undo a taught lesson" {
+// Cedar has lessons in period 1 on the 1st and the 8th. Then a newer build moves its clocks by an
+// hour, which another zone stands in for.
+fn with_new_rules(time_zone: Str, change_first: fn(edit Planner) fails error.Error) -> Planner {
   var planner = planner_of("cedar elm")
-  planner.ask("cedar", "monday", 1, 1, 1)
-  planner.schools[0] =
-    School("cedar", Description { ..described(weekly, "skip"), time_zone: "America/Chicago" })
-  now = at(1, "18:00")
-  expect DayChange.close.apply(edit planner, "elm", march(2), false, now) fails error.Error {
+  planner.ask("cedar", "monday", 1, 1, 8)
+  change_first(edit planner)
+  planner.schools[0] = School("cedar", Description { ..described(weekly, "skip"), time_zone })
+  planner
+}
+
+fn Planner.starts(self) -> List<Moment?> { @timetable.lessons.map(it => it.status.slot()?.starts) }
+
+test "new rules for a zone leave a started lesson alone, so no other day's change needs confirming" {
+  (time_zone, clock) = each(("America/Chicago", "09:00"), ("America/Halifax", "07:00"))
+  before = with_new_rules(time_zone, _ => {})
+  var planner = copy before
+  now = at(1, each("08:00", "08:10", "18:00"))
+  (school, day) = each(("elm", 1), ("elm", 2), ("cedar", 2))
+  change = each(DayChange.close, DayChange.reopen, DayChange.set_bells(none))
+  change.apply(edit planner, school, march(day), false, now)
+  expect planner.timetable.lessons[0] == before.timetable.lessons[0]
+  expect planner.starts() == [at(1, "08:00"), at(8, clock)]
+  expect bystanders.are_respected(school, before, planner.timetable, now)
+}
+
+test "new rules for a zone don't put a started lesson after its booking's cancellation" {
+  now = at(1, "08:10")
+  var planner = with_new_rules("America/Chicago", it => it.cancel("cedar", "cedar monday 1 1", now))
+  planner.set_travel("cedar", "elm", 5, now)
+  expect planner.starts() == [at(1, "08:00")]
+}
+
+test "a started lesson's own day still has to be confirmed under new rules for its zone" {
+  var planner = with_new_rules("America/Chicago", _ => {})
+  (change, now) = (each(DayChange.close, DayChange.set_bells(none)), at(1, "18:00"))
+  expect change.apply(edit planner, "cedar", march(1), false, now) fails error.Error {
     code: "lesson_started",
     ..,
   }
-
-  DayChange.close.apply(edit planner, "elm", march(2), true, now)
-  expect planner.at("cedar") == "1/1:too_late"
 }
 
 test "only its own day's bells shorten a lesson that an older version left running past them" {

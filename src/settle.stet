@@ -103,8 +103,19 @@ fn Facts.follow(self, school: Text, had: Slot, found: Found) -> Found {
   }
 }
 
+// Whether a lesson has started, and its period has the same date and bells as before. It then keeps
+// its time, even if a newer build has rules for its time zone that would give it another.
+fn Facts.is_fixed(self, lesson: Lesson) -> Bool {
+  had = lesson.status.slot() else return false
+  had.starts <= @now
+    and @new_bells != SchoolDay { school: lesson.school, date: had.date }
+    and @layout(lesson.school).find(lesson.place()) is :at(period)
+    and period.date == had.date
+}
+
 // Returns the status that its school's calendar gives a lesson, before any clash is decided.
 fn Facts.wanted_status(self, lesson: Lesson) -> Status {
+  if @is_fixed(lesson) { return lesson.status }
   match lesson.status {
     :confirmed(had) => match @follow(lesson.school, had, @find_home(lesson)) {
       :at(slot) => :confirmed(slot)
