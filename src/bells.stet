@@ -37,7 +37,7 @@ pub fn Bell.slot_on(self, date: Date, time_zone: Zone) -> Slot {
 }
 
 // The earliest and the latest moment that a time on the wall could mean.
-fn readings(time_zone: Zone, wall: LocalTime) -> (Moment, Moment) {
+pub fn readings(time_zone: Zone, wall: LocalTime) -> (Moment, Moment) {
   match time_zone.to_moment(wall) {
     :unique(moment) => (moment, moment)
     :ambiguous(earlier, later) | :skipped(earlier, later) => (earlier, later)

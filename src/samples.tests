@@ -2,6 +2,7 @@
 import json
 import time { Date }
 import ./school { Description }
+import ./time_off { NewTimeOff, TimeOff }
 import ./views { LessonView }
 
 pub fn march(day: Int) -> Date { Date.of(2027, 3, day) else panic("not a day in March") }
@@ -32,6 +33,18 @@ pub const short_wednesdays = `,"weekday_bells":[{"weekday":"wednesday","bells":[
 
 pub fn described(cycle: Str, policy: Str, more: Str = "") -> Description {
   json.decode<Description>(school_json("School", cycle, policy, more))
+}
+
+// Time off between these days of March. `more` is any further fields, each after a comma.
+pub fn time_off_json(from: Int, until: Int, more: Str = "", time_zone: Str = "America/New_York") -> Text {
+  "\{\"time_zone\":\"{time_zone}\",\"from\":\"{march(from)}\",\"until\":\"{march(until)}\"{more}}"
+}
+
+// Fields for time off between these clock times.
+pub fn hours(starts: Str, ends: Str) -> Text { ",\"starts\":\"{starts}\",\"ends\":\"{ends}\"" }
+
+pub fn day_off(id: Str, day: Int, more: Str = "") -> TimeOff {
+  TimeOff(id, json.decode<NewTimeOff>(time_off_json(day, day, more)))
 }
 
 // Sums up a list of lessons. "9/2" is one in period 2 on March 9, "9/2*" is one that's been
