@@ -27,3 +27,5 @@ pub fn Absences.first_covering(self, slot: Slot) -> Text? {
   covering = @by_start[first..end].filter(it => it.span.overlaps(slot))
   @entries[try covering.min_by(it => it.entry)?.entry].id
 }
+
+pub fn Absences.covers(self, slot: Slot) -> Bool { @first_covering(slot) is not none }

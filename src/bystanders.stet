@@ -1,5 +1,6 @@
 // What a change at one school may do to the other schools' lessons. This checks a secretary's
 // changes as they're saved, so it uses nothing of settle.stet's, which makes them.
+import ./absences { Absences }
 import ./lesson { Lesson }
 import ./planner { Planner }
 import ./timetable { Timetable }
@@ -12,6 +13,7 @@ pub fn are_respected(school: Str, before: Planner, after: Timetable, now: Moment
     if was.school != school { unseen[was.id] = index }
   }
 
+  absences = Absences(before.time_off)
   for lesson in after.lessons {
     if lesson.school == school { continue }
     was = before.timetable.lessons[unseen.swap_remove(lesson.id) else return false]
@@ -20,7 +22,9 @@ pub fn are_respected(school: Str, before: Planner, after: Timetable, now: Moment
 
     keeps_replacement = (was.status, lesson.status) is (:rebooked(_, _), :rebooked(_, _))
     if not may_take_status(was, lesson, before, now) { return false }
-    if not keeps_replacement and not may_lose_time(was, before, after, now) { return false }
+    if not keeps_replacement and not may_lose_time(was, before, absences, after, now) {
+      return false
+    }
   }
 
   unseen.is_empty()
@@ -40,7 +44,13 @@ fn may_take_status(was: Lesson, lesson: Lesson, planner: Planner, now: Moment) -
   }
 }
 
-fn may_lose_time(was: Lesson, before: Planner, after: Timetable, now: Moment) -> Bool {
+fn may_lose_time(
+  was: Lesson,
+  before: Planner,
+  absences: Absences,
+  after: Timetable,
+  now: Moment,
+) -> Bool {
   had = was.status.slot() else return true
   if had.starts <= now { return false }
   rank = before.schools.find_where(it => it.id == was.school) else return false
@@ -53,6 +63,7 @@ fn may_lose_time(was: Lesson, before: Planner, after: Timetable, now: Moment) ->
 
   if gave_way { return true }
 
-  // A newer build may have new rules for a time zone, and then any change moves its lessons.
-  before.school_of(was).time_of(was.place()) != had
+  // A newer build may have new rules for a time zone, and then any change moves its lessons, or
+  // displaces those that its time off has come to cover.
+  before.school_of(was).time_of(was.place()) != had or absences.covers(had)
 }

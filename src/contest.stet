@@ -8,13 +8,15 @@ import ./travel { Travel, max_minutes }
 pub type Aim = home | replacement
 
 // `lesson` is the lesson's index in the timetable. `is_in_place` says that it already has exactly
-// this time. `lost_to` is the starts of the lessons that it has lost exactly this time to.
+// this time. `lost_to` is the starts of the lessons that it has lost exactly this time to. A bid
+// that `is_barred` can't win, and is only made to find out which of those clashes still stand.
 pub data Bid {
   lesson: Int,
   aim: Aim,
   school: Text,
   slot: Slot,
   is_in_place: Bool,
+  is_barred: Bool,
   lost_to: List<Moment> = [],
 }
 
@@ -85,9 +87,10 @@ pub spec fn Contest.gives_way(self, at: Int, to: Int) -> Bool {
 pub spec fn Contest.is_decided(self) -> Bool {
   every at in 0..@bids.size {
     if @has_won[at] {
-      every other in 0..@bids.size { not (@has_won[other] and @are_rivals(at, other)) }
+      not @bids[at].is_barred
+        and every other in 0..@bids.size { not (@has_won[other] and @are_rivals(at, other)) }
     } else {
-      any other in 0..@bids.size { @gives_way(at, other) }
+      @bids[at].is_barred or any other in 0..@bids.size { @gives_way(at, other) }
     }
   }
 }
@@ -99,7 +102,8 @@ pub fn Contest.new(take bids: List<Bid>, travel: Travel) -> Contest {
   proved require has_no_repeats(bids)
   claim identical(result.bids, old bids) and identical(result.travel, travel)
 
-  // No two winners clash, and each loser has a winner in its way with the better right.
+  // No two winners clash, and each loser is barred or has a winner in its way with the better
+  // right.
   claim result.is_decided()
   claim terminates
 
@@ -167,6 +171,7 @@ fn Contest.decide(edit self) {
     invariant @losers_give_way(is_waiting) and @winners_fit(none)
 
     is_waiting[at] = false
+    if @bids[at].is_barred { continue }
     in_the_way = @rivals(at).filter(it => @has_won[it])
     if in_the_way.any(it => it < at) or @old_winners[at].any(it => @has_won[it]) { continue }
 
@@ -224,7 +229,8 @@ pub fn Contest.standing_winners(self, lesson: Int, aim: Aim) -> List<Int> {
 // if it has won.
 pub fn Contest.winners(self, lesson: Int, aim: Aim) -> List<Int> {
   proved require @is_decided() and has_bid(@bids, lesson, aim)
-  claim result.is_empty() == @has_won[@position(lesson, aim)]
+  claim @bids[@position(lesson, aim)].is_barred
+    or result.is_empty() == @has_won[@position(lesson, aim)]
   claim every it in result { @gives_way(@position(lesson, aim), it) }
 
   at = @position(lesson, aim)

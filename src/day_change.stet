@@ -2,7 +2,7 @@
 import error
 import time { Date }
 import ./bells { Schedule }
-import ./planner { Planner }
+import ./planner { Planner, lesson_started }
 
 // With no bells, the day has its usual ones again.
 pub type DayChange = close | reopen | set_bells(Schedule?)
@@ -42,12 +42,7 @@ pub fn DayChange.apply(
     :set_bells(bells) => changed.set_bells(school, date, bells, now)
   }
 
-  if not is_backdated and not changed.has_started_lessons_of(planner, now) {
-    fail error.conflict(
-      "that would change a lesson that has started; add ?backdated=true if you mean it",
-      code: "lesson_started",
-    )
-  }
+  if not is_backdated and not changed.has_started_lessons_of(planner, now) { fail lesson_started() }
 
   planner = changed
 }

@@ -14,6 +14,7 @@ pub type Reason =
   | outside_booking  // It slid out of its booking's dates.
   | too_late         // It moved to a time that had already passed.
   | clash(Clash)
+  | time_off(wanted: Slot, entry: Text)
 
 // A lesson has exactly one of these, so it can't have two times, or have none and not be owed.
 pub type Status =
@@ -36,7 +37,8 @@ pub fn Status.listed_at(self) -> Slot {
 }
 
 // The time of a lesson's own period, and when each of the lessons starts that it lost that time to.
-// No two start together, and their ids would take too much room on a crowded day.
+// No two start together, and their ids would take too much room on a crowded day. There are none if
+// only time off keeps it waiting.
 pub data Defeat { wanted: Slot, winners: List<Moment> }
 
 // `home` is the period that the lesson was booked for. `defeat` is kept, even while it has a

@@ -2,25 +2,29 @@
 import error
 import time { Date }
 import server/store
+import ./absences { Absences }
 import ./bells { PeriodNumber, Schedule, Slot }
 import ./booking { Booking }
-import ./lesson { Lesson, Place }
+import ./lesson { Lesson, Place, Status }
 import ./school { School }
 import ./settle { Facts, SchoolDay, gives_no_past_time, ids, is_on_calendar }
+import ./time_off { Span, TimeOff }
 import ./timetable { Timetable, max_lessons }
 import ./travel { Journey, Minutes, Travel, max_minutes }
 
 pub const max_schools = 50
+const max_time_off = 200
 
 // This is over ten lessons on every weekday of the longest term. It's below `max_lessons`, since
 // owed lessons are kept for good, and one school's mustn't fill the planner.
 const max_school_lessons = 3_000
 
-// The schools are in order of priority, highest first.
+// The schools are in order of priority, highest first, and the time off in the order it was added.
 pub type Planner {
   pub readonly schools: List<School> = [],
   pub readonly bookings: Map<Text, Booking> = Map(),
   pub readonly timetable: Timetable = Timetable(),
+  pub readonly time_off: List<TimeOff> = [],
 }
   // No change touches the travel times, apart from these two, which say how they do.
   claim every pub method except [set_travel, remove_school] {
@@ -113,7 +117,7 @@ pub fn Planner.bookings_at(self, school: Str) -> List<Booking> {
 }
 
 // Returns whether all that's been decided outside this school is as it was: the other schools,
-// their bookings, the priorities and the travel times. bystanders.stet says what may
+// their bookings, the priorities, the travel times and the time off. bystanders.stet says what may
 // happen to their lessons.
 pub fn Planner.differs_only_at(self, school: Str, before: Planner) -> Bool {
   @schools.map(it => it.id) == before.schools.map(it => it.id)
@@ -121,6 +125,7 @@ pub fn Planner.differs_only_at(self, school: Str, before: Planner) -> Bool {
     and @bookings.all((id, it) => it.school == school or before.bookings.get(id) == it)
     and before.bookings.all((id, it) => it.school == school or @bookings.get(id) == it)
     and @timetable.travel == before.timetable.travel
+    and @time_off == before.time_off
 }
 
 // Returns whether every lesson is still here that was owed, or rebooked and not yet taught.
@@ -138,6 +143,14 @@ pub fn Planner.has_started_lessons_of(self, before: Planner, now: Moment) -> Boo
     slot = lesson.status.slot() else return true
     slot.starts > now or statuses.get(lesson.id) == lesson.status
   })
+}
+
+// The refusal of a change after which that isn't so.
+pub fn lesson_started() -> error.Error {
+  error.conflict(
+    "that would change a lesson that has started; add ?backdated=true if you mean it",
+    code: "lesson_started",
+  )
 }
 
 // The teacher isn't free for a booking on these dates.
@@ -164,11 +177,14 @@ pub fn Planner.book(edit self, booking: Booking, skip_clashes: Bool, now: Moment
     fail error.conflict("that period doesn't come round again in those dates", code: "no_periods")
   }
 
+  absences = Absences(@time_off)
   var timetable = copy @timetable, busy_dates = List<Date>()
   for done, (home, slot) in wanted {
     invariant timetable.lessons.size + busy_dates.size == @timetable.lessons.size + done
 
-    if not timetable.add(booking.lesson(home, slot)) { busy_dates.push(slot.date) }
+    if absences.covers(slot) or not timetable.add(booking.lesson(home, slot)) {
+      busy_dates.push(slot.date)
+    }
   }
 
   if busy_dates.size == wanted.size or not (skip_clashes or busy_dates.is_empty()) {
@@ -190,8 +206,13 @@ pub fn Planner.book(edit self, booking: Booking, skip_clashes: Bool, now: Moment
   @bookings[booking.id] = booking
 }
 
-fn Planner.facts(self, now: Moment, new_bells: SchoolDay? = none) -> Facts {
-  Facts(@schools, @bookings, now, new_bells)
+fn Planner.facts(
+  self,
+  now: Moment,
+  new_bells: SchoolDay? = none,
+  new_time_off: [Span] = [],
+) -> Facts {
+  Facts(@schools, @bookings, @time_off, now, new_bells, new_time_off)
 }
 
 fn Planner.settle(
@@ -200,8 +221,9 @@ fn Planner.settle(
   travel: Travel,
   now: Moment,
   new_bells: SchoolDay? = none,
+  new_time_off: [Span] = [],
 ) {
-  @timetable = settle.settle(lessons, travel, @facts(now, new_bells))
+  @timetable = settle.settle(lessons, travel, @facts(now, new_bells, new_time_off))
 }
 
 spec fn has_same_lessons(a: Planner, b: Planner) -> Bool {
@@ -273,6 +295,29 @@ pub fn Planner.set_travel(edit self, a: Str, b: Str, minutes: Minutes, now: Mome
   var travel = copy @timetable.travel
   travel.set(@school(a).id, @school(b).id, Journey { minutes, since: now })
   @settle(@timetable.lessons, travel, now)
+}
+
+// Removing the entry won't give back a lesson that has started, so covering one has to be
+// confirmed.
+pub fn Planner.add_time_off(edit self, entry: TimeOff, is_backdated: Bool, now: Moment) {
+  if @time_off.size >= max_time_off {
+    fail error.conflict(
+      "a teacher has at most {max_time_off} entries of time off",
+      code: "too_much_time_off",
+    )
+  }
+
+  var changed = copy self
+  changed.time_off.push(entry)
+  changed.settle(@timetable.lessons, @timetable.travel, now, new_time_off: entry.spans())
+  if not is_backdated and not changed.has_started_lessons_of(self, now) { fail lesson_started() }
+  self = changed
+}
+
+pub fn Planner.remove_time_off(edit self, id: Str, now: Moment) {
+  index = @time_off.find_where(entry => entry.id == id) else fail error.not_found()
+  _ = @time_off.remove(index)
+  @settle(@timetable.lessons, @timetable.travel, now)
 }
 
 // Puts the schools in this order. It decides later clashes, and doesn't reopen earlier ones.
@@ -391,12 +436,14 @@ pub fn Planner.offers(
   }
 
   _ = @owed_index(school, lesson)
+  absences = Absences(@time_off)
   var offers = List<Offer>()
   for day in @school(school).open_days() {
     if from is some(first) and day.date < first { continue }
     for period in day.periods {
       if offers.size >= limit { return offers }
-      if period.slot.starts > now and @timetable.obstacle(school, period.slot) is none {
+      if period.slot.starts <= now or absences.covers(period.slot) { continue }
+      if @timetable.obstacle(school, period.slot) is none {
         offers.push(Offer {
           place: Place { turn: day.turn, period: period.number },
           slot: period.slot,
@@ -441,7 +488,8 @@ pub fn Planner.rebook(
   day = days.first_where(it => it.date == date) else fail no_period
   slot = day.slot(period) else fail no_period
   if slot.starts <= now { fail no_period }
-  if not @timetable.give_time(index, :rebooked(Place { turn: day.turn, period }, slot)) {
+  replacement: Status = :rebooked(Place { turn: day.turn, period }, slot)
+  if Absences(@time_off).covers(slot) or not @timetable.give_time(index, replacement) {
     fail error.conflict("the teacher isn't free then", code: "clash")
   }
 

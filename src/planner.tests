@@ -3,7 +3,9 @@ import ./bells { PeriodNumber, Schedule }
 import ./bystanders
 import ./calendar { CycleDay, Weekday }
 import ./day_change { DayChange }
-import ./samples { alternating, at, described, march, short_wednesdays, six_days, weekly }
+import ./samples {
+  alternating, at, day_off, described, hours, march, short_wednesdays, six_days, weekly,
+}
 import ./school { Description }
 import ./views
 
@@ -333,6 +335,107 @@ test "a school's lesson keeps its period from another of that school's, whoever 
   for school in each(["alder", "birch"], ["birch", "alder"]) { planner.close(school, 3) }
   confirmed = planner.timetable.lessons.filter(it => it.status.slot()?.date == march(8))
   expect confirmed.map(it => copy it.booking) == ["alder A 1 4"]
+}
+
+fn Planner.take_off(edit self, id: Str, day: Int, more: Str = "") {
+  @add_time_off(day_off(id, day, more), false, early)
+}
+
+// Elm's period 2 on the 5th has lost to Cedar's period 1, and Elm has since been ranked first.
+fn with_decided_clash() -> Planner {
+  var planner = planner_of("cedar elm")
+  planner.ask("elm", "friday", 2, 5, 5)
+  planner.close("elm", 5)
+  planner.ask("cedar", "friday", 1, 5, 5)
+  planner.reopen("elm", 5)
+  planner.rank("elm cedar")
+  planner
+}
+
+test "a clash outlasts time off that covers only its loser" {
+  var planner = with_decided_clash()
+  planner.take_off("off", 5, hours("09:00", "10:00"))
+  if each(false, true) { planner.close("elm", 9) }
+  expect planner.at("elm") == "5/2:time_off" and planner.at("cedar") == "5/1"
+  planner.remove_time_off("off", early)
+  expect planner.at("elm") == "5/2:clash" and planner.at("cedar") == "5/1"
+}
+
+test "a clash ends when time off displaces its winner" {
+  var planner = with_decided_clash()
+  planner.take_off("off", 5, hours("08:00", each("09:00", "10:00")))
+  planner.remove_time_off("off", early)
+  expect planner.at("elm") == "5/2" and planner.at("cedar") == "5/1:clash"
+}
+
+test "a lesson loses no new clash while it's in time off" {
+  var planner = planner_of("cedar elm")
+  planner.ask("elm", "friday", 2, 5, 5)
+  planner.take_off("off", 5, hours("09:00", "10:00"))
+  planner.ask("cedar", "friday", 1, 5, 5)
+  planner.close("elm", 9)
+  planner.rank("elm cedar")
+  planner.remove_time_off("off", early)
+  expect planner.at("elm") == "5/2" and planner.at("cedar") == "5/1:clash"
+}
+
+test "a replacement in time off gives way to its lesson's own period, if that's free" {
+  var planner = planner_of("cedar")
+  planner.ask_and_close("cedar")
+  planner.rebook_first("cedar", 8, 1)
+  planner.reopen("cedar", 5)
+  planner.take_off("off", 8)
+  expect planner.at("cedar") == "5/1"
+}
+
+test "a journey may run through time off" {
+  var planner = planner_of("cedar elm")
+  planner.set_travel("cedar", "elm", 90, early)
+  planner.take_off("off", 5, hours("08:50", "10:20"))
+  planner.ask("cedar", "friday", 1, 5, 5)
+  planner.ask("elm", "friday", 3, 5, 5)
+  expect planner.at("cedar") == "5/1" and planner.at("elm") == "5/3"
+}
+
+test "time off that new rules for its zone put over a lesson only displaces one that's to come" {
+  var before = planner_of("cedar elm")
+  before.ask("elm", "monday", 1, 1, 8)
+  before.time_off = [day_off("first", 1), day_off("second", 8)]
+  var planner = copy before
+  now = at(1, "08:10")
+  if each(false, true) {
+    DayChange.close.apply(edit planner, "cedar", march(2), false, now)
+    expect bystanders.are_respected("cedar", before, planner.timetable, now)
+  } else {
+    planner.add_time_off(day_off("third", 2), false, now)
+  }
+
+  expect planner.at("elm") == "1/1 8/1:time_off"
+}
+
+test "new time off is compared with the time that a started lesson had under its zone's old rules" {
+  var planner = with_new_rules("America/Chicago", _ => {})
+  now = at(1, "08:10")
+  planner.add_time_off(day_off("later", 1, hours("09:00", "10:00")), false, now)
+  expect planner.at("cedar") == "1/1 8/1"
+  expect planner.add_time_off(
+    day_off("now", 1, hours("08:00", "08:30")),
+    false,
+    now,
+  ) fails error.Error { code: "lesson_started", .. }
+}
+
+test "a teacher has at most 200 entries of time off" {
+  var planner = Planner()
+  for number in 0..200 { planner.take_off("off {number}", 5) }
+  expect planner.take_off("more", 5) fails error.Error {
+    status: 409,
+    code: "too_much_time_off",
+    ..,
+  }
+
+  planner.remove_time_off("off 7", early)
+  planner.take_off("more", 5)
 }
 
 // A school that meets for 20 periods on these weekdays, for the longest term.

@@ -36,7 +36,12 @@ pub fn described(cycle: Str, policy: Str, more: Str = "") -> Description {
 }
 
 // Time off between these days of March. `more` is any further fields, each after a comma.
-pub fn time_off_json(from: Int, until: Int, more: Str = "", time_zone: Str = "America/New_York") -> Text {
+pub fn time_off_json(
+  from: Int,
+  until: Int,
+  more: Str = "",
+  time_zone: Str = "America/New_York",
+) -> Text {
   "\{\"time_zone\":\"{time_zone}\",\"from\":\"{march(from)}\",\"until\":\"{march(until)}\"{more}}"
 }
 

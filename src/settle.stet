@@ -2,12 +2,14 @@
 part settle_proofs, settle_rules
 
 import time { Date }
+import ./absences { Absences }
 import ./bells { Slot }
 import ./booking { Booking }
 import ./calendar { Policy }
 import ./contest { Aim, Bid, Contest, has_bid, has_no_repeats }
 import ./lesson { Clash, Defeat, Lesson, Place, Reason, Status }
 import ./school { OpenDay, School }
+import ./time_off { Span, TimeOff }
 import ./timetable { Timetable }
 import ./travel { Travel }
 
@@ -36,13 +38,16 @@ fn Layout.find(self, place: Place) -> Found {
 
 pub data SchoolDay { school: Text, date: Date }
 
-// What the lessons have to fit. `new_bells` is the day whose bells this change sets, if it does.
+// What the lessons have to fit. `new_bells` is the day whose bells this change sets, if it does,
+// and `new_time_off` is the time off that it adds.
 pub type Facts {
   schools: [School],
   layouts: Map<Text, Layout>,
   bookings: read Map<Text, Booking>,
+  absences: Absences,
   now: Moment,
   new_bells: SchoolDay?,
+  new_time_off: [Span],
 }
   claim every id, layout in @layouts { layout.is_of(id, @schools) }
 
@@ -50,8 +55,10 @@ pub type Facts {
 pub fn Facts.new(
   schools: [School],
   bookings: Map<Text, Booking>,
+  time_off: [TimeOff],
   now: Moment,
   take new_bells: SchoolDay?,
+  new_time_off: [Span],
 ) -> Facts {
   claim identical(result.schools, schools) and identical(result.bookings, bookings)
   claim result.now == now and result.new_bells == old new_bells
@@ -62,7 +69,7 @@ pub fn Facts.new(
     layouts[school.id] = Layout { rank, policy: school.calendar.policy, days }
   }
 
-  Facts { schools, layouts, bookings, now, new_bells }
+  Facts { schools, layouts, bookings, absences: Absences(time_off), now, new_bells, new_time_off }
 }
 
 fn Facts.layout(self, school: Str) -> read Layout {
@@ -152,6 +159,13 @@ fn Facts.wanted_home(self, lesson: Lesson) -> Slot? {
   if @find_home(lesson) is :at(slot) and slot.starts > @now { slot } else { none }
 }
 
+// Returns the reason, if time off keeps a lesson from this time. One that has started only gives
+// way to time off that's being added, since an older entry only covers it by new rules for a zone.
+fn Facts.time_off_at(self, wanted: Slot) -> Reason? {
+  if wanted.starts <= @now and not @new_time_off.any(span => span.overlaps(wanted)) { return none }
+  :time_off(wanted, try @absences.first_covering(wanted))
+}
+
 // Returns the lessons' bids in order of right: those that have already started, then by school, and
 // in one school those that keep a period before those that go back to one.
 fn Facts.bids(self, lessons: [Lesson]) -> List<Bid> {
@@ -176,21 +190,25 @@ fn Facts.bids(self, lessons: [Lesson]) -> List<Bid> {
 
     Lesson { school, status, .. } = lesson
     if @wanted_status(lesson) is :rebooked(_, slot) {
-      is_in_place = status.slot() == slot
-      keeping.push(Bid { lesson: index, aim: :replacement, school, slot, is_in_place })
+      is_barred = @time_off_at(slot) is not none
+      is_in_place = status.slot() == slot and not is_barred
+      keeping.push(Bid { lesson: index, aim: :replacement, school, slot, is_in_place, is_barred })
     }
 
     slot = @wanted_home(lesson) else continue
     lost_to = if lesson.defeat is some(it) and it.wanted == slot { copy it.winners } else { [] }
-    is_in_place = status == :confirmed(slot)
-    bid = Bid { lesson: index, aim: :home, school, slot, is_in_place, lost_to }
+    is_barred = @time_off_at(slot) is not none
+    is_in_place = status == :confirmed(slot) and not is_barred
+    bid = Bid { lesson: index, aim: :home, school, slot, is_in_place, is_barred, lost_to }
     if status is :confirmed(_) { keeping.push(bid) } else { returning.push(bid) }
   }
 
   (keeping + returning).sorted_by(bid => (bid.slot.starts > @now, @layout(bid.school).rank))
 }
 
-fn clash_with(winner: Bid, lessons: [Lesson], wanted: Slot) -> Reason {
+// Returns the clash with the first of these bids, if there are any.
+fn clash_with(winners: [Int], contest: Contest, lessons: [Lesson], wanted: Slot) -> Reason? {
+  winner = contest.bids[try winners.first()]
   :clash(Clash { wanted, with_lesson: lessons[winner.lesson].id })
 }
 
@@ -214,26 +232,30 @@ fn Facts.outcome(self, lessons: [Lesson], index: Int, contest: Contest) -> Lesso
   lesson = lessons[index]
   lost = lesson.status.listed_at()
   var status = @wanted_status(lesson)
-  if status is :rebooked(_, wanted) and contest.winners(index, :replacement) is [winner, ..] {
-    status = :owed(clash_with(contest.bids[winner], lessons, wanted), lost)
+  if status is :rebooked(_, wanted) {
+    why = @time_off_at(wanted)
+      else clash_with(contest.winners(index, :replacement), contest, lessons, wanted)
+    if why is some(reason) { status = :owed(reason, lost) }
   }
 
   wanted = @wanted_home(lesson) else return Lesson { ..lesson, status, defeat: none }
-  winners = if status is :rebooked(_, _) {
+
+  // One that has a replacement, or is in time off, loses no new clash. Its old ones still stand.
+  time_off = @time_off_at(wanted)
+  winners = if status is :rebooked(_, _) or time_off is not none {
     contest.standing_winners(index, :home)
   } else {
     contest.winners(index, :home)
   }
 
-  [winner, ..] = winners else {
+  why = time_off else clash_with(winners, contest, lessons, wanted)
+  reason = why else {
     if status is :owed(_, _) { status = :confirmed(wanted) }
     return Lesson { ..lesson, status, defeat: none }
   }
 
   // One that has just lost a replacement says why it lost that.
-  if lesson.status is not :rebooked(_, _) {
-    status = :owed(clash_with(contest.bids[winner], lessons, wanted), lost)
-  }
+  if lesson.status is not :rebooked(_, _) { status = :owed(reason, lost) }
 
   defeat = Defeat { wanted, winners: winners.map(it => contest.bids[it].slot.starts) }
   Lesson { ..lesson, status, defeat }

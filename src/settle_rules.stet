@@ -62,7 +62,7 @@ spec fn is_true_of(found: Found, place: Place, school: School) -> Bool {
     :missing(:closed) => not has_day and calendar.policy is :skip
     :missing(:past_term) => not has_day and calendar.policy is :slide
     :missing(:no_such_period | :outside_booking) => has_day
-    :missing(:too_late | :clash(_)) => false
+    :missing(:too_late | :clash(_) | :time_off(_, _)) => false
   }
 }
 

@@ -4,7 +4,7 @@ import error
 import ./bells { PeriodNumber }
 import ./booking { Booking }
 import ./planner { Busy }
-import ./samples { alternating, at, described, march }
+import ./samples { alternating, at, day_off, described, march }
 import ./school { School }
 
 // Returns whether the rules let `user_id` make this edit to a State in which Ann has a planner,
@@ -34,6 +34,7 @@ fn anns_planner() -> Planner {
 
   planner.book(booking_at("aspen", 1), false, now)
   planner.set_closed("aspen", march(1), true, now)
+  planner.add_time_off(day_off("off", 9), false, now)
   planner
 }
 
@@ -55,6 +56,12 @@ test "a secretary changes only their own school" {
   expect not may_change_anns("sue", it => it.set_travel("alder", "aspen", 5, now))
   expect not may_change_anns("sue", it => it.remove_school("alder", now))
   expect not is_allowed("sue", state => state.planners.remove("ann"))
+}
+
+test "only the teacher changes their time off" {
+  (user, more) = (each("ann", "sue"), day_off("more", 10))
+  expect may_change_anns(user, it => it.add_time_off(more, false, now)) == (user == "ann")
+  expect may_change_anns(user, it => it.remove_time_off("off", now)) == (user == "ann")
 }
 
 test "a displaced lesson is kept until it's been taught" {

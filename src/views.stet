@@ -90,7 +90,7 @@ pub fn status_name(status: Status) -> StatusName {
   }
 }
 
-// Why a lesson is owed. After a clash, `wanted` is the time that it couldn't have.
+// Why a lesson is owed. For a clash or time off, `wanted` is the time that it couldn't have.
 pub data OwedView is Json {
   reason: Text,
   lost: TimeView,
@@ -111,6 +111,12 @@ fn owed_view(reason: Reason, lost_slot: Slot) -> OwedView {
       lost,
       wanted: time_view(clash.wanted),
       gave_way_to: clash.with_lesson,
+    }
+    :time_off(wanted, entry) => OwedView {
+      reason: "time_off",
+      lost,
+      wanted: time_view(wanted),
+      gave_way_to: entry,
     }
   }
 }
