@@ -6,7 +6,7 @@ import server/saved_state { Tx }
 import ./lesson { Lesson }
 import ./planner { Planner }
 import ./state { State }
-import ./views { LessonView, OwedView }
+import ./views { LessonView }
 
 // Who is asking, and whose planner they're working with. A secretary has `only_school`.
 pub check Viewer { reader: Reader, only_school: Text? = none }
@@ -38,9 +38,11 @@ pub fn Viewer.at(take self, state: State, school: Str) -> Viewer {
 
 // Shows the lessons that the viewer may see, from the earliest to the latest.
 pub fn Viewer.show(self, planner: Planner, lessons: [Lesson]) -> List<LessonView> {
-  // A secretary isn't shown another school's lesson, or which one theirs gave way to.
+  // A secretary isn't shown another school's lesson, or what theirs gave way to.
   claim if @only_school is some(school) {
-    every view in result { view.school == school and view.owed?.gave_way_to is none }
+    every view in result {
+      view.school == school and view.owed?.gave_way_to is none and view.owed?.reason != "time_off"
+    }
   }
 
   claim result.size == lessons.count(it => @only_school is none or it.school == @only_school)
@@ -50,7 +52,7 @@ pub fn Viewer.show(self, planner: Planner, lessons: [Lesson]) -> List<LessonView
   // Ties go by id, since a change at any school can reorder the timetable.
   own = lessons.filter(it => it.school == school).sorted_by(it => it.id[..])
   views.lesson_views(planner, own).map(view => {
-    LessonView { ..view, owed: view.owed.map(it => OwedView { ..it, gave_way_to: none }) }
+    LessonView { ..view, owed: view.owed.map(it => it.for_secretary()) }
   })
 }
 

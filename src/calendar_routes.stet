@@ -4,7 +4,7 @@ import time { Date }
 import server/http { Request, Response, SignedIn }
 import server/verbs { Verbs }
 import ./bells { Schedule }
-import ./changes
+import ./changes { Intent }
 import ./day_change { DayChange }
 
 pub fn add_routes(edit router: http.Router<Text>) {
@@ -13,8 +13,6 @@ pub fn add_routes(edit router: http.Router<Text>) {
   router.write("PUT /schools/:school/bells/:date", set_bells)
   router.write("DELETE /schools/:school/bells/:date", reset_bells)
 }
-
-data Intent is http.Query { backdated: Bool = false }
 
 fn close(
   caller: SignedIn<Text>,

@@ -2,15 +2,18 @@
 import error
 import json { Json }
 import server/http { Request, Response, SignedIn }
+import server/saved_state { Tx }
 import ./access { Viewer }
 import ./lesson { Lesson }
 import ./planner { Planner }
-import ./state { database }
+import ./state { State, database }
 import ./views { BookingView, LessonView }
+
+pub data Intent is http.Query { backdated: Bool = false }
 
 // `restored` is the owed lessons that are back in their own periods. `uncovered` is the changed
 // school's bookings that have a date with no lesson.
-data Report is Json {
+pub data Report is Json {
   moved: List<LessonView>,
   displaced: List<LessonView>,
   restored: List<LessonView>,
@@ -42,6 +45,23 @@ fn report(viewer: Viewer, before: [Lesson], planner: Planner, school: Str?, now:
 
 // If the change is to one `school`, its secretaries may make it too. `change` is given the planner
 // and the time.
+pub fn make(
+  edit state: State,
+  tx: Tx,
+  school: Str?,
+  change: pure fn(edit Planner, Moment) fails error.Error,
+) -> Report {
+  member = access.writer_for(tx)
+  viewer = if school is some(id) { member.at(state, id) } else { member }
+  var planner = viewer.planner(state)
+  before = copy planner.timetable.lessons
+  change(edit planner, tx.now)
+  made = report(viewer, before, planner, school, tx.now)
+  viewer.save(edit state, planner)
+  made
+}
+
+// Makes the change, and replies with its report.
 pub fn apply(
   caller: SignedIn<Text>,
   request: Request,
@@ -49,13 +69,6 @@ pub fn apply(
   change: pure fn(edit Planner, Moment) fails error.Error,
 ) -> Response {
   database.write(request, caller, (state, tx) => {
-    member = access.writer_for(tx)
-    viewer = if school is some(id) { member.at(state, id) } else { member }
-    var planner = viewer.planner(state)
-    before = copy planner.timetable.lessons
-    change(edit planner, tx.now)
-    response = http.json_of(200, report(viewer, before, planner, school, tx.now))
-    viewer.save(edit state, planner)
-    response
+    http.json_of(200, make(edit state, tx, school, change))
   })
 }

@@ -20,6 +20,7 @@ import ./planner { Planner }
 import ./school_routes
 import ./secretary_routes
 import ./teacher_routes
+import ./time_off_routes
 import ./state { database }
 
 // A planner can only be read through access.stet, and by the rules that check each change.
@@ -38,6 +39,7 @@ fn add_routes(edit router: http.Router<Text>) {
   accounts.add_routes(edit router)
   school_routes.add_routes(edit router)
   teacher_routes.add_routes(edit router)
+  time_off_routes.add_routes(edit router)
   secretary_routes.add_routes(edit router)
   booking_routes.add_routes(edit router)
   calendar_routes.add_routes(edit router)

@@ -7,7 +7,7 @@ import ./helpers {
   add_school, book, listing, log_in, put_in_office, put_priorities, put_travel, replace_lesson,
   sign_up, with_server,
 }
-import ./samples { alternating, school_json, weekly }
+import ./samples { alternating, school_json, time_off_json, weekly }
 
 // A customer is one teacher, with their secretaries.
 fn set_up_customer(name: Str) -> Customer {
@@ -41,6 +41,9 @@ fn set_up_customer(name: Str) -> Customer {
   )
   _ = teacher.delete("/schools/{alder}/bells/2027-03-08")
   _ = teacher.delete("/schools/{alder}/closures/2027-03-03")
+  fridays = `,"weekdays":["friday"],"starts":"08:00","ends":"12:00"`
+  _ = teacher.post("/time-off", time_off_json(15, 26, "{fridays},\"note\":\"{name} choir\""))
+  _ = teacher.get("/time-off")
   for list in ["bookings", "lessons"] { _ = teacher.get("/schools/{alder}/{list}") }
   _ = put_in_office(teacher, alder, "{name}office")
   temp_id = put_in_office(teacher, alder, "{name}temp").text_at("id")

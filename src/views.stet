@@ -4,10 +4,11 @@ import json { Json }
 import time { Date }
 import ./bells { Slot }
 import ./booking { Booking }
-import ./calendar { Calendar, Policy }
+import ./calendar { Calendar, Policy, Weekday }
 import ./lesson { Lesson, Reason, Status }
 import ./planner { Offer, Planner }
 import ./school { School }
+import ./time_off { TimeOff }
 
 pub data SchoolView is Json {
   id: Text,
@@ -98,6 +99,15 @@ pub data OwedView is Json {
   gave_way_to: Text? = none,
 }
 
+// A secretary is only told that the teacher is busy.
+pub fn OwedView.for_secretary(self) -> OwedView {
+  OwedView {
+    ..self,
+    reason: if @reason == "time_off" { "clash" } else { @reason },
+    gave_way_to: none,
+  }
+}
+
 fn owed_view(reason: Reason, lost_slot: Slot) -> OwedView {
   lost = time_view(lost_slot)
   match reason {
@@ -167,4 +177,20 @@ pub fn offer_view(calendar: Calendar, offer: Offer) -> OfferView {
   Slot { date, starts, ends } = offer.slot
   cycle_day = calendar.cycle_day(offer.place.turn)
   OfferView { date, period: offer.place.period, cycle_day, starts, ends }
+}
+
+pub data TimeOffView is Json {
+  id: Text,
+  time_zone: Text,
+  from: Date,
+  until: Date,
+  weekdays: List<Weekday>?,
+  starts: Text?,
+  ends: Text?,
+  note: Text?,
+}
+
+pub fn time_off_view(entry: TimeOff) -> TimeOffView {
+  TimeOff { id, time_zone, from, until, weekdays, starts, ends, note } = entry
+  TimeOffView { id, time_zone, from, until, weekdays, starts, ends, note }
 }
