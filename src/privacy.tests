@@ -5,7 +5,7 @@ import ./helpers {
   add_school, book, listing, put_in_office, put_priorities, put_travel, replace_lesson, sign_up,
   with_server,
 }
-import ./samples { alternating, six_days, weekly }
+import ./samples { alternating, hours, six_days, time_off_json, weekly }
 
 with scenarios
 
@@ -41,23 +41,47 @@ fn Town.busy_at_cedar(self) -> Reply {
   replace_lesson(@ann, @cedar, owed, 4, 1)
 }
 
+// She's just as busy, with time off that's as long as that lesson and its journeys.
+fn Town.busy_with_time_off(self) -> Reply {
+  @ann.post("/time-off", time_off_json(4, 4, hours("07:40", "09:10") + `,"note":"Dentist"`))
+}
+
+// Sue meets the busy time in a refused booking, in a clash, in the offers and in a refused
+// replacement.
+fn Town.meet_busy_time(self) {
+  Town { sue, alder, .. } = self
+  expect book(sue, alder, "B", 1, until: 4).text_at("dates.0") == "2027-03-04"
+  expect book(sue, alder, "A", 1, until: 4).status() == 201
+  closed = sue.put("/schools/{alder}/closures/2027-03-02", "")
+  expect listing(closed, "displaced") == "3/1:clash"
+  owed = closed.text_at("displaced.0.id")
+  offers = sue.get("/schools/{alder}/lessons/{owed}/offers?from=2027-03-04&limit=1")
+  expect offers.int_at("offers.0.period") == 3
+  expect replace_lesson(sue, alder, owed, 4, 2).status() == 409
+}
+
 test "a secretary learns when the teacher is busy, but not where or why" {
   set_time_limit(5m)
   two_worlds.run(with_server, worlds => {
     town = Town()
-    Town { ann, sue, alder, .. } = town
+    Town { ann, sue, .. } = town
     _ = worlds.secretly_either(ann, [sue], () => town.busy_at_birch(), () => town.busy_at_cedar())
+    town.meet_busy_time()
+  })
+}
 
-    // She meets the lesson in a refused booking, in a clash, in the offers and in a refused
-    // replacement.
-    expect book(sue, alder, "B", 1, until: 4).text_at("dates.0") == "2027-03-04"
-    expect book(sue, alder, "A", 1, until: 4).status() == 201
-    closed = sue.put("/schools/{alder}/closures/2027-03-02", "")
-    expect listing(closed, "displaced") == "3/1:clash"
-    owed = closed.text_at("displaced.0.id")
-    offers = sue.get("/schools/{alder}/lessons/{owed}/offers?from=2027-03-04&limit=1")
-    expect offers.int_at("offers.0.period") == 3
-    expect replace_lesson(sue, alder, owed, 4, 2).status() == 409
+test "a secretary can't tell time off from a lesson that keeps the teacher as busy" {
+  set_time_limit(5m)
+  two_worlds.run(with_server, worlds => {
+    town = Town()
+    Town { ann, sue, .. } = town
+    _ = worlds.secretly_either(
+      ann,
+      [sue],
+      () => town.busy_at_birch(),
+      () => town.busy_with_time_off(),
+    )
+    town.meet_busy_time()
   })
 }
 

@@ -1,4 +1,5 @@
 // Scenes in which the teacher takes time off.
+import tasks
 import server/scenarios { TestClient, kill, start, wait }
 import ./helpers { book, listing, put_in_office, put_travel, replace_lesson, sign_up, with_server }
 import ./samples { alternating, at, hours, march, time_off_json, weekly }
@@ -247,6 +248,22 @@ test "time off that covers a lesson which has started has to be confirmed, and a
     removed = town.remove(added)
     expect removed.status() == 200 and report(removed) == "||"
     expect owed_at(ann, town.alder).lost.date == march(day)
+  })
+}
+
+test "a booking that races with time off is refused or owed, and never confirmed" {
+  with_server(() => {
+    (town, sue) = (Town(), sign_up("sue"))
+    expect put_in_office(town.ann, town.cedar, "sue").status() == 201
+    statuses = simulate(only: [], () => {
+      tasks.map_index(2, i => {
+        if i == 0 { return town.take_off(8, 8).status() }
+        book(sue, town.cedar, "monday", 2, from: 8, until: 8).status()
+      })
+    })
+
+    lessons = listing(town.ann.get("/lessons?from=2027-03-08"))
+    expect (statuses[1], lessons) is (201, "8/2:time_off") | (409, "")
   })
 }
 
