@@ -7,7 +7,10 @@ import ./bells { Schedule }
 import ./bystanders
 import ./day_change { DayChange }
 import ./planner { Planner }
-import ./samples { alternating, at, described, march, short_wednesdays, six_days, weekly }
+import ./samples {
+  alternating, at, described, march, short_wednesdays, six_days, time_off_json, weekly,
+}
+import ./time_off { NewTimeOff, TimeOff }
 
 table Site | cycle: Str  | day_names: Str                             | slides: Bool {
   alder    | alternating | "A B"                                      | true
@@ -21,6 +24,15 @@ type DayNumber = Int where 0 <= it < 10
 type Bell = Int where 1 <= it <= 3
 type DayKind = usual | late_start | half_day
 
+// The hours of time off, and the same in minutes after midnight. Some only touch a period.
+table Hours | fields: Str                        | starts: Int | ends: Int {
+  all_day   | ""                                 | 0           | 1440
+  early     | `,"ends":"08:30"`                  | 0           | 510
+  gap       | `,"starts":"08:50","ends":"09:00"` | 530         | 540
+  second    | `,"starts":"09:20","ends":"09:31"` | 560         | 571
+  late      | `,"starts":"09:50"`                | 590         | 1440
+}
+
 type Step =
   | book(Site, DayNumber, Bell, is_short: Bool)
   | close(Site, DayNumber)
@@ -32,6 +44,8 @@ type Step =
   | set_travel(Site, Site, u8)
   | put_first(Site)
   | wait(u8)
+  | take_off(DayNumber, Hours, is_weekly: Bool)
+  | give_back(u8)
 
 fn day_of_march(day: Int) -> Int { 1 + day / 5 * 7 + day % 5 }
 
@@ -63,6 +77,19 @@ fn Site.school(self) -> School {
 // A clash that's been decided: the loser's own period, and the time that the winner has.
 data Decision { loser: Text, wanted: Slot, winner: Text, taken: Slot }
 
+// It's on this day, and if it's weekly, on the same weekday for the rest of the term.
+data Leave { id: Text, day: Int, hours: Hours, is_weekly: Bool }
+
+fn Leave.covers(self, slot: Slot) -> Bool {
+  for day in @day..(if @is_weekly { 20 } else { @day + 1 }) by 5 {
+    midnight = at(day_of_march(day), "00:00") - if day >= 10 { 1h } else { 0s }
+    (starts, ends) = (midnight + 1m * @hours.starts, midnight + 1m * @hours.ends)
+    if max(starts, slot.starts) < min(ends, slot.ends) { return true }
+  }
+
+  false
+}
+
 type Model {
   now: Moment = at(1, "05:00"),
   ranking: List<Site> = Site.all.map(site => site),
@@ -73,7 +100,13 @@ type Model {
   bookings: Map<Text, (Int, Int, Moment?)> = Map(),
   ids: Set<Text> = Set(),
   decisions: List<Decision> = [],
+  leaves: List<Leave> = [],
+  leaves_taken: Int = 0,
 }
+
+fn Model.leave_at(self, slot: Slot) -> Text? { @leaves.first_where(it => it.covers(slot))?.id }
+
+fn Model.is_off(self, slot: Slot) -> Bool { @leave_at(slot) is not none }
 
 // Birch has one short period on Wednesdays. A late start has all three, half an hour later. A half
 // day has two short ones.
@@ -144,7 +177,7 @@ fn Model.clashes(self, site: Site, slot: Slot, other: Lesson) -> Bool {
 }
 
 fn Model.is_free(self, site: Site, slot: Slot, lessons: [Lesson]) -> Bool {
-  slot.starts > @now and not lessons.any(other => @clashes(site, slot, other))
+  slot.starts > @now and not @is_off(slot) and not lessons.any(other => @clashes(site, slot, other))
 }
 
 fn Model.rank(self, lesson: Lesson) -> Int { @ranking.find(site_of(lesson)) else panic("unranked") }
@@ -159,7 +192,7 @@ fn Model.beats(self, other: Lesson, lesson: Lesson, wanted: Slot) -> Bool {
 }
 
 // Returns the clashes that stand after a change. Each owed lesson has lost to all that beat it, and
-// one that has a replacement has still lost to those that it lost to before.
+// one that has a replacement, or is in time off, has still lost to those that it lost to before.
 fn Model.decide(self, lessons: [Lesson]) -> List<Decision> {
   var decisions = List<Decision>()
   for lesson in lessons {
@@ -168,7 +201,8 @@ fn Model.decide(self, lessons: [Lesson]) -> List<Decision> {
     for other in lessons.filter(it => @beats(it, lesson, wanted)) {
       taken = other.status.listed_at()
       decision = Decision { loser: lesson.id, wanted, winner: other.id, taken }
-      if lesson.status is :owed(_, _) or @decisions.has(decision) { decisions.push(decision) }
+      is_competing = lesson.status is :owed(_, _) and not @is_off(wanted)
+      if is_competing or @decisions.has(decision) { decisions.push(decision) }
     }
   }
 
@@ -241,6 +275,32 @@ fn Model.change_day(self, edit planner: Planner, site: Site, day: DayNumber, cha
   change.apply(edit planner, site.name, date, needs_confirming, @now)
 }
 
+// Time off has to be confirmed just if it covers a lesson that has started.
+fn Model.take_off(edit self, edit planner: Planner, leave: Leave) {
+  date = day_of_march(leave.day)
+  weekly_fields = ",\"weekdays\":[\"{Site.cedar.day_name(leave.day)}\"]"
+  body = if leave.is_weekly {
+    time_off_json(date, 26, leave.hours.fields + weekly_fields)
+  } else {
+    time_off_json(date, date, leave.hours.fields)
+  }
+
+  entry = TimeOff(leave.id, json.decode<NewTimeOff>(body))
+  needs_confirming = planner.timetable.lessons.any(lesson => {
+    lesson.status.slot() is some(had) and had.starts <= @now and leave.covers(had)
+  })
+
+  if needs_confirming {
+    before = copy planner
+    expect planner.add_time_off(entry, false, @now) fails error.Error { code: "lesson_started", .. }
+    expect planner == before
+  }
+
+  planner.add_time_off(entry, needs_confirming, @now)
+  @leaves.push(leave)
+  @leaves_taken += 1
+}
+
 // Returns whether the school could be removed. If so, it's added again, and nothing is known of it.
 fn Model.remove(edit self, edit planner: Planner, site: Site) -> Bool {
   own = planner.timetable.lessons.filter(it => it.school == site.name)
@@ -302,10 +362,18 @@ fn Model.take_step(edit self, edit planner: Planner, step: Step) -> Bool {
       planner.set_priorities(@ranking.map(it => copy it.name))
     }
     :wait(tens) => @now += 10m * Int(tens)
+    :take_off(day, hours, is_weekly) => {
+      @take_off(edit planner, Leave { id: "leave {@leaves_taken}", day, hours, is_weekly })
+    }
+    :give_back(choice) => {
+      if @leaves.is_empty() { return false }
+      planner.remove_time_off(@leaves.remove(Int(choice) % @leaves.size).id, @now)
+    }
   }
 
   match step {
     :close(_, _) | :reopen(_, _) | :set_bells(_, _, _) | :remove(_, _) => true
+    :take_off(_, _, _) | :give_back(_) => true
     :cancel(_) => not lessons.is_empty()
     :set_travel(a, b, _) => a != b
     :book(_, _, _, _) | :rebook(_, _, _) | :put_first(_) | :wait(_) => false
@@ -319,7 +387,7 @@ fn Model.check(self, before: [Lesson], lessons: [Lesson]) {
     earlier = before.first_where(it => it.id == lesson.id)
     had = earlier?.status.slot()
     if lesson.status.slot() is some(slot) {
-      expect @due(lesson) == slot
+      expect @due(lesson) == slot and not @is_off(slot)
       if slot.starts <= @now {
         expect earlier is some(was) and slot.starts == had?.starts and slot == @due(was)
       }
@@ -328,7 +396,7 @@ fn Model.check(self, before: [Lesson], lessons: [Lesson]) {
 
       // It only leaves a replacement that it can't keep.
       if earlier is some(was) and was.status is :rebooked(_, _) and lesson.status is :confirmed(_) {
-        if @due(was) is some(wanted) and wanted.starts > @now {
+        if @due(was) is some(wanted) and wanted.starts > @now and not @is_off(wanted) {
           expect lessons.any(other => other.id != lesson.id and @beats(other, lesson, wanted))
         }
       }
@@ -336,14 +404,19 @@ fn Model.check(self, before: [Lesson], lessons: [Lesson]) {
       continue
     }
 
-    // An owed lesson is only kept from its own period by one with a better right.
-    if @home(lesson) is some(home) and home.starts > @now {
+    // An owed lesson is only kept from its own period by time off, or by one with a better right.
+    if @home(lesson) is some(home) and home.starts > @now and not @is_off(home) {
       expect lessons.any(other => @beats(other, lesson, home))
     }
 
-    // One that has just lost a time that it could have had gave way to a lesson with a better
-    // right.
+    // One that has just lost a time that it could have had gave way to time off, or else to a
+    // lesson with a better right.
     if earlier is some(was) and had is not none and @due(was) is some(wanted) {
+      if @leave_at(wanted) is some(id) and (wanted == had or wanted.starts > @now) {
+        expect lesson.status == :owed(:time_off(wanted, id), was.status.listed_at())
+        continue
+      }
+
       expect wanted != had or wanted.starts > @now
       if wanted.starts <= @now { continue }
       :owed(:clash(clash), _) = lesson.status else panic("it's owed for the wrong reason")
@@ -359,13 +432,14 @@ fn with_id(lessons: [Lesson], id: Str) -> Lesson {
   lessons.first_where(it => it.id == id) else panic("no such lesson")
 }
 
-// A loser only gets the period of a clash that stands if a third lesson could displace the winner.
+// A loser only gets the period of a clash that stands if time off or a third lesson could displace
+// the winner.
 fn Model.check_decisions(self, before: [Lesson], lessons: [Lesson]) {
   for decision in @decisions {
     if not @ids.has(decision.loser) or not @ids.has(decision.winner) { continue }
     (loser, winner) = (with_id(lessons, decision.loser), with_id(before, decision.winner))
     if loser.status != :confirmed(decision.wanted) { continue }
-    if @due(winner) != decision.taken { continue }
+    if @due(winner) != decision.taken or @is_off(decision.taken) { continue }
     if not @clashes(site_of(loser), decision.wanted, winner) { continue }
     expect before.any(third => {
       third.id != loser.id
@@ -391,7 +465,9 @@ fn Model.check_reasons(self, before: [Lesson], lessons: [Lesson]) {
       continue
     }
 
-    if @home(lesson) is some(wanted) {
+    if @home(lesson) is some(wanted) and @leave_at(wanted) is some(id) {
+      expect reason == :time_off(wanted, id)
+    } else if @home(lesson) is some(wanted) {
       :clash(clash) = reason else panic("only a clash keeps it from its period")
       winner = with_id(lessons, clash.with_lesson)
       expect clash.wanted == wanted and @beats(winner, lesson, wanted)
@@ -507,10 +583,39 @@ test "a crowded week keeps the rules" (seed: u64) {
   _ = run(crowded_steps(seed))
 }
 
+// Takes time off between the steps, and gives it back a little more often, so that it seldom fills
+// the week.
+fn with_time_off(steps: [Step], seed: u64) -> List<Step> {
+  var rng = random.new(~seed), mixed = List<Step>()
+  for step in steps {
+    mixed.push(step)
+    match rng.below(14) {
+      0..=1 => mixed.push(:take_off(rng.below(5), Hours.all[rng.below(5)], rng.below(4) == 0))
+      2..=4 => mixed.push(:give_back(u8(rng.below(100))))
+      else => {}
+    }
+  }
+
+  mixed
+}
+
+test "a crowded week with time off keeps the rules" (seed: u64) {
+  set_time_limit(5m)
+  _ = run(with_time_off(crowded_steps(seed), seed))
+}
+
 test "a storm leaves the same lessons confirmed, in whatever order the schools close" (seed: u64) {
   set_time_limit(5m)
-  (planner, model) =
-    run(crowded_steps(seed).filter(it => it is not :rebook(_, _, _) | :put_first(_)))
+  expect_same_storms(crowded_steps(seed), seed)
+}
+
+test "the order of a storm doesn't matter with time off either" (seed: u64) {
+  set_time_limit(5m)
+  expect_same_storms(with_time_off(crowded_steps(seed), seed), seed)
+}
+
+fn expect_same_storms(steps: [Step], seed: u64) {
+  (planner, model) = run(steps.filter(it => it is not :rebook(_, _, _) | :put_first(_)))
   var rng = random.new(seed), sites = Site.all.map(site => site)
   for day in 0..5 {
     if at(day_of_march(day), "00:00") <= model.now { continue }
@@ -560,6 +665,22 @@ test "bells that are changed late, and then given back, keep the rules" {
     :set_bells(site, day, each(DayKind.late_start, DayKind.half_day)),
     :wait(each(0, 1)),
     :set_bells(site, day, :usual),
+  ]
+
+  _ = run(steps)
+}
+
+test "time off that's entered late, and then given back, keeps the rules" {
+  set_time_limit(5m)
+  steps: List<Step> = [
+    :close(:alder, 0),
+    :rebook(0, 1, 3),
+    :wait(144),
+    :wait(each(0, 18, 19, 23, 25, 33)),
+    :take_off(1, each(Hours.all), false),
+    :set_bells(:alder, 1, each(DayKind.all)),
+    :wait(1),
+    :give_back(0),
   ]
 
   _ = run(steps)
