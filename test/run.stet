@@ -1,6 +1,6 @@
 // Tries the built server with the largest planner that the limits allow: 50 schools that meet for
-// 20 periods on each of 400 days, and 5,000 lessons. Its path is in PROGRAM, and its address in
-// URL.
+// 20 periods on each of 400 days, 5,000 lessons, and 200 entries of time off that each span 400
+// dates. Its path is in PROGRAM, and its address in URL.
 import error
 import exec
 import json { Json }
@@ -68,6 +68,20 @@ fn change(api: web.Client, method: Str, school: Str, day: Int) -> Report {
   json.decode<Report>(response.body)
 }
 
+// It lasts all term, from this hour of each day until midnight.
+fn take_off(api: web.Client, starts: Str) -> Text {
+  body = json.object()
+    .put("time_zone", "Asia/Tokyo")
+    .put("from", term_day(0))
+    .put("until", term_day(399))
+    .put("starts", starts)
+    .put("note", "x".repeat(200))
+
+  api.post_json<Made>("/time-off", body.finish()).id
+}
+
+fn count_owed(api: web.Client) -> Int { api.get_json<Lessons>("/lessons?status=owed").lessons.size }
+
 fn join(name: Text) -> web.Client {
   url = settings.url("URL") else panic("URL isn't set")
   var api = web.Client { site: web.site(url) }
@@ -80,6 +94,9 @@ fn join(name: Text) -> web.Client {
 fn main() {
   var server = start()
   (api, office) = (join("ann"), join("sue"))
+
+  // The last period ends at 19:30.
+  for _ in 0..199 { _ = take_off(api, "19:30") }
 
   var schools = List<Text>()
   for number in 0..50 { schools.push(add_school(api, number)) }
@@ -110,7 +127,7 @@ fn main() {
   _ = api.post_json<Made>("/schools/{first}/secretaries", json.object().put("name", "sue").finish())
   for (method, owed) in [("PUT", 2_400), ("DELETE", 0)] {
     check(change(office, method, first, 0).moved.size == 2_600, "the secretary's lessons move")
-    check(api.get_json<Lessons>("/lessons?status=owed").lessons.size == owed, "the others give way")
+    check(count_owed(api) == owed, "the others give way")
   }
 
   // A day with no bells loses its 13 lessons, until it has its usual ones again.
@@ -119,6 +136,23 @@ fn main() {
   check(json.decode<Report>(silent.body).displaced.size == 13, "the day's lessons are owed")
   usual = office.request(bells, web.Request { method: "DELETE" })
   check(json.decode<Report>(usual.body).restored.size == 13, "the day's lessons come back")
+
+  // The 200th entry of time off covers every lesson, wherever a snow day moves it.
+  all_day = take_off(api, "00:00")
+  _ = take_off(api, "00:00") catch error.Error(e) {
+    check(e.code == "409", "a 201st entry gets 409")
+    ""
+  }
+
+  entries = json.parse(api.get("/time-off").body)
+  check(entries.at("time_off").items().count() == 200, "there are 200 entries")
+  for method in ["PUT", "DELETE"] {
+    _ = change(office, method, first, 0)
+    check(count_owed(api) == 5_000, "time off keeps every lesson owed")
+  }
+
+  removed = api.request("/time-off/{all_day}", web.Request { method: "DELETE" })
+  check(json.decode<Report>(removed.body).restored.size == 5_000, "they all come back")
 
   report = change(api, "PUT", first, 0)
   check(report.moved.size == 2_600 and report.displaced.size == 2_400, "they all clash")
