@@ -8,10 +8,15 @@ spec fn is_queued(is_waiting: [Bool], turns: [(Bool, Int)], queue: [(Bool, Int)]
     and every i, turn in turns { queue.has(turn) or not is_waiting[i] }
 }
 
-// Whether each bid has won, is still to be tried, or has a winner in its way.
+// Whether each bid has won, is still to be tried, or has a winner in its way. A barred one never
+// wins.
 spec fn Contest.losers_give_way(self, is_waiting: [Bool]) -> Bool {
   is_waiting.size == @bids.size and every i in 0..@bids.size {
-    @has_won[i] or is_waiting[i] or any to in 0..@bids.size { @gives_way(i, to) }
+    if @bids[i].is_barred {
+      not @has_won[i]
+    } else {
+      @has_won[i] or is_waiting[i] or any to in 0..@bids.size { @gives_way(i, to) }
+    }
   }
 }
 

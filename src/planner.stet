@@ -8,7 +8,7 @@ import ./booking { Booking }
 import ./lesson { Lesson, Place, Status }
 import ./school { School }
 import ./settle { Facts, SchoolDay, gives_no_past_time, ids, is_on_calendar }
-import ./time_off { Span, TimeOff }
+import ./time_off { Span, TimeOff, is_off }
 import ./timetable { Timetable, max_lessons }
 import ./travel { Journey, Minutes, Travel, max_minutes }
 
@@ -35,6 +35,10 @@ pub type Planner {
     identical(@bookings, old @bookings)
   }
 
+  claim every pub method except [add_time_off, remove_time_off] {
+    identical(@time_off, old @time_off)
+  }
+
   // Only a booking takes up more room.
   claim every pub method except [book] { @timetable.lessons.size <= (old @timetable).lessons.size }
 
@@ -48,7 +52,18 @@ pub type Planner {
     if succeeds and (old self).follows_calendars() { @follows_calendars() }
   }
 
+  // No change puts a lesson in time off, or leaves one there.
+  claim every pub method {
+    if succeeds and (old self).respects_time_off() { @respects_time_off() }
+  }
+
 pub Planner is store.Row
+
+spec fn Planner.respects_time_off(self) -> Bool {
+  every lesson in @timetable.lessons {
+    if lesson.status.slot() is some(slot) { not is_off(slot, @time_off) }
+  }
+}
 
 spec fn Planner.follows_calendars(self) -> Bool {
   every lesson in @timetable.lessons { is_on_calendar(lesson, @schools) }
@@ -72,7 +87,7 @@ spec fn Planner.forgets_no_journey(self, before: Planner, now: Moment) -> Bool {
 }
 
 pub fn Planner.new() -> Planner {
-  claim result.follows_calendars()
+  claim result.follows_calendars() and result.respects_time_off()
 
   Planner {}
 }
@@ -300,6 +315,23 @@ pub fn Planner.set_travel(edit self, a: Str, b: Str, minutes: Minutes, now: Mome
 // Removing the entry won't give back a lesson that has started, so covering one has to be
 // confirmed.
 pub fn Planner.add_time_off(edit self, entry: TimeOff, is_backdated: Bool, now: Moment) {
+  claim if succeeds { identical(@time_off, old @time_off + [entry]) }
+  claim if fails { identical(self, old self) }
+  claim if is_backdated { succeeds == ((old @time_off).size < 200) }
+
+  // Unless it's confirmed, each lesson that has started is just as it was.
+  claim is_backdated or every was in (old @timetable).lessons {
+    if was.status.slot() is some(slot) and slot.starts <= now {
+      any lesson in @timetable.lessons { lesson.id == was.id and lesson.status == was.status }
+    }
+  }
+
+  claim identical(@schools, old @schools) and has_same_lessons(self, old self)
+  claim @gives_no_past_time(old self, now)
+  claim if succeeds {
+    @facts(now, none, entry.spans()).is_fair((old @timetable).lessons, @timetable)
+  }
+
   if @time_off.size >= max_time_off {
     fail error.conflict(
       "a teacher has at most {max_time_off} entries of time off",
@@ -315,6 +347,17 @@ pub fn Planner.add_time_off(edit self, entry: TimeOff, is_backdated: Bool, now: 
 }
 
 pub fn Planner.remove_time_off(edit self, id: Str, now: Moment) {
+  claim succeeds == any entry in old @time_off { entry.id == id }
+  claim if succeeds {
+    any i, entry in old @time_off {
+      entry.id == id and identical(@time_off, (old @time_off).without(i))
+    }
+  }
+
+  claim identical(@schools, old @schools) and has_same_lessons(self, old self)
+  claim @gives_no_past_time(old self, now)
+  claim if succeeds { @facts(now).is_fair((old @timetable).lessons, @timetable) }
+
   index = @time_off.find_where(entry => entry.id == id) else fail error.not_found()
   _ = @time_off.remove(index)
   @settle(@timetable.lessons, @timetable.travel, now)
@@ -431,7 +474,9 @@ pub fn Planner.offers(
 ) -> List<Offer> {
   claim if succeeds {
     every offer in result {
-      offer.slot.starts > now and @timetable.obstacle(school, offer.slot) is none
+      offer.slot.starts > now
+        and @timetable.obstacle(school, offer.slot) is none
+        and not is_off(offer.slot, @time_off)
     }
   }
 

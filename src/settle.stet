@@ -9,7 +9,7 @@ import ./calendar { Policy }
 import ./contest { Aim, Bid, Contest, has_bid, has_no_repeats }
 import ./lesson { Clash, Defeat, Lesson, Place, Reason, Status }
 import ./school { OpenDay, School }
-import ./time_off { Span, TimeOff }
+import ./time_off { Span, TimeOff, is_first_to_cover, is_off }
 import ./timetable { Timetable }
 import ./travel { Travel }
 
@@ -62,6 +62,8 @@ pub fn Facts.new(
 ) -> Facts {
   claim identical(result.schools, schools) and identical(result.bookings, bookings)
   claim result.now == now and result.new_bells == old new_bells
+  claim identical(result.absences.entries, time_off)
+    and identical(result.new_time_off, new_time_off)
 
   var layouts = Map<Text, Layout>()
   for rank, school in schools {
@@ -162,6 +164,13 @@ fn Facts.wanted_home(self, lesson: Lesson) -> Slot? {
 // Returns the reason, if time off keeps a lesson from this time. One that has started only gives
 // way to time off that's being added, since an older entry only covers it by new rules for a zone.
 fn Facts.time_off_at(self, wanted: Slot) -> Reason? {
+  claim (result is not none) == @is_kept_off(wanted)
+  claim if result is some(reason) {
+    reason is :time_off(slot, entry)
+      and slot == wanted
+      and is_first_to_cover(entry, wanted, @absences.entries)
+  }
+
   if wanted.starts <= @now and not @new_time_off.any(span => span.overlaps(wanted)) { return none }
   :time_off(wanted, try @absences.first_covering(wanted))
 }
@@ -228,6 +237,7 @@ fn Facts.outcome(self, lessons: [Lesson], index: Int, contest: Contest) -> Lesso
   }
 
   claim @keeps_to_new_bells(result)
+  claim @keeps_time_off(result)
 
   lesson = lessons[index]
   lost = lesson.status.listed_at()
@@ -274,6 +284,7 @@ pub fn settle(lessons: [Lesson], travel: Travel, facts: Facts) -> Timetable {
   claim facts.is_fair(lessons, result)
   claim gives_no_past_time(result.lessons, lessons, facts.new_bells, facts.now)
   claim every lesson in result.lessons { facts.keeps_to_new_bells(lesson) }
+  claim every lesson in result.lessons { facts.keeps_time_off(lesson) }
   claim every lesson in result.lessons { is_on_calendar(lesson, facts.schools) }
 
   in_order = lessons.sorted_by(lesson => facts.precedence(lesson))
@@ -301,6 +312,7 @@ pub fn settle(lessons: [Lesson], travel: Travel, facts: Facts) -> Timetable {
     outcome_is_fair(facts, in_order, contest, timetable, i)
   }
 
+  proof fair_in_any_order(facts, lessons, in_order, timetable)
   prove ids(timetable.lessons) == ids(in_order)
   timetable
 }

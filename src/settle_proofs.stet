@@ -6,6 +6,7 @@ spec fn Facts.is_true_bid(self, bid: Bid, lessons: [Lesson]) -> Bool {
   lesson = lessons.get(bid.lesson) else return false
   bid.school == lesson.school
     and bid.slot == @wanted_time(lesson, bid.aim)
+    and bid.is_barred == @is_kept_off(bid.slot)
     and (not bid.is_in_place or lesson.status.slot() == bid.slot)
     and every starts in bid.lost_to { bid.aim is :home and lesson.has_lost(bid.slot, starts) }
 }
@@ -97,4 +98,12 @@ proof fn outcome_is_fair(
   prove facts.is_owed_fairly(lessons[index], after.lessons[index], after)
   prove facts.keeps_replacement(lessons[index], after.lessons[index], after)
   prove facts.remembers_truly(lessons[index], after.lessons[index], after)
+}
+
+proof fn fair_in_any_order(facts: Facts, lessons: [Lesson], in_order: [Lesson], after: Timetable) {
+  require is_permutation(in_order, lessons), after.lessons.size == in_order.size
+  require every i in 0..in_order.size { facts.is_fair_to(in_order[i], after.lessons[i], after) }
+  claim facts.is_fair(lessons, after)
+
+  unfold facts.is_fair(lessons, after)
 }

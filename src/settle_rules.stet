@@ -52,6 +52,27 @@ pub spec fn Facts.keeps_to_new_bells(self, lesson: Lesson) -> Bool {
   slot.starts == period.starts and slot.ends <= period.ends
 }
 
+// Whether time off keeps lessons from this time. If it has started, only new time off does.
+pub spec fn Facts.is_kept_off(self, slot: Slot) -> Bool {
+  is_off(slot, @absences.entries)
+    and (slot.starts > @now
+      or any span in @new_time_off { span.starts < slot.ends and slot.starts < span.ends })
+}
+
+pub spec fn Facts.keeps_time_off(self, lesson: Lesson) -> Bool {
+  not (lesson.status.slot() is some(slot) and @is_kept_off(slot))
+}
+
+// Whether a lesson had started, and the change leaves its period's date and bells alone. New rules
+// for its zone may put that period at another time, which the lesson has no right to.
+spec fn Facts.has_old_time(self, was: Lesson) -> Bool {
+  had = was.status.slot() else return false
+  :at(period) = @layout(was.school).find(was.place()) else return false
+  had.starts <= @now
+    and period.date == had.date
+    and @new_bells != SchoolDay { school: was.school, date: had.date }
+}
+
 // Whether what was found of a period agrees with the school's calendar. A day of the cycle is only
 // missing if no open day has it.
 spec fn is_true_of(found: Found, place: Place, school: School) -> Bool {
@@ -87,7 +108,14 @@ spec fn Facts.beats(self, winner: Lesson, loser: Lesson, wanted: Slot, travel: T
 spec fn Facts.is_owed_fairly(self, was: Lesson, lesson: Lesson, after: Timetable) -> Bool {
   :owed(reason, lost) = lesson.status else return true
   has_lost_replacement = was.status is :rebooked(_, _)
-  lost == was.status.listed_at() and match @find_home(was) {
+  if lost != was.status.listed_at() { return false }
+  if was.status is :confirmed(_) and @has_old_time(was) { return true }
+  match @find_home(was) {
+    :at(wanted) if wanted.starts > @now and is_off(wanted, @absences.entries) =>
+      has_lost_replacement
+        or (reason is :time_off(slot, entry)
+          and slot == wanted
+          and is_first_to_cover(entry, wanted, @absences.entries))
     :at(wanted) => wanted.starts <= @now or any winner in after.lessons {
       @beats(winner, was, wanted, after.travel)
         and (has_lost_replacement or reason == :clash(Clash { wanted, with_lesson: winner.id }))
@@ -104,7 +132,10 @@ spec fn Facts.keeps_replacement(self, was: Lesson, lesson: Lesson, after: Timeta
 
   :rebooked(place, _) = was.status else return true
   :at(wanted) = @layout(was.school).find(place) else return true
-  wanted.starts <= @now or any winner in after.lessons { @beats(winner, was, wanted, after.travel) }
+  wanted.starts <= @now
+    or @has_old_time(was)
+    or is_off(wanted, @absences.entries)
+    or any winner in after.lessons { @beats(winner, was, wanted, after.travel) }
 }
 
 // A lesson only remembers clashes that it did lose, since they count against it next time.
@@ -124,8 +155,10 @@ spec fn Facts.is_fair_to(self, was: Lesson, lesson: Lesson, after: Timetable) ->
     and @remembers_truly(was, lesson, after)
 }
 
-// Whether each lesson is one from `before`, and has only lost a time to one with the better right.
+// Whether each lesson is one from `before`, and has only lost a time to time off, or to one with
+// the better right.
 pub spec fn Facts.is_fair(self, before: [Lesson], after: Timetable) -> Bool {
+  opaque
   every lesson in after.lessons {
     any was in before { @is_fair_to(was, lesson, after) }
   }

@@ -93,3 +93,17 @@ pub fn TimeOff.spans(self) -> List<Span> {
     Span { starts, ends }
   })
 }
+
+pub spec fn TimeOff.covers(self, slot: Slot) -> Bool {
+  any span in @spans() { span.starts < slot.ends and slot.starts < span.ends }
+}
+
+pub spec fn is_off(slot: Slot, entries: [TimeOff]) -> Bool {
+  any entry in entries { entry.covers(slot) }
+}
+
+pub spec fn is_first_to_cover(id: Text, slot: Slot, entries: [TimeOff]) -> Bool {
+  any i, entry in entries {
+    entry.id == id and entry.covers(slot) and every j in 0..i { not entries[j].covers(slot) }
+  }
+}
