@@ -1,7 +1,7 @@
 # Notes
 
 ## Open questions
-None.
+- **Should a newer build settle every planner as it starts?** New rules for a time zone only reach a teacher's lessons at their next change that may move lessons. Until then a lesson that's still to come keeps its saved time, even if the new rules put time off over it, which rule 11 doesn't allow for. The alternative is to make lessons owed at startup, with nobody sent a reply that lists them.
 
 ## Rules that must always hold
 1. The teacher always has time to travel between confirmed lessons, and is never in two at once.

@@ -1,6 +1,6 @@
 # Teacher Across Rotating Timetables
 
-An HTTP service that books a traveling substitute at schools with different day cycles. Secretaries book periods by cycle day, and the service turns them into real times. When a snow day skips or slides one school's cycle, it finds the clashes, lets the teacher's higher-priority school keep its lesson, lists the other as owed, and offers replacement periods.
+An HTTP service that books a traveling substitute at schools with different day cycles. Secretaries book periods by cycle day, and the service turns them into real times. When a snow day skips or slides one school's cycle, it finds the clashes, lets the teacher's higher-priority school keep its lesson, lists the other as owed, and offers replacement periods. The teacher can also take time off, which outranks every school.
 
 ## Run it
 
@@ -39,6 +39,8 @@ Teachers and secretaries are all members. They use `POST /join` and `POST /login
 | `POST /schools` | Adds a school, as above. A rotation's `days` begin with the term's first day. It may also have `weekdays` (Monday to Friday if left out), `holidays` (dates) and `weekday_bells` (`[{"weekday", "bells"}]`) |
 | `GET /schools`, `PUT /priorities` | Lists the schools, highest priority first, or reorders them by `{"schools": [ids]}` |
 | `GET /travel`, `PUT /travel` † | The minutes between two schools. **Until it's set, a journey is taken to need 12 hours** |
+| `POST /time-off` † ‡ | Adds an entry of time off, as below. The reply is 201, and has its `id` too |
+| `GET /time-off`, `DELETE /time-off/ID` † | Lists the entries as they were sent, in the order added, or removes one |
 | `GET /lessons` | Every lesson, in order. It takes `from`, `until` and `status` (`confirmed`, `rebooked` or `owed`) |
 | `GET`, `POST /schools/ID/secretaries` | Lists the secretaries, or appoints a member by `{"name"}` |
 | `DELETE /schools/ID/secretaries/ID` | Ends an appointment, which that secretary may do too |
@@ -59,43 +61,50 @@ Teachers and secretaries are all members. They use `POST /join` and `POST /login
 
 † The reply lists the lessons that were `moved`, `displaced` and `restored`, and the school's bookings with `uncovered` dates.
 
-‡ Some changes have to be confirmed by adding `?backdated=true`, and otherwise get 409 and change nothing. The error is `past_day` for a past date, and `lesson_started` if the change would alter the time of a lesson that has started, or make one owed.
+‡ Some changes have to be confirmed by adding `?backdated=true`, and otherwise get 409 and change nothing. The error is `past_day` for a school's past date, and `lesson_started` if the change would alter the time of a lesson that has started, or make one owed.
 
 If new bells keep the start of a lesson that's under way, and end it sooner, it takes the new end, even if that has just passed. It's listed as `moved`, so it needs confirming, and the time that this frees goes to owed lessons. Bells never make a started lesson longer, even when shorter ones are taken back, and never change the end alone of one that has ended.
 
-An owed lesson has the time that it `lost`, and a `reason`: `closed`, `clash`, `past_term`, `outside_booking`, `no_such_period` or `too_late`. For a clash, it also has the time that it `wanted`, and the teacher sees the lesson that it `gave_way_to`. After each change marked †, owed lessons take their own periods back, from lower-ranked schools if need be, and the rest have their reasons brought up to date. NOTES.md has the exceptions.
+An entry of time off needs a `time_zone`, and `from` and `until`, which span 1 to 400 dates. It may have `weekdays` (all seven if left out), the clock times `starts` and `ends` (the day's first and last midnight if left out), and a `note` of up to 200 bytes. So `{"time_zone": "America/New_York", "from": "2038-03-01", "until": "2038-03-26", "weekdays": ["friday"], "starts": "12:00"}` keeps Friday afternoons free. Entries may overlap.
+
+A period is in time off if any part of it is, and merely touching doesn't count. **No journey is kept to or from time off, and a journey between schools may run through it.** A lesson in time off is owed, and to a booking, an offer or a rebooking the teacher is busy then.
+
+An owed lesson has the time that it `lost`, and a `reason`: `closed`, `clash`, `time_off`, `past_term`, `outside_booking`, `no_such_period` or `too_late`. For a clash, it also has the time that it `wanted`, and the teacher sees the lesson that it `gave_way_to`. For time off it has the same, with the first entry added that covers it, and a secretary is shown it as a `clash`. After each change marked †, owed lessons take their own periods back, from lower-ranked schools if need be, and the rest have their reasons brought up to date. NOTES.md has the exceptions.
 
 The service doesn't know where the teacher is, and may confirm a lesson at short notice. A lesson that's called off after it started is taken not to have been taught, and no journey from it is kept free. So if one school closes at 08:55, an owed lesson an hour away may be confirmed for 09:00.
 
-A teacher may have 50 schools and 5,000 lessons. A school may have 3,000 of those lessons, 400 days, 30 days in its cycle, 20 periods a day and 20 secretaries.
+A teacher may have 50 schools, 5,000 lessons and 200 entries of time off. A school may have 3,000 of those lessons, 400 days, 30 days in its cycle, 20 periods a day and 20 secretaries.
 
 ## What's proved, and what isn't
 
 **Proved** of a teacher's planner, for any schools, lessons and time. The numbers are those of the rules in NOTES.md.
 - No two confirmed or rebooked lessons overlap, and those at different schools are at least the stored travel time apart, unless both had started when that time was set (1). Setting a travel time stores it for both directions and changes no other. Removing a school forgets only its own, and no other change touches them. Neither a cancellation nor a school's removal deletes a lesson that has started, until there's been time for any journey from it.
 - A closure or a reopening is accepted for any school day, and changes just that date at that school. Each later cycle day moves by one if the school slides, and none moves if it skips. New bells are stored for just that date and school (2).
-- A closure, a change of bells or a new travel time neither loses nor doubles a lesson, and each lesson has one time or is owed. Cancelling a booking or removing a school never drops an owed lesson, and no other change drops any (3).
-- After a change marked †, or a school's removal, a lesson whose own period is still to come, and within its booking, is only owed if another is in its way with the better right. That one has started, or its school is the same or ranked higher, or it starts when one did that won this clash before. A replacement that's still to come is only lost in the same way (4). Deciding the clashes always ends, and never picks two winners that clash.
+- A closure, a change of bells, a new travel time or a change of time off neither loses nor doubles a lesson, and each lesson has one time or is owed. Cancelling a booking or removing a school never drops an owed lesson, and no other change drops any (3).
+- After a change marked †, or a school's removal, a lesson whose own period is still to come, and within its booking, is only owed if it's in time off, or another is in its way with the better right. That one has started, or its school is the same or ranked higher, or it starts when one did that won this clash before. A replacement that's still to come is only lost in the same ways (4). This leaves out a lesson that had started, and whose period new rules for its zone have put later that day. Deciding the clashes always ends, and never picks two winners that clash.
 - No change gives a lesson a new time that has passed, except that new bells for its own school and date may end it sooner while it's under way. So a started lesson that keeps its start never ends later (10). After new bells, no lesson that day which is still to end runs on past its period. Every change keeps each lesson that has a time on the date where its school's cycle puts its period, which is a day when the school is open (5).
-- After the same changes as for rule 4, an owed lesson still has the time that it lost. If its own period is still to come, its reason gives that period's time and a lesson that's in the way with the better right. It's only given the reason `closed` or `past_term` for its own period if no open day has that cycle day. NOTES.md has the exceptions (8).
+- After the same changes as for rule 4, an owed lesson still has the time that it lost. If its own period is still to come, its reason gives that period's time, and the first entry of time off that covers it, or else a lesson that's in the way with the better right. It's only given the reason `closed` or `past_term` for its own period if no open day has that cycle day. NOTES.md has the exceptions (8).
+- While the time zones' rules stay the same, no change puts a lesson in time off or leaves one there, and no period in time off is offered (11). Adding or removing an entry changes just that entry, and no school or booking. No other change touches the entries.
 - A booking adds only confirmed lessons of its own, within its dates and still to come, and changes no other lesson. It leaves its school with no more than 3,000, and no other change makes the timetable longer. New priorities change no lesson. Only an owed lesson can be rebooked, for a time still to come, and no other lesson changes when it is.
-- The function that lists lessons for a secretary shows none of another school's, nor which one theirs gave way to. No route can store a planner under one teacher and mark it as another's (6).
+- The function that lists lessons for a secretary shows none of another school's, nor what theirs gave way to, nor the reason `time_off`. No route can store a planner under one teacher and mark it as another's (6).
 
-These proofs stop at the planner's methods, so it's only tested that a route passes them the right school, date and time, and reports the answer truly. They take the code's word for a period's clock times, and for whether the day's bells and the booking's dates allow it. They also take it that schools' ids differ, as lessons' do, and say nothing of a call that panics, as one would if a lesson's school or booking were missing.
+These proofs stop at the planner's methods, so it's only tested that a route passes them the right school, date and time, and reports the answer truly. They take the code's word for the real times of a period or of time off, and for whether the day's bells and the booking's dates allow it. They also take it that schools' ids differ, as lessons' do, and say nothing of a call that panics, as one would if a lesson's school or booking were missing.
 
-**Checked on every call:** a closure, a reopening or a change of bells that isn't confirmed leaves each lesson that has started as it was (9). It's proved that the check is enough for that, that a refusal changes nothing, that no route goes round it, and that a confirmed change is accepted for any school day.
+**Checked on every call:** a closure, a reopening, a change of bells or new time off that isn't confirmed leaves each lesson that has started as it was (9). It's proved that the check is enough for that, that a refusal changes nothing, that no route goes round it, and that a confirmed change is accepted for any school day, or for any entry of time off up to the 200th.
 
 **Checked on every save:**
-- A secretary changes no other school or its bookings, and no priority or travel time.
-- A secretary's change adds, drops or rebooks no lesson of another school's. Such a lesson may only go back to its own period, or give way before it starts to a school that's ranked as high. Until it starts, it may also follow a change in its time zone's rules.
+- A secretary changes no other school or its bookings, and no priority, travel time or time off.
+- A secretary's change adds, drops or rebooks no lesson of another school's. Such a lesson may only go back to its own period, or give way before it starts to a school that's ranked as high. Until it starts, it may also follow a change in a time zone's rules, which may put it in time off.
 - No owed lesson leaves a teacher's planner, unless the account is deleted.
 - Only a teacher appoints their secretaries.
 
 **Only tested:**
 - That a school's term and bells give the right cycle days and real times, and that the reasons `no_such_period`, `outside_booking` and `too_late` are true.
-- That a change needs confirming for a past date, and otherwise only for a lesson that has started, and that a route takes only `?backdated=true` as confirming it.
+- That an entry of time off covers the right real times, and that one which makes no sense is refused.
+- That a lesson in time off displaces nobody, that a clash ends when time off displaces its winner but outlasts time off that covers only its loser, and that the reason is right on a replacement or a started lesson that time off displaces.
+- That a school's change needs confirming for a past date, and that otherwise a change needs it only for a lesson that has started, and that a route takes only `?backdated=true` as confirming it.
 - That a shortened lesson ends just when the new bells say, and no sooner, and that a school's different periods don't clash on a day when the clocks stay the same.
-- That a lesson which has started keeps its time through the other changes, which of one school's lessons wins a clash, and that new priorities reopen no clash.
+- That a lesson which has started keeps its time through the other changes and through new rules for its zone, which of one school's lessons wins a clash, and that new priorities reopen no clash.
 - That the order of a storm's closures doesn't matter (7).
 - That a booking's lessons are on the cycle day that it names, that it takes every free period that it asks for, and that cancelling it withdraws them.
 - That a valid replacement or order of priority is accepted, that a replacement is on the date and in the period that were asked for, and that the offers are the earliest free periods.
