@@ -275,8 +275,9 @@ fn Model.change_day(self, edit planner: Planner, site: Site, day: DayNumber, cha
   change.apply(edit planner, site.name, date, needs_confirming, @now)
 }
 
-// Time off has to be confirmed just if it covers a lesson that has started.
-fn Model.take_off(edit self, edit planner: Planner, leave: Leave) {
+// Returns whether there was room for the entry. It has to be confirmed just if it covers a lesson
+// that has started.
+fn Model.take_off(edit self, edit planner: Planner, leave: Leave) -> Bool {
   date = day_of_march(leave.day)
   weekly_fields = ",\"weekdays\":[\"{Site.cedar.day_name(leave.day)}\"]"
   body = if leave.is_weekly {
@@ -286,6 +287,15 @@ fn Model.take_off(edit self, edit planner: Planner, leave: Leave) {
   }
 
   entry = TimeOff(leave.id, json.decode<NewTimeOff>(body))
+  if @leaves.size == 200 {
+    expect planner.add_time_off(entry, true, @now) fails error.Error {
+      code: "too_much_time_off",
+      ..,
+    }
+
+    return false
+  }
+
   needs_confirming = planner.timetable.lessons.any(lesson => {
     lesson.status.slot() is some(had) and had.starts <= @now and leave.covers(had)
   })
@@ -299,6 +309,7 @@ fn Model.take_off(edit self, edit planner: Planner, leave: Leave) {
   planner.add_time_off(entry, needs_confirming, @now)
   @leaves.push(leave)
   @leaves_taken += 1
+  true
 }
 
 // Returns whether the school could be removed. If so, it's added again, and nothing is known of it.
@@ -363,7 +374,7 @@ fn Model.take_step(edit self, edit planner: Planner, step: Step) -> Bool {
     }
     :wait(tens) => @now += 10m * Int(tens)
     :take_off(day, hours, is_weekly) => {
-      @take_off(edit planner, Leave { id: "leave {@leaves_taken}", day, hours, is_weekly })
+      return @take_off(edit planner, Leave { id: "leave {@leaves_taken}", day, hours, is_weekly })
     }
     :give_back(choice) => {
       if @leaves.is_empty() { return false }
