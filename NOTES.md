@@ -1,7 +1,8 @@
 # Notes
 
 ## Open questions
-- **Should a newer build settle every planner as it starts?** New rules for a time zone only reach a teacher's lessons at their next change that may move lessons. Until then a lesson that's still to come keeps its saved time, even if the new rules put time off over it, which rule 11 doesn't allow for. The alternative is to make lessons owed at startup, with nobody sent a reply that lists them.
+- **Should an extension take a period whose lesson already has a replacement?** A lesson can slide out of its booking's dates and be rebooked, and an extension can then reach its own period. For now the extension books that period too, as a second booking would, so the school gets both lessons. The alternative leaves that class with no teacher.
+- **Should a skipped date stay with a lower school for good?** If an extension skips the period of one of its own owed lessons, it displaces nothing. But that lesson is now within its booking, so by rule 4 it takes the period from a lower school at the next change that may move lessons. Keeping it owed would need a new exception to rules 4 and 7.
 
 ## Rules that must always hold
 1. The teacher always has time to travel between confirmed lessons, and is never in two at once.
@@ -14,12 +15,14 @@
 8. An owed lesson's reason says what keeps it from its own period today, and the time that it lost doesn't change. For a clash, it gives that period's present time, and a lesson that's in its way and had the better right. For time off, it gives that time and the first entry added that covers it, even if a lesson is in the way too.
 9. Without `?backdated=true`, no closure, reopening, change of bells or new time off alters a lesson that has started, or makes it owed.
 10. No change makes a lesson that has started end later while it keeps its start.
-11. The teacher never has a lesson during time off. The one exception is a lesson that had started before new rules for a time zone put it there.
+11. The teacher never has a lesson during time off. The one exception is a lesson that new rules for a time zone put there. It keeps its saved time until the teacher's next change that may move lessons, and for good if it has started by then.
+12. An extension books nothing outside the dates that it adds.
+13. A refused extension changes nothing.
 
 The exceptions to rule 4:
 - Time off outranks every school. A lesson that it keeps from a period displaces nobody from it.
 - A lesson that has started wins any clash. So does one of the same school that already has the time.
-- A new booking or a replacement displaces nothing when it's made.
+- A new booking, an extension or a replacement displaces nothing when it's made.
 - A rebooked lesson keeps its replacement while it can, and doesn't go back to one that it has lost, even if that time is free again. It has to be rebooked.
 - An owed lesson of a cancelled booking doesn't go back to its period.
 - Changing the priorities reopens nothing. A clash stays as it was decided while both lessons' periods keep their times and still clash. It's decided against every lesson that was in the way with the better right, and not only the one in `gave_way_to`. It outlasts a replacement, and time off that covers only its loser. It ends if a third lesson or time off displaces its winner. The loser may then take the period, even from that third lesson.
@@ -36,7 +39,10 @@ The exceptions to rule 8:
 ## Other rules
 - A rotation waits through weekends and planned holidays, under either policy. A weekly school that slides runs Monday's timetable on Tuesday from then on.
 - Bells belong to the date, so a cycle day that slides onto a short day gets the short day's times, and a period that it lacks is owed.
-- A booking's lessons are fixed when it's made. One that slides out of its dates is owed, and a cycle day that slides into them is uncovered until it's booked.
+- A booking's lessons are fixed when it's made or extended. One that slides out of its dates is owed, and a cycle day that slides into them is uncovered until it's booked.
+- If a booking's lesson has slid to a date that an extension adds:
+  - An owed one takes its period back, and no new lesson is made. If the teacher is busy then and the date is skipped, the date is uncovered, and the lesson stays owed with the reason `clash` or `time_off`.
+  - A rebooked one keeps its replacement, and the period gets a new lesson. If the replacement is that very period, the date needs no other lesson, and isn't busy.
 - A new school has the lowest priority.
 - A new travel time applies only to lessons that haven't started.
 - A journey takes as long in either direction, and has to fit between any two lessons, even with a third between them.
@@ -51,7 +57,7 @@ The exceptions to rule 8:
 - A lesson that would move to a time that has passed is owed, since the teacher can't have known to come. Taking a late closure back doesn't undo that.
 - A lesson that's called off after it started is taken not to have been taught, and no journey from it is kept free.
 - A period or a day's time off during a clock change is read so that it's longest.
-- New rules for a time zone reach a teacher's lessons at the next change that may move lessons. They leave one that has started at the time that it had, even if time off then covers it, so they make no other day's change need confirming. New bells for its own school and date are read by the new rules, and new time off is compared with the time that it had.
+- New rules for a time zone reach a teacher's lessons at the next change that may move lessons, which a restart, a booking or an extension isn't. They leave one that has started at the time that it had, even if time off then covers it, so they make no other day's change need confirming. New bells for its own school and date are read by the new rules, and new time off is compared with the time that it had.
 - Time off changes no school's calendar. A lesson that it keeps from its period is waiting for that period, but loses no new clash meanwhile.
 - A lesson whose period is closed, missing, outside its booking or already past has that reason, even in time off.
 - Time off is listed as it was sent, except that a clock time loses any digits after its milliseconds. An `ends` of 00:00 is the day's first midnight, so leave it out to mean the last.
