@@ -73,6 +73,8 @@ An owed lesson has the time that it `lost`, and a `reason`: `closed`, `clash`, `
 
 The service doesn't know where the teacher is, and may confirm a lesson at short notice. A lesson that's called off after it started is taken not to have been taught, and no journey from it is kept free. So if one school closes at 08:55, an owed lesson an hour away may be confirmed for 09:00.
 
+A newer build may have new rules for a time zone, but it settles nothing as it starts. They reach a teacher's lessons at the next change marked †, so that a reply lists what happened, or when a school is removed. **Until then, a lesson that those rules put in time off keeps its saved time.**
+
 A teacher may have 50 schools, 5,000 lessons and 200 entries of time off. A school may have 3,000 of those lessons, 400 days, 30 days in its cycle, 20 periods a day and 20 secretaries.
 
 ## What's proved, and what isn't
