@@ -32,6 +32,11 @@ data NewBooking is Json {
 // This gives only dates, since a school may not know where else the teacher works.
 data BusyReply is Json { error: Text, message: Text, dates: List<Date> }
 
+fn busy_reply(busy: Busy) -> Response {
+  message = "the teacher isn't free on these dates"
+  http.json(409, json.encode(BusyReply { error: "clash", message, dates: busy.dates }))
+}
+
 fn add_booking(caller: SignedIn<Text>, request: Request, school: Str, new: NewBooking) -> Response {
   NewBooking { title, cycle_day, period, from, until, skip_clashes } = new
   error.check(from <= until, "a booking can't end before it begins")
@@ -39,11 +44,7 @@ fn add_booking(caller: SignedIn<Text>, request: Request, school: Str, new: NewBo
     viewer = access.writer_for(tx).at(state, school)
     var planner = viewer.planner(state)
     booking = Booking { id: tx.new_id(), school, title, cycle_day, period, from, until }
-    planner.book(booking, skip_clashes, tx.now) catch Busy(busy) {
-      message = "the teacher isn't free on these dates"
-      return http.json(409, json.encode(BusyReply { error: "clash", message, dates: busy.dates }))
-    }
-
+    planner.book(booking, skip_clashes, tx.now) catch Busy(busy) { return busy_reply(busy) }
     reply = views.booking_views(planner, school, [booking], tx.now)[0]
     viewer.save(edit state, planner)
     Created(reply).respond()

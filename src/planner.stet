@@ -171,6 +171,29 @@ pub fn lesson_started() -> error.Error {
 // The teacher isn't free for a booking on these dates.
 pub data Busy { dates: List<Date> }
 
+// Refuses a request for this many periods, unless it can have them all, or has some and skips the
+// rest.
+fn check_busy_dates(dates: [Date], periods: Int, skip_clashes: Bool) {
+  if periods == 0 {
+    fail error.conflict("that period doesn't come round again in those dates", code: "no_periods")
+  }
+
+  if dates.size == periods or not (skip_clashes or dates.is_empty()) { fail Busy { dates } }
+}
+
+fn check_limits(timetable: Timetable, school: Str) {
+  if timetable.lessons.count(it => it.school == school) > max_school_lessons {
+    fail error.conflict(
+      "a school has at most {max_school_lessons} lessons",
+      code: "too_many_lessons",
+    )
+  }
+
+  if timetable.lessons.size > max_lessons {
+    fail error.conflict("a teacher has at most {max_lessons} lessons", code: "too_many_lessons")
+  }
+}
+
 // Confirms a lesson for each of the booking's periods. It never displaces another lesson, whatever
 // the priorities are. With `skip_clashes`, it takes the periods that are free, if there are any.
 pub fn Planner.book(edit self, booking: Booking, skip_clashes: Bool, now: Moment) {
@@ -188,10 +211,6 @@ pub fn Planner.book(edit self, booking: Booking, skip_clashes: Bool, now: Moment
   }
 
   wanted = booking.periods_to_come(@school(booking.school).open_days(), now)
-  if wanted.is_empty() {
-    fail error.conflict("that period doesn't come round again in those dates", code: "no_periods")
-  }
-
   absences = Absences(@time_off)
   var timetable = copy @timetable, busy_dates = List<Date>()
   for done, (home, slot) in wanted {
@@ -202,21 +221,8 @@ pub fn Planner.book(edit self, booking: Booking, skip_clashes: Bool, now: Moment
     }
   }
 
-  if busy_dates.size == wanted.size or not (skip_clashes or busy_dates.is_empty()) {
-    fail Busy { dates: busy_dates }
-  }
-
-  if timetable.lessons.count(it => it.school == booking.school) > max_school_lessons {
-    fail error.conflict(
-      "a school has at most {max_school_lessons} lessons",
-      code: "too_many_lessons",
-    )
-  }
-
-  if timetable.lessons.size > max_lessons {
-    fail error.conflict("a teacher has at most {max_lessons} lessons", code: "too_many_lessons")
-  }
-
+  check_busy_dates(busy_dates, wanted.size, skip_clashes)
+  check_limits(timetable, booking.school)
   @timetable = timetable
   @bookings[booking.id] = booking
 }

@@ -1,7 +1,9 @@
 // Scenes in which the teacher takes time off.
 import tasks
 import server/scenarios { TestClient, kill, start, wait }
-import ./helpers { book, listing, put_in_office, put_travel, replace_lesson, sign_up, with_server }
+import ./helpers {
+  add_school_at, book, listing, put_in_office, put_travel, replace_lesson, sign_up, with_server,
+}
 import ./samples { alternating, at, hours, march, time_off_json, weekly }
 import ./views { LessonView, OwedView }
 
@@ -11,21 +13,10 @@ with scenarios
 // Cedar, which ranks second and is 20 minutes away, on the 4th from 09:00 to 09:50.
 type Town { ann: TestClient, alder: Text, cedar: Text }
 
-fn open_school(ann: TestClient, name: Str, cycle: Str, policy: Str, hour: Str) -> Text {
-  body = """
-    \{"name":"{name}","time_zone":"America/New_York","cycle":{cycle},"on_closure":"{policy}",
-    "first_day":"2027-03-01","last_day":"2027-03-26","bells":[
-    \{"period":1,"starts":"{hour}:00","ends":"{hour}:50"},
-    \{"period":2,"starts":"13:00","ends":"13:50"}]}
-    """
-
-  ann.post("/schools", body).text_at("id")
-}
-
 fn Town.new() -> Town {
   ann = sign_up("ann")
-  alder = open_school(ann, "Alder", alternating, "slide", "08")
-  cedar = open_school(ann, "Cedar", weekly, "skip", "09")
+  alder = add_school_at(ann, "Alder", alternating, "slide", "08")
+  cedar = add_school_at(ann, "Cedar", weekly, "skip", "09")
   expect put_travel(ann, alder, cedar, 20).status() == 200
   expect book(ann, alder, "A", 1, until: 8).status() == 201
   expect book(ann, cedar, "thursday", 1, from: 4, until: 4, title: "Art").status() == 201
