@@ -52,6 +52,7 @@ Teachers and secretaries are all members. They use `POST /join` and `POST /login
 | `GET /schools/ID`, `GET /schools/ID/days` | The school's closures, and its open days with their cycle days and times |
 | `POST /schools/ID/bookings` | Books a period. A clash gets 409 with the `dates`, unless `"skip_clashes": true` books the rest |
 | `GET /schools/ID/bookings` | Lists them, each with the dates that are `uncovered` |
+| `POST /schools/ID/bookings/ID/extend` | Gives a booking a later `{"until"}`, and books the dates that this adds. It takes `skip_clashes` too |
 | `DELETE /schools/ID/bookings/ID` † | Cancels a booking's confirmed lessons that haven't started |
 | `PUT`, `DELETE /schools/ID/closures/DATE` † | Closes the school on a date, or opens it again ‡ |
 | `PUT`, `DELETE /schools/ID/bells/DATE` † | Gives a date its own `{"bells"}`, or its usual ones again ‡ |

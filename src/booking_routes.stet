@@ -17,6 +17,7 @@ import ./views { BookingView }
 pub fn add_routes(edit router: http.Router<Text>) {
   router.write("POST /schools/:school/bookings", add_booking)
   router.read("GET /schools/:school/bookings", list_bookings)
+  router.write("POST /schools/:school/bookings/:booking/extend", extend)
   router.write("DELETE /schools/:school/bookings/:booking", cancel)
 }
 
@@ -58,6 +59,29 @@ fn list_bookings(caller: SignedIn<Text>, request: Request, school: Str) -> Booki
   database.read(request, state => {
     planner = access.viewer_for(caller).at(state, school).planner(state)
     Bookings { bookings: views.booking_views(planner, school, planner.bookings_at(school), now) }
+  })
+}
+
+data Extension is Json { until: Date, skip_clashes: Bool = false }
+
+fn extend(
+  caller: SignedIn<Text>,
+  request: Request,
+  school: Str,
+  booking: Str,
+  extension: Extension,
+) -> Response {
+  Extension { until, skip_clashes } = extension
+  database.write(request, caller, (state, tx) => {
+    viewer = access.writer_for(tx).at(state, school)
+    var planner = viewer.planner(state)
+    planner.extend(school, booking, until, skip_clashes, tx.now) catch Busy(busy) {
+      return busy_reply(busy)
+    }
+
+    reply = views.booking_views(planner, school, [planner.bookings[booking]], tx.now)[0]
+    viewer.save(edit state, planner)
+    http.json_of(200, reply)
   })
 }
 

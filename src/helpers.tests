@@ -60,6 +60,18 @@ pub fn book(
   client.post("/schools/{school}/bookings", body.finish())
 }
 
+// Asks for a booking to last until this day of March.
+pub fn extend(
+  client: TestClient,
+  school: Str,
+  booking: Str,
+  until: Int,
+  skip_clashes: Bool = false,
+) -> Reply {
+  body = json.object().put("until", samples.march(until)).put("skip_clashes", skip_clashes)
+  client.post("/schools/{school}/bookings/{booking}/extend", body.finish())
+}
+
 pub fn put_travel(teacher: TestClient, from: Str, to: Str, minutes: Int) -> Reply {
   teacher.put(
     "/travel",

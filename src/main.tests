@@ -4,8 +4,8 @@ import server/request_search
 import server/scenarios { anonymous, day, wait }
 import server/two_worlds
 import ./helpers {
-  add_school, book, listing, log_in, put_in_office, put_priorities, put_travel, replace_lesson,
-  sign_up, with_server,
+  add_school, book, extend, listing, log_in, put_in_office, put_priorities, put_travel,
+  replace_lesson, sign_up, with_server,
 }
 import ./samples { alternating, school_json, time_off_json, weekly }
 
@@ -30,7 +30,8 @@ fn set_up_customer(name: Str) -> Customer {
   _ = put_travel(teacher, alder, cedar, 20)
   _ = put_priorities(teacher, [cedar, alder, elm])
   expect book(teacher, cedar, "thursday", 1, title: "{name} art").status() == 201
-  expect book(teacher, alder, "A", 1, until: 8, title: "{name} music").status() == 201
+  music = book(teacher, alder, "A", 1, until: 4, title: "{name} music").text_at("id")
+  expect extend(teacher, alder, music, 8).status() == 200
   _ = teacher.put("/schools/{alder}/closures/2027-03-02", "")
   owed = teacher.put("/schools/{cedar}/closures/2027-03-11", "").text_at("displaced.0.id")
   _ = teacher.get("/schools/{cedar}/lessons/{owed}/offers")

@@ -31,7 +31,7 @@ pub type Planner {
     identical(@timetable.travel, (old @timetable).travel)
   }
 
-  claim every pub method except [book, cancel, remove_school] {
+  claim every pub method except [book, extend, cancel, remove_school] {
     identical(@bookings, old @bookings)
   }
 
@@ -39,8 +39,10 @@ pub type Planner {
     identical(@time_off, old @time_off)
   }
 
-  // Only a booking takes up more room.
-  claim every pub method except [book] { @timetable.lessons.size <= (old @timetable).lessons.size }
+  // Only a booking or an extension takes up more room.
+  claim every pub method except [book, extend] {
+    @timetable.lessons.size <= (old @timetable).lessons.size
+  }
 
   // No change drops a lesson, apart from these two, which say which ones they may.
   claim every pub method except [cancel, remove_school] {
@@ -225,6 +227,43 @@ pub fn Planner.book(edit self, booking: Booking, skip_clashes: Bool, now: Moment
   check_limits(timetable, booking.school)
   @timetable = timetable
   @bookings[booking.id] = booking
+}
+
+// Gives a booking a later `until`, and takes its periods on the dates that this adds, as `book`
+// would.
+pub fn Planner.extend(
+  edit self,
+  school: Str,
+  id: Str,
+  until: Date,
+  skip_clashes: Bool,
+  now: Moment,
+) {
+  was = @bookings.get(id) else fail error.not_found()
+  if was.school != school { fail error.not_found() }
+  if was.cancelled_at is not none {
+    fail error.conflict("that booking has been cancelled", code: "cancelled")
+  }
+
+  if until <= was.until {
+    fail error.conflict("the new date has to be later than the booking's last", code: "not_later")
+  }
+
+  booking = Booking { ..was, until }
+  wanted = booking.periods_to_come(@school(school).open_days(), now)
+    .filter(((_, slot)) => slot.date > was.until)
+  absences = Absences(@time_off)
+  var timetable = copy @timetable, busy_dates = List<Date>()
+  for (home, slot) in wanted {
+    if absences.covers(slot) or not timetable.add(booking.lesson(home, slot)) {
+      busy_dates.push(slot.date)
+    }
+  }
+
+  check_busy_dates(busy_dates, wanted.size, skip_clashes)
+  check_limits(timetable, school)
+  @timetable = timetable
+  @bookings[id] = booking
 }
 
 fn Planner.facts(

@@ -1,0 +1,180 @@
+// Scenes in which a school extends a booking.
+import json
+import server/scenarios { Reply, TestClient, kill, start, wait }
+import ./helpers {
+  add_school_at, book, extend, listing, put_in_office, put_travel, sign_up, with_server,
+}
+import ./samples { alternating, at, march, time_off_json, weekly }
+import ./views { LessonView }
+
+with scenarios
+
+// Ann is the teacher. Physics is booked at Alder until the 8th, so it's on the 1st, 3rd and 5th, at
+// 08:00. Art is at Cedar, which ranks second and is 20 minutes away, on the 4th at 09:00.
+type Town { ann: TestClient, alder: Text, cedar: Text, physics: Text, art: Text }
+
+fn Town.new() -> Town {
+  ann = sign_up("ann")
+  alder = add_school_at(ann, "Alder", alternating, "slide", "08")
+  cedar = add_school_at(ann, "Cedar", weekly, "skip", "09")
+  expect put_travel(ann, alder, cedar, 20).status() == 200
+  physics = book(ann, alder, "A", 1, until: 8).text_at("id")
+  art = book(ann, cedar, "thursday", 1, from: 4, until: 4, title: "Art").text_at("id")
+  Town { ann, alder, cedar, physics, art }
+}
+
+fn Town.extend_physics(self, until: Int, skip_clashes: Bool = false) -> Reply {
+  extend(@ann, @alder, @physics, until, skip_clashes)
+}
+
+fn Town.post_extension(self, body: Str) -> Reply {
+  @ann.post("/schools/{@alder}/bookings/{@physics}/extend", body)
+}
+
+// Books Cedar's period 1 on one day, and returns the booking's id.
+fn Town.book_band(self, weekday: Str, day: Int) -> Text {
+  book(@ann, @cedar, weekday, 1, from: day, until: day, title: "Band").text_at("id")
+}
+
+fn Town.close_alder(self, day: Int) {
+  expect @ann.put("/schools/{@alder}/closures/{march(day)}", "").status() == 200
+}
+
+fn Town.lessons(self, school: Str) -> Reply { @ann.get("/schools/{school}/lessons") }
+fn Town.bookings(self, school: Str) -> Reply { @ann.get("/schools/{school}/bookings") }
+
+fn Town.physics_lessons(self) -> List<LessonView> {
+  json.decode<List<LessonView>>(@lessons(@alder).json_at("lessons"))
+}
+
+fn Town.everything(self) -> List<Text> {
+  [@ann.get("/lessons").body, @bookings(@alder).body, @bookings(@cedar).body]
+}
+
+// Expects a request to get 409 with this error, and to change nothing.
+fn Town.refuses(self, code: Str, send: fn() -> Reply) -> Reply {
+  before = @everything()
+  reply = send()
+  expect reply.status() == 409 and reply.text_at("error") == code
+  expect @everything() == before
+  reply
+}
+
+test "an extension adds lessons to the same booking, and outlasts a restart" {
+  with_server(() => {
+    town = Town()
+    Town { alder, physics, .. } = town
+    before = town.physics_lessons()
+    extended = town.post_extension(`{"until":"2027-03-12"}`)
+    expect extended.status() == 200
+    expect extended.body
+      == json.object()
+        .put("id", physics)
+        .put("title", "Physics")
+        .put("cycle_day", "A")
+        .put("period", 1)
+        .put("from", "2027-03-01")
+        .put("until", "2027-03-12")
+        .put("uncovered", List<Text>())
+        .finish()
+
+    if each(false, true) {
+      kill()
+      start([])
+    }
+
+    expect town.bookings(alder).json_at("bookings") == "[{extended.body}]"
+    expect listing(town.lessons(alder)) == "1/1 3/1 5/1 9/1 11/1"
+    expect town.physics_lessons()[..3] == before
+
+    expect town.extend_physics(15).status() == 200
+    expect listing(town.lessons(alder)) == "1/1 3/1 5/1 9/1 11/1 15/1"
+    expect town.physics_lessons()[5].time?.starts == march(15).start_of_day() + 12h
+  })
+}
+
+test "an extension that clashes is refused whole, unless it skips dates, which stay uncovered" {
+  with_server(() => {
+    town = Town()
+    Town { ann, alder, cedar, .. } = town
+    band = town.book_band("thursday", 11)
+    expect town.refuses("clash", () => town.extend_physics(12)).json_at("dates") == `["2027-03-11"]`
+
+    skipped = town.extend_physics(12, skip_clashes: true)
+    expect skipped.status() == 200 and skipped.json_at("uncovered") == `["2027-03-11"]`
+    expect listing(town.lessons(alder)) == "1/1 3/1 5/1 9/1"
+    expect listing(town.lessons(cedar)) == "4/1 11/1"
+
+    expect ann.delete("/schools/{cedar}/bookings/{band}").status() == 200
+    expect town.extend_physics(15).json_at("uncovered") == `["2027-03-11"]`
+    expect listing(town.lessons(alder)) == "1/1 3/1 5/1 9/1 15/1"
+  })
+}
+
+test "an extension that's all in time off is refused, even if it skips clashes" {
+  with_server(() => {
+    (town, skip_clashes) = (Town(), each(false, true))
+    expect town.ann.post("/time-off", time_off_json(9, 9)).status() == 201
+    refused = town.refuses("clash", () => town.extend_physics(10, skip_clashes))
+    expect refused.json_at("dates") == `["2027-03-09"]`
+  })
+}
+
+test "an extension needs a later date and a period, and may run past the term" {
+  with_server(() => {
+    town = Town()
+    Town { ann, alder, cedar, art, .. } = town
+    for until in [8, 5] {
+      _ = town.refuses("not_later", () => town.extend_physics(until))
+    }
+
+    for body in [`{"until":"soon"}`, `{}`] { expect town.post_extension(body).status() == 400 }
+    _ = town.refuses("no_periods", () => extend(ann, cedar, art, 10))
+
+    until = each("2027-04-30", "9999-12-31")
+    expect town.post_extension(json.object().put("until", until).finish()).text_at("until") == until
+    expect listing(town.lessons(alder)) == "1/1 3/1 5/1 9/1 11/1 15/1 17/1 19/1 23/1 25/1"
+  })
+}
+
+test "an extension follows a cycle that has slid" {
+  with_server(() => {
+    town = Town()
+    town.close_alder(10)
+    expect town.extend_physics(12).status() == 200
+    expect listing(town.lessons(town.alder)) == "1/1 3/1 5/1 9/1 12/1"
+  })
+}
+
+test "only the teacher and the school's own secretaries may extend its booking" {
+  with_server(() => {
+    (town, sue, tom, bo) = (Town(), sign_up("sue"), sign_up("tom"), sign_up("bo"))
+    Town { ann, alder, cedar, physics, .. } = town
+    expect put_in_office(ann, alder, "sue").status() == 201
+    expect put_in_office(ann, cedar, "tom").status() == 201
+    for (client, school) in [(tom, alder), (tom, cedar), (bo, alder), (sue, cedar), (ann, cedar)] {
+      for until in [5, 12] {
+        expect extend(client, school, physics, until).status() == 404
+      }
+    }
+
+    expect extend(ann, alder, "unknown", 12).status() == 404
+    expect extend(sue, alder, physics, 12).status() == 200
+  })
+}
+
+test "an extension takes only what's still to come, and a cancelled booking can't have one" {
+  with_server(() => {
+    town = Town()
+    Town { ann, alder, physics, .. } = town
+    wait(at(10, "12:00") - Clock.now())
+    expect town.extend_physics(12).json_at("uncovered") == "[]"
+    expect listing(town.lessons(alder)) == "1/1 3/1 5/1 11/1"
+
+    expect ann.delete("/schools/{alder}/bookings/{physics}").status() == 200
+    expect listing(town.lessons(alder)) == "1/1 3/1 5/1"
+    for until in [19, 12, 5] {
+      _ = town.refuses("cancelled", () => town.extend_physics(until))
+    }
+  })
+}
