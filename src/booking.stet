@@ -5,6 +5,8 @@ import ./calendar { CycleDay }
 import ./lesson { Lesson, Place }
 import ./school { Name, OpenDay }
 
+// `skipped` is the periods that an extension left uncovered, though one of the booking's lessons
+// had slid to them.
 pub data Booking {
   id: Text,
   school: Text,
@@ -14,6 +16,7 @@ pub data Booking {
   from: Date,
   until: Date,
   cancelled_at: Moment? = none,
+  skipped: List<Place> = [],
 }
 
 pub fn Booking.covers(self, slot: Slot) -> Bool {
@@ -39,7 +42,9 @@ pub fn Booking.periods_to_come(self, days: [OpenDay], now: Moment) -> List<(Plac
 }
 
 // A lesson's id ends with the number of its school day in the term, which a closure doesn't change.
-pub fn Booking.lesson(self, home: Place, slot: Slot) -> Lesson {
-  id = "{@id}-{home.turn + 1}"
+// If the booking has `earlier` lessons for that period, a further number tells it from them.
+pub fn Booking.lesson(self, home: Place, slot: Slot, earlier: Int = 0) -> Lesson {
+  var id = "{@id}-{home.turn + 1}"
+  if earlier > 0 { id.add("-{earlier + 1}") }
   Lesson { id, school: @school, booking: @id, home, status: :confirmed(slot) }
 }

@@ -2,7 +2,8 @@
 import json
 import server/scenarios { Reply, TestClient, kill, start, wait }
 import ./helpers {
-  add_school_at, book, extend, listing, put_in_office, put_travel, sign_up, with_server,
+  add_school_at, book, extend, listing, put_in_office, put_priorities, put_travel, replace_lesson,
+  sign_up, with_server,
 }
 import ./samples { alternating, at, march, time_off_json, weekly }
 import ./views { LessonView }
@@ -176,5 +177,95 @@ test "an extension takes only what's still to come, and a cancelled booking can'
     for until in [19, 12, 5] {
       _ = town.refuses("cancelled", () => town.extend_physics(until))
     }
+  })
+}
+
+// Two snow days slide Physics from the 5th to the 9th, out of its dates. Returns that lesson's id.
+fn Town.slide_out(self) -> Text {
+  for day in [4, 5] { @close_alder(day) }
+  expect listing(@lessons(@alder)) == "1/1 3/1 8/1:outside_booking"
+  @physics_lessons()[2].id
+}
+
+test "a lesson that slid out of its booking takes its period back, and isn't doubled" {
+  with_server(() => {
+    town = Town()
+    owed = town.slide_out()
+    until = each(9, 11)
+    expect town.extend_physics(until).json_at("uncovered") == "[]"
+    expect listing(town.lessons(town.alder))
+      == "1/1 3/1 9/1{if until == 11 { " 11/1" } else { "" }}"
+    expect town.physics_lessons()[2].id == owed
+  })
+}
+
+test "an owed lesson whose date is skipped for time off says so, and comes back without it" {
+  with_server(() => {
+    town = Town()
+    Town { ann, alder, .. } = town
+    _ = town.slide_out()
+    entry = ann.post("/time-off", time_off_json(9, 9)).text_at("id")
+    expect town.refuses("clash", () => town.extend_physics(11)).json_at("dates") == `["2027-03-09"]`
+    expect town.extend_physics(11, skip_clashes: true).json_at("uncovered") == `["2027-03-09"]`
+    expect listing(town.lessons(alder)) == "1/1 3/1 8/1:time_off 11/1"
+    expect town.physics_lessons()[2].owed?.gave_way_to == entry
+
+    expect listing(ann.delete("/time-off/{entry}"), "restored") == "9/1"
+    expect town.bookings(alder).json_at("bookings.0.uncovered") == "[]"
+  })
+}
+
+test "an extension displaces nothing for an owed lesson, and the next change goes by rank" {
+  with_server(() => {
+    town = Town()
+    Town { ann, alder, cedar, .. } = town
+    _ = town.slide_out()
+    _ = town.book_band("tuesday", 9)
+    is_alder_first = each(true, false)
+    if not is_alder_first { expect put_priorities(ann, [cedar, alder]).status() == 204 }
+    expect town.refuses("clash", () => town.extend_physics(11)).json_at("dates") == `["2027-03-09"]`
+    expect town.extend_physics(11, skip_clashes: true).json_at("uncovered") == `["2027-03-09"]`
+    expect listing(ann.get("/lessons")) == "1/1 3/1 4/1 8/1:clash 9/1 11/1"
+    expect town.physics_lessons()[2].owed?.gave_way_to
+      == town.lessons(cedar).text_at("lessons.1.id")
+
+    // If Band had the better right, new priorities don't reopen that.
+    expect put_priorities(ann, [alder, cedar]).status() == 204
+    changed = put_travel(ann, alder, cedar, 20)
+    expect (listing(changed, "displaced"), listing(changed, "restored"))
+      == if is_alder_first { ("9/1:clash", "9/1") } else { ("", "") }
+  })
+}
+
+test "a rebooked lesson keeps its replacement, and its period gets a lesson with another id" {
+  with_server(() => {
+    town = Town()
+    Town { ann, alder, .. } = town
+    rebooked = town.slide_out()
+    expect replace_lesson(ann, alder, rebooked, 8, 2).status() == 200
+    expect town.extend_physics(9).json_at("uncovered") == "[]"
+    expect listing(town.lessons(alder)) == "1/1 3/1 8/2* 9/1"
+    expect town.physics_lessons()[2..].map(it => it.id) == [rebooked, "{rebooked}-2"]
+  })
+}
+
+test "a rebooked lesson's period is uncovered if an extension skips it" {
+  with_server(() => {
+    town = Town()
+    Town { ann, alder, .. } = town
+    expect replace_lesson(ann, alder, town.slide_out(), 8, 2).status() == 200
+    _ = town.book_band("tuesday", 9)
+    expect town.extend_physics(11, skip_clashes: true).json_at("uncovered") == `["2027-03-09"]`
+    expect listing(town.lessons(alder)) == "1/1 3/1 8/2* 11/1"
+  })
+}
+
+test "a lesson that's rebooked for its own period doesn't clash with an extension over it" {
+  with_server(() => {
+    town = Town()
+    Town { ann, alder, .. } = town
+    expect replace_lesson(ann, alder, town.slide_out(), 9, 1).status() == 200
+    expect town.extend_physics(9).json_at("uncovered") == "[]"
+    expect listing(town.lessons(alder)) == "1/1 3/1 9/1*"
   })
 }

@@ -38,7 +38,7 @@ pub fn Status.listed_at(self) -> Slot {
 
 // The time of a lesson's own period, and when each of the lessons starts that it lost that time to.
 // No two start together, and their ids would take too much room on a crowded day. There are none if
-// only time off keeps it waiting.
+// only time off keeps it waiting, or lower schools' lessons that an extension left in its way.
 pub data Defeat { wanted: Slot, winners: List<Moment> }
 
 // `home` is the period that the lesson was booked for. `defeat` is kept, even while it has a
@@ -50,6 +50,10 @@ pub data Lesson {
   home: Place,
   status: Status,
   defeat: Defeat? = none,
+}
+
+pub fn Lesson.is_for(self, booking: Str, home: Place) -> Bool {
+  @home == home and @booking == booking
 }
 
 // The period in which it's to be taught.

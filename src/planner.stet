@@ -5,7 +5,7 @@ import server/store
 import ./absences { Absences }
 import ./bells { PeriodNumber, Schedule, Slot }
 import ./booking { Booking }
-import ./lesson { Lesson, Place, Status }
+import ./lesson { Clash, Defeat, Lesson, Place, Reason, Status }
 import ./school { School }
 import ./settle { Facts, SchoolDay, gives_no_past_time, ids, is_on_calendar }
 import ./time_off { Span, TimeOff, is_off }
@@ -230,7 +230,8 @@ pub fn Planner.book(edit self, booking: Booking, skip_clashes: Bool, now: Moment
 }
 
 // Gives a booking a later `until`, and takes its periods on the dates that this adds, as `book`
-// would.
+// would. Some of its lessons may have slid to those periods. One that's owed takes its period back,
+// and one that's rebooked keeps its replacement.
 pub fn Planner.extend(
   edit self,
   school: Str,
@@ -249,21 +250,74 @@ pub fn Planner.extend(
     fail error.conflict("the new date has to be later than the booking's last", code: "not_later")
   }
 
-  booking = Booking { ..was, until }
+  var booking = Booking { ..copy was, until }
   wanted = booking.periods_to_come(@school(school).open_days(), now)
     .filter(((_, slot)) => slot.date > was.until)
   absences = Absences(@time_off)
   var timetable = copy @timetable, busy_dates = List<Date>()
   for (home, slot) in wanted {
-    if absences.covers(slot) or not timetable.add(booking.lesson(home, slot)) {
-      busy_dates.push(slot.date)
+    slid = timetable.lessons.filter(it => it.is_for(id, home))
+    owed = timetable.lessons.find_where(it => it.is_for(id, home) and it.status is :owed(_, _))
+    is_taken = if slid.any(it => it.status is :rebooked(place, _) and place == home) {
+      true
+    } else if absences.covers(slot) {
+      false
+    } else if owed is some(index) {
+      timetable.give_time(index, :confirmed(slot))
+    } else {
+      timetable.add(booking.lesson(home, slot, earlier: slid.size))
     }
+
+    booking.skipped.retain(it => it != home)
+    if not is_taken { busy_dates.push(slot.date) }
+    if not is_taken and not slid.is_empty() { booking.skipped.push(home) }
   }
 
   check_busy_dates(busy_dates, wanted.size, skip_clashes)
   check_limits(timetable, school)
+
+  // Those that are still owed are no longer outside their booking, so they need new reasons.
+  for index in 0..timetable.lessons.size {
+    lesson = timetable.lessons[index]
+    if lesson.booking != id or lesson.status is not :owed(_, _) { continue }
+    (_, slot) = wanted.first_where(((home, _)) => home == lesson.home) else continue
+    (reason, defeat) = @why_busy(school, slot, timetable, absences, now)
+    timetable.set_reason(index, reason, defeat)
+  }
+
   @timetable = timetable
   @bookings[id] = booking
+}
+
+// Says what keeps a school's owed lesson from this time. It only loses a clash to lessons with the
+// better right, so the next change that may move lessons displaces any others.
+fn Planner.why_busy(
+  self,
+  school: Text,
+  wanted: Slot,
+  timetable: Timetable,
+  absences: Absences,
+  now: Moment,
+) -> (Reason, Defeat) {
+  if absences.first_covering(wanted) is some(entry) {
+    return (:time_off(wanted, entry), Defeat { wanted, winners: [] })
+  }
+
+  in_the_way = timetable.lessons.filter(it => {
+    it.status.slot() is some(taken) and timetable.travel.is_clash(school, wanted, it.school, taken)
+  })
+
+  winners = in_the_way.filter(it => {
+    it.status.listed_at().starts <= now or @is_ranked_as_high(it.school, school)
+  })
+
+  other = winners.first() else in_the_way.first() else panic("a free period is taken")
+  defeat = Defeat { wanted, winners: winners.map(it => it.status.listed_at().starts) }
+  (:clash(Clash { wanted, with_lesson: other.id }), defeat)
+}
+
+fn Planner.is_ranked_as_high(self, school: Str, other: Str) -> Bool {
+  @schools.first_where(it => it.id == school or it.id == other)?.id == school
 }
 
 fn Planner.facts(

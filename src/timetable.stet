@@ -1,7 +1,7 @@
 // All of a teacher's lessons. Only this module can change them, and it never lets two clash.
 import server/store
 import ./bells { Slot }
-import ./lesson { Defeat, Lesson, Status }
+import ./lesson { Defeat, Lesson, Reason, Status }
 import ./travel { Travel }
 
 pub const max_lessons = 5_000
@@ -86,4 +86,12 @@ pub fn Timetable.give_time(edit self, index: Int, take status: Status) -> Bool {
 
   @lessons[index].status = status
   true
+}
+
+// Changes why a lesson is owed.
+pub fn Timetable.set_reason(edit self, index: Int, take reason: Reason, take defeat: Defeat) {
+  require 0 <= index < @lessons.size, @lessons[index].status is :owed(_, _)
+
+  lost = @lessons[index].status.listed_at()
+  @lessons[index] = Lesson { ..@lessons[index], status: :owed(reason, lost), defeat }
 }

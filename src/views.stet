@@ -68,7 +68,8 @@ pub fn booking_views(
   bookings.map(booking => {
     Booking { id, title, cycle_day, period, from, until, cancelled_at, .. } = booking
     uncovered = booking.periods_to_come(days, now).filter_map(((place, slot)) => {
-      if homes.has((id, place)) or confirmed.has(place) { none } else { slot.date }
+      has_lesson = homes.has((id, place)) and not booking.skipped.has(place)
+      if has_lesson or confirmed.has(place) { none } else { slot.date }
     })
 
     BookingView { id, title, cycle_day, period, from, until, cancelled_at, uncovered }
