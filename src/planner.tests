@@ -438,6 +438,31 @@ test "a teacher has at most 200 entries of time off" {
   planner.take_off("more", 5)
 }
 
+test "an extension's owed lesson names the lesson in its way that has the better right" {
+  var planner = planner_of("cedar alder elm")
+  planner.ask("alder", "A", 2, 3, 3)
+  planner.close("alder", 2)
+  planner.set_travel("cedar", "elm", 0, early)
+  planner.ask("elm", "thursday", 1, 4, 4)
+  planner.ask("cedar", "thursday", 3, 4, 4)
+  planner.extend("alder", "alder A 2 3", march(8), true, early)
+  shown = views.lesson_views(planner, planner.timetable.lessons.filter(it => it.school == "alder"))
+  expect shown[0].owed?.gave_way_to == "cedar thursday 3 4-4"
+
+  planner.cancel("cedar", "cedar thursday 3 4", early)
+  expect planner.at("alder") == "4/2 8/2" and planner.at("elm") == "4/1:clash"
+}
+
+test "an extension doesn't bring a zone's new rules to the lessons that were saved" {
+  var planner = with_new_rules("America/Chicago", _ => {})
+  planner.time_off = [day_off("off", 8, hours("09:00", "10:00"))]
+  before = copy planner.timetable.lessons
+  planner.extend("cedar", "cedar monday 1 1", march(15), false, early)
+  expect planner.timetable.lessons[..2] == before and planner.at("cedar") == "1/1 8/1 15/1"
+  planner.close("elm", 2)
+  expect planner.at("cedar") == "1/1 8/1:time_off 15/1"
+}
+
 // A school that meets for 20 periods on these weekdays, for the longest term.
 fn all_year_school(id: Str, weekdays: [Weekday] = Weekday.all) -> School {
   bells = List.filled_by(20, hour => {
@@ -478,4 +503,30 @@ test "a school can book ten periods on every weekday of the longest term, and 3,
   for period in 0..10 { expect planner.ask_daily("busy", period, 400) }
   expect planner.ask_daily("busy", 10, 28 * 7) and planner.timetable.lessons.size == 3_000
   expect not planner.ask_daily("busy", 11, 1)
+}
+
+test "an extension may fill the school's 3,000 lessons or the teacher's 5,000, and no more" {
+  var planner = Planner()
+  for id in ["busy", "other"] { planner.add_school(all_year_school(id)) }
+  now = at(1, "00:00")
+  planner.set_travel("busy", "other", 0, now)
+  periods = each(7, 6)
+  for period in 0..periods { expect planner.ask_daily("busy", period, 400) }
+  if periods == 6 {
+    for period in 10..16 { expect planner.ask_daily("other", period, 400) }
+  }
+
+  expect planner.ask_daily("busy", 19, 1)
+  before = copy planner
+  last = march(1).plus_days(199) else panic("a date")
+  too_far = last.plus_days(1) else panic("a date")
+  expect planner.extend("busy", "busy 19 1", too_far, true, now) fails error.Error {
+    status: 409,
+    code: "too_many_lessons",
+    ..,
+  }
+
+  expect planner == before
+  planner.extend("busy", "busy 19 1", last, false, now)
+  expect planner.timetable.lessons.size == if periods == 7 { 3_000 } else { 5_000 }
 }

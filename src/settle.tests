@@ -6,11 +6,12 @@ import random
 import ./bells { Schedule }
 import ./bystanders
 import ./day_change { DayChange }
-import ./planner { Planner }
+import ./planner { Busy, Planner }
 import ./samples {
   alternating, at, described, march, short_wednesdays, six_days, time_off_json, weekly,
 }
 import ./time_off { NewTimeOff, TimeOff }
+import ./views
 
 table Site | cycle: Str  | day_names: Str                             | slides: Bool {
   alder    | alternating | "A B"                                      | true
@@ -35,6 +36,7 @@ table Hours | fields: Str                        | starts: Int | ends: Int {
 
 type Step =
   | book(Site, DayNumber, Bell, is_short: Bool)
+  | extend(u16, DayNumber, skip_clashes: Bool)
   | close(Site, DayNumber)
   | reopen(Site, DayNumber)
   | set_bells(Site, DayNumber, DayKind)
@@ -100,6 +102,8 @@ type Model {
   bookings: Map<Text, (Int, Int, Moment?)> = Map(),
   ids: Set<Text> = Set(),
   decisions: List<Decision> = [],
+  // The owed lessons whose periods an extension has skipped, since the last change.
+  skipped: Set<Text> = Set(),
   leaves: List<Leave> = [],
   leaves_taken: Int = 0,
 }
@@ -236,6 +240,101 @@ fn Model.book(edit self, edit planner: Planner, site: Site, first: Int, period: 
   for (_, turn) in free { @ids.add("{id}-{turn + 1}") }
 }
 
+// Extends the booking that this lesson is in, until the `last` day.
+fn Model.extend(edit self, edit planner: Planner, one: Lesson, last: Int, skip_clashes: Bool) {
+  (id, site, period) = (one.booking, site_of(one), one.home.period)
+  (_, old_last, cancelled) = @bookings[id]
+  before = copy planner
+  lessons = before.timetable.lessons[..]
+  var periods = List<(Int, Slot)>(), busy = List<Date>(), new_ids = List<Text>()
+  for (day, turn) in @open_days(site) {
+    if not old_last < day <= last or site.day_name(turn) != site.day_name(one.home.turn) {
+      continue
+    }
+
+    slot = @bell_times(site, day, period) else continue
+    if slot.starts <= @now { continue }
+    slid = lessons.filter(it => it.booking == id and it.home.turn == turn)
+    periods.push((turn, slot))
+    if slid.any(it => it.status.slot() == slot) { continue }
+    if not @is_free(site, slot, lessons) {
+      busy.push(slot.date)
+    } else if slid.all(it => it.status is :rebooked(_, _)) {
+      new_ids.push("{id}-{turn + 1}{if slid.is_empty() { "" } else { "-{slid.size + 1}" }}")
+    }
+  }
+
+  var refusal = ""
+  until = march(day_of_march(last))
+  planner.extend(site.name, id, until, skip_clashes, @now) catch e {
+    refusal = match e {
+      Busy(it) => "{it.dates}"
+      error.Error(it) => it.code
+    }
+  }
+
+  expect refusal
+    == if cancelled is not none {
+      "cancelled"
+    } else if last <= old_last {
+      "not_later"
+    } else if periods.is_empty() {
+      "no_periods"
+    } else if busy.size == periods.size or (busy.size > 0 and not skip_clashes) {
+      "{busy}"
+    } else {
+      ""
+    }
+
+  if refusal != "" {
+    expect planner == before
+    return
+  }
+
+  @bookings[id].1 = last
+  @ids.extend(new_ids)
+  after = planner.timetable.lessons[..]
+  listed = views.booking_views(planner, site.name, [planner.bookings[id]], @now)[0]
+  expect listed.until == until
+  var were_owed = List<Text>()
+  for (turn, slot) in periods {
+    slid = lessons.filter(it => it.booking == id and it.home.turn == turn)
+    is_taken =
+      after.any(it => it.booking == id and it.home.turn == turn and it.status.slot() == slot)
+    expect is_taken != busy.has(slot.date)
+
+    // A period that another booking has a confirmed lesson for is never listed as uncovered.
+    is_shared = lessons.any(it => it.school == site.name and it.status == :confirmed(slot))
+    expect listed.uncovered.has(slot.date) == not (is_taken or is_shared)
+    were_owed.append(slid.filter(it => it.status is :owed(_, _)).map(it => it.id))
+  }
+
+  expect lessons.all(it => after.has(it) or were_owed.has(it.id))
+  for lesson in after.filter(it => were_owed.has(it.id) and it.status is :owed(_, _)) {
+    @skip(lesson, with_id(lessons, lesson.id), after)
+  }
+}
+
+// An owed lesson that an extension skips has only lost a clash to those with the better right. Its
+// reason names one of them if it can.
+fn Model.skip(edit self, lesson: Lesson, was: Lesson, lessons: [Lesson]) {
+  :owed(reason, lost) = lesson.status else panic("it's owed")
+  wanted = @home(lesson) else panic("it's within its booking")
+  expect lost == was.status.listed_at()
+  @skipped.add(lesson.id)
+  if @leave_at(wanted) is some(id) {
+    expect reason == :time_off(wanted, id)
+    return
+  }
+
+  decisions = @decide(lessons).filter(it => it.loser == lesson.id)
+  :clash(clash) = reason else panic("only a clash keeps it from its period")
+  expect clash.wanted == wanted
+  expect @clashes(site_of(lesson), wanted, with_id(lessons, clash.with_lesson))
+  expect decisions.is_empty() or decisions.any(it => it.winner == clash.with_lesson)
+  @decisions.append(decisions)
+}
+
 fn Model.rebook(self, edit planner: Planner, lesson: Lesson, day: Int, period: Bell) {
   site = site_of(lesson)
   var free = List<Slot>()
@@ -338,6 +437,9 @@ fn Model.take_step(edit self, edit planner: Planner, step: Step) -> Bool {
     :book(site, day, period, is_short) => {
       @book(edit planner, site, day, period, if is_short { day + 3 } else { 19 })
     }
+    :extend(choice, day, skip_clashes) => if not lessons.is_empty() {
+      @extend(edit planner, lessons[Int(choice) % lessons.size], day + 3, skip_clashes)
+    }
     :close(site, day) => {
       @closed.add((site, day))
       @change_day(edit planner, site, day, :close)
@@ -387,7 +489,7 @@ fn Model.take_step(edit self, edit planner: Planner, step: Step) -> Bool {
     :take_off(_, _, _) | :give_back(_) => true
     :cancel(_) => not lessons.is_empty()
     :set_travel(a, b, _) => a != b
-    :book(_, _, _, _) | :rebook(_, _, _) | :put_first(_) | :wait(_) => false
+    :book(_, _, _, _) | :extend(_, _, _) | :rebook(_, _, _) | :put_first(_) | :wait(_) => false
   }
 }
 
@@ -416,8 +518,11 @@ fn Model.check(self, before: [Lesson], lessons: [Lesson]) {
     }
 
     // An owed lesson is only kept from its own period by time off, or by one with a better right.
+    // But an extension displaces nothing.
     if @home(lesson) is some(home) and home.starts > @now and not @is_off(home) {
-      expect lessons.any(other => @beats(other, lesson, home))
+      expect lessons.any(other => {
+        @beats(other, lesson, home) or (@skipped.has(lesson.id) and @clashes(site, home, other))
+      })
     }
 
     // One that has just lost a time that it could have had gave way to time off, or else to a
@@ -501,7 +606,8 @@ fn Step.school(self, lessons: [Lesson]) -> Text? {
   match self {
     :book(site, _, _, _) | :close(site, _) | :reopen(site, _) | :set_bells(site, _, _) => site.name
     :rebook(choice, _, _) if not owed.is_empty() => owed[Int(choice) % owed.size].school
-    :cancel(choice) if not lessons.is_empty() => lessons[Int(choice) % lessons.size].school
+    :cancel(choice) | :extend(choice, _, _) if not lessons.is_empty() =>
+      lessons[Int(choice) % lessons.size].school
     else => none
   }
 }
@@ -510,6 +616,7 @@ fn Model.step_and_check(edit self, edit planner: Planner, step: Step) {
   if step is :remove(site, true) { @cancel_bookings(edit planner, site) }
   earlier = copy planner
   is_change = @take_step(edit planner, step)
+  if is_change { @skipped = Set() }
   (before, lessons) = (earlier.timetable.lessons[..], planner.timetable.lessons[..])
 
   // Whatever a secretary may do passes the checks on its save.
@@ -524,7 +631,7 @@ fn Model.step_and_check(edit self, edit planner: Planner, step: Step) {
   if is_change {
     @check_reasons(before, lessons)
     @decisions = @decide(lessons)
-  } else {
+  } else if step is not :extend(_, _, _) {
     expect before.all(
       it => lessons.has(it) or (step is :rebook(_, _, _) and it.status is :owed(_, _))
     )
@@ -615,6 +722,24 @@ test "a crowded week with time off keeps the rules" (seed: u64) {
   _ = run(with_time_off(crowded_steps(seed), seed))
 }
 
+// Extends bookings between the steps.
+fn with_extensions(steps: [Step], seed: u64) -> List<Step> {
+  var rng = random.new(seed ^ 1), mixed = List<Step>()
+  for step in steps {
+    mixed.push(step)
+    if rng.below(2) == 0 {
+      mixed.push(:extend(u16(rng.below(1_000)), rng.below(10), rng.below(4) > 0))
+    }
+  }
+
+  mixed
+}
+
+test "a crowded week with extensions keeps the rules" (seed: u64) {
+  set_time_limit(5m)
+  _ = run(with_extensions(with_time_off(crowded_steps(seed), seed), seed))
+}
+
 test "a storm leaves the same lessons confirmed, in whatever order the schools close" (seed: u64) {
   set_time_limit(5m)
   expect_same_storms(crowded_steps(seed), seed)
@@ -623,6 +748,11 @@ test "a storm leaves the same lessons confirmed, in whatever order the schools c
 test "the order of a storm doesn't matter with time off either" (seed: u64) {
   set_time_limit(5m)
   expect_same_storms(with_time_off(crowded_steps(seed), seed), seed)
+}
+
+test "the order of a storm doesn't matter after extensions" (seed: u64) {
+  set_time_limit(5m)
+  expect_same_storms(with_extensions(crowded_steps(seed), seed), seed)
 }
 
 fn expect_same_storms(steps: [Step], seed: u64) {
@@ -733,4 +863,46 @@ test "a school can be removed 12 hours after its last lesson, so no journey from
   (planner, _) = run(steps)
   expect (planner.schools.last()?.id == "aspen") == (tens == 95)
   expect with_id(planner.timetable.lessons, "booking 3-4").status is :owed(_, _)
+}
+
+// Generated steps seldom extend a booking twice over a lesson that has slid out of it. Each round's
+// closures slide Alder's lesson on the third day to the day where it `lands`.
+test "a booking that's extended twice over its own lessons keeps the rules" {
+  set_time_limit(5m)
+  var (planner, model) = run([
+    :remove(:birch, true),
+    :remove(:cedar, true),
+    :put_first(each(Site.alder, Site.cedar)),
+    :book(:alder, 0, 3, true),
+  ])
+
+  rounds: List<(List<DayNumber>, DayNumber)> = [([0, 1], 4), ([4, 5, 6, 7], 8)]
+  for (closed, lands) in rounds {
+    busy: List<Step> = match each(0..3) {
+      0 => []
+      1 => [:take_off(lands, :all_day, false)]
+      else => [
+        :set_travel(:alder, :cedar, 20),
+        :set_travel(:aspen, :cedar, 20),
+        :book(:cedar, lands, 3, true),
+      ]
+    }
+
+    for step in closed.map(day => Step.close(:alder, day)) + busy {
+      model.step_and_check(edit planner, step)
+    }
+
+    owed = planner.timetable.lessons.filter(it => it.status is :owed(_, _))
+    slid = owed.find_where(it => it.booking == "booking 6" and it.home.turn == 2)
+    if slid is some(choice) and each(false, true) {
+      (later, period) = each((0, 2), (0, 3), (1, 3))
+      model.step_and_check(edit planner, :rebook(u8(choice), lands + later, period))
+    }
+
+    choice = planner.timetable.lessons.find_where(it => it.booking == "booking 6")
+      else panic("it has lessons")
+    model.step_and_check(edit planner, :extend(u16(choice), lands - 1, true))
+  }
+
+  for day in 0..8 { model.step_and_check(edit planner, :reopen(:alder, day)) }
 }
