@@ -1,5 +1,6 @@
 // Scenes in which a school extends a booking.
 import json
+import tasks
 import server/scenarios { Reply, TestClient, kill, start, wait }
 import ./helpers {
   add_school_at, book, extend, listing, put_in_office, put_priorities, put_travel, replace_lesson,
@@ -177,6 +178,41 @@ test "an extension takes only what's still to come, and a cancelled booking can'
     for until in [19, 12, 5] {
       _ = town.refuses("cancelled", () => town.extend_physics(until))
     }
+  })
+}
+
+test "when two extensions and another school's booking race, the time goes to just one" {
+  with_server(() => {
+    (town, sue) = (Town(), sign_up("sue"))
+    Town { ann, alder, cedar, physics, .. } = town
+    expect put_in_office(ann, alder, "sue").status() == 201
+    statuses = simulate(only: [], () => {
+      tasks.map_index(3, i => match i {
+        0 => extend(ann, alder, physics, 12).status()
+        1 => extend(sue, alder, physics, 12).status()
+        else => book(ann, cedar, "thursday", 1, from: 11, until: 11).status()
+      })
+    })
+
+    expect (statuses.sorted()[..], listing(town.lessons(alder)), listing(town.lessons(cedar))) is (
+      [200, 409, 409],
+      "1/1 3/1 5/1 9/1 11/1",
+      "4/1",
+    ) | ([201, 409, 409], "1/1 3/1 5/1", "4/1 11/1")
+  })
+}
+
+test "whatever fails, an extension is saved whole or not at all, and once" {
+  with_server(() => {
+    town = Town()
+    reply = simulate(() => town.extend_physics(12))
+    is_saved = town.bookings(town.alder).text_at("bookings.0.until") == "2027-03-12"
+    if reply.end is :status(200) { expect is_saved }
+    extended = "1/1 3/1 5/1 9/1 11/1"
+    expect listing(town.lessons(town.alder)) == if is_saved { extended } else { "1/1 3/1 5/1" }
+
+    expect town.extend_physics(12).status() == if is_saved { 409 } else { 200 }
+    expect listing(town.lessons(town.alder)) == extended
   })
 }
 

@@ -2,8 +2,8 @@
 import server/scenarios { Reply, TestClient }
 import server/two_worlds
 import ./helpers {
-  add_school, book, listing, put_in_office, put_priorities, put_travel, replace_lesson, sign_up,
-  with_server,
+  add_school, book, extend, listing, put_in_office, put_priorities, put_travel, replace_lesson,
+  sign_up, with_server,
 }
 import ./samples { alternating, hours, six_days, time_off_json, weekly }
 
@@ -46,11 +46,14 @@ fn Town.busy_with_time_off(self) -> Reply {
   @ann.post("/time-off", time_off_json(4, 4, hours("07:40", "09:10") + `,"note":"Dentist"`))
 }
 
-// Sue meets the busy time in a refused booking, in a clash, in the offers and in a refused
-// replacement.
+// Sue meets the busy time in a refused booking or extension, in a clash, in the offers and in a
+// refused replacement.
 fn Town.meet_busy_time(self) {
   Town { sue, alder, .. } = self
   expect book(sue, alder, "B", 1, until: 4).text_at("dates.0") == "2027-03-04"
+  short = book(sue, alder, "B", 1, until: 2).text_at("id")
+  expect extend(sue, alder, short, 4).text_at("dates.0") == "2027-03-04"
+  expect sue.delete("/schools/{alder}/bookings/{short}").status() == 200
   expect book(sue, alder, "A", 1, until: 4).status() == 201
   closed = sue.put("/schools/{alder}/closures/2027-03-02", "")
   expect listing(closed, "displaced") == "3/1:clash"
@@ -93,8 +96,9 @@ test "a secretary can't tell that another school has closed, if the teacher is a
     // One lesson slides out of its dates, and another slides onto the time that it lost. The two
     // then tie in a list.
     expect book(sue, alder, "A", 1, from: 3, until: 3).status() == 201
-    expect book(sue, alder, "B", 1, until: 3).status() == 201
+    other = book(sue, alder, "B", 1, until: 3).text_at("id")
     expect sue.put("/schools/{alder}/closures/2027-03-02", "").status() == 200
     _ = worlds.secretly(ann, [sue], () => ann.put("/schools/{cedar}/closures/2027-03-09", ""))
+    expect extend(sue, alder, other, 9).status() == 200
   })
 }

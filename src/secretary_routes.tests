@@ -111,6 +111,7 @@ const office_work: List<(Text, Text, Text)> = [
     "bookings",
     `{"title":"Art","cycle_day":"A","period":1,"from":"2027-03-01","until":"2027-03-03"}`,
   ),
+  ("POST", "bookings/BOOKING/extend", `{"until":"2027-03-05"}`),
   ("PUT", "bells/2027-03-01", `{"bells":[{"period":2,"starts":"09:00","ends":"09:50"}]}`),
   ("POST", "lessons/BOOKING-1/rebook", `{"date":"2027-03-01","period":2}`),
   ("DELETE", "bells/2027-03-01", ""),

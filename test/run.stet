@@ -52,7 +52,7 @@ fn add_school(api: web.Client, number: Int) -> Text {
   api.post_json<Made>("/schools", body).id
 }
 
-fn book(api: web.Client, school: Str, cycle_day: Str, period: Int, last_day: Int) {
+fn book(api: web.Client, school: Str, cycle_day: Str, period: Int, last_day: Int) -> Text {
   body = json.object()
     .put("title", "x".repeat(200))
     .put("cycle_day", cycle_day)
@@ -60,7 +60,12 @@ fn book(api: web.Client, school: Str, cycle_day: Str, period: Int, last_day: Int
     .put("from", term_day(0))
     .put("until", term_day(last_day))
 
-  _ = api.post_json<Made>("/schools/{school}/bookings", body.finish())
+  api.post_json<Made>("/schools/{school}/bookings", body.finish()).id
+}
+
+fn extend(api: web.Client, school: Str, booking: Str, last_day: Int) {
+  body = json.object().put("until", term_day(last_day)).finish()
+  _ = api.post_json<Made>("/schools/{school}/bookings/{booking}/extend", body)
 }
 
 fn change(api: web.Client, method: Str, school: Str, day: Int) -> Report {
@@ -114,10 +119,12 @@ fn main() {
   (first, second) = (schools[0], schools[1])
   trip = json.object().put("from", first).put("to", second).put("minutes", 30).finish()
   _ = api.request("/travel", web.Request { method: "PUT", body: :json(trip) })
-  for period in 0..13 { book(api, first, "A", period, 399) }
-  for period in 0..12 { book(api, second, "B", period, 399) }
-  book(api, first, "A", 19, 0) catch error.Error(e) {
+  for period in 0..13 { _ = book(api, first, "A", period, 399) }
+  for period in 0..11 { _ = book(api, second, "B", period, 399) }
+  extend(api, second, book(api, second, "B", 11, 1), 399)
+  _ = book(api, first, "A", 19, 0) catch error.Error(e) {
     check(e.code == "409", "a 5,001st lesson gets 409")
+    ""
   }
 
   check(api.get_json<Lessons>("/lessons").lessons.size == 5_000, "there are 5,000 lessons")
