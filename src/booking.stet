@@ -31,6 +31,31 @@ pub spec fn Booking.asks_for(self, lesson: Lesson, now: Moment) -> Bool {
     and @from <= slot.date <= @until
 }
 
+// Whether an extension to `until` may leave a lesson like this, which was `before` unless it's new.
+// It only changes the booking's own owed lessons, and only gives times on the dates that it adds.
+pub spec fn Booking.allows_extension(
+  self,
+  until: Date,
+  before: Lesson?,
+  lesson: Lesson,
+  now: Moment,
+) -> Bool {
+  is_added = (lesson.booking, lesson.school, lesson.home.period) == (@id, @school, @period)
+    and lesson.status is :confirmed(slot)
+    and slot.starts > now
+    and @until < slot.date <= until
+  was = before else return is_added
+  :owed(_, lost) = was.status else return lesson == was
+  if was.booking != @id { return lesson == was }
+  lesson == Lesson { ..was, status: lesson.status, defeat: lesson.defeat }
+    and (is_added or (lesson.status is :owed(_, still_lost) and still_lost == lost))
+}
+
+// Whether the lesson is this booking's, and was booked for that period.
+pub fn Booking.has_at(self, home: Place, lesson: Lesson) -> Bool {
+  lesson.home == home and lesson.booking == @id and lesson.school == @school
+}
+
 // Returns the periods that the booking asks for, among its school's days, which haven't started.
 pub fn Booking.periods_to_come(self, days: [OpenDay], now: Moment) -> List<(Place, Slot)> {
   days.filter_map(day => {

@@ -52,10 +52,6 @@ pub data Lesson {
   defeat: Defeat? = none,
 }
 
-pub fn Lesson.is_for(self, booking: Str, home: Place) -> Bool {
-  @home == home and @booking == booking
-}
-
 // The period in which it's to be taught.
 pub fn Lesson.place(self) -> Place {
   if @status is :rebooked(replacement, _) { replacement } else { @home }

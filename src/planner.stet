@@ -240,6 +240,30 @@ pub fn Planner.extend(
   skip_clashes: Bool,
   now: Moment,
 ) {
+  claim if fails { identical(self, old self) }
+  claim identical(@schools, old @schools) and has_same_other_bookings(self, old self, id)
+  claim if succeeds {
+    (old @bookings).get(id) is some(before)
+      and @bookings.get(id) is some(after)
+      and before.school == school
+      and before.cancelled_at is none
+      and before.until < until
+      and after == Booking { ..before, until, skipped: after.skipped }
+  }
+
+  // It books nothing outside the dates that it adds, and takes no lesson's time away.
+  claim (old @timetable).lessons.size <= @timetable.lessons.size
+  claim if (old @bookings).get(id) is some(before) {
+    every i, lesson in @timetable.lessons {
+      before.allows_extension(until, (old @timetable).lessons.get(i), lesson, now)
+    }
+  }
+
+  claim if succeeds {
+    @timetable.lessons.size <= 5_000
+      and @timetable.lessons.count(it => it.school == school) <= 3_000
+  }
+
   was = @bookings.get(id) else fail error.not_found()
   if was.school != school { fail error.not_found() }
   if was.cancelled_at is not none {
@@ -256,8 +280,8 @@ pub fn Planner.extend(
   absences = Absences(@time_off)
   var timetable = copy @timetable, busy_dates = List<Date>()
   for (home, slot) in wanted {
-    slid = timetable.lessons.filter(it => it.is_for(id, home))
-    owed = timetable.lessons.find_where(it => it.is_for(id, home) and it.status is :owed(_, _))
+    slid = timetable.lessons.filter(it => booking.has_at(home, it))
+    owed = timetable.lessons.find_where(it => booking.has_at(home, it) and it.status is :owed(_, _))
     is_taken = if slid.any(it => it.status is :rebooked(place, _) and place == home) {
       true
     } else if absences.covers(slot) {
@@ -279,7 +303,7 @@ pub fn Planner.extend(
   // Those that are still owed are no longer outside their booking, so they need new reasons.
   for index in 0..timetable.lessons.size {
     lesson = timetable.lessons[index]
-    if lesson.booking != id or lesson.status is not :owed(_, _) { continue }
+    if lesson.booking != booking.id or lesson.status is not :owed(_, _) { continue }
     (_, slot) = wanted.first_where(((home, _)) => home == lesson.home) else continue
     (reason, defeat) = @why_busy(school, slot, timetable, absences, now)
     timetable.set_reason(index, reason, defeat)
