@@ -22,7 +22,7 @@
 The exceptions to rule 4:
 - Time off outranks every school. A lesson that it keeps from a period displaces nobody from it.
 - A lesson that has started wins any clash. So does one of the same school that already has the time.
-- A new booking, an extension or a replacement displaces nothing when it's made.
+- A new booking, an extension or a replacement displaces nothing when it's made. So if an extension skips an owed lesson's period, whatever is in the way has the better right until the next change that may move lessons.
 - A rebooked lesson keeps its replacement while it can, and doesn't go back to one that it has lost, even if that time is free again. It has to be rebooked.
 - An owed lesson of a cancelled booking doesn't go back to its period.
 - Changing the priorities reopens nothing. A clash stays as it was decided while both lessons' periods keep their times and still clash. It's decided against every lesson that was in the way with the better right, and not only the one in `gave_way_to`. It outlasts a replacement, and time off that covers only its loser. It ends if a third lesson or time off displaces its winner. The loser may then take the period, even from that third lesson.

@@ -64,6 +64,8 @@ Teachers and secretaries are all members. They use `POST /join` and `POST /login
 
 ‡ Some changes have to be confirmed by adding `?backdated=true`, and otherwise get 409 and change nothing. The error is `past_day` for a school's past date, and `lesson_started` if the change would alter the time of a lesson that has started, or make one owed.
 
+An extension adds the dates after the booking's old `until`, up to and including the new one, and replies with the booking as it's listed. It displaces nothing, and is refused as a new booking is, with `clash`, `no_periods` or `too_many_lessons`. It also gets 409 `cancelled` for a cancelled booking, and otherwise `not_later` unless the date is later. Earlier dates that were `uncovered` stay so. An owed lesson of that booking which has slid to an added date takes its period back, and NOTES.md has the other cases.
+
 If new bells keep the start of a lesson that's under way, and end it sooner, it takes the new end, even if that has just passed. It's listed as `moved`, so it needs confirming, and the time that this frees goes to owed lessons. Bells never make a started lesson longer, even when shorter ones are taken back, and never change the end alone of one that has ended.
 
 An entry of time off needs a `time_zone`, and `from` and `until`, which span 1 to 400 dates. It may have `weekdays` (all seven if left out), the clock times `starts` and `ends` (the day's first and last midnight if left out), and a `note` of up to 200 bytes. So `{"time_zone": "America/New_York", "from": "2038-03-01", "until": "2038-03-26", "weekdays": ["friday"], "starts": "12:00"}` keeps Friday afternoons free. Entries may overlap.
@@ -88,7 +90,8 @@ A teacher may have 50 schools, 5,000 lessons and 200 entries of time off. A scho
 - No change gives a lesson a new time that has passed, except that new bells for its own school and date may end it sooner while it's under way. So a started lesson that keeps its start never ends later (10). After new bells, no lesson that day which is still to end runs on past its period. Every change keeps each lesson that has a time on the date where its school's cycle puts its period, which is a day when the school is open (5).
 - After the same changes as for rule 4, an owed lesson still has the time that it lost. If its own period is still to come, its reason gives that period's time, and the first entry of time off that covers it, or else a lesson that's in the way with the better right. It's only given the reason `closed` or `past_term` for its own period if no open day has that cycle day. NOTES.md has the exceptions (8).
 - While the time zones' rules stay the same, no change puts a lesson in time off or leaves one there, and no period in time off is offered (11). Adding or removing an entry changes just that entry, and no school or booking. No other change touches the entries.
-- A booking adds only confirmed lessons of its own, within its dates and still to come, and changes no other lesson. It leaves its school with no more than 3,000, and no other change makes the timetable longer. New priorities change no lesson. Only an owed lesson can be rebooked, for a time still to come, and no other lesson changes when it is.
+- A booking adds only confirmed lessons of its own, within its dates and still to come, and changes no other lesson. It leaves its school with no more than 3,000, and only a booking or an extension makes the timetable longer. New priorities change no lesson. Only an owed lesson can be rebooked, for a time still to come, and no other lesson changes when it is.
+- An extension only gives times that are still to come, on the dates that it adds, to new or owed lessons of its own booking (12). It changes no other booking or its lessons, and no lesson that has a time. It's only accepted for a later date, and a booking of that school's that isn't cancelled, which keeps its id, title, cycle day, period and `from`. It keeps to the limits on lessons, and a refused one changes nothing (13).
 - The function that lists lessons for a secretary shows none of another school's, nor what theirs gave way to, nor the reason `time_off`. No route can store a planner under one teacher and mark it as another's (6).
 
 These proofs stop at the planner's methods, so it's only tested that a route passes them the right school, date and time, and reports the answer truly. They take the code's word for the real times of a period or of time off, and for whether the day's bells and the booking's dates allow it. They also take it that schools' ids differ, as lessons' do, and say nothing of a call that panics, as one would if a lesson's school or booking were missing.
@@ -110,6 +113,7 @@ These proofs stop at the planner's methods, so it's only tested that a route pas
 - That a lesson which has started keeps its time through the other changes and through new rules for its zone, which of one school's lessons wins a clash, and that new priorities reopen no clash.
 - That the order of a storm's closures doesn't matter (7).
 - That a booking's lessons are on the cycle day that it names, that it takes every free period that it asks for, and that cancelling it withdraws them.
+- That an extension is accepted when it should be, takes every free period of its cycle day on the added dates, and lists the rest as `uncovered`. So too that it doesn't double a lesson that has slid to those dates, and that one which it leaves owed has the right reason.
 - That a valid replacement or order of priority is accepted, that a replacement is on the date and in the period that were asked for, and that the offers are the earliest free periods.
 - That each route admits only the right people, and that a secretary learns when the teacher is busy, but not where or why (6). NOTES.md lists what else one can work out. A repeated request shows nothing to one whose appointment has ended.
 - That saved changes survive crashes and races.
