@@ -305,7 +305,7 @@ pub fn Planner.extend(
     lesson = timetable.lessons[index]
     if lesson.booking != booking.id or lesson.status is not :owed(_, _) { continue }
     (_, slot) = wanted.first_where(((home, _)) => home == lesson.home) else continue
-    (reason, defeat) = @why_busy(school, slot, timetable, absences, now)
+    (reason, defeat) = @why_busy(lesson, slot, timetable, absences, now)
     timetable.set_reason(index, reason, defeat)
   }
 
@@ -313,11 +313,11 @@ pub fn Planner.extend(
   @bookings[id] = booking
 }
 
-// Says what keeps a school's owed lesson from this time. It only loses a clash to lessons with the
-// better right, so the next change that may move lessons displaces any others.
+// Says what keeps an owed lesson from its own period, which is `wanted`. It only loses a clash to
+// lessons with the better right, so the next change that may move lessons displaces any others.
 fn Planner.why_busy(
   self,
-  school: Text,
+  lesson: Lesson,
   wanted: Slot,
   timetable: Timetable,
   absences: Absences,
@@ -327,8 +327,12 @@ fn Planner.why_busy(
     return (:time_off(wanted, entry), Defeat { wanted, winners: [] })
   }
 
+  // One that has the period itself may still be at the time that its zone's old rules gave it.
+  Lesson { school, home, .. } = lesson
   in_the_way = timetable.lessons.filter(it => {
-    it.status.slot() is some(taken) and timetable.travel.is_clash(school, wanted, it.school, taken)
+    taken = it.status.slot() else return false
+    timetable.travel.is_clash(school, wanted, it.school, taken)
+      or (it.school == school and it.place() == home)
   })
 
   winners = in_the_way.filter(it => {

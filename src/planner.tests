@@ -463,6 +463,26 @@ test "an extension doesn't bring a zone's new rules to the lessons that were sav
   expect planner.at("cedar") == "1/1 8/1:time_off 15/1"
 }
 
+test "a replacement keeps its period from an extension, though a zone's new rules have moved that" {
+  // Two lessons of one booking slide to period 1 on the 5th. One is rebooked for it, and one is
+  // owed.
+  var planner = planner_of("alder")
+  id = "alder A 1 3"
+  planner.ask("alder", "A", 1, 3, 3)
+  planner.close("alder", 2)
+  planner.rebook_first("alder", 9, 2)
+  planner.extend("alder", id, march(4), false, early)
+  planner.close("alder", 4)
+  _ = planner.rebook("alder", "{id}-3-2", march(5), 1, early)
+  planner.set_bells("alder", march(10), json.decode<Schedule>("[]"), early)
+
+  moved = Description { ..described(alternating, "slide"), time_zone: "America/Chicago" }
+  planner.schools[0] = School("alder", moved)
+  for day in [2, 4] { planner.schools[0].set_closed(march(day), true) }
+  planner.extend("alder", id, march(5), false, early)
+  expect planner.at("alder") == "5/1* 10/1:clash"
+}
+
 // A school that meets for 20 periods on these weekdays, for the longest term.
 fn all_year_school(id: Str, weekdays: [Weekday] = Weekday.all) -> School {
   bells = List.filled_by(20, hour => {
