@@ -83,18 +83,23 @@ A teacher may have 50 schools, 5,000 lessons and 200 entries of time off. A scho
 ## What's proved, and what isn't
 
 **Proved** of a teacher's planner, for any schools, lessons and time. The numbers are those of the rules in NOTES.md.
-- No two confirmed or rebooked lessons overlap, and those at different schools are at least the stored travel time apart, unless both had started when that time was set (1). Setting a travel time stores it for both directions and changes no other. Removing a school forgets only its own, and no other change touches them. Neither a cancellation nor a school's removal deletes a lesson that has started, until there's been time for any journey from it.
-- A closure or a reopening is accepted for any school day, and changes just that date at that school. Each later cycle day moves by one if the school slides, and none moves if it skips. New bells are stored for just that date and school (2).
-- A closure, a change of bells, a new travel time or a change of time off neither loses nor doubles a lesson, and each lesson has one time or is owed. Cancelling a booking or removing a school never drops an owed lesson, and no other change drops any (3).
-- After a change marked †, or a school's removal, a lesson whose own period is still to come, and within its booking, is only owed if it's in time off, or another is in its way with the better right. That one has started, or its school is the same or ranked higher, or it starts when one did that won this clash before. A replacement that's still to come is only lost in the same ways (4). This leaves out a lesson that had started, and whose period new rules for its zone have put later that day. Deciding the clashes always ends, and never picks two winners that clash.
-- No change gives a lesson a new time that has passed, except that new bells for its own school and date may end it sooner while it's under way. So a started lesson that keeps its start never ends later (10). After new bells, no lesson that day which is still to end runs on past its period. Every change keeps each lesson that has a time on the date where its school's cycle puts its period, which is a day when the school is open (5).
-- After the same changes as for rule 4, an owed lesson still has the time that it lost. If its own period is still to come, its reason gives that period's time, and the first entry of time off that covers it, or else a lesson that's in the way with the better right. It's only given the reason `closed` or `past_term` for its own period if no open day has that cycle day. NOTES.md has the exceptions (8).
-- While the time zones' rules stay the same, no change puts a lesson in time off or leaves one there, and no period in time off is offered (11). Adding or removing an entry changes just that entry, and no school or booking. No other change touches the entries.
-- A booking adds only confirmed lessons of its own, within its dates and still to come, and changes no other lesson. It leaves its school with no more than 3,000, and only a booking or an extension makes the timetable longer. New priorities change no lesson. Only an owed lesson can be rebooked, for a time still to come, and no other lesson changes when it is.
-- An extension only gives times that are still to come, on the dates that it adds, to new or owed lessons of its own booking (12). It changes no other booking or its lessons, and no lesson that has a time. It's only accepted for a later date, and a booking of that school's that isn't cancelled, which keeps its id, title, cycle day, period and `from`. It keeps to the limits on lessons, and a refused one changes nothing (13).
-- The function that lists lessons for a secretary shows none of another school's, nor what theirs gave way to, nor the reason `time_off`. No route can store a planner under one teacher and mark it as another's (6).
+- **Travel (1).** No two confirmed or rebooked lessons overlap. Those at different schools are at least the travel time apart, unless both had started when that time was set. Setting a travel time stores it for both directions and changes no other. Removing a school forgets only its own, and no other change touches them. A lesson that has started isn't deleted until there's been time for any journey from it.
+- **Closures (2).** Any school day can be closed or reopened, though that may need confirming. It changes only that school's calendar. Each later cycle day moves by one if the school slides, and none moves if it skips. New bells are stored for just that date and school.
+- **No lesson is lost (3).** Each has one time or is owed. A closure, a change of bells, a new travel time or a change of time off neither loses nor doubles one. Only cancelling a booking or removing a school drops lessons, and never an owed one.
+- **Priorities (4).** After a change marked †, or a school's removal, take any lesson whose own period is still to come and within its booking. It's only owed if that period is in time off, or a lesson with the better right is in the way. The better right belongs to a lesson that has started, one at the same or a higher school, or one that starts when an earlier winner of this clash did. A replacement is only lost in the same ways, as long as the school still has that period and it's still to come. Deciding the clashes always ends.
+- **No past times or closed days (5, 10).** No change gives a lesson a new time that has passed, except that new bells for its own school and date may end it sooner while it's under way. So a started lesson that keeps its start never ends later. After new bells, each of that day's lessons has ended or fits within its period. A lesson that has a time is always on the date where its school's cycle puts it, and the school is open then.
+- **Reasons (8).** After the same changes as for priorities, an owed lesson still shows the time that it lost. If its own period is still to come and within its booking, the reason gives that period's time. It names the first entry of time off that covers it, or else a lesson in the way with the better right. The reason is only `closed` or `past_term` if the lesson's day was skipped or slid off the term. Nothing is proved of the reason once the period has started or the booking is cancelled, or on a lesson that has just lost a replacement.
+- **Time off (11).** While the time zones' rules stay the same, no change puts a lesson in time off or leaves one there, and no period in time off is offered. Adding or removing an entry changes no other entry, school or booking. No other change touches the entries.
+- **Bookings.** A booking adds only confirmed lessons of its own, within its dates and still to come, and changes no other lesson. It leaves its school with no more than 3,000. Only a booking or an extension adds to the number of lessons. New priorities change no lesson. Only an owed lesson can be rebooked, for a time still to come, and no other lesson changes when it is.
+- **Extensions (12, 13).** An extension gives times only to its own booking's new or owed lessons. Those times are on the dates that it adds, and still to come. It's only accepted for a later date, and for a booking of that school's that isn't cancelled. The booking keeps its id, title, cycle day, period and `from`. It keeps to the limits on lessons, and a refused one changes nothing. It changes no other booking or its lessons, and no lesson that has a time. **But if it skips a date that one of its owed lessons wants, the next change may take that date from a lower school.**
+- **Privacy (6).** The function that lists lessons for a secretary shows none of another school's, nor what theirs gave way to, nor the reason `time_off`. No route can store a planner under one teacher and mark it as another's.
 
-These proofs stop at the planner's methods, so it's only tested that a route passes them the right school, date and time, and reports the answer truly. They take the code's word for the real times of a period or of time off, and for whether the day's bells and the booking's dates allow it. They also take it that schools' ids differ, as lessons' do, and say nothing of a call that panics, as one would if a lesson's school or booking were missing.
+Where these proofs stop:
+- It's only tested that a route passes the planner the right school, date and time, reports the answer truly, and lists a secretary's lessons through that function.
+- They take the code's word for the real times of a period or of time off, and for whether a period is in the day's bells and the booking's dates.
+- They assume that no two schools have the same id, nor any two lessons.
+- Priorities and reasons leave out a lesson that had started, if new rules for its zone have put its period later that day.
+- They say nothing of a call that panics, as one would if a lesson's school or booking were missing.
 
 **Checked on every call:** a closure, a reopening, a change of bells or new time off that isn't confirmed leaves each lesson that has started as it was (9). It's proved that the check is enough for that, that a refusal changes nothing, that no route goes round it, and that a confirmed change is accepted for any school day, or for any entry of time off up to the 200th.
 
@@ -105,15 +110,17 @@ These proofs stop at the planner's methods, so it's only tested that a route pas
 - Only a teacher appoints their secretaries.
 
 **Only tested:**
-- That a school's term and bells give the right cycle days and real times, and that the reasons `no_such_period`, `outside_booking` and `too_late` are true.
+- That a school's term and bells give the right cycle days and real times, that a lesson has its period's hours, and that the reasons `no_such_period`, `outside_booking` and `too_late` are true.
 - That an entry of time off covers the right real times, and that one which makes no sense is refused.
 - That a lesson in time off displaces nobody, that a clash ends when time off displaces its winner but outlasts time off that covers only its loser, and that the reason is right on a replacement or a started lesson that time off displaces.
 - That a school's change needs confirming for a past date, and that otherwise a change needs it only for a lesson that has started, and that a route takes only `?backdated=true` as confirming it.
 - That a shortened lesson ends just when the new bells say, and no sooner, and that a school's different periods don't clash on a day when the clocks stay the same.
-- That a lesson which has started keeps its time through the other changes and through new rules for its zone, which of one school's lessons wins a clash, and that new priorities reopen no clash.
+- That a lesson which has started keeps its time through the other changes, and through new rules for its zone.
+- That new priorities reopen no clash, and which of one school's lessons wins a clash. REVIEWS.md has a case where the wrong one does.
 - That the order of a storm's closures doesn't matter (7).
 - That a booking's lessons are on the cycle day that it names, that it takes every free period that it asks for, and that cancelling it withdraws them.
-- That an extension is accepted when it should be, takes every free period of its cycle day on the added dates, and lists the rest as `uncovered`. So too that it doesn't double a lesson that has slid to those dates, and that one which it leaves owed has the right reason.
+- That an extension is accepted when it should be, and takes every free period of its cycle day on the added dates. So too that an owed lesson which has slid to those dates isn't doubled. If that lesson stays owed, its reason is only tested, and so is the record of who won that clash, on which the proof of priorities relies.
+- Which dates are listed as `uncovered`. REVIEWS.md has a case where one is listed wrongly.
 - That a valid replacement or order of priority is accepted, that a replacement is on the date and in the period that were asked for, and that the offers are the earliest free periods.
 - That each route admits only the right people, and that a secretary learns when the teacher is busy, but not where or why (6). NOTES.md lists what else one can work out. A repeated request shows nothing to one whose appointment has ended.
 - That saved changes survive crashes and races.
