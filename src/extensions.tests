@@ -1,56 +1,18 @@
 // Scenes in which a school extends a booking.
 import json
 import tasks
-import server/scenarios { Reply, TestClient, kill, start, wait }
+import server/scenarios { Reply, kill, start, wait }
 import ./helpers {
-  add_school_at, book, extend, listing, put_in_office, put_priorities, put_travel, replace_lesson,
-  sign_up, with_server,
+  book, extend, listing, put_in_office, put_priorities, put_travel, replace_lesson, sign_up,
+  with_server,
 }
-import ./samples { alternating, at, march, time_off_json, weekly }
-import ./views { LessonView }
+import ./samples { at, march, time_off_json }
+import ./town { Town }
 
 with scenarios
 
-// Ann is the teacher. Physics is booked at Alder until the 8th, so it's on the 1st, 3rd and 5th, at
-// 08:00. Art is at Cedar, which ranks second and is 20 minutes away, on the 4th at 09:00.
-type Town { ann: TestClient, alder: Text, cedar: Text, physics: Text, art: Text }
-
-fn Town.new() -> Town {
-  ann = sign_up("ann")
-  alder = add_school_at(ann, "Alder", alternating, "slide", "08")
-  cedar = add_school_at(ann, "Cedar", weekly, "skip", "09")
-  expect put_travel(ann, alder, cedar, 20).status() == 200
-  physics = book(ann, alder, "A", 1, until: 8).text_at("id")
-  art = book(ann, cedar, "thursday", 1, from: 4, until: 4, title: "Art").text_at("id")
-  Town { ann, alder, cedar, physics, art }
-}
-
-fn Town.extend_physics(self, until: Int, skip_clashes: Bool = false) -> Reply {
-  extend(@ann, @alder, @physics, until, skip_clashes)
-}
-
 fn Town.post_extension(self, body: Str) -> Reply {
   @ann.post("/schools/{@alder}/bookings/{@physics}/extend", body)
-}
-
-// Books Cedar's period 1 on one day, and returns the booking's id.
-fn Town.book_band(self, weekday: Str, day: Int) -> Text {
-  book(@ann, @cedar, weekday, 1, from: day, until: day, title: "Band").text_at("id")
-}
-
-fn Town.close_alder(self, day: Int) {
-  expect @ann.put("/schools/{@alder}/closures/{march(day)}", "").status() == 200
-}
-
-fn Town.lessons(self, school: Str) -> Reply { @ann.get("/schools/{school}/lessons") }
-fn Town.bookings(self, school: Str) -> Reply { @ann.get("/schools/{school}/bookings") }
-
-fn Town.physics_lessons(self) -> List<LessonView> {
-  json.decode<List<LessonView>>(@lessons(@alder).json_at("lessons"))
-}
-
-fn Town.everything(self) -> List<Text> {
-  [@ann.get("/lessons").body, @bookings(@alder).body, @bookings(@cedar).body]
 }
 
 // Expects a request to get 409 with this error, and to change nothing.
@@ -142,7 +104,7 @@ test "an extension needs a later date and a period, and may run past the term" {
 test "an extension follows a cycle that has slid" {
   with_server(() => {
     town = Town()
-    town.close_alder(10)
+    town.close(town.alder, 10)
     expect town.extend_physics(12).status() == 200
     expect listing(town.lessons(town.alder)) == "1/1 3/1 5/1 9/1 12/1"
   })
@@ -214,13 +176,6 @@ test "whatever fails, an extension is saved whole or not at all, and once" {
     expect town.extend_physics(12).status() == if is_saved { 409 } else { 200 }
     expect listing(town.lessons(town.alder)) == extended
   })
-}
-
-// Two snow days slide Physics from the 5th to the 9th, out of its dates. Returns that lesson's id.
-fn Town.slide_out(self) -> Text {
-  for day in [4, 5] { @close_alder(day) }
-  expect listing(@lessons(@alder)) == "1/1 3/1 8/1:outside_booking"
-  @physics_lessons()[2].id
 }
 
 test "a lesson that slid out of its booking takes its period back, and isn't doubled" {

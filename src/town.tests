@@ -1,0 +1,55 @@
+// Two schools with a booking each, with which many scenes begin.
+import json
+import server/scenarios { Reply, TestClient }
+import ./helpers { add_school_at, book, extend, listing, put_travel, sign_up }
+import ./samples { alternating, march, weekly }
+import ./views { LessonView }
+
+// Ann is the teacher. Physics is booked at Alder until the 8th, so it's on the 1st, 3rd and 5th, at
+// 08:00. Art is at Cedar, which ranks second and is 20 minutes away, on the 4th at 09:00.
+pub data Town { ann: TestClient, alder: Text, cedar: Text, physics: Text, art: Text }
+
+pub fn Town.new(time_zone: Str = "America/New_York") -> Town {
+  ann = sign_up("ann")
+  alder = add_school_at(ann, "Alder", alternating, "slide", "08", time_zone)
+  cedar = add_school_at(ann, "Cedar", weekly, "skip", "09", time_zone)
+  expect put_travel(ann, alder, cedar, 20).status() == 200
+  physics = book(ann, alder, "A", 1, until: 8).text_at("id")
+  art = book(ann, cedar, "thursday", 1, from: 4, until: 4, title: "Art").text_at("id")
+  Town { ann, alder, cedar, physics, art }
+}
+
+pub fn Town.extend_physics(self, until: Int, skip_clashes: Bool = false) -> Reply {
+  extend(@ann, @alder, @physics, until, skip_clashes)
+}
+
+// Books Cedar's period 1 on one day, and returns the booking's id.
+pub fn Town.book_band(self, weekday: Str, day: Int) -> Text {
+  book(@ann, @cedar, weekday, 1, from: day, until: day, title: "Band").text_at("id")
+}
+
+pub fn Town.close(self, school: Str, day: Int) {
+  expect @ann.put("/schools/{school}/closures/{march(day)}", "").status() == 200
+}
+
+pub fn Town.reopen(self, school: Str, day: Int) {
+  expect @ann.delete("/schools/{school}/closures/{march(day)}").status() == 200
+}
+
+pub fn Town.lessons(self, school: Str) -> Reply { @ann.get("/schools/{school}/lessons") }
+pub fn Town.bookings(self, school: Str) -> Reply { @ann.get("/schools/{school}/bookings") }
+
+pub fn Town.physics_lessons(self) -> List<LessonView> {
+  json.decode<List<LessonView>>(@lessons(@alder).json_at("lessons"))
+}
+
+pub fn Town.everything(self) -> List<Text> {
+  [@ann.get("/lessons").body, @bookings(@alder).body, @bookings(@cedar).body]
+}
+
+// Two snow days slide Physics from the 5th to the 9th, out of its dates. Returns that lesson's id.
+pub fn Town.slide_out(self) -> Text {
+  for day in [4, 5] { @close(@alder, day) }
+  expect listing(@lessons(@alder)) == "1/1 3/1 8/1:outside_booking"
+  @physics_lessons()[2].id
+}
