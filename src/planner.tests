@@ -550,3 +550,9 @@ test "an extension may fill the school's 3,000 lessons or the teacher's 5,000, a
   planner.extend("busy", "busy 19 1", last, false, now)
   expect planner.timetable.lessons.size == if periods == 7 { 3_000 } else { 5_000 }
 }
+
+// Leaves the planner as a newer build would read it, if that had `to`'s rules for the zone `from`.
+pub fn change_zone(edit planner: Planner, from: Str, to: Str) {
+  for edit it in planner.schools { school.change_zone(edit it, from, to) }
+  for edit it in planner.time_off { time_off.change_zone(edit it, from, to) }
+}

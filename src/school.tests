@@ -24,3 +24,8 @@ test "a weekday can't have two bell schedules" {
   school.weekday_bells += copy school.weekday_bells
   expect School("s", school) fails error.Error { status: 400, .. }
 }
+
+// A test can't change a zone's rules, so it moves a school to a zone that has other ones.
+pub fn change_zone(edit school: School, from: Str, to: Str) {
+  if school.time_zone == from { school.time_zone = to }
+}

@@ -64,3 +64,8 @@ test "a clock time is kept as it was sent, as far as its milliseconds" {
   entry = day_off("off", 1, hours("08:00", "09:00:00.123456789"))
   expect entry.starts == "08:00" and entry.ends == "09:00:00.123"
 }
+
+// A test can't change a zone's rules, so it moves an entry to a zone that has other ones.
+pub fn change_zone(edit entry: TimeOff, from: Str, to: Str) {
+  if entry.time_zone == from { entry.time_zone = to }
+}

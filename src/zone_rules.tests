@@ -1,0 +1,128 @@
+// Scenes in which a newer build has new rules for a time zone.
+import json
+import time
+import server/rules
+import server/saved_state
+import server/scenarios { Reply, TestClient, kill, move_clock, start }
+import ./access
+import ./helpers { book, listing, put_in_office, sign_up }
+import ./main
+import ./planner { change_zone }
+import ./samples { hours, march, time_off_json }
+import ./state { database }
+import ./town { Town }
+import ./views { LessonView }
+
+with scenarios
+
+// Vancouver's older rules are those that Los Angeles still has. Until the 14th, today's put each
+// period an hour earlier.
+const los_angeles = "America/Los_Angeles"
+const vancouver = "America/Vancouver"
+
+// Moves the saved schools and time off to another zone, and leaves the lessons as they are.
+fn change_saved_zone(from: Str, to: Str) {
+  opened = database.open()
+  operator = opened.operator()
+  with saved_state.Store = take opened {
+    for teacher in database.state().planners.all().keys() {
+      database.change(rules.no_caller(), (state, tx) => {
+        tx.act_for(operator, teacher)
+        viewer = access.writer_for(tx)
+        var planner = viewer.planner(state)
+        change_zone(edit planner, from, to)
+        viewer.save(edit state, planner)
+      })
+    }
+
+    database.close()
+  }
+}
+
+fn either_build() -> u8 {
+  if (Env.get("FROM"), Env.get("TO")) is (some(from), some(to)) {
+    change_saved_zone(from, to) catch _ { panic("the saved zone couldn't be changed") }
+  }
+
+  main.main()
+}
+
+fn with_builds(scene: fn()) { scenarios.run(either_build, scene) }
+
+// Starts a build that has `to`'s rules for the zone `from`.
+fn upgrade(from: Str = los_angeles, to: Str = vancouver) {
+  kill()
+  start(["FROM={from}", "TO={to}"])
+}
+
+fn utc(day: Int, clock: Str) -> Moment {
+  time.parse("{march(day)}T{clock}:00Z") else panic("not a time")
+}
+
+fn lessons_in(reply: Reply) -> List<LessonView> {
+  json.decode<List<LessonView>>(reply.json_at("lessons"))
+}
+
+fn starts(reply: Reply) -> List<Moment?> { lessons_in(reply).map(it => it.time?.starts) }
+
+test "the first reply lists lessons by a zone's new rules, and their periods can't be booked" {
+  with_builds(() => {
+    Town { ann, alder, .. } = Town(los_angeles)
+    sue = sign_up("sue")
+    expect put_in_office(ann, alder, "sue").status() == 201
+    saved = ann.get("/lessons")
+    expect starts(saved) == [utc(1, "16:00"), utc(3, "16:00"), utc(4, "17:00"), utc(5, "16:00")]
+
+    upgrade()
+    if each(false, true) {
+      expect starts(sue.get("/schools/{alder}/lessons"))
+        == [utc(1, "15:00"), utc(3, "15:00"), utc(5, "15:00")]
+    }
+
+    listed = ann.get("/lessons")
+    expect starts(listed) == [utc(1, "15:00"), utc(3, "15:00"), utc(4, "16:00"), utc(5, "15:00")]
+    expect lessons_in(listed).map(it => it.id) == lessons_in(saved).map(it => it.id)
+    expect book(sue, alder, "A", 1, until: 8).json_at("dates")
+      == `["2027-03-01","2027-03-03","2027-03-05"]`
+    expect book(sue, alder, "B", 1, from: 4, until: 4).json_at("dates") == `["2027-03-04"]`
+  })
+}
+
+// By the older rules, the time off covers Physics on the 5th. By today's, it covers it on the 3rd.
+fn town_with_time_off() -> Town {
+  town = Town(los_angeles)
+  for (day, starts, ends) in [(3, "15:00", "15:30"), (5, "16:00", "16:30")] {
+    entry = time_off_json(day, day, hours(starts, ends), "UTC")
+    expect town.ann.post("/time-off", entry).status() == 201
+  }
+
+  expect listing(town.lessons(town.alder)) == "1/1 3/1 5/1:time_off"
+  town
+}
+
+test "a zone's new rules move lessons into time off, and out of it" {
+  with_builds(() => {
+    town = town_with_time_off()
+    Town { ann, alder, .. } = town
+    upgrade()
+    expect listing(town.lessons(alder)) == "1/1 3/1:time_off 5/1"
+    expect starts(town.lessons(alder)) == [utc(1, "15:00"), none, utc(5, "15:00")]
+    owed = town.physics_lessons()[1].id
+    offers = ann.get("/schools/{alder}/lessons/{owed}/offers?from=2027-03-05")
+    expect offers.text_at("offers.0.date") == "2027-03-05" and offers.int_at("offers.0.period") == 2
+  })
+}
+
+test "a zone's new rules leave a lesson that has started, and move none into the past" {
+  with_builds(() => {
+    (town, clock) = (town_with_time_off(), each("16:10", "15:10"))
+    move_clock(utc(1, clock) - Clock.now())
+    upgrade()
+    lessons = town.lessons(town.alder)
+    if clock == "16:10" {
+      expect starts(lessons) == [utc(1, "16:00"), none, utc(5, "15:00")]
+    } else {
+      expect listing(lessons) == "1/1:too_late 3/1:time_off 5/1"
+    }
+  })
+}
