@@ -1,17 +1,18 @@
 // Scenes in which a newer build has new rules for a time zone.
 import json
+import random
 import time
 import server/rules
 import server/saved_state
 import server/scenarios { Reply, TestClient, kill, move_clock, start }
 import ./access
-import ./helpers { book, listing, put_in_office, sign_up }
+import ./helpers { book, listing, put_in_office, replace_lesson, sign_up }
 import ./main
 import ./planner { change_zone }
 import ./samples { hours, march, time_off_json }
 import ./state { database }
 import ./town { Town }
-import ./views { LessonView }
+import ./views { DayView, LessonView }
 
 with scenarios
 
@@ -124,5 +125,53 @@ test "a zone's new rules leave a lesson that has started, and move none into the
     } else {
       expect listing(lessons) == "1/1:too_late 3/1:time_off 5/1"
     }
+  })
+}
+
+// Makes a change in the term's first week. Any of them may be refused.
+fn Town.change_at_random(self, edit rng: random.Rng, zones: [Str]) {
+  (school, day, period) = ([@alder, @cedar][rng.below(2)], 1 + rng.below(5), 1 + rng.below(2))
+  weekday = ["monday", "tuesday", "wednesday", "thursday", "friday"][day - 1]
+  cycle_day = if school == @cedar { weekday } else { ["A", "B"][rng.below(2)] }
+  hour = (7 + rng.below(4)).zero_pad(2)
+  entry = time_off_json(day, day, hours("{hour}:00", "{hour}:30"), zones[rng.below(zones.size)])
+  owed = lessons_in(@ann.get("/schools/{school}/lessons?status=owed"))
+  _ = match rng.below(6) {
+    0 => @ann.put("/schools/{school}/closures/{march(day)}", "")
+    1 | 2 => @ann.post("/time-off", entry)
+    3 | 4 if not owed.is_empty() => replace_lesson(@ann, school, owed[0].id, day, period)
+    else => book(@ann, school, cycle_day, period, until: 9, skip_clashes: true)
+  }
+}
+
+fn Town.expect_school_times(self, school: Str) {
+  days = json.decode<List<DayView>>(@ann.get("/schools/{school}/days").json_at("days"))
+  for lesson in lessons_in(@lessons(school)) {
+    slot = lesson.time else continue
+    if slot.starts <= Clock.now() { continue }
+    day = days.first_where(it => it.date == slot.date) else panic("the school isn't open then")
+    period = day.periods.first_where(it => it.period == lesson.period) else panic("no such period")
+    expect (slot.starts, slot.ends) == (period.starts, period.ends)
+  }
+}
+
+// The new rules may be for the schools' zone, for time off's or for both, and go either way.
+test "whatever the new rules are, they leave nothing for a restart or a change to do" (seed: u64) {
+  set_time_limit(5m)
+  with_builds(() => {
+    var rng = random.new(seed), zones: List<Str> = [los_angeles, vancouver]
+    rng.shuffle(edit zones)
+    town = Town(zones[rng.below(2)])
+    for _ in 0..rng.below(12) { town.change_at_random(edit rng, zones) }
+    move_clock(utc(1 + rng.below(3), "14:40") + 30m * rng.below(7) - Clock.now())
+    upgrade(zones[0], zones[1])
+    for school in [town.alder, town.cedar] { town.expect_school_times(school) }
+
+    upgraded = town.everything()
+    upgrade(zones[0], zones[1])
+    expect town.everything() == upgraded
+
+    reply = town.ann.delete("/schools/{town.cedar}/closures/{march(26)}")
+    expect ["moved", "displaced", "restored"].all(field => listing(reply, field) == "")
   })
 }
