@@ -15,9 +15,10 @@
 8. An owed lesson's reason says what keeps it from its own period today, and the time that it lost doesn't change. For a clash, it gives that period's present time, and a lesson that's in its way and had the better right. For time off, it gives that time and the first entry added that covers it, even if a lesson is in the way too.
 9. Without `?backdated=true`, no closure, reopening, change of bells or new time off alters a lesson that has started, or makes it owed.
 10. No change makes a lesson that has started end later while it keeps its start.
-11. The teacher never has a lesson during time off. The one exception is a lesson that new rules for a time zone put there. It keeps its saved time until the teacher's next change that may move lessons, and for good if it has started by then.
+11. The teacher never has a lesson during time off. The one exception is a lesson that had started when new rules for a time zone put it there.
 12. An extension books nothing outside the dates that it adds.
 13. A refused extension changes nothing.
+14. A confirmed or rebooked lesson that's still to come is always listed at the time that its school's days give its period.
 
 The exceptions to rule 4:
 - Time off outranks every school. A lesson that it keeps from a period displaces nobody from it.
@@ -57,7 +58,8 @@ The exceptions to rule 8:
 - A lesson that would move to a time that has passed is owed, since the teacher can't have known to come. Taking a late closure back doesn't undo that.
 - A lesson that's called off after it started is taken not to have been taught, and no journey from it is kept free.
 - A period or a day's time off during a clock change is read so that it's longest.
-- New rules for a time zone reach a teacher's lessons at the next change that may move lessons, which a restart, a booking or an extension isn't. They leave one that has started at the time that it had, even if time off then covers it, so they make no other day's change need confirming. New bells for its own school and date are read by the new rules, and new time off is compared with the time that it had.
+- New rules for a time zone count as a change that may move lessons, but only for a teacher who has a lesson to come whose time they alter, or which they put in or out of time off. That includes an owed lesson's own period. A clash whose periods they move is decided afresh. The server doesn't start if it can't save what they change.
+- New rules leave a lesson that has started at the time that it had, even if time off then covers it, so they make no other day's change need confirming. New bells for its own school and date are read by the new rules, and new time off is compared with the time that it had.
 - Time off changes no school's calendar. A lesson that it keeps from its period is waiting for that period, but loses no new clash meanwhile.
 - A lesson whose period is closed, missing, outside its booking or already past has that reason, even in time off.
 - Time off is listed as it was sent, except that a clock time loses any digits after its milliseconds. An `ends` of 00:00 is the day's first midnight, so leave it out to mean the last.

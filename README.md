@@ -76,7 +76,7 @@ An owed lesson has the time that it `lost`, and a `reason`: `closed`, `clash`, `
 
 The service doesn't know where the teacher is, and may confirm a lesson at short notice. A lesson that's called off after it started is taken not to have been taught, and no journey from it is kept free. So if one school closes at 08:55, an owed lesson an hour away may be confirmed for 09:00.
 
-A newer build may have new rules for a time zone, but it settles nothing as it starts. They reach a teacher's lessons at the next change marked †, so that a reply lists what happened, or when a school is removed. **Until then, a lesson that those rules put in time off keeps its saved time.**
+A newer build may have new rules for a time zone, whether it's a school's or time off's. They apply as it starts, before any reply. Lessons move, become owed or are restored as after a change marked †, and one that has started keeps its time. **No reply lists that, so the lessons are worth reading again after an upgrade.** A teacher whose times the rules don't alter sees no change, and a further restart changes nothing.
 
 A teacher may have 50 schools, 5,000 lessons and 200 entries of time off. A school may have 3,000 of those lessons, 400 days, 30 days in its cycle, 20 periods a day and 20 secretaries.
 
@@ -86,10 +86,11 @@ A teacher may have 50 schools, 5,000 lessons and 200 entries of time off. A scho
 - **Travel (1).** No two confirmed or rebooked lessons overlap. Those at different schools are at least the travel time apart, unless both had started when that time was set. Setting a travel time stores it for both directions and changes no other. Removing a school forgets only its own, and no other change touches them. A lesson that has started isn't deleted until there's been time for any journey from it.
 - **Closures (2).** Any school day can be closed or reopened, though that may need confirming. It changes only that school's calendar. Each later cycle day moves by one if the school slides, and none moves if it skips. New bells are stored for just that date and school.
 - **No lesson is lost (3).** Each has one time or is owed. A closure, a change of bells, a new travel time or a change of time off neither loses nor doubles one. Only cancelling a booking or removing a school drops lessons, and never an owed one.
-- **Priorities (4).** After a change marked †, or a school's removal, take any lesson whose own period is still to come and within its booking. It's only owed if that period is in time off, or a lesson with the better right is in the way. The better right belongs to a lesson that has started, one at the same or a higher school, or one that starts when an earlier winner of this clash did. A replacement is only lost in the same ways, as long as the school still has that period and it's still to come. Deciding the clashes always ends.
+- **Priorities (4).** After a change marked †, a school's removal, or a start that applies new rules for a zone, take any lesson whose own period is still to come and within its booking. It's only owed if that period is in time off, or a lesson with the better right is in the way. The better right belongs to a lesson that has started, one at the same or a higher school, or one that starts when an earlier winner of this clash did. A replacement is only lost in the same ways, as long as the school still has that period and it's still to come. Deciding the clashes always ends.
 - **No past times or closed days (5, 10).** No change gives a lesson a new time that has passed, except that new bells for its own school and date may end it sooner while it's under way. So a started lesson that keeps its start never ends later. After new bells, each of that day's lessons has ended or fits within its period. A lesson that has a time is always on the date where its school's cycle puts it, and the school is open then.
 - **Reasons (8).** After the same changes as for priorities, an owed lesson still shows the time that it lost. If its own period is still to come and within its booking, the reason gives that period's time. It names the first entry of time off that covers it, or else a lesson in the way with the better right. The reason is only `closed` or `past_term` if the lesson's day was skipped or slid off the term. Nothing is proved of the reason once the period has started or the booking is cancelled, or on a lesson that has just lost a replacement.
 - **Time off (11).** While the time zones' rules stay the same, no change puts a lesson in time off or leaves one there, and no period in time off is offered. Adding or removing an entry changes no other entry, school or booking. No other change touches the entries.
+- **New rules for a zone (14).** Applying them leaves each lesson that's still to come at its period's time, and out of time off. It loses no lesson, and gives none a new time that has passed. The server doesn't serve until the step that does this has succeeded.
 - **Bookings.** A booking adds only confirmed lessons of its own, within its dates and still to come, and changes no other lesson. It leaves its school with no more than 3,000. Only a booking or an extension adds to the number of lessons. New priorities change no lesson. Only an owed lesson can be rebooked, for a time still to come, and no other lesson changes when it is.
 - **Extensions (12, 13).** An extension gives times only to its own booking's new or owed lessons. Those times are on the dates that it adds, and still to come. It's only accepted for a later date, and for a booking of that school's that isn't cancelled. The booking keeps its id, title, cycle day, period and `from`. It keeps to the limits on lessons, and a refused one changes nothing. It changes no other booking or its lessons, and no lesson that has a time. **But if it skips a date that one of its owed lessons wants, the next change may take that date from a lower school.**
 - **Privacy (6).** The function that lists lessons for a secretary shows none of another school's, nor what theirs gave way to, nor the reason `time_off`. No route can store a planner under one teacher and mark it as another's.
@@ -105,7 +106,7 @@ Where these proofs stop:
 
 **Checked on every save:**
 - A secretary changes no other school or its bookings, and no priority, travel time or time off.
-- A secretary's change adds, drops or rebooks no lesson of another school's. Such a lesson may only go back to its own period, or give way before it starts to a school that's ranked as high. Until it starts, it may also follow a change in a time zone's rules, which may put it in time off.
+- A secretary's change adds, drops or rebooks no lesson of another school's. Such a lesson may only go back to its own period, or give way before it starts to a school that's ranked as high.
 - No owed lesson leaves a teacher's planner, unless the account is deleted.
 - Only a teacher appoints their secretaries.
 
@@ -116,6 +117,7 @@ Where these proofs stop:
 - That a school's change needs confirming for a past date, and that otherwise a change needs it only for a lesson that has started, and that a route takes only `?backdated=true` as confirming it.
 - That a shortened lesson ends just when the new bells say, and no sooner, and that a school's different periods don't clash on a day when the clocks stay the same.
 - That a lesson which has started keeps its time through the other changes, and through new rules for its zone.
+- That new rules are saved for every teacher and restore the owed lessons that they should, and that a start changes nothing if they alter no time.
 - That new priorities reopen no clash, and which of one school's lessons wins a clash. REVIEWS.md has a case where the wrong one does.
 - That the order of a storm's closures doesn't matter (7).
 - That a booking's lessons are on the cycle day that it names, that it takes every free period that it asks for, and that cancelling it withdraws them.

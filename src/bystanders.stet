@@ -1,6 +1,5 @@
 // What a change at one school may do to the other schools' lessons. This checks a secretary's
 // changes as they're saved, so it uses nothing of settle.stet's, which makes them.
-import ./absences { Absences }
 import ./lesson { Lesson }
 import ./planner { Planner }
 import ./timetable { Timetable }
@@ -13,18 +12,14 @@ pub fn are_respected(school: Str, before: Planner, after: Timetable, now: Moment
     if was.school != school { unseen[was.id] = index }
   }
 
-  absences = Absences(before.time_off)
   for lesson in after.lessons {
     if lesson.school == school { continue }
     was = before.timetable.lessons[unseen.swap_remove(lesson.id) else return false]
     if lesson != Lesson { ..was, status: lesson.status, defeat: lesson.defeat } { return false }
     if lesson.status == was.status { continue }
 
-    keeps_replacement = (was.status, lesson.status) is (:rebooked(_, _), :rebooked(_, _))
     if not may_take_status(was, lesson, before, now) { return false }
-    if not keeps_replacement and not may_lose_time(was, before, absences, after, now) {
-      return false
-    }
+    if not may_lose_time(was, before, after, now) { return false }
   }
 
   unseen.is_empty()
@@ -37,33 +32,18 @@ fn may_take_status(was: Lesson, lesson: Lesson, planner: Planner, now: Moment) -
     :confirmed(slot) => slot.starts > now
       and slot == planner.school_of(was).time_of(was.home)
       and planner.booking_of(was).covers(slot)
-    :rebooked(place, slot) => was.status is :rebooked(had, _)
-      and place == had
-      and slot.starts > now
-      and slot == planner.school_of(was).time_of(place)
+    :rebooked(_, _) => false
   }
 }
 
-fn may_lose_time(
-  was: Lesson,
-  before: Planner,
-  absences: Absences,
-  after: Timetable,
-  now: Moment,
-) -> Bool {
+fn may_lose_time(was: Lesson, before: Planner, after: Timetable, now: Moment) -> Bool {
   had = was.status.slot() else return true
   if had.starts <= now { return false }
   rank = before.schools.find_where(it => it.id == was.school) else return false
-  gave_way = after.lessons.any(other => {
+  after.lessons.any(other => {
     other.status.slot() is some(taken)
       and after.travel.is_clash(was.school, had, other.school, taken)
       and other.id != was.id
       and before.schools[..rank + 1].any(it => it.id == other.school)
   })
-
-  if gave_way { return true }
-
-  // A newer build may have new rules for a time zone, and then any change moves its lessons, or
-  // displaces those that its time off has come to cover.
-  before.school_of(was).time_of(was.place()) != had or absences.covers(had)
 }

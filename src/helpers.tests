@@ -23,7 +23,14 @@ pub fn add_school(teacher: TestClient, name: Str, cycle: Str, policy: Str, more:
 }
 
 // Adds a school whose period 1 is at this hour, and whose period 2 is at 13:00.
-pub fn add_school_at(teacher: TestClient, name: Str, cycle: Str, policy: Str, hour: Str, time_zone: Str = "America/New_York") -> Text {
+pub fn add_school_at(
+  teacher: TestClient,
+  name: Str,
+  cycle: Str,
+  policy: Str,
+  hour: Str,
+  time_zone: Str = "America/New_York",
+) -> Text {
   body = """
     \{"name":"{name}","time_zone":"{time_zone}","cycle":{cycle},"on_closure":"{policy}",
     "first_day":"2027-03-01","last_day":"2027-03-26","bells":[

@@ -21,6 +21,7 @@ import ./school_routes
 import ./secretary_routes
 import ./teacher_routes
 import ./time_off_routes
+import ./zone_rules
 import ./state { database }
 
 // A planner can only be read through access.stet, and by the rules that check each change.
@@ -53,6 +54,9 @@ fn sign_in(request: http.SignInRequest) -> auth.SignIn<Text> {
 
 // HOSTS lists the names that the server answers to, and DATA is the folder for its data.
 pub fn main() {
+  // No reply is sent until the lessons follow this build's rules for time zones.
+  claim before http.serve { zone_rules.apply returned _ }
+
   system.private_file_modes()  // so that this machine's other users can't read what it saves
   host = settings.host("HOST") else "127.0.0.1"
   port = settings.port("PORT") else 8080
@@ -61,7 +65,10 @@ pub fn main() {
 
   // Check the settings first, since opening the data may upgrade it, and that can't be undone.
   http_config.validate(host)
-  with saved_state.Store = database.open() {
+  opened = database.open()
+  operator = opened.operator()
+  with saved_state.Store = take opened {
+    zone_rules.apply(operator)
     cores.each(config.core_count(port), _ => {
       http.serve(
         host,

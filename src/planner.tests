@@ -1,4 +1,5 @@
 import json
+import random
 import ./bells { PeriodNumber, Schedule }
 import ./bystanders
 import ./calendar { CycleDay, Weekday }
@@ -168,13 +169,15 @@ fn Planner.starts(self) -> List<Moment?> { @timetable.lessons.map(it => it.statu
 
 test "new rules for a zone leave a started lesson alone, so no other day's change needs confirming" {
   (time_zone, clock) = each(("America/Chicago", "09:00"), ("America/Halifax", "07:00"))
-  before = with_new_rules(time_zone, _ => {})
-  var planner = copy before
+  var planner = with_new_rules(time_zone, _ => {})
   now = at(1, each("08:00", "08:10", "18:00"))
+  started = copy planner.timetable.lessons[0]
+  expect planner.follow_zone_rules(now)
+  before = copy planner
   (school, day) = each(("elm", 1), ("elm", 2), ("cedar", 2))
   change = each(DayChange.close, DayChange.reopen, DayChange.set_bells(none))
   change.apply(edit planner, school, march(day), false, now)
-  expect planner.timetable.lessons[0] == before.timetable.lessons[0]
+  expect planner.timetable.lessons[0] == started
   expect planner.starts() == [at(1, "08:00"), at(8, clock)]
   expect bystanders.are_respected(school, before, planner.timetable, now)
 }
@@ -401,8 +404,9 @@ test "time off that new rules for its zone put over a lesson only displaces one 
   var before = planner_of("cedar elm")
   before.ask("elm", "monday", 1, 1, 8)
   before.time_off = [day_off("first", 1), day_off("second", 8)]
-  var planner = copy before
   now = at(1, "08:10")
+  expect before.follow_zone_rules(now) and before.at("elm") == "1/1 8/1:time_off"
+  var planner = copy before
   if each(false, true) {
     DayChange.close.apply(edit planner, "cedar", march(2), false, now)
     expect bystanders.are_respected("cedar", before, planner.timetable, now)
@@ -451,16 +455,6 @@ test "an extension's owed lesson names the lesson in its way that has the better
 
   planner.cancel("cedar", "cedar thursday 3 4", early)
   expect planner.at("alder") == "4/2 8/2" and planner.at("elm") == "4/1:clash"
-}
-
-test "an extension doesn't bring a zone's new rules to the lessons that were saved" {
-  var planner = with_new_rules("America/Chicago", _ => {})
-  planner.time_off = [day_off("off", 8, hours("09:00", "10:00"))]
-  before = copy planner.timetable.lessons
-  planner.extend("cedar", "cedar monday 1 1", march(15), false, early)
-  expect planner.timetable.lessons[..2] == before and planner.at("cedar") == "1/1 8/1 15/1"
-  planner.close("elm", 2)
-  expect planner.at("cedar") == "1/1 8/1:time_off 15/1"
 }
 
 test "a replacement keeps its period from an extension, though a zone's new rules have moved that" {
@@ -555,4 +549,15 @@ test "an extension may fill the school's 3,000 lessons or the teacher's 5,000, a
 pub fn change_zone(edit planner: Planner, from: Str, to: Str) {
   for edit it in planner.schools { school.change_zone(edit it, from, to) }
   for edit it in planner.time_off { time_off.change_zone(edit it, from, to) }
+}
+
+// The same, if they were new rules for only some of its schools and time off.
+pub fn change_some_zones(edit planner: Planner, edit rng: random.Rng, from: Str, to: Str) {
+  for edit it in planner.schools {
+    if rng.below(4) == 0 { school.change_zone(edit it, from, to) }
+  }
+
+  for edit it in planner.time_off {
+    if rng.below(2) == 0 { time_off.change_zone(edit it, from, to) }
+  }
 }

@@ -175,6 +175,27 @@ fn Facts.time_off_at(self, wanted: Slot) -> Reason? {
   :time_off(wanted, try @absences.first_covering(wanted))
 }
 
+// Whether what was saved of a lesson is untrue by this build's rules for time zones. That's its
+// time, or for an owed one, the time of its period and whether time off keeps it from that.
+pub fn Facts.is_out_of_date(self, lesson: Lesson) -> Bool {
+  :owed(reason, _) = lesson.status else {
+    had = lesson.status.listed_at()
+    period = @layout(lesson.school).find(lesson.place())
+    return had.starts > @now and (period != :at(had) or @absences.covers(had))
+  }
+
+  wanted = @wanted_home(lesson) else return false
+  defeat = lesson.defeat else return true
+  time_off = @time_off_at(wanted)
+  defeat.wanted != wanted or match reason {
+    :time_off(slot, _) if slot == wanted => time_off != reason
+    :clash(clash) if clash.wanted == wanted => time_off is not none
+
+    // The reason is about a replacement that it has just lost.
+    else => time_off is none and defeat.winners.is_empty()
+  }
+}
+
 // Returns the lessons' bids in order of right: those that have already started, then by school, and
 // in one school those that keep a period before those that go back to one.
 fn Facts.bids(self, lessons: [Lesson]) -> List<Bid> {
@@ -236,6 +257,7 @@ fn Facts.outcome(self, lessons: [Lesson], index: Int, contest: Contest) -> Lesso
         and may_keep(lessons[index].school, had, slot, @new_bells, @now))
   }
 
+  claim @is_on_time(result)
   claim @keeps_to_new_bells(result)
   claim @keeps_time_off(result)
 
@@ -283,6 +305,7 @@ pub fn settle(lessons: [Lesson], travel: Travel, facts: Facts) -> Timetable {
 
   claim facts.is_fair(lessons, result)
   claim gives_no_past_time(result.lessons, lessons, facts.new_bells, facts.now)
+  claim every lesson in result.lessons { facts.is_on_time(lesson) }
   claim every lesson in result.lessons { facts.keeps_to_new_bells(lesson) }
   claim every lesson in result.lessons { facts.keeps_time_off(lesson) }
   claim every lesson in result.lessons { is_on_calendar(lesson, facts.schools) }

@@ -6,7 +6,7 @@ import random
 import ./bells { Schedule }
 import ./bystanders
 import ./day_change { DayChange }
-import ./planner { Busy, Planner }
+import ./planner { Busy, Planner, change_some_zones }
 import ./samples {
   alternating, at, described, march, short_wednesdays, six_days, time_off_json, weekly,
 }
@@ -612,6 +612,21 @@ fn Step.school(self, lessons: [Lesson]) -> Text? {
   }
 }
 
+fn expect_no_new_rules(planner: Planner, now: Moment) {
+  var restarted = copy planner
+  expect not restarted.follow_zone_rules(now)
+}
+
+// Reopens a day that no step closes.
+fn after_empty_change(take planner: Planner, now: Moment) -> Planner {
+  planner.set_closed("alder", march(26), false, now)
+  planner
+}
+
+fn statuses(planner: Planner) -> Map<Text, Status> {
+  Map.of(planner.timetable.lessons, it => (it.id, it.status))
+}
+
 fn Model.step_and_check(edit self, edit planner: Planner, step: Step) {
   if step is :remove(site, true) { @cancel_bookings(edit planner, site) }
   earlier = copy planner
@@ -626,6 +641,7 @@ fn Model.step_and_check(edit self, edit planner: Planner, step: Step) {
   }
 
   expect planner.has_displaced_lessons_of(earlier, @now)
+  expect_no_new_rules(planner, @now)
   @check(before, lessons)
   @check_decisions(before, lessons)
   if is_change {
@@ -738,6 +754,26 @@ fn with_extensions(steps: [Step], seed: u64) -> List<Step> {
 test "a crowded week with extensions keeps the rules" (seed: u64) {
   set_time_limit(5m)
   _ = run(with_extensions(with_time_off(crowded_steps(seed), seed), seed))
+}
+
+test "a start does just what a change would do under a zone's new rules, and only once" (
+  seed: u64,
+) {
+  set_time_limit(5m)
+  var (saved, model) = run(with_extensions(with_time_off(crowded_steps(seed)[..30], seed), seed))
+  model.step_and_check(edit saved, :reopen(:alder, 9))
+  model.step_and_check(edit saved, :reopen(:alder, 9))  // No reason is now for a lost replacement.
+  var rng = random.new(seed)
+  for _ in 0..30 {
+    var planner = copy saved
+    time_zone = ["America/Chicago", "America/Halifax"][rng.below(2)]
+    change_some_zones(edit planner, edit rng, "America/New_York", time_zone)
+    now = max(model.now, at(1 + rng.below(5), "06:50") + 10m * rng.below(30))
+    changed = after_empty_change(planner, now)
+    _ = planner.follow_zone_rules(now)
+    expect statuses(planner) == statuses(changed)
+    expect_no_new_rules(planner, now)
+  }
 }
 
 test "a storm leaves the same lessons confirmed, in whatever order the schools close" (seed: u64) {

@@ -40,6 +40,12 @@ pub spec fn gives_no_past_time(
   }
 }
 
+// Whether a lesson that's still to come has just the time that its school's days give its period.
+pub spec fn Facts.is_on_time(self, lesson: Lesson) -> Bool {
+  slot = lesson.status.slot() else return true
+  slot.starts <= @now or @layout(lesson.school).find(lesson.place()) == :at(slot)
+}
+
 // Whether a lesson on the day that has new bells has ended, or else starts with its period and
 // doesn't run on past it.
 pub spec fn Facts.keeps_to_new_bells(self, lesson: Lesson) -> Bool {

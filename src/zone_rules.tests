@@ -2,15 +2,12 @@
 import json
 import random
 import time
-import server/rules
 import server/saved_state
-import server/scenarios { Reply, TestClient, kill, move_clock, start }
-import ./access
-import ./helpers { book, listing, put_in_office, replace_lesson, sign_up }
+import server/scenarios { Reply, TestClient, kill, move_clock, power_loss, set_disk_fault, start }
+import ./helpers { add_school_at, book, listing, put_in_office, replace_lesson, sign_up }
 import ./main
 import ./planner { change_zone }
-import ./samples { hours, march, time_off_json }
-import ./state { database }
+import ./samples { hours, march, time_off_json, weekly }
 import ./town { Town }
 import ./views { DayView, LessonView }
 
@@ -125,6 +122,48 @@ test "a zone's new rules leave a lesson that has started, and move none into the
     } else {
       expect listing(lessons) == "1/1:too_late 3/1:time_off 5/1"
     }
+  })
+}
+
+test "a teacher whose times the new rules don't alter sees no change, even to a reason" {
+  with_builds(() => {
+    town = Town()
+    Town { ann, alder, .. } = town
+    expect replace_lesson(ann, alder, town.slide_out(), 8, 2).status() == 200
+    expect ann.post("/time-off", time_off_json(8, 8, time_zone: los_angeles)).status() == 201
+
+    // Any change would bring this up to date, since it's about the replacement.
+    expect listing(town.lessons(alder)) == "1/1 3/1 8/1:time_off"
+    before = town.everything()
+    upgrade()
+    expect town.everything() == before
+  })
+}
+
+test "new rules reach every teacher, and outlast a power failure" {
+  with_builds(() => {
+    teachers = ["ann", "bo", "cy"].map(name => sign_up(name))
+    for teacher in teachers {
+      school = add_school_at(teacher, "Alder", weekly, "skip", "08", los_angeles)
+      expect book(teacher, school, "monday", 1, until: 1).status() == 201
+    }
+
+    upgrade()
+    power_loss()
+    move_clock(utc(1, "16:10") - Clock.now())
+    start([])
+    for teacher in teachers { expect starts(teacher.get("/lessons")) == [utc(1, "15:00")] }
+  })
+}
+
+test "a full disk doesn't keep the server from starting, if there are no new rules to save" {
+  with_builds(() => {
+    town = Town()
+    before = town.everything()
+    kill()
+    set_disk_fault(:full)
+    start([])
+    expect town.everything() == before
   })
 }
 
