@@ -3,10 +3,10 @@ import json
 import tasks
 import server/scenarios { Reply, kill, start, wait }
 import ./helpers {
-  book, extend, listing, put_in_office, put_priorities, put_travel, replace_lesson, sign_up,
-  with_server,
+  add_school, book, extend, listing, put_in_office, put_priorities, put_travel, replace_lesson,
+  sign_up, with_server,
 }
-import ./samples { at, march, time_off_json }
+import ./samples { at, march, time_off_json, weekly }
 import ./town { Town }
 
 with scenarios
@@ -225,6 +225,82 @@ test "an extension displaces nothing for an owed lesson, and the next change goe
     changed = put_travel(ann, alder, cedar, 20)
     expect (listing(changed, "displaced"), listing(changed, "restored"))
       == if is_alder_first { ("9/1:clash", "9/1") } else { ("", "") }
+  })
+}
+
+// Physics slides out to the 9th, and is extended past Band, which has that morning. Returns Band's
+// booking.
+fn Town.skip_band(self) -> Text {
+  _ = @slide_out()
+  band = @book_band("tuesday", 9)
+  expect @extend_physics(11, skip_clashes: true).status() == 200
+  band
+}
+
+test "a date that an extension skipped stays with a lower school, through any unrelated change" {
+  with_server(() => {
+    town = Town()
+    Town { ann, alder, cedar, .. } = town
+    _ = town.skip_band()
+    for step in each(0..4)..4 {
+      match step {
+        0 => town.close(cedar, 26)
+        1 => town.reopen(alder, 22)
+        2 => expect ann.delete("/schools/{add_school(ann, "Elm", weekly, "skip")}").status() == 204
+        else => {
+          kill()
+          start([])
+        }
+      }
+
+      expect listing(town.lessons(cedar)) == "4/1 9/1"
+      expect listing(town.lessons(alder)) == "1/1 3/1 8/1:clash 11/1"
+      expect town.physics_lessons()[2].owed?.gave_way_to
+        == town.lessons(cedar).text_at("lessons.1.id")
+      expect town.uncovered(alder) == [9]
+    }
+  })
+}
+
+test "a clash that a skip decided ends when its winner is cancelled, or its loser's period moves" {
+  with_server(() => {
+    town = Town()
+    Town { alder, cedar, .. } = town
+    band = town.skip_band()
+    if each(true, false) {
+      town.cancel(cedar, band)
+    } else {
+      town.reopen(alder, 5)
+      expect listing(town.lessons(alder)) == "1/1 3/1 8/1 10/1"
+      town.close(alder, 5)
+      expect listing(town.lessons(cedar)) == "4/1 9/1:clash"
+    }
+
+    expect listing(town.lessons(alder)) == "1/1 3/1 9/1 11/1" and town.uncovered(alder).is_empty()
+  })
+}
+
+test "a skip also holds against a lesson that had a replacement then, and loses it" {
+  with_server(() => {
+    town = Town()
+    Town { ann, alder, cedar, .. } = town
+    expect replace_lesson(ann, alder, town.slide_out(), 8, 2).status() == 200
+    _ = town.book_band("tuesday", 9)
+    expect town.extend_physics(11, skip_clashes: true).status() == 200
+    _ = town.take_off(8, 8)
+    expect listing(town.lessons(cedar)) == "4/1 9/1"
+    expect listing(town.lessons(alder)) == "1/1 3/1 8/1:time_off 11/1"
+  })
+}
+
+test "a skip for time off decides no clash" {
+  with_server(() => {
+    town = Town()
+    entry = town.take_off(9, 9, `,"ends":"08:30"`)
+    _ = town.skip_band()
+    town.give_back(entry)
+    expect listing(town.lessons(town.alder)) == "1/1 3/1 9/1 11/1"
+    expect listing(town.lessons(town.cedar)) == "4/1 9/1:clash"
   })
 }
 

@@ -2,8 +2,8 @@
 import json
 import server/scenarios { Reply, TestClient }
 import ./helpers { add_school_at, book, extend, listing, put_travel, sign_up }
-import ./samples { alternating, march, weekly }
-import ./views { LessonView }
+import ./samples { alternating, march, time_off_json, weekly }
+import ./views { BookingView, LessonView }
 
 // Ann is the teacher. Physics is booked at Alder until the 8th, so it's on the 1st, 3rd and 5th, at
 // 08:00. Art is at Cedar, which ranks second and is 20 minutes away, on the 4th at 09:00.
@@ -34,6 +34,23 @@ pub fn Town.close(self, school: Str, day: Int) {
 
 pub fn Town.reopen(self, school: Str, day: Int) {
   expect @ann.delete("/schools/{school}/closures/{march(day)}").status() == 200
+}
+
+// Takes these days off, and returns the entry's id. `more` is any further fields.
+pub fn Town.take_off(self, from: Int, until: Int, more: Str = "") -> Text {
+  @ann.post("/time-off", time_off_json(from, until, more)).text_at("id")
+}
+
+pub fn Town.give_back(self, entry: Str) { expect @ann.delete("/time-off/{entry}").status() == 200 }
+
+pub fn Town.cancel(self, school: Str, booking: Str) {
+  expect @ann.delete("/schools/{school}/bookings/{booking}").status() == 200
+}
+
+// The days of March that the school's bookings list as uncovered.
+pub fn Town.uncovered(self, school: Str) -> List<Int> {
+  bookings = json.decode<List<BookingView>>(@bookings(school).json_at("bookings"))
+  bookings.flat_map(booking => booking.uncovered.map(date => Int(date.day)))
 }
 
 pub fn Town.lessons(self, school: Str) -> Reply { @ann.get("/schools/{school}/lessons") }
