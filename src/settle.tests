@@ -627,6 +627,10 @@ fn statuses(planner: Planner) -> Map<Text, Status> {
   Map.of(planner.timetable.lessons, it => (it.id, it.status))
 }
 
+fn times(planner: Planner) -> Map<Text, Slot?> {
+  Map.of(planner.timetable.lessons, it => (it.id, it.status.slot()))
+}
+
 fn Model.step_and_check(edit self, edit planner: Planner, step: Step) {
   if step is :remove(site, true) { @cancel_bookings(edit planner, site) }
   earlier = copy planner
@@ -642,6 +646,7 @@ fn Model.step_and_check(edit self, edit planner: Planner, step: Step) {
 
   expect planner.has_displaced_lessons_of(earlier, @now)
   expect_no_new_rules(planner, @now)
+  expect times(after_empty_change(planner, @now)) == times(planner)
   @check(before, lessons)
   @check_decisions(before, lessons)
   if is_change {
@@ -811,7 +816,7 @@ fn after_storm(
   day: DayNumber,
 ) -> Map<Text, Slot?> {
   for site in sites { model.step_and_check(edit planner, :close(site, day)) }
-  Map.of(planner.timetable.lessons, it => (it.id, it.status.slot()))
+  times(planner)
 }
 
 // Generated steps seldom meet a lesson that's under way, so this tries every late change to the
