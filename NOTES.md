@@ -1,8 +1,7 @@
 # Notes
 
 ## Open questions
-- **Should an extension take a period whose lesson already has a replacement?** A lesson can slide out of its booking's dates and be rebooked, and an extension can then reach its own period. For now the extension books that period too, as a second booking would, so the school gets both lessons. The alternative leaves that class with no teacher.
-- **Should a skipped date stay with a lower school for good?** If an extension skips the period of one of its own owed lessons, it displaces nothing. But that lesson is now within its booking, so by rule 4 it takes the period from a lower school at the next change that may move lessons. Keeping it owed would need a new exception to rules 4 and 7.
+None.
 
 ## Rules that must always hold
 1. The teacher always has time to travel between confirmed lessons, and is never in two at once.
@@ -11,7 +10,7 @@
 4. When a change makes lessons clash, the school that the teacher ranks higher keeps its lesson. No lesson is left owed for the sake of a lower school's, apart from the exceptions below.
 5. No lesson is given a time that has already passed, or a day when its school is closed. The one exception is the earlier end that new bells give a lesson that's under way.
 6. A secretary sees and changes only their own school, and nobody sees another teacher's timetable. A secretary can't change time off, and never sees an entry, its id or its note. They may learn when the teacher is busy, and their change may displace or restore other schools' lessons, by rule 4. They may work out what's listed below, and no more.
-7. When several schools close for a day that's still to come, the same lessons end up confirmed, at the same times, in whatever order the closures are entered, provided that no lesson was rebooked and the priorities never changed.
+7. When several schools close for a day that's still to come, the same lessons end up confirmed, at the same times, in whatever order the closures are entered, provided that no lesson was rebooked, the priorities never changed, and no clash stands that a skip decided for a lower school.
 8. An owed lesson's reason says what keeps it from its own period today, and the time that it lost doesn't change. For a clash, it gives that period's present time, and a lesson that's in its way and had the better right. For time off, it gives that time and the first entry added that covers it, even if a lesson is in the way too.
 9. Without `?backdated=true`, no closure, reopening, change of bells or new time off alters a lesson that has started, or makes it owed.
 10. No change makes a lesson that has started end later while it keeps its start.
@@ -19,11 +18,13 @@
 12. An extension books nothing outside the dates that it adds.
 13. A refused extension changes nothing.
 14. A confirmed or rebooked lesson that's still to come is always listed at the time that its school's days give its period.
+15. A change that alters nothing, such as reopening an open day, gives no lesson a time and takes none away.
 
 The exceptions to rule 4:
 - Time off outranks every school. A lesson that it keeps from a period displaces nobody from it.
 - A lesson that has started wins any clash. So does one of the same school that already has the time.
-- A new booking, an extension or a replacement displaces nothing when it's made. So if an extension skips an owed lesson's period, whatever is in the way has the better right until the next change that may move lessons.
+- A new booking, an extension or a replacement displaces nothing when it's made.
+- If an extension skips the period of one of its own lessons, whether that's owed or rebooked, it decides the clash for every lesson that's in the way, whatever its rank. That lasts and ends as any decided clash does. A skip for time off decides no clash, even if a lesson is in the way too.
 - A rebooked lesson keeps its replacement while it can, and doesn't go back to one that it has lost, even if that time is free again. It has to be rebooked.
 - An owed lesson of a cancelled booking doesn't go back to its period.
 - Changing the priorities reopens nothing. A clash stays as it was decided while both lessons' periods keep their times and still clash. It's decided against every lesson that was in the way with the better right, and not only the one in `gave_way_to`. It outlasts a replacement, and time off that covers only its loser. It ends if a third lesson or time off displaces its winner. The loser may then take the period, even from that third lesson.
@@ -43,7 +44,7 @@ The exceptions to rule 8:
 - A booking's lessons are fixed when it's made or extended. One that slides out of its dates is owed, and a cycle day that slides into them is uncovered until it's booked.
 - If a booking's lesson has slid to a date that an extension adds:
   - An owed one takes its period back, and no new lesson is made. If the teacher is busy then and the date is skipped, the date is uncovered, and the lesson stays owed with the reason `clash` or `time_off`.
-  - A rebooked one keeps its replacement, and the period gets a new lesson. If the replacement is that very period, the date needs no other lesson, and isn't busy.
+  - A rebooked one keeps its replacement, and the period gets a new lesson, since the class meets then. If the replacement is that very period, the date needs no other lesson, and isn't busy.
 - A new school has the lowest priority.
 - A new travel time applies only to lessons that haven't started.
 - A journey takes as long in either direction, and has to fit between any two lessons, even with a third between them.

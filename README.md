@@ -64,7 +64,7 @@ Teachers and secretaries are all members. They use `POST /join` and `POST /login
 
 ‡ Some changes have to be confirmed by adding `?backdated=true`, and otherwise get 409 and change nothing. The error is `past_day` for a school's past date, and `lesson_started` if the change would alter the time of a lesson that has started, or make one owed.
 
-An extension adds the dates after the booking's old `until`, up to and including the new one, and replies with the booking as it's listed. It displaces nothing, and is refused as a new booking is, with `clash`, `no_periods` or `too_many_lessons`. It also gets 409 `cancelled` for a cancelled booking, and otherwise `not_later` unless the date is later. Earlier dates that were `uncovered` stay so. An owed lesson of that booking which has slid to an added date takes its period back, and NOTES.md has the other cases.
+An extension adds the dates after the booking's old `until`, up to and including the new one, and replies with the booking as it's listed. It displaces nothing, and is refused as a new booking is, with `clash`, `no_periods` or `too_many_lessons`. It also gets 409 `cancelled` for a cancelled booking, and otherwise `not_later` unless the date is later. Earlier dates that were `uncovered` stay so. An owed lesson of that booking which has slid to an added date takes its period back. If that date is skipped, the lessons in its way have won the clash, whatever their rank. NOTES.md has the other cases.
 
 If new bells keep the start of a lesson that's under way, and end it sooner, it takes the new end, even if that has just passed. It's listed as `moved`, so it needs confirming, and the time that this frees goes to owed lessons. Bells never make a started lesson longer, even when shorter ones are taken back, and never change the end alone of one that has ended.
 
@@ -92,7 +92,7 @@ A teacher may have 50 schools, 5,000 lessons and 200 entries of time off. A scho
 - **Time off (11).** While the time zones' rules stay the same, no change puts a lesson in time off or leaves one there, and no period in time off is offered. Adding or removing an entry changes no other entry, school or booking. No other change touches the entries.
 - **New rules for a zone (14).** Applying them leaves each lesson that's still to come at its period's time, and out of time off. It loses no lesson, and gives none a new time that has passed. The server doesn't serve until the step that does this has succeeded.
 - **Bookings.** A booking adds only confirmed lessons of its own, within its dates and still to come, and changes no other lesson. It leaves its school with no more than 3,000. Only a booking or an extension adds to the number of lessons. New priorities change no lesson. Only an owed lesson can be rebooked, for a time still to come, and no other lesson changes when it is.
-- **Extensions (12, 13).** An extension gives times only to its own booking's new or owed lessons. Those times are on the dates that it adds, and still to come. It's only accepted for a later date, and for a booking of that school's that isn't cancelled. The booking keeps its id, title, cycle day, period and `from`. It keeps to the limits on lessons, and a refused one changes nothing. It changes no other booking or its lessons, and no lesson that has a time. **But if it skips a date that one of its owed lessons wants, the next change may take that date from a lower school.**
+- **Extensions (12, 13).** An extension gives times only to its own booking's new or owed lessons. Those times are on the dates that it adds, and still to come. It's only accepted for a later date, and for a booking of that school's that isn't cancelled. The booking keeps its id, title, cycle day, period and `from`. It keeps to the limits on lessons, and a refused one changes nothing. It changes no other booking or its lessons, and neither moves nor displaces any lesson.
 - **Privacy (6).** The function that lists lessons for a secretary shows none of another school's, nor what theirs gave way to, nor the reason `time_off`. No route can store a planner under one teacher and mark it as another's.
 
 Where these proofs stop:
@@ -119,9 +119,10 @@ Where these proofs stop:
 - That a lesson which has started keeps its time through the other changes, and through new rules for its zone.
 - That new rules are saved for every teacher and restore the owed lessons that they should, and that a start changes nothing if they alter no time.
 - That new priorities reopen no clash, and which of one school's lessons wins a clash. REVIEWS.md has a case where the wrong one does.
+- That a change which alters nothing gives no lesson a time and takes none away (15).
 - That the order of a storm's closures doesn't matter (7).
 - That a booking's lessons are on the cycle day that it names, that it takes every free period that it asks for, and that cancelling it withdraws them.
-- That an extension is accepted when it should be, and takes every free period of its cycle day on the added dates. So too that an owed lesson which has slid to those dates isn't doubled. If that lesson stays owed, its reason is only tested, and so is the record of who won that clash, on which the proof of priorities relies.
+- That an extension is accepted when it should be, and takes every free period of its cycle day on the added dates. So too that an owed lesson which has slid to those dates isn't doubled. If its date is skipped, its reason is only tested, and so is the record of who won that clash, on which the proof of priorities relies.
 - Which dates are listed as `uncovered`. REVIEWS.md has a case where one is listed wrongly.
 - That a valid replacement or order of priority is accepted, that a replacement is on the date and in the period that were asked for, and that the offers are the earliest free periods.
 - That each route admits only the right people, and that a secretary learns when the teacher is busy, but not where or why (6). NOTES.md lists what else one can work out. A repeated request shows nothing to one whose appointment has ended.

@@ -32,7 +32,8 @@ pub spec fn Booking.asks_for(self, lesson: Lesson, now: Moment) -> Bool {
 }
 
 // Whether an extension to `until` may leave a lesson like this, which was `before` unless it's new.
-// It only changes the booking's own owed lessons, and only gives times on the dates that it adds.
+// It only changes the status of the booking's own owed lessons, and only gives times on the dates
+// that it adds. A rebooked one of the booking's may lose a clash for its own period.
 pub spec fn Booking.allows_extension(
   self,
   until: Date,
@@ -45,8 +46,8 @@ pub spec fn Booking.allows_extension(
     and slot.starts > now
     and @until < slot.date <= until
   was = before else return is_added
-  :owed(_, lost) = was.status else return lesson == was
-  if was.booking != @id { return lesson == was }
+  if was.booking != @id or was.status is :confirmed(_) { return lesson == was }
+  :owed(_, lost) = was.status else return lesson == Lesson { ..was, defeat: lesson.defeat }
   lesson == Lesson { ..was, status: lesson.status, defeat: lesson.defeat }
     and (is_added or (lesson.status is :owed(_, still_lost) and still_lost == lost))
 }

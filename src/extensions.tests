@@ -206,25 +206,23 @@ test "an owed lesson whose date is skipped for time off says so, and comes back 
   })
 }
 
-test "an extension displaces nothing for an owed lesson, and the next change goes by rank" {
+test "an extension displaces nothing for an owed lesson, and nor does the next change" {
   with_server(() => {
     town = Town()
     Town { ann, alder, cedar, .. } = town
     _ = town.slide_out()
     _ = town.book_band("tuesday", 9)
-    is_alder_first = each(true, false)
-    if not is_alder_first { expect put_priorities(ann, [cedar, alder]).status() == 204 }
+    if each(false, true) { expect put_priorities(ann, [cedar, alder]).status() == 204 }
     expect town.refuses("clash", () => town.extend_physics(11)).json_at("dates") == `["2027-03-09"]`
     expect town.extend_physics(11, skip_clashes: true).json_at("uncovered") == `["2027-03-09"]`
     expect listing(ann.get("/lessons")) == "1/1 3/1 4/1 8/1:clash 9/1 11/1"
     expect town.physics_lessons()[2].owed?.gave_way_to
       == town.lessons(cedar).text_at("lessons.1.id")
 
-    // If Band had the better right, new priorities don't reopen that.
+    // Whichever school was first, new priorities don't reopen that.
     expect put_priorities(ann, [alder, cedar]).status() == 204
     changed = put_travel(ann, alder, cedar, 20)
-    expect (listing(changed, "displaced"), listing(changed, "restored"))
-      == if is_alder_first { ("9/1:clash", "9/1") } else { ("", "") }
+    expect (listing(changed, "displaced"), listing(changed, "restored")) == ("", "")
   })
 }
 

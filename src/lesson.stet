@@ -38,7 +38,7 @@ pub fn Status.listed_at(self) -> Slot {
 
 // The time of a lesson's own period, and when each of the lessons starts that it lost that time to.
 // No two start together, and their ids would take too much room on a crowded day. There are none if
-// only time off keeps it waiting, or lower schools' lessons that an extension left in its way.
+// only time off keeps it waiting.
 pub data Defeat { wanted: Slot, winners: List<Moment> }
 
 // `home` is the period that the lesson was booked for. `defeat` is kept, even while it has a

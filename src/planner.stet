@@ -1,4 +1,6 @@
 // Everything that one teacher has planned.
+part planner_upgrade
+
 import error
 import time { Date }
 import server/store
@@ -59,7 +61,11 @@ pub type Planner {
     if succeeds and (old self).respects_time_off() { @respects_time_off() }
   }
 
-pub Planner is store.Row
+pub Planner is store.Row {
+  version = 2
+
+  fn upgrade(take old: PlannerV1) -> Planner { old.upgraded() }
+}
 
 spec fn Planner.respects_time_off(self) -> Bool {
   every lesson in @timetable.lessons {
@@ -282,16 +288,16 @@ pub fn Planner.extend(
   for (home, slot) in wanted {
     slid = timetable.lessons.filter(it => booking.has_at(home, it))
     owed = timetable.lessons.find_where(it => booking.has_at(home, it) and it.status is :owed(_, _))
-    is_taken = if slid.any(it => it.status is :rebooked(place, _) and place == home) {
-      true
-    } else if absences.covers(slot) {
+    has_replacement = slid.any(it => it.status is :rebooked(place, _) and place == home)
+    is_confirmed = if absences.covers(slot) {
       false
     } else if owed is some(index) {
       timetable.give_time(index, :confirmed(slot))
     } else {
-      timetable.add(booking.lesson(home, slot, earlier: slid.size))
+      not has_replacement and timetable.add(booking.lesson(home, slot, earlier: slid.size))
     }
 
+    is_taken = is_confirmed or has_replacement
     booking.skipped.retain(it => it != home)
     if not is_taken { busy_dates.push(slot.date) }
     if not is_taken and not slid.is_empty() { booking.skipped.push(home) }
@@ -300,21 +306,23 @@ pub fn Planner.extend(
   check_busy_dates(busy_dates, wanted.size, skip_clashes)
   check_limits(timetable, school)
 
-  // Those that are still owed are no longer outside their booking, so they need new reasons.
+  // Those that are still owed are no longer outside their booking, so they need new reasons. A skip
+  // also decides the clash for one that has a replacement, since it may lose that.
   for index in 0..timetable.lessons.size {
     lesson = timetable.lessons[index]
-    if lesson.booking != booking.id or lesson.status is not :owed(_, _) { continue }
+    if lesson.booking != booking.id or lesson.status is :confirmed(_) { continue }
     (_, slot) = wanted.first_where(((home, _)) => home == lesson.home) else continue
+    if lesson.status is :rebooked(_, _) and not busy_dates.has(slot.date) { continue }
     (reason, defeat) = @why_busy(lesson, slot, timetable, absences, now)
-    timetable.set_reason(index, reason, defeat)
+    timetable.keep_from_period(index, reason, defeat)
   }
 
   @timetable = timetable
   @bookings[id] = booking
 }
 
-// Says what keeps an owed lesson from its own period, which is `wanted`. It only loses a clash to
-// lessons with the better right, so the next change that may move lessons displaces any others.
+// Says what keeps a lesson from its own period, which is `wanted`. Unless that's time off, it loses
+// the clash to every lesson in its way. The reason names one that would have won anyway, if it can.
 fn Planner.why_busy(
   self,
   lesson: Lesson,
@@ -327,21 +335,13 @@ fn Planner.why_busy(
     return (:time_off(wanted, entry), Defeat { wanted, winners: [] })
   }
 
-  // One that has the period itself may still be at the time that its zone's old rules gave it.
-  Lesson { school, home, .. } = lesson
-  in_the_way = timetable.lessons.filter(it => {
-    taken = it.status.slot() else return false
-    timetable.travel.is_clash(school, wanted, it.school, taken)
-      or (it.school == school and it.place() == home)
+  winners = timetable.obstacles(lesson.school, wanted).sorted_by(it => {
+    it.status.listed_at().starts > now and not @is_ranked_as_high(it.school, lesson.school)
   })
 
-  winners = in_the_way.filter(it => {
-    it.status.listed_at().starts <= now or @is_ranked_as_high(it.school, school)
-  })
-
-  other = winners.first() else in_the_way.first() else panic("a free period is taken")
+  first = winners.first() else panic("a free period is taken")
   defeat = Defeat { wanted, winners: winners.map(it => it.status.listed_at().starts) }
-  (:clash(Clash { wanted, with_lesson: other.id }), defeat)
+  (:clash(Clash { wanted, with_lesson: first.id }), defeat)
 }
 
 fn Planner.is_ranked_as_high(self, school: Str, other: Str) -> Bool {

@@ -443,21 +443,16 @@ test "a teacher has at most 200 entries of time off" {
 }
 
 test "an extension's owed lesson names the lesson in its way that has the better right" {
-  var planner = planner_of("cedar alder elm")
-  planner.ask("alder", "A", 2, 3, 3)
-  planner.close("alder", 2)
-  planner.set_travel("cedar", "elm", 0, early)
-  planner.ask("elm", "thursday", 1, 4, 4)
-  planner.ask("cedar", "thursday", 3, 4, 4)
-  planner.extend("alder", "alder A 2 3", march(8), true, early)
+  var planner = with_skip(has_cedar: true)
   shown = views.lesson_views(planner, planner.timetable.lessons.filter(it => it.school == "alder"))
   expect shown[0].owed?.gave_way_to == "cedar thursday 3 4-4"
 
+  // The skip decided the clash with Elm too.
   planner.cancel("cedar", "cedar thursday 3 4", early)
-  expect planner.at("alder") == "4/2 8/2" and planner.at("elm") == "4/1:clash"
+  expect planner.at("alder") == "3/2:clash 8/2" and planner.at("elm") == "4/1"
 }
 
-test "a replacement keeps its period from an extension, though a zone's new rules have moved that" {
+test "a replacement keeps its time from an extension, though a zone's new rules have moved that" {
   // Two lessons of one booking slide to period 1 on the 5th. One is rebooked for it, and one is
   // owed.
   var planner = planner_of("alder")
@@ -473,8 +468,41 @@ test "a replacement keeps its period from an extension, though a zone's new rule
   moved = Description { ..described(alternating, "slide"), time_zone: "America/Chicago" }
   planner.schools[0] = School("alder", moved)
   for day in [2, 4] { planner.schools[0].set_closed(march(day), true) }
-  planner.extend("alder", id, march(5), false, early)
-  expect planner.at("alder") == "5/1* 10/1:clash"
+
+  // If the replacement started at its old time, the teacher is free again for the owed lesson.
+  now = each(early, at(5, "08:10"))
+  _ = planner.follow_zone_rules(now)
+  planner.extend("alder", id, march(5), false, now)
+  expect planner.at("alder") == if now == early { "5/1* 10/1:clash" } else { "5/1* 5/1" }
+}
+
+// Alder's lesson has slid out to the 4th, and an extension has skipped that date. Elm, which ranks
+// lower, has a lesson then, and so may Cedar, which ranks higher.
+fn with_skip(has_cedar: Bool) -> Planner {
+  var planner = planner_of("cedar alder elm")
+  planner.ask("alder", "A", 2, 3, 3)
+  planner.close("alder", 2)
+  planner.set_travel("cedar", "elm", 0, early)
+  planner.ask("elm", "thursday", 1, 4, 4)
+  if has_cedar { planner.ask("cedar", "thursday", 3, 4, 4) }
+  planner.extend("alder", "alder A 2 3", march(8), true, early)
+  planner
+}
+
+test "a skip that the first version saved is decided for the lower school too" {
+  has_cedar = each(false, true)
+  planner = with_skip(has_cedar)
+  var timetable = Timetable(planner.timetable.travel)
+  for lesson in planner.timetable.lessons {
+    winners: List<Moment> = if has_cedar { [at(4, "10:20")] } else { [] }
+    expect timetable.add(Lesson {
+      ..lesson,
+      defeat: lesson.defeat.map(it => Defeat { ..it, winners }),
+    })
+  }
+
+  saved = PlannerV1 { schools: planner.schools, bookings: planner.bookings, timetable }
+  expect Planner.upgrade(saved) == planner
 }
 
 // A school that meets for 20 periods on these weekdays, for the longest term.

@@ -102,8 +102,6 @@ type Model {
   bookings: Map<Text, (Int, Int, Moment?)> = Map(),
   ids: Set<Text> = Set(),
   decisions: List<Decision> = [],
-  // The owed lessons whose periods an extension has skipped, since the last change.
-  skipped: Set<Text> = Set(),
   leaves: List<Leave> = [],
   leaves_taken: Int = 0,
 }
@@ -296,7 +294,7 @@ fn Model.extend(edit self, edit planner: Planner, one: Lesson, last: Int, skip_c
   after = planner.timetable.lessons[..]
   listed = views.booking_views(planner, site.name, [planner.bookings[id]], @now)[0]
   expect listed.until == until
-  var were_owed = List<Text>()
+  var returning = List<Text>()
   for (turn, slot) in periods {
     slid = lessons.filter(it => it.booking == id and it.home.turn == turn)
     is_taken =
@@ -306,33 +304,42 @@ fn Model.extend(edit self, edit planner: Planner, one: Lesson, last: Int, skip_c
     // A period that another booking has a confirmed lesson for is never listed as uncovered.
     is_shared = lessons.any(it => it.school == site.name and it.status == :confirmed(slot))
     expect listed.uncovered.has(slot.date) == not (is_taken or is_shared)
-    were_owed.append(slid.filter(it => it.status is :owed(_, _)).map(it => it.id))
+    returning.append(slid.filter(it => it.status is :owed(_, _) or not is_taken).map(it => it.id))
   }
 
-  expect lessons.all(it => after.has(it) or were_owed.has(it.id))
-  for lesson in after.filter(it => were_owed.has(it.id) and it.status is :owed(_, _)) {
+  expect lessons.all(it => after.has(it) or returning.has(it.id))
+  for lesson in after.filter(it => returning.has(it.id)) {
     @skip(lesson, with_id(lessons, lesson.id), after)
   }
 }
 
-// An owed lesson that an extension skips has only lost a clash to those with the better right. Its
-// reason names one of them if it can.
+// A lesson that an extension leaves out of its period has lost the clash to every lesson in its
+// way, unless that's in time off.
 fn Model.skip(edit self, lesson: Lesson, was: Lesson, lessons: [Lesson]) {
-  :owed(reason, lost) = lesson.status else panic("it's owed")
+  if was.status is :rebooked(_, _) { expect lesson.status == was.status }
+  if lesson.status is :confirmed(_) { return }
   wanted = @home(lesson) else panic("it's within its booking")
-  expect lost == was.status.listed_at()
-  @skipped.add(lesson.id)
+  lost = was.status.listed_at()
   if @leave_at(wanted) is some(id) {
-    expect reason == :time_off(wanted, id)
+    expect was.status is :rebooked(_, _) or lesson.status == :owed(:time_off(wanted, id), lost)
     return
   }
 
-  decisions = @decide(lessons).filter(it => it.loser == lesson.id)
-  :clash(clash) = reason else panic("only a clash keeps it from its period")
-  expect clash.wanted == wanted
-  expect @clashes(site_of(lesson), wanted, with_id(lessons, clash.with_lesson))
-  expect decisions.is_empty() or decisions.any(it => it.winner == clash.with_lesson)
-  @decisions.append(decisions)
+  winners = lessons.filter(it => @clashes(site_of(lesson), wanted, it))
+  stronger = winners.filter(it => @beats(it, lesson, wanted))
+  expect was.status is :rebooked(_, _)
+    or (if stronger.is_empty() { winners[..] } else { stronger[..] }).any(it => {
+      lesson.status == :owed(:clash(Clash { wanted, with_lesson: it.id }), lost)
+    })
+
+  for it in winners {
+    @decisions.push(Decision {
+      loser: lesson.id,
+      wanted,
+      winner: it.id,
+      taken: it.status.listed_at(),
+    })
+  }
 }
 
 fn Model.rebook(self, edit planner: Planner, lesson: Lesson, day: Int, period: Bell) {
@@ -518,11 +525,8 @@ fn Model.check(self, before: [Lesson], lessons: [Lesson]) {
     }
 
     // An owed lesson is only kept from its own period by time off, or by one with a better right.
-    // But an extension displaces nothing.
     if @home(lesson) is some(home) and home.starts > @now and not @is_off(home) {
-      expect lessons.any(other => {
-        @beats(other, lesson, home) or (@skipped.has(lesson.id) and @clashes(site, home, other))
-      })
+      expect lessons.any(other => @beats(other, lesson, home))
     }
 
     // One that has just lost a time that it could have had gave way to time off, or else to a
@@ -635,7 +639,6 @@ fn Model.step_and_check(edit self, edit planner: Planner, step: Step) {
   if step is :remove(site, true) { @cancel_bookings(edit planner, site) }
   earlier = copy planner
   is_change = @take_step(edit planner, step)
-  if is_change { @skipped = Set() }
   (before, lessons) = (earlier.timetable.lessons[..], planner.timetable.lessons[..])
 
   // Whatever a secretary may do passes the checks on its save.
@@ -798,6 +801,16 @@ test "the order of a storm doesn't matter after extensions" (seed: u64) {
 
 fn expect_same_storms(steps: [Step], seed: u64) {
   (planner, model) = run(steps.filter(it => it is not :rebook(_, _, _) | :put_first(_)))
+
+  // With the priorities unchanged, only a skip decides a clash for a lower school.
+  lessons = planner.timetable.lessons[..]
+  if model.decisions.any(it => {
+    it.taken.starts > model.now
+      and model.rank(with_id(lessons, it.winner)) > model.rank(with_id(lessons, it.loser))
+  }) {
+    return
+  }
+
   var rng = random.new(seed), sites = Site.all.map(site => site)
   for day in 0..5 {
     if at(day_of_march(day), "00:00") <= model.now { continue }

@@ -59,6 +59,13 @@ pub fn Timetable.obstacle(self, school: Text, slot: Slot) -> Int? {
   })
 }
 
+// Returns all the lessons that do.
+pub fn Timetable.obstacles(self, school: Text, slot: Slot) -> List<Lesson> {
+  @lessons.filter(other => {
+    other.status.slot() is some(taken) and @travel.is_clash(school, slot, other.school, taken)
+  })
+}
+
 // Returns false, and changes nothing, if the lesson would clash with another.
 pub fn Timetable.add(edit self, take lesson: Lesson) -> Bool {
   claim result == every other in old @lessons { can_teach_both(@travel, lesson, other) }
@@ -88,10 +95,11 @@ pub fn Timetable.give_time(edit self, index: Int, take status: Status) -> Bool {
   true
 }
 
-// Changes why a lesson is owed.
-pub fn Timetable.set_reason(edit self, index: Int, take reason: Reason, take defeat: Defeat) {
-  require 0 <= index < @lessons.size, @lessons[index].status is :owed(_, _)
+// Records what keeps a lesson from its own period. Only an owed one shows the reason.
+pub fn Timetable.keep_from_period(edit self, index: Int, take reason: Reason, take defeat: Defeat) {
+  require 0 <= index < @lessons.size
 
-  lost = @lessons[index].status.listed_at()
-  @lessons[index] = Lesson { ..@lessons[index], status: :owed(reason, lost), defeat }
+  edit lesson = @lessons[index]
+  if lesson.status is :owed(_, lost) { lesson.status = :owed(reason, lost) }
+  lesson.defeat = defeat
 }
