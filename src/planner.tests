@@ -198,6 +198,22 @@ test "a started lesson's own day still has to be confirmed under new rules for i
   }
 }
 
+test "a day's own bells, sent again, don't take a started lesson's time under new rules" {
+  var planner = with_new_rules(each("America/Chicago", "America/Halifax"), _ => {})
+  now = at(1, "08:10")
+  _ = planner.follow_zone_rules(now)
+  DayChange.set_bells(none).apply(edit planner, "cedar", march(1), each(true, false), now)
+  expect planner.starts()[0] == at(1, "08:00")
+}
+
+test "time off over a started lesson sends it to its period, if new rules have put that later" {
+  var planner = with_new_rules("America/Chicago", _ => {})
+  now = at(1, "08:10")
+  _ = planner.follow_zone_rules(now)
+  planner.add_time_off(day_off("off", 1, hours("08:00", "08:30")), true, now)
+  expect planner.starts()[0] == at(1, "09:00")
+}
+
 test "only its own day's bells shorten a lesson that an older version left running past them" {
   var before = planner_of("cedar elm")
   before.ask("cedar", "monday", 1, 1, 1)
