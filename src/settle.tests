@@ -6,9 +6,9 @@ import random
 import ./bells { Schedule }
 import ./bystanders
 import ./day_change { DayChange }
-import ./planner { Busy, Planner, change_some_zones }
+import ./planner { Busy, Planner, change_some_zones, change_zone }
 import ./samples {
-  alternating, at, described, march, short_wednesdays, six_days, time_off_json, weekly,
+  alternating, at, day_off, described, march, short_wednesdays, six_days, time_off_json, weekly,
 }
 import ./time_off { NewTimeOff, TimeOff }
 import ./views
@@ -781,6 +781,38 @@ test "a start does just what a change would do under a zone's new rules, and onl
     _ = planner.follow_zone_rules(now)
     expect statuses(planner) == statuses(changed)
     expect_no_new_rules(planner, now)
+  }
+}
+
+test "an empty change moves nothing, though lessons started by a zone's older rules" (seed: u64) {
+  set_time_limit(5m)
+  (saved, model) = run(crowded_steps(seed)[..30])
+  var rng = random.new(seed)
+  for _ in 0..30 {
+    var planner = copy saved
+    change_zone(
+      edit planner,
+      "America/New_York",
+      ["America/Chicago", "America/Halifax"][rng.below(2)],
+    )
+    day = rng.below(5)
+    now = max(model.now, at(day_of_march(day), "08:00") + 10m * rng.below(20))
+    _ = planner.follow_zone_rules(now)
+    if rng.below(2) == 0 {
+      planner.add_time_off(
+        day_off("off", day_of_march(day), Hours.all[rng.below(5)].fields),
+        true,
+        now,
+      )
+    }
+
+    before = times(planner)
+    expect times(after_empty_change(planner, now)) == before
+    for site in Site.all {
+      bells = (model.day_kinds.get((site, day)) else :usual).bells()
+      planner.set_bells(site.name, march(day_of_march(day)), bells, now)
+      expect times(planner) == before
+    }
   }
 }
 
