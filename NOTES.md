@@ -60,7 +60,7 @@ The exceptions to rule 8:
 - A lesson that's called off after it started is taken not to have been taught, and no journey from it is kept free.
 - A period or a day's time off during a clock change is read so that it's longest.
 - New rules for a time zone count as a change that may move lessons, but only for a teacher who has a lesson to come whose time they alter, or which they put in or out of time off. That includes an owed lesson's own period. A clash whose periods they move is decided afresh. The server doesn't start if it can't save what they change.
-- New rules leave a lesson that has started at the time that it had, even if time off then covers it, so they make no other day's change need confirming. New bells for its own school and date are read by the new rules, and new time off is compared with the time that it had.
+- New rules leave a lesson that has started at the time that it had, even if time off then covers it, so they make no other day's change need confirming. New bells for its own school and date are read by the new rules, but bells that the date already has aren't new. New time off is compared with the time that it had. If that covers it, and the new rules leave its period still to come, it moves there if it can.
 - Time off changes no school's calendar. A lesson that it keeps from its period is waiting for that period, but loses no new clash meanwhile.
 - A lesson whose period is closed, missing, outside its booking or already past has that reason, even in time off.
 - Time off is listed as it was sent, except that a clock time loses any digits after its milliseconds. An `ends` of 00:00 is the day's first midnight, so leave it out to mean the last.

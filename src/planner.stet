@@ -421,6 +421,7 @@ pub fn Planner.set_closed(edit self, school: Str, date: Date, is_closed: Bool, n
   @settle(@timetable.lessons, @timetable.travel, now)
 }
 
+// The bells only count as new if the date had others.
 pub fn Planner.set_bells(edit self, school: Str, date: Date, bells: Schedule?, now: Moment) {
   spec new_bells = SchoolDay { school, date }
   claim succeeds == ((old self).school(school) returns it and it.meets_on(date))
@@ -429,7 +430,7 @@ pub fn Planner.set_bells(edit self, school: Str, date: Date, bells: Schedule?, n
   }
 
   // No lesson that day takes time that the bells give to the next.
-  claim if succeeds {
+  claim if succeeds and @school(school).bells_on(date) != (old self).school(school).bells_on(date) {
     every lesson in @timetable.lessons { @facts(now, new_bells).keeps_to_new_bells(lesson) }
   }
 
@@ -437,12 +438,18 @@ pub fn Planner.set_bells(edit self, school: Str, date: Date, bells: Schedule?, n
   claim has_same_lessons(self, old self)
   claim gives_no_past_time(@timetable.lessons, (old @timetable).lessons, new_bells, now)
   claim if succeeds {
-    @facts(now, new_bells).is_fair((old @timetable).lessons, @timetable)
+    is_new = @school(school).bells_on(date) != (old self).school(school).bells_on(date)
+    @facts(now, if is_new { new_bells } else { none }).is_fair((old @timetable).lessons, @timetable)
   }
 
   index = @school_index(school)
+  had = copy @schools[index].bells_on(date)
   @schools[index].set_bells(date, bells)
-  @settle(@timetable.lessons, @timetable.travel, now, SchoolDay { school, date })
+  if @school(school).bells_on(date) == had {
+    @settle(@timetable.lessons, @timetable.travel, now)
+  } else {
+    @settle(@timetable.lessons, @timetable.travel, now, SchoolDay { school, date })
+  }
 }
 
 pub fn Planner.set_travel(edit self, a: Str, b: Str, minutes: Minutes, now: Moment) {

@@ -191,7 +191,8 @@ test "new rules for a zone don't put a started lesson after its booking's cancel
 
 test "a started lesson's own day still has to be confirmed under new rules for its zone" {
   var planner = with_new_rules("America/Chicago", _ => {})
-  (change, now) = (each(DayChange.close, DayChange.set_bells(none)), at(1, "18:00"))
+  first_only = json.decode<Schedule>(`[{"period":1,"starts":"08:00","ends":"08:50"}]`)
+  (change, now) = (each(DayChange.close, DayChange.set_bells(first_only)), at(1, "18:00"))
   expect change.apply(edit planner, "cedar", march(1), false, now) fails error.Error {
     code: "lesson_started",
     ..,
@@ -214,7 +215,7 @@ test "time off over a started lesson sends it to its period, if new rules have p
   expect planner.starts()[0] == at(1, "09:00")
 }
 
-test "only its own day's bells shorten a lesson that an older version left running past them" {
+test "only its own day's new bells shorten a lesson that an older version left running past them" {
   var before = planner_of("cedar elm")
   before.ask("cedar", "monday", 1, 1, 1)
   (short, now) =
@@ -225,10 +226,12 @@ test "only its own day's bells shorten a lesson that an older version left runni
   (school, day) = each(("elm", 1), ("cedar", 2))
   change = each(DayChange.close, DayChange.set_bells(short))
   change.apply(edit planner, school, march(day), false, now)
+  DayChange.set_bells(short).apply(edit planner, "cedar", march(1), false, now)
   expect planner.timetable.lessons == before.timetable.lessons
 
-  DayChange.set_bells(short).apply(edit planner, "cedar", march(1), true, now)
-  expect planner.timetable.lessons[0].status.slot()?.ends == at(1, "08:30")
+  other = json.decode<Schedule>(`[{"period":1,"starts":"08:00","ends":"08:35"}]`)
+  DayChange.set_bells(other).apply(edit planner, "cedar", march(1), true, now)
+  expect planner.timetable.lessons[0].status.slot()?.ends == at(1, "08:35")
 }
 
 test "removing a school doesn't confirm a lesson that the teacher can't reach from it" {

@@ -73,7 +73,7 @@ fn School.zone(self) -> Zone {
 
 pub fn School.date_at(self, now: Moment) -> Date { @zone().to_local(now).date }
 
-fn School.bells_on(self, date: Date) -> Schedule {
+pub fn School.bells_on(self, date: Date) -> Schedule {
   if @day_bells.get(date) is some(special) { return special }
   weekday = weekday_of(date)
   if @weekday_bells.first_where(it => it.weekday == weekday) is some(it) {

@@ -113,13 +113,15 @@ fn Facts.follow(self, school: Text, had: Slot, found: Found) -> Found {
 }
 
 // Whether a lesson has started, and its period has the same date and bells as before. It then keeps
-// its time, even if a newer build has rules for its time zone that would give it another.
+// its time, even if a newer build has rules for its time zone that would give it another. But if
+// new time off takes that time, it goes to its period, if those rules have left that still to come.
 fn Facts.is_fixed(self, lesson: Lesson) -> Bool {
   had = lesson.status.slot() else return false
   had.starts <= @now
     and @new_bells != SchoolDay { school: lesson.school, date: had.date }
     and @layout(lesson.school).find(lesson.place()) is :at(period)
     and period.date == had.date
+    and (period.starts <= @now or @time_off_at(had) is none)
 }
 
 // Returns the status that its school's calendar gives a lesson, before any clash is decided.
