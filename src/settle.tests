@@ -102,6 +102,8 @@ type Model {
   bookings: Map<Text, (Int, Int, Moment?)> = Map(),
   ids: Set<Text> = Set(),
   decisions: List<Decision> = [],
+  // The periods that each booking's extensions skipped, where no lesson has been confirmed since.
+  skipped: Set<(Text, Site, Place)> = Set(),
   leaves: List<Leave> = [],
   leaves_taken: Int = 0,
 }
@@ -292,18 +294,14 @@ fn Model.extend(edit self, edit planner: Planner, one: Lesson, last: Int, skip_c
   @bookings[id].1 = last
   @ids.extend(new_ids)
   after = planner.timetable.lessons[..]
-  listed = views.booking_views(planner, site.name, [planner.bookings[id]], @now)[0]
-  expect listed.until == until
+  expect planner.bookings[id].until == until
   var returning = List<Text>()
   for (turn, slot) in periods {
     slid = lessons.filter(it => it.booking == id and it.home.turn == turn)
     is_taken =
       after.any(it => it.booking == id and it.home.turn == turn and it.status.slot() == slot)
     expect is_taken != busy.has(slot.date)
-
-    // A period that another booking has a confirmed lesson for is never listed as uncovered.
-    is_shared = lessons.any(it => it.school == site.name and it.status == :confirmed(slot))
-    expect listed.uncovered.has(slot.date) == not (is_taken or is_shared)
+    if not is_taken { @skipped.add((id, site, Place { turn, period })) }
     returning.append(slid.filter(it => it.status is :owed(_, _) or not is_taken).map(it => it.id))
   }
 
@@ -432,6 +430,7 @@ fn Model.remove(edit self, edit planner: Planner, site: Site) -> Bool {
   for lesson in own { _ = @ids.swap_remove(lesson.id) }
   @ranking = @ranking.filter(it => it != site) + [site]
   @closed.retain(it => it.0 != site)
+  @skipped.retain(it => it.1 != site)
   @day_kinds.retain((key, _) => key.0 != site)
   @travel.retain(((from, to), _) => from != site and to != site)
   true
@@ -604,6 +603,40 @@ fn Model.check_reasons(self, before: [Lesson], lessons: [Lesson]) {
   }
 }
 
+// Whether a lesson keeps this period of its school's from being uncovered.
+fn Model.is_cover(self, lesson: Lesson, place: Place) -> Bool {
+  if lesson.status.slot() is not none and lesson.place() == place { return true }
+  lesson.home == place
+    and @home(lesson) is not none
+    and not @skipped.has((lesson.booking, site_of(lesson), place))
+}
+
+fn Model.check_uncovered(self, before: [Lesson], planner: Planner, site: Site) {
+  lessons = planner.timetable.lessons.filter(it => it.school == site.name)
+  displaced = lessons.filter(lesson => {
+    lesson.status is :owed(:clash(_) | :time_off(_, _), _)
+      and before.any(was => was.id == lesson.id and was.status is :confirmed(_))
+  })
+
+  days = @open_days(site)
+  for listed in views.booking_views(planner, site.name, planner.bookings_at(site.name), @now) {
+    (first, last, cancelled) = @bookings[listed.id]
+    var uncovered = List<Date>()
+    for (day, turn) in days {
+      if not first <= day <= last or site.day_name(turn) != site.day_name(first) { continue }
+      slot = @bell_times(site, day, listed.period) else continue
+      if slot.starts <= @now or cancelled is not none { continue }
+      place = Place { turn, period: listed.period }
+      if not lessons.any(it => @is_cover(it, place)) { uncovered.push(slot.date) }
+
+      // Whatever the rule says, a school isn't asked to book again what it has just lost.
+      expect not (listed.uncovered.has(slot.date) and displaced.any(it => it.home == place))
+    }
+
+    expect listed.uncovered == uncovered
+  }
+}
+
 // The school whose secretary could take this step.
 fn Step.school(self, lessons: [Lesson]) -> Text? {
   owed = lessons.filter(it => it.status is :owed(_, _))
@@ -652,6 +685,13 @@ fn Model.step_and_check(edit self, edit planner: Planner, step: Step) {
   expect times(after_empty_change(planner, @now)) == times(planner)
   @check(before, lessons)
   @check_decisions(before, lessons)
+  @skipped.retain(((_, site, place)) => {
+    not lessons.any(
+      it => it.school == site.name and it.home == place and it.status is :confirmed(_)
+    )
+  })
+
+  for site in Site.all { @check_uncovered(before, planner, site) }
   if is_change {
     @check_reasons(before, lessons)
     @decisions = @decide(lessons)
