@@ -19,6 +19,7 @@ None.
 13. A refused extension changes nothing.
 14. A confirmed or rebooked lesson that's still to come is always listed at the time that its school's days give its period.
 15. A change that alters nothing, such as reopening an open day, gives no lesson a time and takes none away.
+16. When time off or a clash displaces a confirmed lesson, its period doesn't become `uncovered`.
 
 The exceptions to rule 4:
 - Time off outranks every school. A lesson that it keeps from a period displaces nobody from it.
@@ -42,6 +43,9 @@ The exceptions to rule 8:
 - A rotation waits through weekends and planned holidays, under either policy. A weekly school that slides runs Monday's timetable on Tuesday from then on.
 - Bells belong to the date, so a cycle day that slides onto a short day gets the short day's times, and a period that it lacks is owed.
 - A booking's lessons are fixed when it's made or extended. One that slides out of its dates is owed, and a cycle day that slides into them is uncovered until it's booked.
+- A booking's date that's still to come is `uncovered`, unless one of these holds:
+  - Any lesson of that school's is in that period, even a replacement.
+  - A lesson that was booked for that period is owed or rebooked, whichever booking it belongs to. It doesn't count if it has slid out of its own booking's dates, or that booking is cancelled. If its booking's extension skipped the period, it only counts once a lesson of any booking has been confirmed there. A replacement there isn't enough, and the skip follows the period when the cycle slides.
 - If a booking's lesson has slid to a date that an extension adds:
   - An owed one takes its period back, and no new lesson is made. If the teacher is busy then and the date is skipped, the date is uncovered, and the lesson stays owed with the reason `clash` or `time_off`.
   - A rebooked one keeps its replacement, and the period gets a new lesson, since the class meets then. If the replacement is that very period, the date needs no other lesson, and isn't busy.

@@ -51,7 +51,7 @@ Teachers and secretaries are all members. They use `POST /join` and `POST /login
 | `GET /appointments` | The schools where the caller is a secretary. Pass `next` as `from` for more |
 | `GET /schools/ID`, `GET /schools/ID/days` | The school's closures, and its open days with their cycle days and times |
 | `POST /schools/ID/bookings` | Books a period. A clash gets 409 with the `dates`, unless `"skip_clashes": true` books the rest |
-| `GET /schools/ID/bookings` | Lists them, each with the dates that are `uncovered` |
+| `GET /schools/ID/bookings` | Lists them, each with the dates that are `uncovered`, which NOTES.md defines |
 | `POST /schools/ID/bookings/ID/extend` | Gives a booking a later `{"until"}`, and books the dates that this adds. It takes `skip_clashes` too |
 | `DELETE /schools/ID/bookings/ID` † | Cancels a booking's confirmed lessons that haven't started |
 | `PUT`, `DELETE /schools/ID/closures/DATE` † | Closes the school on a date, or opens it again ‡ |
@@ -123,7 +123,7 @@ Where these proofs stop:
 - That the order of a storm's closures doesn't matter (7).
 - That a booking's lessons are on the cycle day that it names, that it takes every free period that it asks for, and that cancelling it withdraws them.
 - That an extension is accepted when it should be, and takes every free period of its cycle day on the added dates. So too that an owed lesson which has slid to those dates isn't doubled. If its date is skipped, its reason is only tested, and so is the record of who won that clash, on which the proof of priorities relies.
-- Which dates are listed as `uncovered`. REVIEWS.md has a case where one is listed wrongly.
+- Which dates are listed as `uncovered`, and that displacing a lesson adds none (16).
 - That a valid replacement or order of priority is accepted, that a replacement is on the date and in the period that were asked for, and that the offers are the earliest free periods.
 - That each route admits only the right people, and that a secretary learns when the teacher is busy, but not where or why (6). NOTES.md lists what else one can work out. A repeated request shows nothing to one whose appointment has ended.
 - That saved changes survive crashes and races.

@@ -5,8 +5,6 @@ import ./calendar { CycleDay }
 import ./lesson { Lesson, Place }
 import ./school { Name, OpenDay }
 
-// `skipped` is the periods that an extension left uncovered, though one of the booking's lessons
-// had slid to them.
 pub data Booking {
   id: Text,
   school: Text,
@@ -16,7 +14,6 @@ pub data Booking {
   from: Date,
   until: Date,
   cancelled_at: Moment? = none,
-  skipped: List<Place> = [],
 }
 
 pub fn Booking.covers(self, slot: Slot) -> Bool {

@@ -8,7 +8,7 @@ import ./absences { Absences }
 import ./bells { PeriodNumber, Schedule, Slot }
 import ./booking { Booking }
 import ./lesson { Clash, Defeat, Lesson, Place, Reason, Status }
-import ./school { School }
+import ./school { OpenDay, School }
 import ./settle { Facts, SchoolDay, gives_no_past_time, ids, is_on_calendar }
 import ./time_off { Span, TimeOff, is_off }
 import ./timetable { Timetable, max_lessons }
@@ -22,11 +22,14 @@ const max_time_off = 200
 const max_school_lessons = 3_000
 
 // The schools are in order of priority, highest first, and the time off in the order it was added.
+// `skipped` is the ids of the lessons whose periods their own booking's extension skipped. Each is
+// kept until a lesson is confirmed in that period.
 pub type Planner {
   pub readonly schools: List<School> = [],
   pub readonly bookings: Map<Text, Booking> = Map(),
   pub readonly timetable: Timetable = Timetable(),
   pub readonly time_off: List<TimeOff> = [],
+  skipped: Set<Text> = Set(),
 }
   // No change touches the travel times, apart from these two, which say how they do.
   claim every pub method except [set_travel, remove_school] {
@@ -139,14 +142,44 @@ pub fn Planner.bookings_at(self, school: Str) -> List<Booking> {
   @bookings.values().filter(booking => booking.school == school)
 }
 
+// Returns the periods on these days of a school's that don't need booking. Each has a lesson, or
+// one that its booking still asks for there is owed or rebooked.
+pub fn Planner.covered_periods(self, school: Str, days: [OpenDay]) -> Set<Place> {
+  by_turn = Map.of(days, day => (day.turn, day))
+  var covered = Set<Place>()
+  for lesson in @timetable.lessons {
+    if lesson.school != school { continue }
+    if lesson.status.slot() is not none { covered.add(lesson.place()) }
+    home = by_turn.get(lesson.home.turn)?.slot(lesson.home.period) else continue
+    if @booking_of(lesson).covers(home) and not @skipped.has(lesson.id) { covered.add(lesson.home) }
+  }
+
+  covered
+}
+
+// Leaves out the lessons that are gone, and those in whose period a lesson is confirmed.
+fn still_skipped(skipped: Set<Text>, lessons: [Lesson]) -> Set<Text> {
+  confirmed =
+    Set.of(lessons.filter(it => it.status is :confirmed(_)).map(it => (it.school, it.home)))
+  Set.of(
+    lessons
+      .filter(it => skipped.has(it.id) and not confirmed.has((it.school, it.home)))
+      .map(it => it.id)
+  )
+}
+
 // Returns whether all that's been decided outside this school is as it was: the other schools,
-// their bookings, the priorities, the travel times and the time off. bystanders.stet says what may
-// happen to their lessons.
+// their bookings and skips, the priorities, the travel times and the time off. bystanders.stet says
+// what may happen to their lessons.
 pub fn Planner.differs_only_at(self, school: Str, before: Planner) -> Bool {
+  skipped = still_skipped(before.skipped, @timetable.lessons)
   @schools.map(it => it.id) == before.schools.map(it => it.id)
     and @schools.all(it => it.id == school or before.schools.has(it))
     and @bookings.all((id, it) => it.school == school or before.bookings.get(id) == it)
     and before.bookings.all((id, it) => it.school == school or @bookings.get(id) == it)
+    and @timetable.lessons.all(
+      it => it.school == school or @skipped.has(it.id) == skipped.has(it.id)
+    )
     and @timetable.travel == before.timetable.travel
     and @time_off == before.time_off
 }
@@ -232,6 +265,7 @@ pub fn Planner.book(edit self, booking: Booking, skip_clashes: Bool, now: Moment
   check_busy_dates(busy_dates, wanted.size, skip_clashes)
   check_limits(timetable, booking.school)
   @timetable = timetable
+  @skipped = still_skipped(@skipped, @timetable.lessons)
   @bookings[booking.id] = booking
 }
 
@@ -254,7 +288,7 @@ pub fn Planner.extend(
       and before.school == school
       and before.cancelled_at is none
       and before.until < until
-      and after == Booking { ..before, until, skipped: after.skipped }
+      and after == Booking { ..before, until }
   }
 
   // It books nothing outside the dates that it adds, and takes no lesson's time away.
@@ -280,11 +314,11 @@ pub fn Planner.extend(
     fail error.conflict("the new date has to be later than the booking's last", code: "not_later")
   }
 
-  var booking = Booking { ..copy was, until }
+  booking = Booking { ..copy was, until }
   wanted = booking.periods_to_come(@school(school).open_days(), now)
     .filter(((_, slot)) => slot.date > was.until)
   absences = Absences(@time_off)
-  var timetable = copy @timetable, busy_dates = List<Date>()
+  var timetable = copy @timetable, busy_dates = List<Date>(), skipped = copy @skipped
   for (home, slot) in wanted {
     slid = timetable.lessons.filter(it => booking.has_at(home, it))
     owed = timetable.lessons.find_where(it => booking.has_at(home, it) and it.status is :owed(_, _))
@@ -297,10 +331,9 @@ pub fn Planner.extend(
       not has_replacement and timetable.add(booking.lesson(home, slot, earlier: slid.size))
     }
 
-    is_taken = is_confirmed or has_replacement
-    booking.skipped.retain(it => it != home)
-    if not is_taken { busy_dates.push(slot.date) }
-    if not is_taken and not slid.is_empty() { booking.skipped.push(home) }
+    if is_confirmed or has_replacement { continue }
+    busy_dates.push(slot.date)
+    for lesson in slid { skipped.add(lesson.id) }
   }
 
   check_busy_dates(busy_dates, wanted.size, skip_clashes)
@@ -318,6 +351,7 @@ pub fn Planner.extend(
   }
 
   @timetable = timetable
+  @skipped = still_skipped(skipped, @timetable.lessons)
   @bookings[id] = booking
 }
 
@@ -366,6 +400,7 @@ fn Planner.settle(
   new_time_off: [Span] = [],
 ) {
   @timetable = settle.settle(lessons, travel, @facts(now, new_bells, new_time_off))
+  @skipped = still_skipped(@skipped, @timetable.lessons)
 }
 
 // Settles the lessons again if this build's rules for time zones alter their times, or those of the

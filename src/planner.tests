@@ -508,20 +508,57 @@ fn with_skip(has_cedar: Bool) -> Planner {
   planner
 }
 
+// Returns such a planner as the first version would have saved it, with these lessons.
+fn Planner.as_first_version(self, lessons: [Lesson]) -> PlannerV1 {
+  var timetable = Timetable(@timetable.travel), bookings = Map<Text, BookingV1>()
+  for lesson in lessons { expect timetable.add(lesson) }
+  for _, booking in @bookings {
+    Booking { id, school, title, cycle_day, period, from, until, cancelled_at } = booking
+    skipped: List<Place> = if school == "alder" { [Place { turn: 2, period }] } else { [] }
+    bookings[id] = BookingV1 {
+      id,
+      school,
+      title,
+      cycle_day,
+      period,
+      from,
+      until,
+      cancelled_at,
+      skipped,
+    }
+  }
+
+  PlannerV1 { schools: @schools, bookings, timetable, time_off: @time_off }
+}
+
 test "a skip that the first version saved is decided for the lower school too" {
   has_cedar = each(false, true)
   planner = with_skip(has_cedar)
-  var timetable = Timetable(planner.timetable.travel)
-  for lesson in planner.timetable.lessons {
-    winners: List<Moment> = if has_cedar { [at(4, "10:20")] } else { [] }
-    expect timetable.add(Lesson {
-      ..lesson,
-      defeat: lesson.defeat.map(it => Defeat { ..it, winners }),
-    })
-  }
+  winners: List<Moment> = if has_cedar { [at(4, "10:20")] } else { [] }
+  lessons = planner.timetable.lessons.map(lesson => Lesson {
+    ..lesson,
+    defeat: lesson.defeat.map(it => Defeat { ..it, winners }),
+  })
 
-  saved = PlannerV1 { schools: planner.schools, bookings: planner.bookings, timetable }
-  expect Planner.upgrade(saved) == planner
+  expect Planner.upgrade(planner.as_first_version(lessons)) == planner
+}
+
+test "a skip that the first version saved is forgotten if its lesson has had the period since" {
+  var planner = with_skip(has_cedar: false)
+  planner.cancel("elm", "elm thursday 1 4", early)
+  if each(false, true) { planner.take_off("off", 4) }
+  expect planner.skipped.is_empty()
+  expect Planner.upgrade(planner.as_first_version(planner.timetable.lessons)) == planner
+}
+
+test "a change at one school leaves another's skip, unless a lesson is confirmed in its period" {
+  before = with_skip(has_cedar: false)
+  var planner = copy before
+  planner.skipped = Set()
+  expect planner.differs_only_at("alder", before) and not planner.differs_only_at("elm", before)
+  expect not before.differs_only_at("elm", planner)
+  planner.cancel("elm", "elm thursday 1 4", early)
+  expect planner.differs_only_at("elm", before)
 }
 
 // A school that meets for 20 periods on these weekdays, for the longest term.

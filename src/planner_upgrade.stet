@@ -1,9 +1,31 @@
 // Reads the planners that older builds saved.
 part of planner
 
+import ./calendar { CycleDay }
+import ./school { Name }
+
+// `skipped` is the periods that an extension skipped, though one of the booking's lessons had slid
+// to them. They were kept even after a lesson had been confirmed there.
+data BookingV1 {
+  id: Text,
+  school: Text,
+  title: Name,
+  cycle_day: CycleDay,
+  period: PeriodNumber,
+  from: Date,
+  until: Date,
+  cancelled_at: Moment? = none,
+  skipped: List<Place> = [],
+}
+
+fn BookingV1.upgraded(self) -> Booking {
+  BookingV1 { id, school, title, cycle_day, period, from, until, cancelled_at, skipped: _ } = self
+  Booking { id, school, title, cycle_day, period, from, until, cancelled_at }
+}
+
 type PlannerV1 {
   schools: List<School> = [],
-  bookings: Map<Text, Booking> = Map(),
+  bookings: Map<Text, BookingV1> = Map(),
   timetable: Timetable = Timetable(),
   time_off: List<TimeOff> = [],
 }
@@ -15,7 +37,7 @@ fn PlannerV1.is_skipped(self, lesson: Lesson) -> Bool {
 }
 
 // The first version's skips decided no clash in favor of a lower school.
-fn PlannerV1.upgraded(take self) -> Planner {
+fn PlannerV1.with_skips_decided(self) -> Timetable {
   var timetable = copy @timetable
   for index, lesson in @timetable.lessons {
     if not @is_skipped(lesson) { continue }
@@ -30,5 +52,19 @@ fn PlannerV1.upgraded(take self) -> Planner {
     timetable.keep_from_period(index, :clash(clash), Defeat { ..defeat, winners })
   }
 
-  Planner { schools: @schools, bookings: @bookings, timetable, time_off: @time_off }
+  timetable
+}
+
+fn PlannerV1.upgraded(take self) -> Planner {
+  // A lesson that lost the very time that it wants has been in its period since the skip.
+  skipped = @timetable.lessons.filter(
+    it => @is_skipped(it) and not (it.status is :owed(_, lost) and it.defeat?.wanted == lost)
+  )
+  Planner {
+    schools: @schools,
+    bookings: Map.of_pairs(@bookings.map((id, booking) => (id, booking.upgraded()))),
+    timetable: @with_skips_decided(),
+    time_off: @time_off,
+    skipped: still_skipped(Set.of(skipped.map(it => it.id)), @timetable.lessons),
+  }
 }

@@ -62,14 +62,11 @@ pub fn booking_views(
   now: Moment,
 ) -> List<BookingView> {
   days = planner.school(school).open_days()
-  lessons = planner.timetable.lessons.filter(it => it.school == school)
-  homes = Set.of(lessons.map(it => (it.booking, it.home)))
-  confirmed = Set.of(lessons.filter(it => it.status is :confirmed(_)).map(it => it.home))
+  covered = planner.covered_periods(school, days)
   bookings.map(booking => {
     Booking { id, title, cycle_day, period, from, until, cancelled_at, .. } = booking
     uncovered = booking.periods_to_come(days, now).filter_map(((place, slot)) => {
-      has_lesson = homes.has((id, place)) and not booking.skipped.has(place)
-      if has_lesson or confirmed.has(place) { none } else { slot.date }
+      if covered.has(place) { none } else { slot.date }
     })
 
     BookingView { id, title, cycle_day, period, from, until, cancelled_at, uncovered }
