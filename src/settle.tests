@@ -104,6 +104,9 @@ type Model {
   decisions: List<Decision> = [],
   // The periods that each booking's extensions skipped, where no lesson has been confirmed since.
   skipped: Set<(Text, Site, Place)> = Set(),
+  // The lessons that are waiting for their own periods. The lowest number is served first.
+  waiting: Map<Text, Int> = Map(),
+  steps_taken: Int = 0,
   leaves: List<Leave> = [],
   leaves_taken: Int = 0,
 }
@@ -603,6 +606,39 @@ fn Model.check_reasons(self, before: [Lesson], lessons: [Lesson]) {
   }
 }
 
+fn Model.is_outside_booking(self, lesson: Lesson) -> Bool {
+  (first, last, _) = @bookings[lesson.booking]
+  @open_days(site_of(lesson))
+    .any(((day, turn)) => turn == lesson.home.turn and not first <= day <= last)
+}
+
+// A period goes to the lesson that had it last, or else to the one that has waited longest. One
+// that begins to wait goes behind those, and behind a replacement that has just lost that period.
+fn Model.check_waiting(edit self, before: [Lesson], lessons: [Lesson]) {
+  @steps_taken += 1
+  var numbers = Map<Text, Int>()
+  for was in before {
+    numbers[was.id] = match was.status {
+      :confirmed(_) => -@steps_taken
+      :rebooked(place, _) if place == was.home => 2 * @steps_taken
+      else => @waiting.get(was.id) else (2 * @steps_taken + 1)
+    }
+  }
+
+  waiting = lessons.filter(it => it.status is :owed(_, _) and not @is_outside_booking(it))
+  for lesson in waiting.filter(it => @home(it) is not none) {
+    for other in lessons {
+      if other.status is :confirmed(_)
+          and other.home == lesson.home
+          and other.school == lesson.school {
+        expect numbers[other.id] <= numbers[lesson.id]
+      }
+    }
+  }
+
+  @waiting = Map.of(waiting, it => (it.id, numbers[it.id]))
+}
+
 // Whether a lesson keeps this period of its school's from being uncovered.
 fn Model.is_cover(self, lesson: Lesson, place: Place) -> Bool {
   if lesson.status.slot() is not none and lesson.place() == place { return true }
@@ -685,6 +721,7 @@ fn Model.step_and_check(edit self, edit planner: Planner, step: Step) {
   expect times(after_empty_change(planner, @now)) == times(planner)
   @check(before, lessons)
   @check_decisions(before, lessons)
+  @check_waiting(before, lessons)
   @skipped.retain(((_, site, place)) => {
     not lessons.any(
       it => it.school == site.name and it.home == place and it.status is :confirmed(_)
@@ -802,6 +839,31 @@ fn with_extensions(steps: [Step], seed: u64) -> List<Step> {
 test "a crowded week with extensions keeps the rules" (seed: u64) {
   set_time_limit(5m)
   _ = run(with_extensions(with_time_off(crowded_steps(seed), seed), seed))
+}
+
+// Crowded weeks seldom have several lessons waiting for one period, so these steps book only one
+// school's third period.
+test "lessons of one school that want the same period are served in turn" (seed: u64) {
+  set_time_limit(5m)
+  var rng = random.new(seed), steps: List<Step> = []
+  site = if rng.below(3) == 0 { Site.aspen } else { Site.alder }
+  for other in Site.all { steps.push(:remove(other, true)) }
+  for _ in 0..120 {
+    (day, choice) = (rng.below(6), u8(rng.below(100)))
+    steps.push(match rng.below(20) {
+      0..=2 => :book(site, day, 3, true)
+      3..=4 => :close(site, day)
+      5..=8 => :reopen(site, day)
+      9..=11 => :rebook(choice, day, 1 + rng.below(3))
+      12..=13 => :take_off(day, :all_day, false)
+      14..=16 => :give_back(choice)
+      17 => :set_bells(site, day, if choice < 40 { :half_day } else { :usual })
+      18 => :extend(choice, day, true)
+      else => :wait(choice / 4)
+    })
+  }
+
+  _ = run(steps)
 }
 
 test "a start does just what a change would do under a zone's new rules, and only once" (
