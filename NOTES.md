@@ -54,6 +54,8 @@ The exceptions to rule 8:
 - A journey takes as long in either direction, and has to fit between any two lessons, even with a third between them.
 - After a closure, a reopening, a change of bells, travel time or time off, or a cancellation, an owed lesson takes its own period if that's still to come, is within its booking, isn't in time off, and has only lower schools' lessons in its way. Those become owed, even if they're replacements. Higher schools are served first, and the time that this frees goes to other owed lessons by the same rule.
 - If two owed lessons of one school want the same period, the one that had it last, or else has waited longest for it, is served first.
+  - A lesson isn't waiting while it has a replacement, or is outside its booking. It is while its day is closed, lacks its period or is off the end of the term.
+  - When it begins to wait again, it goes behind those that are waiting, and behind one that loses the period in the same change. That's so even if it once had the period, or its replacement was that very period.
 - A lesson has one replacement at a time, and is owed again if it loses it.
 - Nobody may write off an owed lesson. So a school that ends its term with one can never be removed, and it and its lessons count toward the teacher's limits for good.
 - A replacement is at the lesson's own school, on any open day of its term, even outside the booking's dates. It slides with the cycle, and has its school's priority. Whether the class is free then is for the school to judge.

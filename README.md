@@ -118,7 +118,7 @@ Where these proofs stop:
 - That a shortened lesson ends just when the new bells say, and no sooner, and that a school's different periods don't clash on a day when the clocks stay the same.
 - That a lesson which has started keeps its time through the other changes, and through new rules for its zone.
 - That new rules are saved for every teacher and restore the owed lessons that they should, and that a start changes nothing if they alter no time.
-- That new priorities reopen no clash, and which of one school's lessons wins a clash. REVIEWS.md has a case where the wrong one does.
+- That new priorities reopen no clash, and which of one school's lessons wins a clash.
 - That a change which alters nothing gives no lesson a time and takes none away (15).
 - That the order of a storm's closures doesn't matter (7).
 - That a booking's lessons are on the cycle day that it names, that it takes every free period that it asks for, and that cancelling it withdraws them.

@@ -45,7 +45,7 @@ pub spec fn Booking.allows_extension(
   was = before else return is_added
   if was.booking != @id or was.status is :confirmed(_) { return lesson == was }
   :owed(_, lost) = was.status else return lesson == Lesson { ..was, defeat: lesson.defeat }
-  lesson == Lesson { ..was, status: lesson.status, defeat: lesson.defeat }
+  lesson.is_same_as(was)
     and (is_added or (lesson.status is :owed(_, still_lost) and still_lost == lost))
 }
 

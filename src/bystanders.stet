@@ -15,7 +15,7 @@ pub fn are_respected(school: Str, before: Planner, after: Timetable, now: Moment
   for lesson in after.lessons {
     if lesson.school == school { continue }
     was = before.timetable.lessons[unseen.swap_remove(lesson.id) else return false]
-    if lesson != Lesson { ..was, status: lesson.status, defeat: lesson.defeat } { return false }
+    if not lesson.is_same_as(was) { return false }
     if lesson.status == was.status { continue }
 
     if not may_take_status(was, lesson, before, now) { return false }

@@ -42,7 +42,9 @@ pub fn Status.listed_at(self) -> Slot {
 pub data Defeat { wanted: Slot, winners: List<Moment> }
 
 // `home` is the period that the lesson was booked for. `defeat` is kept, even while it has a
-// replacement, so that new priorities don't reopen those clashes.
+// replacement, so that new priorities don't reopen those clashes. An owed lesson has a number
+// `in_line` unless it's outside its booking, and of those that want one period, the lowest is
+// first.
 pub data Lesson {
   id: Text,
   school: Text,
@@ -50,6 +52,12 @@ pub data Lesson {
   home: Place,
   status: Status,
   defeat: Defeat? = none,
+  in_line: Int? = none,
+}
+
+// Whether this is the lesson `was`, whatever has become of it.
+pub fn Lesson.is_same_as(self, was: Lesson) -> Bool {
+  self == Lesson { ..was, status: @status, defeat: @defeat, in_line: @in_line }
 }
 
 // The period in which it's to be taught.

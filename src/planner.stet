@@ -320,6 +320,16 @@ pub fn Planner.extend(
   absences = Absences(@time_off)
   var timetable = copy @timetable, busy_dates = List<Date>(), skipped = copy @skipped
   for (home, slot) in wanted {
+    invariant if @follows_calendars() {
+      every it in timetable.lessons { is_on_calendar(it, @schools) }
+    }
+
+    invariant if @respects_time_off() {
+      every it in timetable.lessons {
+        not (it.status.slot() is some(taken) and is_off(taken, @time_off))
+      }
+    }
+
     slid = timetable.lessons.filter(it => booking.has_at(home, it))
     owed = timetable.lessons.find_where(it => booking.has_at(home, it) and it.status is :owed(_, _))
     has_replacement = slid.any(it => it.status is :rebooked(place, _) and place == home)
@@ -339,15 +349,27 @@ pub fn Planner.extend(
   check_busy_dates(busy_dates, wanted.size, skip_clashes)
   check_limits(timetable, school)
 
-  // Those that are still owed are no longer outside their booking, so they need new reasons. A skip
-  // also decides the clash for one that has a replacement, since it may lose that.
+  // Those that are still owed are no longer outside their booking, so they need new reasons, and
+  // begin to wait. A skip also decides the clash for one that has a replacement, which it may lose.
+  last_in_line = timetable.lessons.filter_map(it => it.in_line).max() else 0
   for index in 0..timetable.lessons.size {
+    invariant if @follows_calendars() {
+      every it in timetable.lessons { is_on_calendar(it, @schools) }
+    }
+
+    invariant if @respects_time_off() {
+      every it in timetable.lessons {
+        not (it.status.slot() is some(taken) and is_off(taken, @time_off))
+      }
+    }
+
     lesson = timetable.lessons[index]
     if lesson.booking != booking.id or lesson.status is :confirmed(_) { continue }
     (_, slot) = wanted.first_where(((home, _)) => home == lesson.home) else continue
     if lesson.status is :rebooked(_, _) and not busy_dates.has(slot.date) { continue }
     (reason, defeat) = @why_busy(lesson, slot, timetable, absences, now)
     timetable.keep_from_period(index, reason, defeat)
+    if lesson.status is :owed(_, _) { timetable.put_in_line(index, last_in_line + 1) }
   }
 
   @timetable = timetable

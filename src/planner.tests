@@ -511,7 +511,7 @@ fn with_skip(has_cedar: Bool) -> Planner {
 // Returns such a planner as the first version would have saved it, with these lessons.
 fn Planner.as_first_version(self, lessons: [Lesson]) -> PlannerV1 {
   var timetable = Timetable(@timetable.travel), bookings = Map<Text, BookingV1>()
-  for lesson in lessons { expect timetable.add(lesson) }
+  for lesson in lessons { expect timetable.add(Lesson { ..lesson, in_line: none }) }
   for _, booking in @bookings {
     Booking { id, school, title, cycle_day, period, from, until, cancelled_at } = booking
     skipped: List<Place> = if school == "alder" { [Place { turn: 2, period }] } else { [] }
@@ -531,6 +531,13 @@ fn Planner.as_first_version(self, lessons: [Lesson]) -> PlannerV1 {
   PlannerV1 { schools: @schools, bookings, timetable, time_off: @time_off }
 }
 
+// Their numbers in line may differ until a change gives out new ones.
+fn expect_same(take upgraded: Planner, take planner: Planner) {
+  upgraded.reopen("alder", 26)
+  planner.reopen("alder", 26)
+  expect upgraded == planner
+}
+
 test "a skip that the first version saved is decided for the lower school too" {
   has_cedar = each(false, true)
   planner = with_skip(has_cedar)
@@ -540,7 +547,7 @@ test "a skip that the first version saved is decided for the lower school too" {
     defeat: lesson.defeat.map(it => Defeat { ..it, winners }),
   })
 
-  expect Planner.upgrade(planner.as_first_version(lessons)) == planner
+  expect_same(Planner.upgrade(planner.as_first_version(lessons)), planner)
 }
 
 test "a skip that the first version saved is forgotten if its lesson has had the period since" {
@@ -548,7 +555,40 @@ test "a skip that the first version saved is forgotten if its lesson has had the
   planner.cancel("elm", "elm thursday 1 4", early)
   if each(false, true) { planner.take_off("off", 4) }
   expect planner.skipped.is_empty()
-  expect Planner.upgrade(planner.as_first_version(planner.timetable.lessons)) == planner
+  expect_same(Planner.upgrade(planner.as_first_version(planner.timetable.lessons)), planner)
+}
+
+test "the first version's lessons keep their places in line, but not one that had just jumped it" {
+  var planner = planner_of("cedar")
+  planner.ask_and_close("cedar")
+  planner.rebook_first("cedar", 8, 1)
+  planner.reopen("cedar", 5)
+  planner.ask("cedar", "friday", 1, 4, 5)
+  planner.take_off("friday", 5)
+  planner.take_off("monday", 8)
+  var lessons = copy planner.timetable.lessons
+  if each(false, true) {
+    lessons.reverse()
+  } else {
+    planner.reopen("cedar", 26)
+    lessons = planner.timetable.lessons
+  }
+
+  var upgraded = Planner.upgrade(planner.as_first_version(lessons))
+  upgraded.remove_time_off("friday", early)
+  expect upgraded.at("cedar") == "5/1 8/1:clash"
+}
+
+test "a started replacement that time off takes goes behind a lesson that's waiting" {
+  var planner = planner_of("cedar")
+  planner.ask_and_close("cedar")
+  planner.rebook_first("cedar", 1, 1)
+  planner.reopen("cedar", 5)
+  planner.ask("cedar", "friday", 1, 4, 5)
+  planner.take_off("friday", 5)
+  planner.add_time_off(day_off("monday", 1), true, at(1, "08:10"))
+  planner.remove_time_off("friday", at(1, "08:10"))
+  expect planner.at("cedar") == "1/1:clash 5/1"
 }
 
 test "a change at one school leaves another's skip, unless a lesson is confirmed in its period" {

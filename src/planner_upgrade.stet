@@ -55,15 +55,30 @@ fn PlannerV1.with_skips_decided(self) -> Timetable {
   timetable
 }
 
+// The first version's lessons waited in the order of the timetable. But it put a lesson that had
+// just lost a replacement at the front, and then its reason isn't about its own period.
+fn number_the_line(edit timetable: Timetable) {
+  for index, lesson in copy timetable.lessons {
+    match lesson.status {
+      :owed(:clash(Clash { wanted, .. }) | :time_off(wanted, _), _)
+        if lesson.defeat?.wanted == wanted => timetable.put_in_line(index, 0)
+      :owed(:outside_booking, _) | :confirmed(_) | :rebooked(_, _) => {}
+      :owed(_, _) => timetable.put_in_line(index, 1)
+    }
+  }
+}
+
 fn PlannerV1.upgraded(take self) -> Planner {
   // A lesson that lost the very time that it wants has been in its period since the skip.
   skipped = @timetable.lessons.filter(
     it => @is_skipped(it) and not (it.status is :owed(_, lost) and it.defeat?.wanted == lost)
   )
+  var timetable = @with_skips_decided()
+  number_the_line(edit timetable)
   Planner {
     schools: @schools,
     bookings: Map.of_pairs(@bookings.map((id, booking) => (id, booking.upgraded()))),
-    timetable: @with_skips_decided(),
+    timetable,
     time_off: @time_off,
     skipped: still_skipped(Set.of(skipped.map(it => it.id)), @timetable.lessons),
   }

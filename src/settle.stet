@@ -143,18 +143,42 @@ fn Facts.wanted_status(self, lesson: Lesson) -> Status {
   }
 }
 
-// The order of the timetable: lessons that have already started, and then by school. If two at one
-// school want the same period, the one that has it comes first, and then any that was waiting for
-// it. The sort is stable, so one that's displaced partway through a storm keeps its place in line.
-fn Facts.precedence(self, lesson: Lesson) -> (Bool, Int, Int) {
-  has_started = @wanted_status(lesson).slot() is some(slot) and slot.starts <= @now
-  seniority = match (lesson.status.slot(), lesson.defeat) {
-    (some(_), _) => 0
-    (none, some(_)) => 1
-    (none, none) => 2
+// The order of the timetable: lessons that have started and keep their times, and then by school.
+// If several at one school want the same period, the one that has it comes first, and then those
+// that were waiting for it. Any others only begin to wait now, and a replacement that's in that
+// very period is the first of them.
+fn Facts.precedence(self, lesson: Lesson) -> (Bool, Int, (Int, Int)) {
+  has_started = @wanted_status(lesson).slot() is some(slot)
+    and slot.starts <= @now
+    and @time_off_at(slot) is none
+  seniority = match lesson.status {
+    :confirmed(_) => (0, 0)
+    :owed(_, _) => if lesson.in_line is some(number) { (1, number) } else { (4, 0) }
+    :rebooked(place, _) => if place == lesson.home { (2, 0) } else { (3, 0) }
   }
 
   (not has_started, @layout(lesson.school).rank, seniority)
+}
+
+// Whether a lesson is waiting for its own period, which it does even while the school lacks that.
+fn Facts.is_waiting(self, lesson: Lesson) -> Bool {
+  if lesson.status is not :owed(_, _) { return false }
+  day = @layout(lesson.school).days.get(lesson.home.turn) else return true
+  booking = @booking(lesson)
+  booking.from <= day.date <= booking.until
+}
+
+// Returns the lesson at this index with a new status and defeat, and its place in line.
+fn Facts.updated(
+  self,
+  lesson: Lesson,
+  index: Int,
+  take status: Status,
+  take defeat: Defeat?,
+) -> Lesson {
+  var updated = Lesson { ..lesson, status, defeat, in_line: none }
+  if @is_waiting(updated) { updated.in_line = index }
+  updated
 }
 
 // Returns the time of a lesson's own period, if it may have that.
@@ -272,7 +296,7 @@ fn Facts.outcome(self, lessons: [Lesson], index: Int, contest: Contest) -> Lesso
     if why is some(reason) { status = :owed(reason, lost) }
   }
 
-  wanted = @wanted_home(lesson) else return Lesson { ..lesson, status, defeat: none }
+  wanted = @wanted_home(lesson) else return @updated(lesson, index, status, none)
 
   // One that has a replacement, or is in time off, loses no new clash. Its old ones still stand.
   time_off = @time_off_at(wanted)
@@ -285,14 +309,14 @@ fn Facts.outcome(self, lessons: [Lesson], index: Int, contest: Contest) -> Lesso
   why = time_off else clash_with(winners, contest, lessons, wanted)
   reason = why else {
     if status is :owed(_, _) { status = :confirmed(wanted) }
-    return Lesson { ..lesson, status, defeat: none }
+    return @updated(lesson, index, status, none)
   }
 
   // One that has just lost a replacement says why it lost that.
   if lesson.status is not :rebooked(_, _) { status = :owed(reason, lost) }
 
   defeat = Defeat { wanted, winners: winners.map(it => contest.bids[it].slot.starts) }
-  Lesson { ..lesson, status, defeat }
+  @updated(lesson, index, status, defeat)
 }
 
 // Moves each lesson to where its period is now. Owed lessons compete for their own periods along

@@ -155,7 +155,7 @@ spec fn Facts.remembers_truly(self, was: Lesson, lesson: Lesson, after: Timetabl
 }
 
 spec fn Facts.is_fair_to(self, was: Lesson, lesson: Lesson, after: Timetable) -> Bool {
-  lesson == Lesson { ..was, status: lesson.status, defeat: lesson.defeat }
+  lesson.is_same_as(was)
     and @is_owed_fairly(was, lesson, after)
     and @keeps_replacement(was, lesson, after)
     and @remembers_truly(was, lesson, after)

@@ -103,3 +103,10 @@ pub fn Timetable.keep_from_period(edit self, index: Int, take reason: Reason, ta
   if lesson.status is :owed(_, lost) { lesson.status = :owed(reason, lost) }
   lesson.defeat = defeat
 }
+
+// Gives an owed lesson its number among those that are waiting.
+pub fn Timetable.put_in_line(edit self, index: Int, number: Int) {
+  require 0 <= index < @lessons.size
+
+  @lessons[index].in_line = number
+}
