@@ -32,6 +32,9 @@ claim never uses private_rows.read_as except [
   state.State.rules,
 ]
 
+// Only the start acts for a teacher who hasn't asked.
+claim never uses saved_state.Tx.act_for except [zone_rules.apply]
+
 // No route changes a calendar without asking whether that has to be confirmed.
 claim never uses Planner.set_closed except [DayChange.apply]
 claim never uses Planner.set_bells except [DayChange.apply]

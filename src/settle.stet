@@ -168,7 +168,8 @@ fn Facts.is_waiting(self, lesson: Lesson) -> Bool {
   booking.from <= day.date <= booking.until
 }
 
-// Returns the lesson at this index with a new status and defeat, and its place in line.
+// Returns the lesson with a new status and defeat. If it's waiting, its index is its number in
+// line.
 fn Facts.updated(
   self,
   lesson: Lesson,
@@ -354,6 +355,7 @@ pub fn settle(lessons: [Lesson], travel: Travel, facts: Facts) -> Timetable {
     if not timetable.add(lesson) { panic("the winning bids don't clash") }
   }
 
+  // The lemmas below only need to know this of the contest.
   prove facts.has_settled(in_order, contest, timetable)
   prove every i in 0..in_order.size {
     facts.is_fair_to(in_order[i], timetable.lessons[i], timetable)
