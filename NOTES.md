@@ -1,7 +1,7 @@
 # Notes
 
 ## Open questions
-None.
+- **Should a skip also hold against a lesson that had a replacement at the time?** For now it does, so losing the replacement doesn't take the skipped date from a lower school. A skip that was saved before this rule doesn't, since nothing says whether it was for a lesson or for time off.
 
 ## Rules that must always hold
 1. The teacher always has time to travel between confirmed lessons, and is never in two at once.
@@ -49,6 +49,7 @@ The exceptions to rule 8:
 - If a booking's lesson has slid to a date that an extension adds:
   - An owed one takes its period back, and no new lesson is made. If the teacher is busy then and the date is skipped, the date is uncovered, and the lesson stays owed with the reason `clash` or `time_off`.
   - A rebooked one keeps its replacement, and the period gets a new lesson, since the class meets then. If the replacement is that very period, the date needs no other lesson, and isn't busy.
+- Older builds didn't save whether a lesson had been confirmed in a skipped period. In their data, the skip is only forgotten if a lesson is confirmed there, or is owed and lost that very time. So a date whose lesson has since been rebooked stays `uncovered`. Their waiting lessons keep the order that they had, except that one which had just lost a replacement goes to the back.
 - A new school has the lowest priority.
 - A new travel time applies only to lessons that haven't started.
 - A journey takes as long in either direction, and has to fit between any two lessons, even with a third between them.
@@ -72,6 +73,6 @@ The exceptions to rule 8:
 - Time off is listed as it was sent, except that a clock time loses any digits after its milliseconds. An `ends` of 00:00 is the day's first midnight, so leave it out to mean the last.
 - A school's description is fixed once it's added. To correct it, cancel its bookings, remove it and add it again. It can't be removed while a lesson there is owed, or within 12 hours of one, which is the longest that a journey takes.
 - Deleting a teacher's account deletes their schools, time off and lessons, including the owed ones.
-- An appointment needs no accepting. Any member can appoint any other by name.
+- An appointment needs no accepting. Any member can appoint any other by name. That may spoil a repeat, as below, but nothing is done twice.
 - A secretary's lists put lessons that tie in order of id.
 - Once any appointment of a secretary's ends, a repeat of one of their earlier requests, under its `idempotency-key`, gets 409 `already_done` and not its first reply.

@@ -76,7 +76,7 @@ An owed lesson has the time that it `lost`, and a `reason`: `closed`, `clash`, `
 
 The service doesn't know where the teacher is, and may confirm a lesson at short notice. A lesson that's called off after it started is taken not to have been taught, and no journey from it is kept free. So if one school closes at 08:55, an owed lesson an hour away may be confirmed for 09:00.
 
-A newer build may have new rules for a time zone, whether it's a school's or time off's. They apply as it starts, before any reply. Lessons move, become owed or are restored as after a change marked †, and one that has started keeps its time. **No reply lists that, so the lessons are worth reading again after an upgrade.** A teacher whose times the rules don't alter sees no change, and a further restart changes nothing.
+A newer build may have new rules for a time zone, whether it's a school's or time off's. They apply as it starts, before any reply. Lessons move, become owed or are restored as after a change marked †, and one that has started keeps its time. **No reply lists that, so the lessons are worth reading again after an upgrade.** A teacher whose times the rules don't alter sees no change, and a further restart changes nothing. Take a backup before an upgrade, since an older build may refuse what a newer one has saved.
 
 A teacher may have 50 schools, 5,000 lessons and 200 entries of time off. A school may have 3,000 of those lessons, 400 days, 30 days in its cycle, 20 periods a day and 20 secretaries.
 
@@ -87,7 +87,7 @@ A teacher may have 50 schools, 5,000 lessons and 200 entries of time off. A scho
 - **Closures (2).** Any school day can be closed or reopened, though that may need confirming. It changes only that school's calendar. Each later cycle day moves by one if the school slides, and none moves if it skips. New bells are stored for just that date and school.
 - **No lesson is lost (3).** Each has one time or is owed. A closure, a change of bells, a new travel time or a change of time off neither loses nor doubles one. Only cancelling a booking or removing a school drops lessons, and never an owed one.
 - **Priorities (4).** After a change marked †, a school's removal, or a start that applies new rules for a zone, take any lesson whose own period is still to come and within its booking. It's only owed if that period is in time off, or a lesson with the better right is in the way. The better right belongs to a lesson that has started, one at the same or a higher school, or one that starts when an earlier winner of this clash did. A replacement is only lost in the same ways, as long as the school still has that period and it's still to come. Deciding the clashes always ends.
-- **No past times or closed days (5, 10).** No change gives a lesson a new time that has passed, except that new bells for its own school and date may end it sooner while it's under way. So a started lesson that keeps its start never ends later. After new bells, each of that day's lessons has ended or fits within its period. A lesson that has a time is always on the date where its school's cycle puts it, and the school is open then.
+- **No past times or closed days (5, 10).** No change gives a lesson a new time that has passed, except that new bells for its own school and date may end it sooner while it's under way. So a started lesson that keeps its start never ends later. After bells that differ from those that the day had, each of that day's lessons has ended or fits within its period. A lesson that has a time is always on the date where its school's cycle puts it, and the school is open then.
 - **Reasons (8).** After the same changes as for priorities, an owed lesson still shows the time that it lost. If its own period is still to come and within its booking, the reason gives that period's time. It names the first entry of time off that covers it, or else a lesson in the way with the better right. The reason is only `closed` or `past_term` if the lesson's day was skipped or slid off the term. Nothing is proved of the reason once the period has started or the booking is cancelled, or on a lesson that has just lost a replacement.
 - **Time off (11).** While the time zones' rules stay the same, no change puts a lesson in time off or leaves one there, and no period in time off is offered. Adding or removing an entry changes no other entry, school or booking. No other change touches the entries.
 - **New rules for a zone (14).** Applying them leaves each lesson that's still to come at its period's time, and out of time off. It loses no lesson, and gives none a new time that has passed. The server doesn't serve until the step that does this has succeeded.
@@ -105,7 +105,7 @@ Where these proofs stop:
 **Checked on every call:** a closure, a reopening, a change of bells or new time off that isn't confirmed leaves each lesson that has started as it was (9). It's proved that the check is enough for that, that a refusal changes nothing, that no route goes round it, and that a confirmed change is accepted for any school day, or for any entry of time off up to the 200th.
 
 **Checked on every save:**
-- A secretary changes no other school or its bookings, and no priority, travel time or time off.
+- A secretary changes no other school or its bookings, and no priority, travel time or time off. Another school's skipped date is only forgotten if a lesson is confirmed there.
 - A secretary's change adds, drops or rebooks no lesson of another school's. Such a lesson may only go back to its own period, or give way before it starts to a school that's ranked as high.
 - No owed lesson leaves a teacher's planner, unless the account is deleted.
 - Only a teacher appoints their secretaries.
@@ -126,6 +126,7 @@ Where these proofs stop:
 - Which dates are listed as `uncovered`, and that displacing a lesson adds none (16).
 - That a valid replacement or order of priority is accepted, that a replacement is on the date and in the period that were asked for, and that the offers are the earliest free periods.
 - That each route admits only the right people, and that a secretary learns when the teacher is busy, but not where or why (6). NOTES.md lists what else one can work out. A repeated request shows nothing to one whose appointment has ended.
+- That an older build's skips and waiting lessons are carried over.
 - That saved changes survive crashes and races.
 
 src/settle_rules.stet states rules 4, 5 and 8 for the prover. src/settle.tests checks the scheduling against a separate model, src/privacy.tests compares what a secretary is sent in two different worlds, and test/run.stet runs the largest planner through the built server.

@@ -1,5 +1,7 @@
 # Reviews
 
+Bugs 1 to 4 below have been fixed, and the owner has answered the questions. The program was right in "Bug 2 again". NOTES.md has today's rules.
+
 ## 2027-01-09, at 646b9fb
 Two small bugs. Neither loses a lesson or makes two clash.
 
