@@ -1,8 +1,5 @@
 # Notes
 
-## Open questions
-- **Should a skip also hold against a lesson that had a replacement at the time?** For now it does, so losing the replacement doesn't take the skipped date from a lower school. A skip that was saved before this rule doesn't, since nothing says whether it was for a lesson or for time off.
-
 ## Rules that must always hold
 1. The teacher always has time to travel between confirmed lessons, and is never in two at once.
 2. A closure changes only that school's cycle: it skips that cycle day, or slides the later ones back, as the school's policy says.
@@ -25,7 +22,7 @@ The exceptions to rule 4:
 - Time off outranks every school. A lesson that it keeps from a period displaces nobody from it.
 - A lesson that has started wins any clash. So does one of the same school that already has the time.
 - A new booking, an extension or a replacement displaces nothing when it's made.
-- If an extension skips the period of one of its own lessons, whether that's owed or rebooked, it decides the clash for every lesson that's in the way, whatever its rank. That lasts and ends as any decided clash does. A skip for time off decides no clash, even if a lesson is in the way too.
+- If an extension skips the period of one of its own lessons, whether that's owed or rebooked, it decides the clash for every lesson that's in the way, whatever its rank. That lasts and ends as any decided clash does. So losing a replacement doesn't take the skipped date from a lower school. A skip for time off decides no clash, even if a lesson is in the way too.
 - A rebooked lesson keeps its replacement while it can, and doesn't go back to one that it has lost, even if that time is free again. It has to be rebooked.
 - An owed lesson of a cancelled booking doesn't go back to its period.
 - Changing the priorities reopens nothing. A clash stays as it was decided while both lessons' periods keep their times and still clash. It's decided against every lesson that was in the way with the better right, and not only the one in `gave_way_to`. It outlasts a replacement, and time off that covers only its loser. It ends if a third lesson or time off displaces its winner. The loser may then take the period, even from that third lesson.
@@ -49,7 +46,7 @@ The exceptions to rule 8:
 - If a booking's lesson has slid to a date that an extension adds:
   - An owed one takes its period back, and no new lesson is made. If the teacher is busy then and the date is skipped, the date is uncovered, and the lesson stays owed with the reason `clash` or `time_off`.
   - A rebooked one keeps its replacement, and the period gets a new lesson, since the class meets then. If the replacement is that very period, the date needs no other lesson, and isn't busy.
-- Older builds didn't save whether a lesson had been confirmed in a skipped period. In their data, the skip is only forgotten if a lesson is confirmed there, or is owed and lost that very time. So a date whose lesson has since been rebooked stays `uncovered`. Their waiting lessons keep the order that they had, except that one which had just lost a replacement goes to the back.
+- Older builds didn't save whether a lesson had been confirmed in a skipped period. In their data, the skip is only forgotten if a lesson is confirmed there, or is owed and lost that very time. So a date whose lesson has since been rebooked stays `uncovered`. Their skips don't hold against a lesson that had a replacement, since nothing says whether the skip was for a lesson or for time off. Their waiting lessons keep the order that they had, except that one which had just lost a replacement goes to the back.
 - A new school has the lowest priority.
 - A new travel time applies only to lessons that haven't started.
 - A journey takes as long in either direction, and has to fit between any two lessons, even with a third between them.
