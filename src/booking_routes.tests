@@ -2,6 +2,7 @@ import tasks
 import server/scenarios { wait }
 import ./helpers { add_school, book, listing, replace_lesson, sign_up, with_server }
 import ./samples { alternating, six_days, weekly }
+import ./town { Town }
 
 with scenarios
 
@@ -71,5 +72,22 @@ test "cancelling keeps what's taught, owed or rebooked, and frees the rest for o
     expect listing(ann.get("/lessons"))
       == "1/1 5/2* 18/1{if is_cedar_cancelled { ":clash" } else { "" }}"
     expect ann.get("/schools/{alder}/bookings").json_at("bookings.0.uncovered") == "[]"
+  })
+}
+
+test "a cancelled booking is listed, with when it was first cancelled, while it has a lesson" {
+  with_server(() => {
+    town = Town()
+    Town { ann, alder, cedar, physics, art } = town
+    town.close(cedar, 4)
+    town.cancel(cedar, art)
+    cancelled_at = town.bookings(cedar).text_at("bookings.0.cancelled_at")
+    wait(1m)
+    town.cancel(cedar, art)
+    expect town.bookings(cedar).text_at("bookings.0.cancelled_at") == cancelled_at
+
+    town.cancel(alder, physics)
+    expect town.bookings(alder).int_at("bookings.size") == 0
+    expect ann.delete("/schools/{alder}/bookings/{physics}").status() == 404
   })
 }

@@ -1,6 +1,8 @@
+import json
 import server/scenarios { wait }
 import ./helpers { add_school, book, listing, put_travel, sign_up, with_server }
 import ./samples { alternating, weekly }
+import ./views { DayView }
 
 with scenarios
 
@@ -96,5 +98,38 @@ test "a lesson that slides from one booking's dates into the next one's doesn't 
     closed = ann.put("/schools/{alder}/closures/2027-03-02", "")
     expect listing(closed, "displaced") == "3/1:outside_booking"
     expect closed.json_at("uncovered.0.uncovered") == `["2027-03-04"]`
+  })
+}
+
+test "a weekly school that slides keeps its days' names, and waits through a holiday" {
+  with_server(() => {
+    ann = sign_up("ann")
+    elm = add_school(ann, "Elm", weekly, "slide", `,"holidays":["2027-03-03"]`)
+    expect book(ann, elm, "tuesday", 2, until: 12, title: "Drama").status() == 201
+    closed = ann.put("/schools/{elm}/closures/2027-03-01", "")
+    expect listing(closed, "moved") == "4/2 10/2"
+    for index in 0..2 {
+      expect closed.text_at("moved.{index}.cycle_day") == "tuesday"
+    }
+
+    days = json.decode<List<DayView>>(ann.get("/schools/{elm}/days").json_at("days"))
+    expect days[..4].map(it => "{it.date.day} {it.cycle_day}").join(", ")
+      == "2 monday, 4 tuesday, 5 thursday, 8 friday"
+    expect ann.put("/schools/{elm}/closures/2027-03-03", "").status() == 404
+  })
+}
+
+test "a change is confirmed by backdated=true, TRUE or 1" {
+  with_server(() => {
+    ann = sign_up("ann")
+    closure = "/schools/{add_school(ann, "Alder", alternating, "slide")}/closures/2027-03-01"
+    wait(24h)
+    for word in ["false", "0"] {
+      expect ann.put("{closure}?backdated={word}", "").text_at("error") == "past_day"
+    }
+
+    for word in ["true", "TRUE", "1"] {
+      expect ann.put("{closure}?backdated={word}", "").status() == 200
+    }
   })
 }

@@ -2,6 +2,7 @@ import tasks
 import server/scenarios { TestClient, wait }
 import ./helpers { add_school, book, listing, put_travel, replace_lesson, sign_up, with_server }
 import ./samples { alternating, short_wednesdays, six_days, weekly }
+import ./town { Town }
 
 with scenarios
 
@@ -83,5 +84,36 @@ test "when several requests rebook one lesson at once, only one does" {
 
     expect statuses.sorted() == [200, 409, 409]
     expect ann.get("/lessons?status=rebooked").int_at("lessons.size") == 1
+  })
+}
+
+test "an owed lesson is listed on the date that it lost, and a rebooked one on its new date" {
+  with_server(() => {
+    town = Town()
+    Town { ann, cedar, art, .. } = town
+    town.close(cedar, 4)
+    fourth = "/lessons?from=2027-03-04&until=2027-03-04"
+    expect listing(ann.get(fourth)) == "4/1:closed"
+
+    expect replace_lesson(ann, cedar, "{art}-4", 9, 2).status() == 200
+    expect listing(ann.get(fourth)) == ""
+    expect listing(ann.get("/lessons?from=2027-03-09")) == "9/2*"
+    expect listing(ann.get("/lessons?from=2027-03-09&until=2027-03-01")) == ""
+    expect ann.get("/lessons?status=lost").status() == 400
+  })
+}
+
+test "there are 10 offers unless a limit of 1 to 100 is given, and none after the term" {
+  with_server(() => {
+    town = Town()
+    Town { ann, cedar, art, .. } = town
+    town.close(cedar, 4)
+    path = "/schools/{cedar}/lessons/{art}-4/offers"
+    offers = json.decode<Offers>(ann.get(path).body).offers
+    expect offers.map(it => "{it.date.day}/{it.period}").join(" ")
+      == "1/2 2/1 2/2 3/2 5/2 8/1 8/2 9/1 9/2 10/1"
+    expect ann.get("{path}?limit=100").int_at("offers.size") == 35
+    expect ann.get("{path}?from=2027-03-27").int_at("offers.size") == 0
+    for limit in [0, 101] { expect ann.get("{path}?limit={limit}").status() == 400 }
   })
 }

@@ -1,6 +1,7 @@
 import server/scenarios { wait }
 import ./helpers { add_school, book, put_travel, sign_up, with_server }
 import ./samples { alternating, school_json }
+import ./town { Town }
 
 with scenarios
 
@@ -56,5 +57,15 @@ test "a school can be removed only when nothing there is owed or still to come" 
     expect ann.get("/schools").int_at("schools.size") == 1
     expect ann.get("/lessons").int_at("lessons.size") == 1
     expect ann.get("/travel").int_at("travel.size") == 0
+  })
+}
+
+test "a teacher has at most 50 schools" {
+  with_server(() => {
+    ann = Town().ann
+    body = school_json("Elm", alternating, "slide")
+    for _ in 0..48 { expect ann.post("/schools", body).status() == 201 }
+    refused = ann.post("/schools", body)
+    expect refused.status() == 409 and refused.text_at("error") == "too_many_schools"
   })
 }

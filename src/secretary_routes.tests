@@ -152,3 +152,25 @@ test "a secretary's repeats get their first replies only while the appointment l
     }
   })
 }
+
+test "appointments come in pages of 100" {
+  with_server(() => {
+    sue = sign_up("sue")
+    var schools = List<Text>()
+    for (name, count) in [("ann", 50), ("bo", 50), ("cy", 1)] {
+      teacher = sign_up(name)
+      for _ in 0..count {
+        school = add_school(teacher, "Alder", alternating, "slide")
+        expect put_in_office(teacher, school, "sue").status() == 201
+        schools.push(school)
+      }
+    }
+
+    first = json.decode<Appointments>(sue.get("/appointments").body)
+    next = first.next else panic("there's another page")
+    second = json.decode<Appointments>(sue.get("/appointments?from={next.percent_encode()}").body)
+    expect first.appointments.size == 100 and second.next is none
+    expect (first.appointments + second.appointments).map(it => it.school).sorted()
+      == schools.sorted()
+  })
+}

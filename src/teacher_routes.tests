@@ -1,6 +1,7 @@
 import server/scenarios { wait }
 import ./helpers { add_school, book, listing, put_priorities, put_travel, sign_up, with_server }
 import ./samples { alternating, weekly }
+import ./town { Town }
 
 with scenarios
 
@@ -38,5 +39,13 @@ test "priorities list each school once, and a journey joins two of them" {
     expect put_travel(ann, alder, alder, 5).status() == 400
     expect put_travel(ann, alder, cedar, -1).status() == 400
     expect put_travel(ann, alder, "other", 5).status() == 404
+  })
+}
+
+test "a journey takes at most 720 minutes" {
+  with_server(() => {
+    Town { ann, alder, cedar, .. } = Town()
+    expect put_travel(ann, alder, cedar, 720).status() == 200
+    expect put_travel(ann, alder, cedar, 721).status() == 400
   })
 }

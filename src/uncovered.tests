@@ -1,6 +1,7 @@
 // Scenes about which of a booking's dates are listed as uncovered.
 import server/scenarios
 import ./helpers { book, listing, put_in_office, replace_lesson, sign_up, with_server }
+import ./samples { march }
 import ./town { Town }
 
 with scenarios
@@ -71,5 +72,39 @@ test "a lesson that has slid out of its booking only covers a date while it's re
     expect town.uncovered(alder) == []
     _ = town.take_off(9, 9)
     expect town.uncovered(alder) == [9]
+  })
+}
+
+test "a skipped date stays listed once it's free, except while a replacement is in it" {
+  with_server(() => {
+    town = Town()
+    Town { alder, cedar, physics, .. } = town
+    town.rebook(town.slide_out(), 8, 2)
+    band = town.book_band("tuesday", 9)
+    expect town.extend_physics(11, skip_clashes: true).status() == 200
+    town.cancel(cedar, band)
+    expect town.uncovered(alder) == [9]
+
+    _ = town.take_off(3, 3)
+    town.rebook("{physics}-3", 9, 1)
+    expect town.uncovered(alder) == []
+    _ = town.take_off(9, 9)
+    expect town.uncovered(alder) == [9]
+  })
+}
+
+test "a skip follows its period when the cycle slides" {
+  with_server(() => {
+    town = Town()
+    alder = town.alder
+    _ = town.slide_out()
+    _ = town.take_off(9, 10)
+    expect town.extend_physics(11, skip_clashes: true).status() == 200
+    expect town.uncovered(alder) == [9]
+
+    town.close(alder, 8)
+    expect town.uncovered(alder) == [10]
+    expect listing(town.lessons(alder)) == "1/1 3/1 8/1:time_off 11/1:outside_booking"
+    expect town.physics_lessons()[2].owed?.wanted?.date == march(10)
   })
 }
