@@ -1,8 +1,31 @@
-// What a change at one school may do to the other schools' lessons. This checks a secretary's
-// changes as they're saved, so it uses nothing of settle.stet's, which makes them.
+// What a change at one school may do to the other schools. This checks a secretary's changes as
+// they're saved, so it uses none of the code that makes them.
 import ./lesson { Lesson }
 import ./planner { Planner }
 import ./timetable { Timetable }
+
+// Returns whether all that's been decided outside this school is as it was: the other schools,
+// their bookings and skips, the priorities, the travel times and the time off.
+pub fn differs_only_at(school: Str, before: Planner, after: Planner) -> Bool {
+  after.schools.map(it => it.id) == before.schools.map(it => it.id)
+    and after.schools.all(it => it.id == school or before.schools.has(it))
+    and after.bookings.all((id, it) => it.school == school or before.bookings.get(id) == it)
+    and before.bookings.all((id, it) => it.school == school or after.bookings.get(id) == it)
+    and keeps_other_skips(school, before, after)
+    and after.timetable.travel == before.timetable.travel
+    and after.time_off == before.time_off
+}
+
+// Another school gains no skip, and loses one just when a lesson is confirmed in its period.
+fn keeps_other_skips(school: Str, before: Planner, after: Planner) -> Bool {
+  lessons = after.timetable.lessons[..]
+  confirmed =
+    Set.of(lessons.filter(it => it.status is :confirmed(_)).map(it => (it.school, it.home)))
+  lessons.all(it => {
+    stands = before.skipped.has(it.id) and not confirmed.has((it.school, it.home))
+    it.school == school or after.skipped.has(it.id) == stands
+  })
+}
 
 // Returns whether the lessons outside this school are all still there, and have only given way in a
 // clash or gone back to their own periods.

@@ -29,7 +29,7 @@ pub type Planner {
   pub readonly bookings: Map<Text, Booking> = Map(),
   pub readonly timetable: Timetable = Timetable(),
   pub readonly time_off: List<TimeOff> = [],
-  skipped: Set<Text> = Set(),
+  pub readonly skipped: Set<Text> = Set(),
 }
   // No change touches the travel times, apart from these two, which say how they do.
   claim every pub method except [set_travel, remove_school] {
@@ -166,30 +166,6 @@ fn still_skipped(skipped: Set<Text>, lessons: [Lesson]) -> Set<Text> {
       .filter(it => skipped.has(it.id) and not confirmed.has((it.school, it.home)))
       .map(it => it.id)
   )
-}
-
-// Returns whether all that's been decided outside this school is as it was: the other schools,
-// their bookings and skips, the priorities, the travel times and the time off. bystanders.stet says
-// what may happen to their lessons.
-pub fn Planner.differs_only_at(self, school: Str, before: Planner) -> Bool {
-  skipped = still_skipped(before.skipped, @timetable.lessons)
-  @schools.map(it => it.id) == before.schools.map(it => it.id)
-    and @schools.all(it => it.id == school or before.schools.has(it))
-    and @bookings.all((id, it) => it.school == school or before.bookings.get(id) == it)
-    and before.bookings.all((id, it) => it.school == school or @bookings.get(id) == it)
-    and @timetable.lessons.all(
-      it => it.school == school or @skipped.has(it.id) == skipped.has(it.id)
-    )
-    and @timetable.travel == before.timetable.travel
-    and @time_off == before.time_off
-}
-
-// Returns whether every lesson is still here that was owed, or rebooked and not yet taught.
-pub fn Planner.has_displaced_lessons_of(self, before: Planner, now: Moment) -> Bool {
-  kept = Set.of(@timetable.lessons.map(lesson => lesson.id))
-  before.timetable.lessons.all(lesson => {
-    lesson.status is :confirmed(_) or lesson.is_taught(now) or kept.has(lesson.id)
-  })
 }
 
 // Returns whether every lesson that had started is still here, just as it was.

@@ -595,10 +595,11 @@ test "a change at one school leaves another's skip, unless a lesson is confirmed
   before = with_skip(has_cedar: false)
   var planner = copy before
   planner.skipped = Set()
-  expect planner.differs_only_at("alder", before) and not planner.differs_only_at("elm", before)
-  expect not before.differs_only_at("elm", planner)
+  expect bystanders.differs_only_at("alder", before, planner)
+  expect not bystanders.differs_only_at("elm", before, planner)
+  expect not bystanders.differs_only_at("elm", planner, before)
   planner.cancel("elm", "elm thursday 1 4", early)
-  expect planner.differs_only_at("elm", before)
+  expect bystanders.differs_only_at("elm", before, planner)
 }
 
 // A school that meets for 20 periods on these weekdays, for the longest term.

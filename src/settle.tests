@@ -10,6 +10,7 @@ import ./planner { Busy, Planner, change_some_zones, change_zone }
 import ./samples {
   alternating, at, day_off, described, march, short_wednesdays, six_days, time_off_json, weekly,
 }
+import ./state
 import ./time_off { NewTimeOff, TimeOff }
 import ./views
 
@@ -712,11 +713,11 @@ fn Model.step_and_check(edit self, edit planner: Planner, step: Step) {
 
   // Whatever a secretary may do passes the checks on its save.
   if step.school(before) is some(school) {
-    expect planner.differs_only_at(school, earlier)
+    expect bystanders.differs_only_at(school, earlier, planner)
     expect bystanders.are_respected(school, earlier, planner.timetable, @now)
   }
 
-  expect planner.has_displaced_lessons_of(earlier, @now)
+  expect state.keeps_displaced_lessons(earlier, planner, @now)
   expect_no_new_rules(planner, @now)
   expect times(after_empty_change(planner, @now)) == times(planner)
   @check(before, lessons)

@@ -42,6 +42,14 @@ pub fn State.remove_member(edit self, edit tx: Tx, _member_id: Str) {
   }
 }
 
+// Returns whether every lesson is still there that was owed, or rebooked and not yet taught.
+pub fn keeps_displaced_lessons(before: Planner, after: Planner, now: Moment) -> Bool {
+  kept = Set.of(after.timetable.lessons.map(lesson => lesson.id))
+  before.timetable.lessons.all(lesson => {
+    lesson.status is :confirmed(_) or lesson.is_taught(now) or kept.has(lesson.id)
+  })
+}
+
 pub State is saved_state.Stored {
   keeps_members = true
 
@@ -65,7 +73,7 @@ pub State is saved_state.Stored {
       new_planner = new_row.read(reader) else return false
       new_planner.schools.any(school => {
         before.appointments.get((tx.user_id, school.id))?.teacher == teacher
-          and new_planner.differs_only_at(school.id, old_planner)
+          and bystanders.differs_only_at(school.id, old_planner, new_planner)
           and bystanders.are_respected(school.id, old_planner, new_planner.timetable, tx.now)
       })
     })
@@ -80,7 +88,7 @@ pub State is saved_state.Stored {
       (some(old_row), some(new_row)) = (was, row) else return true
       old_planner = old_row.read(reader) else return false
       new_planner = new_row.read(reader) else return false
-      new_planner.has_displaced_lessons_of(old_planner, tx.now)
+      keeps_displaced_lessons(old_planner, new_planner, tx.now)
     })
 
     tx.guard_rule("a displaced lesson is kept until it's been taught", none_lost)
