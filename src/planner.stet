@@ -1,5 +1,5 @@
 // Everything that one teacher has planned.
-part planner_upgrade
+part planner/bookings, planner/extensions, planner/replacements, planner/upgrade
 
 import error
 import time { Date }
@@ -16,10 +16,6 @@ import ./travel { Journey, Minutes, Travel, max_minutes }
 
 pub const max_schools = 50
 const max_time_off = 200
-
-// This is over ten lessons on every weekday of the longest term. It's below `max_lessons`, since
-// owed lessons are kept for good, and one school's mustn't fill the planner.
-const max_school_lessons = 3_000
 
 // The schools are in order of priority, highest first, and the time off in the order it was added.
 // `skipped` is the ids of the lessons whose periods their own booking's extension skipped. Each is
@@ -183,201 +179,6 @@ pub fn lesson_started() -> error.Error {
     "that would change a lesson that has started; add ?backdated=true if you mean it",
     code: "lesson_started",
   )
-}
-
-// The teacher isn't free for a booking on these dates.
-pub data Busy { dates: List<Date> }
-
-// Refuses a request for this many periods, unless it can have them all, or has some and skips the
-// rest.
-fn check_busy_dates(dates: [Date], periods: Int, skip_clashes: Bool) {
-  if periods == 0 {
-    fail error.conflict("that period doesn't come round again in those dates", code: "no_periods")
-  }
-
-  if dates.size == periods or not (skip_clashes or dates.is_empty()) { fail Busy { dates } }
-}
-
-fn check_limits(timetable: Timetable, school: Str) {
-  if timetable.lessons.count(it => it.school == school) > max_school_lessons {
-    fail error.conflict(
-      "a school has at most {max_school_lessons} lessons",
-      code: "too_many_lessons",
-    )
-  }
-
-  if timetable.lessons.size > max_lessons {
-    fail error.conflict("a teacher has at most {max_lessons} lessons", code: "too_many_lessons")
-  }
-}
-
-// Confirms a lesson for each of the booking's periods. It never displaces another lesson, whatever
-// the priorities are. With `skip_clashes`, it takes the periods that are free, if there are any.
-pub fn Planner.book(edit self, booking: Booking, skip_clashes: Bool, now: Moment) {
-  // It leaves the other lessons as they are, and adds only confirmed ones of its own.
-  claim identical(@schools, old @schools) and has_same_other_bookings(self, old self, booking.id)
-  claim (old @timetable).lessons.is_prefix_of(@timetable.lessons)
-  claim succeeds == (@timetable.lessons.size > (old @timetable).lessons.size)
-  claim every lesson in @timetable.lessons[(old @timetable).lessons.size..] {
-    booking.asks_for(lesson, now)
-  }
-
-  // Whatever one school does, it leaves the others room in the planner.
-  claim if succeeds {
-    max_lessons - @timetable.lessons.count(it => it.school == booking.school) >= 2_000
-  }
-
-  wanted = booking.periods_to_come(@school(booking.school).open_days(), now)
-  absences = Absences(@time_off)
-  var timetable = copy @timetable, busy_dates = List<Date>()
-  for done, (home, slot) in wanted {
-    invariant timetable.lessons.size + busy_dates.size == @timetable.lessons.size + done
-
-    if absences.covers(slot) or not timetable.add(booking.lesson(home, slot)) {
-      busy_dates.push(slot.date)
-    }
-  }
-
-  check_busy_dates(busy_dates, wanted.size, skip_clashes)
-  check_limits(timetable, booking.school)
-  @timetable = timetable
-  @skipped = still_skipped(@skipped, @timetable.lessons)
-  @bookings[booking.id] = booking
-}
-
-// Gives a booking a later `until`, and takes its periods on the dates that this adds, as `book`
-// would. Some of its lessons may have slid to those periods. One that's owed takes its period back,
-// and one that's rebooked keeps its replacement.
-pub fn Planner.extend(
-  edit self,
-  school: Str,
-  id: Str,
-  until: Date,
-  skip_clashes: Bool,
-  now: Moment,
-) {
-  claim if fails { identical(self, old self) }
-  claim identical(@schools, old @schools) and has_same_other_bookings(self, old self, id)
-  claim if succeeds {
-    (old @bookings).get(id) is some(before)
-      and @bookings.get(id) is some(after)
-      and before.school == school
-      and before.cancelled_at is none
-      and before.until < until
-      and after == Booking { ..before, until }
-  }
-
-  // It books nothing outside the dates that it adds, and takes no lesson's time away.
-  claim (old @timetable).lessons.size <= @timetable.lessons.size
-  claim if (old @bookings).get(id) is some(before) {
-    every i, lesson in @timetable.lessons {
-      before.allows_extension(until, (old @timetable).lessons.get(i), lesson, now)
-    }
-  }
-
-  claim if succeeds {
-    @timetable.lessons.size <= 5_000
-      and @timetable.lessons.count(it => it.school == school) <= 3_000
-  }
-
-  was = @bookings.get(id) else fail error.not_found()
-  if was.school != school { fail error.not_found() }
-  if was.cancelled_at is not none {
-    fail error.conflict("that booking has been cancelled", code: "cancelled")
-  }
-
-  if until <= was.until {
-    fail error.conflict("the new date has to be later than the booking's last", code: "not_later")
-  }
-
-  booking = Booking { ..copy was, until }
-  wanted = booking.periods_to_come(@school(school).open_days(), now)
-    .filter(((_, slot)) => slot.date > was.until)
-  absences = Absences(@time_off)
-  var timetable = copy @timetable, busy_dates = List<Date>(), skipped = copy @skipped
-  for (home, slot) in wanted {
-    invariant if @follows_calendars() {
-      every it in timetable.lessons { is_on_calendar(it, @schools) }
-    }
-
-    invariant if @respects_time_off() {
-      every it in timetable.lessons {
-        not (it.status.slot() is some(taken) and is_off(taken, @time_off))
-      }
-    }
-
-    slid = timetable.lessons.filter(it => booking.has_at(home, it))
-    owed = timetable.lessons.find_where(it => booking.has_at(home, it) and it.status is :owed(_, _))
-    has_replacement = slid.any(it => it.status is :rebooked(place, _) and place == home)
-    is_confirmed = if absences.covers(slot) {
-      false
-    } else if owed is some(index) {
-      timetable.give_time(index, :confirmed(slot))
-    } else {
-      not has_replacement and timetable.add(booking.lesson(home, slot, earlier: slid.size))
-    }
-
-    if is_confirmed or has_replacement { continue }
-    busy_dates.push(slot.date)
-    for lesson in slid { skipped.add(lesson.id) }
-  }
-
-  check_busy_dates(busy_dates, wanted.size, skip_clashes)
-  check_limits(timetable, school)
-
-  // Those that are still owed are no longer outside their booking, so they need new reasons, and
-  // begin to wait. A skip also decides the clash for one that has a replacement, which it may lose.
-  last_in_line = timetable.lessons.filter_map(it => it.in_line).max() else 0
-  for index in 0..timetable.lessons.size {
-    invariant if @follows_calendars() {
-      every it in timetable.lessons { is_on_calendar(it, @schools) }
-    }
-
-    invariant if @respects_time_off() {
-      every it in timetable.lessons {
-        not (it.status.slot() is some(taken) and is_off(taken, @time_off))
-      }
-    }
-
-    lesson = timetable.lessons[index]
-    if lesson.booking != booking.id or lesson.status is :confirmed(_) { continue }
-    (_, slot) = wanted.first_where(((home, _)) => home == lesson.home) else continue
-    if lesson.status is :rebooked(_, _) and not busy_dates.has(slot.date) { continue }
-    (reason, defeat) = @why_busy(lesson, slot, timetable, absences, now)
-    timetable.keep_from_period(index, reason, defeat)
-    if lesson.status is :owed(_, _) { timetable.put_in_line(index, last_in_line + 1) }
-  }
-
-  @timetable = timetable
-  @skipped = still_skipped(skipped, @timetable.lessons)
-  @bookings[id] = booking
-}
-
-// Says what keeps a lesson from its own period, which is `wanted`. Unless that's time off, it loses
-// the clash to every lesson in its way. The reason names one that would have won anyway, if it can.
-fn Planner.why_busy(
-  self,
-  lesson: Lesson,
-  wanted: Slot,
-  timetable: Timetable,
-  absences: Absences,
-  now: Moment,
-) -> (Reason, Defeat) {
-  if absences.first_covering(wanted) is some(entry) {
-    return (:time_off(wanted, entry), Defeat { wanted, winners: [] })
-  }
-
-  winners = timetable.obstacles(lesson.school, wanted).sorted_by(it => {
-    it.status.listed_at().starts > now and not @is_ranked_as_high(it.school, lesson.school)
-  })
-
-  first = winners.first() else panic("a free period is taken")
-  defeat = Defeat { wanted, winners: winners.map(it => it.status.listed_at().starts) }
-  (:clash(Clash { wanted, with_lesson: first.id }), defeat)
-}
-
-fn Planner.is_ranked_as_high(self, school: Str, other: Str) -> Bool {
-  @schools.first_where(it => it.id == school or it.id == other)?.id == school
 }
 
 fn Planner.facts(
@@ -569,31 +370,6 @@ pub fn Planner.set_priorities(edit self, order: [Text]) {
   @schools.sort_by(school => order.find(school.id) else panic("each school is listed"))
 }
 
-// Withdraws a booking's confirmed lessons that haven't started.
-pub fn Planner.cancel(edit self, school: Str, id: Str, now: Moment) {
-  // Every other lesson stays, and that includes the booking's owed and rebooked ones.
-  claim every lesson in (old @timetable).lessons {
-    ids(@timetable.lessons).has(lesson.id)
-      or (lesson.booking == id and lesson.status is :confirmed(slot) and slot.starts > now)
-  }
-
-  claim @forgets_no_journey(old self, now)
-  claim succeeds == ((old @bookings).get(id)?.school == school)
-  claim identical(@schools, old @schools) and has_same_other_bookings(self, old self, id)
-  claim @gives_no_past_time(old self, now)
-  claim if succeeds { @facts(now).is_fair((old @timetable).lessons, @timetable) }
-
-  edit booking = @bookings.get(id) else fail error.not_found()
-  if booking.school != school { fail error.not_found() }
-  booking.cancelled_at = booking.cancelled_at else now
-  kept = @timetable.lessons.filter(lesson => {
-    not (lesson.booking == id and lesson.status is :confirmed(slot) and slot.starts > now)
-  })
-
-  if not kept.any(lesson => lesson.booking == id) { @bookings.retain((other, _) => other != id) }
-  @settle(kept, @timetable.travel, now)
-}
-
 // Removes a school where the teacher has finished, with its bookings and its past lessons. It waits
 // until there's been time for any journey from the last of them.
 pub fn Planner.remove_school(edit self, id: Str, now: Moment) {
@@ -636,95 +412,4 @@ pub fn Planner.remove_school(edit self, id: Str, now: Moment) {
   var travel = copy @timetable.travel
   travel.forget(id)
   @settle(@timetable.lessons.filter(lesson => lesson.school != id), travel, now)
-}
-
-// Returns the index of an owed lesson at this school.
-fn Planner.owed_index(self, school: Str, id: Str) -> Int {
-  index = @timetable.lessons.find_where(lesson => lesson.id == id and lesson.school == school)
-    else fail error.not_found()
-  if @timetable.lessons[index].status is not :owed(_, _) {
-    fail error.conflict("that lesson isn't owed", code: "not_owed")
-  }
-
-  index
-}
-
-pub data Offer { place: Place, slot: Slot }
-
-// Returns the earliest periods at its school in which an owed lesson could be taught.
-pub fn Planner.offers(
-  self,
-  school: Text,
-  lesson: Str,
-  from: Date?,
-  limit: Int,
-  now: Moment,
-) -> List<Offer> {
-  claim if succeeds {
-    every offer in result {
-      offer.slot.starts > now
-        and @timetable.obstacle(school, offer.slot) is none
-        and not is_off(offer.slot, @time_off)
-    }
-  }
-
-  _ = @owed_index(school, lesson)
-  absences = Absences(@time_off)
-  var offers = List<Offer>()
-  for day in @school(school).open_days() {
-    if from is some(first) and day.date < first { continue }
-    for period in day.periods {
-      if offers.size >= limit { return offers }
-      if period.slot.starts <= now or absences.covers(period.slot) { continue }
-      if @timetable.obstacle(school, period.slot) is none {
-        offers.push(Offer {
-          place: Place { turn: day.turn, period: period.number },
-          slot: period.slot,
-        })
-      }
-    }
-  }
-
-  offers
-}
-
-// Gives an owed lesson a replacement period at its school, and returns the lesson.
-pub fn Planner.rebook(
-  edit self,
-  school: Str,
-  id: Str,
-  date: Date,
-  period: PeriodNumber,
-  now: Moment,
-) -> Lesson {
-  // Only a lesson that was owed gets a replacement, which is still to come. No other lesson
-  // changes.
-  claim identical(self, Planner { ..old self, timetable: @timetable })
-  claim @timetable.lessons.size == (old @timetable).lessons.size
-  claim every i, before in (old @timetable).lessons {
-    after = @timetable.lessons[i]
-    after == before
-      or (succeeds
-        and after == result
-        and after.id == id
-        and before.id == id
-        and before.status is :owed(_, _))
-  }
-
-  claim if succeeds {
-    result.status is :rebooked(_, slot) and slot.starts > now and @timetable.lessons.has(result)
-  }
-
-  index = @owed_index(school, id)
-  no_period = error.conflict("the school has no such period still to come", code: "no_periods")
-  days = @school(school).open_days()
-  day = days.first_where(it => it.date == date) else fail no_period
-  slot = day.slot(period) else fail no_period
-  if slot.starts <= now { fail no_period }
-  replacement: Status = :rebooked(Place { turn: day.turn, period }, slot)
-  if Absences(@time_off).covers(slot) or not @timetable.give_time(index, replacement) {
-    fail error.conflict("the teacher isn't free then", code: "clash")
-  }
-
-  @timetable.lessons[index]
 }

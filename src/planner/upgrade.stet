@@ -1,8 +1,8 @@
 // Reads the planners that older builds saved.
 part of planner
 
-import ./calendar { CycleDay }
-import ./school { Name }
+import ../calendar { CycleDay }
+import ../school { Name }
 
 // `skipped` is the periods that an extension skipped, though one of the booking's lessons had slid
 // to them. They were kept even after a lesson had been confirmed there.
