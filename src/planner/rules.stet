@@ -1,0 +1,44 @@
+// The terms that the planner's claims use. None of this runs.
+part of planner
+
+spec fn Planner.respects_time_off(self) -> Bool {
+  every lesson in @timetable.lessons {
+    if lesson.status.slot() is some(slot) { not is_off(slot, @time_off) }
+  }
+}
+
+spec fn Planner.follows_calendars(self) -> Bool {
+  every lesson in @timetable.lessons { is_on_calendar(lesson, @schools) }
+}
+
+spec fn Planner.gives_no_past_time(self, before: Planner, now: Moment) -> Bool {
+  gives_no_past_time(@timetable.lessons, before.timetable.lessons, none, now)
+}
+
+// Whether each lesson that has been dropped hadn't started, or ended long enough ago for the
+// teacher to reach any lesson that's still to come. The timetable can't keep time for a lesson
+// that's gone.
+spec fn Planner.forgets_no_journey(self, before: Planner, now: Moment) -> Bool {
+  every lesson in before.timetable.lessons {
+    if lesson.status.slot() is some(slot) and slot.starts <= now {
+      ids(@timetable.lessons).has(lesson.id) or every to: Text, starts: Moment {
+        starts <= now or before.timetable.travel.is_in_time(lesson.school, slot.ends, to, starts)
+      }
+    }
+  }
+}
+
+spec fn has_same_lessons(a: Planner, b: Planner) -> Bool {
+  is_permutation(ids(a.timetable.lessons), ids(b.timetable.lessons))
+}
+
+spec fn has_same_other_schools(a: Planner, b: Planner, id: Str) -> Bool {
+  a.schools.size == b.schools.size
+    and every i, school in b.schools { school.id == id or identical(a.schools[i], school) }
+}
+
+spec fn has_same_other_bookings(a: Planner, b: Planner, id: Str) -> Bool {
+  every other: Text {
+    other == id or a.bookings.get(other) == b.bookings.get(other)
+  }
+}
