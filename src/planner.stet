@@ -1,6 +1,7 @@
 // Everything that one teacher has planned. Each kind of change to it has a part in planner/.
 part planner/bookings, planner/calendars, planner/days_off, planner/extensions
-part planner/replacements, planner/rules, planner/schools, planner/upgrade, planner/zones
+part planner/replacements, planner/rules, planner/schools, planner/skips, planner/upgrade
+part planner/zones
 
 import error
 import time { Date }
@@ -16,8 +17,7 @@ import ./timetable { Timetable, max_lessons }
 import ./travel { Journey, Minutes, Travel, max_minutes }
 
 // The schools are in order of priority, highest first, and the time off in the order it was added.
-// `skipped` is the ids of the lessons whose periods their own booking's extension skipped. Each is
-// kept until a lesson is confirmed in that period.
+// planner/skips.stet explains `skipped`.
 pub type Planner {
   pub readonly schools: List<School> = [],
   pub readonly bookings: Map<Text, Booking> = Map(),
@@ -96,32 +96,6 @@ pub fn Planner.bookings_at(self, school: Str) -> List<Booking> {
   @bookings.values().filter(booking => booking.school == school)
 }
 
-// Returns the periods on these days of a school's that don't need booking. Each has a lesson, or
-// one that its booking still asks for there is owed or rebooked.
-pub fn Planner.covered_periods(self, school: Str, days: [OpenDay]) -> Set<Place> {
-  by_turn = Map.of(days, day => (day.turn, day))
-  var covered = Set<Place>()
-  for lesson in @timetable.lessons {
-    if lesson.school != school { continue }
-    if lesson.status.slot() is not none { covered.add(lesson.place()) }
-    home = by_turn.get(lesson.home.turn)?.slot(lesson.home.period) else continue
-    if @booking_of(lesson).covers(home) and not @skipped.has(lesson.id) { covered.add(lesson.home) }
-  }
-
-  covered
-}
-
-// Leaves out the lessons that are gone, and those in whose period a lesson is confirmed.
-fn still_skipped(skipped: Set<Text>, lessons: [Lesson]) -> Set<Text> {
-  confirmed =
-    Set.of(lessons.filter(it => it.status is :confirmed(_)).map(it => (it.school, it.home)))
-  Set.of(
-    lessons
-      .filter(it => skipped.has(it.id) and not confirmed.has((it.school, it.home)))
-      .map(it => it.id)
-  )
-}
-
 // Returns whether every lesson that had started is still here, just as it was.
 pub fn Planner.has_started_lessons_of(self, before: Planner, now: Moment) -> Bool {
   statuses = Map.of(@timetable.lessons, lesson => (lesson.id, lesson.status))
@@ -156,6 +130,6 @@ fn Planner.settle(
   new_bells: SchoolDay? = none,
   new_time_off: [Span] = [],
 ) {
-  @timetable = settle.settle(lessons, travel, @facts(now, new_bells, new_time_off))
-  @skipped = still_skipped(@skipped, @timetable.lessons)
+  settled = settle.settle(lessons, travel, @facts(now, new_bells, new_time_off))
+  @set_timetable(settled)
 }

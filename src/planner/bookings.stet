@@ -60,8 +60,7 @@ pub fn Planner.book(edit self, booking: Booking, skip_clashes: Bool, now: Moment
 
   check_busy_dates(busy_dates, wanted.size, skip_clashes)
   check_limits(timetable, booking.school)
-  @timetable = timetable
-  @skipped = still_skipped(@skipped, @timetable.lessons)
+  @set_timetable(timetable)
   @bookings[booking.id] = booking
 }
 

@@ -2,8 +2,7 @@
 part of planner
 
 // Gives a booking a later `until`, and takes its periods on the dates that this adds, as `book`
-// would. Some of its lessons may have slid to those periods. One that's owed takes its period back,
-// and one that's rebooked keeps its replacement.
+// would. Some of its lessons may have slid to those periods.
 pub fn Planner.extend(
   edit self,
   school: Str,
@@ -36,102 +35,72 @@ pub fn Planner.extend(
       and @timetable.lessons.count(it => it.school == school) <= 3_000
   }
 
-  was = @bookings.get(id) else fail error.not_found()
-  if was.school != school { fail error.not_found() }
-  if was.cancelled_at is not none {
-    fail error.conflict("that booking has been cancelled", code: "cancelled")
-  }
-
-  if until <= was.until {
-    fail error.conflict("the new date has to be later than the booking's last", code: "not_later")
-  }
-
-  booking = Booking { ..copy was, until }
-  wanted = booking.periods_to_come(@school(school).open_days(), now)
+  was = @extendable_booking(school, id, until)
+  booking = Booking { ..was, until }
+  added = booking.periods_to_come(@school(school).open_days(), now)
     .filter(((_, slot)) => slot.date > was.until)
   absences = Absences(@time_off)
-  var timetable = copy @timetable, busy_dates = List<Date>(), skipped = copy @skipped
-  for (home, slot) in wanted {
-    invariant if @follows_calendars() {
-      every it in timetable.lessons { is_on_calendar(it, @schools) }
-    }
+  var timetable = copy @timetable, busy_dates = List<Date>()
+  for (home, slot) in added {
+    invariant @may_hold(timetable.lessons)
 
-    invariant if @respects_time_off() {
-      every it in timetable.lessons {
-        not (it.status.slot() is some(taken) and is_off(taken, @time_off))
-      }
-    }
-
-    slid = timetable.lessons.filter(it => booking.has_at(home, it))
-    owed = timetable.lessons.find_where(it => booking.has_at(home, it) and it.status is :owed(_, _))
-    has_replacement = slid.any(it => it.status is :rebooked(place, _) and place == home)
-    is_confirmed = if absences.covers(slot) {
-      false
-    } else if owed is some(index) {
-      timetable.give_time(index, :confirmed(slot))
-    } else {
-      not has_replacement and timetable.add(booking.lesson(home, slot, earlier: slid.size))
-    }
-
-    if is_confirmed or has_replacement { continue }
-    busy_dates.push(slot.date)
-    for lesson in slid { skipped.add(lesson.id) }
+    if not take_period(edit timetable, booking, home, slot, absences) { busy_dates.push(slot.date) }
   }
 
-  check_busy_dates(busy_dates, wanted.size, skip_clashes)
+  check_busy_dates(busy_dates, added.size, skip_clashes)
   check_limits(timetable, school)
-
-  // Those that are still owed are no longer outside their booking, so they need new reasons, and
-  // begin to wait. A skip also decides the clash for one that has a replacement, which it may lose.
-  last_in_line = timetable.lessons.filter_map(it => it.in_line).max() else 0
-  for index in 0..timetable.lessons.size {
-    invariant if @follows_calendars() {
-      every it in timetable.lessons { is_on_calendar(it, @schools) }
-    }
-
-    invariant if @respects_time_off() {
-      every it in timetable.lessons {
-        not (it.status.slot() is some(taken) and is_off(taken, @time_off))
-      }
-    }
-
-    lesson = timetable.lessons[index]
-    if lesson.booking != booking.id or lesson.status is :confirmed(_) { continue }
-    (_, slot) = wanted.first_where(((home, _)) => home == lesson.home) else continue
-    if lesson.status is :rebooked(_, _) and not busy_dates.has(slot.date) { continue }
-    (reason, defeat) = @why_busy(lesson, slot, timetable, absences, now)
-    timetable.keep_from_period(index, reason, defeat)
-    if lesson.status is :owed(_, _) { timetable.put_in_line(index, last_in_line + 1) }
-  }
-
-  @timetable = timetable
-  @skipped = still_skipped(skipped, @timetable.lessons)
+  skipped = @leave_out(edit timetable, id, added, busy_dates, absences, now)
+  begin_waiting(edit timetable, id, added)
+  @skipped.extend(skipped)
+  @set_timetable(timetable)
   @bookings[id] = booking
 }
 
-// Says what keeps a lesson from its own period, which is `wanted`. Unless that's time off, it loses
-// the clash to every lesson in its way. The reason names one that would have won anyway, if it can.
-fn Planner.why_busy(
-  self,
-  lesson: Lesson,
-  wanted: Slot,
-  timetable: Timetable,
-  absences: Absences,
-  now: Moment,
-) -> (Reason, Defeat) {
-  if absences.first_covering(wanted) is some(entry) {
-    return (:time_off(wanted, entry), Defeat { wanted, winners: [] })
+// Returns the booking, or refuses if it can't be extended until then.
+fn Planner.extendable_booking(self, school: Str, id: Str, until: Date) -> Booking {
+  booking = @bookings.get(id) else fail error.not_found()
+  if booking.school != school { fail error.not_found() }
+  if booking.cancelled_at is not none {
+    fail error.conflict("that booking has been cancelled", code: "cancelled")
   }
 
-  winners = timetable.obstacles(lesson.school, wanted).sorted_by(it => {
-    it.status.listed_at().starts > now and not @is_ranked_as_high(it.school, lesson.school)
-  })
+  if until <= booking.until {
+    fail error.conflict("the new date has to be later than the booking's last", code: "not_later")
+  }
 
-  first = winners.first() else panic("a free period is taken")
-  defeat = Defeat { wanted, winners: winners.map(it => it.status.listed_at().starts) }
-  (:clash(Clash { wanted, with_lesson: first.id }), defeat)
+  booking
 }
 
-fn Planner.is_ranked_as_high(self, school: Str, other: Str) -> Bool {
-  @schools.first_where(it => it.id == school or it.id == other)?.id == school
+// Gives the booking a lesson in this period, and returns false if the teacher is busy then. One of
+// its lessons that has slid here and is owed takes the period back. One that's rebooked keeps its
+// replacement, so the period needs a new lesson, unless the replacement is this very period.
+fn take_period(
+  edit timetable: Timetable,
+  booking: Booking,
+  home: Place,
+  slot: Slot,
+  absences: Absences,
+) -> Bool {
+  slid = timetable.lessons.filter(it => booking.has_at(home, it))
+  has_replacement = slid.any(it => it.status is :rebooked(place, _) and place == home)
+  if absences.covers(slot) { return has_replacement }
+
+  owed = timetable.lessons.find_where(it => booking.has_at(home, it) and it.status is :owed(_, _))
+  if owed is some(index) {
+    return timetable.give_time(index, :confirmed(slot)) or has_replacement
+  }
+
+  has_replacement or timetable.add(booking.lesson(home, slot, earlier: slid.size))
+}
+
+// The lessons that are still owed for these periods are no longer outside their booking.
+fn begin_waiting(edit timetable: Timetable, booking: Str, added: [(Place, Slot)]) {
+  last_in_line = timetable.lessons.filter_map(it => it.in_line).max() else 0
+  for index in 0..timetable.lessons.size {
+    lesson = timetable.lessons[index]
+    if lesson.booking != booking or lesson.status is not :owed(_, _) { continue }
+    if added.any(((home, _)) => home == lesson.home) {
+      timetable.put_in_line(index, last_in_line + 1)
+    }
+  }
 }

@@ -11,6 +11,14 @@ spec fn Planner.follows_calendars(self) -> Bool {
   every lesson in @timetable.lessons { is_on_calendar(lesson, @schools) }
 }
 
+// Whether the planner would still keep those two rules, if it had these lessons.
+spec fn Planner.may_hold(self, lessons: [Lesson]) -> Bool {
+  (not @follows_calendars() or every it in lessons { is_on_calendar(it, @schools) })
+    and (not @respects_time_off() or every it in lessons {
+      not (it.status.slot() is some(slot) and is_off(slot, @time_off))
+    })
+}
+
 spec fn Planner.gives_no_past_time(self, before: Planner, now: Moment) -> Bool {
   gives_no_past_time(@timetable.lessons, before.timetable.lessons, none, now)
 }
