@@ -16,8 +16,11 @@ pub data Booking {
   cancelled_at: Moment? = none,
 }
 
+pub fn Booking.has_date(self, date: Date) -> Bool { @from <= date <= @until }
+
+// Whether the booking asks for a period at this time. A cancelled one asks for no later period.
 pub fn Booking.covers(self, slot: Slot) -> Bool {
-  @from <= slot.date <= @until and slot.starts <= (@cancelled_at else slot.starts)
+  @has_date(slot.date) and slot.starts <= (@cancelled_at else slot.starts)
 }
 
 // Whether the lesson is confirmed for this booking's period, within its dates and still to come.

@@ -42,9 +42,7 @@ pub fn Status.listed_at(self) -> Slot {
 pub data Defeat { wanted: Slot, winners: List<Moment> }
 
 // `home` is the period that the lesson was booked for. `defeat` is kept, even while it has a
-// replacement, so that new priorities don't reopen those clashes. An owed lesson has a number
-// `in_line` unless it's outside its booking, and of those that want one period, the lowest is
-// first.
+// replacement, so that new priorities don't reopen those clashes. line.stet explains `in_line`.
 pub data Lesson {
   id: Text,
   school: Text,

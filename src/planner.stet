@@ -10,6 +10,7 @@ import ./absences { Absences }
 import ./bells { PeriodNumber, Schedule, Slot }
 import ./booking { Booking }
 import ./lesson { Clash, Defeat, Lesson, Place, Reason, Status }
+import ./line
 import ./school { OpenDay, School }
 import ./settle { Facts, SchoolDay, gives_no_past_time, ids, is_on_calendar }
 import ./time_off { Span, TimeOff, is_off }

@@ -8,6 +8,7 @@ import ./booking { Booking }
 import ./calendar { Policy }
 import ./contest { Aim, Bid, Contest, has_bid, has_no_repeats }
 import ./lesson { Clash, Defeat, Lesson, Place, Reason, Status }
+import ./line
 import ./school { OpenDay, School }
 import ./time_off { Span, TimeOff, is_first_to_cover, is_off }
 import ./timetable { Timetable }
@@ -143,33 +144,20 @@ fn Facts.wanted_status(self, lesson: Lesson) -> Status {
   }
 }
 
-// The order of the timetable: lessons that have started and keep their times, and then by school.
-// If several at one school want the same period, the one that has it comes first, and then those
-// that were waiting for it. Any others only begin to wait now, and a replacement that's in that
-// very period is the first of them.
-fn Facts.precedence(self, lesson: Lesson) -> (Bool, Int, (Int, Int)) {
+// The order of the timetable: lessons that have started and keep their times, then by school, and
+// within a school by their places in line.
+data Precedence is Ordered { is_movable: Bool, rank: Int, position: line.Position }
+
+fn Facts.precedence(self, lesson: Lesson) -> Precedence {
   has_started = @wanted_status(lesson).slot() is some(slot)
     and slot.starts <= @now
     and @time_off_at(slot) is none
-  seniority = match lesson.status {
-    :confirmed(_) => (0, 0)
-    :owed(_, _) => if lesson.in_line is some(number) { (1, number) } else { (4, 0) }
-    :rebooked(place, _) => if place == lesson.home { (2, 0) } else { (3, 0) }
-  }
-
-  (not has_started, @layout(lesson.school).rank, seniority)
+  rank = @layout(lesson.school).rank
+  Precedence { is_movable: not has_started, rank, position: line.position(lesson) }
 }
 
-// Whether a lesson is waiting for its own period, which it does even while the school lacks that.
-fn Facts.is_waiting(self, lesson: Lesson) -> Bool {
-  if lesson.status is not :owed(_, _) { return false }
-  day = @layout(lesson.school).days.get(lesson.home.turn) else return true
-  booking = @booking(lesson)
-  booking.from <= day.date <= booking.until
-}
-
-// Returns the lesson with a new status and defeat. If it's waiting, its index is its number in
-// line.
+// Returns the lesson with a new status and defeat. The lessons are in order of precedence, so if
+// it's waiting, its index is its number in line.
 fn Facts.updated(
   self,
   lesson: Lesson,
@@ -178,7 +166,8 @@ fn Facts.updated(
   take defeat: Defeat?,
 ) -> Lesson {
   var updated = Lesson { ..lesson, status, defeat, in_line: none }
-  if @is_waiting(updated) { updated.in_line = index }
+  date = @layout(lesson.school).days.get(lesson.home.turn)?.date
+  if line.is_waiting(updated, @booking(lesson), date) { updated.in_line = index }
   updated
 }
 

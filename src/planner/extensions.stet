@@ -50,7 +50,12 @@ pub fn Planner.extend(
   check_busy_dates(busy_dates, added.size, skip_clashes)
   check_limits(timetable, school)
   skipped = @leave_out(edit timetable, id, added, busy_dates, absences, now)
-  begin_waiting(edit timetable, id, added)
+
+  // Those that are still owed are no longer outside their booking, so they begin to wait.
+  line.join(edit timetable, it => {
+    it.booking == id and it.status is :owed(_, _) and added.any(((home, _)) => home == it.home)
+  })
+
   @skipped.extend(skipped)
   @set_timetable(timetable)
   @bookings[id] = booking
@@ -91,16 +96,4 @@ fn take_period(
   }
 
   has_replacement or timetable.add(booking.lesson(home, slot, earlier: slid.size))
-}
-
-// The lessons that are still owed for these periods are no longer outside their booking.
-fn begin_waiting(edit timetable: Timetable, booking: Str, added: [(Place, Slot)]) {
-  last_in_line = timetable.lessons.filter_map(it => it.in_line).max() else 0
-  for index in 0..timetable.lessons.size {
-    lesson = timetable.lessons[index]
-    if lesson.booking != booking or lesson.status is not :owed(_, _) { continue }
-    if added.any(((home, _)) => home == lesson.home) {
-      timetable.put_in_line(index, last_in_line + 1)
-    }
-  }
 }

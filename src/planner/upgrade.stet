@@ -61,9 +61,9 @@ fn number_the_line(edit timetable: Timetable) {
   for index, lesson in copy timetable.lessons {
     match lesson.status {
       :owed(:clash(Clash { wanted, .. }) | :time_off(wanted, _), _)
-        if lesson.defeat?.wanted == wanted => timetable.put_in_line(index, 0)
+        if lesson.defeat?.wanted == wanted => timetable.put_in_line(index, line.front)
       :owed(:outside_booking, _) | :confirmed(_) | :rebooked(_, _) => {}
-      :owed(_, _) => timetable.put_in_line(index, 1)
+      :owed(_, _) => timetable.put_in_line(index, line.behind(line.front))
     }
   }
 }
