@@ -12,8 +12,8 @@ import ./booking { Booking }
 import ./lesson { Clash, Defeat, Lesson, Place, Reason, Status }
 import ./line
 import ./school { OpenDay, School }
-import ./settle { Facts, SchoolDay, gives_no_past_time, ids, is_on_calendar }
-import ./time_off { Span, TimeOff, is_off }
+import ./settle { Change, Facts, SchoolDay, gives_no_past_time, ids, is_on_calendar }
+import ./time_off { TimeOff, is_off }
 import ./timetable { Timetable, max_lessons }
 import ./travel { Journey, Minutes, Travel, max_minutes }
 
@@ -114,23 +114,18 @@ pub fn lesson_started() -> error.Error {
   )
 }
 
-fn Planner.facts(
-  self,
-  now: Moment,
-  new_bells: SchoolDay? = none,
-  new_time_off: [Span] = [],
-) -> Facts {
-  Facts(@schools, @bookings, @time_off, now, new_bells, new_time_off)
+fn Planner.facts(self, now: Moment, change: Change = :other) -> Facts {
+  Facts(@schools, @bookings, @time_off, now, change)
 }
 
+// Fits these lessons to the planner as a change has left it, and makes them its timetable.
 fn Planner.settle(
   edit self,
   lessons: [Lesson],
   travel: Travel,
   now: Moment,
-  new_bells: SchoolDay? = none,
-  new_time_off: [Span] = [],
+  change: Change = :other,
 ) {
-  settled = settle.settle(lessons, travel, @facts(now, new_bells, new_time_off))
+  settled = settle.settle(lessons, travel, @facts(now, change))
   @set_timetable(settled)
 }

@@ -39,16 +39,25 @@ fn Layout.find(self, place: Place) -> Found {
 
 pub data SchoolDay { school: Text, date: Date }
 
-// What the lessons have to fit. `new_bells` is the day whose bells this change sets, if it does,
-// and `new_time_off` is the time off that it adds.
+// What a change brings, as far as that matters to a lesson which has started.
+pub type Change = new_bells(SchoolDay) | new_time_off(List<Span>) | other
+
+fn Change.has_bells_for(self, school: Text, date: Date) -> Bool {
+  self is :new_bells(day) and day == SchoolDay { school, date }
+}
+
+fn Change.has_time_off_in(self, slot: Slot) -> Bool {
+  self is :new_time_off(spans) and spans.any(span => span.overlaps(slot))
+}
+
+// What the lessons have to fit.
 pub type Facts {
   schools: [School],
   layouts: Map<Text, Layout>,
   bookings: read Map<Text, Booking>,
   absences: Absences,
   now: Moment,
-  new_bells: SchoolDay?,
-  new_time_off: [Span],
+  change: read Change,
 }
   claim every id, layout in @layouts { layout.is_of(id, @schools) }
 
@@ -58,13 +67,11 @@ pub fn Facts.new(
   bookings: Map<Text, Booking>,
   time_off: [TimeOff],
   now: Moment,
-  take new_bells: SchoolDay?,
-  new_time_off: [Span],
+  change: Change,
 ) -> Facts {
   claim identical(result.schools, schools) and identical(result.bookings, bookings)
-  claim result.now == now and result.new_bells == old new_bells
+  claim result.now == now and identical(result.change, change)
   claim identical(result.absences.entries, time_off)
-    and identical(result.new_time_off, new_time_off)
 
   var layouts = Map<Text, Layout>()
   for rank, school in schools {
@@ -72,7 +79,7 @@ pub fn Facts.new(
     layouts[school.id] = Layout { rank, policy: school.calendar.policy, days }
   }
 
-  Facts { schools, layouts, bookings, absences: Absences(time_off), now, new_bells, new_time_off }
+  Facts { schools, layouts, bookings, absences: Absences(time_off), now, change }
 }
 
 fn Facts.layout(self, school: Str) -> read Layout {
@@ -99,14 +106,14 @@ fn Facts.find_home(self, lesson: Lesson) -> Found {
 // end a lesson sooner while it's under way.
 fn Facts.follow(self, school: Text, had: Slot, found: Found) -> Found {
   claim if result is :at(slot) {
-    slot.starts > @now or may_keep(school, had, slot, @new_bells, @now)
+    slot.starts > @now or may_keep(school, had, slot, @change, @now)
   }
 
   :at(slot) = found else return found
   if slot.starts > @now { return found }
   if (slot.date, slot.starts) != (had.date, had.starts) { return :missing(:too_late) }
   is_under_way = @now < had.ends
-  if is_under_way and slot.ends < had.ends and @new_bells == SchoolDay { school, date: had.date } {
+  if is_under_way and slot.ends < had.ends and @change.has_bells_for(school, had.date) {
     found
   } else {
     :at(had)
@@ -119,7 +126,7 @@ fn Facts.follow(self, school: Text, had: Slot, found: Found) -> Found {
 fn Facts.is_fixed(self, lesson: Lesson) -> Bool {
   had = lesson.status.slot() else return false
   had.starts <= @now
-    and @new_bells != SchoolDay { school: lesson.school, date: had.date }
+    and not @change.has_bells_for(lesson.school, had.date)
     and @layout(lesson.school).find(lesson.place()) is :at(period)
     and period.date == had.date
     and (period.starts <= @now or @time_off_at(had) is none)
@@ -187,7 +194,7 @@ fn Facts.time_off_at(self, wanted: Slot) -> Reason? {
       and is_first_to_cover(entry, wanted, @absences.entries)
   }
 
-  if wanted.starts <= @now and not @new_time_off.any(span => span.overlaps(wanted)) { return none }
+  if wanted.starts <= @now and not @change.has_time_off_in(wanted) { return none }
   :time_off(wanted, try @absences.first_covering(wanted))
 }
 
@@ -270,7 +277,7 @@ fn Facts.outcome(self, lessons: [Lesson], index: Int, contest: Contest) -> Lesso
   claim if result.status.slot() is some(slot) {
     slot.starts > @now
       or (lessons[index].status.slot() is some(had)
-        and may_keep(lessons[index].school, had, slot, @new_bells, @now))
+        and may_keep(lessons[index].school, had, slot, @change, @now))
   }
 
   claim @is_on_time(result)
@@ -320,7 +327,7 @@ pub fn settle(lessons: [Lesson], travel: Travel, facts: Facts) -> Timetable {
   claim Timetable.add never returned false
 
   claim facts.is_fair(lessons, result)
-  claim gives_no_past_time(result.lessons, lessons, facts.new_bells, facts.now)
+  claim gives_no_past_time(result.lessons, lessons, facts.change, facts.now)
   claim every lesson in result.lessons { facts.is_on_time(lesson) }
   claim every lesson in result.lessons { facts.keeps_to_new_bells(lesson) }
   claim every lesson in result.lessons { facts.keeps_time_off(lesson) }

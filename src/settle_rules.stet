@@ -12,11 +12,15 @@ pub spec fn is_on_calendar(lesson: Lesson, schools: [School]) -> Bool {
   }
 }
 
+spec fn sets_bells(change: Change, school: Text, date: Date) -> Bool {
+  change is :new_bells(day) and day.school == school and day.date == date
+}
+
 // Whether a lesson that has started may have this time, given the one that it had. Only new bells
 // for its own day change it, by ending it sooner while it's under way.
-spec fn may_keep(school: Text, had: Slot, slot: Slot, new_bells: SchoolDay?, now: Moment) -> Bool {
+spec fn may_keep(school: Text, had: Slot, slot: Slot, change: Change, now: Moment) -> Bool {
   slot == had
-    or (new_bells == SchoolDay { school, date: had.date }
+    or (sets_bells(change, school, had.date)
       and (slot.date, slot.starts) == (had.date, had.starts)
       and slot.ends < had.ends
       and now < had.ends)
@@ -26,7 +30,7 @@ spec fn may_keep(school: Text, had: Slot, slot: Slot, new_bells: SchoolDay?, now
 pub spec fn gives_no_past_time(
   lessons: [Lesson],
   before: [Lesson],
-  new_bells: SchoolDay?,
+  change: Change,
   now: Moment,
 ) -> Bool {
   every lesson in lessons {
@@ -34,7 +38,7 @@ pub spec fn gives_no_past_time(
       any was in before {
         was.id == lesson.id
           and was.status.slot() is some(had)
-          and may_keep(was.school, had, slot, new_bells, now)
+          and may_keep(was.school, had, slot, change, now)
       }
     }
   }
@@ -50,9 +54,7 @@ pub spec fn Facts.is_on_time(self, lesson: Lesson) -> Bool {
 // doesn't run on past it.
 pub spec fn Facts.keeps_to_new_bells(self, lesson: Lesson) -> Bool {
   slot = lesson.status.slot() else return true
-  if slot.ends <= @now or @new_bells != SchoolDay { school: lesson.school, date: slot.date } {
-    return true
-  }
+  if slot.ends <= @now or not sets_bells(@change, lesson.school, slot.date) { return true }
 
   :at(period) = @layout(lesson.school).find(lesson.place()) else return false
   slot.starts == period.starts and slot.ends <= period.ends
@@ -62,7 +64,8 @@ pub spec fn Facts.keeps_to_new_bells(self, lesson: Lesson) -> Bool {
 pub spec fn Facts.is_kept_off(self, slot: Slot) -> Bool {
   is_off(slot, @absences.entries)
     and (slot.starts > @now
-      or any span in @new_time_off { span.starts < slot.ends and slot.starts < span.ends })
+      or (@change is :new_time_off(spans)
+        and any span in spans { span.starts < slot.ends and slot.starts < span.ends }))
 }
 
 pub spec fn Facts.keeps_time_off(self, lesson: Lesson) -> Bool {
@@ -74,9 +77,7 @@ pub spec fn Facts.keeps_time_off(self, lesson: Lesson) -> Bool {
 spec fn Facts.has_old_time(self, was: Lesson) -> Bool {
   had = was.status.slot() else return false
   :at(period) = @layout(was.school).find(was.place()) else return false
-  had.starts <= @now
-    and period.date == had.date
-    and @new_bells != SchoolDay { school: was.school, date: had.date }
+  had.starts <= @now and period.date == had.date and not sets_bells(@change, was.school, had.date)
 }
 
 // Whether what was found of a period agrees with the school's calendar. A day of the cycle is only

@@ -20,7 +20,7 @@ pub fn Planner.set_closed(edit self, school: Str, date: Date, is_closed: Bool, n
 
 // The bells only count as new if the date had others.
 pub fn Planner.set_bells(edit self, school: Str, date: Date, bells: Schedule?, now: Moment) {
-  spec new_bells = SchoolDay { school, date }
+  spec new_bells = Change.new_bells(SchoolDay { school, date })
   claim succeeds == ((old self).school(school) returns it and it.meets_on(date))
   claim if succeeds {
     @school(school).is_after_bells((old self).school(school), date, bells)
@@ -36,15 +36,14 @@ pub fn Planner.set_bells(edit self, school: Str, date: Date, bells: Schedule?, n
   claim gives_no_past_time(@timetable.lessons, (old @timetable).lessons, new_bells, now)
   claim if succeeds {
     is_new = @school(school).bells_on(date) != (old self).school(school).bells_on(date)
-    @facts(now, if is_new { new_bells } else { none }).is_fair((old @timetable).lessons, @timetable)
+    @facts(now, if is_new { new_bells } else { :other })
+      .is_fair((old @timetable).lessons, @timetable)
   }
 
   index = @school_index(school)
   had = copy @schools[index].bells_on(date)
   @schools[index].set_bells(date, bells)
-  if @school(school).bells_on(date) == had {
-    @settle(@timetable.lessons, @timetable.travel, now)
-  } else {
-    @settle(@timetable.lessons, @timetable.travel, now, SchoolDay { school, date })
-  }
+  is_same = @school(school).bells_on(date) == had
+  change: Change = if is_same { :other } else { :new_bells(SchoolDay { school, date }) }
+  @settle(@timetable.lessons, @timetable.travel, now, change)
 }

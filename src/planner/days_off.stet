@@ -20,7 +20,7 @@ pub fn Planner.add_time_off(edit self, entry: TimeOff, is_backdated: Bool, now: 
   claim identical(@schools, old @schools) and has_same_lessons(self, old self)
   claim @gives_no_past_time(old self, now)
   claim if succeeds {
-    @facts(now, none, entry.spans()).is_fair((old @timetable).lessons, @timetable)
+    @facts(now, :new_time_off(entry.spans())).is_fair((old @timetable).lessons, @timetable)
   }
 
   if @time_off.size >= max_time_off {
@@ -32,7 +32,7 @@ pub fn Planner.add_time_off(edit self, entry: TimeOff, is_backdated: Bool, now: 
 
   var changed = copy self
   changed.time_off.push(entry)
-  changed.settle(@timetable.lessons, @timetable.travel, now, new_time_off: entry.spans())
+  changed.settle(@timetable.lessons, @timetable.travel, now, :new_time_off(entry.spans()))
   if not is_backdated and not changed.has_started_lessons_of(self, now) { fail lesson_started() }
   self = changed
 }

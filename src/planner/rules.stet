@@ -20,7 +20,7 @@ spec fn Planner.may_hold(self, lessons: [Lesson]) -> Bool {
 }
 
 spec fn Planner.gives_no_past_time(self, before: Planner, now: Moment) -> Bool {
-  gives_no_past_time(@timetable.lessons, before.timetable.lessons, none, now)
+  gives_no_past_time(@timetable.lessons, before.timetable.lessons, :other, now)
 }
 
 // Whether each lesson that has been dropped hadn't started, or ended long enough ago for the
