@@ -1,14 +1,14 @@
 // A change to one day of a school's calendar, and when it has to be confirmed.
 import error
 import time { Date }
+import ./backdating
 import ./bells { Schedule }
-import ./planner { Planner, lesson_started }
+import ./planner { Planner }
 
 // With no bells, the day has its usual ones again.
 pub type DayChange = close | reopen | set_bells(Schedule?)
 
-// A change may make lessons owed that have been taught, and undoing it doesn't give them back. So a
-// mistyped date mustn't be enough to make one.
+// It has to be confirmed if the date has passed, or if it alters a lesson that has started.
 pub fn DayChange.apply(
   self,
   edit planner: Planner,
@@ -35,14 +35,9 @@ pub fn DayChange.apply(
     fail error.conflict("that day has passed; add ?backdated=true if you mean it", code: "past_day")
   }
 
-  var changed = copy planner
-  match self {
-    :close => changed.set_closed(school, date, true, now)
-    :reopen => changed.set_closed(school, date, false, now)
-    :set_bells(bells) => changed.set_bells(school, date, bells, now)
-  }
-
-  if not is_backdated and not changed.has_started_lessons_of(planner, now) { fail lesson_started() }
-
-  planner = changed
+  backdating.guard(edit planner, is_backdated, now, it => match self {
+    :close => it.set_closed(school, date, true, now)
+    :reopen => it.set_closed(school, date, false, now)
+    :set_bells(bells) => it.set_bells(school, date, bells, now)
+  })
 }

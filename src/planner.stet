@@ -7,6 +7,7 @@ import error
 import time { Date }
 import server/store
 import ./absences { Absences }
+import ./backdating
 import ./bells { PeriodNumber, Schedule, Slot }
 import ./booking { Booking }
 import ./lesson { Clash, Defeat, Lesson, Place, Reason, Status }
@@ -95,23 +96,6 @@ pub fn Planner.booking_of(self, lesson: Lesson) -> read Booking {
 
 pub fn Planner.bookings_at(self, school: Str) -> List<Booking> {
   @bookings.values().filter(booking => booking.school == school)
-}
-
-// Returns whether every lesson that had started is still here, just as it was.
-pub fn Planner.has_started_lessons_of(self, before: Planner, now: Moment) -> Bool {
-  statuses = Map.of(@timetable.lessons, lesson => (lesson.id, lesson.status))
-  before.timetable.lessons.all(lesson => {
-    slot = lesson.status.slot() else return true
-    slot.starts > now or statuses.get(lesson.id) == lesson.status
-  })
-}
-
-// The refusal of a change after which that isn't so.
-pub fn lesson_started() -> error.Error {
-  error.conflict(
-    "that would change a lesson that has started; add ?backdated=true if you mean it",
-    code: "lesson_started",
-  )
 }
 
 fn Planner.facts(self, now: Moment, change: Change = :other) -> Facts {

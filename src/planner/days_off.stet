@@ -30,11 +30,10 @@ pub fn Planner.add_time_off(edit self, entry: TimeOff, is_backdated: Bool, now: 
     )
   }
 
-  var changed = copy self
-  changed.time_off.push(entry)
-  changed.settle(@timetable.lessons, @timetable.travel, now, :new_time_off(entry.spans()))
-  if not is_backdated and not changed.has_started_lessons_of(self, now) { fail lesson_started() }
-  self = changed
+  backdating.guard(edit self, is_backdated, now, it => {
+    it.time_off.push(entry)
+    it.settle(it.timetable.lessons, it.timetable.travel, now, :new_time_off(entry.spans()))
+  })
 }
 
 pub fn Planner.remove_time_off(edit self, id: Str, now: Moment) {
