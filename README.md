@@ -129,4 +129,4 @@ Where these proofs stop:
 - That an older build's skips and waiting lessons are carried over.
 - That saved changes survive crashes and races.
 
-src/settle_rules.stet states rules 4, 5 and 8 for the prover. src/settle.tests checks the scheduling against a separate model, src/privacy.tests compares what a secretary is sent in two different worlds, and test/run.stet runs the largest planner through the built server.
+src/settle/rules.stet states rules 4, 5 and 8 for the prover. src/settle.tests checks the scheduling against a separate model, src/privacy.tests compares what a secretary is sent in two different worlds, and test/run.stet runs the largest planner through the built server.

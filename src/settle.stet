@@ -1,5 +1,5 @@
 // Fits a teacher's lessons to their schools' calendars again, after any of those has changed.
-part settle_proofs, settle_rules
+part settle/proofs, settle/rules, settle/started, settle/zones
 
 import time { Date }
 import ./absences { Absences }
@@ -35,19 +35,6 @@ fn Layout.find(self, place: Place) -> Found {
   })
 
   if day.slot(place.period) is some(slot) { :at(slot) } else { :missing(:no_such_period) }
-}
-
-pub data SchoolDay { school: Text, date: Date }
-
-// What a change brings, as far as that matters to a lesson which has started.
-pub type Change = new_bells(SchoolDay) | new_time_off(List<Span>) | other
-
-fn Change.has_bells_for(self, school: Text, date: Date) -> Bool {
-  self is :new_bells(day) and day == SchoolDay { school, date }
-}
-
-fn Change.has_time_off_in(self, slot: Slot) -> Bool {
-  self is :new_time_off(spans) and spans.any(span => span.overlaps(slot))
 }
 
 // What the lessons have to fit.
@@ -99,37 +86,6 @@ fn Facts.find_home(self, lesson: Lesson) -> Found {
   booking = @booking(lesson)
   found = @layout(lesson.school).find(lesson.home)
   if found is :at(slot) and not booking.covers(slot) { :missing(:outside_booking) } else { found }
-}
-
-// Decides the new time of a lesson that `had` one, given where its period is now. The teacher can't
-// have known to come at a time that has passed, so a lesson never moves to one. But new bells may
-// end a lesson sooner while it's under way.
-fn Facts.follow(self, school: Text, had: Slot, found: Found) -> Found {
-  claim if result is :at(slot) {
-    slot.starts > @now or may_keep(school, had, slot, @change, @now)
-  }
-
-  :at(slot) = found else return found
-  if slot.starts > @now { return found }
-  if (slot.date, slot.starts) != (had.date, had.starts) { return :missing(:too_late) }
-  is_under_way = @now < had.ends
-  if is_under_way and slot.ends < had.ends and @change.has_bells_for(school, had.date) {
-    found
-  } else {
-    :at(had)
-  }
-}
-
-// Whether a lesson has started, and its period has the same date and bells as before. It then keeps
-// its time, even if a newer build has rules for its time zone that would give it another. But if
-// new time off takes that time, it goes to its period, if those rules have left that still to come.
-fn Facts.is_fixed(self, lesson: Lesson) -> Bool {
-  had = lesson.status.slot() else return false
-  had.starts <= @now
-    and not @change.has_bells_for(lesson.school, had.date)
-    and @layout(lesson.school).find(lesson.place()) is :at(period)
-    and period.date == had.date
-    and (period.starts <= @now or @time_off_at(had) is none)
 }
 
 // Returns the status that its school's calendar gives a lesson, before any clash is decided.
@@ -184,8 +140,7 @@ fn Facts.wanted_home(self, lesson: Lesson) -> Slot? {
   if @find_home(lesson) is :at(slot) and slot.starts > @now { slot } else { none }
 }
 
-// Returns the reason, if time off keeps a lesson from this time. One that has started only gives
-// way to time off that's being added, since an older entry only covers it by new rules for a zone.
+// Returns the reason, if time off keeps a lesson from this time.
 fn Facts.time_off_at(self, wanted: Slot) -> Reason? {
   claim (result is not none) == @is_kept_off(wanted)
   claim if result is some(reason) {
@@ -194,29 +149,8 @@ fn Facts.time_off_at(self, wanted: Slot) -> Reason? {
       and is_first_to_cover(entry, wanted, @absences.entries)
   }
 
-  if wanted.starts <= @now and not @change.has_time_off_in(wanted) { return none }
+  if @is_spared_older_time_off(wanted) { return none }
   :time_off(wanted, try @absences.first_covering(wanted))
-}
-
-// Whether what was saved of a lesson is untrue by this build's rules for time zones. That's its
-// time, or for an owed one, the time of its period and whether time off keeps it from that.
-pub fn Facts.is_out_of_date(self, lesson: Lesson) -> Bool {
-  :owed(reason, _) = lesson.status else {
-    had = lesson.status.listed_at()
-    period = @layout(lesson.school).find(lesson.place())
-    return had.starts > @now and (period != :at(had) or @absences.covers(had))
-  }
-
-  wanted = @wanted_home(lesson) else return false
-  defeat = lesson.defeat else return true
-  time_off = @time_off_at(wanted)
-  defeat.wanted != wanted or match reason {
-    :time_off(slot, _) if slot == wanted => time_off != reason
-    :clash(clash) if clash.wanted == wanted => time_off is not none
-
-    // The reason is about a replacement that it has just lost.
-    else => time_off is none and defeat.winners.is_empty()
-  }
 }
 
 // Returns the lessons' bids in order of right: those that have already started, then by school, and
