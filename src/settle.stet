@@ -199,6 +199,34 @@ fn clash_with(winners: [Int], contest: Contest, lessons: [Lesson], wanted: Slot)
   :clash(Clash { wanted, with_lesson: lessons[winner.lesson].id })
 }
 
+// Returns the status that its calendar gives the lesson at this index, unless that's a replacement
+// which it has lost. Its bid for its own period is yet to be counted.
+fn Facts.status_before_home_bid(self, lessons: [Lesson], index: Int, contest: Contest) -> Status {
+  require 0 <= index < lessons.size
+  proved require contest.is_decided() and @has_bids_of(contest.bids, lessons[index], index)
+
+  status = @wanted_status(lessons[index])
+  :rebooked(_, wanted) = status else return status
+  why = @time_off_at(wanted)
+    else clash_with(contest.winners(index, :replacement), contest, lessons, wanted)
+  if why is some(reason) { :owed(reason, lessons[index].status.listed_at()) } else { status }
+}
+
+// Decides the status of a lesson whose own period is at `home`, given the one that it `had` before
+// the change, and `why` it can't have that period, if it can't. The first answer that applies wins.
+fn final_status(had: Status, so_far: Status, home: Slot, why: Reason?) -> Status {
+  // It keeps its replacement while it can.
+  if so_far is :rebooked(_, _) { return so_far }
+
+  // It takes its own period if nothing is in the way.
+  reason = why else return :confirmed(home)
+
+  // If it has just lost a replacement, it says why it lost that.
+  if had is :rebooked(_, _) { return so_far }
+
+  :owed(reason, had.listed_at())
+}
+
 // Returns the lesson at this index as the contest leaves it.
 fn Facts.outcome(self, lessons: [Lesson], index: Int, contest: Contest) -> Lesson {
   require 0 <= index < lessons.size
@@ -219,33 +247,20 @@ fn Facts.outcome(self, lessons: [Lesson], index: Int, contest: Contest) -> Lesso
   claim @keeps_time_off(result)
 
   lesson = lessons[index]
-  lost = lesson.status.listed_at()
-  var status = @wanted_status(lesson)
-  if status is :rebooked(_, wanted) {
-    why = @time_off_at(wanted)
-      else clash_with(contest.winners(index, :replacement), contest, lessons, wanted)
-    if why is some(reason) { status = :owed(reason, lost) }
-  }
-
-  wanted = @wanted_home(lesson) else return @updated(lesson, index, status, none)
+  so_far = @status_before_home_bid(lessons, index, contest)
+  wanted = @wanted_home(lesson) else return @updated(lesson, index, so_far, none)
 
   // One that has a replacement, or is in time off, loses no new clash. Its old ones still stand.
   time_off = @time_off_at(wanted)
-  winners = if status is :rebooked(_, _) or time_off is not none {
+  winners = if so_far is :rebooked(_, _) or time_off is not none {
     contest.standing_winners(index, :home)
   } else {
     contest.winners(index, :home)
   }
 
   why = time_off else clash_with(winners, contest, lessons, wanted)
-  reason = why else {
-    if status is :owed(_, _) { status = :confirmed(wanted) }
-    return @updated(lesson, index, status, none)
-  }
-
-  // One that has just lost a replacement says why it lost that.
-  if lesson.status is not :rebooked(_, _) { status = :owed(reason, lost) }
-
+  status = final_status(lesson.status, so_far, wanted, why)
+  if why is none { return @updated(lesson, index, status, none) }
   defeat = Defeat { wanted, winners: winners.map(it => contest.bids[it].slot.starts) }
   @updated(lesson, index, status, defeat)
 }
