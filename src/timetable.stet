@@ -52,18 +52,17 @@ spec fn can_teach_both(travel: Travel, a: Lesson, b: Lesson) -> Bool {
   }
 }
 
-// Returns the index of a lesson that keeps the teacher from being at this school at this time.
-pub fn Timetable.obstacle(self, school: Text, slot: Slot) -> Int? {
-  @lessons.find_where(other => {
-    other.status.slot() is some(taken) and @travel.is_clash(school, slot, other.school, taken)
-  })
+// Whether this lesson keeps the teacher from being at this school at this time.
+fn Timetable.is_obstacle(self, other: Lesson, school: Text, slot: Slot) -> Bool {
+  other.status.slot() is some(taken) and @travel.is_clash(school, slot, other.school, taken)
 }
 
-// Returns all the lessons that do.
+pub fn Timetable.is_free(self, school: Text, slot: Slot) -> Bool {
+  not @lessons.any(other => @is_obstacle(other, school, slot))
+}
+
 pub fn Timetable.obstacles(self, school: Text, slot: Slot) -> List<Lesson> {
-  @lessons.filter(other => {
-    other.status.slot() is some(taken) and @travel.is_clash(school, slot, other.school, taken)
-  })
+  @lessons.filter(other => @is_obstacle(other, school, slot))
 }
 
 // Returns false, and changes nothing, if the lesson would clash with another.
@@ -71,9 +70,7 @@ pub fn Timetable.add(edit self, take lesson: Lesson) -> Bool {
   claim result == every other in old @lessons { can_teach_both(@travel, lesson, other) }
   claim @lessons == if result { old @lessons + [lesson] } else { old @lessons }
 
-  if lesson.status.slot() is some(slot) and @obstacle(lesson.school, slot) is not none {
-    return false
-  }
+  if lesson.status.slot() is some(slot) and not @is_free(lesson.school, slot) { return false }
 
   @lessons.push(lesson)
   true
@@ -87,9 +84,7 @@ pub fn Timetable.give_time(edit self, index: Int, take status: Status) -> Bool {
     @lessons[i] == if result and i == index { Lesson { ..before, status } } else { before }
   }
 
-  if status.slot() is some(slot) and @obstacle(@lessons[index].school, slot) is not none {
-    return false
-  }
+  if status.slot() is some(slot) and not @is_free(@lessons[index].school, slot) { return false }
 
   @lessons[index].status = status
   true

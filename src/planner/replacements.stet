@@ -26,7 +26,7 @@ pub fn Planner.offers(
   claim if succeeds {
     every offer in result {
       offer.slot.starts > now
-        and @timetable.obstacle(school, offer.slot) is none
+        and @timetable.is_free(school, offer.slot)
         and not is_off(offer.slot, @time_off)
     }
   }
@@ -39,7 +39,7 @@ pub fn Planner.offers(
     for period in day.periods {
       if offers.size >= limit { return offers }
       if period.slot.starts <= now or absences.covers(period.slot) { continue }
-      if @timetable.obstacle(school, period.slot) is none {
+      if @timetable.is_free(school, period.slot) {
         offers.push(Offer {
           place: Place { turn: day.turn, period: period.number },
           slot: period.slot,
