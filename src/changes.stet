@@ -12,7 +12,7 @@ import ./views { BookingView, LessonView }
 pub data Intent is http.Query { backdated: Bool = false }
 
 // `restored` is the owed lessons that are back in their own periods. `uncovered` is the changed
-// school's bookings that have a date with no lesson.
+// school's bookings that list any date as `uncovered`.
 pub data Report is Json {
   moved: List<LessonView>,
   displaced: List<LessonView>,
@@ -24,7 +24,7 @@ fn report(viewer: Viewer, before: [Lesson], planner: Planner, school: Str?, now:
   old_slots = Map.of(before, lesson => (lesson.id, lesson.status.slot()))
   var moved = List<Lesson>(), displaced = List<Lesson>(), restored = List<Lesson>()
   for lesson in planner.timetable.lessons {
-    had = old_slots.get(lesson.id) else panic("only a booking adds lessons")
+    had = old_slots.get(lesson.id) else panic("a change that's reported adds no lesson")
     match (had, lesson.status.slot()) {
       (some(from), some(to)) => if from != to { moved.push(lesson) }
       (some(_), none) => displaced.push(lesson)

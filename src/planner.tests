@@ -12,7 +12,8 @@ import ./views
 
 const early = at(1, "05:00")
 
-// The schools are in order of priority, and each has its name as its id.
+// The schools are in order of priority, and each has its name as its id. Until a test sets a travel
+// time, lessons at two schools clash if they're on the same day.
 fn planner_of(names: Str) -> Planner {
   var planner = Planner()
   for name in names.words() {
@@ -244,8 +245,6 @@ test "removing a school doesn't confirm a lesson that the teacher can't reach fr
   expect planner.remove_school("cedar", at(5, "08:55")) fails error.Error { status: 409, .. }
   expect planner.at("elm") == "5/2:clash"
 }
-
-// From here on, no travel time is set, so lessons at two schools clash if they're on the same day.
 
 fn Planner.close(edit self, school: Str, day: Int) { @set_closed(school, march(day), true, early) }
 
@@ -508,8 +507,8 @@ fn with_skip(has_cedar: Bool) -> Planner {
   planner
 }
 
-// Returns such a planner as the first version would have saved it, with these lessons.
-fn Planner.as_first_version(self, lessons: [Lesson]) -> PlannerV1 {
+// Returns such a planner as a PlannerV1, with these lessons.
+fn Planner.as_v1(self, lessons: [Lesson]) -> PlannerV1 {
   var timetable = Timetable(@timetable.travel), bookings = Map<Text, BookingV1>()
   for lesson in lessons { expect timetable.add(Lesson { ..lesson, in_line: none }) }
   for _, booking in @bookings {
@@ -538,7 +537,7 @@ fn expect_same(take upgraded: Planner, take planner: Planner) {
   expect upgraded == planner
 }
 
-test "a skip that the first version saved is decided for the lower school too" {
+test "a PlannerV1's skip is decided for the lower school too" {
   has_cedar = each(false, true)
   planner = with_skip(has_cedar)
   winners: List<Moment> = if has_cedar { [at(4, "10:20")] } else { [] }
@@ -547,18 +546,18 @@ test "a skip that the first version saved is decided for the lower school too" {
     defeat: lesson.defeat.map(it => Defeat { ..it, winners }),
   })
 
-  expect_same(Planner.upgrade(planner.as_first_version(lessons)), planner)
+  expect_same(Planner.upgrade(planner.as_v1(lessons)), planner)
 }
 
-test "a skip that the first version saved is forgotten if its lesson has had the period since" {
+test "a PlannerV1's skip is forgotten if its lesson has had the period since" {
   var planner = with_skip(has_cedar: false)
   planner.cancel("elm", "elm thursday 1 4", early)
   if each(false, true) { planner.take_off("off", 4) }
   expect planner.skipped.is_empty()
-  expect_same(Planner.upgrade(planner.as_first_version(planner.timetable.lessons)), planner)
+  expect_same(Planner.upgrade(planner.as_v1(planner.timetable.lessons)), planner)
 }
 
-test "the first version's lessons keep their places in line, but not one that had just jumped it" {
+test "a PlannerV1's lessons keep their places in line, but not one that had just jumped it" {
   var planner = planner_of("cedar")
   planner.ask_and_close("cedar")
   planner.rebook_first("cedar", 8, 1)
@@ -574,7 +573,7 @@ test "the first version's lessons keep their places in line, but not one that ha
     lessons = planner.timetable.lessons
   }
 
-  var upgraded = Planner.upgrade(planner.as_first_version(lessons))
+  var upgraded = Planner.upgrade(planner.as_v1(lessons))
   upgraded.remove_time_off("friday", early)
   expect upgraded.at("cedar") == "5/1 8/1:clash"
 }

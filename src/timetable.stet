@@ -24,7 +24,7 @@ pub Timetable is store.Row {
   }
 }
 
-// The first version's lessons have no `defeat`, so their reasons are all that's known of a clash.
+// A timetable from before lessons had a `defeat`, so their reasons are all that's known of a clash.
 type TimetableV1 { travel: Travel, lessons: List<Lesson> = [] }
   // allow(slow-guard): a planner has at most `max_lessons`.
   claim every i in 0..@lessons.size {

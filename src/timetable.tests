@@ -46,7 +46,7 @@ test "a travel time doesn't apply to lessons that started before it was set" {
   expect not fits(timetable, lesson_at("birch", 849, 900))
 }
 
-test "a clash that the first version saved still stands" {
+test "a clash that was saved before lessons had a defeat still stands" {
   (winner, loser) = (lesson_at("alder", 800, 850), lesson_at("birch", 820, 870))
   wanted = loser.status.listed_at()
   owed = Lesson { ..loser, status: :owed(:clash(Clash { wanted, with_lesson: winner.id }), wanted) }

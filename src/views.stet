@@ -41,8 +41,8 @@ pub fn day_views(school: School) -> List<DayView> {
   })
 }
 
-// `uncovered` is the dates still to come on which the booking's period has no lesson, because the
-// teacher wasn't free or the cycle has slid since.
+// `uncovered` is the dates still to come that the school may yet have to book: those on which the
+// booking's period isn't one of `Planner.covered_periods`.
 pub data BookingView is Json {
   id: Text,
   title: Text,

@@ -23,6 +23,8 @@ fn BookingV1.upgraded(self) -> Booking {
   Booking { id, school, title, cycle_day, period, from, until, cancelled_at }
 }
 
+// A planner from before skips were kept by lesson, and lessons had numbers in line. Its timetable
+// has versions of its own, and has already been upgraded.
 type PlannerV1 {
   schools: List<School> = [],
   bookings: Map<Text, BookingV1> = Map(),
@@ -36,7 +38,7 @@ fn PlannerV1.is_skipped(self, lesson: Lesson) -> Bool {
   @bookings.get(lesson.booking)?.skipped.has(lesson.home) else false
 }
 
-// The first version's skips decided no clash in favor of a lower school.
+// A PlannerV1's skips decided no clash in favor of a lower school.
 fn PlannerV1.with_skips_decided(self) -> Timetable {
   var timetable = copy @timetable
   for index, lesson in @timetable.lessons {
@@ -55,8 +57,8 @@ fn PlannerV1.with_skips_decided(self) -> Timetable {
   timetable
 }
 
-// The first version's lessons waited in the order of the timetable. But it put a lesson that had
-// just lost a replacement at the front, and then its reason isn't about its own period.
+// A PlannerV1's lessons waited in the order of the timetable. But one that had just lost a
+// replacement was put at the front, and then its reason isn't about its own period.
 fn number_the_line(edit timetable: Timetable) {
   for index, lesson in copy timetable.lessons {
     match lesson.status {
