@@ -43,10 +43,19 @@ pub fn Absences.first_covering(self, slot: Slot) -> Text? {
     none => not is_off(slot, @entries)
   }
 
+  @entries[try @covering(slot).min_by(it => it.entry)?.entry].id
+}
+
+pub fn Absences.is_covered_by_last(self, slot: Slot) -> Bool {
+  claim result == (@entries.last() is some(entry) and entry.covers(slot))
+
+  @covering(slot).any(it => it.entry == @entries.size - 1)
+}
+
+fn Absences.covering(self, slot: Slot) -> List<Absence> {
   first = @by_start.partition_point(it => it.span.starts < slot.starts - @longest)
   end = @by_start.partition_point(it => it.span.starts < slot.ends)
-  covering = @by_start[first..end].filter(it => it.span.overlaps(slot))
-  @entries[try covering.min_by(it => it.entry)?.entry].id
+  @by_start[first..end].filter(it => it.span.overlaps(slot))
 }
 
 pub fn Absences.covers(self, slot: Slot) -> Bool { @first_covering(slot) is not none }

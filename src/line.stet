@@ -53,6 +53,14 @@ pub fn behind(number: Int) -> Int { number + 1 }
 
 // Puts these owed lessons behind all those that are waiting.
 pub fn join(edit timetable: Timetable, is_joining: fn(Lesson) -> Bool) {
+  // It changes nothing else of theirs, and no other lesson.
+  claim identical(timetable.travel, (old timetable).travel)
+  claim timetable.lessons.size == (old timetable).lessons.size
+  claim every i, lesson in timetable.lessons {
+    was = (old timetable).lessons[i]
+    lesson == if is_joining(was) { Lesson { ..was, in_line: lesson.in_line } } else { was }
+  }
+
   back = behind(timetable.lessons.filter_map(it => it.in_line).max() else front)
   for index in 0..timetable.lessons.size {
     if is_joining(timetable.lessons[index]) { timetable.put_in_line(index, back) }

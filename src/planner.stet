@@ -110,6 +110,8 @@ fn Planner.settle(
   now: Moment,
   change: Change = :other,
 ) {
+  claim @facts(now, change).is_fair(lessons, @timetable)
+
   settled = settle.settle(lessons, travel, @facts(now, change))
   @set_timetable(settled)
 }

@@ -10,7 +10,7 @@ import ./contest { Aim, Bid, Contest, has_bid, has_no_repeats }
 import ./lesson { Clash, Defeat, Lesson, Place, Reason, Status }
 import ./line
 import ./school { OpenDay, School }
-import ./time_off { Span, TimeOff, is_first_to_cover, is_off }
+import ./time_off { TimeOff, is_first_to_cover, is_off }
 import ./timetable { Timetable }
 import ./travel { Travel }
 
@@ -44,7 +44,7 @@ pub type Facts {
   bookings: read Map<Text, Booking>,
   absences: Absences,
   now: Moment,
-  change: read Change,
+  change: Change,
 }
   claim every id, layout in @layouts { layout.is_of(id, @schools) }
 
@@ -248,7 +248,9 @@ fn Facts.outcome(self, lessons: [Lesson], index: Int, contest: Contest) -> Lesso
 
   lesson = lessons[index]
   so_far = @status_before_home_bid(lessons, index, contest)
+  prove is_on_calendar(Lesson { ..lesson, status: so_far }, @schools)
   wanted = @wanted_home(lesson) else return @updated(lesson, index, so_far, none)
+  prove is_on_calendar(Lesson { ..lesson, status: :confirmed(wanted) }, @schools)
 
   // One that has a replacement, or is in time off, loses no new clash. Its old ones still stand.
   time_off = @time_off_at(wanted)

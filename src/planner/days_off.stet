@@ -20,7 +20,7 @@ pub fn Planner.add_time_off(edit self, entry: TimeOff, is_backdated: Bool, now: 
   claim identical(@schools, old @schools) and has_same_lessons(self, old self)
   claim @gives_no_past_time(old self, now)
   claim if succeeds {
-    @facts(now, :new_time_off(entry.spans())).is_fair((old @timetable).lessons, @timetable)
+    @facts(now, :new_time_off).is_fair((old @timetable).lessons, @timetable)
   }
 
   if @time_off.size >= max_time_off {
@@ -32,7 +32,7 @@ pub fn Planner.add_time_off(edit self, entry: TimeOff, is_backdated: Bool, now: 
 
   backdating.guard(edit self, is_backdated, now, it => {
     it.time_off.push(entry)
-    it.settle(it.timetable.lessons, it.timetable.travel, now, :new_time_off(entry.spans()))
+    it.settle(it.timetable.lessons, it.timetable.travel, now, :new_time_off)
   })
 }
 

@@ -36,26 +36,26 @@ pub fn Planner.extend(
   }
 
   was = @extendable_booking(school, id, until)
-  booking = Booking { ..was, until }
+  booking = Booking { ..copy was, until }
   added = booking.periods_to_come(@school(school).open_days(), now)
     .filter(((_, slot)) => slot.date > was.until)
   absences = Absences(@time_off)
   var timetable = copy @timetable, busy_dates = List<Date>()
   for (home, slot) in added {
     invariant @may_hold(timetable.lessons)
+    invariant @timetable.lessons.size <= timetable.lessons.size
+    invariant every i, lesson in timetable.lessons {
+      was.allows_extension(until, @timetable.lessons.get(i), lesson, now)
+    }
 
     if not take_period(edit timetable, booking, home, slot, absences) { busy_dates.push(slot.date) }
   }
 
   check_busy_dates(busy_dates, added.size, skip_clashes)
   check_limits(timetable, school)
-  skipped = @leave_out(edit timetable, id, added, busy_dates, absences, now)
-
-  // Those that are still owed are no longer outside their booking, so they begin to wait.
-  line.join(edit timetable, it => {
-    it.booking == id and it.status is :owed(_, _) and added.any(((home, _)) => home == it.home)
-  })
-
+  spec booked = timetable
+  skipped = @leave_out(edit timetable, booking.id, added, busy_dates, absences, now)
+  proof still_allowed(self, was, until, booked, timetable, now)
   @skipped.extend(skipped)
   @set_timetable(timetable)
   @bookings[id] = booking
@@ -86,6 +86,19 @@ fn take_period(
   slot: Slot,
   absences: Absences,
 ) -> Bool {
+  // It changes or adds only a lesson that it confirms in this period, outside any time off.
+  claim (old timetable).lessons.size <= timetable.lessons.size
+  claim identical(timetable.travel, (old timetable).travel)
+  claim every i, lesson in timetable.lessons {
+    was = (old timetable).lessons.get(i)
+    was == lesson
+      or (booking.has_at(home, lesson)
+        and lesson.status == :confirmed(slot)
+        and not is_off(slot, absences.entries)
+        and (was is none
+          or (was is some(it) and it.status is :owed(_, _) and lesson.is_same_as(it))))
+  }
+
   slid = timetable.lessons.filter(it => booking.has_at(home, it))
   has_replacement = slid.any(it => it.status is :rebooked(place, _) and place == home)
   if absences.covers(slot) { return has_replacement }
@@ -96,4 +109,28 @@ fn take_period(
   }
 
   has_replacement or timetable.add(booking.lesson(home, slot, earlier: slid.size))
+}
+
+// Leaving lessons out of their periods undoes nothing that taking the others has kept.
+proof fn still_allowed(
+  before: Planner,
+  was: Booking,
+  until: Date,
+  booked: Timetable,
+  after: Timetable,
+  now: Moment,
+) {
+  require keeps_times(booked, after, was.id), before.may_hold(booked.lessons)
+  require every i, lesson in booked.lessons {
+    was.allows_extension(until, before.timetable.lessons.get(i), lesson, now)
+  }
+
+  claim before.may_hold(after.lessons)
+  claim every i, lesson in after.lessons {
+    was.allows_extension(until, before.timetable.lessons.get(i), lesson, now)
+  }
+
+  claim identical(after.travel, booked.travel) and after.lessons.size == booked.lessons.size
+  claim after.lessons.count(it => it.school == was.school)
+    == booked.lessons.count(it => it.school == was.school)
 }

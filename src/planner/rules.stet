@@ -50,3 +50,21 @@ spec fn has_same_other_bookings(a: Planner, b: Planner, id: Str) -> Bool {
     other == id or a.bookings.get(other) == b.bookings.get(other)
   }
 }
+
+// Whether each lesson has the time that it had, or is owed for the same one, and only this
+// booking's differ at all.
+spec fn keeps_times(before: Timetable, after: Timetable, booking: Str) -> Bool {
+  opaque
+  identical(after.travel, before.travel)
+    and after.lessons.size == before.lessons.size
+    and every i, lesson in after.lessons {
+      was = before.lessons[i]
+      if was.booking != booking or was.status is :confirmed(_) {
+        lesson == was
+      } else if was.status is :owed(_, lost) {
+        lesson.is_same_as(was) and lesson.status is :owed(_, still_lost) and still_lost == lost
+      } else {
+        lesson == Lesson { ..was, defeat: lesson.defeat }
+      }
+    }
+}

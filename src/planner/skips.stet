@@ -17,6 +17,8 @@ fn Planner.leave_out(
   absences: Absences,
   now: Moment,
 ) -> List<Text> {
+  claim keeps_times(old timetable, timetable, booking)
+
   var skipped = List<Text>()
   for index in 0..timetable.lessons.size {
     lesson = timetable.lessons[index]
@@ -29,6 +31,11 @@ fn Planner.leave_out(
       timetable.keep_from_period(index, reason, defeat)
     }
   }
+
+  // Those that are still owed are no longer outside their booking, so they begin to wait.
+  line.join(edit timetable, it => {
+    it.booking == booking and it.status is :owed(_, _) and added.any(((home, _)) => home == it.home)
+  })
 
   skipped
 }

@@ -64,8 +64,7 @@ pub spec fn Facts.keeps_to_new_bells(self, lesson: Lesson) -> Bool {
 pub spec fn Facts.is_kept_off(self, slot: Slot) -> Bool {
   is_off(slot, @absences.entries)
     and (slot.starts > @now
-      or (@change is :new_time_off(spans)
-        and any span in spans { span.starts < slot.ends and slot.starts < span.ends }))
+      or (@change is :new_time_off and @absences.entries.last() is some(it) and it.covers(slot)))
 }
 
 pub spec fn Facts.keeps_time_off(self, lesson: Lesson) -> Bool {

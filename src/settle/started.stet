@@ -3,15 +3,12 @@ part of settle
 
 pub data SchoolDay { school: Text, date: Date }
 
-// What a change brings, as far as that matters to a lesson which has started.
-pub type Change = new_bells(SchoolDay) | new_time_off(List<Span>) | other
+// What a change brings, as far as that matters to a lesson which has started. New time off is the
+// teacher's last entry.
+pub data Change = new_bells(SchoolDay) | new_time_off | other
 
 fn Change.has_bells_for(self, school: Text, date: Date) -> Bool {
   self is :new_bells(day) and day == SchoolDay { school, date }
-}
-
-fn Change.has_time_off_in(self, slot: Slot) -> Bool {
-  self is :new_time_off(spans) and spans.any(span => span.overlaps(slot))
 }
 
 // Whether a lesson has started, and its period has the same date and bells as before. It then keeps

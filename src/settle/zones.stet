@@ -5,7 +5,7 @@ part of settle
 // Whether this time has started, and the change adds no time off over it. An older entry can only
 // cover such a lesson by new rules, and doesn't displace it.
 fn Facts.is_spared_older_time_off(self, slot: Slot) -> Bool {
-  slot.starts <= @now and not @change.has_time_off_in(slot)
+  slot.starts <= @now and not (@change is :new_time_off and @absences.is_covered_by_last(slot))
 }
 
 // Whether new time off takes the time that a started lesson `had`, while new rules have left its
