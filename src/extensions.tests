@@ -6,7 +6,7 @@ import ./helpers {
   add_school, book, extend, listing, put_in_office, put_priorities, put_travel, replace_lesson,
   sign_up, with_server,
 }
-import ./samples { at, march, time_off_json, weekly }
+import ./samples { at, march, weekly }
 import ./town { Town }
 
 with scenarios
@@ -78,7 +78,7 @@ test "an extension that clashes is refused whole, unless it skips dates, which s
 test "an extension that's all in time off is refused, even if it skips clashes" {
   with_server(() => {
     (town, skip_clashes) = (Town(), each(false, true))
-    expect town.ann.post("/time-off", time_off_json(9, 9)).status() == 201
+    town.take_off(9, 9)
     refused = town.refuses("clash", () => town.extend_physics(10, skip_clashes))
     expect refused.json_at("dates") == `["2027-03-09"]`
   })
@@ -193,15 +193,15 @@ test "a lesson that slid out of its booking takes its period back, and isn't dou
 test "an owed lesson whose date is skipped for time off says so, and comes back without it" {
   with_server(() => {
     town = Town()
-    Town { ann, alder, .. } = town
+    alder = town.alder
     _ = town.slide_out()
-    entry = ann.post("/time-off", time_off_json(9, 9)).text_at("id")
+    entry = town.take_off(9, 9)
     expect town.refuses("clash", () => town.extend_physics(11)).json_at("dates") == `["2027-03-09"]`
     expect town.extend_physics(11, skip_clashes: true).json_at("uncovered") == `["2027-03-09"]`
     expect listing(town.lessons(alder)) == "1/1 3/1 8/1:time_off 11/1"
-    expect town.physics_lessons()[2].owed?.gave_way_to == entry
+    expect town.physics_lessons()[2].owed?.gave_way_to == entry.text_at("id")
 
-    expect listing(ann.delete("/time-off/{entry}"), "restored") == "9/1"
+    expect listing(town.give_back(entry), "restored") == "9/1"
     expect town.bookings(alder).json_at("bookings.0.uncovered") == "[]"
   })
 }
@@ -285,7 +285,7 @@ test "a skip also holds against a lesson that had a replacement then, and loses 
     expect replace_lesson(ann, alder, town.slide_out(), 8, 2).status() == 200
     _ = town.book_band("tuesday", 9)
     expect town.extend_physics(11, skip_clashes: true).status() == 200
-    _ = town.take_off(8, 8)
+    town.take_off(8, 8)
     expect listing(town.lessons(cedar)) == "4/1 9/1"
     expect listing(town.lessons(alder)) == "1/1 3/1 8/1:time_off 11/1"
   })

@@ -79,6 +79,19 @@ pub fn extend(
   client.post("/schools/{school}/bookings/{booking}/extend", body.finish())
 }
 
+// Closes a school on this day of March, which has to succeed.
+pub fn close(client: TestClient, school: Str, day: Int) -> ignorable Reply {
+  reply = client.put("/schools/{school}/closures/{samples.march(day)}", "")
+  expect reply.status() == 200
+  reply
+}
+
+pub fn reopen(client: TestClient, school: Str, day: Int) -> ignorable Reply {
+  reply = client.delete("/schools/{school}/closures/{samples.march(day)}")
+  expect reply.status() == 200
+  reply
+}
+
 pub fn put_travel(teacher: TestClient, from: Str, to: Str, minutes: Int) -> Reply {
   teacher.put(
     "/travel",

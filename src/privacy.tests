@@ -10,9 +10,9 @@ import ./samples { alternating, hours, six_days, time_off_json, weekly }
 with scenarios
 
 // Sue is Ann's secretary at Alder, which ranks below Birch and Cedar and is 20 minutes from each.
-type Town { ann: TestClient, sue: TestClient, alder: Text, birch: Text, cedar: Text }
+type Office { ann: TestClient, sue: TestClient, alder: Text, birch: Text, cedar: Text }
 
-fn Town.new() -> Town {
+fn Office.new() -> Office {
   (ann, sue) = (sign_up("ann"), sign_up("sue"))
   birch = add_school(ann, "Birch", six_days, "slide")
   cedar = add_school(ann, "Cedar", weekly, "skip")
@@ -20,14 +20,14 @@ fn Town.new() -> Town {
   for other in [birch, cedar] { expect put_travel(ann, alder, other, 20).status() == 200 }
   expect put_priorities(ann, [birch, cedar, alder]).status() == 204
   expect put_in_office(ann, alder, "sue").status() == 201
-  Town { ann, sue, alder, birch, cedar }
+  Office { ann, sue, alder, birch, cedar }
 }
 
 // The teacher is busy in the first period on Thursday the 4th, with a lesson at Birch.
-fn Town.busy_at_birch(self) -> Reply { book(@ann, @birch, "4", 1, until: 4, title: "Music") }
+fn Office.busy_at_birch(self) -> Reply { book(@ann, @birch, "4", 1, until: 4, title: "Music") }
 
 // She's just as busy, but it's with a replacement at Cedar, and much else is different too.
-fn Town.busy_at_cedar(self) -> Reply {
+fn Office.busy_at_cedar(self) -> Reply {
   _ = sign_up("tom")
   elm = add_school(@ann, "Elm", weekly, "skip")
   expect put_in_office(@ann, @cedar, "tom").status() == 201
@@ -42,14 +42,14 @@ fn Town.busy_at_cedar(self) -> Reply {
 }
 
 // She's just as busy, with time off that's as long as that lesson and its journeys.
-fn Town.busy_with_time_off(self) -> Reply {
+fn Office.busy_with_time_off(self) -> Reply {
   @ann.post("/time-off", time_off_json(4, 4, hours("07:40", "09:10") + `,"note":"Dentist"`))
 }
 
 // Sue meets the busy time in a refused booking or extension, in a clash, in the offers and in a
 // refused replacement.
-fn Town.meet_busy_time(self) {
-  Town { sue, alder, .. } = self
+fn Office.meet_busy_time(self) {
+  Office { sue, alder, .. } = self
   expect book(sue, alder, "B", 1, until: 4).text_at("dates.0") == "2027-03-04"
   short = book(sue, alder, "B", 1, until: 2).text_at("id")
   expect extend(sue, alder, short, 4).text_at("dates.0") == "2027-03-04"
@@ -66,32 +66,37 @@ fn Town.meet_busy_time(self) {
 test "a secretary learns when the teacher is busy, but not where or why" {
   set_time_limit(5m)
   two_worlds.run(with_server, worlds => {
-    town = Town()
-    Town { ann, sue, .. } = town
-    _ = worlds.secretly_either(ann, [sue], () => town.busy_at_birch(), () => town.busy_at_cedar())
-    town.meet_busy_time()
+    office = Office()
+    Office { ann, sue, .. } = office
+    _ = worlds.secretly_either(
+      ann,
+      [sue],
+      () => office.busy_at_birch(),
+      () => office.busy_at_cedar(),
+    )
+    office.meet_busy_time()
   })
 }
 
 test "a secretary can't tell time off from a lesson that keeps the teacher as busy" {
   set_time_limit(5m)
   two_worlds.run(with_server, worlds => {
-    town = Town()
-    Town { ann, sue, .. } = town
+    office = Office()
+    Office { ann, sue, .. } = office
     _ = worlds.secretly_either(
       ann,
       [sue],
-      () => town.busy_at_birch(),
-      () => town.busy_with_time_off(),
+      () => office.busy_at_birch(),
+      () => office.busy_with_time_off(),
     )
-    town.meet_busy_time()
+    office.meet_busy_time()
   })
 }
 
 test "a secretary can't tell that another school has closed, if the teacher is as busy as before" {
   set_time_limit(5m)
   two_worlds.run(with_server, worlds => {
-    Town { ann, sue, alder, cedar, .. } = Town()
+    Office { ann, sue, alder, cedar, .. } = Office()
 
     // One lesson slides out of its dates, and another slides onto the time that it lost. The two
     // then tie in a list.

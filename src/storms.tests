@@ -3,15 +3,16 @@ import json
 import tasks
 import server/scenarios { Reply, TestClient }
 import ./helpers {
-  book, listing, put_in_office, put_priorities, put_travel, replace_lesson, sign_up, with_server,
+  book, close, listing, put_in_office, put_priorities, put_travel, reopen, replace_lesson, sign_up,
+  with_server,
 }
-import ./samples { alternating, march, school_json, six_days, weekly }
+import ./samples { alternating, school_json, six_days, weekly }
 import ./views { LessonView, OwedView }
 
 with scenarios
 
 // A teacher and their schools' ids, in order of priority.
-type Town { ann: TestClient, alder: Text, birch: Text, cedar: Text }
+type District { ann: TestClient, alder: Text, birch: Text, cedar: Text }
 
 // Its second period is from 09:30 to 10:20.
 fn open_school(teacher: TestClient, name: Str, cycle: Str, policy: Str) -> Text {
@@ -21,7 +22,7 @@ fn open_school(teacher: TestClient, name: Str, cycle: Str, policy: Str) -> Text 
 
 // Alder has Physics on the 1st and the 3rd, Birch has Music on the 4th, and Cedar has Art on the
 // 5th, all in the first period. Every journey takes 20 minutes.
-fn Town.new(physics_from: Int = 1, art_period: Int = 1) -> Town {
+fn District.new(physics_from: Int = 1, art_period: Int = 1) -> District {
   ann = sign_up("ann")
   alder = open_school(ann, "Alder", alternating, "slide")
   birch = open_school(ann, "Birch", six_days, "slide")
@@ -32,18 +33,10 @@ fn Town.new(physics_from: Int = 1, art_period: Int = 1) -> Town {
   expect book(ann, alder, "A", 1, physics_from, physics_from + 3).status() == 201
   expect book(ann, birch, "4", 1, until: 9, title: "Music").status() == 201
   expect book(ann, cedar, "friday", art_period, until: 5, title: "Art").status() == 201
-  Town { ann, alder, birch, cedar }
+  District { ann, alder, birch, cedar }
 }
 
-fn Town.close(self, school: Str, day: Int) -> Reply {
-  @ann.put("/schools/{school}/closures/{march(day)}", "")
-}
-
-fn Town.reopen(self, school: Str, day: Int) -> Reply {
-  @ann.delete("/schools/{school}/closures/{march(day)}")
-}
-
-fn Town.rank(self, schools: List<Text>) { expect put_priorities(@ann, schools).status() == 204 }
+fn District.rank(self, schools: List<Text>) { expect put_priorities(@ann, schools).status() == 204 }
 
 fn lessons_in(reply: Reply, field: Str) -> List<LessonView> {
   json.decode<List<LessonView>>(reply.json_at(field))
@@ -55,7 +48,7 @@ fn titles(reply: Reply, field: Str) -> Text {
 
 // The lessons with this title, as `samples.summary` writes them. A clash goes on to say which day
 // was wanted, and what it gave way to.
-fn Town.show(self, title: Str) -> Text {
+fn District.show(self, title: Str) -> Text {
   all = lessons_in(@ann.get("/lessons"), "lessons")
   words = all.filter(it => it.title == title).map(lesson => {
     summary = samples.summary([lesson])
@@ -69,124 +62,124 @@ fn Town.show(self, title: Str) -> Text {
 
 test "a storm at two schools ends the same whichever is first, and reopening undoes it" {
   with_server(() => {
-    town = Town()
+    district = District()
     if each(true, false) {
-      _ = town.close(town.alder, 2)
-      second = town.close(town.birch, 2)
+      close(district.ann, district.alder, 2)
+      second = close(district.ann, district.birch, 2)
       expect titles(second, "restored") == "Music" and titles(second, "displaced") == "Art"
     } else {
-      for school in [town.birch, town.alder] { _ = town.close(school, 2) }
+      for school in [district.birch, district.alder] { close(district.ann, school, 2) }
     }
 
-    expect town.show("Physics") == "1/1 4/1" and town.show("Music") == "5/1"
-    expect town.show("Art") == "5/1:clash, Music has 5"
+    expect district.show("Physics") == "1/1 4/1" and district.show("Music") == "5/1"
+    expect district.show("Art") == "5/1:clash, Music has 5"
 
-    for school in each([town.alder, town.birch], [town.birch, town.alder]) {
-      _ = town.reopen(school, 2)
+    for school in each([district.alder, district.birch], [district.birch, district.alder]) {
+      reopen(district.ann, school, 2)
     }
 
-    expect town.show("Physics") == "1/1 3/1"
-    expect town.show("Music") == "4/1" and town.show("Art") == "5/1"
+    expect district.show("Physics") == "1/1 3/1"
+    expect district.show("Music") == "4/1" and district.show("Art") == "5/1"
   })
 }
 
 test "two secretaries who enter a storm at the same moment both have it saved" {
   with_server(() => {
-    town = Town()
-    (names, schools) = (["sue", "tom"], [town.alder, town.birch])
+    district = District()
+    (names, schools) = (["sue", "tom"], [district.alder, district.birch])
     offices = names.map(name => sign_up(name))
     for i in 0..2 {
-      expect put_in_office(town.ann, schools[i], names[i]).status() == 201
+      expect put_in_office(district.ann, schools[i], names[i]).status() == 201
     }
 
     statuses = simulate(only: [], () => {
-      tasks.map_index(
-        2,
-        i => offices[i].put("/schools/{schools[i]}/closures/{march(2)}", "").status(),
-      )
+      tasks.map_index(2, i => close(offices[i], schools[i], 2).status())
     })
 
     expect statuses == [200, 200]
-    expect town.show("Physics") == "1/1 4/1" and town.show("Music") == "5/1"
-    expect town.show("Art") == "5/1:clash, Music has 5"
+    expect district.show("Physics") == "1/1 4/1" and district.show("Music") == "5/1"
+    expect district.show("Art") == "5/1:clash, Music has 5"
   })
 }
 
 test "when the winner of a clash slides off, the loser takes its period from a lower school" {
   with_server(() => {
-    town = Town(physics_from: 5, art_period: 2)
-    expect put_travel(town.ann, town.birch, town.cedar, 45).status() == 200
+    district = District(physics_from: 5, art_period: 2)
+    expect put_travel(district.ann, district.birch, district.cedar, 45).status() == 200
     if each(true, false) {
-      _ = town.close(town.birch, 2)
-      expect town.show("Music") == "4/1:clash, Physics has 5" and town.show("Art") == "5/2"
-      _ = town.close(town.alder, 2)
+      close(district.ann, district.birch, 2)
+      expect district.show("Music") == "4/1:clash, Physics has 5" and district.show("Art") == "5/2"
+      close(district.ann, district.alder, 2)
     } else {
-      for school in [town.alder, town.birch] { _ = town.close(school, 2) }
+      for school in [district.alder, district.birch] { close(district.ann, school, 2) }
     }
 
-    expect town.show("Physics") == "8/1" and town.show("Music") == "5/1"
-    expect town.show("Art") == "5/2:clash, Music has 5"
+    expect district.show("Physics") == "8/1" and district.show("Music") == "5/1"
+    expect district.show("Art") == "5/2:clash, Music has 5"
   })
 }
 
 // Alder books Art's period while Cedar is closed, and then Cedar reopens.
-fn Town.book_over_art(self) {
-  _ = @close(@cedar, 5)
+fn District.book_over_art(self) {
+  close(@ann, @cedar, 5)
   expect book(@ann, @alder, "A", 1, 5, 5, title: "Chemistry").status() == 201
   expect @show("Art") == "5/1:closed"
-  _ = @reopen(@cedar, 5)
+  reopen(@ann, @cedar, 5)
 }
 
 test "a school that reopens takes its period back from a lower one" {
   with_server(() => {
-    town = Town()
-    town.rank([town.cedar, town.alder, town.birch])
-    town.book_over_art()
-    expect town.show("Art") == "5/1" and town.show("Chemistry") == "5/1:clash, Art has 5"
+    district = District()
+    district.rank([district.cedar, district.alder, district.birch])
+    district.book_over_art()
+    expect district.show("Art") == "5/1" and district.show("Chemistry") == "5/1:clash, Art has 5"
   })
 }
 
 test "a school that reopens is told of the clash that now keeps its lesson owed" {
   with_server(() => {
-    (town, sue) = (Town(), sign_up("sue"))
-    expect put_in_office(town.ann, town.cedar, "sue").status() == 201
-    town.book_over_art()
-    expect town.show("Chemistry") == "5/1" and town.show("Art") == "5/1:clash, Chemistry has 5"
+    (district, sue) = (District(), sign_up("sue"))
+    expect put_in_office(district.ann, district.cedar, "sue").status() == 201
+    district.book_over_art()
+    expect district.show("Chemistry") == "5/1"
+      and district.show("Art") == "5/1:clash, Chemistry has 5"
 
-    [art] = lessons_in(town.ann.get("/lessons?status=owed"), "lessons") else panic("one is owed")
+    [art] =
+      lessons_in(district.ann.get("/lessons?status=owed"), "lessons") else panic("one is owed")
     owed = art.owed.map(it => OwedView { ..it, gave_way_to: none })
-    expect lessons_in(sue.get("/schools/{town.cedar}/lessons"), "lessons")
+    expect lessons_in(sue.get("/schools/{district.cedar}/lessons"), "lessons")
       == [LessonView { ..art, owed }]
   })
 }
 
 test "an owed lesson's reason follows its period, and what it lost stays the same" {
   with_server(() => {
-    town = Town()
-    town.rank([town.cedar, town.alder, town.birch])
-    for school in [town.alder, town.birch] { _ = town.close(school, 2) }
-    expect town.show("Art") == "5/1" and town.show("Music") == "4/1:clash, Art has 5"
+    district = District()
+    district.rank([district.cedar, district.alder, district.birch])
+    for school in [district.alder, district.birch] { close(district.ann, school, 2) }
+    expect district.show("Art") == "5/1" and district.show("Music") == "4/1:clash, Art has 5"
   })
 }
 
 test "new priorities don't reopen a clash at the next closure" {
   with_server(() => {
-    town = Town()
-    _ = town.close(town.alder, 2)
-    town.rank([town.birch, town.alder, town.cedar])
-    reply = town.close(town.cedar, 10)
+    district = District()
+    close(district.ann, district.alder, 2)
+    district.rank([district.birch, district.alder, district.cedar])
+    reply = close(district.ann, district.cedar, 10)
     expect ["moved", "displaced", "restored"].all(field => listing(reply, field) == "")
-    expect town.show("Physics") == "1/1 4/1" and town.show("Music") == "4/1:clash, Physics has 4"
+    expect district.show("Physics") == "1/1 4/1"
+      and district.show("Music") == "4/1:clash, Physics has 4"
   })
 }
 
 test "a rebooked lesson keeps its replacement, though it could take its own period" {
   with_server(() => {
-    town = Town()
-    music = town.close(town.alder, 2).text_at("displaced.0.id")
-    expect replace_lesson(town.ann, town.birch, music, 4, 2).status() == 200
-    _ = town.close(town.birch, 2)
-    expect town.show("Music") == "5/2*" and town.show("Art") == "5/1"
-    expect listing(town.ann.get("/lessons?status=owed")) == ""
+    district = District()
+    music = close(district.ann, district.alder, 2).text_at("displaced.0.id")
+    expect replace_lesson(district.ann, district.birch, music, 4, 2).status() == 200
+    close(district.ann, district.birch, 2)
+    expect district.show("Music") == "5/2*" and district.show("Art") == "5/1"
+    expect listing(district.ann.get("/lessons?status=owed")) == ""
   })
 }

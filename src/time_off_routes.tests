@@ -1,41 +1,12 @@
 // Scenes in which the teacher takes time off.
 import tasks
 import server/scenarios { TestClient, kill, start, wait }
-import ./helpers {
-  add_school_at, book, listing, put_in_office, put_travel, replace_lesson, sign_up, with_server,
-}
-import ./samples { alternating, at, hours, march, time_off_json, weekly }
+import ./helpers { book, listing, put_in_office, replace_lesson, sign_up, with_server }
+import ./samples { at, hours, march, time_off_json }
+import ./town { Town }
 import ./views { LessonView, OwedView }
 
 with scenarios
-
-// Ann is the teacher. Physics is at Alder on the 1st, 3rd and 5th, from 08:00 to 08:50. Art is at
-// Cedar, which ranks second and is 20 minutes away, on the 4th from 09:00 to 09:50.
-type Town { ann: TestClient, alder: Text, cedar: Text }
-
-fn Town.new() -> Town {
-  ann = sign_up("ann")
-  alder = add_school_at(ann, "Alder", alternating, "slide", "08")
-  cedar = add_school_at(ann, "Cedar", weekly, "skip", "09")
-  expect put_travel(ann, alder, cedar, 20).status() == 200
-  expect book(ann, alder, "A", 1, until: 8).status() == 201
-  expect book(ann, cedar, "thursday", 1, from: 4, until: 4, title: "Art").status() == 201
-  Town { ann, alder, cedar }
-}
-
-fn Town.take_off(self, from: Int, until: Int, more: Str = "") -> scenarios.Reply {
-  reply = @ann.post("/time-off", time_off_json(from, until, more))
-  expect reply.status() == 201
-  reply
-}
-
-fn Town.remove(self, added: scenarios.Reply) -> scenarios.Reply {
-  @ann.delete("/time-off/{added.text_at("id")}")
-}
-
-fn Town.close(self, school: Str, day: Int) -> scenarios.Reply {
-  @ann.put("/schools/{school}/closures/{march(day)}", "")
-}
 
 // The lessons that were moved, displaced and restored.
 fn report(reply: scenarios.Reply) -> Text {
@@ -49,7 +20,7 @@ fn owed_at(client: TestClient, school: Str) -> OwedView {
   json.decode<OwedView>(reply.json_at("lessons.0.owed"))
 }
 
-fn Town.art(self) -> OwedView { owed_at(@ann, @cedar) }
+fn Town.owed_art(self) -> OwedView { owed_at(@ann, @cedar) }
 
 const flu = `,"note":"Flu"`
 
@@ -73,9 +44,8 @@ test "time off makes its lessons owed, outlasts a restart, and gives them back w
     kill()
     start([])
     expect ann.get("/time-off").text_at("time_off.0.note") == "Flu"
-    removed = town.remove(added)
-    expect removed.status() == 200 and report(removed) == "||3/1 4/1"
-    expect town.remove(added).status() == 404
+    expect report(town.give_back(added)) == "||3/1 4/1"
+    expect ann.delete("/time-off/{added.text_at("id")}").status() == 404
   })
 }
 
@@ -124,8 +94,9 @@ test "touching time off doesn't count, and a lesson gives way to the first entry
       town.ann.post("/time-off", time_off_json(4, 4, hours("14:49", "15:00"), "Europe/London"))
     expect report(london) == "|4/1:time_off|"
     whole_day = town.take_off(4, 4)
-    expect report(whole_day) == "||" and town.art().gave_way_to == london.text_at("id")
-    expect report(town.remove(london)) == "||" and town.art().gave_way_to == whole_day.text_at("id")
+    expect report(whole_day) == "||" and town.owed_art().gave_way_to == london.text_at("id")
+    expect report(town.give_back(london)) == "||"
+      and town.owed_art().gave_way_to == whole_day.text_at("id")
   })
 }
 
@@ -162,7 +133,7 @@ test "entries are listed as they were sent, in the order that they were added" {
 test "a booking finds the teacher busy in weekly time off, on either side of a clock change" {
   with_server(() => {
     town = Town()
-    Town { ann, alder, cedar } = town
+    Town { ann, alder, cedar, .. } = town
     added = town.take_off(1, 26, friday_mornings)
     expect report(added) == "|5/1:time_off|"
     refused = book(ann, alder, "B", 1, from: 8, until: 12)
@@ -174,7 +145,7 @@ test "a booking finds the teacher busy in weekly time off, on either side of a c
     expect book(ann, cedar, "friday", 1, title: "Band").status() == 201
     expect listing(ann.get("/schools/{cedar}/lessons?from=2027-03-05")) == "5/1 12/1 19/1 26/1"
 
-    removed = town.remove(added)
+    removed = town.give_back(added)
     expect report(removed) == "|5/1:clash|5/1" and removed.text_at("displaced.0.title") == "Band"
     expect ann.get("/schools/{alder}/bookings").json_at("bookings.1.uncovered") == `["2027-03-12"]`
   })
@@ -189,7 +160,7 @@ test "a lesson that slides into time off is owed, and displaces nobody" {
     expect report(closed) == "8/1|3/1:time_off|"
     expect closed.text_at("displaced.0.owed.wanted.date") == "2027-03-04"
     expect listing(town.ann.get("/schools/{town.cedar}/lessons")) == "4/1"
-    removed = town.remove(added)
+    removed = town.give_back(added)
     expect report(removed) == "|4/1:clash|4/1" and removed.text_at("restored.0.title") == "Physics"
   })
 }
@@ -199,8 +170,8 @@ test "time off is the reason even if a lesson is in the way, and it ends a clash
     town = Town()
     expect report(town.close(town.alder, 2)) == "4/1 8/1|4/1:clash|"
     added = town.take_off(4, 4, hours("09:00", "09:30"))
-    expect report(added) == "||" and town.art().reason == "time_off"
-    expect report(town.remove(added)) == "||" and town.art().reason == "clash"
+    expect report(added) == "||" and town.owed_art().reason == "time_off"
+    expect report(town.give_back(added)) == "||" and town.owed_art().reason == "clash"
     earlier = town.take_off(4, 4, hours("08:00", "08:30"))
     expect report(earlier) == "|4/1:time_off|4/1" and earlier.text_at("restored.0.title") == "Art"
   })
@@ -214,8 +185,8 @@ test "a replacement that time off displaces doesn't come back, but can be rebook
     expect replace_lesson(ann, cedar, art, 5, 2).status() == 200
     added = town.take_off(5, 5, `,"starts":"12:00"`)
     expect report(added) == "|5/1:time_off|"
-    expect report(town.remove(added)) == "||"
-    expect town.art().reason == "closed" and town.art().lost.starts == at(5, "13:00")
+    expect report(town.give_back(added)) == "||"
+    expect town.owed_art().reason == "closed" and town.owed_art().lost.starts == at(5, "13:00")
     expect replace_lesson(ann, cedar, art, 5, 2).status() == 200
   })
 }
@@ -236,8 +207,7 @@ test "time off that covers a lesson which has started has to be confirmed, and a
     added = ann.post("/time-off?backdated=true", time_off_json(day, day))
     expect added.status() == 201 and report(added) == "|{day}/1:time_off|"
     wait(5m)
-    removed = town.remove(added)
-    expect removed.status() == 200 and report(removed) == "||"
+    expect report(town.give_back(added)) == "||"
     expect owed_at(ann, town.alder).lost.date == march(day)
   })
 }
@@ -261,7 +231,7 @@ test "a booking that races with time off is refused or owed, and never confirmed
 test "deleting an account deletes its time off" {
   with_server(() => {
     town = Town()
-    _ = town.take_off(3, 4, flu)
+    town.take_off(3, 4, flu)
     expect town.ann.delete("/me").status() == 204
     expect sign_up("ann").get("/time-off").int_at("time_off.size") == 0
   })

@@ -1,7 +1,7 @@
 // Two schools with a booking each, with which many scenes begin.
 import json
 import server/scenarios { Reply, TestClient }
-import ./helpers { add_school_at, book, extend, listing, put_travel, sign_up }
+import ./helpers { add_school_at, book, close, extend, listing, put_travel, reopen, sign_up }
 import ./samples { alternating, march, time_off_json, weekly }
 import ./views { BookingView, LessonView }
 
@@ -28,20 +28,22 @@ pub fn Town.book_band(self, weekday: Str, day: Int) -> Text {
   book(@ann, @cedar, weekday, 1, from: day, until: day, title: "Band").text_at("id")
 }
 
-pub fn Town.close(self, school: Str, day: Int) {
-  expect @ann.put("/schools/{school}/closures/{march(day)}", "").status() == 200
+pub fn Town.close(self, school: Str, day: Int) -> ignorable Reply { close(@ann, school, day) }
+pub fn Town.reopen(self, school: Str, day: Int) -> ignorable Reply { reopen(@ann, school, day) }
+
+// Takes these days off. `more` is any further fields.
+pub fn Town.take_off(self, from: Int, until: Int, more: Str = "") -> ignorable Reply {
+  added = @ann.post("/time-off", time_off_json(from, until, more))
+  expect added.status() == 201
+  added
 }
 
-pub fn Town.reopen(self, school: Str, day: Int) {
-  expect @ann.delete("/schools/{school}/closures/{march(day)}").status() == 200
+// Removes the entry of time off that this reply added.
+pub fn Town.give_back(self, added: Reply) -> ignorable Reply {
+  removed = @ann.delete("/time-off/{added.text_at("id")}")
+  expect removed.status() == 200
+  removed
 }
-
-// Takes these days off, and returns the entry's id. `more` is any further fields.
-pub fn Town.take_off(self, from: Int, until: Int, more: Str = "") -> Text {
-  @ann.post("/time-off", time_off_json(from, until, more)).text_at("id")
-}
-
-pub fn Town.give_back(self, entry: Str) { expect @ann.delete("/time-off/{entry}").status() == 200 }
 
 pub fn Town.cancel(self, school: Str, booking: Str) {
   expect @ann.delete("/schools/{school}/bookings/{booking}").status() == 200

@@ -40,7 +40,7 @@ test "another school's secretary may free a skipped date, and it's then covered 
     band = town.book_band("tuesday", 9)
     expect town.extend_physics(11, skip_clashes: true).status() == 200
     expect tom.delete("/schools/{cedar}/bookings/{band}").status() == 200
-    _ = town.take_off(9, 9)
+    town.take_off(9, 9)
     expect town.uncovered(alder) == []
   })
 }
@@ -53,7 +53,7 @@ test "another booking's displaced lesson covers a date, until that booking is ca
     town.close(alder, 2)
     expect town.uncovered(alder) == [8]
     lab = book(ann, alder, "A", 2, from: 8, until: 8, title: "Lab").text_at("id")
-    _ = town.take_off(8, 8, afternoon)
+    town.take_off(8, 8, afternoon)
     expect listing(town.lessons(alder)) == "1/1 4/1 8/1 8/2:time_off 10/2 12/2"
     expect town.uncovered(alder) == []
     town.cancel(alder, lab)
@@ -70,7 +70,7 @@ test "a lesson that has slid out of its booking only covers a date while it's re
     expect town.uncovered(alder) == [9]
     town.rebook("{physics}-5", 9, 1)
     expect town.uncovered(alder) == []
-    _ = town.take_off(9, 9)
+    town.take_off(9, 9)
     expect town.uncovered(alder) == [9]
   })
 }
@@ -85,10 +85,10 @@ test "a skipped date stays listed once it's free, except while a replacement is 
     town.cancel(cedar, band)
     expect town.uncovered(alder) == [9]
 
-    _ = town.take_off(3, 3)
+    town.take_off(3, 3)
     town.rebook("{physics}-3", 9, 1)
     expect town.uncovered(alder) == []
-    _ = town.take_off(9, 9)
+    town.take_off(9, 9)
     expect town.uncovered(alder) == [9]
   })
 }
@@ -98,7 +98,7 @@ test "a skip follows its period when the cycle slides" {
     town = Town()
     alder = town.alder
     _ = town.slide_out()
-    _ = town.take_off(9, 10)
+    town.take_off(9, 10)
     expect town.extend_physics(11, skip_clashes: true).status() == 200
     expect town.uncovered(alder) == [9]
 

@@ -25,9 +25,9 @@ test "a lesson that loses its replacement goes behind the one that had its perio
     _ = town.book_band("thursday", 4)
 
     order = each(0..3)
-    if order == 1 { _ = town.take_off(5, 5, `,"starts":"12:00"`) }
+    if order == 1 { town.take_off(5, 5, `,"starts":"12:00"`) }
     fourth = town.take_off(4, if order == 2 { 5 } else { 4 })
-    if order == 0 { _ = town.take_off(5, 5, `,"starts":"12:00"`) }
+    if order == 0 { town.take_off(5, 5, `,"starts":"12:00"`) }
     if each(false, true) {
       kill()
       start([])
