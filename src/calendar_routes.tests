@@ -2,6 +2,7 @@ import json
 import server/scenarios { wait }
 import ./helpers { add_school, book, listing, put_travel, sign_up, with_server }
 import ./samples { alternating, weekly }
+import ./town { alder_periods }
 import ./views { DayView }
 
 with scenarios
@@ -104,7 +105,7 @@ test "a lesson that slides from one booking's dates into the next one's doesn't 
 test "a weekly school that slides keeps its days' names, and waits through a holiday" {
   with_server(() => {
     ann = sign_up("ann")
-    elm = add_school(ann, "Elm", weekly, "slide", `,"holidays":["2027-03-03"]`)
+    elm = add_school(ann, "Elm", weekly, "slide", `,"holidays":["2027-03-03"]`, alder_periods)
     expect book(ann, elm, "tuesday", 2, until: 12, title: "Drama").status() == 201
     closed = ann.put("/schools/{elm}/closures/2027-03-01", "")
     expect listing(closed, "moved") == "4/2 10/2"

@@ -3,7 +3,7 @@
 import json
 import server/scenarios { Reply, TestClient, anonymous, as_user }
 import ./main
-import ./samples { school_json }
+import ./samples { march, new_york, school_json, three_periods }
 import ./views { LessonView }
 
 pub fn with_server(scene: fn()) { scenarios.run(main.main, scene) }
@@ -17,28 +17,17 @@ pub fn log_in(name: Str) -> TestClient {
     .with_login(anonymous().post("/login", "name={name}&password={name}+password", :form))
 }
 
-// Returns the new school's id.
-pub fn add_school(teacher: TestClient, name: Str, cycle: Str, policy: Str, more: Str = "") -> Text {
-  teacher.post("/schools", school_json(name, cycle, policy, more)).text_at("id")
-}
-
-// Adds a school whose period 1 is at this hour, and whose period 2 is at 13:00.
-pub fn add_school_at(
+// Adds the school that `samples.school_json` describes, and returns its id.
+pub fn add_school(
   teacher: TestClient,
   name: Str,
   cycle: Str,
   policy: Str,
-  hour: Str,
-  time_zone: Str = "America/New_York",
+  more: Str = "",
+  periods: Str = three_periods,
+  time_zone: Str = new_york,
 ) -> Text {
-  body = """
-    \{"name":"{name}","time_zone":"{time_zone}","cycle":{cycle},"on_closure":"{policy}",
-    "first_day":"2027-03-01","last_day":"2027-03-26","bells":[
-    \{"period":1,"starts":"{hour}:00","ends":"{hour}:50"},
-    \{"period":2,"starts":"13:00","ends":"13:50"}]}
-    """
-
-  teacher.post("/schools", body).text_at("id")
+  teacher.post("/schools", school_json(name, cycle, policy, more, periods, time_zone)).text_at("id")
 }
 
 pub fn put_in_office(teacher: TestClient, school: Str, secretary: Str) -> Reply {
@@ -75,19 +64,19 @@ pub fn extend(
   until: Int,
   skip_clashes: Bool = false,
 ) -> Reply {
-  body = json.object().put("until", samples.march(until)).put("skip_clashes", skip_clashes)
+  body = json.object().put("until", march(until)).put("skip_clashes", skip_clashes)
   client.post("/schools/{school}/bookings/{booking}/extend", body.finish())
 }
 
 // Closes a school on this day of March, which has to succeed.
 pub fn close(client: TestClient, school: Str, day: Int) -> ignorable Reply {
-  reply = client.put("/schools/{school}/closures/{samples.march(day)}", "")
+  reply = client.put("/schools/{school}/closures/{march(day)}", "")
   expect reply.status() == 200
   reply
 }
 
 pub fn reopen(client: TestClient, school: Str, day: Int) -> ignorable Reply {
-  reply = client.delete("/schools/{school}/closures/{samples.march(day)}")
+  reply = client.delete("/schools/{school}/closures/{march(day)}")
   expect reply.status() == 200
   reply
 }
@@ -115,7 +104,11 @@ pub fn replace_lesson(
   client.post("/schools/{school}/lessons/{lesson}/rebook", body)
 }
 
+pub fn lessons_in(reply: Reply, field: Str = "lessons") -> List<LessonView> {
+  json.decode<List<LessonView>>(reply.json_at(field))
+}
+
 // A reply's list of lessons, as `samples.summary` writes it.
 pub fn listing(reply: Reply, field: Str = "lessons") -> Text {
-  samples.summary(json.decode<List<LessonView>>(reply.json_at(field)))
+  samples.summary(lessons_in(reply, field))
 }

@@ -16,15 +16,33 @@ pub const alternating = `{"kind":"rotating","days":["A","B"]}`
 pub const six_days = `{"kind":"rotating","days":["1","2","3","4","5","6"]}`
 pub const weekly = `{"kind":"weekly"}`
 
-// A school in New York whose term is Monday, March 1 to Friday, March 26. `more` is any further
-// fields, each after a comma.
-pub fn school_json(name: Str, cycle: Str, policy: Str, more: Str = "") -> Text {
+// A list of periods, which are numbered from 1 and written as "08:00-08:30 08:35-09:05".
+pub fn bells_json(periods: Str) -> Text {
+  var bells = List<Text>()
+  for times in periods.words() {
+    bell = json.object().put("period", bells.size + 1)
+    bells.push(bell.put("starts", times[..5]).put("ends", times[6..]).finish())
+  }
+
+  "[{bells.join(",")}]"
+}
+
+pub const three_periods = "08:00-08:50 09:00-09:50 10:20-11:10"
+pub const new_york = "America/New_York"
+
+// A school whose term is Monday, March 1 to Friday, March 26. `more` is any further fields, each
+// after a comma.
+pub fn school_json(
+  name: Str,
+  cycle: Str,
+  policy: Str,
+  more: Str = "",
+  periods: Str = three_periods,
+  time_zone: Str = new_york,
+) -> Text {
   """
-    \{"name":"{name}","time_zone":"America/New_York","cycle":{cycle},"on_closure":"{policy}",
-    "first_day":"2027-03-01","last_day":"2027-03-26","bells":[
-    \{"period":1,"starts":"08:00","ends":"08:50"},
-    \{"period":2,"starts":"09:00","ends":"09:50"},
-    \{"period":3,"starts":"10:20","ends":"11:10"}]{more}}
+    \{"name":"{name}","time_zone":"{time_zone}","cycle":{cycle},"on_closure":"{policy}",
+    "first_day":"2027-03-01","last_day":"2027-03-26","bells":{bells_json(periods)}{more}}
     """
 }
 
@@ -36,12 +54,7 @@ pub fn described(cycle: Str, policy: Str, more: Str = "") -> Description {
 }
 
 // Time off between these days of March. `more` is any further fields, each after a comma.
-pub fn time_off_json(
-  from: Int,
-  until: Int,
-  more: Str = "",
-  time_zone: Str = "America/New_York",
-) -> Text {
+pub fn time_off_json(from: Int, until: Int, more: Str = "", time_zone: Str = new_york) -> Text {
   "\{\"time_zone\":\"{time_zone}\",\"from\":\"{march(from)}\",\"until\":\"{march(until)}\"{more}}"
 }
 

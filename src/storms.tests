@@ -1,32 +1,27 @@
 // Scenes in which changes at several schools compete for the teacher.
-import json
 import tasks
 import server/scenarios { Reply, TestClient }
 import ./helpers {
-  book, close, listing, put_in_office, put_priorities, put_travel, reopen, replace_lesson, sign_up,
-  with_server,
+  add_school, book, close, lessons_in, listing, put_in_office, put_priorities, put_travel, reopen,
+  replace_lesson, sign_up, with_server,
 }
-import ./samples { alternating, school_json, six_days, weekly }
+import ./samples { alternating, six_days, weekly }
 import ./views { LessonView, OwedView }
 
 with scenarios
 
+const periods = "08:00-08:50 09:30-10:20 10:20-11:10"
+
 // A teacher and their schools' ids, in order of priority.
 type District { ann: TestClient, alder: Text, birch: Text, cedar: Text }
-
-// Its second period is from 09:30 to 10:20.
-fn open_school(teacher: TestClient, name: Str, cycle: Str, policy: Str) -> Text {
-  body = school_json(name, cycle, policy).replace("09:00", "09:30").replace("09:50", "10:20")
-  teacher.post("/schools", body).text_at("id")
-}
 
 // Alder has Physics on the 1st and the 3rd, Birch has Music on the 4th, and Cedar has Art on the
 // 5th, all in the first period. Every journey takes 20 minutes.
 fn District.new(physics_from: Int = 1, art_period: Int = 1) -> District {
   ann = sign_up("ann")
-  alder = open_school(ann, "Alder", alternating, "slide")
-  birch = open_school(ann, "Birch", six_days, "slide")
-  cedar = open_school(ann, "Cedar", weekly, "skip")
+  alder = add_school(ann, "Alder", alternating, "slide", periods: periods)
+  birch = add_school(ann, "Birch", six_days, "slide", periods: periods)
+  cedar = add_school(ann, "Cedar", weekly, "skip", periods: periods)
   expect put_travel(ann, alder, birch, 20).status() == 200
   expect put_travel(ann, alder, cedar, 20).status() == 200
   expect put_travel(ann, birch, cedar, 20).status() == 200
@@ -38,10 +33,6 @@ fn District.new(physics_from: Int = 1, art_period: Int = 1) -> District {
 
 fn District.rank(self, schools: List<Text>) { expect put_priorities(@ann, schools).status() == 204 }
 
-fn lessons_in(reply: Reply, field: Str) -> List<LessonView> {
-  json.decode<List<LessonView>>(reply.json_at(field))
-}
-
 fn titles(reply: Reply, field: Str) -> Text {
   lessons_in(reply, field).map(it => it.title).join(" ")
 }
@@ -49,7 +40,7 @@ fn titles(reply: Reply, field: Str) -> Text {
 // The lessons with this title, as `samples.summary` writes them. A clash goes on to say which day
 // was wanted, and what it gave way to.
 fn District.show(self, title: Str) -> Text {
-  all = lessons_in(@ann.get("/lessons"), "lessons")
+  all = lessons_in(@ann.get("/lessons"))
   words = all.filter(it => it.title == title).map(lesson => {
     summary = samples.summary([lesson])
     wanted = lesson.owed?.wanted else return summary
@@ -144,11 +135,9 @@ test "a school that reopens is told of the clash that now keeps its lesson owed"
     expect district.show("Chemistry") == "5/1"
       and district.show("Art") == "5/1:clash, Chemistry has 5"
 
-    [art] =
-      lessons_in(district.ann.get("/lessons?status=owed"), "lessons") else panic("one is owed")
+    [art] = lessons_in(district.ann.get("/lessons?status=owed")) else panic("one is owed")
     owed = art.owed.map(it => OwedView { ..it, gave_way_to: none })
-    expect lessons_in(sue.get("/schools/{district.cedar}/lessons"), "lessons")
-      == [LessonView { ..art, owed }]
+    expect lessons_in(sue.get("/schools/{district.cedar}/lessons")) == [LessonView { ..art, owed }]
   })
 }
 

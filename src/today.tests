@@ -1,11 +1,10 @@
 // Scenes in which a school changes the day that's under way, which is Monday the 1st.
-import json
 import server/scenarios { Reply, TestClient, wait }
 import ./helpers {
-  add_school, book, listing, put_in_office, put_travel, replace_lesson, sign_up, with_server,
+  add_school, book, lessons_in, listing, put_in_office, put_travel, replace_lesson, sign_up,
+  with_server,
 }
-import ./samples { at, school_json, weekly }
-import ./views { LessonView }
+import ./samples { at, bells_json, weekly }
 
 with scenarios
 
@@ -15,8 +14,7 @@ type Cedar { id: Text, ann: TestClient, office: TestClient }
 // Art has period 1 today, and Band has period 2. Both are booked for this week alone.
 fn Cedar.new(policy: Str = "skip", has_band: Bool = true) -> Cedar {
   ann = sign_up("ann")
-  body = school_json("Cedar", weekly, policy).replace("09:00", "08:55").replace("09:50", "09:45")
-  id = ann.post("/schools", body).text_at("id")
+  id = add_school(ann, "Cedar", weekly, policy, periods: "08:00-08:50 08:55-09:45 10:20-11:10")
   expect book(ann, id, "monday", 1, until: 5, title: "Art").status() == 201
   if has_band {
     expect book(ann, id, "monday", 2, until: 5, title: "Band").status() == 201
@@ -41,15 +39,8 @@ fn Cedar.close(self, query: Str = "") -> Reply {
   @office.put("/schools/{@id}/closures/2027-03-01{query}", "")
 }
 
-// The periods are numbered from 1, and written as "08:00-08:30 08:35-09:05".
 fn Cedar.set_bells(self, periods: Str, query: Str = "") -> Reply {
-  var bells = List<Text>()
-  for times in periods.words() {
-    bell = json.object().put("period", bells.size + 1)
-    bells.push(bell.put("starts", times[..5]).put("ends", times[6..]).finish())
-  }
-
-  @office.put("/schools/{@id}/bells/2027-03-01{query}", "\{\"bells\":[{bells.join(",")}]}")
+  @office.put("/schools/{@id}/bells/2027-03-01{query}", "\{\"bells\":{bells_json(periods)}}")
 }
 
 fn Cedar.take_bells_back(self, query: Str = "") -> Reply {
@@ -60,7 +51,7 @@ fn clock_at(moment: Moment) -> Text { "{moment - 5h}"[11..16] }
 
 // Each lesson's title, with its times on the school's clock or the reason that it's owed.
 fn times(reply: Reply, field: Str) -> Text {
-  words = json.decode<List<LessonView>>(reply.json_at(field)).map(lesson => {
+  words = lessons_in(reply, field).map(lesson => {
     slot = lesson.time else return "{lesson.title} {lesson.owed?.reason else panic("it's owed")}"
     "{lesson.title} {clock_at(slot.starts)}-{clock_at(slot.ends)}"
   })

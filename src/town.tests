@@ -1,18 +1,24 @@
 // Two schools with a booking each, with which many scenes begin.
 import json
 import server/scenarios { Reply, TestClient }
-import ./helpers { add_school_at, book, close, extend, listing, put_travel, reopen, sign_up }
-import ./samples { alternating, march, time_off_json, weekly }
+import ./helpers {
+  add_school, book, close, extend, lessons_in, listing, put_travel, reopen, sign_up,
+}
+import ./samples { alternating, new_york, time_off_json, weekly }
 import ./views { BookingView, LessonView }
+
+pub const alder_periods = "08:00-08:50 13:00-13:50"
+const cedar_periods = "09:00-09:50 13:00-13:50"
 
 // Ann is the teacher. Physics is booked at Alder until the 8th, so it's on the 1st, 3rd and 5th, at
 // 08:00. Art is at Cedar, which ranks second and is 20 minutes away, on the 4th at 09:00.
 pub data Town { ann: TestClient, alder: Text, cedar: Text, physics: Text, art: Text }
 
-pub fn Town.new(time_zone: Str = "America/New_York") -> Town {
+pub fn Town.new(time_zone: Str = new_york) -> Town {
   ann = sign_up("ann")
-  alder = add_school_at(ann, "Alder", alternating, "slide", "08", time_zone)
-  cedar = add_school_at(ann, "Cedar", weekly, "skip", "09", time_zone)
+  alder =
+    add_school(ann, "Alder", alternating, "slide", periods: alder_periods, time_zone: time_zone)
+  cedar = add_school(ann, "Cedar", weekly, "skip", periods: cedar_periods, time_zone: time_zone)
   expect put_travel(ann, alder, cedar, 20).status() == 200
   physics = book(ann, alder, "A", 1, until: 8).text_at("id")
   art = book(ann, cedar, "thursday", 1, from: 4, until: 4, title: "Art").text_at("id")
@@ -58,9 +64,7 @@ pub fn Town.uncovered(self, school: Str) -> List<Int> {
 pub fn Town.lessons(self, school: Str) -> Reply { @ann.get("/schools/{school}/lessons") }
 pub fn Town.bookings(self, school: Str) -> Reply { @ann.get("/schools/{school}/bookings") }
 
-pub fn Town.physics_lessons(self) -> List<LessonView> {
-  json.decode<List<LessonView>>(@lessons(@alder).json_at("lessons"))
-}
+pub fn Town.physics_lessons(self) -> List<LessonView> { lessons_in(@lessons(@alder)) }
 
 pub fn Town.everything(self) -> List<Text> {
   [@ann.get("/lessons").body, @bookings(@alder).body, @bookings(@cedar).body]

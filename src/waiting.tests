@@ -1,10 +1,8 @@
 // Scenes in which two owed lessons of one school want the same period.
-import json
 import server/scenarios { kill, start }
-import ./helpers { book, replace_lesson, with_server }
+import ./helpers { book, lessons_in, replace_lesson, with_server }
 import ./samples { march }
 import ./town { Town }
-import ./views { LessonView }
 
 with scenarios
 
@@ -12,7 +10,7 @@ with scenarios
 fn Town.confirmed(self, school: Str, day: Int) -> List<Text> {
   reply =
     @ann.get("/schools/{school}/lessons?status=confirmed&from={march(day)}&until={march(day)}")
-  json.decode<List<LessonView>>(reply.json_at("lessons")).map(it => it.title)
+  lessons_in(reply).map(it => it.title)
 }
 
 test "a lesson that loses its replacement goes behind the one that had its period last" {

@@ -4,12 +4,12 @@ import random
 import time
 import server/saved_state
 import server/scenarios { Reply, TestClient, kill, move_clock, power_loss, set_disk_fault, start }
-import ./helpers { add_school_at, book, listing, put_in_office, replace_lesson, sign_up }
+import ./helpers { add_school, book, lessons_in, listing, put_in_office, replace_lesson, sign_up }
 import ./main
 import ./planner { change_zone }
 import ./samples { hours, march, time_off_json, weekly }
 import ./town { Town }
-import ./views { DayView, LessonView }
+import ./views { DayView }
 
 with scenarios
 
@@ -55,10 +55,6 @@ fn upgrade(from: Str = los_angeles, to: Str = vancouver) {
 
 fn utc(day: Int, clock: Str) -> Moment {
   time.parse("{march(day)}T{clock}:00Z") else panic("not a time")
-}
-
-fn lessons_in(reply: Reply) -> List<LessonView> {
-  json.decode<List<LessonView>>(reply.json_at("lessons"))
 }
 
 fn starts(reply: Reply) -> List<Moment?> { lessons_in(reply).map(it => it.time?.starts) }
@@ -144,7 +140,7 @@ test "new rules reach every teacher, and outlast a power failure" {
   with_builds(() => {
     teachers = ["ann", "bo", "cy"].map(name => sign_up(name))
     for teacher in teachers {
-      school = add_school_at(teacher, "Alder", weekly, "skip", "08", los_angeles)
+      school = add_school(teacher, "Alder", weekly, "skip", time_zone: los_angeles)
       expect book(teacher, school, "monday", 1, until: 1).status() == 201
     }
 
