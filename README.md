@@ -1,12 +1,14 @@
 # Teacher Across Rotating Timetables
 
-An HTTP service that books a traveling substitute at schools with different day cycles. Secretaries book periods by cycle day, and the service turns them into real times. When a snow day skips or slides one school's cycle, it finds the clashes, lets the teacher's higher-priority school keep its lesson, lists the other as owed, and offers replacement periods. The teacher can also take time off, which outranks every school.
+This is an HTTP service for a substitute teacher who travels between schools. One school may alternate A and B days, another may have a six-day cycle, and a third ordinary weeks. Each school's secretary books periods by cycle day, and the service turns them into real times, with room for the journeys between them.
+
+A snow day skips one of a school's cycle days, or slides the later ones back, and that can put two lessons at the same time. The school that the teacher ranks higher then keeps its lesson. The other lesson is listed as *owed*, and the service offers periods to make it up in. The teacher can also take time off, which outranks every school.
 
 ## Run it
 
     stet build && tmp/main
 
-It listens on `HOST` and `PORT` (127.0.0.1:8080), and keeps its data in `DATA` (data/). In another shell:
+It listens on `HOST` and `PORT` (127.0.0.1:8080), and keeps its data in the folder `DATA` (data/). Paste this into another shell, which needs curl and Python. It makes a booking at each of two schools, and then has a snow day.
 
 ```sh
 field() { python3 -c "import json, sys; print(json.load(sys.stdin)$1)"; }
@@ -30,15 +32,17 @@ api POST /schools/$CEDAR/lessons/$ART/rebook '{"date": "2038-03-04", "period": 2
 api GET /lessons
 ```
 
+You'll see six replies in JSON. The first says that the travel time moved nothing, and the next two are the bookings. The fourth offers three periods for the Art lesson that the snow day displaced, beginning with period 2 on March 4. The fifth shows Art `rebooked` for then. Last comes the whole timetable: Physics on the 1st, 4th and 8th, where it had been on the 1st, 3rd and 5th, and Art after Physics on the 4th.
+
 ## Routes
 
-Teachers and secretaries are all members. They use `POST /join` and `POST /login` with a `name` and a `password`, and send the token as a bearer token. `POST /logout` ends a session, and `DELETE /me` deletes the account. Whoever adds a school is its teacher. Dates and bells are on the school's clock, and times in replies are in UTC.
+Teachers and secretaries are all members. They use `POST /join` and `POST /login` with a `name` and a `password`, and send the token as a bearer token. `POST /logout` ends a session. `DELETE /me` deletes the account, with a teacher's schools, time off and lessons, even the owed ones. Whoever adds a school is its teacher. Dates and bells are on the school's clock, and times in replies are in UTC.
 
 | For the teacher | |
 |-|-|
-| `POST /schools` | Adds a school, as above. A rotation's `days` begin with the term's first day. It may also have `weekdays` (Monday to Friday if left out), `holidays` (dates) and `weekday_bells` (`[{"weekday", "bells"}]`) |
+| `POST /schools` | Adds a school, as above, with the lowest priority. A rotation's `days` begin with the term's first day. It may also have `weekdays` (Monday to Friday if left out), `holidays` (dates) and `weekday_bells` (`[{"weekday", "bells"}]`) |
 | `GET /schools`, `PUT /priorities` | Lists the schools, highest priority first, or reorders them by `{"schools": [ids]}` |
-| `GET /travel`, `PUT /travel` † | The minutes between two schools. **Until it's set, a journey is taken to need 12 hours** |
+| `GET /travel`, `PUT /travel` † | The minutes between two schools, up to 720. **Until it's set, a journey is taken to need 12 hours** |
 | `POST /time-off` † ‡ | Adds an entry of time off, as below. The reply is 201, and has its `id` too |
 | `GET /time-off`, `DELETE /time-off/ID` † | Lists the entries as they were sent, in the order added, or removes one |
 | `GET /lessons` | Every lesson, in order. It takes `from`, `until` and `status` (`confirmed`, `rebooked` or `owed`) |
@@ -52,81 +56,51 @@ Teachers and secretaries are all members. They use `POST /join` and `POST /login
 | `GET /schools/ID`, `GET /schools/ID/days` | The school's closures, and its open days with their cycle days and times |
 | `POST /schools/ID/bookings` | Books a period. A clash gets 409 with the `dates`, unless `"skip_clashes": true` books the rest |
 | `GET /schools/ID/bookings` | Lists them, each with the dates that are `uncovered`, which NOTES.md defines |
-| `POST /schools/ID/bookings/ID/extend` | Gives a booking a later `{"until"}`, and books the dates that this adds. It takes `skip_clashes` too |
+| `POST /schools/ID/bookings/ID/extend` | Gives a booking a later `{"until"}`, as below |
 | `DELETE /schools/ID/bookings/ID` † | Cancels a booking's confirmed lessons that haven't started |
-| `PUT`, `DELETE /schools/ID/closures/DATE` † | Closes the school on a date, or opens it again ‡ |
-| `PUT`, `DELETE /schools/ID/bells/DATE` † | Gives a date its own `{"bells"}`, or its usual ones again ‡ |
+| `PUT`, `DELETE /schools/ID/closures/DATE` † ‡ | Closes the school on a date, or opens it again |
+| `PUT`, `DELETE /schools/ID/bells/DATE` † ‡ | Gives a date its own `{"bells"}`, or its usual ones again |
 | `GET /schools/ID/lessons` | As `GET /lessons`, for one school |
 | `GET /schools/ID/lessons/ID/offers` | The earliest free periods for an owed lesson. It takes `from` and `limit` |
 | `POST /schools/ID/lessons/ID/rebook` | Gives an owed lesson the period `{"date", "period"}` |
 
-† The reply lists the lessons that were `moved`, `displaced` and `restored`, and the school's bookings with `uncovered` dates.
+† This change may move lessons. The reply lists those that were `moved`, `displaced` and `restored`, and the school's bookings with `uncovered` dates.
 
-‡ Some changes have to be confirmed by adding `?backdated=true`, and otherwise get 409 and change nothing. The error is `past_day` for a school's past date, and `lesson_started` if the change would alter the time of a lesson that has started, or make one owed.
+‡ This change may have to be confirmed, by adding `?backdated=true` (`TRUE` and `1` do too). Without that, it gets 409 and changes nothing. The error is `past_day` for a school's past date, and `lesson_started` if the change would alter the time of a lesson that has started, or make one owed.
 
-An extension adds the dates after the booking's old `until`, up to and including the new one, and replies with the booking as it's listed. It displaces nothing, and is refused as a new booking is, with `clash`, `no_periods` or `too_many_lessons`. It also gets 409 `cancelled` for a cancelled booking, and otherwise `not_later` unless the date is later. Earlier dates that were `uncovered` stay so. An owed lesson of that booking which has slid to an added date takes its period back. If that date is skipped, the lessons in its way have won the clash, whatever their rank. NOTES.md has the other cases.
+**An owed lesson** shows the time that it `lost`, and a `reason`: `closed`, `clash`, `time_off`, `past_term`, `outside_booking`, `no_such_period` or `too_late`. For a clash or time off, it also shows the time that it `wanted`, and the teacher sees the lesson or the entry that it `gave_way_to`. A secretary is shown time off as a `clash`. An owed lesson may get its own period back at a later change, even from a lower-ranked school. The service doesn't know where the teacher is, so that may happen at short notice.
 
-If new bells keep the start of a lesson that's under way, and end it sooner, it takes the new end, even if that has just passed. It's listed as `moved`, so it needs confirming, and the time that this frees goes to owed lessons. Bells never make a started lesson longer, even when shorter ones are taken back, and never change the end alone of one that has ended.
+**An extension** books the dates after the booking's old `until`, up to and including the new one, and replies with the booking. It takes `skip_clashes`, and is refused as a new booking is, with `clash`, `no_periods` or `too_many_lessons`. It also gets 409 `cancelled` for a cancelled booking, and otherwise `not_later` unless the date is later.
 
-An entry of time off needs a `time_zone`, and `from` and `until`, which span 1 to 400 dates. It may have `weekdays` (all seven if left out), the clock times `starts` and `ends` (the day's first and last midnight if left out), and a `note` of up to 200 bytes. So `{"time_zone": "America/New_York", "from": "2038-03-01", "until": "2038-03-26", "weekdays": ["friday"], "starts": "12:00"}` keeps Friday afternoons free. Entries may overlap.
+**An entry of time off** needs a `time_zone`, and `from` and `until`, which span 1 to 400 dates. It may have `weekdays` (all seven if left out), the clock times `starts` and `ends` (the whole day if left out), and a `note` of up to 200 bytes. So `{"time_zone": "America/New_York", "from": "2038-03-01", "until": "2038-03-26", "weekdays": ["friday"], "starts": "12:00"}` keeps Friday afternoons free. Entries may overlap. A period is in time off if any part of it is, and merely touching doesn't count. A lesson in such a period is owed, and the period can't be booked and isn't offered. No journey is kept to or from time off, and a journey between schools may run through it.
 
-A period is in time off if any part of it is, and merely touching doesn't count. **No journey is kept to or from time off, and a journey between schools may run through it.** A lesson in time off is owed, and to a booking, an offer or a rebooking the teacher is busy then.
+A teacher may have 50 schools, 5,000 lessons and 200 entries of time off. A school may have 3,000 of those lessons, 400 days, 30 days in its cycle, 20 periods a day and 20 secretaries. NOTES.md has the finer rules.
 
-An owed lesson has the time that it `lost`, and a `reason`: `closed`, `clash`, `time_off`, `past_term`, `outside_booking`, `no_such_period` or `too_late`. For a clash, it also has the time that it `wanted`, and the teacher sees the lesson that it `gave_way_to`. For time off it has the same, with the first entry added that covers it, and a secretary is shown it as a `clash`. After each change marked †, owed lessons take their own periods back, from lower-ranked schools if need be, and the rest have their reasons brought up to date. NOTES.md has the exceptions.
+## Upgrading
 
-The service doesn't know where the teacher is, and may confirm a lesson at short notice. A lesson that's called off after it started is taken not to have been taught, and no journey from it is kept free. So if one school closes at 08:55, an owed lesson an hour away may be confirmed for 09:00.
+Take a backup first, since an older build may refuse what a newer one has saved. Afterwards, read the lessons again. A newer build may have new rules for a time zone, which it applies as it starts, and no reply lists the lessons that this moves.
 
-A newer build may have new rules for a time zone, whether it's a school's or time off's. They apply as it starts, before any reply. Lessons move, become owed or are restored as after a change marked †, and one that has started keeps its time. **No reply lists that, so the lessons are worth reading again after an upgrade.** A teacher whose times the rules don't alter sees no change, and a further restart changes nothing. Take a backup before an upgrade, since an older build may refuse what a newer one has saved.
+## What's proved, and what's only tested
 
-A teacher may have 50 schools, 5,000 lessons and 200 entries of time off. A school may have 3,000 of those lessons, 400 days, 30 days in its cycle, 20 periods a day and 20 secretaries.
+`stet prove` checks the proofs, and `stet test --scripts` runs the tests.
 
-## What's proved, and what isn't
+**These are proved** of the code that plans a teacher's lessons, for any schools, lessons and time:
+- No two lessons overlap. Those at different schools are at least the travel time apart, unless both had started when that time was set.
+- A closure changes only its own school's calendar, by that school's policy. Every lesson that has a time is on the date where its school's cycle puts it, and the school is open then.
+- No closure, change of bells, travel time or time off loses or doubles a lesson. Only cancelling a booking or removing a school drops lessons, and never an owed one.
+- No change gives a lesson a new time that has passed, except that new bells may end one sooner while it's under way.
+- While the time zones' rules stay the same, no change leaves a lesson in time off. New rules leave each lesson that's still to come at its period's time, and out of time off.
+- After a change marked †, a lesson whose period is still to come and within its booking is only owed if time off covers that period, or another lesson is in the way. That other lesson has started, is at a school that's ranked as high, or starts when an earlier winner of the clash did. The reason names such a lesson or the time off, unless the owed one has just lost a replacement.
+- A booking or an extension gives times only to its own lessons, within the dates that it asks for, and displaces nothing.
+- The function that lists lessons for a secretary shows no other school's, nor what theirs gave way to, nor the reason `time_off`.
 
-**Proved** of a teacher's planner, for any schools, lessons and time. The numbers are those of the rules in NOTES.md.
-- **Travel (1).** No two confirmed or rebooked lessons overlap. Those at different schools are at least the travel time apart, unless both had started when that time was set. Setting a travel time stores it for both directions and changes no other. Removing a school forgets only its own, and no other change touches them. A lesson that has started isn't deleted until there's been time for any journey from it.
-- **Closures (2).** Any school day can be closed or reopened, though that may need confirming. It changes only that school's calendar. Each later cycle day moves by one if the school slides, and none moves if it skips. New bells are stored for just that date and school.
-- **No lesson is lost (3).** Each has one time or is owed. A closure, a change of bells, a new travel time or a change of time off neither loses nor doubles one. Only cancelling a booking or removing a school drops lessons, and never an owed one.
-- **Priorities (4).** After a change marked †, a school's removal, or a start that applies new rules for a zone, take any lesson whose own period is still to come and within its booking. It's only owed if that period is in time off, or a lesson with the better right is in the way. The better right belongs to a lesson that has started, one at the same or a higher school, or one that starts when an earlier winner of this clash did. A replacement is only lost in the same ways, as long as the school still has that period and it's still to come. Deciding the clashes always ends.
-- **No past times or closed days (5, 10).** No change gives a lesson a new time that has passed, except that new bells for its own school and date may end it sooner while it's under way. So a started lesson that keeps its start never ends later. After bells that differ from those that the day had, each of that day's lessons has ended or fits within its period. A lesson that has a time is always on the date where its school's cycle puts it, and the school is open then.
-- **Reasons (8).** After the same changes as for priorities, an owed lesson still shows the time that it lost. If its own period is still to come and within its booking, the reason gives that period's time. It names the first entry of time off that covers it, or else a lesson in the way with the better right. The reason is only `closed` or `past_term` if the lesson's day was skipped or slid off the term. Nothing is proved of the reason once the period has started or the booking is cancelled, or on a lesson that has just lost a replacement.
-- **Time off (11).** While the time zones' rules stay the same, no change puts a lesson in time off or leaves one there, and no period in time off is offered. Adding or removing an entry changes no other entry, school or booking. No other change touches the entries.
-- **New rules for a zone (14).** Applying them leaves each lesson that's still to come at its period's time, and out of time off. It loses no lesson, and gives none a new time that has passed. The server doesn't serve until the step that does this has succeeded.
-- **Bookings.** A booking adds only confirmed lessons of its own, within its dates and still to come, and changes no other lesson. It leaves its school with no more than 3,000. Only a booking or an extension adds to the number of lessons. New priorities change no lesson. Only an owed lesson can be rebooked, for a time still to come, and no other lesson changes when it is.
-- **Extensions (12, 13).** An extension gives times only to its own booking's new or owed lessons. Those times are on the dates that it adds, and still to come. It's only accepted for a later date, and for a booking of that school's that isn't cancelled. The booking keeps its id, title, cycle day, period and `from`. It keeps to the limits on lessons, and a refused one changes nothing. It changes no other booking or its lessons, and neither moves nor displaces any lesson.
-- **Privacy (6).** The function that lists lessons for a secretary shows none of another school's, nor what theirs gave way to, nor the reason `time_off`. No route can store a planner under one teacher and mark it as another's.
+The proofs take the real times of periods and time off as given, and whether a period is in a day's bells and a booking's dates. They assume that ids are unique, and say nothing of a call that panics. The one about owed lessons leaves out a lesson that had started, if new rules for its zone have put its period later that day.
 
-Where these proofs stop:
-- It's only tested that a route passes the planner the right school, date and time, reports the answer truly, and lists a secretary's lessons through that function.
-- They take the code's word for the real times of a period or of time off, and for whether a period is in the day's bells and the booking's dates.
-- They assume that no two schools have the same id, nor any two lessons.
-- Priorities and reasons leave out a lesson that had started, if new rules for its zone have put its period later that day.
-- They say nothing of a call that panics, as one would if a lesson's school or booking were missing.
+**These are checked as the server runs,** and a request that breaks one is refused:
+- A closure, a reopening, a change of bells or new time off leaves the lessons that have started alone, unless it's confirmed.
+- A secretary changes no other school or its bookings, and no priority, travel time or time off. Other schools' lessons may only give way to a school that's ranked as high, or go back to their own periods.
+- No owed lesson is dropped, unless the account is deleted, and only a teacher appoints their secretaries.
 
-**Checked on every call:** a closure, a reopening, a change of bells or new time off that isn't confirmed leaves each lesson that has started as it was (9). It's proved that the check is enough for that, that a refusal changes nothing, that no route goes round it, and that a confirmed change is accepted for any school day, or for any entry of time off up to the 200th.
+**Everything else is only tested.** That includes turning terms and bells into cycle days and real times, which periods a booking takes, the offers, the `uncovered` dates, remembering who won a clash, and which of one school's lessons is served first. So are the routes themselves: who may call each, what it passes to the proved code, and that a secretary learns when the teacher is busy but not where or why. So too is that saved data survives crashes, races and upgrades.
 
-**Checked on every save:**
-- A secretary changes no other school or its bookings, and no priority, travel time or time off. Another school's skipped date is only forgotten if a lesson is confirmed there.
-- A secretary's change adds, drops or rebooks no lesson of another school's. Such a lesson may only go back to its own period, or give way before it starts to a school that's ranked as high.
-- No owed lesson leaves a teacher's planner, unless the account is deleted.
-- Only a teacher appoints their secretaries.
-
-**Only tested:**
-- That a school's term and bells give the right cycle days and real times, that a lesson has its period's hours, and that the reasons `no_such_period`, `outside_booking` and `too_late` are true.
-- That an entry of time off covers the right real times, and that one which makes no sense is refused.
-- That a lesson in time off displaces nobody, that a clash ends when time off displaces its winner but outlasts time off that covers only its loser, and that the reason is right on a replacement or a started lesson that time off displaces.
-- That a school's change needs confirming for a past date, and that otherwise a change needs it only for a lesson that has started, and that a route takes only `?backdated=true` as confirming it.
-- That a shortened lesson ends just when the new bells say, and no sooner, and that a school's different periods don't clash on a day when the clocks stay the same.
-- That a lesson which has started keeps its time through the other changes, and through new rules for its zone.
-- That new rules are saved for every teacher and restore the owed lessons that they should, and that a start changes nothing if they alter no time.
-- That new priorities reopen no clash, and which of one school's lessons wins a clash.
-- That a change which alters nothing gives no lesson a time and takes none away (15).
-- That the order of a storm's closures doesn't matter (7).
-- That a booking's lessons are on the cycle day that it names, that it takes every free period that it asks for, and that cancelling it withdraws them.
-- That an extension is accepted when it should be, and takes every free period of its cycle day on the added dates. So too that an owed lesson which has slid to those dates isn't doubled. If its date is skipped, its reason is only tested, and so is the record of who won that clash, on which the proof of priorities relies.
-- Which dates are listed as `uncovered`, and that displacing a lesson adds none (16).
-- That a valid replacement or order of priority is accepted, that a replacement is on the date and in the period that were asked for, and that the offers are the earliest free periods.
-- That each route admits only the right people, and that a secretary learns when the teacher is busy, but not where or why (6). NOTES.md lists what else one can work out. A repeated request shows nothing to one whose appointment has ended.
-- That an older build's skips and waiting lessons are carried over.
-- That saved changes survive crashes and races.
-
-src/settle/rules.stet states rules 4, 5 and 8 for the prover. src/settle.tests checks the scheduling against a separate model, src/privacy.tests compares what a secretary is sent in two different worlds, and test/run.stet runs the largest planner through the built server.
+The scheduling is compared with a slow, separate model in src/model/, and test/run.stet runs the largest planner through the built server.

@@ -1,5 +1,5 @@
 // A service that books a traveling substitute teacher at schools with different day cycles.
-// NOTES.md lists the rules that must always hold, and README.md says what checks each of them.
+// NOTES.md lists the rules that must always hold, and README.md says what is proved.
 
 import cores
 import settings
