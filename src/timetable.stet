@@ -52,8 +52,9 @@ spec fn can_teach_both(travel: Travel, a: Lesson, b: Lesson) -> Bool {
   }
 }
 
-// Whether this lesson keeps the teacher from being at this school at this time.
-fn Timetable.is_obstacle(self, other: Lesson, school: Text, slot: Slot) -> Bool {
+// Whether this lesson keeps the teacher from being at this school at this time. Settling asks it of
+// every pair of lessons, so it's inline.
+inline fn Timetable.is_obstacle(self, other: Lesson, school: Text, slot: Slot) -> Bool {
   other.status.slot() is some(taken) and @travel.is_clash(school, slot, other.school, taken)
 }
 
